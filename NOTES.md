@@ -1,0 +1,69 @@
+# Notes
+
+## Open questions about the spec
+Each has been decided for now, in the way that it says.
+
+1. **What does "booked before their deadline" date?** The booking, and not the shift. A makeup that
+   was booked by the end of the deadline's day protects the member, even if the shift comes later.
+   If several shifts are owed, the deadline is that of the oldest.
+2. **How long is there to make a shift up?** Two weeks from the end of the cycle.
+3. **Does a no-show cost an extra shift?** No. It settles nothing, and that's all.
+4. **Who is "nearest suspension"?** Members who can still avoid it, earliest deadline first. Those
+   who are already suspended come after them, or people who have drifted away would hold every place.
+5. **Should a correction bring a fresh deadline?** It doesn't, since the standing has to be as if the
+   mark had always been right. So changing an old "worked" to "missed" can suspend someone at once.
+   A coordinator can excuse the cycle if that's unfair.
+
+## Rules that must always hold
+
+### Standing
+- Every member owes one shift for each four-week cycle, counted from the day that they started.
+- One worked shift settles exactly one cycle, and it's the oldest that isn't settled or excused.
+- A member is in good standing until a cycle ends unsettled. Then they owe a makeup by a deadline,
+  and may still shop. After the deadline they're suspended, and may not.
+- Nobody is suspended while holding an upcoming makeup that they booked by their deadline.
+- Correcting an old mark gives the same standing as if it had always been right.
+
+### Attendance
+- Nobody marks their own attendance, not even a coordinator.
+- Only a shift's squad leader or a coordinator marks it, and only once it has started.
+- A mark is never erased. A correction is added after it, and each says who made it and when.
+
+### Places
+- A shift never has more people signed up than it has places, and nobody has two places on one.
+- A kept place only goes to a member who is behind by more shifts than they've booked.
+- Nobody gets a kept place unless enough are left for everyone who is nearer suspension.
+- A booking is never backdated, moved or erased, and nor is a shift.
+
+### Who may see and do what
+| Who | Sees | Does |
+|-|-|-|
+| A visitor | The sign-in form | Creates an account |
+| Someone who has joined | That they're waiting | Nothing, until a coordinator enrolls them |
+| A member | Their own standing and history. The schedule, with counts of places and no names but the leaders' | Signs up, and cancels before the shift starts |
+| A squad leader | Also the names and marks on the shifts that they lead, and at the door, whether someone may shop, but not why | Marks those shifts, corrects the marks, and adds walk-ins |
+| A coordinator | Everything | Posts, edits and calls off shifts. Enrolls members, books and cancels for them, and excuses cycles. Marks any shift. Gives out roles |
+
+- Nobody excuses their own cycle, or moves their own start date.
+- Why a cycle was excused is seen only by that member and the coordinators.
+
+## Other rules that a user would notice
+- Dates and times are the co-op's, in the time zone that a coordinator sets. It's UTC until then.
+- A shift that's worked when nothing is owed settles the next cycle ahead of time.
+- Any shift that's booked counts as a makeup once its member is behind, whichever kind of place it is.
+- A makeup that has started goes on protecting its member until it's marked, so that a slow squad
+  leader suspends nobody.
+- If the co-op calls off a shift that was booked by the deadline, the deadline is at least two weeks
+  after that shift's date.
+- Sign-up opens eight weeks before a shift, which limits how long one booking can put off a
+  suspension. It closes when the shift starts.
+- Nobody can be on two shifts that overlap.
+- Someone who may have a kept place is given one. Otherwise they get an open place, if there is one.
+- Kept places never open up by themselves. A coordinator releases them by editing the shift.
+- Members with the same deadline get kept places in the order that they ask.
+- A walk-in is marked as worked, and doesn't need a place.
+- A shift can't be called off once anyone on it has been marked.
+- A shift in the past can be posted only on purpose, to copy it from a paper book.
+- A start date has to be within a year of today. It can't be moved while a cycle is excused.
+- Disabling an account ends the right to shop, cancels its upcoming bookings, and takes it off the
+  upcoming shifts that it leads. Its cycles keep running, so excuse them if the member comes back.
