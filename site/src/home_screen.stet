@@ -1,0 +1,12 @@
+// The first screen.
+import ../../src/account
+import ./layout { Shell }
+
+view HomeScreen() at "/" in Shell {
+  live me = await Server.account.me()
+
+  <h1>"Welcome, {@me.name}"</h1>
+  if not @me.is_member {
+    <p>"A coordinator has to enroll you before you can work or shop."</p>
+  }
+}

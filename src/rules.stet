@@ -1,0 +1,14 @@
+// What each rule in `State.rules` means. They're given the State before a change and after it.
+import server/saved_state { Tx }
+import ./roles { Role }
+import ./state { State }
+
+fn is_by_coordinator(tx: Tx) -> Bool { tx.role >= Role.coordinator.rank() }
+
+pub fn names_are_protected(before: State, after: State, tx: Tx) -> Bool {
+  after.names.all_changes(before.names, (id, _, _) => id == tx.user_id or is_by_coordinator(tx))
+}
+
+pub fn coordinators_run_the_office(before: State, after: State, tx: Tx) -> Bool {
+  after.memberships.all_changes(before.memberships, (_, _, _) => is_by_coordinator(tx))
+}
