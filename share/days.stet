@@ -2,7 +2,7 @@
 import time
 
 // A count of days from January 1, 1970. Cycles and deadlines are then plain arithmetic.
-pub type Day = Int
+pub type Day = time.DayNumber
 
 pub fn from_date(date: time.Date) -> Day { date.day_number() }
 pub fn to_date(day: Day) -> time.Date { time.Date.from_day_number(day) }

@@ -1,0 +1,7 @@
+// The co-op's numbers. Standings are replayed from history, so changing one rewrites the past too.
+
+// Each member owes one shift in each cycle.
+pub const cycle_days = 28
+
+// How long there is to make up a shift, once its cycle has ended.
+pub const grace_days = 14

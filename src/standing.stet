@@ -1,0 +1,84 @@
+// Works out a member's standing on any day from their history. No standing is ever saved.
+import ../share/days { Day }
+import ../share/policy { grace_days }
+import ./history { History, Visit }
+
+pub type Standing =
+  | good(next_due: Day)
+  | owes(deadline: Day)
+  | makeup_booked(deadline: Day)  // The deadline may have passed.
+  | suspended(deadline: Day)
+
+pub fn Standing.may_shop(self) -> Bool { self is not :suspended(_) }
+
+// The standing at the end of `day`, or so far if that's today.
+pub fn on(history: History, day: Day) -> Standing {
+  spec worked = history.shifts_worked(day)
+  spec last_day = deadline(history, day)
+
+  claim (result is :good(_)) == (worked >= history.shifts_due(history.cycles_ended(day)))
+  claim (result is :suspended(_))
+    == (result is not :good(_)
+      and day > last_day
+      and not history.visits.any(visit => protects(visit, last_day, day)))
+
+  // Nobody is suspended while holding an upcoming makeup that they booked by their deadline.
+  claim every visit in history.visits {
+    if visit.outcome is :pending and visit.booked_on <= min(day, last_day) and day <= visit.day {
+      result.may_shop()
+    }
+  }
+
+  // Nobody is suspended who has worked all the shifts that were due two weeks ago.
+  claim if worked >= history.shifts_due(history.cycles_ended(day - 14)) { result.may_shop() }
+
+  due = history.cycle_end(history.oldest_unsettled(day))
+  if day <= due { return :good(due) }
+
+  limit = deadline(history, day)
+  if history.visits.any(visit => protects(visit, limit, day)) { return :makeup_booked(limit) }
+  if day <= limit { :owes(limit) } else { :suspended(limit) }
+}
+
+// The last day to work or book a makeup for the oldest unsettled cycle.
+fn deadline(history: History, day: Day) -> Day {
+  spec usual = history.cycle_end(history.oldest_unsettled(day)) + 14
+
+  claim result >= usual
+  claim result == usual
+    or history.visits.any(visit => visit.outcome is :called_off(_) and result == visit.day + 14)
+  claim every visit in history.visits {
+    if visit.outcome is :called_off(when) and when <= day and visit.booked_on <= result {
+      result >= visit.day + 14
+    }
+  }
+
+  var limit = history.cycle_end(history.oldest_unsettled(day)) + grace_days
+  while history.visits.first_where(visit => puts_off(visit, limit, day)) is some(called_off) {
+    limit = called_off.day + grace_days
+  }
+
+  limit
+}
+
+// It isn't a member's fault if the co-op calls off their makeup, so they get time to find another.
+fn puts_off(visit: Visit, limit: Day, day: Day) -> Bool {
+  :called_off(when) = visit.outcome else return false
+  when <= day and visit.booked_on <= limit and limit < visit.day + grace_days
+}
+
+fn protects(visit: Visit, limit: Day, day: Day) -> Bool {
+  visit.booked_on <= limit and is_held(visit, day)
+}
+
+// Whether the member had this booking at the end of `day`. One that nobody has marked lasts a while
+// after its shift, since they may well have worked it.
+pub fn is_held(visit: Visit, day: Day) -> Bool {
+  is_over = match visit.outcome {
+    :pending => day > visit.day + grace_days
+    :worked | :missed => day >= visit.day
+    :canceled(when) | :called_off(when) => day >= when
+  }
+
+  visit.booked_on <= day and not is_over
+}
