@@ -1,12 +1,12 @@
 import ./history { Outcome }
 
 // In these tests a member starts on day 0, so their cycles end on days 27, 55, 83 and so on.
-fn having(visits: List<Visit>, excused: List<Int> = []) -> History {
+pub fn having(visits: List<Visit>, excused: List<Int> = []) -> History {
   History { started: 0, excused, visits }
 }
 
-fn visit(booked_on: Day, day: Day, outcome: Outcome) -> Visit { Visit { day, booked_on, outcome } }
-fn worked(day: Day) -> Visit { visit(day, day, :worked) }
+pub fn visit(booked_on: Day, day: Day, outcome: Outcome) -> Visit { Visit { day, booked_on, outcome } }
+pub fn worked(day: Day) -> Visit { visit(day, day, :worked) }
 
 test "someone who never works owes a makeup after four weeks, and is suspended after six" {
   expect on(having([]), each(-5, 0, 27)) == :good(27)
@@ -64,13 +64,13 @@ test "each makeup that the co-op calls off moves the deadline" {
 
 // ## Generated histories
 
-type SmallDay = Int where 0 <= it <= 150
-type Gap = Int where 0 <= it <= 56
-type SmallCycle = Int where 0 <= it <= 5
-type Ending = pending | worked | missed | canceled | called_off
-data Drawn { booked_on: SmallDay, wait: Gap, ending: Ending, ended_after: Gap }
+pub type SmallDay = Int where 0 <= it <= 150
+pub type Gap = Int where 0 <= it <= 56
+pub type SmallCycle = Int where 0 <= it <= 5
+pub type Ending = pending | worked | missed | canceled | called_off
+pub data Drawn { booked_on: SmallDay, wait: Gap, ending: Ending, ended_after: Gap }
 
-fn Drawn.to_visit(self) -> Visit {
+pub fn Drawn.to_visit(self) -> Visit {
   ended_on = @booked_on + min(@ended_after, @wait)
   visit(@booked_on, @booked_on + @wait, match @ending {
     :pending => :pending
