@@ -11,13 +11,21 @@ pub type UserName = state.UserName
 pub fn name_of(db: State, user_id: Str) -> Text { db.names.get(user_id) else "" }
 
 // Who is signed in, and which parts of the app are theirs.
-pub data Me { id: Text, name: Text, is_member: Bool, is_leader: Bool, is_coordinator: Bool }
+pub data Me {
+  id: Text,
+  name: Text,
+  coop_name: Text,
+  is_member: Bool,
+  is_leader: Bool,
+  is_coordinator: Bool,
+}
 
 export query me(user: User, db: State) -> Me {
   caller = access.asking(user)
   Me {
     id: user.id,
     name: name_of(db, user.id),
+    coop_name: db.coop.name,
     is_member: caller.is_member(db),
     is_leader: caller.is_leader(),
     is_coordinator: caller.is_coordinator(),

@@ -10,5 +10,7 @@ pub fn names_are_protected(before: State, after: State, tx: Tx) -> Bool {
 }
 
 pub fn coordinators_run_the_office(before: State, after: State, tx: Tx) -> Bool {
-  after.memberships.all_changes(before.memberships, (_, _, _) => is_by_coordinator(tx))
+  is_allowed = is_by_coordinator(tx)
+  (is_allowed or after.coop == before.coop)
+    and after.memberships.all_changes(before.memberships, (_, _, _) => is_allowed)
 }

@@ -18,7 +18,10 @@ test "only a coordinator can set someone else's name" {
   expect not is_allowed("bo", db => db.names.put("ann", "Ann"))
 }
 
-test "only a coordinator changes a membership" {
+test "only a coordinator changes the settings or a membership" {
+  expect is_allowed("cora", db => db.coop.zone = "Asia/Tokyo")
+  expect not is_allowed("ann", db => db.coop.zone = "Asia/Tokyo")
+
   membership = Membership { number: 101, started: 0 }
   expect is_allowed("cora", db => db.memberships.put("ann", membership))
   expect not is_allowed("ann", db => db.memberships.put("ann", membership))

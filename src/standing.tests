@@ -5,7 +5,10 @@ pub fn having(visits: List<Visit>, excused: List<Int> = []) -> History {
   History { started: 0, excused, visits }
 }
 
-pub fn visit(booked_on: Day, day: Day, outcome: Outcome) -> Visit { Visit { day, booked_on, outcome } }
+pub fn visit(booked_on: Day, day: Day, outcome: Outcome) -> Visit {
+  Visit { day, booked_on, outcome }
+}
+
 pub fn worked(day: Day) -> Visit { visit(day, day, :worked) }
 
 test "someone who never works owes a makeup after four weeks, and is suspended after six" {

@@ -4,12 +4,18 @@ import server/members
 import server/saved_state
 import server/store
 import ../share/days { Day }
+import ./clock { WallTime }
 import ./roles { Role }
 import ./rules
 
 // A form shows the message that follows each `where`.
 pub type UserName = Text
   where not it.is_blank() and it.char_count() <= 100, "Enter a name of up to 100 characters."
+
+pub type Title = Text
+  where not it.is_blank() and it.char_count() <= 60, "Enter a name of up to 60 characters."
+
+pub data Coop { name: Title = "Our Food Co-op", zone: Text = "UTC" }
 
 // Having an account isn't enough to shop or to work. A coordinator has to enroll its owner.
 pub data Membership {
@@ -19,12 +25,16 @@ pub data Membership {
 }
 
 pub type State {
+  pub coop: Coop = Coop {},
+
   // By account id. Show these to others, and not email addresses.
   pub names: store.Table<Text, UserName> = store.Table(),
   pub memberships: store.Table<Text, Membership> = store.Table(),  // by account id
 }
 
 pub State is store.Tables
+
+pub fn State.wall_time(self, now: Moment) -> WallTime { clock.wall_time(@coop.zone, now) }
 
 pub const database = saved_state.Database<State>.new()
 
@@ -47,7 +57,7 @@ pub State is saved_state.Stored {
   // nothing is saved. Each with a `proved require` line is also proved of every mutation.
   fn rules(before: State, after: State, edit tx: saved_state.Tx) {
     // A new table won't compile until it's listed here, as a reminder to give it a rule.
-    State { names: _, memberships: _ } = after
+    State { coop: _, names: _, memberships: _ } = after
 
     tx.guard_rule(
       "only a coordinator can set someone else's name",
@@ -55,7 +65,7 @@ pub State is saved_state.Stored {
     )
 
     kept_office = tx.keeps_rule(
-      "only a coordinator changes a membership",
+      "only a coordinator changes the settings or a membership",
       rules.coordinators_run_the_office(before, after, tx),
     )
     proved require kept_office

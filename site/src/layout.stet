@@ -2,6 +2,8 @@
 import avatar { Avatar }
 import icons { Icon }
 import router
+import widgets/dialog
+import widgets/toasts
 import ../../src/account
 import ./sign_in { SignInAgain }
 
@@ -30,11 +32,12 @@ pub view Shell(children: view()) in Layout {
 
   <div class="shell side">
     <header>
-      <a class="brand" href="/"><Icon name={icons.carrot}/>"Shift Book"</a>
+      <a class="brand" href="/"><Icon name={icons.carrot}/>{@me.coop_name}</a>
       <nav>
         <NavLink section="" label="Home" icon={icons.house}/>
         if @me.is_coordinator {
           <NavLink section="people" label="Accounts" icon={icons.key_round}/>
+          <NavLink section="settings" label="Settings" icon={icons.settings}/>
         }
       </nav>
       <div class="row">
@@ -47,6 +50,8 @@ pub view Shell(children: view()) in Layout {
     </header>
     <main class="flow">children()</main>
   </div>
+  <dialog.ConfirmDialog/>
+  <toasts.ToastList/>
 }
 
 view NavLink(section: Str, label: Str, icon: icons.Drawing) {
