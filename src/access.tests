@@ -30,7 +30,7 @@ test "only coordinators can tell what a member's email address is" with scenario
   })
 }
 
-const only_for_coordinators: List<Text> = ["/_calls/coop/*", "/_calls/people/*"]
+const only_for_coordinators: List<Text> = ["/_calls/coop/*", "/_calls/people/*", "/_calls/shifts/*"]
 
 // This is called for each of two users, on one server. If the test can't make an export work, it
 // prints a line to add here, and a release waits for that.

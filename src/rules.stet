@@ -13,4 +13,13 @@ pub fn coordinators_run_the_office(before: State, after: State, tx: Tx) -> Bool 
   is_allowed = is_by_coordinator(tx)
   (is_allowed or after.coop == before.coop)
     and after.memberships.all_changes(before.memberships, (_, _, _) => is_allowed)
+    and after.shifts.all_changes(before.shifts, (_, _, _) => is_allowed)
+}
+
+pub fn shifts_stay(before: State, after: State) -> Bool {
+  after.shifts.all_changes(before.shifts, (_, old_shift, new_shift) => {
+    was = old_shift else return true
+    now = new_shift else return false
+    now.slot == was.slot and (was.called_off_on is none or now.called_off_on == was.called_off_on)
+  })
 }

@@ -1,13 +1,34 @@
 // These tests break each rule on purpose. The mutations never do, so nothing else would notice if a
 // rule were weakened or removed.
+import time
 import server/saved_state
-import ./state { Membership }
+import ./state { Membership, Plan, Shift, Slot }
+
+// It's noon on day 100.
+const now = Moment.epoch() + 24h * 100 + 12h
+
+// A morning shift that Lee leads, with two open places and one that's kept.
+fn shift_on(day: Int) -> Shift {
+  starts = time.TimeOfDay { hour: 9, minute: 0, second: 0, ms: 0 }
+  Shift {
+    slot: Slot { day, starts, ends: starts.plus(2h) },
+    plan: Plan { title: "Produce", notes: "", leader_id: "lee", places: 3, kept: 1 },
+  }
+}
+
+fn sample_state() -> State {
+  var db = State {}
+  db.shifts.put("past", shift_on(99))
+  db.shifts.put("next", shift_on(101))
+  db.shifts.put("off", Shift { ..shift_on(102), called_off_on: 98 })
+  db
+}
 
 // Returns whether the rules let this person make this edit. Cora is the coordinator.
 fn is_allowed(user_id: Str, make_edit: fn(edit State)) -> Bool {
   role: Role = if user_id == "cora" { :coordinator } else { :member }
-  before = State {}
-  var after = copy before, tx = saved_state.fake_tx(user_id, Moment.epoch(), role.rank())
+  before = sample_state()
+  var after = copy before, tx = saved_state.fake_tx(user_id, now, role.rank())
   make_edit(edit after)
   saved_state.run_rules(before, after, edit tx)
   tx.broken_rule is none
@@ -18,11 +39,25 @@ test "only a coordinator can set someone else's name" {
   expect not is_allowed("bo", db => db.names.put("ann", "Ann"))
 }
 
-test "only a coordinator changes the settings or a membership" {
+test "only a coordinator changes the settings, a membership or a shift" {
   expect is_allowed("cora", db => db.coop.zone = "Asia/Tokyo")
   expect not is_allowed("ann", db => db.coop.zone = "Asia/Tokyo")
 
   membership = Membership { number: 101, started: 0 }
   expect is_allowed("cora", db => db.memberships.put("ann", membership))
   expect not is_allowed("ann", db => db.memberships.put("ann", membership))
+
+  expect is_allowed("cora", db => db.shifts.put("new", shift_on(105)))
+  expect not is_allowed("lee", db => db.shifts.put("new", shift_on(105)))
+}
+
+test "a shift is never moved, erased or put back on" {
+  expect is_allowed("cora", db => db.shifts.put("next", Shift {
+    ..shift_on(101),
+    called_off_on: 100,
+  }))
+
+  expect not is_allowed("cora", db => db.shifts.put("next", shift_on(102)))
+  expect not is_allowed("cora", db => db.shifts.remove("next"))
+  expect not is_allowed("cora", db => db.shifts.put("off", shift_on(102)))
 }

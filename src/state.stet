@@ -1,5 +1,6 @@
 // What the server saves. Rows are held in memory, and each change is synced to a log on disk before
 // the reply is sent. The rules that every change has to follow are at the end.
+import time
 import server/members
 import server/saved_state
 import server/store
@@ -24,12 +25,34 @@ pub data Membership {
   has_left: Bool = false,
 }
 
+pub type Notes = Text where it.char_count() <= 500, "Keep this to 500 characters."
+pub type PlaceCount = Int where 1 <= it <= 200, "Choose from 1 to 200 places."
+pub type KeptCount = Int where 0 <= it <= 200, "Keep from 0 to 200 places."
+
+// When a shift is, by the co-op's wall clock.
+pub data Slot { day: Day, starts: time.TimeOfDay, ends: time.TimeOfDay }
+
+pub fn Slot.has_started(self, now: WallTime) -> Bool { (@day, @starts) <= (now.day, now.time) }
+
+// The part of a shift that can be edited. Of its `places`, `kept` are for members who are behind.
+pub data Plan { title: Title, notes: Notes, leader_id: Text?, places: PlaceCount, kept: KeptCount }
+  where kept <= places
+
+pub data Shift { slot: Slot, plan: Plan, called_off_on: Day? = none }
+
+pub data ShiftIndexes { day: store.Index<Int> }
+
+pub ShiftIndexes is store.Indexes<Text, Shift> {
+  fn add_keys(edit self, _id: Text, shift: Shift) { @day.add(shift.slot.day) }
+}
+
 pub type State {
   pub coop: Coop = Coop {},
 
   // By account id. Show these to others, and not email addresses.
   pub names: store.Table<Text, UserName> = store.Table(),
   pub memberships: store.Table<Text, Membership> = store.Table(),  // by account id
+  pub shifts: store.Table<Text, Shift, store.InMemory, ShiftIndexes> = store.Table(),
 }
 
 pub State is store.Tables
@@ -57,7 +80,7 @@ pub State is saved_state.Stored {
   // nothing is saved. Each with a `proved require` line is also proved of every mutation.
   fn rules(before: State, after: State, edit tx: saved_state.Tx) {
     // A new table won't compile until it's listed here, as a reminder to give it a rule.
-    State { coop: _, names: _, memberships: _ } = after
+    State { coop: _, names: _, memberships: _, shifts: _ } = after
 
     tx.guard_rule(
       "only a coordinator can set someone else's name",
@@ -65,9 +88,15 @@ pub State is saved_state.Stored {
     )
 
     kept_office = tx.keeps_rule(
-      "only a coordinator changes the settings or a membership",
+      "only a coordinator changes the settings, a membership or a shift",
       rules.coordinators_run_the_office(before, after, tx),
     )
     proved require kept_office
+
+    kept_shifts = tx.keeps_rule(
+      "a shift is never moved, erased or put back on",
+      rules.shifts_stay(before, after),
+    )
+    proved require kept_shifts
   }
 }

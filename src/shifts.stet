@@ -1,0 +1,116 @@
+// Posting shifts, editing them and calling them off, which only coordinators do.
+import calls { Edit }
+import time
+import server/backend { Staff, Tx }
+import ../share/days
+import ./access
+import ./roles { Role }
+import ./state { KeptCount, Notes, PlaceCount, Plan, Shift, Slot, State, Title }
+
+pub data Details {
+  title: Title,
+  notes: Notes = "",
+  leader_id: Text? = none,
+  places: PlaceCount = 6,
+  kept: KeptCount = 1,
+}
+
+pub type Weeks = Int where 1 <= it <= 26, "Choose from 1 to 26 weeks."
+
+pub data When {
+  date: time.Date,
+  starts: time.TimeOfDay,
+  ends: time.TimeOfDay,
+  weeks: Weeks = 1,
+  is_past: Bool = false,  // The coordinator means to copy a past shift from a paper book.
+}
+
+// Posts the same shift for each of some weeks, and returns their ids.
+export mutation post(
+  _: Staff,
+  edit db: State,
+  edit tx: Tx,
+  details: Details,
+  when: When,
+) -> List<Text> {
+  (plan, first) = (checked_plan(tx, details), checked_slot(db, tx, when))
+  var ids = List<Text>()
+  for week in 0..when.weeks {
+    invariant every other: Text {
+      if (old db).shifts.has(other) { identical(db.shifts.row(other), (old db).shifts.row(other)) }
+    }
+
+    id = tx.new_id()
+    db.shifts.insert(id, Shift { slot: Slot { ..first, day: first.day + 7 * week }, plan })
+    ids.push(id)
+  }
+
+  ids
+}
+
+fn checked_slot(db: State, tx: Tx, when: When) -> Slot {
+  if when.ends <= when.starts {
+    fail calls.invalid("A shift has to end after it starts, on the same day.", field: "ends")
+  }
+
+  now = db.wall_time(tx.now)
+  slot = Slot { day: days.from_date(when.date), starts: when.starts, ends: when.ends }
+  if (slot.day - now.day).abs() > 366 {
+    fail calls.invalid("Choose a date within a year of today.", field: "date")
+  }
+
+  if slot.has_started(now) and not when.is_past {
+    fail calls.invalid("That time has already passed.", field: "date")
+  }
+
+  slot
+}
+
+fn checked_plan(tx: Tx, details: Details) -> Plan {
+  Details { title, notes, leader_id, places, kept } = details
+  if kept > places {
+    fail calls.invalid("You can't keep more places than the shift has.", field: "kept")
+  }
+
+  if leader_id is some(id) and not can_lead(tx, id) {
+    fail calls.invalid("That person isn't a squad leader.", field: "leader_id")
+  }
+
+  Plan { title, notes, leader_id, places, kept }
+}
+
+fn can_lead(tx: Tx, id: Str) -> Bool {
+  tx.members.get(id) is some(account)
+    and account.role >= Role.leader.rank()
+    and not account.disabled
+}
+
+fn details_of(plan: Plan) -> Details {
+  Plan { title, notes, leader_id, places, kept } = plan
+  Details { title, notes, leader_id, places, kept }
+}
+
+export query details(staff: Staff, db: State, id: Text) -> Details {
+  details_of(access.shift(db, access.coordinating(staff), id).plan)
+}
+
+export mutation update(
+  staff: Staff,
+  edit db: State,
+  edit tx: Tx,
+  id: Text,
+  change: Edit<Details>,
+) -> Details {
+  var shift = access.shift(db, access.coordinating(staff), id)
+  shift.plan = checked_plan(tx, change.over(details_of(shift.plan)))
+  db.shifts.put(id, shift)
+  details_of(shift.plan)
+}
+
+export mutation call_off(staff: Staff, edit db: State, edit tx: Tx, id: Text) {
+  var shift = access.shift(db, access.coordinating(staff), id)
+  if shift.called_off_on is not none { return }
+
+  shift.called_off_on = db.wall_time(tx.now).day
+  db.shifts.put(id, shift)
+}
