@@ -1,14 +1,15 @@
 // Who may see and do what. Queries and mutations get their rows from these functions, and don't
 // test the caller themselves. An export that takes `Staff` is only for coordinators.
 import calls
-import server/backend { Staff, User }
+import server/backend { Staff, Tx, User }
 import ./roles { Role }
-import ./state { Shift, State }
+import ./state { Booking, Membership, Shift, State }
 
 // Whoever is making a call. Only this module can make one, so no export can ask as someone else.
 pub type Caller { pub readonly id: Text, rank: Int }
 
 pub fn asking(user: User) -> Caller { Caller { id: user.id, rank: user.role } }
+pub fn acting(tx: Tx) -> Caller { Caller { id: tx.user_id, rank: tx.role } }
 pub fn coordinating(staff: Staff) -> Caller { Caller { id: staff.id, rank: staff.role } }
 
 pub fn Caller.is_coordinator(self) -> Bool { @rank >= Role.coordinator.rank() }
@@ -30,4 +31,23 @@ fn check_is_in(db: State, caller: Caller) {
 pub fn shift(db: State, caller: Caller, id: Str) -> Shift {
   check_is_in(db, caller)
   db.shifts.get(id) else fail calls.not_found("There's no such shift.")
+}
+
+// ## A member's own affairs
+// Anyone else is told that there's no such thing, so they can't tell what exists.
+
+fn Caller.may_act_for(self, member_id: Str) -> Bool { @id == member_id or @is_coordinator() }
+
+pub fn membership(db: State, caller: Caller, member_id: Str) -> Membership {
+  claim if succeeds {
+    caller.id == member_id or caller.rank >= Role.coordinator.rank()
+  }
+
+  if caller.may_act_for(member_id) and db.memberships.get(member_id) is some(found) { return found }
+  fail calls.not_found("There's no such member.")
+}
+
+pub fn booking(db: State, caller: Caller, id: Str) -> Booking {
+  if db.bookings.get(id) is some(found) and caller.may_act_for(found.member_id) { return found }
+  fail calls.not_found("There's no such booking.")
 }

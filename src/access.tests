@@ -2,6 +2,7 @@ import server/access_test { Customer }
 import server/scenarios { anonymous }
 import server/two_worlds
 import ./account { joined, signed_in }
+import ./helpers { at, enrolled, post }
 import ./main { play }
 import ./people { invited }
 
@@ -12,6 +13,7 @@ test "each route keeps users apart" with scenarios {
   access_test.run(play, set_up_users, [
     :shared("/_calls/account/join"),
     :shared("/_calls/reset/*"),
+    :shared_input("/_calls/bookings/sign_up", "shift_id"),
   ])
 }
 
@@ -30,20 +32,24 @@ test "only coordinators can tell what a member's email address is" with scenario
   })
 }
 
-const only_for_coordinators: List<Text> = ["/_calls/coop/*", "/_calls/people/*", "/_calls/shifts/*"]
+const only_for_coordinators: List<Text> = [
+  "/_calls/coop/*", "/_calls/people/*", "/_calls/roster/*", "/_calls/shifts/*",
+]
 
 // This is called for each of two users, on one server. If the test can't make an export work, it
 // prints a line to add here, and a release waits for that.
 fn set_up_users(name: Str) -> Customer {
-  (user, signed_out, admin) = (joined(name), joined("old-{name}"), signed_in("admin"))
+  (member, signed_out, admin) = (enrolled(name), joined("old-{name}"), signed_in("admin"))
   expect signed_out.post("/_calls/sign_out", "").status() == 204
-  ((leader, _), (leaver, leaver_id)) =
-    (invited("leader-{name}", :leader), invited("left-{name}", :coordinator))
+  (leader, leaver) =
+    (enrolled("leader-{name}", role: :leader), enrolled("left-{name}", role: :coordinator))
+  _ = member.sign_up(post(admin, "Produce", at(1), leader_id: leader.id))
+  _ = post(admin, "Dairy", at(2))
   Customer {
-    people: [user],
-    staff: [copy admin, copy leader],  // They may see other users' data.
+    people: [member.client],
+    staff: [copy admin, copy leader.client],  // They may see other users' data.
     staff_only: only_for_coordinators,
-    refused: [(signed_out, "/_calls/account/me"), (leader, only_for_coordinators.join(" "))],
-    leavers: [(leaver, admin.new_call(Server.people.set_disabled(leaver_id, true)))],
+    refused: [(signed_out, "/_calls/account/me"), (leader.client, only_for_coordinators.join(" "))],
+    leavers: [(leaver.client, admin.new_call(Server.people.set_disabled(leaver.id, true)))],
   }
 }

@@ -1,7 +1,7 @@
 // What each rule in `State.rules` means. They're given the State before a change and after it.
 import server/saved_state { Tx }
 import ./roles { Role }
-import ./state { State }
+import ./state { Place, State }
 
 fn is_by_coordinator(tx: Tx) -> Bool { tx.role >= Role.coordinator.rank() }
 
@@ -22,4 +22,46 @@ pub fn shifts_stay(before: State, after: State) -> Bool {
     now = new_shift else return false
     now.slot == was.slot and (was.called_off_on is none or now.called_off_on == was.called_off_on)
   })
+}
+
+pub fn bookings_stay(before: State, after: State, tx: Tx) -> Bool {
+  after.bookings.all_changes(before.bookings, (_, old_booking, new_booking) => {
+    now = new_booking else return false
+    was = old_booking else return now.booked_on == before.wall_time(tx.now).day
+    (now.member_id, now.shift_id, now.place, now.booked_on)
+        == (was.member_id, was.shift_id, was.place, was.booked_on)
+      and (was.canceled_on is none or now.canceled_on == was.canceled_on)
+  })
+}
+
+pub fn members_book_for_themselves(before: State, after: State, tx: Tx) -> Bool {
+  after.bookings.all_new_values(
+    before.bookings,
+    booking => (booking.member_id, booking.canceled_on),
+    ((member_id, _)) => member_id == tx.user_id or is_by_coordinator(tx),
+  )
+}
+
+// A shift can be overbooked by adding a booking, or by taking places away.
+pub fn places_suffice(before: State, after: State) -> Bool {
+  bookings_fit = after.bookings.all_new_values(
+    before.bookings,
+    booking => (booking.shift_id, booking.place, booking.canceled_on),
+    ((shift_id, place, canceled_on)) => canceled_on is not none or fits(after, shift_id, place),
+  )
+
+  shifts_fit = after.shifts.all_changes(before.shifts, (id, old_shift, new_shift) => {
+    was = old_shift else return true
+    new_shift?.plan == was.plan or (fits(after, id, :open) and fits(after, id, :kept))
+  })
+
+  bookings_fit and shifts_fit
+}
+
+fn fits(db: State, shift_id: Str, place: Place) -> Bool {
+  plan = db.shifts.get(shift_id)?.plan else return false
+  match place {
+    :open => db.bookings.count_by(it => it.open, shift_id) <= plan.places - plan.kept
+    :kept => db.bookings.count_by(it => it.kept, shift_id) <= plan.kept
+  }
 }

@@ -2,7 +2,7 @@
 // rule were weakened or removed.
 import time
 import server/saved_state
-import ./state { Membership, Plan, Shift, Slot }
+import ./state { Booking, Membership, Plan, Shift, Slot }
 
 // It's noon on day 100.
 const now = Moment.epoch() + 24h * 100 + 12h
@@ -16,11 +16,16 @@ fn shift_on(day: Int) -> Shift {
   }
 }
 
+fn booking(member_id: Str, shift_id: Str = "next", place: Place = :open) -> Booking {
+  Booking { member_id, shift_id, place, booked_on: 100 }
+}
+
 fn sample_state() -> State {
   var db = State {}
   db.shifts.put("past", shift_on(99))
   db.shifts.put("next", shift_on(101))
   db.shifts.put("off", Shift { ..shift_on(102), called_off_on: 98 })
+  db.bookings.put("ann-next", booking("ann"))
   db
 }
 
@@ -60,4 +65,33 @@ test "a shift is never moved, erased or put back on" {
   expect not is_allowed("cora", db => db.shifts.put("next", shift_on(102)))
   expect not is_allowed("cora", db => db.shifts.remove("next"))
   expect not is_allowed("cora", db => db.shifts.put("off", shift_on(102)))
+}
+
+test "a booking is never backdated, moved or erased" {
+  expect not is_allowed("bo", db => db.bookings.put("2", Booking {
+    ..booking("bo"),
+    booked_on: 99,
+  }))
+
+  expect not is_allowed("ann", db => db.bookings.put("ann-next", booking("ann", "past")))
+  expect not is_allowed("cora", db => db.bookings.remove("ann-next"))
+}
+
+test "only its member or a coordinator makes or cancels a booking" {
+  expect is_allowed(each("bo", "cora"), db => db.bookings.put("2", booking("bo")))
+  expect not is_allowed(each("ann", "lee"), db => db.bookings.put("2", booking("bo")))
+
+  canceled = Booking { ..booking("ann"), canceled_on: 100 }
+  expect is_allowed(each("ann", "cora"), db => db.bookings.put("ann-next", canceled))
+  expect not is_allowed(each("bo", "lee"), db => db.bookings.put("ann-next", canceled))
+}
+
+test "no shift is overbooked" {
+  expect not is_allowed("cora", db => {
+    for name in ["bo", "cy"] { db.bookings.put(name, booking(name)) }
+  })
+
+  expect not is_allowed("cora", db => {
+    _ = db.shifts.update("next", shift => { shift.plan.kept = 3 })
+  })
 }

@@ -4,6 +4,7 @@ import time
 import server/backend { Staff, Tx }
 import ../share/days
 import ./access
+import ./places { Places }
 import ./roles { Role }
 import ./state { KeptCount, Notes, PlaceCount, Plan, Shift, Slot, State, Title }
 
@@ -103,8 +104,21 @@ export mutation update(
 ) -> Details {
   var shift = access.shift(db, access.coordinating(staff), id)
   shift.plan = checked_plan(tx, change.over(details_of(shift.plan)))
+  check_has_room(places.on_shift(db, id, shift.plan))
   db.shifts.put(id, shift)
   details_of(shift.plan)
+}
+
+fn check_has_room(room: Places) {
+  if room.open_left < 0 {
+    taken = room.open - room.open_left
+    fail calls.invalid("There have to be enough open places for the {taken} already taken.")
+  }
+
+  if room.kept_left < 0 {
+    taken = room.kept - room.kept_left
+    fail calls.invalid("There have to be enough kept places for the {taken} already taken.")
+  }
 }
 
 export mutation call_off(staff: Staff, edit db: State, edit tx: Tx, id: Text) {

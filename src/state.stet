@@ -46,6 +46,36 @@ pub ShiftIndexes is store.Indexes<Text, Shift> {
   fn add_keys(edit self, _id: Text, shift: Shift) { @day.add(shift.slot.day) }
 }
 
+pub type Place = open | kept
+
+// A canceled booking stays, since it may explain a past standing.
+pub data Booking {
+  member_id: Text,
+  shift_id: Text,
+  place: Place,
+  booked_on: Day,
+  canceled_on: Day? = none,
+}
+
+// All but `member` leave out the bookings that were canceled.
+pub data BookingIndexes {
+  member: store.Index<Text>,
+  seat: store.Index<(Text, Text)>,  // by shift and member
+  open: store.Index<Text>,          // by shift
+  kept: store.Index<Text>,          // by shift
+}
+
+pub BookingIndexes is store.Indexes<Text, Booking> {
+  fn add_keys(edit self, _id: Text, booking: Booking) {
+    @member.add(booking.member_id)
+    if booking.canceled_on is not none { return }
+
+    @seat.add_unique((booking.shift_id, booking.member_id))
+    if booking.place is :open { @open.add(booking.shift_id) }
+    if booking.place is :kept { @kept.add(booking.shift_id) }
+  }
+}
+
 pub type State {
   pub coop: Coop = Coop {},
 
@@ -53,11 +83,21 @@ pub type State {
   pub names: store.Table<Text, UserName> = store.Table(),
   pub memberships: store.Table<Text, Membership> = store.Table(),  // by account id
   pub shifts: store.Table<Text, Shift, store.InMemory, ShiftIndexes> = store.Table(),
+  pub bookings: store.Table<Text, Booking, store.InMemory, BookingIndexes> = store.Table(),
 }
 
 pub State is store.Tables
 
 pub fn State.wall_time(self, now: Moment) -> WallTime { clock.wall_time(@coop.zone, now) }
+
+pub fn State.shift_of(self, booking: Booking) -> Shift {
+  @shifts.get(booking.shift_id) else panic("a shift is never erased")
+}
+
+// The member's booking on this shift and its id, unless they've canceled.
+pub fn State.seat(self, shift_id: Str, member_id: Str) -> (Text, Booking)? {
+  @bookings.find(it => it.seat, (shift_id, member_id))
+}
 
 pub const database = saved_state.Database<State>.new()
 
@@ -80,7 +120,7 @@ pub State is saved_state.Stored {
   // nothing is saved. Each with a `proved require` line is also proved of every mutation.
   fn rules(before: State, after: State, edit tx: saved_state.Tx) {
     // A new table won't compile until it's listed here, as a reminder to give it a rule.
-    State { coop: _, names: _, memberships: _, shifts: _ } = after
+    State { coop: _, names: _, memberships: _, shifts: _, bookings: _ } = after
 
     tx.guard_rule(
       "only a coordinator can set someone else's name",
@@ -98,5 +138,23 @@ pub State is saved_state.Stored {
       rules.shifts_stay(before, after),
     )
     proved require kept_shifts
+
+    kept_dates = tx.keeps_rule(
+      "a booking is never backdated, moved or erased",
+      rules.bookings_stay(before, after, tx),
+    )
+    proved require kept_dates
+
+    kept_own_bookings = tx.keeps_rule(
+      "only its member or a coordinator makes or cancels a booking",
+      rules.members_book_for_themselves(before, after, tx),
+    )
+    proved require kept_own_bookings
+  }
+
+  // A new release also tests this on the rows that it starts with.
+  fn invariants(before: State, after: State, edit checks: saved_state.Checks) {
+    kept_places = checks.keeps_rule("no shift is overbooked", rules.places_suffice(before, after))
+    proved require kept_places
   }
 }

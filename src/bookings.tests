@@ -1,0 +1,84 @@
+import tasks
+import server/scenarios { kill, start, wait }
+import ./account { joined, signed_in }
+import ./helpers { at, enrolled, post }
+import ./main { play }
+import ./shifts { Details }
+
+with scenarios
+
+test "five members race for three places, and exactly three get one" {
+  play(() => {
+    simulate(only: [], () => {
+      shift = post(signed_in("admin"), "Produce", at(1), places: 3)
+      racers = ["ann", "bo", "cy", "di", "ed"].map(name => enrolled(name))
+      replies = tasks.map_index(racers.size, i => {
+        racers[i].client.post_call(Server.bookings.sign_up(shift, racers[i].id))
+      })
+
+      expect replies.count(reply => reply.status() == 200) == 3
+      expect replies.count(reply => reply.contains("This shift is full.")) == 2
+    })
+  })
+}
+
+test "a sign-up that's sent again after a restart takes one place" {
+  play(() => {
+    (shift, ann) = (post(signed_in("admin"), "Produce", at(1), places: 2), enrolled("ann"))
+    same_call = ann.client.with_header("idempotency-key", "k1")
+    _ = same_call.send(Server.bookings.sign_up(shift, ann.id))
+    kill()
+    start([])
+    expect same_call.send(Server.bookings.sign_up(shift, ann.id)) == :open
+    expect ann.sign_up(shift) fails e and e.message == "Already signed up for this shift."
+    expect enrolled("bo").sign_up(shift) == :open
+  })
+}
+
+test "sign-up is open from eight weeks before a shift until it starts or is called off" {
+  play(() => {
+    (cora, ann) = (signed_in("admin"), enrolled("ann"))
+    expect ann.sign_up(post(cora, "Far", at(56))) == :open
+    expect ann.sign_up(post(cora, "Too far", at(57))) fails e
+      and e.message == "Sign-up opens on Tue, Mar 2."
+
+    (soon, off) = (post(cora, "Soon", at(0, hour: 10)), post(cora, "Off", at(3)))
+    cora.send(Server.shifts.call_off(off))
+    wait(1h)
+    expect ann.sign_up(soon) fails e and e.message == "This shift has already started."
+    expect ann.sign_up(off) fails e and e.message == "This shift has been called off."
+  })
+}
+
+test "a member can work two shifts in a row, but not two at once" {
+  play(() => {
+    (cora, ann) = (signed_in("admin"), enrolled("ann"))
+    _ = ann.sign_up(post(cora, "Produce", at(1, hour: 10)))
+    expect ann.sign_up(post(cora, "Dairy", at(1, hour: each(9, 11)))) fails e
+      and e.message == "Already signed up for Produce at that time."
+    expect ann.sign_up(post(cora, "Bulk", at(1, hour: each(8, 12)))) == :open
+  })
+}
+
+test "only a coordinator signs someone else up, and a stranger can't sign up at all" {
+  play(() => {
+    (cora, ann, bo, mal) = (signed_in("admin"), enrolled("ann"), enrolled("bo"), joined("mal"))
+    shift = post(cora, "Produce", at(1))
+    expect bo.client.send(Server.bookings.sign_up(shift, ann.id)) fails e and e.kind is :not_found
+    expect mal.send(Server.bookings.sign_up(shift, mal.send(Server.account.me()).id)) fails e
+      and e.message == "A coordinator has to enroll you first."
+    expect cora.send(Server.bookings.sign_up(shift, ann.id)) == :open
+  })
+}
+
+test "a shift can't be cut below the places that are taken" {
+  play(() => {
+    cora = signed_in("admin")
+    shift = post(cora, "Produce", at(1), places: 3)
+    for name in ["ann", "bo"] { _ = enrolled(name).sign_up(shift) }
+    saved = cora.send(Server.shifts.details(shift))
+    smaller = each(Details { ..saved, places: 1 }, Details { ..saved, kept: 2 })
+    expect cora.send(Server.shifts.update(shift, calls.Edit.of(saved, smaller))) fails e
+      and e.message == "There have to be enough open places for the 2 already taken."
+  })
+}

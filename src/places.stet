@@ -1,0 +1,72 @@
+// Which place on a shift a member can have, if any. The schedule and signing up both ask this, so
+// the page offers just what the server would give.
+import ../share/days { Day }
+import ../share/policy { booking_days }
+import ./clock { WallTime }
+import ./state { Place, Plan, Shift, Slot, State }
+
+pub data Places { open: Int, kept: Int, open_left: Int, kept_left: Int }
+
+pub fn on_shift(db: State, shift_id: Str, plan: Plan) -> Places {
+  open = plan.places - plan.kept
+  Places {
+    open,
+    kept: plan.kept,
+    open_left: open - db.bookings.count_by(it => it.open, shift_id),
+    kept_left: plan.kept - db.bookings.count_by(it => it.kept, shift_id),
+  }
+}
+
+pub type Refusal =
+  | called_off
+  | started
+  | too_early(opens: Day)
+  | already_on
+  | clash(title: Text)
+  | full
+  | only_kept
+
+pub type Offer = place(Place) | refused(Refusal)
+
+pub fn offer(db: State, member_id: Str, shift_id: Str, shift: Shift, now: WallTime) -> Offer {
+  if shift.called_off_on is not none { return :refused(:called_off) }
+  if shift.slot.has_started(now) { return :refused(:started) }
+  if shift.slot.day > now.day + booking_days {
+    return :refused(:too_early(shift.slot.day - booking_days))
+  }
+
+  if conflict(db, member_id, shift_id, shift.slot) is some(refusal) { return :refused(refusal) }
+  choose(on_shift(db, shift_id, shift.plan))
+}
+
+fn choose(places: Places) -> Offer {
+  if places.open_left > 0 { return :place(:open) }
+  :refused(if places.kept_left > 0 { :only_kept } else { :full })
+}
+
+// Says if the member is on this shift, or on another at the same time.
+pub fn conflict(db: State, member_id: Str, shift_id: Str, slot: Slot) -> Refusal? {
+  if db.seat(shift_id, member_id) is not none { return :already_on }
+  for row in db.shifts.all_with_key(it => it.day, slot.day) {
+    other = row.value()
+    overlaps = other.slot.starts < slot.ends and slot.starts < other.slot.ends
+    if overlaps and other.called_off_on is none and db.seat(row.key(), member_id) is not none {
+      return :clash(other.plan.title)
+    }
+  }
+
+  none
+}
+
+// These are read by the member, or by someone who is acting for them.
+pub fn Refusal.message(self) -> Text {
+  match self {
+    :called_off => "This shift has been called off."
+    :started => "This shift has already started."
+    :too_early(opens) => "Sign-up opens on {days.short(opens)}."
+    :already_on => "Already signed up for this shift."
+    :clash(title) => "Already signed up for {title} at that time."
+    :full => "This shift is full."
+    :only_kept => "The places left are kept for members who owe a makeup."
+  }
+}

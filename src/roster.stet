@@ -1,0 +1,26 @@
+// Who is a member of the co-op. Only coordinators enroll people.
+import calls
+import time
+import server/backend { Staff, Tx }
+import ../share/days { Day }
+import ./state { Membership, State }
+
+const first_number = 101
+
+export mutation enroll(_: Staff, edit db: State, edit tx: Tx, id: Text, started: time.Date) {
+  account = tx.members.get(id) else fail calls.not_found("That account has been deleted.")
+  if account.disabled { fail calls.invalid("That account is disabled.") }
+  if db.memberships.has(id) { fail calls.invalid("They've already been enrolled.") }
+
+  number = first_number + db.memberships.size()
+  db.memberships.insert(id, Membership { number, started: checked_start(db, tx, started) })
+}
+
+fn checked_start(db: State, tx: Tx, started: time.Date) -> Day {
+  day = days.from_date(started)
+  if (day - db.wall_time(tx.now).day).abs() > 366 {
+    fail calls.invalid("Choose a date within a year of today.", field: "started")
+  }
+
+  day
+}
