@@ -3,7 +3,12 @@
 /* The build works out the page's colors from this one, a leaf green. */
 @palette { color: #3f6b2a; gray: warm }
 
-:root { --font-heading: "Iowan Old Style", Charter, Georgia, serif }
+:root {
+  --font-heading: "Iowan Old Style", Charter, Georgia, serif;
+
+  /* The color of anything to do with a makeup. */
+  --owing: light-dark(#b4690e, #e8a84c);
+}
 
 .form-card { max-width: 32rem }
 

@@ -33,6 +33,16 @@ pub fn shift(db: State, caller: Caller, id: Str) -> Shift {
   db.shifts.get(id) else fail calls.not_found("There's no such shift.")
 }
 
+pub fn shifts_between(
+  db: State,
+  caller: Caller,
+  first_day: Int,
+  last_day: Int,
+) -> List<(Text, Shift)> {
+  check_is_in(db, caller)
+  db.shifts.all_by(it => it.day).from(first_day).through(last_day).to_list()
+}
+
 // ## A member's own affairs
 // Anyone else is told that there's no such thing, so they can't tell what exists.
 

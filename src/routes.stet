@@ -8,6 +8,7 @@ import ./coop
 import ./people
 import ./reset
 import ./roster
+import ./schedule
 import ./shifts
 import ./state { database }
 
@@ -26,6 +27,7 @@ pub fn add(edit router: backend.Router) {
   people.add_routes(edit router)
   reset.add_routes(edit router)
   roster.add_routes(edit router)
+  schedule.add_routes(edit router)
   shifts.add_routes(edit router)
   backend.add_sign_out(edit router, database)
   router.background(() => account_mail.send_codes(database))

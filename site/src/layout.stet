@@ -35,6 +35,9 @@ pub view Shell(children: view()) in Layout {
       <a class="brand" href="/"><Icon name={icons.carrot}/>{@me.coop_name}</a>
       <nav>
         <NavLink section="" label="Home" icon={icons.house}/>
+        if @me.is_member or @me.is_leader {
+          <NavLink section="shifts" label="Shifts" icon={icons.calendar_days}/>
+        }
         if @me.is_coordinator {
           <NavLink section="people" label="Accounts" icon={icons.key_round}/>
           <NavLink section="settings" label="Settings" icon={icons.settings}/>

@@ -1,0 +1,73 @@
+// The pieces of a shift that several screens show.
+import icons { Icon }
+import locale
+import widgets/toasts
+import ../../share/days { Day }
+import ../../src/bookings
+import ../../src/places { Places }
+import ../../src/schedule { Choice, Heading }
+import ../../src/state { Slot }
+
+pub fn hours(slot: Slot) -> Text { "{locale.time(slot.starts)} – {locale.time(slot.ends)}" }
+
+// Tells a shift from all the others, for a button's label.
+pub fn full_name(shift: Heading) -> Text {
+  "{shift.title} on {days.brief(shift.slot.day)} at {locale.time(shift.slot.starts)}"
+}
+
+// A leaf from a desk calendar.
+pub view DateTile(day: Day, is_today: Bool = false) {
+  <time class="date-tile" class.today={is_today} datetime="{days.to_date(day)}">
+    <small>
+      {if is_today { "Today" } else { days.weekday(day).first_bytes(3) }}
+    </small>
+    <b>"{days.to_date(day).day}"</b>
+    <small>{days.month(day).first_bytes(3)}</small>
+  </time>
+}
+
+pub view TimeAndLeader(shift: Heading) {
+  <p class="facts">
+    <span><Icon name={icons.clock}/>{hours(shift.slot)}</span>
+    <span><Icon name={icons.clipboard_list}/>{shift.leader else "No leader yet"}</span>
+  </p>
+}
+
+// A dot for each place, which is filled once it's taken, and the same in words.
+pub view PlaceDots(places: Places) {
+  <div class="places">
+    <div class="dots" aria-hidden="true">
+      for i in 0..places.open key i { <i class.free={i >= places.open - places.open_left}></i> }
+      for i in 0..places.kept key i {
+        <i class="kept" class.free={i >= places.kept - places.kept_left}></i>
+      }
+    </div>
+    <small>{places_left(places)}</small>
+  </div>
+}
+
+fn places_left(places: Places) -> Text {
+  match (places.open_left, places.kept_left) {
+    (0, 0) => "Full"
+    (open, 0) => "{open} open"
+    (0, kept) => "{kept} kept for makeups"
+    (open, kept) => "{open} open, {kept} kept for makeups"
+  }
+}
+
+pub view SignUp(shift: Heading, choice: Choice) {
+  match choice {
+    :sign_up(member_id, place) => <button
+      aria-label="Sign up for {full_name(shift)}"
+      on.click={
+        _ = await Server.bookings.sign_up(shift.id, member_id)
+        toasts.show("You're signed up for {full_name(shift)}.", kind: :success)
+      }
+    >
+      if place is :kept { "Take a kept place" } else { "Sign up" }
+    </button>
+    :signed_up => <p class="success signed-up"><Icon name={icons.check}/>"You're on this shift"</p>
+    :refused(why) => <small class="muted">{why}</small>
+    :nothing => {}
+  }
+}

@@ -1,0 +1,60 @@
+// The schedule that members choose shifts from. It gives counts of places and never who has them,
+// since who took a kept place would show who is behind.
+import time
+import server/backend { Now, User }
+import ../share/days { Day }
+import ./access { Caller }
+import ./account
+import ./clock { WallTime }
+import ./places { Places }
+import ./state { Place, Shift, Slot, State }
+
+pub data Heading { key id: Text, title: Text, slot: Slot, leader: Text?, is_called_off: Bool }
+
+pub fn heading(db: State, id: Str, shift: Shift) -> Heading {
+  Heading {
+    id,
+    title: shift.plan.title,
+    slot: shift.slot,
+    leader: shift.plan.leader_id.map(leader_id => account.name_of(db, leader_id)),
+    is_called_off: shift.called_off_on is not none,
+  }
+}
+
+// What the reader can do about a shift.
+pub type Choice = sign_up(member_id: Text, place: Place) | signed_up | refused(why: Text) | nothing
+
+pub data Listed { shift: Heading, notes: Text, places: Places, has_started: Bool, choice: Choice }
+pub data Fortnight { today: Day, first_day: Day, shifts: List<Listed> }
+
+// Two weeks of shifts in order, starting from today unless `from` says otherwise.
+export query fortnight(user: User, db: State, now: Now, from: time.Date?) -> Fortnight {
+  (caller, wall) = (access.asking(user), db.wall_time(now))
+  first_day = from.map(days.from_date) else wall.day
+  var shifts = List<Listed>()
+  for (id, shift) in access.shifts_between(db, caller, first_day, first_day + 13) {
+    shifts.push(listed(db, caller, id, shift, wall))
+  }
+
+  shifts.sort_by(it => (it.shift.slot.day, it.shift.slot.starts))
+  Fortnight { today: wall.day, first_day, shifts }
+}
+
+fn listed(db: State, caller: Caller, id: Str, shift: Shift, now: WallTime) -> Listed {
+  Listed {
+    shift: heading(db, id, shift),
+    notes: shift.plan.notes,
+    places: places.on_shift(db, id, shift.plan),
+    has_started: shift.slot.has_started(now),
+    choice: choice(db, caller, id, shift, now),
+  }
+}
+
+fn choice(db: State, caller: Caller, id: Str, shift: Shift, now: WallTime) -> Choice {
+  if not caller.is_member(db) or shift.called_off_on is not none { return :nothing }
+  if db.seat(id, caller.id) is not none { return :signed_up }
+  match places.offer(db, caller.id, id, shift, now) {
+    :place(place) => :sign_up(caller.id, place)
+    :refused(refusal) => :refused(refusal.message())
+  }
+}
