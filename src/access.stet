@@ -61,3 +61,39 @@ pub fn booking(db: State, caller: Caller, id: Str) -> Booking {
   if db.bookings.get(id) is some(found) and caller.may_act_for(found.member_id) { return found }
   fail calls.not_found("There's no such booking.")
 }
+
+// ## Attendance
+
+pub fn Caller.runs(self, shift: Shift) -> Bool {
+  @is_coordinator() or (@is_leader() and shift.plan.leader_id == @id)
+}
+
+// The bookings on a shift and their ids, or none if the caller doesn't run it.
+pub fn crew(db: State, caller: Caller, shift_id: Str) -> List<(Text, Booking)>? {
+  if not caller.runs(shift(db, caller, shift_id)) { return none }
+  db.bookings.all_with_key(it => it.crew, shift_id).to_list()
+}
+
+// Returns the shift, if the caller may say whether this member came to it.
+pub fn shift_to_mark(db: State, caller: Caller, shift_id: Str, member_id: Str) -> Shift {
+  found = shift(db, caller, shift_id)
+  if member_id == caller.id {
+    fail calls.forbidden("Nobody marks their own attendance. Ask a coordinator to mark yours.")
+  }
+
+  if not caller.runs(found) {
+    fail calls.forbidden("Only this shift's squad leader or a coordinator can mark it.")
+  }
+
+  found
+}
+
+pub fn booking_to_mark(db: State, caller: Caller, id: Str) -> Booking {
+  found = db.bookings.get(id) else fail calls.not_found("There's no such booking.")
+  if found.member_id != caller.id and not caller.runs(db.shift_of(found)) {
+    fail calls.not_found("There's no such booking.")
+  }
+
+  _ = shift_to_mark(db, caller, found.shift_id, found.member_id)
+  found
+}

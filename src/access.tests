@@ -5,6 +5,7 @@ import ./account { joined, signed_in }
 import ./helpers { at, enrolled, post }
 import ./main { play }
 import ./people { invited }
+import ./attendance
 
 // This fails if a user can see or change what's another's, or use what's only for staff. It finds
 // each export by itself. What the app is meant to share is listed here.
@@ -14,6 +15,7 @@ test "each route keeps users apart" with scenarios {
     :shared("/_calls/account/join"),
     :shared("/_calls/reset/*"),
     :shared("/_calls/schedule/*"),
+    :shared_input("/_calls/attendance/sheet", "shift_id"),  // It's none unless they run the shift.
     :shared_input("/_calls/bookings/sign_up", "shift_id"),
   ])
 }
@@ -37,6 +39,8 @@ const only_for_coordinators: List<Text> = [
   "/_calls/coop/*", "/_calls/people/*", "/_calls/roster/*", "/_calls/shifts/*",
 ]
 
+const only_for_leaders: List<Text> = ["/_calls/attendance/mark", "/_calls/attendance/add_walk_in"]
+
 // This is called for each of two users, on one server. If the test can't make an export work, it
 // prints a line to add here, and a release waits for that.
 fn set_up_users(name: Str) -> Customer {
@@ -46,10 +50,13 @@ fn set_up_users(name: Str) -> Customer {
     (enrolled("leader-{name}", role: :leader), enrolled("left-{name}", role: :coordinator))
   _ = member.sign_up(post(admin, "Produce", at(1), leader_id: leader.id))
   _ = post(admin, "Dairy", at(2))
+  past = post(admin, "Bulk", at(-1), leader_id: leader.id)
+  leader.client.send(Server.attendance.add_walk_in(past, member.id))
+  _ = enrolled("new-{name}")
   Customer {
     people: [member.client],
     staff: [copy admin, copy leader.client],  // They may see other users' data.
-    staff_only: only_for_coordinators,
+    staff_only: only_for_coordinators + only_for_leaders,
     refused: [(signed_out, "/_calls/account/me"), (leader.client, only_for_coordinators.join(" "))],
     leavers: [(leaver.client, admin.new_call(Server.people.set_disabled(leaver.id, true)))],
   }

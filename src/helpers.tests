@@ -1,12 +1,14 @@
 // What the scenes share. Each scene starts on Monday, March 1, 2027, just after 09:00 UTC.
+import calls { Seen }
 import time
 import server/scenarios { TestClient }
 import ./account { signed_in }
 import ./people { invited }
 import ./roles { Role }
 import ./shifts { Details, When }
-import ./state { Place }
+import ./state { Mark, Place }
 import ./roster
+import ./attendance { Line }
 import ./bookings
 
 // The date that's this many days after the scene's first.
@@ -44,4 +46,14 @@ pub fn enrolled(name: Str, days_ago: Int = 0, role: Role = :member) -> Member {
 
 pub fn Member.sign_up(self, shift_id: Str) -> Place {
   @client.send(Server.bookings.sign_up(shift_id, @id))
+}
+
+pub fn sheet_of(marker: TestClient, shift_id: Str) -> List<Line> {
+  marker.send(Server.attendance.sheet(shift_id)) else panic("they don't run that shift")
+}
+
+pub fn mark_as(marker: TestClient, shift_id: Str, member: Member, mark: Mark) {
+  lines = sheet_of(marker, shift_id)
+  line = lines.first_where(it => it.member_id == member.id) else panic("they aren't on that shift")
+  marker.send(Server.attendance.mark(Seen.of(line.tick), mark))
 }

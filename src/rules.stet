@@ -35,11 +35,51 @@ pub fn bookings_stay(before: State, after: State, tx: Tx) -> Bool {
 }
 
 pub fn members_book_for_themselves(before: State, after: State, tx: Tx) -> Bool {
+  after.bookings.all_changes(before.bookings, (_, old_booking, new_booking) => {
+    now = new_booking else return false
+    is_only_a_mark = match old_booking {
+      some(was) => now.canceled_on == was.canceled_on
+      none => now.place is :walk_in and not now.marks.is_empty()
+    }
+
+    is_only_a_mark or now.member_id == tx.user_id or is_by_coordinator(tx)
+  })
+}
+
+pub fn others_make_the_marks(before: State, after: State, tx: Tx) -> Bool {
   after.bookings.all_new_values(
     before.bookings,
-    booking => (booking.member_id, booking.canceled_on),
-    ((member_id, _)) => member_id == tx.user_id or is_by_coordinator(tx),
+    booking => (booking.member_id, booking.marks),
+    ((member_id, marks)) => marks.is_empty() or member_id != tx.user_id,
   )
+}
+
+pub fn leaders_make_the_marks(before: State, after: State, tx: Tx) -> Bool {
+  after.bookings.all_new_values(
+    before.bookings,
+    booking => (booking.shift_id, booking.marks),
+    ((shift_id, marks)) => marks.is_empty() or may_mark(before, tx, shift_id),
+  )
+}
+
+fn may_mark(db: State, tx: Tx, shift_id: Str) -> Bool {
+  shift = db.shifts.get(shift_id) else return false
+  is_its_leader = shift.plan.leader_id == tx.user_id and tx.role >= Role.leader.rank()
+  (is_its_leader or is_by_coordinator(tx))
+    and shift.slot.has_started(db.wall_time(tx.now))
+    and shift.called_off_on is none
+}
+
+pub fn marks_stay(before: State, after: State, tx: Tx) -> Bool {
+  after.bookings.all_changes(before.bookings, (_, old_booking, new_booking) => {
+    (was, now) = (old_booking?.marks else [], new_booking?.marks else [])
+    if now == was { return true }
+
+    added = now.last() else return false
+    now[..now.size - 1] == was
+      and added.by_id == tx.user_id
+      and added.on == before.wall_time(tx.now).day
+  })
 }
 
 // A shift can be overbooked by adding a booking, or by taking places away.
@@ -63,5 +103,6 @@ fn fits(db: State, shift_id: Str, place: Place) -> Bool {
   match place {
     :open => db.bookings.count_by(it => it.open, shift_id) <= plan.places - plan.kept
     :kept => db.bookings.count_by(it => it.kept, shift_id) <= plan.kept
+    :walk_in => true
   }
 }

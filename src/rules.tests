@@ -2,7 +2,7 @@
 // rule were weakened or removed.
 import time
 import server/saved_state
-import ./state { Booking, Membership, Plan, Shift, Slot }
+import ./state { Booking, Marking, Membership, Plan, Shift, Slot }
 
 // It's noon on day 100.
 const now = Moment.epoch() + 24h * 100 + 12h
@@ -20,18 +20,31 @@ fn booking(member_id: Str, shift_id: Str = "next", place: Place = :open) -> Book
   Booking { member_id, shift_id, place, booked_on: 100 }
 }
 
+// A booking for yesterday's shift, with a mark by each of these people.
+fn marked(member_id: Str, by_ids: [Str]) -> Booking {
+  marks = by_ids.map(by_id => Marking { mark: :worked, by_id, on: 100 })
+  Booking { ..booking(member_id, "past", :walk_in), marks }
+}
+
 fn sample_state() -> State {
   var db = State {}
   db.shifts.put("past", shift_on(99))
   db.shifts.put("next", shift_on(101))
   db.shifts.put("off", Shift { ..shift_on(102), called_off_on: 98 })
   db.bookings.put("ann-next", booking("ann"))
+  db.bookings.put("ann-past", marked("ann", ["lee"]))
   db
 }
 
-// Returns whether the rules let this person make this edit. Cora is the coordinator.
+// Returns whether the rules let this person make this edit. Cora is the coordinator, and Lee and
+// Max are squad leaders.
 fn is_allowed(user_id: Str, make_edit: fn(edit State)) -> Bool {
-  role: Role = if user_id == "cora" { :coordinator } else { :member }
+  role: Role = match user_id {
+    "cora" => :coordinator
+    "lee" | "max" => :leader
+    else => :member
+  }
+
   before = sample_state()
   var after = copy before, tx = saved_state.fake_tx(user_id, now, role.rank())
   make_edit(edit after)
@@ -73,11 +86,11 @@ test "a booking is never backdated, moved or erased" {
     booked_on: 99,
   }))
 
-  expect not is_allowed("ann", db => db.bookings.put("ann-next", booking("ann", "past")))
+  expect not is_allowed("ann", db => db.bookings.put("ann-next", booking("ann", "off")))
   expect not is_allowed("cora", db => db.bookings.remove("ann-next"))
 }
 
-test "only its member or a coordinator makes or cancels a booking" {
+test "only its member or a coordinator signs up or cancels" {
   expect is_allowed(each("bo", "cora"), db => db.bookings.put("2", booking("bo")))
   expect not is_allowed(each("ann", "lee"), db => db.bookings.put("2", booking("bo")))
 
@@ -94,4 +107,24 @@ test "no shift is overbooked" {
   expect not is_allowed("cora", db => {
     _ = db.shifts.update("next", shift => { shift.plan.kept = 3 })
   })
+}
+
+test "nobody marks their own attendance" {
+  marker = each("lee", "cora")
+  expect is_allowed(marker, db => db.bookings.put("2", marked("bo", [marker])))
+  expect not is_allowed(marker, db => db.bookings.put("2", marked(marker, [marker])))
+}
+
+test "only a shift's leader or a coordinator marks it, once it has started" {
+  other = each("max", "cy")
+  expect not is_allowed(other, db => db.bookings.put("2", marked("bo", [other])))
+  early = Booking { ..marked("bo", ["cora"]), shift_id: "next" }
+  expect not is_allowed("cora", db => db.bookings.put("2", early))
+}
+
+test "a mark is signed, and never erased" {
+  expect is_allowed("cora", db => db.bookings.put("ann-past", marked("ann", ["lee", "cora"])))
+  expect not is_allowed("cora", db => db.bookings.put("ann-past", marked("ann", ["lee", "lee"])))
+  expect not is_allowed("cora", db => db.bookings.put("ann-past", marked("ann", ["cora"])))
+  expect not is_allowed("cora", db => db.bookings.put("ann-past", marked("ann", [])))
 }

@@ -124,6 +124,9 @@ fn check_has_room(room: Places) {
 export mutation call_off(staff: Staff, edit db: State, edit tx: Tx, id: Text) {
   var shift = access.shift(db, access.coordinating(staff), id)
   if shift.called_off_on is not none { return }
+  if db.bookings.all_with_key(it => it.crew, id).values().any(it => it.mark() is not none) {
+    fail calls.invalid("Attendance has been marked, so this shift can't be called off.")
+  }
 
   shift.called_off_on = db.wall_time(tx.now).day
   db.shifts.put(id, shift)

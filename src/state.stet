@@ -46,7 +46,11 @@ pub ShiftIndexes is store.Indexes<Text, Shift> {
   fn add_keys(edit self, _id: Text, shift: Shift) { @day.add(shift.slot.day) }
 }
 
-pub type Place = open | kept
+// A walk-in worked without having signed up, and takes up no place.
+pub type Place = open | kept | walk_in
+
+pub type Mark = worked | missed
+pub data Marking { mark: Mark, by_id: Text, on: Day }
 
 // A canceled booking stays, since it may explain a past standing.
 pub data Booking {
@@ -55,12 +59,16 @@ pub data Booking {
   place: Place,
   booked_on: Day,
   canceled_on: Day? = none,
+  marks: List<Marking> = [],  // Each corrects the one before it.
 }
+
+pub fn Booking.mark(self) -> Mark? { @marks.last()?.mark }
 
 // All but `member` leave out the bookings that were canceled.
 pub data BookingIndexes {
   member: store.Index<Text>,
   seat: store.Index<(Text, Text)>,  // by shift and member
+  crew: store.Index<Text>,          // by shift
   open: store.Index<Text>,          // by shift
   kept: store.Index<Text>,          // by shift
 }
@@ -71,6 +79,7 @@ pub BookingIndexes is store.Indexes<Text, Booking> {
     if booking.canceled_on is not none { return }
 
     @seat.add_unique((booking.shift_id, booking.member_id))
+    @crew.add(booking.shift_id)
     if booking.place is :open { @open.add(booking.shift_id) }
     if booking.place is :kept { @kept.add(booking.shift_id) }
   }
@@ -146,10 +155,26 @@ pub State is saved_state.Stored {
     proved require kept_dates
 
     kept_own_bookings = tx.keeps_rule(
-      "only its member or a coordinator makes or cancels a booking",
+      "only its member or a coordinator signs up or cancels",
       rules.members_book_for_themselves(before, after, tx),
     )
     proved require kept_own_bookings
+
+    kept_not_own = tx.keeps_rule(
+      "nobody marks their own attendance",
+      rules.others_make_the_marks(before, after, tx),
+    )
+    proved require kept_not_own
+
+    kept_markers = tx.keeps_rule(
+      "only a shift's leader or a coordinator marks it, once it has started",
+      rules.leaders_make_the_marks(before, after, tx),
+    )
+    proved require kept_markers
+
+    kept_marks =
+      tx.keeps_rule("a mark is signed, and never erased", rules.marks_stay(before, after, tx))
+    proved require kept_marks
   }
 
   // A new release also tests this on the rows that it starts with.

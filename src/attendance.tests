@@ -1,0 +1,106 @@
+import server/scenarios { wait }
+import ./account { signed_in }
+import ./helpers { Member, at, enrolled, mark_as, post, sheet_of }
+import ./main { play }
+import ./people
+import ./shifts
+
+with scenarios
+
+// Lee leads a shift that starts in an hour, and Ann has signed up. Returns them and the shift's id.
+fn lee_and_ann() -> (Member, Member, Text) {
+  (lee, ann) = (enrolled("lee", role: :leader), enrolled("ann"))
+  shift = post(signed_in("admin"), "Produce", at(0, hour: 10), leader_id: lee.id)
+  _ = ann.sign_up(shift)
+  (lee, ann, shift)
+}
+
+test "a mark has to wait for the shift to start, and a correction is added after it" {
+  play(() => {
+    (lee, ann, shift) = lee_and_ann()
+    expect mark_as(lee.client, shift, ann, :worked) fails e
+      and e.message == "A shift can't be marked until it has started."
+
+    wait(1h)
+    mark_as(lee.client, shift, ann, :missed)
+    mark_as(signed_in("admin"), shift, ann, :worked)
+    expect sheet_of(lee.client, shift)[0].marks.map(it => "{it.mark.name} {it.by}")
+      == ["missed lee", "worked Coordinator"]
+  })
+}
+
+test "nobody marks their own attendance, or adds themselves as a walk-in" {
+  play(() => {
+    (cora, me) = (signed_in("admin"), enrolled("me", role: each(:leader, :coordinator)))
+    shift = post(cora, "Produce", at(0, hour: 10), leader_id: me.id)
+    earlier = post(cora, "Dairy", at(-1), leader_id: me.id)
+    _ = me.sign_up(shift)
+    wait(1h)
+    reason = "Nobody marks their own attendance. Ask a coordinator to mark yours."
+    expect mark_as(me.client, shift, me, :worked) fails e and e.message == reason
+    expect me.client.send(Server.attendance.add_walk_in(earlier, me.id)) fails e
+      and e.message == reason
+    mark_as(cora, shift, me, :worked)
+  })
+}
+
+test "a member, another squad's leader and a demoted leader can't see or mark a sheet" {
+  play(() => {
+    (lee, ann, shift) = lee_and_ann()
+    (bo, max) = (enrolled("bo"), enrolled("max", role: :leader))
+    wait(1h)
+    seen = Seen.of(sheet_of(lee.client, shift)[0].tick)
+    signed_in("admin").send(Server.people.set_role(lee.id, :member))
+    for other in [copy bo.client, max.client, lee.client] {
+      expect other.send(Server.attendance.sheet(shift)) is none
+      expect other.send(Server.attendance.mark(seen, :worked)) fails e and e.kind is :not_found
+      expect other.send(Server.attendance.add_walk_in(shift, bo.id)) fails e
+        and e.kind is :forbidden
+    }
+
+    expect ann.client.send(Server.attendance.mark(seen, :worked)) fails e and e.kind is :forbidden
+  })
+}
+
+test "a mark from a sheet that's out of date doesn't overwrite a newer one" {
+  play(() => {
+    (lee, ann, shift) = lee_and_ann()
+    wait(1h)
+    seen = Seen.of(sheet_of(lee.client, shift)[0].tick)
+    mark_as(signed_in("admin"), shift, ann, :worked)
+    lee.client.send(Server.attendance.mark(seen, :worked))
+    expect lee.client.send(Server.attendance.mark(seen, :missed)) fails e
+      and e.message == "Someone else has just marked them. Look again."
+    expect sheet_of(lee.client, shift)[0].marks.map(it => it.mark) == [:worked]
+  })
+}
+
+test "a walk-in is marked as worked once, and only if they're a member" {
+  play(() => {
+    (lee, _, shift) = lee_and_ann()
+    adding = Server.attendance.add_walk_in(shift, enrolled("bo").id)
+    expect lee.client.send(adding) fails e and e.message.contains("until it has started")
+    wait(1h)
+    lee.client.send(adding)
+    expect lee.client.send(adding) fails e and e.message == "Already signed up for this shift."
+    expect lee.client.send(Server.attendance.add_walk_in(shift, "nobody")) fails e
+      and e.message == "They aren't a member of the co-op."
+    expect sheet_of(lee.client, shift).map(line => line.tick.mark) == [none, :worked]
+  })
+}
+
+test "a shift is either marked or called off, and never both" {
+  play(() => {
+    ((lee, ann, shift), cora) = (lee_and_ann(), signed_in("admin"))
+    wait(1h)
+    if each(true, false) {
+      mark_as(lee.client, shift, ann, :worked)
+      expect cora.send(Server.shifts.call_off(shift)) fails e
+        and e.message == "Attendance has been marked, so this shift can't be called off."
+    } else {
+      cora.send(Server.shifts.call_off(shift))
+      expect mark_as(lee.client, shift, ann, :worked) fails e
+        and e.message == "This shift was called off."
+    }
+  })
+}
