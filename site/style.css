@@ -10,7 +10,10 @@
   --owing: light-dark(#b4690e, #e8a84c);
 }
 
-.form-card { max-width: 32rem }
+.form-card { max-width: 36rem }
+.fields { display: grid; grid-template-columns: repeat(auto-fit, minmax(11rem, 1fr)); gap: 1rem; align-items: start }
+.spread { justify-content: space-between }
+.notes { white-space: pre-line; overflow-wrap: anywhere }
 
 .sign-in { width: 100%; max-width: 24rem; margin-inline: auto }
 .signed-out { visibility: hidden }

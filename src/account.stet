@@ -1,6 +1,7 @@
 // Joining, signing in, and a user's own account.
 import calls
-import server/backend { Password, Session, User }
+import server/backend { Now, Password, Session, User }
+import ../share/days { Day }
 import ../share/joining { anyone_may_join }
 import ./access
 import ./account_mail
@@ -15,17 +16,19 @@ pub data Me {
   id: Text,
   name: Text,
   coop_name: Text,
+  today: Day,
   is_member: Bool,
   is_leader: Bool,
   is_coordinator: Bool,
 }
 
-export query me(user: User, db: State) -> Me {
+export query me(user: User, db: State, now: Now) -> Me {
   caller = access.asking(user)
   Me {
     id: user.id,
     name: name_of(db, user.id),
     coop_name: db.coop.name,
+    today: db.wall_time(now).day,
     is_member: caller.is_member(db),
     is_leader: caller.is_leader(),
     is_coordinator: caller.is_coordinator(),

@@ -40,6 +40,11 @@ export query fortnight(user: User, db: State, now: Now, from: time.Date?) -> For
   Fortnight { today: wall.day, first_day, shifts }
 }
 
+export query one(user: User, db: State, now: Now, id: Text) -> Listed {
+  caller = access.asking(user)
+  listed(db, caller, id, access.shift(db, caller, id), db.wall_time(now))
+}
+
 fn listed(db: State, caller: Caller, id: Str, shift: Shift, now: WallTime) -> Listed {
   Listed {
     shift: heading(db, id, shift),

@@ -2,11 +2,13 @@
 import calls { Edit }
 import time
 import server/backend { Staff, Tx }
+import server/members { Member }
 import ../share/days
 import ./access
+import ./account
 import ./places { Places }
 import ./roles { Role }
-import ./state { KeptCount, Notes, PlaceCount, Plan, Shift, Slot, State, Title }
+import ./state { database, KeptCount, Notes, PlaceCount, Plan, Shift, Slot, State, Title }
 
 pub data Details {
   title: Title,
@@ -73,17 +75,21 @@ fn checked_plan(tx: Tx, details: Details) -> Plan {
     fail calls.invalid("You can't keep more places than the shift has.", field: "kept")
   }
 
-  if leader_id is some(id) and not can_lead(tx, id) {
+  if leader_id is some(id) and tx.members.get(id).map(can_lead) != true {
     fail calls.invalid("That person isn't a squad leader.", field: "leader_id")
   }
 
   Plan { title, notes, leader_id, places, kept }
 }
 
-fn can_lead(tx: Tx, id: Str) -> Bool {
-  tx.members.get(id) is some(account)
-    and account.role >= Role.leader.rank()
-    and not account.disabled
+fn can_lead(person: Member) -> Bool { person.role >= Role.leader.rank() and not person.disabled }
+
+pub data Leader { key id: Text, name: Text }
+
+export query leaders(_: Staff) -> List<Leader> {
+  able = database.members().list().items.filter(can_lead)
+  found = able.map(it => Leader { id: it.id, name: account.name_of(database.state(), it.id) })
+  found.sorted_by(leader => leader.name)
 }
 
 fn details_of(plan: Plan) -> Details {

@@ -1,3 +1,4 @@
+import test_tabs { css }
 import server/scenarios
 import ./account { signed_in }
 import ./helpers { at }
@@ -43,5 +44,49 @@ test "a squad leader can't post, edit or call off even their own shift" {
     expect lee.send(Server.shifts.post(seen, at(2))) fails e and e.kind is :forbidden
     expect lee.send(Server.shifts.update(id, Edit.of(seen, seen))) fails e and e.kind is :forbidden
     expect lee.send(Server.shifts.call_off(id)) fails e and e.kind is :forbidden
+  })
+}
+
+// ## Through the page
+
+test "a coordinator posts a weekly shift, edits one week's, and calls it off" with test_tabs {
+  play(() => {
+    _ = invited("lee", :leader)
+    tab = signed_in("admin").open_tab("/shifts")
+    expect tab.is_visible("No shifts have been posted for these two weeks.")
+    tab.click("Post a shift")
+    tab.type("Job", "Produce")
+    tab.type("Squad leader", "lee")
+    tab.type("Weeks in a row", "3")
+    tab.click("Post")
+    expect tab.texts(css(".date-tile b")) == ["2", "9"]
+    expect tab.texts(css(".places small")) == List.filled(2, "5 open, 1 kept for makeups")
+
+    tab.click("Later")
+    expect tab.texts(css(".date-tile b")) == ["16"]
+    tab.click("Produce")
+    expect tab.is_visible("Tuesday, Mar 16, 2027")
+    expect tab.texts(css(".facts span")) == ["9:00 AM – 11:45 AM", "lee"]
+    tab.click("Edit")
+    tab.type("Of those, kept for makeups", "4")
+    tab.click("Save")
+    expect tab.is_visible("2 open, 4 kept for makeups")
+
+    tab.click("Call off")
+    tab.click("Call it off")
+    expect tab.is_visible("This shift has been called off.") and not tab.is_visible("Edit")
+  })
+}
+
+test "a date that has passed is explained, and what was typed stays" with test_tabs {
+  play(() => {
+    tab = signed_in("admin").open_tab("/shifts/new")
+    tab.type("Job", "Produce")
+    tab.type("Date", "2027-02-20")
+    tab.click("Post")
+    expect tab.is_visible("That time has already passed.") and tab.value("Job") == "Produce"
+    tab.click("It's a past shift that I'm copying from paper")
+    tab.click("Post")
+    expect tab.texts(css(".date-tile b")) == ["20"]
   })
 }

@@ -9,6 +9,8 @@ import ./people_screen
 import ./reset_screens
 import ./schedule_screen
 import ./settings_screen
+import ./shift_forms
+import ./shift_screen
 import ./sign_in { SignInForm }
 
 // The page's settings, which an ordinary app leaves as they are.

@@ -19,6 +19,9 @@ view ScheduleScreen(from: time.Date? = none, edit only_free: Bool = false) at "/
       <h1>"Shifts"</h1>
       <p>"{days.brief(@first_day)} – {days.with_year(@first_day + 13)}"</p>
     </hgroup>
+    if @me.is_coordinator {
+      <a class="button primary" href="/shifts/new"><Icon name={icons.plus}/>"Post a shift"</a>
+    }
   </header>
   <div class="row">
     <a class="button" href="/shifts?from={days.to_date(@first_day - 14)}&only_free={@only_free}">
