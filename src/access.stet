@@ -1,6 +1,7 @@
 // Who may see and do what. Queries and mutations get their rows from these functions, and don't
 // test the caller themselves. An export that takes `Staff` is only for coordinators.
 import calls
+import text_search
 import server/backend { Staff, Tx, User }
 import ./roles { Role }
 import ./state { Booking, Membership, Shift, State }
@@ -68,6 +69,17 @@ pub fn Caller.runs(self, shift: Shift) -> Bool {
   @is_coordinator() or (@is_leader() and shift.plan.leader_id == @id)
 }
 
+fn check_is_leader(caller: Caller) {
+  if not caller.is_leader() { fail calls.forbidden("That's only for squad leaders.") }
+}
+
+// The shifts up to this day that the caller runs, but for any that were called off.
+pub fn shifts_run(db: State, caller: Caller, last_day: Int) -> List<(Text, Shift)> {
+  check_is_leader(caller)
+  all = db.shifts.all_by(it => it.day).through(last_day).to_list()
+  all.filter(((_, it)) => caller.runs(it) and it.called_off_on is none)
+}
+
 // The bookings on a shift and their ids, or none if the caller doesn't run it.
 pub fn crew(db: State, caller: Caller, shift_id: Str) -> List<(Text, Booking)>? {
   if not caller.runs(shift(db, caller, shift_id)) { return none }
@@ -95,5 +107,24 @@ pub fn booking_to_mark(db: State, caller: Caller, id: Str) -> Booking {
   }
 
   _ = shift_to_mark(db, caller, found.shift_id, found.member_id)
+  found
+}
+
+const most_matches = 10
+
+// Finds current members by their number, or by any words of their name.
+pub fn members_matching(db: State, caller: Caller, search: Str) -> List<(Text, Membership)> {
+  check_is_leader(caller)
+  var found = List<(Text, Membership)>()
+  for row in db.memberships.all() {
+    (id, member) = (row.key(), row.value())
+    label = "{db.names.get(id) else ""} #{member.number}"
+    if not member.has_left and search.words().all(word => text_search.contains(label, word)) {
+      found.push((id, member))
+    }
+
+    if found.size == most_matches { break }
+  }
+
   found
 }

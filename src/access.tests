@@ -39,7 +39,9 @@ const only_for_coordinators: List<Text> = [
   "/_calls/coop/*", "/_calls/people/*", "/_calls/roster/*", "/_calls/shifts/*",
 ]
 
-const only_for_leaders: List<Text> = ["/_calls/attendance/mark", "/_calls/attendance/add_walk_in"]
+const only_for_leaders: List<Text> = [
+  "/_calls/attendance/mark", "/_calls/attendance/add_walk_in", "/_calls/duties/*",
+]
 
 // This is called for each of two users, on one server. If the test can't make an export work, it
 // prints a line to add here, and a release waits for that.

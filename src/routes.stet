@@ -6,6 +6,7 @@ import ./account_mail
 import ./attendance
 import ./bookings
 import ./coop
+import ./duties
 import ./people
 import ./reset
 import ./roster
@@ -26,6 +27,7 @@ pub fn add(edit router: backend.Router) {
   attendance.add_routes(edit router)
   bookings.add_routes(edit router)
   coop.add_routes(edit router)
+  duties.add_routes(edit router)
   people.add_routes(edit router)
   reset.add_routes(edit router)
   roster.add_routes(edit router)

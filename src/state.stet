@@ -69,6 +69,7 @@ pub data BookingIndexes {
   member: store.Index<Text>,
   seat: store.Index<(Text, Text)>,  // by shift and member
   crew: store.Index<Text>,          // by shift
+  unmarked: store.Index<Text>,      // by shift
   open: store.Index<Text>,          // by shift
   kept: store.Index<Text>,          // by shift
 }
@@ -80,6 +81,7 @@ pub BookingIndexes is store.Indexes<Text, Booking> {
 
     @seat.add_unique((booking.shift_id, booking.member_id))
     @crew.add(booking.shift_id)
+    if booking.marks.is_empty() { @unmarked.add(booking.shift_id) }
     if booking.place is :open { @open.add(booking.shift_id) }
     if booking.place is :kept { @kept.add(booking.shift_id) }
   }

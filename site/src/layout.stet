@@ -38,6 +38,9 @@ pub view Shell(children: view()) in Layout {
         if @me.is_member or @me.is_leader {
           <NavLink section="shifts" label="Shifts" icon={icons.calendar_days}/>
         }
+        if @me.is_leader {
+          <NavLink section="attendance" label="Attendance" icon={icons.clipboard_check}/>
+        }
         if @me.is_coordinator {
           <NavLink section="people" label="Accounts" icon={icons.key_round}/>
           <NavLink section="settings" label="Settings" icon={icons.settings}/>

@@ -1,4 +1,4 @@
-// One shift.
+// One shift, with its attendance sheet if the reader runs it.
 import icons { Icon }
 import widgets/dialog
 import ../../share/days
@@ -6,11 +6,14 @@ import ../../src/account
 import ../../src/schedule { Heading }
 import ../../src/shifts
 import ./layout { Shell }
+import ./sheet { Sheet }
 import ./shift_parts { PlaceDots, SignUp, TimeAndLeader }
+import ../../src/attendance
 
 view ShiftScreen(id: Text) at "/shifts/{id}" in Shell {
   live me = await Server.account.me()
   live listed = await Server.schedule.one(id)
+  live lines = await Server.attendance.sheet(id)
   live shift = @listed.shift
 
   <title>{@shift.title}</title>
@@ -34,6 +37,9 @@ view ShiftScreen(id: Text) at "/shifts/{id}" in Shell {
       </div>
     }
   </div>
+  if @lines is some(lines) {
+    <Sheet listed={@listed} lines={lines} is_coordinator={@me.is_coordinator}/>
+  }
 }
 
 const call_off_warning = """
