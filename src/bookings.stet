@@ -3,7 +3,7 @@
 import calls
 import server/backend { Tx }
 import ./access
-import ./places
+import ./places { Seeker }
 import ./state { Booking, Place, State }
 
 export mutation sign_up(edit db: State, edit tx: Tx, shift_id: Text, member_id: Text) -> Place {
@@ -13,7 +13,7 @@ export mutation sign_up(edit db: State, edit tx: Tx, shift_id: Text, member_id: 
     fail calls.invalid("They've left the co-op.")
   }
 
-  place = match places.offer(db, member_id, shift_id, shift, now) {
+  place = match places.offer(db, Seeker(db, member_id, now), shift_id, shift) {
     :place(offered) => offered
     :refused(refusal) => fail calls.invalid(refusal.message())
   }

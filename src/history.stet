@@ -37,6 +37,18 @@ pub spec fn History.shifts_due(self, cycles: Int) -> Int {
   range_list(0, cycles).count(cycle => not @excused.has(cycle))
 }
 
+// How many cycles have ended without being settled or excused.
+pub fn History.shifts_owed(self, day: Day) -> Int {
+  claim result == max(@shifts_due(@cycles_ended(day)) - @shifts_worked(day), 0)
+
+  var due = 0
+  for cycle in 0..@cycles_ended(day) {
+    if not @excused.has(cycle) { due += 1 }
+  }
+
+  max(due - @shifts_worked(day), 0)
+}
+
 // The cycle that's settled by a shift which has `earlier` worked shifts before it.
 pub fn History.cycle_settled(self, earlier: Size) -> Int {
   // It's a cycle that calls for a shift, and the older ones take up exactly the earlier shifts.

@@ -3,6 +3,7 @@
 import ../share/days { Day }
 import ../share/policy { booking_days }
 import ./clock { WallTime }
+import ./makeup_line { Turn }
 import ./state { Place, Plan, Shift, Slot, State }
 
 pub data Places { open: Int, kept: Int, open_left: Int, kept_left: Int }
@@ -25,23 +26,39 @@ pub type Refusal =
   | clash(title: Text)
   | full
   | only_kept
+  | makeups_booked
+  | saved_for(others: Int)
 
 pub type Offer = place(Place) | refused(Refusal)
 
-pub fn offer(db: State, member_id: Str, shift_id: Str, shift: Shift, now: WallTime) -> Offer {
+// A member who is looking for a shift. Working out their turn is slow, so it's done once.
+pub type Seeker { pub readonly id: Text, turn: Turn, now: WallTime }
+
+pub fn Seeker.new(db: State, member_id: Str, now: WallTime) -> Seeker {
+  Seeker { id: member_id, turn: makeup_line.turn(db, member_id, now), now }
+}
+
+pub fn offer(db: State, seeker: Seeker, shift_id: Str, shift: Shift) -> Offer {
   if shift.called_off_on is not none { return :refused(:called_off) }
-  if shift.slot.has_started(now) { return :refused(:started) }
-  if shift.slot.day > now.day + booking_days {
+  if shift.slot.has_started(seeker.now) { return :refused(:started) }
+  if shift.slot.day > seeker.now.day + booking_days {
     return :refused(:too_early(shift.slot.day - booking_days))
   }
 
-  if conflict(db, member_id, shift_id, shift.slot) is some(refusal) { return :refused(refusal) }
-  choose(on_shift(db, shift_id, shift.plan))
+  if conflict(db, seeker.id, shift_id, shift.slot) is some(refusal) { return :refused(refusal) }
+  choose(on_shift(db, shift_id, shift.plan), seeker.turn)
 }
 
-fn choose(places: Places) -> Offer {
+// A kept place comes first, which leaves the open ones for members who can't have any other.
+fn choose(places: Places, turn: Turn) -> Offer {
+  if places.kept_left > 0 and turn is :now { return :place(:kept) }
   if places.open_left > 0 { return :place(:open) }
-  :refused(if places.kept_left > 0 { :only_kept } else { :full })
+  if places.kept_left <= 0 { return :refused(:full) }
+  :refused(match turn {
+    :after(others) => :saved_for(others)
+    :all_booked => :makeups_booked
+    else => :only_kept
+  })
 }
 
 // Says if the member is on this shift, or on another at the same time.
@@ -68,5 +85,10 @@ pub fn Refusal.message(self) -> Text {
     :clash(title) => "Already signed up for {title} at that time."
     :full => "This shift is full."
     :only_kept => "The places left are kept for members who owe a makeup."
+    :makeups_booked => "The places left are kept for members who haven't booked their makeups."
+    :saved_for(others) => {
+      who = others.with_noun("member who is", "members who are")
+      "The kept places are being saved for {who} nearer suspension."
+    }
   }
 }

@@ -1,5 +1,6 @@
 // What each rule in `State.rules` means. They're given the State before a change and after it.
 import server/saved_state { Tx }
+import ./makeup_line
 import ./roles { Role }
 import ./state { Place, State }
 
@@ -44,6 +45,16 @@ pub fn members_book_for_themselves(before: State, after: State, tx: Tx) -> Bool 
 
     is_only_a_mark or now.member_id == tx.user_id or is_by_coordinator(tx)
   })
+}
+
+pub fn kept_places_go_in_turn(before: State, after: State, tx: Tx) -> Bool {
+  after.bookings.all_new_values(
+    before.bookings,
+    booking => (booking.place, booking.member_id),
+    ((place, member_id)) => {
+      place is not :kept or makeup_line.turn(before, member_id, before.wall_time(tx.now)) is :now
+    },
+  )
 }
 
 pub fn others_make_the_marks(before: State, after: State, tx: Tx) -> Bool {

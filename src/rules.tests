@@ -28,6 +28,10 @@ fn marked(member_id: Str, by_ids: [Str]) -> Booking {
 
 fn sample_state() -> State {
   var db = State {}
+  for (id, started) in [("bo", 90), ("near", 60), ("far", 70)] {
+    db.memberships.put(id, Membership { number: 101, started })
+  }
+
   db.shifts.put("past", shift_on(99))
   db.shifts.put("next", shift_on(101))
   db.shifts.put("off", Shift { ..shift_on(102), called_off_on: 98 })
@@ -107,6 +111,12 @@ test "no shift is overbooked" {
   expect not is_allowed("cora", db => {
     _ = db.shifts.update("next", shift => { shift.plan.kept = 3 })
   })
+}
+
+test "a kept place only goes to a member whose turn it is" {
+  name = each("bo", "near", "far")
+  taking = booking(name, "next", :kept)
+  expect is_allowed("cora", db => db.bookings.put("2", taking)) == (name == "near")
 }
 
 test "nobody marks their own attendance" {

@@ -6,7 +6,7 @@ import ../share/days { Day }
 import ./access { Caller }
 import ./account
 import ./clock { WallTime }
-import ./places { Places }
+import ./places { Places, Seeker }
 import ./state { Place, Shift, Slot, State }
 
 pub data Heading { key id: Text, title: Text, slot: Slot, leader: Text?, is_called_off: Bool }
@@ -31,9 +31,10 @@ pub data Fortnight { today: Day, first_day: Day, shifts: List<Listed> }
 export query fortnight(user: User, db: State, now: Now, from: time.Date?) -> Fortnight {
   (caller, wall) = (access.asking(user), db.wall_time(now))
   first_day = from.map(days.from_date) else wall.day
+  seeker = seeker_for(db, caller, wall)
   var shifts = List<Listed>()
   for (id, shift) in access.shifts_between(db, caller, first_day, first_day + 13) {
-    shifts.push(listed(db, caller, id, shift, wall))
+    shifts.push(listed(db, seeker, id, shift, wall))
   }
 
   shifts.sort_by(it => (it.shift.slot.day, it.shift.slot.starts))
@@ -41,25 +42,31 @@ export query fortnight(user: User, db: State, now: Now, from: time.Date?) -> For
 }
 
 export query one(user: User, db: State, now: Now, id: Text) -> Listed {
-  caller = access.asking(user)
-  listed(db, caller, id, access.shift(db, caller, id), db.wall_time(now))
+  (caller, wall) = (access.asking(user), db.wall_time(now))
+  shift = access.shift(db, caller, id)
+  listed(db, seeker_for(db, caller, wall), id, shift, wall)
 }
 
-fn listed(db: State, caller: Caller, id: Str, shift: Shift, now: WallTime) -> Listed {
+// A leader or a coordinator who isn't a member can read the schedule, but can't sign up.
+fn seeker_for(db: State, caller: Caller, now: WallTime) -> Seeker? {
+  if caller.is_member(db) { Seeker(db, caller.id, now) } else { none }
+}
+
+fn listed(db: State, seeker: Seeker?, id: Str, shift: Shift, now: WallTime) -> Listed {
   Listed {
     shift: heading(db, id, shift),
     notes: shift.plan.notes,
     places: places.on_shift(db, id, shift.plan),
     has_started: shift.slot.has_started(now),
-    choice: choice(db, caller, id, shift, now),
+    choice: if seeker is some(member) { choice(db, member, id, shift) } else { :nothing },
   }
 }
 
-fn choice(db: State, caller: Caller, id: Str, shift: Shift, now: WallTime) -> Choice {
-  if not caller.is_member(db) or shift.called_off_on is not none { return :nothing }
-  if db.seat(id, caller.id) is not none { return :signed_up }
-  match places.offer(db, caller.id, id, shift, now) {
-    :place(place) => :sign_up(caller.id, place)
+fn choice(db: State, seeker: Seeker, id: Str, shift: Shift) -> Choice {
+  if shift.called_off_on is not none { return :nothing }
+  if db.seat(id, seeker.id) is not none { return :signed_up }
+  match places.offer(db, seeker, id, shift) {
+    :place(place) => :sign_up(seeker.id, place)
     :refused(refusal) => :refused(refusal.message())
   }
 }

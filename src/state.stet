@@ -162,6 +162,12 @@ pub State is saved_state.Stored {
     )
     proved require kept_own_bookings
 
+    kept_turns = tx.keeps_rule(
+      "a kept place only goes to a member whose turn it is",
+      rules.kept_places_go_in_turn(before, after, tx),
+    )
+    proved require kept_turns
+
     kept_not_own = tx.keeps_rule(
       "nobody marks their own attendance",
       rules.others_make_the_marks(before, after, tx),

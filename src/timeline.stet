@@ -100,7 +100,7 @@ fn visit_events(history: History, today: Day) -> List<(Day, Event)> {
   var events = List<(Day, Event)>()
   for i, visit in history.visits {
     // For a walk-in, the mark says it all.
-    is_walk_in = visit.booked_on == visit.day and visit.outcome is :worked | :missed
+    is_walk_in = visit.booked_on >= visit.day and visit.outcome is :worked | :missed
     if not is_walk_in { events.push((visit.booked_on, :booked(i))) }
 
     match visit.outcome {

@@ -100,6 +100,7 @@ view AddMember(label: Str, verb: Str, on.add: Text) {
 
   fn add(member_id: Text) { await on.add(member_id) }
 
+  // allow(unchecked-edit): The field starts blank, and the form only adds.
   <form
     class="add-member"
     on.submit={

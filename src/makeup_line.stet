@@ -1,0 +1,90 @@
+// Who gets the kept places. Any booking that's made in time stops a suspension, so it doesn't
+// matter which kept place is saved for a member, as long as one is.
+import ../share/days { Day }
+import ../share/policy { booking_days }
+import ./clock { WallTime }
+import ./history { History }
+import ./places
+import ./replay
+import ./standing
+import ./state { State }
+
+pub type Need =
+  | not_behind
+  | all_booked
+  | urgent(deadline: Day)  // Booking a makeup would keep them from being suspended.
+  | not_urgent             // They're already suspended, or already protected by another booking.
+
+pub fn need_of(history: History, today: Day) -> Need {
+  spec held = history.visits.count(visit => standing.is_held(visit, today))
+
+  claim (result is :urgent(_) | :not_urgent) == (history.shifts_owed(today) > held)
+
+  match standing.on(history, today) {
+    :good(_) => :not_behind
+    :owes(deadline) => :urgent(deadline)
+    :makeup_booked(_) | :suspended(_) => {
+      booked = history.visits.count(visit => standing.is_held(visit, today))
+      if booked < history.shifts_owed(today) { :not_urgent } else { :all_booked }
+    }
+  }
+}
+
+// Whether someone may have a kept place.
+pub type Turn = not_behind | all_booked | after(others: Int) | now
+
+// `deadlines` are those of everyone whose need is urgent, and `free` counts the kept places on
+// offer.
+fn turn_for(need: Need, deadlines: [Day], free: Int) -> Turn {
+  claim if need is :not_behind | :all_booked { result is not :now }
+  claim if need is :urgent(own) {
+    (result is :now) == (free - 1 >= deadlines.count(it => it < own))
+  }
+
+  claim if need is :not_urgent { (result is :now) == (free - 1 >= deadlines.size) }
+
+  // Whoever is nearest suspension is never made to wait while there's a place.
+  claim if need is :urgent(own) and free > 0 and deadlines.all(it => own <= it) { result is :now }
+
+  ahead = match need {
+    :not_behind => return :not_behind
+    :all_booked => return :all_booked
+    :urgent(own) => deadlines.count(deadline => deadline < own)
+    :not_urgent => deadlines.size
+  }
+
+  if free > ahead { :now } else { :after(ahead) }
+}
+
+pub fn turn(db: State, member_id: Str, now: WallTime) -> Turn {
+  need = need_of(replay.history_of(db, member_id), now.day)
+
+  // This spares most members the replay of everyone else's history.
+  if need is :not_behind | :all_booked { return turn_for(need, [], 0) }
+  turn_for(need, urgent_deadlines(db, now.day), free_places(db, now))
+}
+
+fn urgent_deadlines(db: State, today: Day) -> List<Day> {
+  var deadlines = List<Day>()
+  for row in db.memberships.all() {
+    if row.value().has_left { continue }
+    if standing.on(replay.history_of(db, row.key()), today) is :owes(deadline) {
+      deadlines.push(deadline)
+    }
+  }
+
+  deadlines
+}
+
+// The kept places that are left, on all the shifts that can be booked now.
+pub fn free_places(db: State, now: WallTime) -> Int {
+  var free = 0
+  for row in db.shifts.all_by(it => it.day).from(now.day).through(now.day + booking_days) {
+    shift = row.value()
+    if shift.called_off_on is none and not shift.slot.has_started(now) {
+      free += places.on_shift(db, row.key(), shift.plan).kept_left
+    }
+  }
+
+  free
+}

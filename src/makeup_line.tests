@@ -1,0 +1,103 @@
+import tasks
+import test_tabs { css }
+import server/scenarios
+import ./account { signed_in }
+import ./helpers { at, enrolled, post }
+import ./main { play }
+import ./shifts
+import ./bookings
+
+with scenarios
+
+// Posts a shift whose places are all kept, and returns its id.
+fn kept_shift(days_on: Int, kept: Int = 1) -> Text {
+  post(signed_in("admin"), "Produce", at(days_on), places: kept, kept: kept)
+}
+
+const saved_for_one = "The kept places are being saved for 1 member who is nearer suspension."
+
+test "a member in good standing can't have a kept place, even from a coordinator" {
+  play(() => {
+    (ann, shift) = (enrolled("ann", days_ago: 27), kept_shift(3))
+    for client in [copy ann.client, signed_in("admin")] {
+      expect client.send(Server.bookings.sign_up(shift, ann.id)) fails e
+        and e.message == "The places left are kept for members who owe a makeup."
+    }
+
+    expect enrolled("bo", days_ago: 28).sign_up(shift) == :kept
+  })
+}
+
+test "the last kept place goes to the nearest deadline, whoever asks first" {
+  play(() => {
+    simulate(only: [], () => {
+      shift = kept_shift(3)
+      racers = [
+        enrolled("ann", days_ago: 30),
+        enrolled("bo", days_ago: 41),
+        enrolled("cy", days_ago: 42),
+      ]
+      replies = tasks.map_index(racers.size, i => {
+        racers[i].client.post_call(Server.bookings.sign_up(shift, racers[i].id))
+      })
+
+      expect replies.map(reply => reply.status() == 200) == [false, true, false]
+    })
+  })
+}
+
+test "someone further back gets a kept place once there are enough to go round" {
+  play(() => {
+    (near, far) = (enrolled("near", days_ago: 40), enrolled("far", days_ago: each(30, 60)))
+    shift = kept_shift(3)
+
+    // Nobody can book these, so they're no help.
+    _ = (kept_shift(57), post(signed_in("admin"), "Begun", at(0, hour: 8), places: 1, kept: 1))
+    signed_in("admin").send(Server.shifts.call_off(kept_shift(4)))
+    expect far.sign_up(shift) fails e and e.message == saved_for_one
+
+    later = kept_shift(56)
+    expect far.sign_up(shift) == :kept and near.sign_up(later) == :kept
+  })
+}
+
+test "a place isn't saved for someone who has booked, or who has the same deadline" {
+  play(() => {
+    (near, ann, bo) =
+      (enrolled("near", days_ago: 40), enrolled("ann", days_ago: 30), enrolled("bo", days_ago: 30))
+    expect near.sign_up(post(signed_in("admin"), "Dairy", at(2))) == :open
+    shift = kept_shift(3)
+    expect bo.sign_up(shift) == :kept
+    expect ann.sign_up(shift) fails e and e.message == "This shift is full."
+  })
+}
+
+test "a member who has to wait for a kept place can still have an open one" {
+  play(() => {
+    (near, far) = (enrolled("near", days_ago: 40), enrolled("far", days_ago: 30))
+    shift = post(signed_in("admin"), "Dairy", at(2), places: 3, kept: 1)
+    expect far.sign_up(shift) == :open and near.sign_up(shift) == :kept
+  })
+}
+
+test "a member gets one kept place for each shift that they owe, and no more" {
+  play(() => {
+    ann = enrolled("ann", days_ago: 60)
+    expect ann.sign_up(kept_shift(1)) == :kept and ann.sign_up(kept_shift(2)) == :kept
+    expect ann.sign_up(kept_shift(3)) fails e
+      and e.message == "The places left are kept for members who haven't booked their makeups."
+  })
+}
+
+test "the schedule offers a kept place to the nearest member, and tells the next why not"
+    with test_tabs {
+  play(() => {
+    (near, far) = (enrolled("near", days_ago: 40), enrolled("far", days_ago: 30))
+    _ = kept_shift(3)
+    expect far.client.open_tab("/shifts").is_visible(saved_for_one)
+    tab = near.client.open_tab("/shifts")
+    expect tab.texts(css(".shift button")) == ["Take a kept place"]
+    tab.click(css(".shift button"))
+    expect tab.is_visible("You're on this shift") and tab.is_visible("Full")
+  })
+}
