@@ -1,9 +1,12 @@
 // Signing up for a shift, and canceling. Members do it themselves, or a coordinator does it for
 // them.
-import calls
+import calls { Seen }
 import server/backend { Tx }
+import ../share/days { Day }
 import ./access
 import ./places { Seeker }
+import ./replay
+import ./standing
 import ./state { Booking, Place, State }
 
 export mutation sign_up(edit db: State, edit tx: Tx, shift_id: Text, member_id: Text) -> Place {
@@ -22,8 +25,22 @@ export mutation sign_up(edit db: State, edit tx: Tx, shift_id: Text, member_id: 
   place
 }
 
-export mutation cancel(edit db: State, edit tx: Tx, id: Text) {
-  (caller, now) = (access.acting(tx), db.wall_time(tx.now))
+// A booking as it was shown to whoever cancels it.
+pub data Held { booking_id: Text, would_suspend: Bool }
+
+pub fn held(db: State, id: Str, booking: Booking, today: Day) -> Held {
+  var history = replay.history_of(db, booking.member_id)
+  could_shop = standing.on(history, today).may_shop()
+
+  // This tries the cancellation out on a copy of the history.
+  position = replay.bookings_of(db, booking.member_id).find_where(row => row.0 == id)
+    else panic("a booking is among its member's")
+  history.visits[position].outcome = :canceled(today)
+  Held { booking_id: id, would_suspend: could_shop and not standing.on(history, today).may_shop() }
+}
+
+export mutation cancel(edit db: State, edit tx: Tx, seen: Seen<Held>) {
+  (caller, now, id) = (access.acting(tx), db.wall_time(tx.now), seen.value.booking_id)
   booking = access.booking(db, caller, id)
   if booking.canceled_on is not none { return }
 
@@ -31,6 +48,13 @@ export mutation cancel(edit db: State, edit tx: Tx, id: Text) {
   if shift.called_off_on is not none { fail calls.invalid("This shift has been called off.") }
   if shift.slot.has_started(now) {
     fail calls.invalid("This shift has already started, so it's too late to cancel.")
+  }
+
+  // A page can stay open past a deadline, and nobody should be suspended without a warning.
+  if held(db, id, booking, now.day).would_suspend and not seen.value.would_suspend {
+    fail calls.invalid(
+      "Canceling this would now mean suspension. Cancel again if you still want to."
+    )
   }
 
   db.bookings.put(id, Booking { ..booking, canceled_on: now.day })

@@ -2,8 +2,10 @@
 import calls { Seen }
 import time
 import server/scenarios { TestClient }
+import ../share/days { Day }
 import ./account { signed_in }
 import ./people { invited }
+import ./records { Record }
 import ./roles { Role }
 import ./shifts { Details, When }
 import ./state { Mark, Place }
@@ -15,6 +17,8 @@ import ./bookings
 pub fn date(days_on: Int) -> time.Date {
   time.Date { year: 2027, month: 3, day: 1 }.plus_days(days_on) else panic("that's too far")
 }
+
+pub fn day(days_on: Int) -> Day { days.from_date(date(days_on)) }
 
 // A shift's time, which lasts two hours.
 pub fn at(days_on: Int, hour: time.Hour = 18) -> When {
@@ -47,6 +51,8 @@ pub fn enrolled(name: Str, days_ago: Int = 0, role: Role = :member) -> Member {
 pub fn Member.sign_up(self, shift_id: Str) -> Place {
   @client.send(Server.bookings.sign_up(shift_id, @id))
 }
+
+pub fn Member.record(self) -> Record { @client.send(Server.records.of_member(@id)) }
 
 pub fn sheet_of(marker: TestClient, shift_id: Str) -> List<Line> {
   marker.send(Server.attendance.sheet(shift_id)) else panic("they don't run that shift")

@@ -25,12 +25,17 @@ pub proof fn corrections_leave_no_trace(corrected: Booking, always_right: Bookin
   }
 }
 
-// The visits are in the order that the bookings were made.
+// A member's bookings and their ids, in the order that they were made.
+pub fn bookings_of(db: State, member_id: Str) -> List<(Text, Booking)> {
+  db.bookings.all_with_key(it => it.member, member_id).to_list()
+}
+
+// The visits are in the same order as `bookings_of`.
 pub fn history_of(db: State, member_id: Str) -> History {
   membership = db.memberships.get(member_id) else panic("only a member has a history")
-  bookings = db.bookings.all_with_key(it => it.member, member_id).values()
   History {
     started: membership.started,
-    visits: bookings.map(booking => visit_of(booking, db.shift_of(booking))),
+    visits: bookings_of(db, member_id)
+      .map(((_, booking)) => visit_of(booking, db.shift_of(booking))),
   }
 }

@@ -8,6 +8,7 @@ import ./bookings
 import ./coop
 import ./duties
 import ./people
+import ./records
 import ./reset
 import ./roster
 import ./schedule
@@ -29,6 +30,7 @@ pub fn add(edit router: backend.Router) {
   coop.add_routes(edit router)
   duties.add_routes(edit router)
   people.add_routes(edit router)
+  records.add_routes(edit router)
   reset.add_routes(edit router)
   roster.add_routes(edit router)
   schedule.add_routes(edit router)

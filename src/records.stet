@@ -1,0 +1,84 @@
+// A member's record: their standing, and the reasons for it. It's for them and for coordinators.
+import server/backend { Now, User }
+import ../share/days { Day }
+import ./access
+import ./account
+import ./attendance { SignedMark }
+import ./bookings { Held }
+import ./clock { WallTime }
+import ./replay
+import ./schedule { Heading }
+import ./standing { Standing }
+import ./state { Booking, Place, State }
+import ./timeline { Cycle, Entry }
+
+pub data Booked { shift: Heading, place: Place, marks: List<SignedMark> }
+
+// A booking whose shift hasn't started, though it may have been called off.
+pub data Upcoming { held: Held, shift: Heading, is_kept: Bool }
+
+pub data Record {
+  id: Text,
+  name: Text,
+  number: Int,
+  started: Day,
+  has_left: Bool,
+  today: Day,
+  standing: Standing,
+  shifts_owed: Int,
+  shifts_booked: Int,
+  cycles: List<Cycle>,
+  entries: List<Entry>,
+  bookings: List<Booked>,  // An entry's events refer to these by position.
+  upcoming: List<Upcoming>,
+}
+
+export query of_member(user: User, db: State, now: Now, id: Text) -> Record {
+  record(db, access.asking(user), id, db.wall_time(now))
+}
+
+// This is none for someone who hasn't been enrolled.
+export query mine(user: User, db: State, now: Now) -> Record? {
+  caller = access.asking(user)
+  if caller.is_member(db) { record(db, caller, user.id, db.wall_time(now)) } else { none }
+}
+
+fn record(db: State, caller: access.Caller, id: Str, now: WallTime) -> Record {
+  membership = access.membership(db, caller, id)
+  (history, rows) = (replay.history_of(db, id), replay.bookings_of(db, id))
+  Record {
+    id,
+    name: account.name_of(db, id),
+    number: membership.number,
+    started: membership.started,
+    has_left: membership.has_left,
+    today: now.day,
+    standing: standing.on(history, now.day),
+    shifts_owed: history.shifts_owed(now.day),
+    shifts_booked: history.visits.count(visit => standing.is_held(visit, now.day)),
+    cycles: timeline.cycles(history, now.day),
+    entries: timeline.entries(history, now.day),
+    bookings: rows.map(((_, booking)) => Booked {
+      shift: heading_of(db, booking),
+      place: booking.place,
+      marks: attendance.signed_marks(db, booking),
+    }),
+    upcoming: upcoming(db, rows, now),
+  }
+}
+
+fn heading_of(db: State, booking: Booking) -> Heading {
+  schedule.heading(db, booking.shift_id, db.shift_of(booking))
+}
+
+fn upcoming(db: State, rows: [(Text, Booking)], now: WallTime) -> List<Upcoming> {
+  var found = List<Upcoming>()
+  for (id, booking) in rows {
+    shift = heading_of(db, booking)
+    if booking.canceled_on is not none or shift.slot.has_started(now) { continue }
+    held = bookings.held(db, id, booking, now.day)
+    found.push(Upcoming { held, shift, is_kept: booking.place is :kept })
+  }
+
+  found.sorted_by(it => (it.shift.slot.day, it.shift.slot.starts))
+}

@@ -1,0 +1,111 @@
+import calls { Seen }
+import server/scenarios { kill, start, wait }
+import ./account { signed_in }
+import ./bookings
+import ./helpers { Member, at, day, enrolled, mark_as, post }
+import ./main { play }
+import ./shifts
+import ./coop
+
+with scenarios
+
+fn standing_of(member: Member) -> Standing { member.record().standing }
+
+test "a member falls behind, is protected by a makeup, and works it, across a restart" {
+  play(() => {
+    (cora, ann) = (signed_in("admin"), enrolled("ann", days_ago: 27))
+    expect standing_of(ann) == :good(day(0))
+    wait(24h)
+    expect standing_of(ann) == :owes(day(14))
+
+    makeup = post(cora, "Produce", at(20, hour: 8))
+    _ = ann.sign_up(makeup)
+    wait(24h * 19)
+    kill()
+    start([])
+    expect standing_of(ann) == :makeup_booked(day(14))
+    mark_as(cora, makeup, ann, :worked)
+    expect standing_of(ann) == :good(day(28))
+  })
+}
+
+test "correcting an old mark gives the standing and reasons of one that was always right" {
+  play(() => {
+    (cora, ann, bo) =
+      (signed_in("admin"), enrolled("ann", days_ago: 20), enrolled("bo", days_ago: 20))
+    shift = post(cora, "Produce", at(0, hour: 10))
+    _ = (ann.sign_up(shift), bo.sign_up(shift))
+    wait(2h)
+    right = each(state.Mark.worked, state.Mark.missed)
+    mark_as(cora, shift, ann, right)
+    mark_as(cora, shift, bo, if right is :worked { :missed } else { :worked })
+
+    wait(24h * 25)
+    expect standing_of(ann).may_shop() != standing_of(bo).may_shop()
+    mark_as(cora, shift, bo, right)
+    (always_right, corrected) = (ann.record(), bo.record())
+    expect corrected.standing == if right is :worked { :good(day(35)) } else { :suspended(day(21)) }
+    expect (corrected.standing, corrected.cycles, corrected.entries)
+      == (always_right.standing, always_right.cycles, always_right.entries)
+  })
+}
+
+test "a deadline ends at the co-op's midnight" {
+  play(() => {
+    (cora, ann) = (signed_in("admin"), enrolled("ann", days_ago: 41))
+    saved = cora.send(Server.coop.details())
+    in_denver = coop.Details { ..saved, zone: "America/Denver" }
+    _ = cora.send(Server.coop.update(calls.Edit.of(saved, in_denver)))
+    wait(21h + 50m)
+    expect standing_of(ann) == :owes(day(0))
+    wait(10m)
+    expect standing_of(ann) == :suspended(day(0))
+  })
+}
+
+test "calling off a makeup after the deadline doesn't suspend its member" {
+  play(() => {
+    (cora, ann) = (signed_in("admin"), enrolled("ann", days_ago: 41))
+    makeup = post(cora, "Produce", at(5))
+    _ = ann.sign_up(makeup)
+    wait(24h * 2)
+    cora.send(Server.shifts.call_off(makeup))
+    expect standing_of(ann) == :owes(day(19))
+  })
+}
+
+test "a cancellation that has come to mean suspension is refused until the member has seen that" {
+  play(() => {
+    ann = enrolled("ann", days_ago: 41)
+    _ = ann.sign_up(post(signed_in("admin"), "Produce", at(5)))
+    yesterday = copy ann.record().upcoming[0].held
+    wait(24h)
+    expect ann.client.send(Server.bookings.cancel(Seen.of(yesterday))) fails e
+      and e.message.contains("would now mean suspension")
+    ann.client.send(Server.bookings.cancel(Seen.of(ann.record().upcoming[0].held)))
+    expect standing_of(ann) == :suspended(day(0))
+  })
+}
+
+test "canceling frees the place, but only for its member and before the shift starts" {
+  play(() => {
+    (ann, bo) = (enrolled("ann"), enrolled("bo"))
+    shift = post(signed_in("admin"), "Produce", at(0, hour: 10), places: 1)
+    _ = ann.sign_up(shift)
+    canceling = Server.bookings.cancel(Seen.of(ann.record().upcoming[0].held))
+    expect bo.client.send(canceling) fails e and e.kind is :not_found
+    ann.client.send(canceling)
+
+    _ = bo.sign_up(shift)
+    too_late = Server.bookings.cancel(Seen.of(bo.record().upcoming[0].held))
+    wait(1h)
+    expect bo.client.send(too_late) fails e and e.message.contains("too late to cancel")
+  })
+}
+
+test "a record is hidden from other members and from squad leaders" {
+  play(() => {
+    (ann, other) = (enrolled("ann"), enrolled("bo", role: each(:member, :leader)))
+    expect other.client.send(Server.records.of_member(ann.id)) fails e and e.kind is :not_found
+  })
+}
