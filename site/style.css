@@ -7,8 +7,13 @@
   --font-heading: "Iowan Old Style", Charter, Georgia, serif;
 
   /* The color of anything to do with a makeup. */
-  --owing: light-dark(#b4690e, #e8a84c);
+  --owing: light-dark(#9c5a08, #e8a84c);
 }
+
+.success-tint { --tint: light-dark(#3b7426, #8cc472) }
+.warning-tint { --tint: var(--owing) }
+.primary-tint { --tint: light-dark(#2a6a8c, #7db9da) }
+.danger-tint { --tint: var(--destructive) }
 
 .form-card { max-width: 36rem }
 .fields { display: grid; grid-template-columns: repeat(auto-fit, minmax(11rem, 1fr)); gap: 1rem; align-items: start }

@@ -1,4 +1,5 @@
 import calls { Seen }
+import test_tabs { css }
 import server/scenarios { kill, start, wait }
 import ./account { signed_in }
 import ./bookings
@@ -107,5 +108,44 @@ test "a record is hidden from other members and from squad leaders" {
   play(() => {
     (ann, other) = (enrolled("ann"), enrolled("bo", role: each(:member, :leader)))
     expect other.client.send(Server.records.of_member(ann.id)) fails e and e.kind is :not_found
+  })
+}
+
+// ## Through the page
+
+test "each standing is shown with its date" with test_tabs {
+  play(() => {
+    cards: List<(Int, Text, Text, Text)> = [
+      (26, "May shop", "In good standing", "due by Tue, Mar 2, which is tomorrow."),
+      (28, "May shop", "Owes a makeup", "by Sun, Mar 14, which is in 13 days."),
+      (41, "May shop", "Owes a makeup", "by Mon, Mar 1, which is today."),
+      (60, "May not shop", "Suspended", "The deadline was Feb 10, 2027, and 2 shifts are overdue."),
+    ]
+
+    for (days_ago, verdict, title, explanation) in cards {
+      tab = enrolled("m{days_ago}", days_ago: days_ago).client.open_tab("/")
+      expect tab.texts(css(".verdict")) == [verdict] and tab.texts(css(".standing h2")) == [title]
+      expect tab.has_text(css(".explanation"), explanation)
+    }
+  })
+}
+
+test "a member books a makeup, and is warned before canceling it too late" with test_tabs {
+  play(() => {
+    (cora, ann) = (signed_in("admin"), enrolled("ann", days_ago: 41))
+    _ = post(cora, "Produce", at(5), kept: 1)
+    tab = ann.client.open_tab("/")
+    tab.click("Find a shift")
+    tab.click("Sign up for Produce on Mar 6 at 6:00 PM")
+    tab.close()
+    wait(24h)
+
+    home = ann.client.open_tab("/")
+    expect home.is_visible("Makeup booked") and not home.is_visible("Find a shift")
+    expect home.texts(css("#upcoming a")) == ["Produce"] and home.is_visible("Kept place")
+    home.click("Cancel Produce on Mar 6 at 6:00 PM")
+    expect home.has_text(css("dialog"), "canceling means suspension at once")
+    home.click("Give up the place")
+    expect home.is_visible("May not shop") and home.is_visible("No shifts are booked.")
   })
 }

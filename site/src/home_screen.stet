@@ -1,12 +1,35 @@
-// The first screen.
-import ../../src/account
+// The first screen, which for a member is their own record.
+import ../../share/days
+import ../../src/account { Me }
+import ../../src/records { Record }
 import ./layout { Shell }
+import ./standing_card { StandingCard }
+import ./upcoming_shifts { UpcomingShifts }
 
 view HomeScreen() at "/" in Shell {
   live me = await Server.account.me()
+  live mine = await Server.records.mine()
 
-  <h1>"Welcome, {@me.name}"</h1>
-  if not @me.is_member {
-    <p>"A coordinator has to enroll you before you can work or shop."</p>
-  }
+  <title>{@me.coop_name}</title>
+  if @mine is some(record) { <OwnRecord record={record}/> } else { <Newcomer me={@me}/> }
+}
+
+view OwnRecord(record: Record) {
+  live needs_a_shift = record.shifts_booked < max(record.shifts_owed, 1)
+
+  <hgroup>
+    <h1>"Hello, {record.name}"</h1>
+    <p>"Member #{record.number}, since {days.with_year(record.started)}"</p>
+  </hgroup>
+  <StandingCard record={record}>
+    if @needs_a_shift {
+      <a class="button primary" href="/shifts?only_free=true">"Find a shift"</a>
+    }
+  </StandingCard>
+  <UpcomingShifts all={record.upcoming}/>
+}
+
+view Newcomer(me: Me) {
+  <h1>"Welcome, {me.name}"</h1>
+  <p>"A coordinator has to enroll you before you can work or shop."</p>
 }

@@ -1,0 +1,71 @@
+// How a standing is worded and colored, and the card that leads a member's record.
+import icons { Icon }
+import ../../share/days { Day }
+import ../../src/records { Record }
+import ../../src/standing { Standing }
+
+pub table label(standing: Standing) -> Str {
+  :good(_)          => "In good standing"
+  :owes(_)          => "Owes a makeup"
+  :makeup_booked(_) => "Makeup booked"
+  :suspended(_)     => "Suspended"
+}
+
+pub table tone(standing: Standing) -> Literal {
+  :good(_)          => "success"
+  :owes(_)          => "warning"
+  :makeup_booked(_) => "primary"
+  :suspended(_)     => "danger"
+}
+
+table icon(standing: Standing) -> icons.Drawing {
+  :good(_)          => icons.sprout
+  :owes(_)          => icons.hourglass
+  :makeup_booked(_) => icons.shield_check
+  :suspended(_)     => icons.ban
+}
+
+// As in "Sun, Mar 14, which is in 3 days".
+fn countdown(day: Day, today: Day) -> Text {
+  wait = match day - today {
+    0 => "today"
+    1 => "tomorrow"
+    else => "in {day - today} days"
+  }
+
+  "{days.short(day)}, which is {wait}"
+}
+
+fn explanation(record: Record) -> Text {
+  owed = record.shifts_owed.with_noun("shift is", "shifts are")
+  match record.standing {
+    :good(next_due) =>
+      "Nothing is overdue. The next shift is due by {countdown(next_due, record.today)}."
+    :owes(deadline) =>
+      "To avoid suspension, work or book a makeup by {countdown(deadline, record.today)}."
+    :makeup_booked(_) if record.shifts_booked < record.shifts_owed => {
+      "A makeup was booked in time, so there's no suspension while it's held. {owed} overdue, so another is needed."
+    }
+    :makeup_booked(_) => "A makeup was booked in time, so there's no suspension while it's held."
+    :suspended(deadline) => {
+      "The deadline was {days.with_year(deadline)}, and {owed} overdue. Booking isn't enough now, since only a worked shift can lift this."
+    }
+  }
+}
+
+// `children` is what to do next.
+pub view StandingCard(record: Record, children: view()) {
+  live may_shop = record.standing is not :suspended(_)
+
+  <div class="standing {tone(record.standing)}-tint">
+    <Icon name={icon(record.standing)} class="emblem"/>
+    <div>
+      <p class="verdict">
+        if @may_shop { "May shop" } else { "May not shop" }
+      </p>
+      <h2>{label(record.standing)}</h2>
+      <p class="explanation">{explanation(record)}</p>
+    </div>
+    children()
+  </div>
+}
