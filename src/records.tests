@@ -149,3 +149,46 @@ test "a member books a makeup, and is warned before canceling it too late" with 
     expect home.is_visible("May not shop") and home.is_visible("No shifts are booked.")
   })
 }
+
+test "the cycles and the reasons are laid out by date" with test_tabs {
+  play(() => {
+    (cora, ann) = (signed_in("admin"), enrolled("ann", days_ago: 90))
+    for (title, days_on) in [("Dairy", -10), ("Bulk", -80), ("Produce", -50)] {
+      shift = post(cora, title, at(days_on))
+      cora.send(Server.attendance.add_walk_in(shift, ann.id))
+      if title == "Produce" { mark_as(cora, shift, ann, :missed) }
+    }
+
+    _ = ann.sign_up(post(cora, "Checkout", at(3)))
+    tab = ann.client.open_tab("/")
+    expect tab.texts(css(".cycles small")) == [
+      "Dec 1 – Dec 28", "Dec 29 – Jan 25", "Jan 26 – Feb 22", "Feb 23 – Mar 22", "Mar 23 – Apr 19",
+    ]
+    expect tab.texts(css(".cycles b"))
+      == ["Worked Dec 11", "Worked Feb 19", "Overdue", "Due now", "Still to come"]
+    expect tab.texts(css(".reasons :is(time, p, strong)")) == [
+      "Mar 1, 2027",
+      "Signed up for Checkout on Mar 4.",
+      "Makeup booked",
+      "Feb 23, 2027",
+      "The cycle Jan 26 – Feb 22 ended without its shift.",
+      "Owes a makeup by Mar 8",
+      "Feb 19, 2027",
+      "Worked Dairy, which settled Dec 29 – Jan 25.",
+      "In good standing",
+      "Feb 9, 2027",
+      "The makeup deadline of Feb 8 passed.",
+      "Suspended",
+      "Jan 26, 2027",
+      "The cycle Dec 29 – Jan 25 ended without its shift.",
+      "Owes a makeup by Feb 8",
+      "Jan 10, 2027",
+      "Missed Produce.",
+      "Dec 11, 2026",
+      "Worked Bulk, which settled Dec 1 – Dec 28.",
+      "Dec 1, 2026",
+      "The first four-week cycle began.",
+    ]
+    expect tab.has_text(css(".reasons"), "Corrected to missed by Coordinator on Mar 1.")
+  })
+}

@@ -2,7 +2,10 @@
 import ../../share/days
 import ../../src/account { Me }
 import ../../src/records { Record }
+import ./cycle_strip { CycleStrip }
+import ./house_rules { HouseRules }
 import ./layout { Shell }
+import ./reasons { Reasons }
 import ./standing_card { StandingCard }
 import ./upcoming_shifts { UpcomingShifts }
 
@@ -27,9 +30,17 @@ view OwnRecord(record: Record) {
     }
   </StandingCard>
   <UpcomingShifts all={record.upcoming}/>
+  <CycleStrip cycles={record.cycles}/>
+  <div class="columns">
+    <Reasons record={record}/>
+    <section><h2>"How it works"</h2><HouseRules/></section>
+  </div>
 }
 
 view Newcomer(me: Me) {
   <h1>"Welcome, {me.name}"</h1>
-  <p>"A coordinator has to enroll you before you can work or shop."</p>
+  <p class="alert">
+    "Your account is ready. Once a coordinator has enrolled you, you can shop and sign up for shifts."
+  </p>
+  <section><h2>"How it works"</h2><HouseRules/></section>
 }

@@ -11,11 +11,11 @@ pub table label(standing: Standing) -> Str {
   :suspended(_)     => "Suspended"
 }
 
-pub table tone(standing: Standing) -> Literal {
-  :good(_)          => "success"
-  :owes(_)          => "warning"
-  :makeup_booked(_) => "primary"
-  :suspended(_)     => "danger"
+pub table tint(standing: Standing) -> Literal {
+  :good(_)          => "success-tint"
+  :owes(_)          => "warning-tint"
+  :makeup_booked(_) => "primary-tint"
+  :suspended(_)     => "danger-tint"
 }
 
 table icon(standing: Standing) -> icons.Drawing {
@@ -57,7 +57,7 @@ fn explanation(record: Record) -> Text {
 pub view StandingCard(record: Record, children: view()) {
   live may_shop = record.standing is not :suspended(_)
 
-  <div class="standing {tone(record.standing)}-tint">
+  <div class="standing {tint(record.standing)}">
     <Icon name={icon(record.standing)} class="emblem"/>
     <div>
       <p class="verdict">

@@ -1,0 +1,74 @@
+// The reasons for a standing, laid out by date.
+import ../../share/days
+import ../../src/records { Record }
+import ../../src/timeline { Entry, Event }
+import ./cycle_strip { dates }
+import ./sheet { marks_in_words }
+import ./standing_card
+
+const page_size = 10
+
+pub view Reasons(record: Record) {
+  var shown = page_size
+
+  <section class="wide">
+    <h2>"How it adds up"</h2>
+    if record.entries.is_empty() {
+      <p class="empty">"The first cycle begins on {days.with_year(record.started)}."</p>
+    }
+    <ol class="reasons">
+      for entry in record.entries[..min(@shown, record.entries.size)] {
+        <Reason record={record} entry={entry}/>
+      }
+    </ol>
+    if record.entries.size > @shown {
+      <div><button on.click={@shown += 3 * page_size}>"Show earlier dates"</button></div>
+    }
+  </section>
+}
+
+view Reason(record: Record, entry: Entry) {
+  <li class={entry.became.map(standing_card.tint)}>
+    <time datetime="{days.to_date(entry.day)}">{days.with_year(entry.day)}</time>
+    <div>
+      for i, event in entry.events key i {
+        <p>{sentence(record, event)}</p>
+        if event is :worked(visit, _) | :missed(visit) {
+          <small>{marks_in_words(record.bookings[visit].marks)}</small>
+        }
+      }
+      if entry.became is some(standing) {
+        <strong>
+          match standing {
+            :owes(deadline) => "Owes a makeup by {days.brief(deadline)}"
+            else => "{standing_card.label(standing)}"
+          }
+        </strong>
+      }
+    </div>
+  </li>
+}
+
+fn sentence(record: Record, event: Event) -> Text {
+  match event {
+    :started => "The first four-week cycle began."
+    :excused(cycle) => "The cycle {dates(record.cycles[cycle])} was excused."
+    :ended_unsettled(cycle) => "The cycle {dates(record.cycles[cycle])} ended without its shift."
+    :deadline_passed(deadline) => "The makeup deadline of {days.brief(deadline)} passed."
+    :booked(visit) => "Signed up for {shift(record, visit)}."
+    :canceled(visit) => "Canceled {shift(record, visit)}."
+    :called_off(visit) => "The co-op called off {shift(record, visit)}."
+    :worked(visit, cycle) =>
+      "Worked {job(record, visit)}, which settled {dates(record.cycles[cycle])}."
+    :missed(visit) => "Missed {job(record, visit)}."
+    :unmarked(visit) => "{job(record, visit)} is waiting to be marked."
+    :left_unmarked(visit) =>
+      "{shift(record, visit)} has gone two weeks without a mark. Ask a coordinator."
+  }
+}
+
+fn job(record: Record, visit: Int) -> Text { record.bookings[visit].shift.title }
+
+fn shift(record: Record, visit: Int) -> Text {
+  "{job(record, visit)} on {days.brief(record.bookings[visit].shift.slot.day)}"
+}
