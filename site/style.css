@@ -14,6 +14,18 @@
 .warning-tint { --tint: var(--owing) }
 .primary-tint { --tint: light-dark(#2a6a8c, #7db9da) }
 .danger-tint { --tint: var(--destructive) }
+.gray-tint { --tint: var(--muted-foreground) }
+
+.stats dd { color: var(--tint, inherit) }
+.pill {
+  padding: 0.15rem 0.6rem;
+  border-radius: 1rem;
+  background: color-mix(in oklab, var(--tint) 13%, transparent);
+  color: var(--tint);
+  font-size: 0.8rem;
+  font-weight: 600;
+  white-space: nowrap;
+}
 
 .form-card { max-width: 36rem }
 .fields { display: grid; grid-template-columns: repeat(auto-fit, minmax(11rem, 1fr)); gap: 1rem; align-items: start }

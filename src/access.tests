@@ -36,7 +36,8 @@ test "only coordinators can tell what a member's email address is" with scenario
 }
 
 const only_for_coordinators: List<Text> = [
-  "/_calls/coop/*", "/_calls/people/*", "/_calls/roster/*", "/_calls/shifts/*",
+  "/_calls/coop/*", "/_calls/overview/*", "/_calls/people/*", "/_calls/roster/*",
+  "/_calls/shifts/*",
 ]
 
 const only_for_leaders: List<Text> = [

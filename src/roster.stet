@@ -3,13 +3,27 @@ import calls
 import time
 import server/backend { Staff, Tx }
 import ../share/days { Day }
-import ./state { Membership, State }
+import ./account
+import ./roles { Role }
+import ./state { database, Membership, State }
 
 const first_number = 101
 
+pub data Newcomer { key id: Text, name: Text, email: Text }
+
+// A coordinator needn't be a member, so they aren't listed. They can enroll on their first screen.
+export query newcomers(_: Staff) -> List<Newcomer> {
+  db = database.state()
+  waiting = database.members().list().items.filter(it => {
+    not it.disabled and it.role < Role.coordinator.rank() and not db.memberships.has(it.id)
+  })
+
+  waiting.map(it => Newcomer { id: it.id, name: account.name_of(db, it.id), email: it.name })
+}
+
 export mutation enroll(_: Staff, edit db: State, edit tx: Tx, id: Text, started: time.Date) {
-  account = tx.members.get(id) else fail calls.not_found("That account has been deleted.")
-  if account.disabled { fail calls.invalid("That account is disabled.") }
+  person = tx.members.get(id) else fail calls.not_found("That account has been deleted.")
+  if person.disabled { fail calls.invalid("That account is disabled.") }
   if db.memberships.has(id) { fail calls.invalid("They've already been enrolled.") }
 
   number = first_number + db.memberships.size()

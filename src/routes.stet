@@ -7,6 +7,7 @@ import ./attendance
 import ./bookings
 import ./coop
 import ./duties
+import ./overview
 import ./people
 import ./records
 import ./reset
@@ -29,6 +30,7 @@ pub fn add(edit router: backend.Router) {
   bookings.add_routes(edit router)
   coop.add_routes(edit router)
   duties.add_routes(edit router)
+  overview.add_routes(edit router)
   people.add_routes(edit router)
   records.add_routes(edit router)
   reset.add_routes(edit router)

@@ -6,6 +6,8 @@ import ./layout { Lobby }
 import ./account_screen
 import ./duties_screen
 import ./home_screen
+import ./member_screen
+import ./members_screen
 import ./people_screen
 import ./reset_screens
 import ./schedule_screen

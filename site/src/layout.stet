@@ -42,6 +42,7 @@ pub view Shell(children: view()) in Layout {
           <NavLink section="attendance" label="Attendance" icon={icons.clipboard_check}/>
         }
         if @me.is_coordinator {
+          <NavLink section="members" label="Members" icon={icons.users}/>
           <NavLink section="people" label="Accounts" icon={icons.key_round}/>
           <NavLink section="settings" label="Settings" icon={icons.settings}/>
         }

@@ -1,0 +1,62 @@
+import test_tabs { css }
+import server/scenarios { becomes_true }
+import ./account { joined, signed_in }
+import ./helpers { at, date, enrolled, post }
+import ./main { play }
+import ./roster
+
+with scenarios
+
+test "a coordinator sees everyone's standing, and who is nearest suspension" with test_tabs {
+  play(() => {
+    cora = signed_in("admin")
+    for (name, days_ago) in [("ann", 0), ("bo", 30), ("cy", 41), ("ed", 60)] {
+      _ = enrolled(name, days_ago: days_ago)
+    }
+
+    _ = enrolled("di", days_ago: 35).sign_up(post(cora, "Produce", at(4)))
+    _ = post(cora, "Dairy", at(5), kept: 1)
+
+    tab = cora.open_tab("/members")
+    expect tab.texts(css(".stats dd")) == ["1", "1", "2", "1"]
+    expect tab.is_visible("1 kept place is free in the next eight weeks, and 2 members need one.")
+    expect tab.texts(css("#line :is(a, .pill)")) == ["cy", "Last day", "bo", "11 days left"]
+    expect tab.texts(css("tbody td")).chunks(5).map(cells => cells.join(" | ")) == [
+      "ann #101 | In good standing | Mar 28, 2027 | – | 0",
+      "bo #102 | Owes a makeup | Mar 12, 2027 | – | 1",
+      "cy #103 | Owes a makeup | Mar 1, 2027 | – | 1",
+      "di #105 | Makeup booked | Mar 7, 2027 | Mar 5, 2027 | 1",
+      "ed #104 | Suspended | Feb 10, 2027 | – | 2",
+    ]
+
+    tab.click("ed")
+    expect tab.is_visible("Member #104, since Dec 31, 2026") and tab.is_visible("May not shop")
+  })
+}
+
+test "someone who joins sees their standing as soon as they're enrolled" with test_tabs {
+  play(() => {
+    newcomer = joined("ann").open_tab("/")
+    office = signed_in("admin").open_tab("/members")
+    expect office.texts(css("#newcomers small")) == ["ann@example.com"]
+    office.type("ann's first day", "2025-03-01")
+    office.click("Enroll ann")
+    expect office.is_visible("Choose a date within a year of today.")
+    office.type("ann's first day", "2027-02-27")
+    office.click("Enroll ann")
+    expect office.count(css("#newcomers li")) == 0
+    expect becomes_true(15s, () => newcomer.is_visible("Member #101, since Feb 27, 2027"))
+  })
+}
+
+test "nobody is enrolled twice, and only a coordinator enrolls" {
+  play(() => {
+    (ann, mal) = (enrolled("ann", days_ago: 60, role: :leader), joined("mal"))
+    expect signed_in("admin").send(Server.roster.enroll(ann.id, date(0))) fails e
+      and e.message == "They've already been enrolled."
+    enrolling = Server.roster.enroll(mal.send(Server.account.me()).id, date(0))
+    for client in [mal, ann.client] {
+      expect client.send(enrolling) fails e and e.kind is :forbidden
+    }
+  })
+}
