@@ -3,8 +3,9 @@
 import calls
 import text_search
 import server/backend { Staff, Tx, User }
+import server/private_rows
 import ./roles { Role }
-import ./state { Booking, Membership, Shift, State }
+import ./state { Booking, Excuse, Membership, Shift, State }
 
 // Whoever is making a call. Only this module can make one, so no export can ask as someone else.
 pub type Caller { pub readonly id: Text, rank: Int }
@@ -56,6 +57,23 @@ pub fn membership(db: State, caller: Caller, member_id: Str) -> Membership {
 
   if caller.may_act_for(member_id) and db.memberships.get(member_id) is some(found) { return found }
   fail calls.not_found("There's no such member.")
+}
+
+pub fn membership_to_change(db: State, caller: Caller, member_id: Str) -> Membership {
+  if member_id == caller.id {
+    fail calls.forbidden("Another coordinator has to change your own record.")
+  }
+
+  membership(db, caller, member_id)
+}
+
+pub fn reason_for(caller: Caller, excuse: Excuse) -> Text? {
+  claim if result is not none {
+    caller.id == excuse.reason.owner or caller.rank >= Role.coordinator.rank()
+  }
+
+  if not caller.may_act_for(excuse.reason.owner) { return none }
+  Text(try excuse.reason.read(private_rows.read_as(excuse.reason.owner)))
 }
 
 pub fn booking(db: State, caller: Caller, id: Str) -> Booking {

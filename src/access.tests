@@ -2,10 +2,11 @@ import server/access_test { Customer }
 import server/scenarios { anonymous }
 import server/two_worlds
 import ./account { joined, signed_in }
-import ./helpers { at, enrolled, post }
+import ./helpers { at, day, enrolled, post }
 import ./main { play }
 import ./people { invited }
 import ./attendance
+import ./excuses
 
 // This fails if a user can see or change what's another's, or use what's only for staff. It finds
 // each export by itself. What the app is meant to share is listed here.
@@ -35,9 +36,23 @@ test "only coordinators can tell what a member's email address is" with scenario
   })
 }
 
+test "only its member and coordinators can tell why a cycle was excused" with scenarios {
+  set_time_limit(5m)
+  two_worlds.run(play, worlds => {
+    (admin, ann, bo, lee) =
+      (signed_in("admin"), enrolled("ann"), enrolled("bo"), enrolled("lee", role: :leader))
+    _ = worlds.secretly_either(
+      owner: admin,
+      outsiders: [copy bo.client, copy lee.client],
+      () => admin.post_call(Server.excuses.grant(ann.id, day(0), "Surgery")),
+      () => admin.post_call(Server.excuses.grant(ann.id, day(0), "Vacation")),
+    )
+  })
+}
+
 const only_for_coordinators: List<Text> = [
-  "/_calls/coop/*", "/_calls/overview/*", "/_calls/people/*", "/_calls/roster/*",
-  "/_calls/shifts/*",
+  "/_calls/coop/*", "/_calls/excuses/*", "/_calls/overview/*", "/_calls/people/*",
+  "/_calls/roster/*", "/_calls/shifts/*",
 ]
 
 const only_for_leaders: List<Text> = [
@@ -55,6 +70,7 @@ fn set_up_users(name: Str) -> Customer {
   _ = post(admin, "Dairy", at(2))
   past = post(admin, "Bulk", at(-1), leader_id: leader.id)
   leader.client.send(Server.attendance.add_walk_in(past, member.id))
+  admin.send(Server.excuses.grant(member.id, day(0), "{name} is ill"))
   _ = enrolled("new-{name}")
   Customer {
     people: [member.client],

@@ -1,7 +1,7 @@
 // A member's record: their standing, and the reasons for it. It's for them and for coordinators.
 import server/backend { Now, User }
 import ../share/days { Day }
-import ./access
+import ./access { Caller }
 import ./account
 import ./attendance { SignedMark }
 import ./bookings { Held }
@@ -9,13 +9,15 @@ import ./clock { WallTime }
 import ./replay
 import ./schedule { Heading }
 import ./standing { Standing }
-import ./state { Booking, Place, State }
+import ./state { Booking, Excuse, Place, State }
 import ./timeline { Cycle, Entry }
 
 pub data Booked { shift: Heading, place: Place, marks: List<SignedMark> }
 
 // A booking whose shift hasn't started, though it may have been called off.
 pub data Upcoming { held: Held, shift: Heading, is_kept: Bool }
+
+pub data Excused { cycle: Int, reason: Text, by: Text, on: Day }
 
 pub data Record {
   id: Text,
@@ -31,6 +33,7 @@ pub data Record {
   entries: List<Entry>,
   bookings: List<Booked>,  // An entry's events refer to these by position.
   upcoming: List<Upcoming>,
+  excuses: List<Excused>,
 }
 
 export query of_member(user: User, db: State, now: Now, id: Text) -> Record {
@@ -43,7 +46,7 @@ export query mine(user: User, db: State, now: Now) -> Record? {
   if caller.is_member(db) { record(db, caller, user.id, db.wall_time(now)) } else { none }
 }
 
-fn record(db: State, caller: access.Caller, id: Str, now: WallTime) -> Record {
+fn record(db: State, caller: Caller, id: Str, now: WallTime) -> Record {
   membership = access.membership(db, caller, id)
   (history, rows) = (replay.history_of(db, id), replay.bookings_of(db, id))
   Record {
@@ -64,7 +67,13 @@ fn record(db: State, caller: access.Caller, id: Str, now: WallTime) -> Record {
       marks: attendance.signed_marks(db, booking),
     }),
     upcoming: upcoming(db, rows, now),
+    excuses: db.excuses.all().under(id).map(row => excused(db, caller, row.key().1, row.value())),
   }
+}
+
+fn excused(db: State, caller: Caller, cycle: Int, excuse: Excuse) -> Excused {
+  reason = access.reason_for(caller, excuse) else panic("whoever sees a record may see its excuses")
+  Excused { cycle, reason, by: account.name_of(db, excuse.by_id), on: excuse.on }
 }
 
 fn heading_of(db: State, booking: Booking) -> Heading {

@@ -33,9 +33,11 @@ pub fn bookings_of(db: State, member_id: Str) -> List<(Text, Booking)> {
 // The visits are in the same order as `bookings_of`.
 pub fn history_of(db: State, member_id: Str) -> History {
   membership = db.memberships.get(member_id) else panic("only a member has a history")
-  History {
-    started: membership.started,
-    visits: bookings_of(db, member_id)
-      .map(((_, booking)) => visit_of(booking, db.shift_of(booking))),
+  var history = History { started: membership.started }
+  for row in db.excuses.all().under(member_id) { history.excused.push(row.key().1) }
+  for (_, booking) in bookings_of(db, member_id) {
+    history.visits.push(visit_of(booking, db.shift_of(booking)))
   }
+
+  history
 }

@@ -1,8 +1,9 @@
 // Who is a member of the co-op. Only coordinators enroll people.
-import calls
+import calls { Edit }
 import time
 import server/backend { Staff, Tx }
 import ../share/days { Day }
+import ./access
 import ./account
 import ./roles { Role }
 import ./state { database, Membership, State }
@@ -28,6 +29,24 @@ export mutation enroll(_: Staff, edit db: State, edit tx: Tx, id: Text, started:
 
   number = first_number + db.memberships.size()
   db.memberships.insert(id, Membership { number, started: checked_start(db, tx, started) })
+}
+
+export mutation move_start(
+  _: Staff,
+  edit db: State,
+  edit tx: Tx,
+  id: Text,
+  change: Edit<time.Date>,
+) -> time.Date {
+  membership = access.membership_to_change(db, access.acting(tx), id)
+  started = change.over(days.to_date(membership.started))
+  if started == days.to_date(membership.started) { return started }
+  if db.excuses.count_under(id) > 0 {
+    fail calls.invalid("Take back their excused cycles first, since those would move too.")
+  }
+
+  db.memberships.put(id, Membership { ..membership, started: checked_start(db, tx, started) })
+  started
 }
 
 fn checked_start(db: State, tx: Tx, started: time.Date) -> Day {

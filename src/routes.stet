@@ -7,6 +7,7 @@ import ./attendance
 import ./bookings
 import ./coop
 import ./duties
+import ./excuses
 import ./overview
 import ./people
 import ./records
@@ -30,6 +31,7 @@ pub fn add(edit router: backend.Router) {
   bookings.add_routes(edit router)
   coop.add_routes(edit router)
   duties.add_routes(edit router)
+  excuses.add_routes(edit router)
   overview.add_routes(edit router)
   people.add_routes(edit router)
   records.add_routes(edit router)

@@ -14,7 +14,15 @@ pub fn coordinators_run_the_office(before: State, after: State, tx: Tx) -> Bool 
   is_allowed = is_by_coordinator(tx)
   (is_allowed or after.coop == before.coop)
     and after.memberships.all_changes(before.memberships, (_, _, _) => is_allowed)
+    and after.excuses.all_changes(before.excuses, (_, _, _) => is_allowed)
     and after.shifts.all_changes(before.shifts, (_, _, _) => is_allowed)
+}
+
+pub fn others_grant_the_favors(before: State, after: State, tx: Tx) -> Bool {
+  after.excuses.all_changes(before.excuses, (key, _, _) => key.0 != tx.user_id)
+    and after.memberships.all_changes(before.memberships, (id, was, now) => {
+      id != tx.user_id or was is none or now?.started == was?.started
+    })
 }
 
 pub fn shifts_stay(before: State, after: State) -> Bool {

@@ -1,8 +1,9 @@
 // These tests break each rule on purpose. The mutations never do, so nothing else would notice if a
 // rule were weakened or removed.
 import time
+import server/private_rows { Private }
 import server/saved_state
-import ./state { Booking, Marking, Membership, Plan, Shift, Slot }
+import ./state { Booking, Excuse, Marking, Membership, Plan, Shift, Slot }
 
 // It's noon on day 100.
 const now = Moment.epoch() + 24h * 100 + 12h
@@ -26,9 +27,13 @@ fn marked(member_id: Str, by_ids: [Str]) -> Booking {
   Booking { ..booking(member_id, "past", :walk_in), marks }
 }
 
+fn excuse(member_id: Str) -> Excuse {
+  Excuse { by_id: "cora", on: 100, reason: Private(member_id, "Ill") }
+}
+
 fn sample_state() -> State {
   var db = State {}
-  for (id, started) in [("bo", 90), ("near", 60), ("far", 70)] {
+  for (id, started) in [("bo", 90), ("near", 60), ("far", 70), ("cora", 95)] {
     db.memberships.put(id, Membership { number: 101, started })
   }
 
@@ -61,7 +66,7 @@ test "only a coordinator can set someone else's name" {
   expect not is_allowed("bo", db => db.names.put("ann", "Ann"))
 }
 
-test "only a coordinator changes the settings, a membership or a shift" {
+test "only a coordinator changes the settings, a membership, an excuse or a shift" {
   expect is_allowed("cora", db => db.coop.zone = "Asia/Tokyo")
   expect not is_allowed("ann", db => db.coop.zone = "Asia/Tokyo")
 
@@ -69,8 +74,21 @@ test "only a coordinator changes the settings, a membership or a shift" {
   expect is_allowed("cora", db => db.memberships.put("ann", membership))
   expect not is_allowed("ann", db => db.memberships.put("ann", membership))
 
+  expect is_allowed("cora", db => db.excuses.put(("bo", 0), excuse("bo")))
+  expect not is_allowed("lee", db => db.excuses.put(("bo", 0), excuse("bo")))
+
   expect is_allowed("cora", db => db.shifts.put("new", shift_on(105)))
   expect not is_allowed("lee", db => db.shifts.put("new", shift_on(105)))
+}
+
+test "nobody excuses their own cycle, or moves their own start date" {
+  expect not is_allowed("cora", db => db.excuses.put(("cora", 0), excuse("cora")))
+  expect not is_allowed("cora", db => db.memberships.put("cora", Membership {
+    number: 101,
+    started: 99,
+  }))
+
+  expect not is_allowed("cora", db => db.memberships.remove("cora"))
 }
 
 test "a shift is never moved, erased or put back on" {

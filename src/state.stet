@@ -2,6 +2,7 @@
 // the reply is sent. The rules that every change has to follow are at the end.
 import time
 import server/members
+import server/private_rows { Private }
 import server/saved_state
 import server/store
 import ../share/days { Day }
@@ -24,6 +25,12 @@ pub data Membership {
   started: Day,
   has_left: Bool = false,
 }
+
+pub type Reason = Text
+  where not it.is_blank() and it.char_count() <= 200, "Give a reason of up to 200 characters."
+
+// The reason is often medical, so only `access.reason_for` can read it.
+pub data Excuse { by_id: Text, on: Day, reason: Private<Reason> }
 
 pub type Notes = Text where it.char_count() <= 500, "Keep this to 500 characters."
 pub type PlaceCount = Int where 1 <= it <= 200, "Choose from 1 to 200 places."
@@ -93,6 +100,7 @@ pub type State {
   // By account id. Show these to others, and not email addresses.
   pub names: store.Table<Text, UserName> = store.Table(),
   pub memberships: store.Table<Text, Membership> = store.Table(),  // by account id
+  pub excuses: store.Table<(Text, Int), Excuse> = store.Table(),   // by member and cycle
   pub shifts: store.Table<Text, Shift, store.InMemory, ShiftIndexes> = store.Table(),
   pub bookings: store.Table<Text, Booking, store.InMemory, BookingIndexes> = store.Table(),
 }
@@ -131,7 +139,7 @@ pub State is saved_state.Stored {
   // nothing is saved. Each with a `proved require` line is also proved of every mutation.
   fn rules(before: State, after: State, edit tx: saved_state.Tx) {
     // A new table won't compile until it's listed here, as a reminder to give it a rule.
-    State { coop: _, names: _, memberships: _, shifts: _, bookings: _ } = after
+    State { coop: _, names: _, memberships: _, excuses: _, shifts: _, bookings: _ } = after
 
     tx.guard_rule(
       "only a coordinator can set someone else's name",
@@ -139,10 +147,16 @@ pub State is saved_state.Stored {
     )
 
     kept_office = tx.keeps_rule(
-      "only a coordinator changes the settings, a membership or a shift",
+      "only a coordinator changes the settings, a membership, an excuse or a shift",
       rules.coordinators_run_the_office(before, after, tx),
     )
     proved require kept_office
+
+    kept_no_favors = tx.keeps_rule(
+      "nobody excuses their own cycle, or moves their own start date",
+      rules.others_grant_the_favors(before, after, tx),
+    )
+    proved require kept_no_favors
 
     kept_shifts = tx.keeps_rule(
       "a shift is never moved, erased or put back on",

@@ -34,14 +34,14 @@ fn worked_in_order(history: History, today: Day) -> List<Int> {
   found.sorted_by(i => history.visits[i].day)
 }
 
-// Every cycle up to the next one, and any after that which are already settled or excused.
+// Every cycle so far, and then as many as it takes to end with one that's still to come.
 pub fn cycles(history: History, today: Day) -> List<Cycle> {
   var settled_on = Map<Int, Day>()
   for earlier, i in worked_in_order(history, today) {
     settled_on[history.cycle_settled(earlier)] = history.visits[i].day
   }
 
-  last = (settled_on.keys() + history.excused + [history.cycles_ended(today) + 1]).max() else 0
+  last = 1 + ((settled_on.keys() + history.excused + [history.cycles_ended(today)]).max() else 0)
   List.filled_by(last + 1, number => {
     (first_day, last_day) = (history.cycle_start(number), history.cycle_end(number))
     progress: Progress = match settled_on.get(number) {

@@ -1,14 +1,19 @@
 // One member's record, as a coordinator sees it.
 import ../../share/days
+import ../../src/account
 import ../../src/records
 import ./cycle_strip { CycleStrip }
 import ./layout { Shell }
+import ./member_dialogs { ExcuseButton, StartDialog }
 import ./reasons { Reasons }
 import ./standing_card { StandingCard }
 import ./upcoming_shifts { UpcomingShifts }
 
 view MemberScreen(id: Text) at "/members/{id}" in Shell {
   live record = await Server.records.of_member(id)
+  live me = await Server.account.me()
+  live may_change = @me.is_coordinator and @me.id != id
+  var is_moving = false
 
   <title>{@record.name}</title>
   <header>
@@ -16,9 +21,19 @@ view MemberScreen(id: Text) at "/members/{id}" in Shell {
       <h1>{@record.name}</h1>
       <p>"Member #{@record.number}, since {days.with_year(@record.started)}"</p>
     </hgroup>
+    if @may_change {
+      <button on.click={@is_moving = true}>"Move start date"</button>
+    }
   </header>
+  if @is_moving {
+    <StartDialog record={@record} on.close={@is_moving = false}/>
+  }
   <StandingCard record={@record}/>
-  <CycleStrip cycles={@record.cycles}/>
+  <CycleStrip cycles={@record.cycles}>
+    view extra(cycle) {
+      if @may_change { <ExcuseButton member_id={id} cycle={cycle}/> }
+    }
+  </CycleStrip>
   <div class="columns">
     <Reasons record={@record}/>
     <UpcomingShifts all={@record.upcoming}/>

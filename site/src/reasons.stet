@@ -33,6 +33,10 @@ view Reason(record: Record, entry: Entry) {
     <div>
       for i, event in entry.events key i {
         <p>{sentence(record, event)}</p>
+        if event is :excused(cycle)
+            and record.excuses.first_where(it => it.cycle == cycle) is some(excuse) {
+          <small>"{excuse.reason} ({excuse.by}, {days.brief(excuse.on)})"</small>
+        }
         if event is :worked(visit, _) | :missed(visit) {
           <small>{marks_in_words(record.bookings[visit].marks)}</small>
         }
