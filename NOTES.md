@@ -64,6 +64,7 @@ Each has been decided for now, in the way that it says.
 - A walk-in is marked as worked, and doesn't need a place.
 - A shift can't be called off once anyone on it has been marked.
 - A shift in the past can be posted only on purpose, to copy it from a paper book.
+- A member may shop as soon as they're enrolled, even if their first cycle begins later.
 - A start date has to be within a year of today. It can't be moved while a cycle is excused.
 - Disabling an account ends the right to shop, cancels its upcoming bookings, and takes it off the
   upcoming shifts that it leads. Its cycles keep running, so excuse them if the member comes back.

@@ -56,7 +56,7 @@ const only_for_coordinators: List<Text> = [
 ]
 
 const only_for_leaders: List<Text> = [
-  "/_calls/attendance/mark", "/_calls/attendance/add_walk_in", "/_calls/duties/*",
+  "/_calls/attendance/mark", "/_calls/attendance/add_walk_in", "/_calls/door/*", "/_calls/duties/*",
 ]
 
 // This is called for each of two users, on one server. If the test can't make an export work, it

@@ -6,6 +6,7 @@ import ./account_mail
 import ./attendance
 import ./bookings
 import ./coop
+import ./door
 import ./duties
 import ./excuses
 import ./overview
@@ -30,6 +31,7 @@ pub fn add(edit router: backend.Router) {
   attendance.add_routes(edit router)
   bookings.add_routes(edit router)
   coop.add_routes(edit router)
+  door.add_routes(edit router)
   duties.add_routes(edit router)
   excuses.add_routes(edit router)
   overview.add_routes(edit router)

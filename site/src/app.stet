@@ -4,6 +4,7 @@ import calls { CallError }
 import site
 import ./layout { Lobby }
 import ./account_screen
+import ./door_screen
 import ./duties_screen
 import ./home_screen
 import ./member_screen

@@ -40,6 +40,7 @@ pub view Shell(children: view()) in Layout {
         }
         if @me.is_leader {
           <NavLink section="attendance" label="Attendance" icon={icons.clipboard_check}/>
+          <NavLink section="door" label="Door" icon={icons.door_open}/>
         }
         if @me.is_coordinator {
           <NavLink section="members" label="Members" icon={icons.users}/>

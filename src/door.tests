@@ -1,0 +1,36 @@
+import test_tabs { css }
+import server/scenarios { becomes_true, wait }
+import ./account { signed_in }
+import ./helpers { at, enrolled, post }
+import ./main { play }
+import ./attendance
+
+with scenarios
+
+test "the door says who may shop, and follows a correction" with test_tabs {
+  play(() => {
+    (_, late) = (enrolled("anna", days_ago: 41), enrolled("annie", days_ago: 42))
+    tab = enrolled("lee", role: :leader).client.open_tab("/door")
+    tab.type("Name or member number", "ANN")
+    wait(2s)
+    expect tab.texts(css(".shoppers :is(b, strong)"))
+      == ["anna", "May shop", "annie", "May not shop"]
+
+    tab.type("Name or member number", "102")
+    cora = signed_in("admin")
+    cora.send(Server.attendance.add_walk_in(post(cora, "Produce", at(-9)), late.id))
+    expect becomes_true(
+      15s,
+      () => tab.texts(css(".shoppers :is(b, strong)")) == ["annie", "May shop"],
+    )
+
+    tab.type("Name or member number", "zed")
+    expect becomes_true(5s, () => tab.is_visible("No current member matches that."))
+  })
+}
+
+test "a member can't look anyone up" {
+  play(() => {
+    expect enrolled("ann").client.send(Server.door.look_up("ann")) fails e and e.kind is :forbidden
+  })
+}
