@@ -3,13 +3,14 @@
 //
 // Nothing here sets a password or an address, since whoever can do that can sign in as anyone, and
 // read what's private to them. People choose their own passwords, by a link that's mailed to them.
+import calls
 import server/backend { After, Staff, Tx }
 import server/members
 import server/password_reset
 import ./account
 import ./account { UserName }
 import ./account_mail
-import ./roles
+import ./leaving
 import ./roles { Role }
 import ./state { database, State }
 
@@ -67,25 +68,33 @@ Invitation is backend.Change {
 
 // Removes someone who hasn't accepted, which ends their link and frees their address.
 export mutation withdraw(staff: Staff, edit db: State, edit tx: Tx, id: Text) {
+  if db.memberships.has(id) {
+    fail calls.invalid("They've been enrolled, so disable their account instead.")
+  }
+
   members.withdraw_invitation(edit tx, id, members.as_staff(staff), database)
+  leaving.step_down(edit db, id, db.wall_time(tx.now))
   db.names.remove(id)
 }
 
-export mutation set_role(staff: Staff, edit _db: State, edit tx: Tx, id: Text, role: Role) {
+export mutation set_role(staff: Staff, edit db: State, edit tx: Tx, id: Text, role: Role) {
   members.set_role(edit tx, id, role.rank(), members.as_staff(staff), database)
+  if role is :member { leaving.step_down(edit db, id, db.wall_time(tx.now)) }
 }
 
 // For someone who has left. They're signed out and can't sign in, and their rows stay.
 export mutation set_disabled(
   staff: Staff,
-  edit _db: State,
+  edit db: State,
   edit tx: Tx,
   id: Text,
   is_disabled: Bool,
 ) {
   if is_disabled {
     members.disable(edit tx, id, members.as_staff(staff), database)
+    leaving.leave(edit db, id, db.wall_time(tx.now))
   } else {
     members.enable(edit tx, id, members.as_staff(staff), database)
+    leaving.come_back(edit db, id)
   }
 }

@@ -111,7 +111,9 @@ pub fn places_suffice(before: State, after: State) -> Bool {
 
   shifts_fit = after.shifts.all_changes(before.shifts, (id, old_shift, new_shift) => {
     was = old_shift else return true
-    new_shift?.plan == was.plan or (fits(after, id, :open) and fits(after, id, :kept))
+    is_same_size =
+      new_shift?.plan.places == was.plan.places and new_shift?.plan.kept == was.plan.kept
+    is_same_size or (fits(after, id, :open) and fits(after, id, :kept))
   })
 
   bookings_fit and shifts_fit

@@ -55,17 +55,32 @@ fn explanation(record: Record) -> Text {
 
 // `children` is what to do next.
 pub view StandingCard(record: Record, children: view()) {
-  live may_shop = record.standing is not :suspended(_)
+  if record.has_left {
+    <Card tint="gray-tint" icon={icons.door_open} may_shop={false} title="Has left">
+      <p class="explanation">"Their account is disabled. Their cycles go on being counted."</p>
+    </Card>
+  } else {
+    <Card
+      tint={tint(record.standing)}
+      icon={icon(record.standing)}
+      may_shop={record.standing is not :suspended(_)}
+      title={label(record.standing)}
+    >
+      <p class="explanation">{explanation(record)}</p>
+      children()
+    </Card>
+  }
+}
 
-  <div class="standing {tint(record.standing)}">
-    <Icon name={icon(record.standing)} class="emblem"/>
+view Card(tint: Literal, icon: icons.Drawing, may_shop: Bool, title: Str, children: view()) {
+  <div class="standing {tint}">
+    <Icon name={icon} class="emblem"/>
     <div>
       <p class="verdict">
-        if @may_shop { "May shop" } else { "May not shop" }
+        if may_shop { "May shop" } else { "May not shop" }
       </p>
-      <h2>{label(record.standing)}</h2>
-      <p class="explanation">{explanation(record)}</p>
+      <h2>{title}</h2>
+      children()
     </div>
-    children()
   </div>
 }

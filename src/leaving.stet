@@ -1,0 +1,63 @@
+// What happens to the shift book when someone leaves the co-op, or stops leading a squad.
+import ./clock { WallTime }
+import ./replay
+import ./state { Booking, Plan, Shift, State }
+
+// Their history stays, but their upcoming places go back on the schedule.
+pub fn leave(edit db: State, id: Str, now: WallTime) {
+  _ = db.memberships.update(id, membership => { membership.has_left = true })
+  for (booking_id, _) in replay.bookings_of(db, id) {
+    invariant every other: Text {
+      same_or_canceled((old db).bookings.row(other), db.bookings.row(other))
+    }
+
+    give_up(edit db, booking_id, now)
+  }
+
+  step_down(edit db, id, now)
+}
+
+spec fn same_or_canceled(before: Booking?, after: Booking?) -> Bool {
+  identical(before, after)
+    or (before is some(was)
+      and after is some(now)
+      and was.canceled_on is none
+      and identical(now, Booking { ..was, canceled_on: now.canceled_on }))
+}
+
+fn give_up(edit db: State, booking_id: Str, now: WallTime) {
+  var booking = db.bookings.get(booking_id) else return
+  shift = db.shift_of(booking)
+  if booking.canceled_on is none
+      and shift.called_off_on is none
+      and not shift.slot.has_started(now) {
+    booking.canceled_on = now.day
+    db.bookings.put(booking_id, booking)
+  }
+}
+
+pub fn come_back(edit db: State, id: Str) {
+  _ = db.memberships.update(id, membership => { membership.has_left = false })
+}
+
+// The shifts that they were going to lead then show that they need a leader.
+pub fn step_down(edit db: State, id: Str, now: WallTime) {
+  for shift_id in db.shifts.all_by(it => it.day).from(now.day).keys() {
+    invariant every other: Text {
+      same_or_leaderless((old db).shifts.row(other), db.shifts.row(other))
+    }
+
+    var shift = db.shifts.get(shift_id) else continue
+    if shift.plan.leader_id == id and not shift.slot.has_started(now) {
+      shift.plan.leader_id = none
+      db.shifts.put(shift_id, shift)
+    }
+  }
+}
+
+spec fn same_or_leaderless(before: Shift?, after: Shift?) -> Bool {
+  identical(before, after)
+    or (before is some(was)
+      and after is some(now)
+      and identical(now, Shift { ..was, plan: Plan { ..was.plan, leader_id: none } }))
+}

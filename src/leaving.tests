@@ -1,0 +1,59 @@
+import test_tabs { css }
+import server/scenarios
+import ./account { signed_in }
+import ./helpers { at, date, enrolled, post }
+import ./main { play }
+import ./people
+import ./door
+import ./bookings
+import ./schedule
+import ./roster
+
+with scenarios
+
+test "someone who has left can't shop, holds no place, and has none saved for them" with test_tabs {
+  play(() => {
+    cora = signed_in("admin")
+    (ann, bo) = (enrolled("ann", days_ago: 40), enrolled("bo", days_ago: 30))
+    shift = post(cora, "Produce", at(2), places: 1, kept: 1)
+    _ = ann.sign_up(shift)
+    cora.send(Server.people.set_disabled(ann.id, true))
+
+    expect cora.send(Server.door.look_up("ann")).is_empty()
+    expect cora.send(Server.bookings.sign_up(shift, ann.id)) fails e
+      and e.message == "They've left the co-op."
+    expect bo.sign_up(shift) == :kept
+    tab = cora.open_tab("/members/{ann.id}")
+    expect tab.texts(css(".verdict")) == ["May not shop"] and tab.is_visible("Has left")
+    tab.visit("/members")
+    expect tab.texts(css(".stats dd")) == ["0", "1", "0", "0"]
+
+    cora.send(Server.people.set_disabled(ann.id, false))
+    expect cora.send(Server.door.look_up("ann"))[0].may_shop
+  })
+}
+
+test "a leader who is demoted or disabled comes off their upcoming shifts, and no others" {
+  play(() => {
+    (cora, lee) = (signed_in("admin"), enrolled("lee", role: :leader))
+    for hour in [8, 10] {
+      _ = post(cora, "Produce", at(0, hour: hour), leader_id: lee.id)
+    }
+
+    cora.send(
+      each(Server.people.set_role(lee.id, :member), Server.people.set_disabled(lee.id, true))
+    )
+    listed = cora.send(Server.schedule.fortnight(none)).shifts
+    expect listed.map(it => it.shift.leader) == ["lee", none]
+  })
+}
+
+test "an invitation can't be deleted once its owner is enrolled" {
+  play(() => {
+    cora = signed_in("admin")
+    cora.send(Server.people.invite("ann", "ann@example.com", :member))
+    id = copy cora.send(Server.roster.newcomers())[0].id
+    cora.send(Server.roster.enroll(id, date(0)))
+    expect cora.send(Server.people.withdraw(id)) fails e and e.message.contains("disable")
+  })
+}
