@@ -66,5 +66,6 @@ Each has been decided for now, in the way that it says.
 - A shift in the past can be posted only on purpose, to copy it from a paper book.
 - A member may shop as soon as they're enrolled, even if their first cycle begins later.
 - A start date has to be within a year of today. It can't be moved while a cycle is excused.
+- Only a coordinator can rename someone, since the door goes by names.
 - Disabling an account ends the right to shop, cancels its upcoming bookings, and takes it off the
   upcoming shifts that it leads. Its cycles keep running, so excuse them if the member comes back.
