@@ -27,6 +27,14 @@
   white-space: nowrap;
 }
 
+/* On a wide screen, the reasons run down the left of whatever else is in a member's record. */
+.record { display: grid; align-items: start; gap: 2rem 2.5rem }
+.record > section { margin: 0 }
+@media (width >= 68rem) {
+  .record { grid-template: auto 1fr / minmax(0, 4fr) minmax(0, 3fr) }
+  .record > #reasons { grid-area: 1 / 1 / span 2 }
+}
+
 .form-card { max-width: 36rem }
 .fields { display: grid; grid-template-columns: repeat(auto-fit, minmax(11rem, 1fr)); gap: 1rem; align-items: start }
 .spread { justify-content: space-between }

@@ -60,3 +60,20 @@ test "nobody is enrolled twice, and only a coordinator enrolls" {
     }
   })
 }
+
+test "a coordinator is reminded of what's waiting, and can enroll themselves" with test_tabs {
+  play(() => {
+    cora = signed_in("admin")
+    _ = (
+      joined("bo"),
+      joined("cy"),
+      enrolled("ann").sign_up(post(cora, "Produce", at(0, hour: 10))),
+    )
+    scenarios.wait(1h)
+    tab = cora.open_tab("/")
+    expect tab.texts(css(".alert"))
+      == ["1 shift is waiting for marks.", "2 people are waiting to be enrolled."]
+    tab.click("Enroll Coordinator")
+    expect tab.is_visible("In good standing")
+  })
+}

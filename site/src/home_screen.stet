@@ -1,10 +1,11 @@
 // The first screen, which for a member is their own record.
 import ../../share/days
-import ../../src/account { Me }
+import ../../src/account
 import ../../src/records { Record }
 import ./cycle_strip { CycleStrip }
 import ./house_rules { HouseRules }
 import ./layout { Shell }
+import ./office { MarksReminder, NewcomersReminder, Office }
 import ./reasons { Reasons }
 import ./standing_card { StandingCard }
 import ./upcoming_shifts { UpcomingShifts }
@@ -14,31 +15,38 @@ view HomeScreen() at "/" in Shell {
   live mine = await Server.records.mine()
 
   <title>{@me.coop_name}</title>
-  if @mine is some(record) { <OwnRecord record={record}/> } else { <Newcomer me={@me}/> }
+  <hgroup>
+    <h1>"Welcome, {@me.name}"</h1>
+    if @mine is some(record) {
+      <p>"Member #{record.number}, since {days.with_year(record.started)}"</p>
+    }
+  </hgroup>
+  if @me.is_leader { <MarksReminder/> }
+  if @me.is_coordinator { <NewcomersReminder/> }
+  match @mine {
+    some(record) => <OwnRecord record={record}/>
+    none if @me.is_coordinator => <Office me={@me}/>
+    none => <NotEnrolled/>
+  }
 }
 
 view OwnRecord(record: Record) {
   live needs_a_shift = record.shifts_booked < max(record.shifts_owed, 1)
 
-  <hgroup>
-    <h1>"Hello, {record.name}"</h1>
-    <p>"Member #{record.number}, since {days.with_year(record.started)}"</p>
-  </hgroup>
   <StandingCard record={record}>
     if @needs_a_shift {
       <a class="button primary" href="/shifts?only_free=true">"Find a shift"</a>
     }
   </StandingCard>
-  <UpcomingShifts all={record.upcoming}/>
   <CycleStrip cycles={record.cycles}/>
-  <div class="columns">
+  <div class="record">
+    <UpcomingShifts all={record.upcoming}/>
     <Reasons record={record}/>
     <section><h2>"How it works"</h2><HouseRules/></section>
   </div>
 }
 
-view Newcomer(me: Me) {
-  <h1>"Welcome, {me.name}"</h1>
+view NotEnrolled() {
   <p class="alert">
     "Your account is ready. Once a coordinator has enrolled you, you can shop and sign up for shifts."
   </p>

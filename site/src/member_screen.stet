@@ -34,8 +34,8 @@ view MemberScreen(id: Text) at "/members/{id}" in Shell {
       if @may_change { <ExcuseButton member_id={id} cycle={cycle}/> }
     }
   </CycleStrip>
-  <div class="columns">
-    <Reasons record={@record}/>
+  <div class="record">
     <UpcomingShifts all={@record.upcoming}/>
+    <Reasons record={@record}/>
   </div>
 }

@@ -11,7 +11,7 @@ const page_size = 10
 pub view Reasons(record: Record) {
   var shown = page_size
 
-  <section class="wide">
+  <section id="reasons">
     <h2>"How it adds up"</h2>
     if record.entries.is_empty() {
       <p class="empty">"The first cycle begins on {days.with_year(record.started)}."</p>
