@@ -32,7 +32,7 @@ pub type Refusal =
 pub type Offer = place(Place) | refused(Refusal)
 
 // A member who is looking for a shift. Working out their turn is slow, so it's done once.
-pub type Seeker { pub readonly id: Text, turn: Turn, now: WallTime }
+pub type Seeker { pub readonly id: Text, pub readonly now: WallTime, turn: Turn }
 
 pub fn Seeker.new(db: State, member_id: Str, now: WallTime) -> Seeker {
   Seeker { id: member_id, turn: makeup_line.turn(db, member_id, now), now }

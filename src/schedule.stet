@@ -5,6 +5,7 @@ import server/backend { Now, User }
 import ../share/days { Day }
 import ./access { Caller }
 import ./account
+import ./bookings { Held }
 import ./clock { WallTime }
 import ./places { Places, Seeker }
 import ./state { Place, Shift, Slot, State }
@@ -22,7 +23,11 @@ pub fn heading(db: State, id: Str, shift: Shift) -> Heading {
 }
 
 // What the reader can do about a shift.
-pub type Choice = sign_up(member_id: Text, place: Place) | signed_up | refused(why: Text) | nothing
+pub type Choice =
+  | sign_up(member_id: Text, place: Place)
+  | signed_up(Held)
+  | refused(why: Text)
+  | nothing
 
 pub data Listed { shift: Heading, notes: Text, places: Places, has_started: Bool, choice: Choice }
 pub data Fortnight { today: Day, first_day: Day, shifts: List<Listed> }
@@ -64,7 +69,10 @@ fn listed(db: State, seeker: Seeker?, id: Str, shift: Shift, now: WallTime) -> L
 
 fn choice(db: State, seeker: Seeker, id: Str, shift: Shift) -> Choice {
   if shift.called_off_on is not none { return :nothing }
-  if db.seat(id, seeker.id) is not none { return :signed_up }
+  if db.seat(id, seeker.id) is some((booking_id, booking)) {
+    return :signed_up(bookings.held(db, booking_id, booking, seeker.now.day))
+  }
+
   match places.offer(db, seeker, id, shift) {
     :place(place) => :sign_up(seeker.id, place)
     :refused(refusal) => :refused(refusal.message())

@@ -45,6 +45,19 @@ test "of two members who both see the last place, the second is told that it's g
   })
 }
 
+test "a member signs up and cancels without leaving the schedule" with test_tabs {
+  play(() => {
+    _ = post(signed_in("admin"), "Produce", at(1), places: 3)
+    tab = enrolled("ann").client.open_tab("/shifts")
+    tab.click("Sign up for Produce on Mar 2 at 6:00 PM")
+    expect tab.is_visible("2 open")
+    tab.click("Cancel Produce on Mar 2 at 6:00 PM")
+    expect tab.is_visible("The place goes back on the schedule.")
+    tab.click("Give up the place")
+    expect tab.is_visible("3 open") and tab.is_enabled("Sign up for Produce on Mar 2 at 6:00 PM")
+  })
+}
+
 test "a sign-up is made once, whatever the network does" with test_tabs {
   play(() => {
     _ = post(signed_in("admin"), "Produce", at(1), places: 3)

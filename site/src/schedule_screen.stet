@@ -3,8 +3,9 @@ import icons { Icon }
 import time
 import ../../share/days { Day }
 import ../../src/schedule { Listed }
+import ./booking_buttons { Choices }
 import ./layout { Shell }
-import ./shift_parts { DateTile, PlaceDots, SignUp, TimeAndLeader }
+import ./shift_parts { DateTile, PlaceDots, TimeAndLeader }
 import ../../src/account
 
 view ScheduleScreen(from: time.Date? = none, edit only_free: Bool = false) at "/shifts" in Shell {
@@ -72,7 +73,7 @@ view ShiftCard(listed: Listed) {
 
   <li
     class="card shift"
-    class.mine={listed.choice is :signed_up}
+    class.mine={listed.choice is :signed_up(_)}
     class.over={listed.has_started or @shift.is_called_off}
   >
     <div>
@@ -84,6 +85,6 @@ view ShiftCard(listed: Listed) {
     } else if not listed.has_started {
       <PlaceDots places={listed.places}/>
     }
-    <SignUp shift={@shift} choice={listed.choice}/>
+    <Choices listed={listed}/>
   </li>
 }

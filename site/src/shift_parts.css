@@ -14,8 +14,7 @@
 .date-tile.today { background: var(--primary); color: var(--primary-foreground) }
 
 .facts { display: flex; flex-wrap: wrap; gap: 0.15rem 1rem; color: var(--muted-foreground); font-size: 0.875rem }
-.facts span, .signed-up { display: inline-flex; align-items: center; gap: 0.35rem }
-.signed-up { font-weight: 600 }
+.facts span { display: inline-flex; align-items: center; gap: 0.35rem }
 
 .places { display: grid; gap: 0.3rem }
 .dots { display: flex; flex-wrap: wrap; gap: 0.22rem }

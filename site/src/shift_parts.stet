@@ -1,11 +1,9 @@
 // The pieces of a shift that several screens show.
 import icons { Icon }
 import locale
-import widgets/toasts
 import ../../share/days { Day }
-import ../../src/bookings
 import ../../src/places { Places }
-import ../../src/schedule { Choice, Heading }
+import ../../src/schedule { Heading }
 import ../../src/state { Slot }
 
 pub fn hours(slot: Slot) -> Text { "{locale.time(slot.starts)} – {locale.time(slot.ends)}" }
@@ -52,22 +50,5 @@ fn places_left(places: Places) -> Text {
     (open, 0) => "{open} open"
     (0, kept) => "{kept} kept for makeups"
     (open, kept) => "{open} open, {kept} kept for makeups"
-  }
-}
-
-pub view SignUp(shift: Heading, choice: Choice) {
-  match choice {
-    :sign_up(member_id, place) => <button
-      aria-label="Sign up for {full_name(shift)}"
-      on.click={
-        _ = await Server.bookings.sign_up(shift.id, member_id)
-        toasts.show("You're signed up for {full_name(shift)}.", kind: :success)
-      }
-    >
-      if place is :kept { "Take a kept place" } else { "Sign up" }
-    </button>
-    :signed_up => <p class="success signed-up"><Icon name={icons.check}/>"You're on this shift"</p>
-    :refused(why) => <small class="muted">{why}</small>
-    :nothing => {}
   }
 }

@@ -5,9 +5,10 @@ import ../../share/days
 import ../../src/account
 import ../../src/schedule { Heading }
 import ../../src/shifts
+import ./booking_buttons { Choices }
 import ./layout { Shell }
 import ./sheet { Sheet }
-import ./shift_parts { PlaceDots, SignUp, TimeAndLeader }
+import ./shift_parts { PlaceDots, TimeAndLeader }
 import ../../src/attendance
 
 view ShiftScreen(id: Text) at "/shifts/{id}" in Shell {
@@ -33,7 +34,7 @@ view ShiftScreen(id: Text) at "/shifts/{id}" in Shell {
     if not @shift.is_called_off {
       <div class="row spread">
         <PlaceDots places={@listed.places}/>
-        <SignUp shift={@shift} choice={@listed.choice}/>
+        <Choices listed={@listed}/>
       </div>
     }
   </div>

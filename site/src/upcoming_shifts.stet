@@ -1,9 +1,7 @@
 // The shifts that a member has coming up, each with a button to cancel.
-import calls
-import widgets/dialog
-import ../../src/bookings
 import ../../src/records { Upcoming }
-import ./shift_parts { DateTile, TimeAndLeader, full_name }
+import ./booking_buttons { CancelButton }
+import ./shift_parts { DateTile, TimeAndLeader }
 
 pub view UpcomingShifts(all: [Upcoming]) {
   <section id="upcoming">
@@ -15,26 +13,8 @@ pub view UpcomingShifts(all: [Upcoming]) {
   </section>
 }
 
-table consequence(would_suspend: Bool) -> Str {
-  true  => "The deadline has passed, so canceling means suspension at once. Booking another shift won't undo that."
-  false => "The place goes back on the schedule."
-}
-
 view UpcomingRow(upcoming: Upcoming) {
   live shift = upcoming.shift
-  live decision = calls.deciding_on(upcoming.held)
-
-  fn cancel() {
-    is_sure = await dialog.confirm(
-      "Cancel {full_name(@shift)}?",
-      detail: consequence(upcoming.held.would_suspend),
-      accept: "Give up the place",
-      decline: "Keep it",
-      is_destructive: true,
-    )
-
-    if is_sure { await Server.bookings.cancel(@decision.seen) }
-  }
 
   <li>
     <DateTile day={@shift.slot.day}/>
@@ -50,9 +30,7 @@ view UpcomingRow(upcoming: Upcoming) {
       <TimeAndLeader shift={@shift}/>
     </div>
     if not @shift.is_called_off {
-      <button class="ghost small" aria-label="Cancel {full_name(@shift)}" on.click={await cancel()}>
-        "Cancel"
-      </button>
+      <CancelButton shift={@shift} held={upcoming.held}/>
     }
   </li>
 }

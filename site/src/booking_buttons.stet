@@ -1,0 +1,61 @@
+// Signing up for a shift, and canceling.
+import calls
+import icons { Icon }
+import widgets/dialog
+import widgets/toasts
+import ../../src/bookings { Held }
+import ../../src/schedule { Heading, Listed }
+import ./shift_parts { full_name }
+
+// Whatever the reader can do about a shift, or else why they can't.
+pub view Choices(listed: Listed) {
+  live shift = listed.shift
+
+  fn sign_up(member_id: Str) {
+    _ = await Server.bookings.sign_up(@shift.id, member_id)
+    toasts.show("You're signed up for {full_name(@shift)}.", kind: :success)
+  }
+
+  <div class="choices">
+    match listed.choice {
+      :sign_up(member_id, place) => <button
+        class="as-{place.name}"
+        aria-label="Sign up for {full_name(@shift)}"
+        on.click={await sign_up(member_id)}
+      >
+        if place is :kept { "Take a kept place" } else { "Sign up" }
+      </button>
+      :signed_up(held) => {
+        <b class="success"><Icon name={icons.check}/>"You're on this shift"</b>
+        if not listed.has_started { <CancelButton shift={@shift} held={held}/> }
+      }
+      :refused(why) => <small class="muted">{why}</small>
+      :nothing => {}
+    }
+  </div>
+}
+
+table consequence(would_suspend: Bool) -> Str {
+  true  => "The deadline has passed, so canceling means suspension at once. Booking another shift won't undo that."
+  false => "The place goes back on the schedule."
+}
+
+pub view CancelButton(shift: Heading, held: Held) {
+  live decision = calls.deciding_on(held)
+
+  fn cancel() {
+    is_sure = await dialog.confirm(
+      "Cancel {full_name(shift)}?",
+      detail: consequence(held.would_suspend),
+      accept: "Give up the place",
+      decline: "Keep it",
+      is_destructive: true,
+    )
+
+    if is_sure { await Server.bookings.cancel(@decision.seen) }
+  }
+
+  <button class="ghost small" aria-label="Cancel {full_name(shift)}" on.click={await cancel()}>
+    "Cancel"
+  </button>
+}
