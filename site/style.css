@@ -28,15 +28,26 @@
 }
 
 /* On a wide screen, the reasons run down the left of whatever else is in a member's record. */
-.record { display: grid; align-items: start; gap: 2rem 2.5rem }
-.record > section { margin: 0 }
+.record { display: grid; align-items: start; gap: 2rem 2.5rem; margin-top: 2.5rem }
+.record > section { margin: 0; padding-top: 0.75rem }
 @media (width >= 68rem) {
   .record { grid-template: auto 1fr / minmax(0, 4fr) minmax(0, 3fr) }
   .record > #reasons { grid-area: 1 / 1 / span 2 }
 }
 
+main section { border-top: 1px solid var(--border) }
+.empty { padding-block: 1.5rem }
+.list > li { align-items: center }
+.list small { white-space: normal }
+.alert { max-width: none }
+.alert a { color: inherit; font-weight: 600 }
+.me { display: flex; flex: 1; align-items: center; gap: 0.5rem; min-width: 0; color: inherit; text-decoration: none }
+
+.lobby { max-width: 56rem }
 .form-card { max-width: 36rem }
 .fields { display: grid; grid-template-columns: repeat(auto-fit, minmax(11rem, 1fr)); gap: 1rem; align-items: start }
+.picker { display: grid; gap: 0.35rem }
+.picker input { width: 100% }
 .spread { justify-content: space-between }
 .notes { white-space: pre-line; overflow-wrap: anywhere }
 

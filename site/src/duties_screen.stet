@@ -48,7 +48,7 @@ view DutyList(title: Str, all: [Duty], empty: Str, ...section) {
           if duty.is_due {
             <span class="badge warning">"{duty.unmarked} of {duty.signed_up} to mark"</span>
           } else {
-            <span class="badge">{duty.signed_up.with_noun("member", "members")}</span>
+            <span class="badge">"{duty.signed_up} signed up"</span>
           }
         </li>
       }

@@ -44,13 +44,14 @@ pub view Shell(children: view()) in Layout {
         }
         if @me.is_coordinator {
           <NavLink section="members" label="Members" icon={icons.users}/>
-          <NavLink section="people" label="Accounts" icon={icons.key_round}/>
+          <NavLink section="people" label="Accounts" icon={icons.key_round} class="wide-only"/>
           <NavLink section="settings" label="Settings" icon={icons.settings}/>
         }
       </nav>
       <div class="row">
-        <Avatar name={@me.name}/>
-        <a href="/account">{@me.name}</a>
+        <a class="me" href="/account" aria-label="Your account">
+          <Avatar name={@me.name}/><span class="wide-only">{@me.name}</span>
+        </a>
         <button class="ghost icon end" aria-label="Sign out" on.click={Server.sign_out("/")}>
           <Icon name={icons.log_out}/>
         </button>
@@ -62,10 +63,10 @@ pub view Shell(children: view()) in Layout {
   <toasts.ToastList/>
 }
 
-view NavLink(section: Str, label: Str, icon: icons.Drawing) {
+view NavLink(section: Str, label: Str, icon: icons.Drawing, ...a) {
   live is_current = (router.segments().first() else "") == section
 
-  <a href="/{section}" aria-current={if @is_current { "page" }}>
+  <a href="/{section}" aria-current={if @is_current { "page" }} ...>
     <Icon name={icon}/>{label}
   </a>
 }

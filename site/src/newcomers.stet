@@ -27,7 +27,7 @@ pub view Newcomers(all: [Newcomer], today: Day) {
 pub view EnrollForm(id: Str, name: Str, today: Day) {
   // allow(unchecked-edit): It only suggests today's date, and nobody can be enrolled twice.
   <form
-    class="row"
+    class="row enroll"
     on.submit={
       await Server.roster.enroll(id, form)
       toasts.show("{name} is now a member.", kind: :success)

@@ -1,4 +1,4 @@
-.reasons { padding: 0; list-style: none }
+.reasons { margin-top: 1rem; padding: 0; list-style: none }
 .reasons li { display: grid; grid-template-columns: 6rem 1fr; gap: 1rem; margin: 0 }
 .reasons time { color: var(--muted-foreground); font-size: 0.85rem; line-height: 1.5rem; text-align: end }
 
@@ -17,3 +17,4 @@
 }
 .reasons small { color: var(--muted-foreground) }
 .reasons strong { color: var(--tint) }
+.reasons p { margin: 0 }

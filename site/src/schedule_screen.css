@@ -1,18 +1,16 @@
-.day { display: flex; align-items: start; gap: 1rem }
-.day > ul {
-  display: grid;
-  flex: 1;
-  grid-template-columns: repeat(auto-fill, minmax(min(17rem, 100%), 1fr));
-  gap: 0.75rem;
-  min-width: 0;
-  margin: 0;
-  padding: 0;
-  list-style: none;
-}
+.day { display: flex; align-items: start; gap: 0.9rem }
+.day > ul { flex: 1; min-width: 0; margin: 0; padding: 0; overflow: hidden; list-style: none }
 
-.shift { display: grid; align-content: space-between; gap: 0.7rem; margin: 0; padding: 0.9rem 1rem }
-.shift h3 { margin-bottom: 0.2rem; overflow-wrap: anywhere }
+.shift { display: grid; align-items: center; gap: 0.6rem 1.25rem; margin: 0; padding: 0.8rem 1rem }
+.shift + .shift { border-top: 1px solid var(--border) }
+.shift h3 { margin: 0 0 0.15rem; font-size: 1rem; overflow-wrap: anywhere }
 .shift h3 a { color: inherit; text-decoration: none }
 .shift h3 a:hover { text-decoration: underline }
-.shift.mine { border-color: var(--primary); background: color-mix(in oklab, var(--primary) 7%, var(--card)) }
-.shift.over { border-style: dashed; background: none; box-shadow: none }
+.shift p { margin: 0 }
+.shift.mine { background: color-mix(in oklab, var(--primary) 9%, var(--card)) }
+.shift.over h3 { color: var(--muted-foreground) }
+
+@media (width >= 68rem) {
+  .shift { grid-template-columns: minmax(0, 1fr) 13rem 15rem }
+  .shift > :global(.choices) { grid-column: 3; justify-content: end; text-align: end }
+}

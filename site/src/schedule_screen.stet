@@ -62,17 +62,17 @@ view ScheduleScreen(from: time.Date? = none, edit only_free: Bool = false) at "/
 view DayRow(day: Day, today: Day, shifts: [Listed]) {
   <div class="day">
     <DateTile day={day} is_today={day == today}/>
-    <ul>
-      for listed in shifts key listed.shift.id { <ShiftCard listed={listed}/> }
+    <ul class="card">
+      for listed in shifts key listed.shift.id { <ShiftRow listed={listed}/> }
     </ul>
   </div>
 }
 
-view ShiftCard(listed: Listed) {
+view ShiftRow(listed: Listed) {
   live shift = listed.shift
 
   <li
-    class="card shift"
+    class="shift"
     class.mine={listed.choice is :signed_up(_)}
     class.over={listed.has_started or @shift.is_called_off}
   >

@@ -25,7 +25,7 @@ view SettingsScreen() at "/settings" in Shell {
     }
   >
     <Field label="The co-op's name" value={edit @draft.name} required/>
-    <div>
+    <div class="picker">
       <label for="zone">"Time zone"</label>
       <combobox.SelectField
         id="zone"

@@ -1,5 +1,11 @@
+.sheet > li { flex-wrap: wrap }
+.sheet > li > .who { flex: 1 1 14rem }
+
+.marks { flex: none; margin-inline-start: auto }
+.marks button { min-width: 6.5rem; min-height: 2.25rem }
 .marks .mark-worked[aria-pressed=true] { background: var(--primary); color: var(--primary-foreground) }
 .marks .mark-missed[aria-pressed=true] { background: var(--destructive); color: var(--background) }
 
-.add-member { display: flex; flex-flow: row wrap; align-items: end; gap: 0.75rem }
-.add-member > div { display: grid; flex: 0 1 22rem; gap: 0.35rem }
+.add-member { max-width: 30rem; margin-top: 1.5rem; gap: 0.4rem }
+.add-member > div { display: grid; grid-template-columns: 1fr auto; align-items: start; gap: 0.5rem }
+.add-member :global(input) { width: 100% }

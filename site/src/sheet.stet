@@ -66,7 +66,7 @@ view SheetLine(line: Line, can_mark: Bool) {
 
   <li>
     <Avatar name={line.name}/>
-    <div>
+    <div class="who">
       <b>{line.name}</b>
       <span class="muted">
         if line.is_walk_in { " #{line.number}, walk-in" } else { " #{line.number}" }
@@ -108,18 +108,20 @@ view AddMember(label: Str, verb: Str, on.add: Text) {
       form.reset()
     }
   >
+    <label for="member">{label}</label>
     <div>
-      <label for="member">{label}</label>
-      <combobox.SearchableSelect
-        id="member"
-        name="member_id"
-        options={@options}
-        mode={:auto_highlight}
-        placeholder="Name or member number"
-        on.search={@search = value}
-        required
-      />
+      <div>
+        <combobox.SearchableSelect
+          id="member"
+          name="member_id"
+          options={@options}
+          mode={:auto_highlight}
+          placeholder="Name or member number"
+          on.search={@search = value}
+          required
+        />
+      </div>
+      <button>{verb}</button>
     </div>
-    <button>{verb}</button>
   </form>
 }

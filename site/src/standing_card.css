@@ -9,6 +9,8 @@
   background: color-mix(in oklab, var(--tint) 10%, var(--card));
 }
 .standing > div { flex: 1 1 15rem }
-.standing h2 { margin-block: 0.1rem 0.3rem; font-size: 1.75rem }
+.standing h2 { margin-block: 0.1rem 0.3rem; font: 700 1.85rem/1.2 var(--font-heading) }
 .emblem { width: 3.75rem; height: 3.75rem; padding: 0.85rem; border-radius: 50%; background: var(--tint); color: var(--background) }
+.standing :global(p) { margin: 0 }
+.standing :global(.button) { margin-top: 0.9rem }
 .verdict { color: var(--tint); font-size: 0.8rem; font-weight: 700; letter-spacing: 0.06em; text-transform: uppercase }

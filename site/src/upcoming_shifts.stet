@@ -19,14 +19,14 @@ view UpcomingRow(upcoming: Upcoming) {
   <li>
     <DateTile day={@shift.slot.day}/>
     <div>
-      <p class="row">
+      <div class="row">
         <a href="/shifts/{@shift.id}"><b>{@shift.title}</b></a>
         if @shift.is_called_off {
           <span class="badge danger">"Called off"</span>
         } else if upcoming.is_kept {
           <span class="badge warning">"Kept place"</span>
         }
-      </p>
+      </div>
       <TimeAndLeader shift={@shift}/>
     </div>
     if not @shift.is_called_off {
