@@ -68,3 +68,17 @@ test "a shift that's never been marked stays on the list, however old" {
     expect duties.to_mark.map(it => it.shift.title) == ["Forgotten"] and duties.marked.is_empty()
   })
 }
+
+test "a sheet that's left open gets its buttons when the shift starts" with test_tabs {
+  play(() => {
+    (cora, ann) = (signed_in("admin"), enrolled("ann", days_ago: 30))
+    shift = post(cora, "Produce", at(0, hour: 10))
+    _ = ann.sign_up(shift)
+    wait(55m)
+    (sheet, home) = (cora.open_tab("/shifts/{shift}"), ann.client.open_tab("/"))
+    expect not sheet.is_visible("ann worked") and home.texts(css("#upcoming a")) == ["Produce"]
+    wait(7m)
+    expect sheet.is_enabled("ann worked")
+    expect home.is_visible("1 shift is waiting to be marked, and can't count until then.")
+  })
+}

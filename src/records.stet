@@ -29,6 +29,7 @@ pub data Record {
   standing: Standing,
   shifts_owed: Int,
   shifts_booked: Int,
+  shifts_unmarked: Int,
   cycles: List<Cycle>,
   entries: List<Entry>,
   bookings: List<Booked>,  // An entry's events refer to these by position.
@@ -59,6 +60,7 @@ fn record(db: State, caller: Caller, id: Str, now: WallTime) -> Record {
     standing: standing.on(history, now.day),
     shifts_owed: history.shifts_owed(now.day),
     shifts_booked: history.visits.count(visit => standing.is_held(visit, now.day)),
+    shifts_unmarked: rows.count(((_, booking)) => awaits_mark(db, booking, now)),
     cycles: timeline.cycles(history, now.day),
     entries: timeline.entries(history, now.day),
     bookings: rows.map(((_, booking)) => Booked {
@@ -69,6 +71,11 @@ fn record(db: State, caller: Caller, id: Str, now: WallTime) -> Record {
     upcoming: upcoming(db, rows, now),
     excuses: db.excuses.all().under(id).map(row => excused(db, caller, row.key().1, row.value())),
   }
+}
+
+fn awaits_mark(db: State, booking: Booking, now: WallTime) -> Bool {
+  shift = db.shift_of(booking)
+  replay.visit_of(booking, shift).outcome is :pending and shift.slot.has_started(now)
 }
 
 fn excused(db: State, caller: Caller, cycle: Int, excuse: Excuse) -> Excused {

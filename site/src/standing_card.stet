@@ -48,7 +48,7 @@ fn explanation(record: Record) -> Text {
     }
     :makeup_booked(_) => "A makeup was booked in time, so there's no suspension while it's held."
     :suspended(deadline) => {
-      "The deadline was {days.with_year(deadline)}, and {owed} overdue. Booking isn't enough now, since only a worked shift can lift this."
+      "The deadline was {days.with_year(deadline)}, and {owed} overdue. Booking isn't enough now. Each shift that's past its deadline has to be worked."
     }
   }
 }
@@ -67,6 +67,11 @@ pub view StandingCard(record: Record, children: view()) {
       title={label(record.standing)}
     >
       <p class="explanation">{explanation(record)}</p>
+      if record.shifts_unmarked > 0 {
+        <p>
+          "{record.shifts_unmarked.with_noun("shift is", "shifts are")} waiting to be marked, and can't count until then."
+        </p>
+      }
       children()
     </Card>
   }
