@@ -57,7 +57,7 @@ Each has been decided for now, in the way that it says.
   after that shift's date.
 - Sign-up opens eight weeks before a shift, which limits how long one booking can put off a
   suspension. It closes when the shift starts.
-- Nobody can be on two shifts that overlap.
+- Nobody can be on two shifts that overlap, unless they're marked as having missed one.
 - Someone who may have a kept place is given one. Otherwise they get an open place, if there is one.
 - Kept places never open up by themselves. A coordinator releases them by editing the shift.
 - Members with the same deadline get kept places in the order that they ask.

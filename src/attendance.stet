@@ -53,10 +53,15 @@ export mutation mark(edit db: State, edit tx: Tx, seen: Seen<Tick>, mark: Mark) 
   (caller, id) = (access.acting(tx), seen.value.booking_id)
   var booking = access.booking_to_mark(db, caller, id)
   if booking.canceled_on is not none { fail calls.invalid("They canceled before the shift.") }
-  check_took_place(db, tx, db.shift_of(booking))
+  shift = db.shift_of(booking)
+  check_took_place(db, tx, shift)
   if booking.mark() == mark { return }
 
   seen.check_unchanged(tick_of(id, booking), "Someone else has just marked them. Look again.")
+  if booking.mark() == :missed and places.clash(db, booking.member_id, shift.slot) is some(title) {
+    fail calls.invalid("They're down for {title} at the same time. That has to be corrected first.")
+  }
+
   booking.marks.push(Marking { mark, by_id: tx.user_id, on: db.wall_time(tx.now).day })
   db.bookings.put(id, booking)
 }

@@ -89,6 +89,19 @@ test "a walk-in is marked as worked once, and only if they're a member" {
   })
 }
 
+test "someone who went to the wrong squad is credited with one shift, and never both" {
+  play(() => {
+    ((lee, ann, shift), cora) = (lee_and_ann(), signed_in("admin"))
+    adding = Server.attendance.add_walk_in(post(cora, "Dairy", at(0, hour: 10)), ann.id)
+    wait(1h)
+    expect cora.send(adding) fails e and e.message == "Already signed up for Produce at that time."
+    mark_as(lee.client, shift, ann, :missed)
+    cora.send(adding)
+    expect mark_as(lee.client, shift, ann, :worked) fails e
+      and e.message == "They're down for Dairy at the same time. That has to be corrected first."
+  })
+}
+
 test "a shift is either marked or called off, and never both" {
   play(() => {
     ((lee, ann, shift), cora) = (lee_and_ann(), signed_in("admin"))

@@ -64,11 +64,18 @@ fn choose(places: Places, turn: Turn) -> Offer {
 // Says if the member is on this shift, or on another at the same time.
 pub fn conflict(db: State, member_id: Str, shift_id: Str, slot: Slot) -> Refusal? {
   if db.seat(shift_id, member_id) is not none { return :already_on }
+  clash(db, member_id, slot).map(title => Refusal.clash(title))
+}
+
+// The title of a shift that the member is on at this time. One that they missed doesn't count,
+// since they may have been working on another.
+pub fn clash(db: State, member_id: Str, slot: Slot) -> Text? {
   for row in db.shifts.all_with_key(it => it.day, slot.day) {
     other = row.value()
+    (_, booking) = db.seat(row.key(), member_id) else continue
     overlaps = other.slot.starts < slot.ends and slot.starts < other.slot.ends
-    if overlaps and other.called_off_on is none and db.seat(row.key(), member_id) is not none {
-      return :clash(other.plan.title)
+    if overlaps and other.called_off_on is none and booking.mark() != :missed {
+      return other.plan.title
     }
   }
 
