@@ -1,9 +1,13 @@
+import calls { Seen }
 import server/access_test { Customer }
-import server/scenarios { anonymous }
+import server/request_search
+import server/scenarios { TestClient, anonymous }
 import server/two_worlds
 import ./account { joined, signed_in }
-import ./helpers { at, day, enrolled, post }
+import ./bookings { Held }
+import ./helpers { at, day, enrolled, mark_as, post, sheet_of }
 import ./main { play }
+import ./shifts
 import ./people { invited }
 import ./attendance
 import ./excuses
@@ -33,6 +37,7 @@ test "only coordinators can tell what a member's email address is" with scenario
       () => admin.post_call(Server.people.invite("Ann", "ann@example.com", :member)),
       () => admin.post_call(Server.people.invite("Ann", "amy@example.com", :member)),
     )
+    try_to_post(bo)
   })
 }
 
@@ -47,7 +52,41 @@ test "only its member and coordinators can tell why a cycle was excused" with sc
       () => admin.post_call(Server.excuses.grant(ann.id, day(0), "Surgery")),
       () => admin.post_call(Server.excuses.grant(ann.id, day(0), "Vacation")),
     )
+    for outsider in [bo.client, lee.client] { try_to_post(outsider) }
   })
+}
+
+test "no member can tell how another was marked" with scenarios {
+  set_time_limit(5m)
+  two_worlds.run(play, worlds => {
+    (admin, ann, bo) = (signed_in("admin"), enrolled("ann", days_ago: 50), enrolled("bo"))
+    shift = post(admin, "Produce", at(0, hour: 10))
+    _ = (ann.sign_up(shift), bo.sign_up(shift))
+    scenarios.wait(1h)
+    seen = Seen.of(sheet_of(admin, shift)[0].tick)
+    _ = worlds.secretly_either(
+      owner: admin,
+      outsiders: [copy bo.client, anonymous()],
+      () => admin.post_call(Server.attendance.mark(seen, :worked)),
+      () => admin.post_call(Server.attendance.mark(seen, :missed)),
+    )
+    try_to_post(bo.client)
+    _ = bo.client.post_call(Server.attendance.add_walk_in(shift, ann.id))
+    _ = bo.client.post_call(Server.bookings.cancel(Seen.of(Held {
+      booking_id: seen.value.booking_id,
+      would_suspend: false,
+    })))
+  })
+}
+
+// The tests above can't make up a shift's details, so this sends them for an outsider.
+fn try_to_post(outsider: TestClient) {
+  _ = outsider.post_call(Server.shifts.post(shifts.Details { title: "Produce" }, at(1)))
+}
+
+test "no request breaks a rule or crashes" (seed: request_search.Seed) with scenarios {
+  set_time_limit(10m)
+  request_search.run(play, seed, set_up_users)
 }
 
 const only_for_coordinators: List<Text> = [
@@ -70,6 +109,7 @@ fn set_up_users(name: Str) -> Customer {
   _ = post(admin, "Dairy", at(2))
   past = post(admin, "Bulk", at(-1), leader_id: leader.id)
   leader.client.send(Server.attendance.add_walk_in(past, member.id))
+  mark_as(leader.client, past, member, :missed)
   admin.send(Server.excuses.grant(member.id, day(0), "{name} is ill"))
   _ = enrolled("new-{name}")
   Customer {

@@ -4,6 +4,7 @@ import ./account { joined, signed_in }
 import ./helpers { at, enrolled, post }
 import ./main { play }
 import ./shifts { Details }
+import ./schedule
 
 with scenarios
 
@@ -32,6 +33,16 @@ test "a sign-up that's sent again after a restart takes one place" {
     expect same_call.send(Server.bookings.sign_up(shift, ann.id)) == :open
     expect ann.sign_up(shift) fails e and e.message == "Already signed up for this shift."
     expect enrolled("bo").sign_up(shift) == :open
+  })
+}
+
+test "a sign-up is saved once, even if the server crashes or its disk fails" {
+  play(() => {
+    (shift, ann) = (post(signed_in("admin"), "Produce", at(1), places: 2), enrolled("ann"))
+    same_call = ann.client.with_header("idempotency-key", "k1")
+    _ = simulate(() => same_call.post_call(Server.bookings.sign_up(shift, ann.id)))
+    expect same_call.send(Server.bookings.sign_up(shift, ann.id)) == :open
+    expect ann.client.send(Server.schedule.one(shift)).places.open_left == 1
   })
 }
 
