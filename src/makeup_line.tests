@@ -1,10 +1,11 @@
+import calls { Edit }
 import tasks
 import test_tabs { css }
 import server/scenarios
 import ./account { signed_in }
 import ./helpers { at, enrolled, post }
 import ./main { play }
-import ./shifts
+import ./shifts { Details }
 import ./bookings
 
 with scenarios
@@ -80,6 +81,21 @@ test "a member who has to wait for a kept place can still have an open one" {
   })
 }
 
+test "a coordinator can release kept places, but not one that's taken" {
+  play(() => {
+    (cora, shift) = (signed_in("admin"), kept_shift(3, kept: 2))
+    _ = enrolled("ann", days_ago: 30).sign_up(shift)
+    saved = cora.send(Server.shifts.details(shift))
+    expect cora.send(Server.shifts.update(shift, Edit.of(saved, Details {
+      ..saved,
+      kept: 0,
+    }))) fails e and e.message == "There have to be enough kept places for the 1 already taken."
+
+    _ = cora.send(Server.shifts.update(shift, Edit.of(saved, Details { ..saved, kept: 1 })))
+    expect enrolled("bo").sign_up(shift) == :open
+  })
+}
+
 test "a member gets one kept place for each shift that they owe, and no more" {
   play(() => {
     ann = enrolled("ann", days_ago: 60)
@@ -99,5 +115,6 @@ test "the schedule offers a kept place to the nearest member, and tells the next
     expect tab.texts(css(".shift button")) == ["Take a kept place"]
     tab.click(css(".shift button"))
     expect tab.is_visible("You're on this shift") and tab.is_visible("Full")
+    expect tab.count(css(".dots .kept")) == 1 and tab.count(css(".dots .free")) == 0
   })
 }

@@ -7,6 +7,7 @@ import ./helpers { Member, at, day, enrolled, mark_as, post }
 import ./main { play }
 import ./shifts
 import ./coop
+import ./overview
 
 with scenarios
 
@@ -72,6 +73,17 @@ test "calling off a makeup after the deadline doesn't suspend its member" {
     wait(24h * 2)
     cora.send(Server.shifts.call_off(makeup))
     expect standing_of(ann) == :owes(day(19))
+  })
+}
+
+test "calling off a shift does nothing for someone who had canceled" {
+  play(() => {
+    (cora, ann) = (signed_in("admin"), enrolled("ann", days_ago: 41))
+    makeup = post(cora, "Produce", at(5))
+    _ = ann.sign_up(makeup)
+    ann.client.send(Server.bookings.cancel(Seen.of(ann.record().upcoming[0].held)))
+    cora.send(Server.shifts.call_off(makeup))
+    expect standing_of(ann) == :owes(day(0))
   })
 }
 
@@ -190,5 +202,44 @@ test "the cycles and the reasons are laid out by date" with test_tabs {
       "The first four-week cycle began.",
     ]
     expect tab.has_text(css(".reasons"), "Corrected to missed by Coordinator on Mar 1.")
+  })
+}
+
+test "the card asks for a shift until enough are booked, and lists them in order" with test_tabs {
+  play(() => {
+    (cora, ann) = (signed_in("admin"), enrolled("ann", days_ago: 41))
+    expect enrolled("bo").client.open_tab("/").is_visible("Find a shift")
+    _ = ann.sign_up(post(cora, "Later", at(25)))
+    wait(24h * 15)
+
+    tab = ann.client.open_tab("/")
+    expect tab.has_text(css(".explanation"), "2 shifts are overdue, so another is needed.")
+    expect tab.is_visible("Find a shift")
+    _ = ann.sign_up(post(cora, "Sooner", at(20)))
+    tab.reload()
+    expect not tab.has_text(css(".explanation"), "another") and not tab.is_visible("Find a shift")
+    expect tab.texts(css("#upcoming a")) == ["Sooner", "Later"]
+    expect cora.send(Server.overview.everyone()).rows[0].next_shift == helpers.date(20)
+  })
+}
+
+test "a long record is folded, but not its overdue cycles or today's" with test_tabs {
+  play(() => {
+    (cora, ann, keen) = (signed_in("admin"), enrolled("ann", days_ago: 285), enrolled("keen"))
+    for days_on in -284..-276 {
+      shift = post(cora, "Produce", at(days_on))
+      cora.send(Server.attendance.add_walk_in(shift, keen.id))
+      if days_on < -282 { cora.send(Server.attendance.add_walk_in(shift, ann.id)) }
+    }
+
+    expect keen.client.open_tab("/").texts(css(".cycles small"))[0] == "Mar 1 – Mar 28"
+    tab = ann.client.open_tab("/")
+    expect tab.texts(css(".cycles b"))
+      == List<Text>.filled(8, "Overdue") + ["Due now", "Still to come"]
+    tab.click("Show 2 earlier")
+    expect tab.texts(css(".cycles b"))[..2] == ["Worked May 21", "Worked May 22"]
+    expect tab.count(css(".reasons li")) == 10
+    tab.click("Show earlier dates")
+    expect tab.count(css(".reasons li")) == 12
   })
 }

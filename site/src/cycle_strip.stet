@@ -1,6 +1,6 @@
 // A tile for each four-week cycle, which says what settled it.
 import icons { Icon }
-import ../../share/days
+import ../../share/days { Day }
 import ../../src/timeline { Cycle, Progress }
 
 const usually_shown = 6
@@ -36,11 +36,12 @@ table look_of(progress: Progress) -> Look {
 }
 
 // `extra` draws whatever else goes on a tile.
-pub view CycleStrip(cycles: [Cycle], extra: view(Cycle)) {
+pub view CycleStrip(cycles: [Cycle], today: Day, extra: view(Cycle)) {
   var shows_all = false
 
   // An overdue cycle is never folded away, and nor is the one that today is in.
-  live first_open = cycles.find_where(it => it.progress is :overdue | :current) else cycles.size
+  live first_open =
+    cycles.find_where(it => it.progress is :overdue or it.last_day >= today) else cycles.size
   live folded = if @shows_all { 0 } else { min(max(cycles.size - usually_shown, 0), @first_open) }
 
   <section>

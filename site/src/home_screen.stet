@@ -38,7 +38,7 @@ view OwnRecord(record: Record) {
       <a class="button primary" href="/shifts?only_free=true">"Find a shift"</a>
     }
   </StandingCard>
-  <CycleStrip cycles={record.cycles}/>
+  <CycleStrip cycles={record.cycles} today={record.today}/>
   <div class="record">
     <UpcomingShifts all={record.upcoming}/>
     <Reasons record={record}/>

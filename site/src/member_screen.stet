@@ -29,7 +29,7 @@ view MemberScreen(id: Text) at "/members/{id}" in Shell {
     <StartDialog record={@record} on.close={@is_moving = false}/>
   }
   <StandingCard record={@record}/>
-  <CycleStrip cycles={@record.cycles}>
+  <CycleStrip cycles={@record.cycles} today={@record.today}>
     view extra(cycle) {
       if @may_change { <ExcuseButton member_id={id} cycle={cycle}/> }
     }
