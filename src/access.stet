@@ -4,6 +4,7 @@ import calls
 import text_search
 import server/backend { Staff, Tx, User }
 import server/private_rows
+import ../share/limits { most_matches }
 import ./roles { Role }
 import ./state { Booking, Excuse, Membership, Shift, State }
 
@@ -127,8 +128,6 @@ pub fn booking_to_mark(db: State, caller: Caller, id: Str) -> Booking {
   _ = shift_to_mark(db, caller, found.shift_id, found.member_id)
   found
 }
-
-const most_matches = 10
 
 // Finds current members by their number, or by any words of their name.
 pub fn members_matching(db: State, caller: Caller, search: Str) -> List<(Text, Membership)> {

@@ -29,6 +29,15 @@ test "the door says who may shop, and follows a correction" with test_tabs {
   })
 }
 
+test "a search that's cut short says so" with test_tabs {
+  play(() => {
+    for number in 0..11 { _ = enrolled("ann{number}") }
+    tab = signed_in("admin").open_tab("/door?search=ann")
+    expect tab.count(css(".shoppers li")) == 10
+    expect tab.is_visible("There may be others. Keep typing to find them.")
+  })
+}
+
 test "a member can't look anyone up" {
   play(() => {
     expect enrolled("ann").client.send(Server.door.look_up("ann")) fails e and e.kind is :forbidden

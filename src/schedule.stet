@@ -1,5 +1,6 @@
 // The schedule that members choose shifts from. It gives counts of places and never who has them,
 // since who took a kept place would show who is behind.
+import calls
 import time
 import server/backend { Now, User }
 import ../share/days { Day }
@@ -36,6 +37,10 @@ pub data Fortnight { today: Day, first_day: Day, shifts: List<Listed> }
 export query fortnight(user: User, db: State, now: Now, from: time.Date?) -> Fortnight {
   (caller, wall) = (access.asking(user), db.wall_time(now))
   first_day = from.map(days.from_date) else wall.day
+  if (first_day - wall.day).abs() > 100 * 365 {
+    fail calls.not_found("The schedule doesn't go that far.")
+  }
+
   seeker = seeker_for(db, caller, wall)
   var shifts = List<Listed>()
   for (id, shift) in access.shifts_between(db, caller, first_day, first_day + 13) {

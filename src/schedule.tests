@@ -76,3 +76,10 @@ test "someone who hasn't been enrolled can't see the schedule" {
     expect joined("mal").send(Server.schedule.fortnight(none)) fails e and e.kind is :forbidden
   })
 }
+
+test "a date at the end of the calendar is refused" with test_tabs {
+  play(() => {
+    tab = signed_in("admin").open_tab(each("/shifts?from=9999-12-31", "/shifts?from=0000-01-01"))
+    expect tab.is_visible("The schedule doesn't go that far.")
+  })
+}

@@ -1,5 +1,6 @@
 // Where whoever is on the door checks that a member may shop.
 import icons { Icon }
+import ../../share/limits { most_matches }
 import ../../src/door { Shopper }
 import ./layout { Shell }
 
@@ -25,6 +26,9 @@ view DoorScreen(edit search: Text = "") at "/door" in Shell {
     <ul class="shoppers" aria-live="polite">
       for shopper in @found { <ShopperCard shopper={shopper}/> }
     </ul>
+    if @found.size == most_matches {
+      <p class="muted">"There may be others. Keep typing to find them."</p>
+    }
   }
 }
 

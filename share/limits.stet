@@ -1,0 +1,2 @@
+// How many members a search gives at once.
+pub const most_matches = 10
