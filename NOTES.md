@@ -32,7 +32,8 @@ Each has been decided for now, in the way that it says.
 ### Places
 - A shift never has more people signed up than it has places, and nobody has two places on one.
 - A kept place only goes to a member who is behind by more shifts than they've booked.
-- Nobody gets a kept place unless enough are left for everyone who is nearer suspension.
+- Nobody gets a kept place unless that leaves one, on some shift that can be booked, for everyone
+  who is nearer suspension and hasn't booked.
 - A booking is never backdated, moved or erased, and nor is a shift.
 
 ### Who may see and do what
@@ -51,8 +52,8 @@ Each has been decided for now, in the way that it says.
 - Dates and times are the co-op's, in the time zone that a coordinator sets. It's UTC until then.
 - A shift that's worked when nothing is owed settles the next cycle ahead of time.
 - Any shift that's booked counts as a makeup once its member is behind, whichever kind of place it is.
-- A makeup that has started goes on protecting its member until it's marked, so that a slow squad
-  leader suspends nobody.
+- A makeup that has started goes on protecting its member until it's marked, for up to two weeks, so
+  that nobody is suspended while their squad leader catches up.
 - If the co-op calls off a shift that was booked by the deadline, the deadline is at least two weeks
   after that shift's date.
 - Sign-up opens eight weeks before a shift, which limits how long one booking can put off a
@@ -61,11 +62,14 @@ Each has been decided for now, in the way that it says.
 - Someone who may have a kept place is given one. Otherwise they get an open place, if there is one.
 - Kept places never open up by themselves. A coordinator releases them by editing the shift.
 - Members with the same deadline get kept places in the order that they ask.
+- A squad leader isn't told who has a kept place, but on a small crew may guess it from the counts.
+- Nobody is emailed about shifts or standings. A called-off shift shows on its members' first screen.
 - A walk-in is marked as worked, and doesn't need a place.
 - A shift can't be called off once anyone on it has been marked.
 - A shift in the past can be posted only on purpose, to copy it from a paper book.
 - A member may shop as soon as they're enrolled, even if their first cycle begins later.
-- A start date has to be within a year of today. It can't be moved while a cycle is excused.
+- A shift's date and a start date have to be within a year of today when they're entered, and so
+  does a future cycle that's excused. A start date can't be moved while a cycle is excused.
 - Only a coordinator can rename someone, since the door goes by names.
 - Disabling an account ends the right to shop, cancels its upcoming bookings, and takes it off the
   upcoming shifts that it leads. Its cycles keep running, so excuse them if the member comes back.
