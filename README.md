@@ -27,7 +27,7 @@ These are proved of every mutation, and also checked before each save (`State.ru
 - No shift is overbooked, in its open places or its kept ones.
 - Only its member or a coordinator signs up or cancels. No booking is backdated, and no booking or shift is moved or erased.
 - Only a coordinator changes shifts, memberships, excuses or settings. Nobody excuses their own cycle or moves their own start date.
-- A kept place goes only to a member whose turn it is. The functions that decide that are proved to refuse anyone who isn't behind by more than they've booked, to leave a place for each earlier deadline, and never to make the nearest deadline wait. Finding everyone's deadlines and counting the free places are only tested.
+- A kept place goes only to a member whose turn it is. The functions that decide that are proved to refuse anyone who isn't behind by more than they've booked, to leave a place for each earlier deadline, and never to make the nearest deadline wait while there is a place. Finding everyone's deadlines and counting the free places are only tested.
 
 It's also proved that the one function which can read an excuse's reason gives it only to its owner or a coordinator.
 
