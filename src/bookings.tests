@@ -10,9 +10,9 @@ with scenarios
 
 test "five members race for three places, and exactly three get one" {
   play(() => {
+    shift = post(signed_in("admin"), "Produce", at(1), places: 3)
+    racers = ["ann", "bo", "cy", "di", "ed"].map(name => enrolled(name))
     simulate(only: [], () => {
-      shift = post(signed_in("admin"), "Produce", at(1), places: 3)
-      racers = ["ann", "bo", "cy", "di", "ed"].map(name => enrolled(name))
       replies = tasks.map_index(racers.size, i => {
         racers[i].client.post_call(Server.bookings.sign_up(shift, racers[i].id))
       })

@@ -31,13 +31,13 @@ test "a member in good standing can't have a kept place, even from a coordinator
 
 test "the last kept place goes to the nearest deadline, whoever asks first" {
   play(() => {
+    shift = kept_shift(3)
+    racers = [
+      enrolled("ann", days_ago: 30),
+      enrolled("bo", days_ago: 41),
+      enrolled("cy", days_ago: 42),
+    ]
     simulate(only: [], () => {
-      shift = kept_shift(3)
-      racers = [
-        enrolled("ann", days_ago: 30),
-        enrolled("bo", days_ago: 41),
-        enrolled("cy", days_ago: 42),
-      ]
       replies = tasks.map_index(racers.size, i => {
         racers[i].client.post_call(Server.bookings.sign_up(shift, racers[i].id))
       })
