@@ -46,6 +46,8 @@ Each has been decided for now, in the way that it says.
 | A coordinator | Everything | Posts, edits and calls off shifts. Enrolls members, books and cancels for them, and excuses cycles. Marks any shift. Gives out roles |
 
 - Nobody excuses their own cycle, or moves their own start date.
+- A squad leader who can't credit someone because they're on another shift at that time is told so,
+  but not which shift it is, or whether they've been marked on it.
 - Why a cycle was excused is seen only by that member and the coordinators.
 
 ## Other rules that a user would notice
@@ -63,6 +65,7 @@ Each has been decided for now, in the way that it says.
 - Kept places never open up by themselves. A coordinator releases them by editing the shift.
 - Members with the same deadline get kept places in the order that they ask.
 - A squad leader isn't told who has a kept place, but on a small crew may guess it from the counts.
+  And one who keeps asking at the door, or asks after making a mark, can see when the answer changes.
 - Nobody is emailed about shifts or standings. A called-off shift shows on its members' first screen.
 - A walk-in is marked as worked, and doesn't need a place.
 - A shift can't be called off once anyone on it has been marked.

@@ -129,6 +129,14 @@ pub fn booking_to_mark(db: State, caller: Caller, id: Str) -> Booking {
   found
 }
 
+// What to call a shift that a member is on, when that stops the caller from crediting them with
+// another. A squad leader may not know who is on other squads' shifts.
+pub fn Caller.name_for_clash(self, title: Str) -> Text {
+  claim @rank >= Role.coordinator.rank() or result == "another shift"
+
+  if @is_coordinator() { Text(title) } else { "another shift" }
+}
+
 // Finds current members by their number, or by any words of their name.
 pub fn members_matching(db: State, caller: Caller, search: Str) -> List<(Text, Membership)> {
   check_is_leader(caller)

@@ -4,7 +4,7 @@ import server/backend { Tx, User }
 import ../share/days { Day }
 import ./access
 import ./account
-import ./places
+import ./places { Refusal }
 import ./state { Booking, Mark, Marking, Shift, State }
 
 // A booking as its marker saw it. `marks_made` notices a mark that was changed and changed back.
@@ -59,7 +59,8 @@ export mutation mark(edit db: State, edit tx: Tx, seen: Seen<Tick>, mark: Mark) 
 
   seen.check_unchanged(tick_of(id, booking), "Someone else has just marked them. Look again.")
   if booking.mark() == :missed and places.clash(db, booking.member_id, shift.slot) is some(title) {
-    fail calls.invalid("They're down for {title} at the same time. That has to be corrected first.")
+    other = caller.name_for_clash(title)
+    fail calls.invalid("They're down for {other} at the same time. That has to be corrected first.")
   }
 
   booking.marks.push(Marking { mark, by_id: tx.user_id, on: db.wall_time(tx.now).day })
@@ -68,14 +69,17 @@ export mutation mark(edit db: State, edit tx: Tx, seen: Seen<Tick>, mark: Mark) 
 
 // For a member who worked a shift without having signed up.
 export mutation add_walk_in(edit db: State, edit tx: Tx, shift_id: Text, member_id: Text) {
-  shift = access.shift_to_mark(db, access.acting(tx), shift_id, member_id)
+  caller = access.acting(tx)
+  shift = access.shift_to_mark(db, caller, shift_id, member_id)
   check_took_place(db, tx, shift)
   if db.memberships.get(member_id)?.has_left != false {
     fail calls.invalid("They aren't a member of the co-op.")
   }
 
-  if places.conflict(db, member_id, shift_id, shift.slot) is some(refusal) {
-    fail calls.invalid(refusal.message())
+  match places.conflict(db, member_id, shift_id, shift.slot) {
+    some(:clash(title)) => fail calls.invalid(Refusal.clash(caller.name_for_clash(title)).message())
+    some(refusal) => fail calls.invalid(refusal.message())
+    none => {}
   }
 
   today = db.wall_time(tx.now).day

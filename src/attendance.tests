@@ -97,8 +97,11 @@ test "someone who went to the wrong squad is credited with one shift, and never 
     expect cora.send(adding) fails e and e.message == "Already signed up for Produce at that time."
     mark_as(lee.client, shift, ann, :missed)
     cora.send(adding)
-    expect mark_as(lee.client, shift, ann, :worked) fails e
-      and e.message == "They're down for Dairy at the same time. That has to be corrected first."
+    for (marker, other) in [(cora, "Dairy"), (copy lee.client, "another shift")] {
+      expect mark_as(marker, shift, ann, :worked) fails e
+        and e.message
+          == "They're down for {other} at the same time. That has to be corrected first."
+    }
   })
 }
 
