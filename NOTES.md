@@ -46,6 +46,9 @@ Each has been decided for now, in the way that it says.
 | A coordinator | Everything | Posts, edits and calls off shifts. Enrolls members, books and cancels for them, and excuses cycles. Marks any shift. Gives out roles |
 
 - Nobody excuses their own cycle, or moves their own start date.
+- A member who is behind learns a little about others, since the line has to work that way: whether
+  it's their turn for a kept place, and if it isn't, how many members are ahead of them. They aren't
+  told who those are, their deadlines or why the number changed, though in a small co-op they may guess.
 - A squad leader who can't credit someone because they're on another shift at that time is told so,
   but not which shift it is, or whether they've been marked on it.
 - Why a cycle was excused is seen only by that member and the coordinators.

@@ -56,7 +56,7 @@ test "only its member and coordinators can tell why a cycle was excused" with sc
   })
 }
 
-test "no member can tell how another was marked" with scenarios {
+test "a member in good standing can't tell how another was marked" with scenarios {
   set_time_limit(5m)
   two_worlds.run(play, worlds => {
     (admin, ann, bo) = (signed_in("admin"), enrolled("ann", days_ago: 50), enrolled("bo"))

@@ -9,7 +9,9 @@ import ./attendance
 import ./helpers { Member, at, date, day, enrolled, mark_as, post, sheet_of }
 import ./main { play }
 import ./people { invited }
+import ./excuses
 import ./roster
+import ./schedule
 import ./shifts { Details }
 import ./state { Mark }
 import ./door
@@ -22,10 +24,10 @@ pub fn try_the_office(outsider: TestClient, member_id: Str, days_ago: Int = 0) {
   _ = outsider.post_call(Server.roster.move_start(member_id, Edit.of(date(-days_ago), date(1))))
 }
 
-// Marks the first person on a shift.
-fn marking(coordinator: TestClient, shift_id: Str, mark: Mark) -> Reply {
-  seen = Seen.of(sheet_of(coordinator, shift_id)[0].tick)
-  coordinator.post_call(Server.attendance.mark(seen, mark))
+// Marks whoever is on this line of a shift's sheet.
+fn marking(marker: TestClient, shift_id: Str, mark: Mark, line: Int = 0) -> Reply {
+  seen = Seen.of(sheet_of(marker, shift_id)[line].tick)
+  marker.post_call(Server.attendance.mark(seen, mark))
 }
 
 // ## A squad leader
@@ -122,5 +124,111 @@ test "the door doesn't say why someone may shop, or how far behind they are if t
     )
     expect lee.client.send(Server.door.look_up("ann"))[0].may_shop == (first == 5)
     try_the_office(lee.client, ann_id, days_ago: first)
+  })
+}
+
+// ## A member who is behind
+// Bo started 30 days ago. He's told how many members a kept place is being saved for, and no more.
+
+// Posts a shift whose only place is kept, and returns Bo and that shift's id.
+fn bo_and_kept_place(coordinator: TestClient) -> (Member, Text) {
+  (enrolled("bo", days_ago: 30), post(coordinator, "Dairy", at(3), places: 1, kept: 1))
+}
+
+// Posts a shift that these members sign up for, and returns its id once it has started.
+fn started_shift(coordinator: TestClient, crew: [Member]) -> Text {
+  shift = post(coordinator, "Produce", at(0, hour: 10))
+  for member in crew { _ = member.sign_up(shift) }
+  wait(1h)
+  shift
+}
+
+const saved_for_one = "The kept places are being saved for 1 member who is nearer suspension."
+
+test "a member who is behind learns whether a kept place is being saved for someone else" {
+  play(() => {
+    (cora, ann) = (signed_in("admin"), enrolled("ann", days_ago: 40))
+    (bo, kept) = bo_and_kept_place(cora)
+    mark = each(Mark.worked, Mark.missed)
+    mark_as(cora, started_shift(cora, [ann]), ann, mark)
+    expect bo.client.send(Server.schedule.one(kept)).choice
+      == if mark is :worked { :sign_up(bo.id, :kept) } else { :refused(saved_for_one) }
+  })
+}
+
+// In one world Ann missed the shift, and in the other Cy did, whose deadline is a week later.
+test "he can't tell who it's being saved for, or when their deadline is" {
+  set_time_limit(5m)
+  two_worlds.run(play, worlds => {
+    (cora, ann, cy) =
+      (signed_in("admin"), enrolled("ann", days_ago: 40), enrolled("cy", days_ago: 33))
+    (bo, kept) = bo_and_kept_place(cora)
+    shift = started_shift(cora, [ann, cy])
+    _ = worlds.secretly_either(
+      owner: cora,
+      outsiders: [copy bo.client],
+      () => marking(cora, shift, :missed, line: 0),
+      () => marking(cora, shift, :missed, line: 1),
+    )
+    expect bo.sign_up(kept) fails e and e.message == saved_for_one
+    try_the_office(bo.client, ann.id, days_ago: 40)
+  })
+}
+
+// Her deadline is after his, or the same day, or she's suspended in both worlds.
+test "he can't tell how someone was marked who isn't ahead of him either way" {
+  set_time_limit(5m)
+  days_ago = each(29, 30, 90)
+  two_worlds.run(play, worlds => {
+    (cora, ann) = (signed_in("admin"), enrolled("ann", days_ago: days_ago))
+    (bo, kept) = bo_and_kept_place(cora)
+    shift = started_shift(cora, [ann])
+    _ = worlds.secretly_either(
+      owner: cora,
+      outsiders: [copy bo.client],
+      () => marking(cora, shift, :worked),
+      () => marking(cora, shift, :missed),
+    )
+    expect bo.client.send(Server.schedule.one(kept)).choice == :sign_up(bo.id, :kept)
+    try_the_office(bo.client, ann.id, days_ago: days_ago)
+  })
+}
+
+// Ann drops out of the line in both worlds: by working in one, and by an excuse in the other.
+test "he can't tell why someone is no longer ahead of him" {
+  set_time_limit(5m)
+  two_worlds.run(play, worlds => {
+    (cora, ann) = (signed_in("admin"), enrolled("ann", days_ago: 40))
+    (bo, kept) = bo_and_kept_place(cora)
+    shift = started_shift(cora, [ann])
+    mark_as(cora, shift, ann, :missed)
+    expect bo.sign_up(kept) fails e and e.message == saved_for_one
+    _ = worlds.secretly_either(
+      owner: cora,
+      outsiders: [copy bo.client],
+      () => marking(cora, shift, :worked),
+      () => cora.post_call(Server.excuses.grant(ann.id, day(-40), "Ill")),
+    )
+    expect bo.client.send(Server.schedule.one(kept)).choice == :sign_up(bo.id, :kept)
+    try_the_office(bo.client, ann.id, days_ago: 40)
+  })
+}
+
+// Ann missed her shift in the second world, but there's a place for each of them.
+test "he can't tell that anyone is ahead of him while there are places enough" {
+  set_time_limit(5m)
+  two_worlds.run(play, worlds => {
+    (cora, ann) = (signed_in("admin"), enrolled("ann", days_ago: 40))
+    (bo, kept) = bo_and_kept_place(cora)
+    _ = post(cora, "Bulk", at(4), places: 1, kept: 1)
+    shift = started_shift(cora, [ann])
+    _ = worlds.secretly_either(
+      owner: cora,
+      outsiders: [copy bo.client],
+      () => marking(cora, shift, :worked),
+      () => marking(cora, shift, :missed),
+    )
+    expect bo.client.send(Server.schedule.one(kept)).choice == :sign_up(bo.id, :kept)
+    try_the_office(bo.client, ann.id, days_ago: 40)
   })
 }
