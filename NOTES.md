@@ -35,6 +35,9 @@ Each has been decided for now, in the way that it says.
 - Nobody gets a kept place unless that leaves one, on some shift that can be booked, for everyone
   who is nearer suspension and hasn't booked.
 - A booking is never backdated, moved or erased, and nor is a shift.
+- A booking is only canceled while its shift is still to come, and a shift is only called off while
+  nobody on it has been marked. Each is dated the day that it's done.
+- No booking is both canceled and marked, even if the co-op's clock goes back.
 
 ### Who may see and do what
 | Who | Sees | Does |
@@ -71,7 +74,6 @@ Each has been decided for now, in the way that it says.
   And one who keeps asking at the door, or asks after making a mark, can see when the answer changes.
 - Nobody is emailed about shifts or standings. A called-off shift shows on its members' first screen.
 - A walk-in is marked as worked, and doesn't need a place.
-- A shift can't be called off once anyone on it has been marked.
 - A shift in the past can be posted only on purpose, to copy it from a paper book.
 - A member may shop as soon as they're enrolled, even if their first cycle begins later.
 - A shift's date and a start date have to be within a year of today when they're entered, and so

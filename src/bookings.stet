@@ -46,7 +46,9 @@ export mutation cancel(edit db: State, edit tx: Tx, seen: Seen<Held>) {
 
   shift = db.shift_of(booking)
   if shift.called_off_on is not none { fail calls.invalid("This shift has been called off.") }
-  if shift.slot.has_started(now) {
+
+  // A marked shift has started, even if the co-op's clock has gone back since.
+  if shift.slot.has_started(now) or not booking.marks.is_empty() {
     fail calls.invalid("This shift has already started, so it's too late to cancel.")
   }
 

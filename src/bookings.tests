@@ -1,7 +1,9 @@
 import tasks
 import server/scenarios { kill, start, wait }
 import ./account { joined, signed_in }
-import ./helpers { at, enrolled, post }
+import ./coop
+import ./helpers { at, enrolled, mark_as, post }
+import ./people
 import ./main { play }
 import ./shifts { Details }
 import ./schedule
@@ -91,5 +93,31 @@ test "a shift can't be cut below the places that are taken" {
     smaller = each(Details { ..saved, places: 1 }, Details { ..saved, kept: 2 })
     expect cora.send(Server.shifts.update(shift, calls.Edit.of(saved, smaller))) fails e
       and e.message == "There have to be enough open places for the 2 already taken."
+  })
+}
+
+// The clock goes back when the zone is changed, and also when summer time ends.
+test "a shift that was worked can't be given up and worked again, even if the clock goes back" {
+  play(() => {
+    (cora, ann) = (signed_in("admin"), enrolled("ann"))
+    shift = post(cora, "Produce", at(0, hour: 10))
+    _ = ann.sign_up(shift)
+    canceling = Server.bookings.cancel(Seen.of(ann.record().upcoming[0].held))
+    wait(1h)
+    mark_as(cora, shift, ann, :worked)
+    saved = cora.send(Server.coop.details())
+    in_denver = coop.Details { ..saved, zone: "America/Denver" }
+    _ = cora.send(Server.coop.update(calls.Edit.of(saved, in_denver)))
+
+    if each(true, false) {
+      expect ann.client.send(canceling) fails e and e.message.contains("too late to cancel")
+    } else {
+      for is_disabled in [true, false] {
+        cora.send(Server.people.set_disabled(ann.id, is_disabled))
+      }
+    }
+
+    expect cora.send(Server.bookings.sign_up(shift, ann.id)) fails e
+      and e.message == "Already signed up for this shift."
   })
 }

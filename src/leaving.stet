@@ -8,7 +8,7 @@ pub fn leave(edit db: State, id: Str, now: WallTime) {
   _ = db.memberships.update(id, membership => { membership.has_left = true })
   for (booking_id, _) in replay.bookings_of(db, id) {
     invariant every other: Text {
-      same_or_canceled((old db).bookings.row(other), db.bookings.row(other))
+      same_or_given_up(old db, (old db).bookings.row(other), db.bookings.row(other), now)
     }
 
     give_up(edit db, booking_id, now)
@@ -17,18 +17,22 @@ pub fn leave(edit db: State, id: Str, now: WallTime) {
   step_down(edit db, id, now)
 }
 
-spec fn same_or_canceled(before: Booking?, after: Booking?) -> Bool {
+spec fn same_or_given_up(db: State, before: Booking?, after: Booking?, now: WallTime) -> Bool {
   identical(before, after)
     or (before is some(was)
-      and after is some(now)
       and was.canceled_on is none
-      and identical(now, Booking { ..was, canceled_on: now.canceled_on }))
+      and was.marks.is_empty()
+      and db.shifts.row(was.shift_id) is some(shift)
+      and shift.called_off_on is none
+      and not shift.slot.has_started(now)
+      and identical(after, some(Booking { ..was, canceled_on: now.day })))
 }
 
 fn give_up(edit db: State, booking_id: Str, now: WallTime) {
   var booking = db.bookings.get(booking_id) else return
   shift = db.shift_of(booking)
   if booking.canceled_on is none
+      and booking.marks.is_empty()
       and shift.called_off_on is none
       and not shift.slot.has_started(now) {
     booking.canceled_on = now.day

@@ -1,8 +1,9 @@
 // What each rule in `State.rules` means. They're given the State before a change and after it.
 import server/saved_state { Tx }
+import ./clock { WallTime }
 import ./makeup_line
 import ./roles { Role }
-import ./state { Place, State }
+import ./state { Place, Shift, State }
 
 fn is_by_coordinator(tx: Tx) -> Bool { tx.role >= Role.coordinator.rank() }
 
@@ -33,6 +34,16 @@ pub fn shifts_stay(before: State, after: State) -> Bool {
   })
 }
 
+pub fn call_offs_are_fair(before: State, after: State, tx: Tx) -> Bool {
+  after.shifts.all_changes(before.shifts, (id, was, now) => {
+    day = now?.called_off_on else return true
+    if was?.called_off_on == day { return true }
+
+    crew = after.bookings.all_with_key(it => it.crew, id).values()
+    day == before.wall_time(tx.now).day and crew.all(booking => booking.marks.is_empty())
+  })
+}
+
 pub fn bookings_stay(before: State, after: State, tx: Tx) -> Bool {
   after.bookings.all_changes(before.bookings, (_, old_booking, new_booking) => {
     now = new_booking else return false
@@ -53,6 +64,32 @@ pub fn members_book_for_themselves(before: State, after: State, tx: Tx) -> Bool 
 
     is_only_a_mark or now.member_id == tx.user_id or is_by_coordinator(tx)
   })
+}
+
+// Canceling a shift that has been called off would lose its member the extra time that they get.
+pub fn cancellations_are_in_time(before: State, after: State, tx: Tx) -> Bool {
+  after.bookings.all_new_values(
+    before.bookings,
+    booking => (booking.shift_id, booking.canceled_on),
+    ((shift_id, canceled_on)) => {
+      day = canceled_on else return true
+      now = before.wall_time(tx.now)
+      day == now.day and before.shifts.get(shift_id) is some(shift) and is_to_come(shift, now)
+    },
+  )
+}
+
+fn is_to_come(shift: Shift, now: WallTime) -> Bool {
+  shift.called_off_on is none and not shift.slot.has_started(now)
+}
+
+// A canceled booking frees its place, so its member could be credited with the same shift again.
+pub fn canceled_bookings_are_unmarked(before: State, after: State) -> Bool {
+  after.bookings.all_new_values(
+    before.bookings,
+    booking => (booking.canceled_on, booking.marks),
+    ((canceled_on, marks)) => canceled_on is none or marks.is_empty(),
+  )
 }
 
 pub fn kept_places_go_in_turn(before: State, after: State, tx: Tx) -> Bool {

@@ -40,14 +40,22 @@ fn sample_state() -> State {
   db.shifts.put("past", shift_on(99))
   db.shifts.put("next", shift_on(101))
   db.shifts.put("off", Shift { ..shift_on(102), called_off_on: 98 })
+  db.shifts.put("begun", shift_on(100))
   db.bookings.put("ann-next", booking("ann"))
+  db.bookings.put("ann-begun", booking("ann", "begun"))
+  db.bookings.put("ann-off", booking("ann", "off"))
   db.bookings.put("ann-past", marked("ann", ["lee"]))
+  db.bookings.put("bo-past", Booking { ..booking("bo", "past"), booked_on: 95, canceled_on: 96 })
   db
 }
 
-// Returns whether the rules let this person make this edit. Cora is the coordinator, and Lee and
-// Max are squad leaders.
 fn is_allowed(user_id: Str, make_edit: fn(edit State)) -> Bool {
+  broken_by(user_id, make_edit) is none
+}
+
+// The first rule that this person would break by this edit. Cora is the coordinator, and Lee and
+// Max are squad leaders.
+fn broken_by(user_id: Str, make_edit: fn(edit State)) -> Text? {
   role: Role = match user_id {
     "cora" => :coordinator
     "lee" | "max" => :leader
@@ -58,7 +66,15 @@ fn is_allowed(user_id: Str, make_edit: fn(edit State)) -> Bool {
   var after = copy before, tx = saved_state.fake_tx(user_id, now, role.rank())
   make_edit(edit after)
   saved_state.run_rules(before, after, edit tx)
-  tx.broken_rule is none
+  tx.broken_rule.map(error => Text(error.text()))
+}
+
+fn change_booking(edit db: State, id: Str, change: fn(edit Booking)) {
+  expect db.bookings.update(id, change)
+}
+
+fn call_off(edit db: State, id: Str, day: Int) {
+  expect db.shifts.update(id, shift => { shift.called_off_on = day })
 }
 
 test "only a coordinator can set someone else's name" {
@@ -102,6 +118,20 @@ test "a shift is never moved, erased or put back on" {
   expect not is_allowed("cora", db => db.shifts.put("off", shift_on(102)))
 }
 
+test "a call-off is dated today, and is of a shift that has no marks" {
+  rule = "a call-off is dated today, and is of a shift that has no marks"
+  expect is_allowed("cora", db => call_off(edit db, each("next", "begun"), 100))
+  expect broken_by("cora", db => call_off(edit db, "next", each(99, 101))) == rule
+  expect broken_by("cora", db => call_off(edit db, "past", 100)) == rule
+  expect broken_by("cora", db => db.shifts.put("new", Shift { ..shift_on(105), called_off_on: 90 }))
+    == rule
+
+  expect broken_by("cora", db => {
+    db.bookings.put("2", Booking { ..marked("bo", ["cora"]), shift_id: "begun" })
+    call_off(edit db, "begun", 100)
+  }) == rule
+}
+
 test "a booking is never backdated, moved or erased" {
   expect not is_allowed("bo", db => db.bookings.put("2", Booking {
     ..booking("bo"),
@@ -119,6 +149,18 @@ test "only its member or a coordinator signs up or cancels" {
   canceled = Booking { ..booking("ann"), canceled_on: 100 }
   expect is_allowed(each("ann", "cora"), db => db.bookings.put("ann-next", canceled))
   expect not is_allowed(each("bo", "lee"), db => db.bookings.put("ann-next", canceled))
+}
+
+test "a cancellation is dated today, and is of a shift that's still to come" {
+  (id, day) = each(("ann-next", 99), ("ann-next", 101), ("ann-begun", 100), ("ann-off", 100))
+  expect broken_by("cora", db => change_booking(edit db, id, it => { it.canceled_on = day }))
+    == "a cancellation is dated today, and is of a shift that's still to come"
+}
+
+test "a booking is never both canceled and marked" {
+  marks = marked("bo", ["lee"]).marks
+  expect broken_by("lee", db => change_booking(edit db, "bo-past", it => { it.marks = marks }))
+    == "a booking is never both canceled and marked"
 }
 
 test "no shift is overbooked" {

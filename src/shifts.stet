@@ -40,7 +40,11 @@ export mutation post(
   var ids = List<Text>()
   for week in 0..when.weeks {
     invariant every other: Text {
-      if (old db).shifts.has(other) { identical(db.shifts.row(other), (old db).shifts.row(other)) }
+      if (old db).shifts.has(other) {
+        identical(db.shifts.row(other), (old db).shifts.row(other))
+      } else {
+        db.shifts.row(other)?.called_off_on is none
+      }
     }
 
     id = tx.new_id()

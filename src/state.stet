@@ -39,7 +39,11 @@ pub type KeptCount = Int where 0 <= it <= 200, "Keep from 0 to 200 places."
 // When a shift is, by the co-op's wall clock.
 pub data Slot { day: Day, starts: time.TimeOfDay, ends: time.TimeOfDay }
 
-pub fn Slot.has_started(self, now: WallTime) -> Bool { (@day, @starts) <= (now.day, now.time) }
+pub fn Slot.has_started(self, now: WallTime) -> Bool {
+  claim result == (@day < now.day or (@day == now.day and @starts <= now.time))
+
+  (@day, @starts) <= (now.day, now.time)
+}
 
 // The part of a shift that can be edited. Of its `places`, `kept` are for members who are behind.
 pub data Plan { title: Title, notes: Notes, leader_id: Text?, places: PlaceCount, kept: KeptCount }
@@ -164,6 +168,12 @@ pub State is saved_state.Stored {
     )
     proved require kept_shifts
 
+    kept_call_offs = tx.keeps_rule(
+      "a call-off is dated today, and is of a shift that has no marks",
+      rules.call_offs_are_fair(before, after, tx),
+    )
+    proved require kept_call_offs
+
     kept_dates = tx.keeps_rule(
       "a booking is never backdated, moved or erased",
       rules.bookings_stay(before, after, tx),
@@ -175,6 +185,18 @@ pub State is saved_state.Stored {
       rules.members_book_for_themselves(before, after, tx),
     )
     proved require kept_own_bookings
+
+    kept_cancellations = tx.keeps_rule(
+      "a cancellation is dated today, and is of a shift that's still to come",
+      rules.cancellations_are_in_time(before, after, tx),
+    )
+    proved require kept_cancellations
+
+    kept_canceled_unmarked = tx.keeps_rule(
+      "a booking is never both canceled and marked",
+      rules.canceled_bookings_are_unmarked(before, after),
+    )
+    proved require kept_canceled_unmarked
 
     kept_turns = tx.keeps_rule(
       "a kept place only goes to a member whose turn it is",
