@@ -1,5 +1,6 @@
 // These tests break each rule on purpose. The mutations never do, so nothing else would notice if a
-// rule were weakened or removed.
+// rule were weakened or removed. Each names the rule that it expects to break, since another might
+// refuse the same edit.
 import time
 import server/private_rows { Private }
 import server/saved_state
@@ -41,6 +42,12 @@ fn sample_state() -> State {
   db.shifts.put("next", shift_on(101))
   db.shifts.put("off", Shift { ..shift_on(102), called_off_on: 98 })
   db.shifts.put("begun", shift_on(100))
+  db.shifts.put("rained-off", Shift { ..shift_on(97), called_off_on: 96 })
+  db.shifts.put("demoted", Shift {
+    ..shift_on(98),
+    plan: Plan { ..shift_on(98).plan, leader_id: "dee" },
+  })
+
   db.bookings.put("ann-next", booking("ann"))
   db.bookings.put("ann-begun", booking("ann", "begun"))
   db.bookings.put("ann-off", booking("ann", "off"))
@@ -78,44 +85,48 @@ fn call_off(edit db: State, id: Str, day: Int) {
 }
 
 test "only a coordinator can set someone else's name" {
+  rule = "only a coordinator can set someone else's name"
   expect is_allowed(each("ann", "cora"), db => db.names.put("ann", "Ann"))
-  expect not is_allowed("bo", db => db.names.put("ann", "Ann"))
+  expect broken_by("bo", db => db.names.put("ann", "Ann")) == rule
 }
 
 test "only a coordinator changes the settings, a membership, an excuse or a shift" {
+  rule = "only a coordinator changes the settings, a membership, an excuse or a shift"
   expect is_allowed("cora", db => db.coop.zone = "Asia/Tokyo")
-  expect not is_allowed("ann", db => db.coop.zone = "Asia/Tokyo")
+  expect broken_by("ann", db => db.coop.zone = "Asia/Tokyo") == rule
 
   membership = Membership { number: 101, started: 0 }
   expect is_allowed("cora", db => db.memberships.put("ann", membership))
-  expect not is_allowed("ann", db => db.memberships.put("ann", membership))
+  expect broken_by("ann", db => db.memberships.put("ann", membership)) == rule
 
   expect is_allowed("cora", db => db.excuses.put(("bo", 0), excuse("bo")))
-  expect not is_allowed("lee", db => db.excuses.put(("bo", 0), excuse("bo")))
+  expect broken_by("lee", db => db.excuses.put(("bo", 0), excuse("bo"))) == rule
 
   expect is_allowed("cora", db => db.shifts.put("new", shift_on(105)))
-  expect not is_allowed("lee", db => db.shifts.put("new", shift_on(105)))
+  expect broken_by("lee", db => db.shifts.put("new", shift_on(105))) == rule
 }
 
 test "nobody excuses their own cycle, or moves their own start date" {
-  expect not is_allowed("cora", db => db.excuses.put(("cora", 0), excuse("cora")))
-  expect not is_allowed("cora", db => db.memberships.put("cora", Membership {
+  rule = "nobody excuses their own cycle, or moves their own start date"
+  expect broken_by("cora", db => db.excuses.put(("cora", 0), excuse("cora"))) == rule
+  expect broken_by("cora", db => db.memberships.put("cora", Membership {
     number: 101,
     started: 99,
-  }))
+  })) == rule
 
-  expect not is_allowed("cora", db => db.memberships.remove("cora"))
+  expect broken_by("cora", db => db.memberships.remove("cora")) == rule
 }
 
 test "a shift is never moved, erased or put back on" {
+  rule = "a shift is never moved, erased or put back on"
   expect is_allowed("cora", db => db.shifts.put("next", Shift {
     ..shift_on(101),
     called_off_on: 100,
   }))
 
-  expect not is_allowed("cora", db => db.shifts.put("next", shift_on(102)))
-  expect not is_allowed("cora", db => db.shifts.remove("next"))
-  expect not is_allowed("cora", db => db.shifts.put("off", shift_on(102)))
+  expect broken_by("cora", db => db.shifts.put("next", shift_on(102))) == rule
+  expect broken_by("cora", db => db.shifts.remove("next")) == rule
+  expect broken_by("cora", db => db.shifts.put("off", shift_on(102))) == rule
 }
 
 test "a call-off is dated today, and is of a shift that has no marks" {
@@ -133,22 +144,30 @@ test "a call-off is dated today, and is of a shift that has no marks" {
 }
 
 test "a booking is never backdated, moved or erased" {
-  expect not is_allowed("bo", db => db.bookings.put("2", Booking {
-    ..booking("bo"),
-    booked_on: 99,
-  }))
+  rule = "a booking is never backdated, moved or erased"
+  expect broken_by("bo", db => db.bookings.put("2", Booking { ..booking("bo"), booked_on: 99 }))
+    == rule
 
-  expect not is_allowed("ann", db => db.bookings.put("ann-next", booking("ann", "off")))
-  expect not is_allowed("cora", db => db.bookings.remove("ann-next"))
+  expect broken_by("ann", db => db.bookings.put("ann-next", booking("ann", "off"))) == rule
+  expect broken_by("cora", db => db.bookings.remove("ann-next")) == rule
+  expect broken_by("cora", db => db.bookings.put("ann-next", booking("bo"))) == rule
+  expect broken_by("cora", db => change_booking(edit db, "ann-next", it => { it.booked_on = 99 }))
+    == rule
+  expect broken_by("cora", db => change_booking(edit db, "ann-next", it => { it.place = :walk_in }))
+    == rule
+  expect broken_by("cora", db => change_booking(edit db, "bo-past", it => {
+    it.canceled_on = none
+  })) == rule
 }
 
 test "only its member or a coordinator signs up or cancels" {
+  rule = "only its member or a coordinator signs up or cancels"
   expect is_allowed(each("bo", "cora"), db => db.bookings.put("2", booking("bo")))
-  expect not is_allowed(each("ann", "lee"), db => db.bookings.put("2", booking("bo")))
+  expect broken_by(each("ann", "lee"), db => db.bookings.put("2", booking("bo"))) == rule
 
   canceled = Booking { ..booking("ann"), canceled_on: 100 }
   expect is_allowed(each("ann", "cora"), db => db.bookings.put("ann-next", canceled))
-  expect not is_allowed(each("bo", "lee"), db => db.bookings.put("ann-next", canceled))
+  expect broken_by(each("bo", "lee"), db => db.bookings.put("ann-next", canceled)) == rule
 }
 
 test "a cancellation is dated today, and is of a shift that's still to come" {
@@ -164,37 +183,53 @@ test "a booking is never both canceled and marked" {
 }
 
 test "no shift is overbooked" {
-  expect not is_allowed("cora", db => {
+  rule = "no shift is overbooked"
+  expect broken_by("cora", db => {
     for name in ["bo", "cy"] { db.bookings.put(name, booking(name)) }
-  })
+  }) == rule
 
-  expect not is_allowed("cora", db => {
+  expect broken_by("cora", db => {
     _ = db.shifts.update("next", shift => { shift.plan.kept = 3 })
-  })
+  }) == rule
 }
 
 test "a kept place only goes to a member whose turn it is" {
   name = each("bo", "near", "far")
   taking = booking(name, "next", :kept)
-  expect is_allowed("cora", db => db.bookings.put("2", taking)) == (name == "near")
+  expect broken_by("cora", db => db.bookings.put("2", taking))
+    == if name == "near" { none } else { "a kept place only goes to a member whose turn it is" }
 }
 
 test "nobody marks their own attendance" {
+  rule = "nobody marks their own attendance"
   marker = each("lee", "cora")
   expect is_allowed(marker, db => db.bookings.put("2", marked("bo", [marker])))
-  expect not is_allowed(marker, db => db.bookings.put("2", marked(marker, [marker])))
+  expect broken_by(marker, db => db.bookings.put("2", marked(marker, [marker]))) == rule
 }
 
 test "only a shift's leader or a coordinator marks it, once it has started" {
+  rule = "only a shift's leader or a coordinator marks it, once it has started"
   other = each("max", "cy")
-  expect not is_allowed(other, db => db.bookings.put("2", marked("bo", [other])))
+  expect broken_by(other, db => db.bookings.put("2", marked("bo", [other]))) == rule
   early = Booking { ..marked("bo", ["cora"]), shift_id: "next" }
-  expect not is_allowed("cora", db => db.bookings.put("2", early))
+  expect broken_by("cora", db => db.bookings.put("2", early)) == rule
+  for (marker, shift_id) in [("cora", "rained-off"), ("dee", "demoted")] {
+    walk_in = Booking { ..marked("bo", [marker]), shift_id }
+    expect broken_by(marker, db => db.bookings.put("2", walk_in)) == rule
+  }
 }
 
 test "a mark is signed, and never erased" {
+  rule = "a mark is signed, and never erased"
   expect is_allowed("cora", db => db.bookings.put("ann-past", marked("ann", ["lee", "cora"])))
-  expect not is_allowed("cora", db => db.bookings.put("ann-past", marked("ann", ["lee", "lee"])))
-  expect not is_allowed("cora", db => db.bookings.put("ann-past", marked("ann", ["cora"])))
-  expect not is_allowed("cora", db => db.bookings.put("ann-past", marked("ann", [])))
+  expect broken_by("cora", db => db.bookings.put("ann-past", marked("ann", ["lee", "lee"]))) == rule
+  expect broken_by("cora", db => db.bookings.put("ann-past", marked("ann", ["cora"]))) == rule
+  expect broken_by("cora", db => db.bookings.put("ann-past", marked("ann", []))) == rule
+  expect broken_by("cora", db => db.bookings.put("ann-past", marked("ann", ["max", "cora"])))
+    == rule
+  backdated = Marking { mark: :missed, by_id: "cora", on: 99 }
+  expect broken_by(
+    "cora",
+    db => change_booking(edit db, "ann-past", it => it.marks.push(backdated)),
+  ) == rule
 }
