@@ -35,6 +35,9 @@ Each has been decided for now, in the way that it says.
 - Nobody gets a kept place unless that leaves one, on some shift that can be booked, for everyone
   who is nearer suspension and hasn't booked.
 - A booking is never backdated, moved or erased, and nor is a shift.
+- Only a current member gets a booking. Sign-up opens eight weeks before a shift, which limits how
+  long one booking can put off a suspension. It closes when the shift starts or is called off.
+- A walk-in is marked as worked, and doesn't need a place.
 - A booking is only canceled while its shift is still to come, and a shift is only called off while
   nobody on it has been marked. Each is dated the day that it's done.
 - No booking is both canceled and marked, even if the co-op's clock goes back.
@@ -64,8 +67,6 @@ Each has been decided for now, in the way that it says.
   that nobody is suspended while their squad leader catches up.
 - If the co-op calls off a shift that was booked by the deadline, the deadline is at least two weeks
   after that shift's date.
-- Sign-up opens eight weeks before a shift, which limits how long one booking can put off a
-  suspension. It closes when the shift starts.
 - Nobody can be on two shifts that overlap, unless they're marked as having missed one.
 - Someone who may have a kept place is given one. Otherwise they get an open place, if there is one.
 - Kept places never open up by themselves. A coordinator releases them by editing the shift.
@@ -73,7 +74,6 @@ Each has been decided for now, in the way that it says.
 - A squad leader isn't told who has a kept place, but on a small crew may guess it from the counts.
   And one who keeps asking at the door, or asks after making a mark, can see when the answer changes.
 - Nobody is emailed about shifts or standings. A called-off shift shows on its members' first screen.
-- A walk-in is marked as worked, and doesn't need a place.
 - A shift in the past can be posted only on purpose, to copy it from a paper book.
 - A member may shop as soon as they're enrolled, even if their first cycle begins later.
 - A shift's date and a start date have to be within a year of today when they're entered, and so

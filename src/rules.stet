@@ -66,6 +66,34 @@ pub fn members_book_for_themselves(before: State, after: State, tx: Tx) -> Bool 
   })
 }
 
+pub fn sign_ups_are_in_time(before: State, after: State, tx: Tx) -> Bool {
+  after.bookings.all_new_values(
+    before.bookings,
+    booking => (booking.shift_id, booking.place),
+    ((shift_id, place)) => {
+      if place is :walk_in { return true }
+      shift = before.shifts.get(shift_id) else return false
+      now = before.wall_time(tx.now)
+      is_to_come(shift, now) and shift.slot.day - now.day <= 56
+    },
+  )
+}
+
+// One with no mark would protect its member as a booking does, without needing a place.
+pub fn walk_ins_worked(before: State, after: State) -> Bool {
+  after.bookings.all_changes(before.bookings, (_, was, now) => {
+    was is not none or now?.place != :walk_in or now?.marks.last()?.mark == :worked
+  })
+}
+
+pub fn bookings_go_to_members(before: State, after: State) -> Bool {
+  after.bookings.all_new_values(
+    before.bookings,
+    booking => booking.member_id,
+    member_id => after.memberships.get(member_id)?.has_left == false,
+  )
+}
+
 // Canceling a shift that has been called off would lose its member the extra time that they get.
 pub fn cancellations_are_in_time(before: State, after: State, tx: Tx) -> Bool {
   after.bookings.all_new_values(

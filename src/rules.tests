@@ -34,8 +34,18 @@ fn excuse(member_id: Str) -> Excuse {
 
 fn sample_state() -> State {
   var db = State {}
-  for (id, started) in [("bo", 90), ("near", 60), ("far", 70), ("cora", 95)] {
+  for (id, started) in [
+    ("bo", 90), ("near", 60), ("far", 70), ("cora", 95), ("lee", 95), ("cy", 95),
+  ] {
     db.memberships.put(id, Membership { number: 101, started })
+  }
+
+  db.memberships.put("gone", Membership { number: 101, started: 59, has_left: true })
+  for days_on in [56, 57] {
+    db.shifts.put("in-{days_on}-days", Shift {
+      ..shift_on(100 + days_on),
+      plan: Plan { ..shift_on(0).plan, kept: 0 },
+    })
   }
 
   db.shifts.put("past", shift_on(99))
@@ -168,6 +178,30 @@ test "only its member or a coordinator signs up or cancels" {
   canceled = Booking { ..booking("ann"), canceled_on: 100 }
   expect is_allowed(each("ann", "cora"), db => db.bookings.put("ann-next", canceled))
   expect broken_by(each("bo", "lee"), db => db.bookings.put("ann-next", canceled)) == rule
+}
+
+test "a place is only booked in the eight weeks before a shift that's still on" {
+  expect is_allowed("bo", db => db.bookings.put("2", booking("bo", "in-56-days")))
+  too_late_or_early = booking("bo", each("begun", "past", "off", "in-57-days", "no-such-shift"))
+  expect broken_by("cora", db => db.bookings.put("2", too_late_or_early))
+    == "a place is only booked in the eight weeks before a shift that's still on"
+}
+
+test "a walk-in is added as having worked" {
+  rule = "a walk-in is added as having worked"
+  expect broken_by("bo", db => db.bookings.put("2", booking("bo", each("next", "past"), :walk_in)))
+    == rule
+  var absent = marked("bo", ["lee"])
+  absent.marks[0].mark = :missed
+  expect broken_by("lee", db => db.bookings.put("2", absent)) == rule
+}
+
+test "only a current member gets a booking" {
+  outsider = each("gone", "never-enrolled")
+  for added in [booking(outsider), marked(outsider, ["cora"])] {
+    expect broken_by("cora", db => db.bookings.put("2", added))
+      == "only a current member gets a booking"
+  }
 }
 
 test "a cancellation is dated today, and is of a shift that's still to come" {

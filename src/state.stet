@@ -186,6 +186,22 @@ pub State is saved_state.Stored {
     )
     proved require kept_own_bookings
 
+    kept_sign_ups = tx.keeps_rule(
+      "a place is only booked in the eight weeks before a shift that's still on",
+      rules.sign_ups_are_in_time(before, after, tx),
+    )
+    proved require kept_sign_ups
+
+    kept_walk_ins =
+      tx.keeps_rule("a walk-in is added as having worked", rules.walk_ins_worked(before, after))
+    proved require kept_walk_ins
+
+    kept_to_members = tx.keeps_rule(
+      "only a current member gets a booking",
+      rules.bookings_go_to_members(before, after),
+    )
+    proved require kept_to_members
+
     kept_cancellations = tx.keeps_rule(
       "a cancellation is dated today, and is of a shift that's still to come",
       rules.cancellations_are_in_time(before, after, tx),
