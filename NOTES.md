@@ -31,6 +31,7 @@ Each has been decided for now, in the way that it says.
 
 ### Places
 - A shift never has more people signed up than it has places, and nobody has two places on one.
+- Nobody is on two shifts that overlap, unless they're marked as having missed one.
 - A kept place only goes to a member who is behind by more shifts than they've booked.
 - Nobody gets a kept place unless that leaves one, on some shift that can be booked, for everyone
   who is nearer suspension and hasn't booked.
@@ -67,7 +68,6 @@ Each has been decided for now, in the way that it says.
   that nobody is suspended while their squad leader catches up.
 - If the co-op calls off a shift that was booked by the deadline, the deadline is at least two weeks
   after that shift's date.
-- Nobody can be on two shifts that overlap, unless they're marked as having missed one.
 - Someone who may have a kept place is given one. Otherwise they get an open place, if there is one.
 - Kept places never open up by themselves. A coordinator releases them by editing the shift.
 - Members with the same deadline get kept places in the order that they ask.

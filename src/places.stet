@@ -70,7 +70,15 @@ pub fn conflict(db: State, member_id: Str, shift_id: Str, slot: Slot) -> Refusal
 // The title of a shift that the member is on at this time. One that they missed doesn't count,
 // since they may have been working on another.
 pub fn clash(db: State, member_id: Str, slot: Slot) -> Text? {
+  claim (result is none) == every id: Text { not is_at_work(db, id, member_id, slot) }
+
   for row in db.shifts.all_with_key(it => it.day, slot.day) {
+    invariant every id: Text {
+      if is_at_work(db, id, member_id, slot) and db.bookings.row(id) is some(booking) {
+        _rest.rows_left().has(booking.shift_id)
+      }
+    }
+
     other = row.value()
     (_, booking) = db.seat(row.key(), member_id) else continue
     overlaps = other.slot.starts < slot.ends and slot.starts < other.slot.ends
@@ -80,6 +88,19 @@ pub fn clash(db: State, member_id: Str, slot: Slot) -> Text? {
   }
 
   none
+}
+
+// Whether the booking with this id has the member on a shift for some of that time.
+spec fn is_at_work(db: State, booking_id: Text, member_id: Str, slot: Slot) -> Bool {
+  db.bookings.row(booking_id) is some(booking)
+    and booking.member_id == member_id
+    and booking.canceled_on is none
+    and booking.marks.last()?.mark != :missed
+    and db.shifts.row(booking.shift_id) is some(shift)
+    and shift.called_off_on is none
+    and shift.slot.day == slot.day
+    and shift.slot.starts < slot.ends
+    and slot.starts < shift.slot.ends
 }
 
 // These are read by the member, or by someone who is acting for them.

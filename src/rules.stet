@@ -3,7 +3,7 @@ import server/saved_state { Tx }
 import ./clock { WallTime }
 import ./makeup_line
 import ./roles { Role }
-import ./state { Place, Shift, State }
+import ./state { Booking, Place, Shift, Slot, State }
 
 fn is_by_coordinator(tx: Tx) -> Bool { tx.role >= Role.coordinator.rank() }
 
@@ -118,6 +118,30 @@ pub fn canceled_bookings_are_unmarked(before: State, after: State) -> Bool {
     booking => (booking.canceled_on, booking.marks),
     ((canceled_on, marks)) => canceled_on is none or marks.is_empty(),
   )
+}
+
+// This looks through the member's bookings, whereas signing up looks through the day's shifts.
+pub fn shifts_are_apart(before: State, after: State) -> Bool {
+  after.bookings.all_changes(before.bookings, (id, was, now) => {
+    booking = now else return true
+    if not may_be_credited(booking) or was.map(may_be_credited) == true { return true }
+
+    slot = after.shifts.get(booking.shift_id)?.slot else return false
+    theirs = after.bookings.all_with_key(it => it.member, booking.member_id).to_list()
+    theirs.all(((other_id, other)) => other_id == id or not takes_up(after, other, slot))
+  })
+}
+
+fn may_be_credited(booking: Booking) -> Bool {
+  booking.canceled_on is none and booking.marks.last()?.mark != :missed
+}
+
+// Whether this booking has its member at work for some of that time.
+fn takes_up(db: State, booking: Booking, slot: Slot) -> Bool {
+  shift = db.shifts.get(booking.shift_id) else return false
+  is_apart =
+    shift.slot.day != slot.day or shift.slot.ends <= slot.starts or slot.ends <= shift.slot.starts
+  may_be_credited(booking) and shift.called_off_on is none and not is_apart
 }
 
 pub fn kept_places_go_in_turn(before: State, after: State, tx: Tx) -> Bool {

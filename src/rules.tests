@@ -10,8 +10,8 @@ import ./state { Booking, Excuse, Marking, Membership, Plan, Shift, Slot }
 const now = Moment.epoch() + 24h * 100 + 12h
 
 // A morning shift that Lee leads, with two open places and one that's kept.
-fn shift_on(day: Int) -> Shift {
-  starts = time.TimeOfDay { hour: 9, minute: 0, second: 0, ms: 0 }
+fn shift_on(day: Int, hour: time.Hour = 9) -> Shift {
+  starts = time.TimeOfDay { hour, minute: 0, second: 0, ms: 0 }
   Shift {
     slot: Slot { day, starts, ends: starts.plus(2h) },
     plan: Plan { title: "Produce", notes: "", leader_id: "lee", places: 3, kept: 1 },
@@ -35,7 +35,7 @@ fn excuse(member_id: Str) -> Excuse {
 fn sample_state() -> State {
   var db = State {}
   for (id, started) in [
-    ("bo", 90), ("near", 60), ("far", 70), ("cora", 95), ("lee", 95), ("cy", 95),
+    ("bo", 90), ("near", 60), ("far", 70), ("cora", 95), ("lee", 95), ("cy", 95), ("ann", 95),
   ] {
     db.memberships.put(id, Membership { number: 101, started })
   }
@@ -70,16 +70,19 @@ fn is_allowed(user_id: Str, make_edit: fn(edit State)) -> Bool {
   broken_by(user_id, make_edit) is none
 }
 
+fn broken_by(user_id: Str, make_edit: fn(edit State)) -> Text? {
+  broken_from(sample_state(), user_id, make_edit)
+}
+
 // The first rule that this person would break by this edit. Cora is the coordinator, and Lee and
 // Max are squad leaders.
-fn broken_by(user_id: Str, make_edit: fn(edit State)) -> Text? {
+fn broken_from(before: State, user_id: Str, make_edit: fn(edit State)) -> Text? {
   role: Role = match user_id {
     "cora" => :coordinator
     "lee" | "max" => :leader
     else => :member
   }
 
-  before = sample_state()
   var after = copy before, tx = saved_state.fake_tx(user_id, now, role.rank())
   make_edit(edit after)
   saved_state.run_rules(before, after, edit tx)
@@ -214,6 +217,34 @@ test "a booking is never both canceled and marked" {
   marks = marked("bo", ["lee"]).marks
   expect broken_by("lee", db => change_booking(edit db, "bo-past", it => { it.marks = marks }))
     == "a booking is never both canceled and marked"
+}
+
+const no_overlap = "nobody is on two shifts that overlap, unless they missed one"
+
+// Ann's shifts are from 9 to 11. She worked day 99's, is booked on day 101's, and day 102's is off.
+test "nobody is on two shifts that overlap" {
+  (day, hour) = (each(99, 101, 102, 103), each(7, 8, 9, 10, 11))
+  var db = sample_state()
+  db.shifts.put("other", shift_on(day, hour: hour))
+  added = if day < 100 { marked("ann", ["cora"]) } else { booking("ann") }
+  expect broken_from(db, "cora", it => it.bookings.put("2", Booking { ..added, shift_id: "other" }))
+    == if day <= 101 and 7 < hour < 11 { no_overlap } else { none }
+}
+
+test "a shift that was missed or canceled leaves its time free, until it's corrected" {
+  var db = sample_state()
+  db.shifts.put("other", shift_on(99))
+  change_booking(edit db, "ann-past", it => { it.marks[0].mark = :missed })
+  for name in ["bo", "ann"] {
+    walk_in = Booking { ..marked(name, ["cora"]), shift_id: "other" }
+    expect broken_from(db, "cora", it => it.bookings.put(name, walk_in)) is none
+    db.bookings.put(name, walk_in)
+  }
+
+  correction = Marking { mark: :worked, by_id: "cora", on: 100 }
+  expect broken_from(db, "cora", after => {
+    change_booking(edit after, "ann-past", it => it.marks.push(correction))
+  }) == no_overlap
 }
 
 test "no shift is overbooked" {

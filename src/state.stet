@@ -119,6 +119,14 @@ pub fn State.shift_of(self, booking: Booking) -> Shift {
 
 // The member's booking on this shift and its id, unless they've canceled.
 pub fn State.seat(self, shift_id: Str, member_id: Str) -> (Text, Booking)? {
+  claim every id: Text {
+    if @bookings.row(id) is some(booking)
+        and (booking.shift_id, booking.member_id, booking.canceled_on)
+          == (shift_id, member_id, none) {
+      identical(result, some((id, booking)))
+    }
+  }
+
   @bookings.find(it => it.seat, (shift_id, member_id))
 }
 
@@ -213,6 +221,12 @@ pub State is saved_state.Stored {
       rules.canceled_bookings_are_unmarked(before, after),
     )
     proved require kept_canceled_unmarked
+
+    kept_apart = tx.keeps_rule(
+      "nobody is on two shifts that overlap, unless they missed one",
+      rules.shifts_are_apart(before, after),
+    )
+    proved require kept_apart
 
     kept_turns = tx.keeps_rule(
       "a kept place only goes to a member whose turn it is",
