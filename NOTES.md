@@ -23,6 +23,8 @@ Each has been decided for now, in the way that it says.
   and may still shop. After the deadline they're suspended, and may not.
 - Nobody is suspended while holding an upcoming makeup that they booked by their deadline.
 - Correcting an old mark gives the same standing as if it had always been right.
+- A membership is never erased, and its start date isn't moved while a cycle is excused.
+- An excuse says who granted it and when.
 
 ### Attendance
 - Nobody marks their own attendance, not even a coordinator.
@@ -77,7 +79,7 @@ Each has been decided for now, in the way that it says.
 - A shift in the past can be posted only on purpose, to copy it from a paper book.
 - A member may shop as soon as they're enrolled, even if their first cycle begins later.
 - A shift's date and a start date have to be within a year of today when they're entered, and so
-  does a future cycle that's excused. A start date can't be moved while a cycle is excused.
+  does a future cycle that's excused.
 - Only a coordinator can rename someone, since the door goes by names.
 - Disabling an account ends the right to shop, cancels its upcoming bookings, and takes it off the
   upcoming shifts that it leads. Its cycles keep running, so excuse them if the member comes back.

@@ -26,6 +26,25 @@ pub fn others_grant_the_favors(before: State, after: State, tx: Tx) -> Bool {
     })
 }
 
+// `access.reason_for` goes by a reason's owner, so that has to be the member.
+pub fn excuses_are_signed(before: State, after: State, tx: Tx) -> Bool {
+  after.excuses.all_changes(before.excuses, (key, _, now) => {
+    excuse = now else return true
+    excuse.reason.owner == key.0
+      and excuse.by_id == tx.user_id
+      and excuse.on == before.wall_time(tx.now).day
+  })
+}
+
+// Excuses go by a cycle's number, so moving a start date would move them to other dates.
+pub fn cycles_stay(before: State, after: State) -> Bool {
+  after.memberships.all_changes(before.memberships, (id, old_membership, new_membership) => {
+    was = old_membership else return true
+    now = new_membership else return false
+    now.started == was.started or after.excuses.count_under(id) == 0
+  })
+}
+
 pub fn shifts_stay(before: State, after: State) -> Bool {
   after.shifts.all_changes(before.shifts, (_, old_shift, new_shift) => {
     was = old_shift else return true
@@ -152,6 +171,11 @@ pub fn kept_places_go_in_turn(before: State, after: State, tx: Tx) -> Bool {
       place is not :kept or makeup_line.turn(before, member_id, before.wall_time(tx.now)) is :now
     },
   )
+}
+
+// The rule above asks whose turn it was before the change, and each place that's taken alters that.
+pub fn kept_places_go_one_by_one(before: State, after: State) -> Bool {
+  after.bookings.total_change(before.bookings, booking => Int(booking.place is :kept)) <= 1
 }
 
 pub fn others_make_the_marks(before: State, after: State, tx: Tx) -> Bool {

@@ -130,6 +130,23 @@ test "nobody excuses their own cycle, or moves their own start date" {
   expect broken_by("cora", db => db.memberships.remove("cora")) == rule
 }
 
+test "an excuse is signed, and its reason is private to its member" {
+  wrong =
+    each(excuse("cy"), Excuse { ..excuse("bo"), by_id: "dev" }, Excuse { ..excuse("bo"), on: 99 })
+  expect broken_by("cora", db => db.excuses.put(("bo", 0), wrong))
+    == "an excuse is signed, and its reason is private to its member"
+}
+
+test "a membership is never erased, or moved while a cycle is excused" {
+  rule = "a membership is never erased, or moved while a cycle is excused"
+  var db = sample_state()
+  db.excuses.put(("bo", 0), excuse("bo"))
+  moved = Membership { number: 101, started: 80 }
+  expect broken_from(db, "cora", it => it.memberships.put("cy", moved)) is none
+  expect broken_from(db, "cora", it => it.memberships.put("bo", moved)) == rule
+  expect broken_from(db, "cora", it => it.memberships.remove("cy")) == rule
+}
+
 test "a shift is never moved, erased or put back on" {
   rule = "a shift is never moved, erased or put back on"
   expect is_allowed("cora", db => db.shifts.put("next", Shift {
@@ -263,6 +280,15 @@ test "a kept place only goes to a member whose turn it is" {
   taking = booking(name, "next", :kept)
   expect broken_by("cora", db => db.bookings.put("2", taking))
     == if name == "near" { none } else { "a kept place only goes to a member whose turn it is" }
+}
+
+// It's Near's turn for either place, but they only owe one shift.
+test "kept places are given out one at a time" {
+  var db = sample_state()
+  db.shifts.put("later", shift_on(105))
+  expect broken_from(db, "near", after => {
+    for id in ["next", "later"] { after.bookings.put(id, booking("near", id, :kept)) }
+  }) == "kept places are given out one at a time"
 }
 
 test "nobody marks their own attendance" {

@@ -170,6 +170,18 @@ pub State is saved_state.Stored {
     )
     proved require kept_no_favors
 
+    kept_excuses = tx.keeps_rule(
+      "an excuse is signed, and its reason is private to its member",
+      rules.excuses_are_signed(before, after, tx),
+    )
+    proved require kept_excuses
+
+    kept_cycles = tx.keeps_rule(
+      "a membership is never erased, or moved while a cycle is excused",
+      rules.cycles_stay(before, after),
+    )
+    proved require kept_cycles
+
     kept_shifts = tx.keeps_rule(
       "a shift is never moved, erased or put back on",
       rules.shifts_stay(before, after),
@@ -233,6 +245,12 @@ pub State is saved_state.Stored {
       rules.kept_places_go_in_turn(before, after, tx),
     )
     proved require kept_turns
+
+    kept_one_by_one = tx.keeps_rule(
+      "kept places are given out one at a time",
+      rules.kept_places_go_one_by_one(before, after),
+    )
+    proved require kept_one_by_one
 
     kept_not_own = tx.keeps_rule(
       "nobody marks their own attendance",
