@@ -29,6 +29,8 @@ pub fn History.cycles_ended(self, day: Int) -> Int {
 }
 
 pub fn History.shifts_worked(self, day: Day) -> Size {
+  claim result == @visits.count(visit => visit.day <= day and visit.outcome == :worked)
+
   @visits.count(visit => visit.outcome is :worked and visit.day <= day)
 }
 
@@ -65,7 +67,11 @@ pub fn History.cycle_settled(self, earlier: Size) -> Int {
 }
 
 // The cycle that the next worked shift will settle. It may not have begun yet.
-pub fn History.oldest_unsettled(self, day: Day) -> Int { @cycle_settled(@shifts_worked(day)) }
+pub fn History.oldest_unsettled(self, day: Day) -> Int {
+  claim result >= 0 and not @excused.has(result) and @shifts_due(result) == @shifts_worked(day)
+
+  @cycle_settled(@shifts_worked(day))
+}
 
 // Two shifts never settle the same cycle, and the earlier shift settles the older one.
 pub proof fn shifts_settle_in_order(history: History, first: Size, second: Size) {

@@ -16,9 +16,12 @@ pub type Need =
   | not_urgent             // They're already suspended, or already protected by another booking.
 
 pub fn need_of(history: History, today: Day) -> Need {
-  spec held = history.visits.count(visit => standing.is_held(visit, today))
+  spec held = history.visits.count(visit => standing.holds(visit, today))
 
   claim (result is :urgent(_) | :not_urgent) == (history.shifts_owed(today) > held)
+  claim (result is :not_behind) == (history.shifts_owed(today) == 0)
+  claim (result is :urgent(_)) == (standing.on(history, today) is :owes(_))
+  claim if result is :urgent(deadline) { standing.on(history, today) == :owes(deadline) }
 
   match standing.on(history, today) {
     :good(_) => :not_behind

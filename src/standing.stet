@@ -9,18 +9,37 @@ pub type Standing =
   | makeup_booked(deadline: Day)  // The deadline may have passed.
   | suspended(deadline: Day)
 
-pub fn Standing.may_shop(self) -> Bool { self is not :suspended(_) }
+pub fn Standing.may_shop(self) -> Bool {
+  claim result == (self is :good(_) | :owes(_) | :makeup_booked(_))
+
+  self is not :suspended(_)
+}
+
+// Whether a booking is held at the end of `day`, as NOTES.md has it. The claims use this and the
+// code doesn't, so that one slip can't change both.
+pub spec fn holds(visit: Visit, day: Int) -> Bool {
+  last_day = match visit.outcome {
+    :pending => visit.day + 14
+    :worked | :missed => visit.day - 1
+    :canceled(when) | :called_off(when) => when - 1
+  }
+
+  visit.booked_on <= day <= last_day
+}
 
 // The standing at the end of `day`, or so far if that's today.
 pub fn on(history: History, day: Day) -> Standing {
   spec worked = history.shifts_worked(day)
   spec last_day = deadline(history, day)
+  spec has_makeup = history.visits.any(visit => visit.booked_on <= last_day and holds(visit, day))
 
   claim (result is :good(_)) == (worked >= history.shifts_due(history.cycles_ended(day)))
-  claim (result is :suspended(_))
-    == (result is not :good(_)
-      and day > last_day
-      and not history.visits.any(visit => protects(visit, last_day, day)))
+  claim match result {
+    :good(next_due) => next_due == history.cycle_end(history.oldest_unsettled(day))
+    :makeup_booked(shown) => shown == last_day and has_makeup
+    :owes(shown) => shown == last_day and not has_makeup and day <= last_day
+    :suspended(shown) => shown == last_day and not has_makeup and day > last_day
+  }
 
   // Nobody is suspended while holding an upcoming makeup that they booked by their deadline.
   claim every visit in history.visits {
@@ -31,6 +50,12 @@ pub fn on(history: History, day: Day) -> Standing {
 
   // Nobody is suspended who has worked all the shifts that were due two weeks ago.
   claim if worked >= history.shifts_due(history.cycles_ended(day - 14)) { result.may_shop() }
+
+  // Nobody who hasn't goes on shopping, once all their bookings are over two weeks behind them.
+  claim if worked < history.shifts_due(history.cycles_ended(day - 14))
+      and history.visits.all(visit => visit.day + 14 < day and not holds(visit, day)) {
+    not result.may_shop()
+  }
 
   due = history.cycle_end(history.oldest_unsettled(day))
   if day <= due { return :good(due) }
@@ -53,12 +78,22 @@ fn deadline(history: History, day: Day) -> Day {
     }
   }
 
+  // It's put off no further than that calls for, so a shift that was booked too late doesn't count.
+  claim every earlier in usual..result { is_too_soon(history, earlier, day) }
+
   var limit = history.cycle_end(history.oldest_unsettled(day)) + grace_days
   while history.visits.first_where(visit => puts_off(visit, limit, day)) is some(called_off) {
     limit = called_off.day + grace_days
   }
 
   limit
+}
+
+// Whether this deadline would leave under two weeks after a called-off shift that was booked by it.
+spec fn is_too_soon(history: History, limit: Int, day: Int) -> Bool {
+  any visit in history.visits {
+    visit.outcome is :called_off(when) and when <= day and visit.booked_on <= limit < visit.day + 14
+  }
 }
 
 // It isn't a member's fault if the co-op calls off their makeup, so they get time to find another.
@@ -74,6 +109,8 @@ fn protects(visit: Visit, limit: Day, day: Day) -> Bool {
 // Whether the member had this booking at the end of `day`. One that nobody has marked lasts a while
 // after its shift, since they may well have worked it.
 pub fn is_held(visit: Visit, day: Day) -> Bool {
+  claim result == holds(visit, day)
+
   is_over = match visit.outcome {
     :pending => day > visit.day + grace_days
     :worked | :missed => day >= visit.day
