@@ -50,6 +50,22 @@ export query sheet(user: User, db: State, shift_id: Text) -> List<Line>? {
 
 // Makes a first mark, or corrects one.
 export mutation mark(edit db: State, edit tx: Tx, seen: Seen<Tick>, mark: Mark) {
+  spec marked_id = seen.value.booking_id
+
+  // It leaves that mark last, and changes nothing else that a standing could depend on.
+  claim if succeeds {
+    (old db).bookings.row(marked_id) is some(was)
+      and db.bookings.row(marked_id) is some(now)
+      and now.marks.last()?.mark == mark
+      and identical(now, Booking { ..was, marks: now.marks })
+  }
+
+  claim every other: Text {
+    other == marked_id or identical(db.bookings.row(other), (old db).bookings.row(other))
+  }
+
+  claim identical(db, State { ..old db, bookings: db.bookings })
+
   (caller, id) = (access.acting(tx), seen.value.booking_id)
   var booking = access.booking_to_mark(db, caller, id)
   if booking.canceled_on is not none { fail calls.invalid("They canceled before the shift.") }

@@ -1,10 +1,19 @@
 // Turns a member's saved rows into the history that their standing is worked out from.
 import ./history { History, Outcome, Visit }
-import ./state { Booking, Shift, State }
+import ./state { Booking, Marking, Shift, State }
 
 pub fn visit_of(booking: Booking, shift: Shift) -> Visit {
+  spec last_mark = booking.marks.last()?.mark
+
   claim result.day == shift.slot.day and result.booked_on == booking.booked_on
-  claim (result.outcome is :worked) == (booking.marks.last()?.mark == :worked)
+  claim match result.outcome {
+    :worked => last_mark == :worked
+    :missed => last_mark == :missed
+    :canceled(day) => last_mark is none and booking.canceled_on == day
+    :called_off(day) =>
+      last_mark is none and booking.canceled_on is none and shift.called_off_on == day
+    :pending => last_mark is none and booking.canceled_on is none and shift.called_off_on is none
+  }
 
   outcome: Outcome = match (booking.mark(), booking.canceled_on, shift.called_off_on) {
     (some(:worked), _, _) => :worked
@@ -27,17 +36,57 @@ pub proof fn corrections_leave_no_trace(corrected: Booking, always_right: Bookin
 
 // A member's bookings and their ids, in the order that they were made.
 pub fn bookings_of(db: State, member_id: Str) -> List<(Text, Booking)> {
-  db.bookings.all_with_key(it => it.member, member_id).to_list()
+  claim identical(result, rows_of(db, member_id))
+
+  found = db.bookings.all_with_key(it => it.member, member_id).to_list()
+  proof same_members_sorted(found, rows_of(db, member_id), (a, b) => a.0 < b.0)
+  found
+}
+
+// The same, found by looking at every booking and not by an index.
+pub spec fn rows_of(db: State, member_id: Str) -> [(Text, Booking)] {
+  db.bookings.entries().filter(row => row.1.member_id == member_id)
 }
 
 // The visits are in the same order as `bookings_of`.
 pub fn history_of(db: State, member_id: Str) -> History {
+  spec rows = rows_of(db, member_id)
+
+  claim result.started == db.memberships.row(member_id)?.started
+  claim every cycle: Int {
+    result.excused.has(cycle) == db.excuses.has((member_id, cycle))
+  }
+
+  // Each of their bookings is one visit, and there are no others.
+  claim result.visits.size == rows.size
+  claim every i, (_, booking) in rows {
+    db.shifts.row(booking.shift_id) is some(shift) and result.visits[i] == visit_of(booking, shift)
+  }
+
   membership = db.memberships.get(member_id) else panic("only a member has a history")
-  var history = History { started: membership.started }
-  for row in db.excuses.all().under(member_id) { history.excused.push(row.key().1) }
+  excused = db.excuses.all().under(member_id).keys().map(key => key.1)
+  var history = History { started: membership.started, excused }
   for (_, booking) in bookings_of(db, member_id) {
     history.visits.push(visit_of(booking, db.shift_of(booking)))
   }
 
   history
+}
+
+// Nothing calls this. It proves that rewriting a booking's marks changes nobody's history, as long
+// as the last one says the same. So it doesn't matter whether that mark is a correction.
+pub fn corrections_change_no_history(
+  edit db: State,
+  id: Str,
+  marks: List<Marking>,
+  member_id: Str,
+) -> Bool fails nothing {
+  claim result
+
+  booking = db.bookings.get(id) else return true
+  if marks.last()?.mark != booking.marks.last()?.mark { return true }
+
+  before = history_of(db, member_id)
+  db.bookings.put(id, Booking { ..booking, marks })
+  history_of(db, member_id) == before
 }
