@@ -7,7 +7,7 @@ import ./history { History }
 import ./places
 import ./replay
 import ./standing
-import ./state { State }
+import ./state { Shift, State }
 
 pub type Need =
   | not_behind
@@ -81,13 +81,50 @@ fn urgent_deadlines(db: State, today: Day) -> List<Day> {
 
 // The kept places that are left, on all the shifts that can be booked now.
 pub fn free_places(db: State, now: WallTime) -> Int {
+  claim result == db.shifts.entries().sum(((id, shift)) => kept_on_offer(db, id, shift, now))
+
+  // This goes day by day, since a proof doesn't know that a range of days has no shift twice.
   var free = 0
-  for row in db.shifts.all_by(it => it.day).from(now.day).through(now.day + booking_days) {
-    shift = row.value()
+  for day in now.day..=now.day + booking_days {
+    invariant free == db.shifts.entries().sum(((id, shift)) => if shift.slot.day < day {
+      kept_on_offer(db, id, shift, now)
+    } else {
+      0
+    })
+
+    free += free_on(db, day, now)
+  }
+
+  free
+}
+
+fn free_on(db: State, day: Int, now: WallTime) -> Int {
+  proved require day - now.day <= 56
+  claim result == db.shifts.entries()
+    .sum(((id, shift)) => if shift.slot.day == day { kept_on_offer(db, id, shift, now) } else { 0 })
+
+  shifts = db.shifts.all_with_key(it => it.day, day).to_list()
+  proof same_members_sorted(
+    shifts,
+    db.shifts.entries().filter(row => row.1.slot.day == day),
+    (a, b) => a.0 < b.0,
+  )
+
+  var free = 0
+  for at, (id, shift) in shifts {
+    invariant free == shifts[..at].sum(row => kept_on_offer(db, row.0, row.1, now))
+
     if shift.called_off_on is none and not shift.slot.has_started(now) {
-      free += places.on_shift(db, row.key(), shift.plan).kept_left
+      free += places.on_shift(db, id, shift.plan).kept_left
     }
   }
 
   free
+}
+
+spec fn kept_on_offer(db: State, id: Str, shift: Shift, now: WallTime) -> Int {
+  is_on_offer = shift.called_off_on is none
+    and (now.day, now.time) < (shift.slot.day, shift.slot.starts)
+    and shift.slot.day - now.day <= 56
+  if is_on_offer { shift.plan.kept - places.taken(db, id, :kept) } else { 0 }
 }

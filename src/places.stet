@@ -3,19 +3,43 @@
 import ../share/days { Day }
 import ../share/policy { booking_days }
 import ./clock { WallTime }
+import ./lemmas { same_items }
 import ./makeup_line { Turn }
 import ./state { Place, Plan, Shift, Slot, State }
 
 pub data Places { open: Int, kept: Int, open_left: Int, kept_left: Int }
 
 pub fn on_shift(db: State, shift_id: Str, plan: Plan) -> Places {
+  claim result.open_left == plan.places - plan.kept - taken(db, shift_id, :open)
+  claim result.kept_left == plan.kept - taken(db, shift_id, :kept)
+
+  open_taken = db.bookings.count_by(it => it.open, shift_id)
+  proof same_items(
+    db.bookings.rows_with(it => it.open, shift_id).keys(),
+    takers(db, shift_id, :open),
+  )
+  kept_taken = db.bookings.count_by(it => it.kept, shift_id)
+  proof same_items(
+    db.bookings.rows_with(it => it.kept, shift_id).keys(),
+    takers(db, shift_id, :kept),
+  )
+
   open = plan.places - plan.kept
-  Places {
-    open,
-    kept: plan.kept,
-    open_left: open - db.bookings.count_by(it => it.open, shift_id),
-    kept_left: plan.kept - db.bookings.count_by(it => it.kept, shift_id),
-  }
+  Places { open, kept: plan.kept, open_left: open - open_taken, kept_left: plan.kept - kept_taken }
+}
+
+// How many places of one kind are taken on a shift. The store stops counting at 2^50.
+pub spec fn taken(db: State, shift_id: Str, place: Place) -> Int {
+  min(takers(db, shift_id, place).size, 1 << 50)
+}
+
+// The ids of those bookings, found by looking at every booking and not by an index.
+spec fn takers(db: State, shift_id: Str, place: Place) -> [Text] {
+  rows = db.bookings.entries().filter(((_, booking)) => {
+    booking.shift_id == shift_id and booking.place == place and booking.canceled_on is none
+  })
+
+  rows.map(row => row.0)
 }
 
 pub type Refusal =

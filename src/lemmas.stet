@@ -1,0 +1,27 @@
+// Facts about lists, for the proofs that an index finds the same rows as a look at every row would.
+
+// Two lists that have the same items, and none twice, differ only in their order.
+pub proof fn same_items<T: Exact>(a: [T], b: [T]) {
+  require a.all_distinct(x => x), b.all_distinct(x => x)
+  require every x in a {
+    any y in b { identical(x, y) }
+  }
+
+  require every y in b {
+    any x in a { identical(x, y) }
+  }
+
+  claim is_permutation(a, b)
+
+  prove every x in a + b { a.count_of(x) == b.count_of(x) } by {
+    is_there_once(a, x)
+    is_there_once(b, x)
+  }
+}
+
+proof fn is_there_once<T: Exact>(items: [T], item: T) {
+  require items.all_distinct(x => x)
+  claim items.count_of(item) == Int(any x in items { identical(x, item) })
+
+  if items.size > 0 { is_there_once(items[..items.size - 1], item) }
+}
