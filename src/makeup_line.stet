@@ -7,7 +7,7 @@ import ./history { History }
 import ./places
 import ./replay
 import ./standing
-import ./state { Shift, State }
+import ./state { Membership, Shift, State }
 
 pub type Need =
   | not_behind
@@ -59,7 +59,23 @@ fn turn_for(need: Need, deadlines: [Day], free: Int) -> Turn {
   if free > ahead { :now } else { :after(ahead) }
 }
 
+// `State.rules` calls this too, so its claims have to say all that it does.
 pub fn turn(db: State, member_id: Str, now: WallTime) -> Turn {
+  spec history = replay.history_of(db, member_id)
+  spec owed = history.shifts_owed(now.day)
+  spec booked = history.visits.count(visit => standing.holds(visit, now.day))
+
+  // Everyone who can still avoid suspension by booking is ahead of a member who can't.
+  spec own = if standing.on(history, now.day) is :owes(deadline) { some(deadline) } else { none }
+  spec ahead = count_urgent(db, db.memberships.entries(), now.day, own)
+
+  claim match result {
+    :not_behind => owed == 0
+    :all_booked => 0 < owed <= booked
+    :after(others) => owed > booked and kept_places_left(db, now) - 1 < ahead and others == ahead
+    :now => owed > booked and kept_places_left(db, now) - 1 >= ahead
+  }
+
   need = need_of(replay.history_of(db, member_id), now.day)
 
   // This spares most members the replay of everyone else's history.
@@ -68,20 +84,53 @@ pub fn turn(db: State, member_id: Str, now: WallTime) -> Turn {
 }
 
 fn urgent_deadlines(db: State, today: Day) -> List<Day> {
+  spec all = db.memberships.entries()
+
+  claim result.size == count_urgent(db, all, today, none)
+  claim every own: Day {
+    result.count(it => it < own) == count_urgent(db, all, today, own)
+  }
+
   var deadlines = List<Day>()
-  for row in db.memberships.all() {
-    if row.value().has_left { continue }
-    if standing.on(replay.history_of(db, row.key()), today) is :owes(deadline) {
-      deadlines.push(deadline)
+  for at, (id, membership) in db.memberships.all().to_list() {
+    invariant deadlines.size == count_urgent(db, all[..at], today, none)
+    invariant every own: Day {
+      deadlines.count(it => it < own) == count_urgent(db, all[..at], today, own)
     }
+
+    if urgent_deadline(db, id, membership, today) is some(deadline) { deadlines.push(deadline) }
   }
 
   deadlines
 }
 
+// How many of these members have an urgent deadline, which is before `own` if that's given.
+spec fn count_urgent(db: State, members: [(Text, Membership)], today: Day, own: Day?) -> Int {
+  members.count(((id, membership)) => {
+    urgent_deadline(db, id, membership, today) is some(other)
+      and if own is some(limit) { other < limit }
+  })
+}
+
+// The deadline of a current member who owes a makeup, hasn't booked one, and still has time to.
+fn urgent_deadline(db: State, id: Str, membership: Membership, today: Day) -> Day? {
+  claim if membership.has_left {
+    result is none
+  } else {
+    match standing.on(replay.history_of(db, id), today) {
+      :owes(deadline) => result == deadline
+      :good(_) | :makeup_booked(_) | :suspended(_) => result is none
+    }
+  }
+
+  if membership.has_left { return none }
+  :owes(deadline) = standing.on(replay.history_of(db, id), today) else return none
+  deadline
+}
+
 // The kept places that are left, on all the shifts that can be booked now.
 pub fn free_places(db: State, now: WallTime) -> Int {
-  claim result == db.shifts.entries().sum(((id, shift)) => kept_on_offer(db, id, shift, now))
+  claim result == kept_places_left(db, now)
 
   // This goes day by day, since a proof doesn't know that a range of days has no shift twice.
   var free = 0
@@ -120,6 +169,11 @@ fn free_on(db: State, day: Int, now: WallTime) -> Int {
   }
 
   free
+}
+
+// The same, found by looking at every shift and every booking, and not by an index.
+spec fn kept_places_left(db: State, now: WallTime) -> Int {
+  db.shifts.entries().sum(((id, shift)) => kept_on_offer(db, id, shift, now))
 }
 
 spec fn kept_on_offer(db: State, id: Str, shift: Shift, now: WallTime) -> Int {
