@@ -1,14 +1,16 @@
-import calls { Seen }
+import calls { Edit, Seen }
 import server/access_test { Customer }
 import server/request_search
-import server/scenarios { TestClient, anonymous }
+import server/scenarios { anonymous, checkpoint }
 import server/two_worlds
-import ./account { joined, signed_in }
+import ./account { joined, mailed_code, signed_in }
 import ./bookings { Held }
-import ./helpers { at, day, enrolled, mark_as, post, sheet_of }
+import ./helpers { Member, at, day, enrolled, mark_as, date, post, sheet_of, try_the_office }
 import ./main { play }
 import ./shifts
 import ./people { invited }
+import ./reset
+import ./roster
 import ./attendance
 import ./excuses
 
@@ -18,10 +20,15 @@ test "each route keeps users apart" with scenarios {
   set_time_limit(5m)
   access_test.run(play, set_up_users, [
     :shared("/_calls/account/join"),
+    :shared_input("/_calls/account/change_password", "new_password"),  // It may be any text.
     :shared("/_calls/reset/*"),
     :shared("/_calls/schedule/*"),
     :shared_input("/_calls/attendance/sheet", "shift_id"),  // It's none unless they run the shift.
     :shared_input("/_calls/bookings/sign_up", "shift_id"),
+
+    // A leader may look up any member, and add them to a shift that they lead.
+    :shared_reply("/_calls/door/look_up /_calls/duties/find_members"),
+    :shared_input("/_calls/attendance/add_walk_in", "member_id"),
   ])
 }
 
@@ -30,14 +37,14 @@ test "each route keeps users apart" with scenarios {
 test "only coordinators can tell what a member's email address is" with scenarios {
   set_time_limit(5m)
   two_worlds.run(play, worlds => {
-    (admin, (bo, _)) = (signed_in("admin"), invited("bo"))
+    (admin, (bo, bo_id)) = (signed_in("admin"), invited("bo"))
     _ = worlds.secretly_either(
       owner: admin,
       outsiders: [bo, anonymous()],
       () => admin.post_call(Server.people.invite("Ann", "ann@example.com", :member)),
       () => admin.post_call(Server.people.invite("Ann", "amy@example.com", :member)),
     )
-    try_to_post(bo)
+    try_the_office(bo, bo_id)
   })
 }
 
@@ -52,7 +59,7 @@ test "only its member and coordinators can tell why a cycle was excused" with sc
       () => admin.post_call(Server.excuses.grant(ann.id, day(0), "Surgery")),
       () => admin.post_call(Server.excuses.grant(ann.id, day(0), "Vacation")),
     )
-    for outsider in [bo.client, lee.client] { try_to_post(outsider) }
+    for outsider in [bo.client, lee.client] { try_the_office(outsider, ann.id) }
   })
 }
 
@@ -70,18 +77,13 @@ test "a member in good standing can't tell how another was marked" with scenario
       () => admin.post_call(Server.attendance.mark(seen, :worked)),
       () => admin.post_call(Server.attendance.mark(seen, :missed)),
     )
-    try_to_post(bo.client)
+    try_the_office(bo.client, ann.id, days_ago: 50)
     _ = bo.client.post_call(Server.attendance.add_walk_in(shift, ann.id))
     _ = bo.client.post_call(Server.bookings.cancel(Seen.of(Held {
       booking_id: seen.value.booking_id,
       would_suspend: false,
     })))
   })
-}
-
-// The tests above can't make up a shift's details, so this sends them for an outsider.
-fn try_to_post(outsider: TestClient) {
-  _ = outsider.post_call(Server.shifts.post(shifts.Details { title: "Produce" }, at(1)))
 }
 
 test "no request breaks a rule or crashes" (seed: request_search.Seed) with scenarios {
@@ -98,25 +100,42 @@ const only_for_leaders: List<Text> = [
   "/_calls/attendance/mark", "/_calls/attendance/add_walk_in", "/_calls/door/*", "/_calls/duties/*",
 ]
 
-// This is called for each of two users, on one server. If the test can't make an export work, it
+// This is called for each of two squads, on one server. If the test can't make an export work, it
 // prints a line to add here, and a release waits for that.
 fn set_up_users(name: Str) -> Customer {
-  (member, signed_out, admin) = (enrolled(name), joined("old-{name}"), signed_in("admin"))
+  (admin, member, signed_out) = (signed_in("admin"), enrolled(name), enrolled("old-{name}").client)
   expect signed_out.post("/_calls/sign_out", "").status() == 204
   (leader, leaver) =
     (enrolled("leader-{name}", role: :leader), enrolled("left-{name}", role: :coordinator))
   _ = member.sign_up(post(admin, "Produce", at(1), leader_id: leader.id))
-  _ = post(admin, "Dairy", at(2))
+  _ = member.sign_up(post(admin, "Dairy", at(2)))
+  member.client.send(Server.bookings.cancel(Seen.of(member.record().upcoming[1].held)))
   past = post(admin, "Bulk", at(-1), leader_id: leader.id)
-  leader.client.send(Server.attendance.add_walk_in(past, member.id))
-  mark_as(leader.client, past, member, :missed)
   admin.send(Server.excuses.grant(member.id, day(0), "{name} is ill"))
-  _ = enrolled("new-{name}")
+
+  // The search replays these with new ids, which it can only follow if each has a reply to itself.
+  waiting = joined("new-{name}")
+  newcomer = Member { id: waiting.send(Server.account.me()).id, client: waiting }
+  admin.send(Server.roster.enroll(newcomer.id, date(0)))
+  _ = admin.send(Server.roster.move_start(newcomer.id, Edit.of(date(0), date(-30))))
+  admin.send(Server.people.invite("guest-{name}", "guest-{name}@example.com", :leader))
+  guest_id = copy admin.send(Server.roster.newcomers())[0].id
+
+  // It can't read mail, so this shows it a code that hasn't been used up.
+  since = checkpoint()
+  member.client.send(Server.reset.send_link("old-{name}@example.com"))
+  _ = member.client.post_call(Server.reset.set_password(mailed_code("old-{name}", since), "short"))
+
+  // These only work once, so the others try each of them first, with all the access that they get.
+  leader.client.send(Server.attendance.add_walk_in(past, newcomer.id))
+  mark_as(leader.client, past, newcomer, :missed)
+  _ = admin.send(Server.people.rename(newcomer.id, Edit.of("new-{name}", "renamed-{name}")))
+  admin.send(Server.people.withdraw(guest_id))
   Customer {
-    people: [member.client],
-    staff: [copy admin, copy leader.client],  // They may see other users' data.
-    staff_only: only_for_coordinators + only_for_leaders,
-    refused: [(signed_out, "/_calls/account/me"), (leader.client, only_for_coordinators.join(" "))],
+    people: [copy leader.client, copy member.client],
+    staff: [copy admin],  // They may see other users' data.
+    staff_only: only_for_coordinators,
+    refused: [(signed_out, "/_calls/account/me"), (member.client, only_for_leaders.join(" "))],
     leavers: [(leaver.client, admin.new_call(Server.people.set_disabled(leaver.id, true)))],
   }
 }

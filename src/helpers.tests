@@ -1,5 +1,5 @@
 // What the scenes share. Each scene starts on Monday, March 1, 2027, just after 09:00 UTC.
-import calls { Seen }
+import calls { Edit, Seen }
 import time
 import server/scenarios { TestClient }
 import ../share/days { Day }
@@ -62,4 +62,10 @@ pub fn mark_as(marker: TestClient, shift_id: Str, member: Member, mark: Mark) {
   lines = sheet_of(marker, shift_id)
   line = lines.first_where(it => it.member_id == member.id) else panic("they aren't on that shift")
   marker.send(Server.attendance.mark(Seen.of(line.tick), mark))
+}
+
+// two_worlds can't make up the arguments of these, so each outsider has to send them in the scene.
+pub fn try_the_office(outsider: TestClient, member_id: Str, days_ago: Int = 0) {
+  _ = outsider.post_call(Server.shifts.post(Details { title: "Produce" }, at(1)))
+  _ = outsider.post_call(Server.roster.move_start(member_id, Edit.of(date(-days_ago), date(1))))
 }

@@ -1,12 +1,13 @@
 import test_tabs { css }
 import server/scenarios
-import ./account { signed_in }
+import ./account { mailed_code, signed_in }
 import ./helpers { at, date, enrolled, post }
 import ./main { play }
 import ./people
 import ./door
 import ./bookings
 import ./schedule
+import ./reset
 import ./roster
 
 with scenarios
@@ -55,5 +56,35 @@ test "an invitation can't be deleted once its owner is enrolled" {
     id = copy cora.send(Server.roster.newcomers())[0].id
     cora.send(Server.roster.enroll(id, date(0)))
     expect cora.send(Server.people.withdraw(id)) fails e and e.message.contains("disable")
+  })
+}
+
+test "deleting an invitation ends its link, takes them off their shifts, and frees the address" {
+  play(() => {
+    (cora, since) = (signed_in("admin"), scenarios.checkpoint())
+    cora.send(Server.people.invite("lee", "lee@example.com", :leader))
+    (code, id) = (mailed_code("lee", since), copy cora.send(Server.roster.newcomers())[0].id)
+    shift = post(cora, "Produce", at(1), leader_id: id)
+    cora.send(Server.people.withdraw(id))
+
+    expect scenarios.anonymous().send(Server.reset.set_password(code, "a-password")) fails e
+      and e.kind is :invalid
+    expect cora.send(Server.schedule.one(shift)).shift.leader is none
+    expect cora.send(Server.people.list()).map(person => person.email) == ["admin@example.com"]
+    expect enrolled("lee").id != id
+  })
+}
+
+test "someone who has left can't get back in by a link that they had asked for" {
+  play(() => {
+    (ann, since, visitor) = (enrolled("ann"), scenarios.checkpoint(), scenarios.anonymous())
+    visitor.send(Server.reset.send_link("ann@example.com"))
+    code = mailed_code("ann", since)
+    signed_in("admin").send(Server.people.set_disabled(ann.id, true))
+    expect visitor.send(Server.reset.set_password(code, "another-password")) fails e
+      and e.kind is :invalid
+    for password in ["a-password", "another-password"] {
+      expect visitor.send(Server.account.sign_in("ann@example.com", password)) fails _
+    }
   })
 }

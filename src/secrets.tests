@@ -1,12 +1,12 @@
 // Each of these plays a scene twice, changing only a secret, and fails if any route then sends an
 // outsider something different. So where NOTES.md lets someone learn a little, both worlds agree on
 // that much, and differ in the rest.
-import calls { Edit, Seen }
+import calls { Seen }
 import server/scenarios { Reply, TestClient, wait }
 import server/two_worlds
 import ./account { signed_in }
 import ./attendance
-import ./helpers { Member, at, date, day, enrolled, mark_as, post, sheet_of }
+import ./helpers { Member, at, date, day, enrolled, mark_as, post, sheet_of, try_the_office }
 import ./main { play }
 import ./people { invited }
 import ./excuses
@@ -17,12 +17,6 @@ import ./state { Mark }
 import ./door
 
 with scenarios
-
-// two_worlds can't make up the arguments of these, so each outsider has to send them in the scene.
-pub fn try_the_office(outsider: TestClient, member_id: Str, days_ago: Int = 0) {
-  _ = outsider.post_call(Server.shifts.post(Details { title: "Produce" }, at(1)))
-  _ = outsider.post_call(Server.roster.move_start(member_id, Edit.of(date(-days_ago), date(1))))
-}
 
 // Marks whoever is on this line of a shift's sheet.
 fn marking(marker: TestClient, shift_id: Str, mark: Mark, line: Int = 0) -> Reply {
