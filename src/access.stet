@@ -139,6 +139,10 @@ pub fn Caller.name_for_clash(self, title: Str) -> Text {
 
 // Finds current members by their number, or by any words of their name.
 pub fn members_matching(db: State, caller: Caller, search: Str) -> List<(Text, Membership)> {
+  claim if succeeds {
+    every (id, member) in result { db.memberships.row(id) == member and not member.has_left }
+  }
+
   check_is_leader(caller)
   var found = List<(Text, Membership)>()
   for row in db.memberships.all() {

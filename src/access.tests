@@ -7,7 +7,6 @@ import ./account { joined, mailed_code, signed_in }
 import ./bookings { Held }
 import ./helpers { Member, at, day, enrolled, mark_as, date, post, sheet_of, try_the_office }
 import ./main { play }
-import ./shifts
 import ./people { invited }
 import ./reset
 import ./roster

@@ -63,6 +63,22 @@ pub fn Seeker.new(db: State, member_id: Str, now: WallTime) -> Seeker {
 }
 
 pub fn offer(db: State, seeker: Seeker, shift_id: Str, shift: Shift) -> Offer {
+  spec is_open_to_them = shift.called_off_on is none
+    and not shift.slot.has_started(seeker.now)
+    and shift.slot.day - seeker.now.day <= 56
+    and db.seat(shift_id, seeker.id) is none
+    and every id: Text { not is_at_work(db, id, seeker.id, shift.slot) }
+  spec may_have_kept = seeker.turn is :now and taken(db, shift_id, :kept) < shift.plan.kept
+  spec may_have_open = taken(db, shift_id, :open) < shift.plan.places - shift.plan.kept
+
+  // The rules say who mustn't get a place. This says that everyone else is offered one.
+  claim match result {
+    :place(:kept) => is_open_to_them and may_have_kept
+    :place(:open) => is_open_to_them and may_have_open and not may_have_kept
+    :place(:walk_in) => false
+    :refused(_) => not (is_open_to_them and (may_have_kept or may_have_open))
+  }
+
   if shift.called_off_on is not none { return :refused(:called_off) }
   if shift.slot.has_started(seeker.now) { return :refused(:started) }
   if shift.slot.day > seeker.now.day + booking_days {

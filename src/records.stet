@@ -48,6 +48,10 @@ export query mine(user: User, db: State, now: Now) -> Record? {
 }
 
 fn record(db: State, caller: Caller, id: Str, now: WallTime) -> Record {
+  claim if succeeds {
+    result.standing == standing.on(replay.history_of(db, id), now.day)
+  }
+
   membership = access.membership(db, caller, id)
   (history, rows) = (replay.history_of(db, id), replay.bookings_of(db, id))
   Record {

@@ -12,7 +12,6 @@ import ./people { invited }
 import ./excuses
 import ./roster
 import ./schedule
-import ./shifts { Details }
 import ./state { Mark }
 import ./door
 
