@@ -1,4 +1,5 @@
-// Facts about lists, for the proofs that an index finds the same rows as a look at every row would.
+// A fact about lists, for the proof that an index counts the same rows as a look at every row
+// would.
 
 // Two lists that have the same items, and none twice, differ only in their order.
 pub proof fn same_items<T: Exact>(a: [T], b: [T]) {
@@ -13,15 +14,5 @@ pub proof fn same_items<T: Exact>(a: [T], b: [T]) {
 
   claim is_permutation(a, b)
 
-  prove every x in a + b { a.count_of(x) == b.count_of(x) } by {
-    is_there_once(a, x)
-    is_there_once(b, x)
-  }
-}
-
-proof fn is_there_once<T: Exact>(items: [T], item: T) {
-  require items.all_distinct(x => x)
-  claim items.count_of(item) == Int(any x in items { identical(x, item) })
-
-  if items.size > 0 { is_there_once(items[..items.size - 1], item) }
+  prove every x in a + b { a.count_of(x) == b.count_of(x) }
 }
