@@ -99,9 +99,17 @@ pub fn shifts_run(db: State, caller: Caller, last_day: Int) -> List<(Text, Shift
   all.filter(((_, it)) => caller.runs(it) and it.called_off_on is none)
 }
 
-// The bookings on a shift and their ids, or none if the caller doesn't run it.
+// The bookings on a shift and their ids, or none if it isn't one that the caller runs.
 pub fn crew(db: State, caller: Caller, shift_id: Str) -> List<(Text, Booking)>? {
-  if not caller.runs(shift(db, caller, shift_id)) { return none }
+  claim if succeeds and result is some(rows) {
+    is_its_leader =
+      caller.rank >= Role.leader.rank() and db.shifts.row(shift_id)?.plan.leader_id == caller.id
+    (is_its_leader or caller.rank >= Role.coordinator.rank())
+      and rows.all(row => row.1.shift_id == shift_id)
+  }
+
+  check_is_in(db, caller)
+  if not caller.runs(try db.shifts.get(shift_id)) { return none }
   db.bookings.all_with_key(it => it.crew, shift_id).to_list()
 }
 

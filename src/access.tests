@@ -22,7 +22,6 @@ test "each route keeps users apart" with scenarios {
     :shared_input("/_calls/account/change_password", "new_password"),  // It may be any text.
     :shared("/_calls/reset/*"),
     :shared("/_calls/schedule/*"),
-    :shared_input("/_calls/attendance/sheet", "shift_id"),  // It's none unless they run the shift.
     :shared_input("/_calls/bookings/sign_up", "shift_id"),
 
     // A leader may look up any member, and add them to a shift that they lead.
