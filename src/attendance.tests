@@ -1,3 +1,4 @@
+import tasks
 import server/scenarios { wait }
 import ./account { signed_in }
 import ./helpers { Member, at, enrolled, mark_as, post, sheet_of }
@@ -118,5 +119,39 @@ test "a shift is either marked or called off, and never both" {
       expect mark_as(lee.client, shift, ann, :worked) fails e
         and e.message == "This shift was called off."
     }
+  })
+}
+
+test "two squads race to credit one member for the same hours, and only one does" {
+  play(() => {
+    (cora, ann, lee) = (signed_in("admin"), enrolled("ann"), enrolled("lee", role: :leader))
+    posted = [post(cora, "Dairy", at(-1)), post(cora, "Bulk", at(-1, hour: 19), leader_id: lee.id)]
+    markers = [cora, lee.client]
+    simulate(only: [], () => {
+      replies = tasks.map_index(2, i => {
+        markers[i].post_call(Server.attendance.add_walk_in(posted[i], ann.id))
+      })
+
+      expect replies.map(reply => reply.status()).sorted() == [200, 400]
+      expect ann.record().bookings.size == 1
+    })
+  })
+}
+
+test "a mark races a call-off, and only one of them is saved" {
+  play(() => {
+    ((lee, ann, shift), cora) = (lee_and_ann(), signed_in("admin"))
+    wait(1h)
+    seen = Seen.of(sheet_of(lee.client, shift)[0].tick)
+    simulate(only: [], () => {
+      statuses = tasks.map_index(2, i => match i {
+        0 => lee.client.post_call(Server.attendance.mark(seen, :worked)).status()
+        else => cora.post_call(Server.shifts.call_off(shift)).status()
+      })
+
+      booked = copy ann.record().bookings[0]
+      expect (statuses[0], statuses[1], booked.marks.size)
+        == if booked.shift.is_called_off { (400, 200, 0) } else { (200, 400, 1) }
+    })
   })
 }
