@@ -59,7 +59,7 @@ Each has been decided for now, in the way that it says.
   it's their turn for a kept place, and if it isn't, how many members are ahead of them. They aren't
   told who those are, their deadlines or why the number changed, though in a small co-op they may guess.
 - A squad leader who can't credit someone because they're on another shift at that time is told so,
-  but not which shift it is, or whether they've been marked on it.
+  but not which shift it is, or whether they worked it or are only signed up.
 - Why a cycle was excused is seen only by that member and the coordinators.
 
 ## Other rules that a user would notice

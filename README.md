@@ -14,26 +14,46 @@ Coordinators can demote or disable each other. The rules go by accounts, so they
 
 ## What's proved
 
-These are proved of the replay, for every history (src/history.stet and src/standing.stet):
+The proofs are about calls that return, and take Stet's word for how its store works. Those that need today's date or the time get it from `clock.wall_time`, as the code does, so time zones are only tested.
+
+**A standing,** for every history (src/history.stet and src/standing.stet):
 - Each worked shift settles its own cycle, the oldest that's neither settled nor excused.
-- A member is in good standing exactly when they've worked as many shifts as their ended cycles call for.
-- Nobody is suspended while holding an upcoming makeup that they booked by their deadline, or if they've worked every shift that was due two weeks ago.
-- A booking counts only by its last mark, whatever it was marked before, and whoever marked it and when (src/replay.stet).
+- A member is in good standing exactly when they've worked as many shifts as their ended cycles call for. Otherwise their deadline is two weeks after the oldest unsettled cycle, and a called-off shift puts it off just as far as NOTES.md says.
+- They're suspended exactly when that has passed and they hold no makeup that they booked by it. So nobody is suspended while holding an upcoming one, or if they've worked every shift that was due two weeks ago. Nobody who hasn't goes on shopping once all their bookings are over two weeks behind them.
 
-Collecting a member's bookings and excuses for the replay is only tested. So are when a booking stops protecting, and the list of cycles and reasons.
+**The history that it comes from** (src/replay.stet):
+- It has the member's start date, their excused cycles and each of their bookings once, and nothing else.
+- Rewriting a booking's marks changes nobody's history, as long as the last one says the same. Marking or correcting leaves the new mark last, and changes nothing else in the book.
+- The standing in a member's record is the one that their history gives, and so is each yes or no at the door.
 
-These are proved of every mutation, and also checked before each save (`State.rules`, in src/state.stet):
+The coordinators' overview, the list of cycles and reasons, the warning before a cancellation, and finding someone by name are only tested.
+
+**Places** (src/makeup_line.stet and src/places.stet):
+- It's a member's turn for a kept place exactly when they're behind by more than they've booked, and taking one would leave one for each current member who is nearer suspension and hasn't booked. That includes finding everyone's deadlines and counting the free places, from the saved rows.
+- Given whose turn it is, a member is offered a place exactly when sign-up is open, they're free then, and there's one that they may have. That signing up then saves it is only tested.
+
+**Every mutation** keeps these rules, which are also checked before each save (`State.rules`, in src/state.stet):
 - Nobody marks their own attendance. Only a shift's leader or a coordinator marks it, once it has started. A mark is signed and never erased.
-- No shift is overbooked, in its open places or its kept ones.
-- Only its member or a coordinator signs up or cancels. No booking is backdated, and no booking or shift is moved or erased.
-- Only a coordinator changes shifts, memberships, excuses or settings. Nobody excuses their own cycle or moves their own start date.
-- A kept place goes only to a member whose turn it is. The functions that decide that are proved to refuse anyone who isn't behind by more than they've booked, to leave a place for each earlier deadline, and never to make the nearest deadline wait while there is a place. Finding everyone's deadlines and counting the free places are only tested.
+- No shift is overbooked, in its open places or its kept ones. Kept places go one at a time, each to a member whose turn it is.
+- Only its member or a coordinator signs up or cancels, and only a current member gets a booking. A place is booked in the eight weeks before a shift that's still on, and a walk-in is added as having worked.
+- Nobody is put on two shifts that overlap, unless they missed one, whether by signing up, as a walk-in or by a correction.
+- A booking, a cancellation and a call-off are each dated the day that they're made. A cancellation comes before the shift starts, and a call-off before any mark. No booking is both canceled and marked.
+- No booking or shift is moved or erased, and no membership is erased.
+- Only a coordinator changes shifts, memberships, excuses or settings. Nobody excuses their own cycle or moves their own start date. An excuse is signed, and no start date moves while a cycle is excused.
 
-It's also proved that the one function which can read an excuse's reason gives it only to its owner or a coordinator.
+They're about changes, so they say nothing of rows that were saved before a rule was added. Only overbooking is checked for those, when a new release starts.
+
+**Who may see what** (src/access.stet): the one function that can read an excuse's reason gives it only to its member or a coordinator. The one that fetches a sheet gives it only to that shift's leader or a coordinator. That replies give nothing else away is only tested.
+
+## What's only checked at run time
+
+Before each save, it's checked that only a coordinator sets someone else's name, and that nobody has two places on one shift.
 
 ## What's only tested
 
-Everything else, including that allowed changes go through, who may see what, time zones, and all of the page. The replay is compared, on generated histories, with a separate model that keeps the book a day at a time. Scenes run the real page and server with races, stale screens, lost replies, crashes and strangers.
+Everything else, including that allowed changes go through, and all of the page. The replay is also compared, on generated histories, with a separate model that keeps the book a day at a time. Scenes run the real page and server with races, stale screens, lost replies, crashes and strangers.
+
+src/access.tests tries every route as another squad's leader and member. It and src/secrets.tests also play scenes twice, changing only a secret, to see that a member who is behind, or a squad leader, learns no more than NOTES.md allows. They don't compare how long a reply takes.
 
     stet prove --thorough
     stet test --thorough --scripts
