@@ -7,6 +7,7 @@ import ./helpers { at, enrolled, post }
 import ./main { play }
 import ./shifts { Details }
 import ./bookings
+import ./coop
 
 with scenarios
 
@@ -101,6 +102,31 @@ test "a member gets one kept place for each shift that they owe, and no more" {
     ann = enrolled("ann", days_ago: 60)
     expect ann.sign_up(kept_shift(1)) == :kept and ann.sign_up(kept_shift(2)) == :kept
     expect ann.sign_up(kept_shift(3)) fails e
+      and e.message == "The places left are kept for members who haven't booked their makeups."
+  })
+}
+
+test "a member who missed a shift keeps their place in line while it's waiting for its mark" {
+  play(() => {
+    (near, far) = (enrolled("near", days_ago: 27), enrolled("far", days_ago: 20))
+    _ = near.sign_up(post(signed_in("admin"), "Dairy", at(0, hour: 10)))
+    shift = kept_shift(20)
+    scenarios.wait(24h * 14)  // It's now the last day on which a booking can save them.
+    expect far.sign_up(shift) fails e and e.message == saved_for_one
+    expect near.sign_up(shift) == :kept
+    scenarios.wait(24h)
+    expect near.record().standing.may_shop()
+  })
+}
+
+test "a makeup still counts as booked if the co-op's clock goes back to the day before" {
+  play(() => {
+    (cora, ann) = (signed_in("admin"), enrolled("ann", days_ago: 30))
+    expect ann.sign_up(kept_shift(3)) == :kept
+    saved = cora.send(Server.coop.details())
+    in_hawaii = coop.Details { ..saved, zone: "Pacific/Honolulu" }
+    _ = cora.send(Server.coop.update(Edit.of(saved, in_hawaii)))
+    expect ann.sign_up(kept_shift(4)) fails e
       and e.message == "The places left are kept for members who haven't booked their makeups."
   })
 }
