@@ -33,6 +33,20 @@ pub fn need_of(history: History, today: Day) -> Need {
   }
 }
 
+// These go by the shifts that a member can still work, whatever else protects them meanwhile.
+pub proof fn need_goes_by_shifts_to_come(history: History, today: Day) {
+  spec to_come = history.visits.count(visit => visit.outcome == :pending and today <= visit.day)
+  spec need = need_of(history, today)
+
+  // Nobody is turned away with too few to catch up, and nobody who has enough takes another place.
+  claim (need is :not_behind | :all_booked) == (history.shifts_owed(today) <= to_come)
+
+  // A place is saved for anyone who has none, for as long as booking one would help.
+  claim if standing.on(history, today) is :owes(deadline) | :makeup_booked(deadline) {
+    to_come > 0 or deadline < today or need == :urgent(deadline)
+  }
+}
+
 // Whether someone may have a kept place.
 pub type Turn = not_behind | all_booked | after(others: Int) | now
 
