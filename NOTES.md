@@ -34,9 +34,10 @@ Each has been decided for now, in the way that it says.
 ### Places
 - A shift never has more people signed up than it has places, and nobody has two places on one.
 - Nobody is on two shifts that overlap, unless they're marked as having missed one.
-- A kept place only goes to a member who is behind by more shifts than they've booked.
+- A kept place only goes to a member who is behind by more shifts than they have to come. One that's
+  still unmarked when its day is over no longer counts, since it may have been missed.
 - Nobody gets a kept place unless that leaves one, on some shift that can be booked, for everyone
-  who is nearer suspension and hasn't booked.
+  who is nearer suspension and has no shift to come.
 - A booking is never backdated, moved or erased, and nor is a shift.
 - Only a current member gets a booking. Sign-up opens eight weeks before a shift, which limits how
   long one booking can put off a suspension. It closes when the shift starts or is called off.

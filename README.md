@@ -29,7 +29,7 @@ The proofs are about calls that return, and take Stet's word for how its store w
 The coordinators' overview, the list of cycles and reasons, the warning before a cancellation, and finding someone by name are only tested.
 
 **Places** (src/makeup_line.stet and src/places.stet):
-- It's a member's turn for a kept place exactly when they're behind by more than they've booked, and taking one would leave one for each current member who is nearer suspension and hasn't booked. That includes finding everyone's deadlines and counting the free places, from the saved rows.
+- It's a member's turn for a kept place exactly when they're behind by more shifts than they have to come, and taking one would leave one for each current member who is nearer suspension and has none to come. That includes finding everyone's deadlines and counting the free places, from the saved rows.
 - Given whose turn it is, a member is offered a place exactly when sign-up is open, they're free then, and there's one that they may have. That signing up then saves it is only tested.
 
 **Every mutation** keeps these rules, which are also checked before each save (`State.rules`, in src/state.stet):

@@ -13,38 +13,47 @@ pub type Need =
   | not_behind
   | all_booked
   | urgent(deadline: Day)  // Booking a makeup would keep them from being suspended.
-  | not_urgent             // They're already suspended, or already protected by another booking.
+  | not_urgent             // Their deadline has passed, or they already have a shift to come.
 
-pub fn need_of(history: History, today: Day) -> Need {
-  spec held = history.visits.count(visit => standing.holds(visit, today))
+// A past shift that's waiting for its mark doesn't count, since it may have been missed.
+spec fn shifts_to_come(history: History, today: Day) -> Int {
+  history.visits.count(visit => visit.outcome == :pending and today <= visit.day)
+}
 
-  claim (result is :urgent(_) | :not_urgent) == (history.shifts_owed(today) > held)
-  claim (result is :not_behind) == (history.shifts_owed(today) == 0)
-  claim (result is :urgent(_)) == (standing.on(history, today) is :owes(_))
-  claim if result is :urgent(deadline) { standing.on(history, today) == :owes(deadline) }
-
+// The deadline of a member who is behind, has no shift to come, and still has time to book one.
+spec fn open_deadline(history: History, today: Day) -> Day? {
   match standing.on(history, today) {
-    :good(_) => :not_behind
-    :owes(deadline) => :urgent(deadline)
-    :makeup_booked(_) | :suspended(_) => {
-      booked = history.visits.count(visit => standing.is_held(visit, today))
-      if booked < history.shifts_owed(today) { :not_urgent } else { :all_booked }
+    :owes(deadline) | :makeup_booked(deadline) => if today <= deadline
+        and shifts_to_come(history, today) == 0 {
+      some(deadline)
+    } else {
+      none
     }
+    :good(_) | :suspended(_) => none
   }
 }
 
-// These go by the shifts that a member can still work, whatever else protects them meanwhile.
-pub proof fn need_goes_by_shifts_to_come(history: History, today: Day) {
-  spec to_come = history.visits.count(visit => visit.outcome == :pending and today <= visit.day)
-  spec need = need_of(history, today)
+pub fn need_of(history: History, today: Day) -> Need {
+  spec owed = history.shifts_owed(today)
 
-  // Nobody is turned away with too few to catch up, and nobody who has enough takes another place.
-  claim (need is :not_behind | :all_booked) == (history.shifts_owed(today) <= to_come)
+  // Nobody is turned away with too few shifts to catch up, and nobody with enough takes a place.
+  claim (result is :not_behind | :all_booked) == (owed <= shifts_to_come(history, today))
+  claim (result is :not_behind) == (owed == 0)
 
-  // A place is saved for anyone who has none, for as long as booking one would help.
-  claim if standing.on(history, today) is :owes(deadline) | :makeup_booked(deadline) {
-    to_come > 0 or deadline < today or need == :urgent(deadline)
+  // A place is saved for anyone who has no shift to come, for as long as booking one would help.
+  claim match open_deadline(history, today) {
+    some(deadline) => result == :urgent(deadline)
+    none => result is not :urgent(_)
   }
+
+  deadline = match standing.on(history, today) {
+    :good(_) => return :not_behind
+    :owes(day) | :makeup_booked(day) | :suspended(day) => day
+  }
+
+  booked = history.visits.count(visit => visit.outcome is :pending and visit.day >= today)
+  if booked == 0 and today <= deadline { return :urgent(deadline) }
+  if booked < history.shifts_owed(today) { :not_urgent } else { :all_booked }
 }
 
 // Whether someone may have a kept place.
@@ -77,10 +86,10 @@ fn turn_for(need: Need, deadlines: [Day], free: Int) -> Turn {
 pub fn turn(db: State, member_id: Str, now: WallTime) -> Turn {
   spec history = replay.history_of(db, member_id)
   spec owed = history.shifts_owed(now.day)
-  spec booked = history.visits.count(visit => standing.holds(visit, now.day))
+  spec booked = shifts_to_come(history, now.day)
 
   // Everyone who can still avoid suspension by booking is ahead of a member who can't.
-  spec own = if standing.on(history, now.day) is :owes(deadline) { some(deadline) } else { none }
+  spec own = open_deadline(history, now.day)
   spec ahead = count_urgent(db, db.memberships.entries(), now.day, own)
 
   claim match result {
@@ -126,19 +135,16 @@ spec fn count_urgent(db: State, members: [(Text, Membership)], today: Day, own: 
   })
 }
 
-// The deadline of a current member who owes a makeup, hasn't booked one, and still has time to.
+// No place is saved for someone who has left.
 fn urgent_deadline(db: State, id: Str, membership: Membership, today: Day) -> Day? {
   claim if membership.has_left {
     result is none
   } else {
-    match standing.on(replay.history_of(db, id), today) {
-      :owes(deadline) => result == deadline
-      :good(_) | :makeup_booked(_) | :suspended(_) => result is none
-    }
+    result == open_deadline(replay.history_of(db, id), today)
   }
 
   if membership.has_left { return none }
-  :owes(deadline) = standing.on(replay.history_of(db, id), today) else return none
+  :urgent(deadline) = need_of(replay.history_of(db, id), today) else return none
   deadline
 }
 

@@ -19,6 +19,7 @@ pub data Row {
   due: time.Date,  // The deadline, or else the day by which their next shift is due.
   shifts_owed: Int,
   next_shift: time.Date?,
+  is_in_line: Bool,  // A kept place is being saved for them.
 }
 
 pub Row is fields.Fields
@@ -52,5 +53,6 @@ fn row(db: State, id: Str, membership: Membership, today: Day) -> Row {
     due: days.to_date(due),
     shifts_owed: history.shifts_owed(today),
     next_shift: booked.map(visit => visit.day).min().map(days.to_date),
+    is_in_line: not membership.has_left and makeup_line.need_of(history, today) is :urgent(_),
   }
 }

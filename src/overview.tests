@@ -34,6 +34,15 @@ test "a coordinator sees everyone's standing, and who is nearest suspension" wit
   })
 }
 
+test "the line has a member whose only shift is waiting for its mark" with test_tabs {
+  play(() => {
+    (cora, ann) = (signed_in("admin"), enrolled("ann", days_ago: 30))
+    _ = ann.sign_up(post(cora, "Produce", at(0, hour: 10)))
+    scenarios.wait(24h)
+    expect cora.open_tab("/members").texts(css("#line :is(a, .pill)")) == ["ann", "10 days left"]
+  })
+}
+
 test "someone who joins sees their standing as soon as they're enrolled" with test_tabs {
   play(() => {
     newcomer = joined("ann").open_tab("/")

@@ -17,7 +17,7 @@ pub fn Standing.may_shop(self) -> Bool {
 
 // Whether a booking is held at the end of `day`, as NOTES.md has it. The claims use this and the
 // code doesn't, so that one slip can't change both.
-pub spec fn holds(visit: Visit, day: Int) -> Bool {
+spec fn holds(visit: Visit, day: Int) -> Bool {
   last_day = match visit.outcome {
     :pending => visit.day + 14
     :worked | :missed => visit.day - 1

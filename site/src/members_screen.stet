@@ -51,7 +51,7 @@ view MembersScreen() at "/members" in Shell {
 }
 
 view MakeupLine(overview: Overview) {
-  live line = overview.rows.filter(row => row.status is :owes).sorted_by(row => row.due)
+  live line = overview.rows.filter(row => row.is_in_line).sorted_by(row => row.due)
   live free = overview.free_kept_places
 
   <section id="line">
