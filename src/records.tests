@@ -223,6 +223,18 @@ test "the card asks for a shift until enough are booked, and lists them in order
   })
 }
 
+test "a member whose only shift is waiting for its mark is told their deadline" with test_tabs {
+  play(() => {
+    ann = enrolled("ann", days_ago: 27)
+    _ = ann.sign_up(post(signed_in("admin"), "Produce", at(0, hour: 10)))
+    wait(24h * 13)
+    tab = ann.client.open_tab("/")
+    expect tab.has_text(css(".explanation"), "Mon, Mar 15, which is tomorrow.")
+    expect tab.has_text(css(".explanation"), "If it was missed, another is needed.")
+    expect tab.is_visible("May shop") and tab.is_visible("Find a shift")
+  })
+}
+
 test "a long record is folded, but not its overdue cycles or today's" with test_tabs {
   play(() => {
     (cora, ann, keen) = (signed_in("admin"), enrolled("ann", days_ago: 285), enrolled("keen"))
