@@ -37,6 +37,12 @@ fn countdown(day: Day, today: Day) -> Text {
 }
 
 fn explanation(record: Record) -> Text {
+  // Whatever the standing, the member is told the date that it turns on.
+  claim match record.standing {
+    :good(day) | :owes(day) | :makeup_booked(day) | :suspended(day) =>
+      result.contains(days.brief(day))
+  }
+
   owed = record.shifts_owed.with_noun("shift is", "shifts are")
   match record.standing {
     :good(next_due) =>
