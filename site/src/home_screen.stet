@@ -7,7 +7,7 @@ import ./house_rules { HouseRules }
 import ./layout { Shell }
 import ./office { MarksReminder, NewcomersReminder, Office }
 import ./reasons { Reasons }
-import ./standing_card { StandingCard }
+import ./standing_card { StandingCard, rests_on_a_mark }
 import ./upcoming_shifts { UpcomingShifts }
 
 view HomeScreen() at "/" in Shell {
@@ -31,7 +31,7 @@ view HomeScreen() at "/" in Shell {
 }
 
 view OwnRecord(record: Record) {
-  live needs_a_shift = record.shifts_booked < max(record.shifts_owed, 1)
+  live needs_a_shift = record.shifts_booked < max(record.shifts_owed, 1) or rests_on_a_mark(record)
 
   <StandingCard record={record}>
     if @needs_a_shift {

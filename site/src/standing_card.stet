@@ -43,20 +43,38 @@ fn explanation(record: Record) -> Text {
       result.contains(days.brief(day))
   }
 
-  owed = record.shifts_owed.with_noun("shift is", "shifts are")
   match record.standing {
     :good(next_due) =>
       "Nothing is overdue. The next shift is due by {countdown(next_due, record.today)}."
     :owes(deadline) =>
       "To avoid suspension, work or book a makeup by {countdown(deadline, record.today)}."
-    :makeup_booked(_) if record.shifts_booked < record.shifts_owed => {
-      "A makeup was booked in time, so there's no suspension while it's held. {owed} overdue, so another is needed."
-    }
-    :makeup_booked(_) => "A makeup was booked in time, so there's no suspension while it's held."
+    :makeup_booked(deadline) if deadline < record.today =>
+      "{protection(record)} The deadline was {days.with_year(deadline)}."
+    :makeup_booked(deadline) =>
+      "{protection(record)} The deadline is {countdown(deadline, record.today)}."
     :suspended(deadline) => {
-      "The deadline was {days.with_year(deadline)}, and {owed} overdue. Booking isn't enough now. Each shift that's past its deadline has to be worked."
+      "The deadline was {days.with_year(deadline)}, and {overdue(record)}. Booking isn't enough now. Each shift that's past its deadline has to be worked."
     }
   }
+}
+
+fn overdue(record: Record) -> Text {
+  "{record.shifts_owed.with_noun("shift is", "shifts are")} overdue"
+}
+
+fn protection(record: Record) -> Text {
+  if rests_on_a_mark(record) {
+    return "A shift puts off suspension for up to two weeks while it waits for its mark. If it was missed, another is needed."
+  }
+
+  held = "A makeup was booked in time, so there's no suspension while it's held."
+  if record.shifts_booked >= record.shifts_owed { return held }
+  "{held} {overdue(record)}, so another is needed."
+}
+
+// Whether they're protected only by a shift that has started, and so may have been missed.
+pub fn rests_on_a_mark(record: Record) -> Bool {
+  record.standing is :makeup_booked(_) and record.upcoming.all(it => it.shift.is_called_off)
 }
 
 // `children` is what to do next.
