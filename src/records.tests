@@ -162,6 +162,26 @@ test "a member books a makeup, and is warned before canceling it too late" with 
   })
 }
 
+test "a member is warned before canceling, even if an unmarked shift protects them for now"
+    with test_tabs {
+  play(() => {
+    (cora, ann) = (signed_in("admin"), enrolled("ann", days_ago: 30))
+    _ = ann.sign_up(post(cora, "Dairy", at(0, hour: 10)))
+    _ = ann.sign_up(post(cora, "Produce", at(20)))
+    wait(24h * 14)
+
+    home = ann.client.open_tab("/")
+    home.click("Cancel Produce on Mar 21 at 6:00 PM")
+    expect home.has_text(css("dialog"), "The deadline has passed")
+    home.click("Give up the place")
+    expect home.is_visible("May shop")
+    home.close()
+    _ = ann.sign_up(post(cora, "Sooner", at(19)))
+    wait(24h)
+    expect standing_of(ann) == :suspended(day(11))
+  })
+}
+
 test "the cycles and the reasons are laid out by date" with test_tabs {
   play(() => {
     (cora, ann) = (signed_in("admin"), enrolled("ann", days_ago: 90))
