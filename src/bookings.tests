@@ -7,6 +7,9 @@ import ./people
 import ./main { play }
 import ./shifts { Details }
 import ./schedule
+import ./history { Visit }
+import ./standing { Drawn, Gap, having, visit }
+import ./state { Marking, Membership, Plan, Shift, Slot }
 
 with scenarios
 
@@ -120,4 +123,52 @@ test "a shift that was worked can't be given up and worked again, even if the cl
     expect cora.send(Server.bookings.sign_up(shift, ann.id)) fails e
       and e.message == "Already signed up for this shift."
   })
+}
+
+// ## The warning before a cancellation, on generated histories
+
+// A book in which Ann started on day 0. Each visit's position is the id of its shift and booking.
+fn book_with(visits: [Visit]) -> State {
+  var db = State {}
+  db.memberships.put("ann", Membership { number: 101, started: 0 })
+  plan = Plan { title: "Produce", notes: "", leader_id: none, places: 1, kept: 0 }
+  for i, each_visit in visits {
+    Visit { day, booked_on, outcome } = each_visit
+    var shift = Shift { slot: Slot { day, starts: at(0).starts, ends: at(0).ends }, plan }
+    var booking = Booking { member_id: "ann", shift_id: "{i}", place: :open, booked_on }
+    match outcome {
+      :pending => {}
+      :worked => booking.marks.push(Marking { mark: :worked, by_id: "lee", on: day })
+      :missed => booking.marks.push(Marking { mark: :missed, by_id: "lee", on: day })
+      :canceled(when) => booking.canceled_on = when
+      :called_off(when) => shift.called_off_on = when
+    }
+
+    db.shifts.put("{i}", shift)
+    db.bookings.put("{i}", booking)
+  }
+
+  db
+}
+
+test "a cancellation that comes with no warning can be undone by booking again" (
+  drawn: List<Drawn>,
+  last: Drawn,
+) {
+  (others, kept) = (drawn.map(it => it.to_visit()), Drawn { ..last, ending: :pending }.to_visit())
+  (db, before) = (book_with([kept] + others), having([kept] + others))
+  booking = db.bookings.get("0") else panic("it was just saved")
+  for today in kept.booked_on..=kept.day {
+    canceled = [Visit { ..kept, outcome: :canceled(today) }] + others
+    rebooked = having(canceled + [visit(today, kept.day, :pending)])
+    suspends_at_once =
+      standing.on(before, today).may_shop() and not standing.on(having(canceled), today).may_shop()
+
+    is_warned = held(db, "0", booking, today).would_suspend
+    expect is_warned or not suspends_at_once
+    if is_warned { continue }
+    for day in today..=kept.day + 14 {
+      expect standing.on(rebooked, day) == standing.on(before, day)
+    }
+  }
 }
