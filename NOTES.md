@@ -69,6 +69,8 @@ Each has been decided for now, in the way that it says.
 - Any shift that's booked counts as a makeup once its member is behind, whichever kind of place it is.
 - A makeup that has started goes on protecting its member until it's marked, for up to two weeks, so
   that nobody is suspended while their squad leader catches up.
+- Canceling after the deadline comes with a warning, even if another booking protects the member for
+  now, since a new one wouldn't.
 - If the co-op calls off a shift that was booked by the deadline, the deadline is at least two weeks
   after that shift's date.
 - Someone who may have a kept place is given one. Otherwise they get an open place, if there is one.

@@ -79,7 +79,7 @@ test "a member in good standing can't tell how another was marked" with scenario
     _ = bo.client.post_call(Server.attendance.add_walk_in(shift, ann.id))
     _ = bo.client.post_call(Server.bookings.cancel(Seen.of(Held {
       booking_id: seen.value.booking_id,
-      would_suspend: false,
+      risk: :safe,
     })))
   })
 }

@@ -25,18 +25,28 @@ export mutation sign_up(edit db: State, edit tx: Tx, shift_id: Text, member_id: 
   place
 }
 
+// What canceling would risk, from least to most. A booking that's made after a deadline doesn't
+// protect against it, so even one that isn't needed today can't then be replaced.
+pub type Risk = safe | past_deadline | suspension
+
 // A booking as it was shown to whoever cancels it.
-pub data Held { booking_id: Text, would_suspend: Bool }
+pub data Held { booking_id: Text, risk: Risk }
 
 pub fn held(db: State, id: Str, booking: Booking, today: Day) -> Held {
   var history = replay.history_of(db, booking.member_id)
-  could_shop = standing.on(history, today).may_shop()
+  before = standing.on(history, today)
 
   // This tries the cancellation out on a copy of the history.
   position = replay.bookings_of(db, booking.member_id).find_where(row => row.0 == id)
     else panic("a booking is among its member's")
   history.visits[position].outcome = :canceled(today)
-  Held { booking_id: id, would_suspend: could_shop and not standing.on(history, today).may_shop() }
+  risk: Risk = match before {
+    :makeup_booked(_) if not standing.on(history, today).may_shop() => :suspension
+    :makeup_booked(deadline) | :suspended(deadline) if deadline < today => :past_deadline
+    else => :safe
+  }
+
+  Held { booking_id: id, risk }
 }
 
 export mutation cancel(edit db: State, edit tx: Tx, seen: Seen<Held>) {
@@ -53,10 +63,15 @@ export mutation cancel(edit db: State, edit tx: Tx, seen: Seen<Held>) {
   }
 
   // A page can stay open past a deadline, and nobody should be suspended without a warning.
-  if held(db, id, booking, now.day).would_suspend and not seen.value.would_suspend {
-    fail calls.invalid(
-      "Canceling this would now mean suspension. Cancel again if you still want to."
-    )
+  risk = held(db, id, booking, now.day).risk
+  if Int(risk) > Int(seen.value.risk) {
+    news = if risk is :suspension {
+      "Canceling this would now mean suspension."
+    } else {
+      "The deadline has now passed."
+    }
+
+    fail calls.invalid("{news} Cancel again if you still want to.")
   }
 
   db.bookings.put(id, Booking { ..booking, canceled_on: now.day })

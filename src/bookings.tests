@@ -164,9 +164,10 @@ test "a cancellation that comes with no warning can be undone by booking again" 
     suspends_at_once =
       standing.on(before, today).may_shop() and not standing.on(having(canceled), today).may_shop()
 
-    is_warned = held(db, "0", booking, today).would_suspend
-    expect is_warned or not suspends_at_once
-    if is_warned { continue }
+    risk = held(db, "0", booking, today).risk
+    expect (risk is :suspension) == suspends_at_once
+    if standing.on(having(canceled), today) is :good(_) | :owes(_) { expect risk is :safe }
+    if risk is not :safe { continue }
     for day in today..=kept.day + 14 {
       expect standing.on(rebooked, day) == standing.on(before, day)
     }

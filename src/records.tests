@@ -100,6 +100,22 @@ test "a cancellation that has come to mean suspension is refused until the membe
   })
 }
 
+test "so is one that can no longer be replaced, though another makeup is still held" {
+  play(() => {
+    ann = enrolled("ann", days_ago: 41)
+    for days_on in [5, 6] {
+      _ = ann.sign_up(post(signed_in("admin"), "Produce", at(days_on)))
+    }
+
+    yesterday = copy ann.record().upcoming[0].held
+    wait(24h)
+    expect ann.client.send(Server.bookings.cancel(Seen.of(yesterday))) fails e
+      and e.message.contains("The deadline has now passed.")
+    ann.client.send(Server.bookings.cancel(Seen.of(ann.record().upcoming[0].held)))
+    expect standing_of(ann) == :makeup_booked(day(0))
+  })
+}
+
 test "canceling frees the place, but only for its member and before the shift starts" {
   play(() => {
     (ann, bo) = (enrolled("ann"), enrolled("bo"))

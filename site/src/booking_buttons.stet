@@ -3,7 +3,7 @@ import calls
 import icons { Icon }
 import widgets/dialog
 import widgets/toasts
-import ../../src/bookings { Held }
+import ../../src/bookings { Held, Risk }
 import ../../src/schedule { Heading, Listed }
 import ./shift_parts { full_name }
 
@@ -35,9 +35,10 @@ pub view Choices(listed: Listed) {
   </div>
 }
 
-table consequence(would_suspend: Bool) -> Str {
-  true  => "The deadline has passed, so canceling means suspension at once. Booking another shift won't undo that."
-  false => "The place goes back on the schedule."
+table consequence(risk: Risk) -> Str {
+  :suspension => "The deadline has passed, so canceling means suspension at once. Booking another shift won't undo that."
+  :past_deadline => "The deadline has passed, so another shift that's booked in its place may not hold off suspension."
+  :safe => "The place goes back on the schedule."
 }
 
 pub view CancelButton(shift: Heading, held: Held) {
@@ -46,7 +47,7 @@ pub view CancelButton(shift: Heading, held: Held) {
   fn cancel() {
     is_sure = await dialog.confirm(
       "Cancel {full_name(shift)}?",
-      detail: consequence(held.would_suspend),
+      detail: consequence(held.risk),
       accept: "Give up the place",
       decline: "Keep it",
       is_destructive: true,
