@@ -128,7 +128,7 @@ test "a shift that was worked can't be given up and worked again, even if the cl
 // ## The warning before a cancellation, on generated histories
 
 // A book in which Ann started on day 0. Each visit's position is the id of its shift and booking.
-fn book_with(visits: [Visit]) -> State {
+pub fn book_with(visits: [Visit]) -> State {
   var db = State {}
   db.memberships.put("ann", Membership { number: 101, started: 0 })
   plan = Plan { title: "Produce", notes: "", leader_id: none, places: 1, kept: 0 }

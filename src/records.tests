@@ -1,8 +1,11 @@
 import calls { Seen }
+import sim
 import test_tabs { css }
+import server/saved_state
 import server/scenarios { kill, start, wait }
 import ./account { signed_in }
-import ./bookings
+import ./bookings { book_with }
+import ./standing { visit }
 import ./helpers { Member, at, day, enrolled, mark_as, post }
 import ./main { play }
 import ./shifts
@@ -137,6 +140,21 @@ test "a record is hidden from other members and from squad leaders" {
     (ann, other) = (enrolled("ann"), enrolled("bo", role: each(:member, :leader)))
     expect other.client.send(Server.records.of_member(ann.id)) fails e and e.kind is :not_found
   })
+}
+
+// Memory stands in for time here, since it's the same on every run.
+fn cost_of_record(upcoming_count: Int) -> Int {
+  canceled = List.filled(500, visit(0, 60, :canceled(0)))
+  db = book_with(canceled + List.filled_by(upcoming_count, i => visit(41, 51 + i, :pending)))
+  ann = access.acting(saved_state.fake_tx("ann", Moment.epoch(), 0))
+  now = WallTime { day: 50, time: at(0).starts }
+  sim.bytes_allocated(() => {
+    expect record(db, ann, "ann", now).upcoming.size == upcoming_count
+  })
+}
+
+test "a long history isn't replayed again for each upcoming shift" {
+  expect cost_of_record(40) < 2 * cost_of_record(1)
 }
 
 // ## Through the page
