@@ -92,6 +92,9 @@ fn heading_of(db: State, booking: Booking) -> Heading {
 }
 
 fn upcoming(db: State, rows: [(Text, Booking)], now: WallTime) -> List<Upcoming> {
+  // Reading a whole history for each shift would let one member tie up the server.
+  claim never uses replay.bookings_of
+
   var found = List<Upcoming>()
   for (id, booking) in rows {
     shift = heading_of(db, booking)

@@ -9,6 +9,7 @@ import ./account
 import ./bookings { Held }
 import ./clock { WallTime }
 import ./places { Places, Seeker }
+import ./replay
 import ./state { Place, Shift, Slot, State }
 
 pub data Heading { key id: Text, title: Text, slot: Slot, leader: Text?, is_called_off: Bool }
@@ -63,6 +64,9 @@ fn seeker_for(db: State, caller: Caller, now: WallTime) -> Seeker? {
 }
 
 fn listed(db: State, seeker: Seeker?, id: Str, shift: Shift, now: WallTime) -> Listed {
+  // Reading a whole history for each shift would let one member tie up the server.
+  claim never uses replay.bookings_of
+
   Listed {
     shift: heading(db, id, shift),
     notes: shift.plan.notes,
