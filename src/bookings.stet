@@ -32,21 +32,31 @@ pub type Risk = safe | past_deadline | suspension
 // A booking as it was shown to whoever cancels it.
 pub data Held { booking_id: Text, risk: Risk }
 
-pub fn held(db: State, id: Str, booking: Booking, today: Day) -> Held {
-  var history = replay.history_of(db, booking.member_id)
-  before = standing.on(history, today)
+// What a member stands to lose by canceling. It takes their whole history, so it's found once.
+pub type Stakes { is_past_deadline: Bool = false, protecting_ids: List<Text> = [] }
 
-  // This tries the cancellation out on a copy of the history.
-  position = replay.bookings_of(db, booking.member_id).find_where(row => row.0 == id)
-    else panic("a booking is among its member's")
-  history.visits[position].outcome = :canceled(today)
-  risk: Risk = match before {
-    :makeup_booked(_) if not standing.on(history, today).may_shop() => :suspension
-    :makeup_booked(deadline) | :suspended(deadline) if deadline < today => :past_deadline
-    else => :safe
+pub fn Stakes.new(db: State, member_id: Str, today: Day) -> Stakes {
+  history = replay.history_of(db, member_id)
+  deadline = match standing.on(history, today) {
+    :makeup_booked(day) | :suspended(day) if day < today => day
+    else => return Stakes {}
   }
 
-  Held { booking_id: id, risk }
+  var protecting_ids = List<Text>()
+  for i, (id, _) in replay.bookings_of(db, member_id) {
+    if standing.protects(history.visits[i], deadline, today) { protecting_ids.push(id) }
+  }
+
+  Stakes { is_past_deadline: true, protecting_ids }
+}
+
+pub fn Stakes.held(self, booking_id: Str) -> Held {
+  risk: Risk = match @protecting_ids {
+    [only] if only == booking_id => :suspension
+    else => if @is_past_deadline { :past_deadline } else { :safe }
+  }
+
+  Held { booking_id, risk }
 }
 
 export mutation cancel(edit db: State, edit tx: Tx, seen: Seen<Held>) {
@@ -63,7 +73,7 @@ export mutation cancel(edit db: State, edit tx: Tx, seen: Seen<Held>) {
   }
 
   // A page can stay open past a deadline, and nobody should be suspended without a warning.
-  risk = held(db, id, booking, now.day).risk
+  risk = Stakes(db, booking.member_id, now.day).held(id).risk
   if Int(risk) > Int(seen.value.risk) {
     news = if risk is :suspension {
       "Canceling this would now mean suspension."

@@ -157,14 +157,13 @@ test "a cancellation that comes with no warning can be undone by booking again" 
 ) {
   (others, kept) = (drawn.map(it => it.to_visit()), Drawn { ..last, ending: :pending }.to_visit())
   (db, before) = (book_with([kept] + others), having([kept] + others))
-  booking = db.bookings.get("0") else panic("it was just saved")
   for today in kept.booked_on..=kept.day {
     canceled = [Visit { ..kept, outcome: :canceled(today) }] + others
     rebooked = having(canceled + [visit(today, kept.day, :pending)])
     suspends_at_once =
       standing.on(before, today).may_shop() and not standing.on(having(canceled), today).may_shop()
 
-    risk = held(db, "0", booking, today).risk
+    risk = Stakes(db, "ann", today).held("0").risk
     expect (risk is :suspension) == suspends_at_once
     if standing.on(having(canceled), today) is :good(_) | :owes(_) { expect risk is :safe }
     if risk is not :safe { continue }

@@ -4,7 +4,7 @@ import ../share/days { Day }
 import ./access { Caller }
 import ./account
 import ./attendance { SignedMark }
-import ./bookings { Held }
+import ./bookings { Held, Stakes }
 import ./clock { WallTime }
 import ./replay
 import ./schedule { Heading }
@@ -72,7 +72,7 @@ fn record(db: State, caller: Caller, id: Str, now: WallTime) -> Record {
       place: booking.place,
       marks: attendance.signed_marks(db, booking),
     }),
-    upcoming: upcoming(db, rows, now),
+    upcoming: upcoming(db, rows, Stakes(db, id, now.day), now),
     excuses: db.excuses.all().under(id).map(row => excused(db, caller, row.key().1, row.value())),
   }
 }
@@ -91,7 +91,7 @@ fn heading_of(db: State, booking: Booking) -> Heading {
   schedule.heading(db, booking.shift_id, db.shift_of(booking))
 }
 
-fn upcoming(db: State, rows: [(Text, Booking)], now: WallTime) -> List<Upcoming> {
+fn upcoming(db: State, rows: [(Text, Booking)], stakes: Stakes, now: WallTime) -> List<Upcoming> {
   // Reading a whole history for each shift would let one member tie up the server.
   claim never uses replay.bookings_of
 
@@ -99,8 +99,7 @@ fn upcoming(db: State, rows: [(Text, Booking)], now: WallTime) -> List<Upcoming>
   for (id, booking) in rows {
     shift = heading_of(db, booking)
     if booking.canceled_on is not none or shift.slot.has_started(now) { continue }
-    held = bookings.held(db, id, booking, now.day)
-    found.push(Upcoming { held, shift, is_kept: booking.place is :kept })
+    found.push(Upcoming { held: stakes.held(id), shift, is_kept: booking.place is :kept })
   }
 
   found.sorted_by(it => (it.shift.slot.day, it.shift.slot.starts))

@@ -6,7 +6,7 @@ import server/backend { Now, User }
 import ../share/days { Day }
 import ./access { Caller }
 import ./account
-import ./bookings { Held }
+import ./bookings { Held, Stakes }
 import ./clock { WallTime }
 import ./places { Places, Seeker }
 import ./replay
@@ -42,10 +42,10 @@ export query fortnight(user: User, db: State, now: Now, from: time.Date?) -> For
     fail calls.not_found("The schedule doesn't go that far.")
   }
 
-  seeker = seeker_for(db, caller, wall)
+  reader = reader_for(db, caller, wall)
   var shifts = List<Listed>()
   for (id, shift) in access.shifts_between(db, caller, first_day, first_day + 13) {
-    shifts.push(listed(db, seeker, id, shift, wall))
+    shifts.push(listed(db, reader, id, shift, wall))
   }
 
   shifts.sort_by(it => (it.shift.slot.day, it.shift.slot.starts))
@@ -55,15 +55,19 @@ export query fortnight(user: User, db: State, now: Now, from: time.Date?) -> For
 export query one(user: User, db: State, now: Now, id: Text) -> Listed {
   (caller, wall) = (access.asking(user), db.wall_time(now))
   shift = access.shift(db, caller, id)
-  listed(db, seeker_for(db, caller, wall), id, shift, wall)
+  listed(db, reader_for(db, caller, wall), id, shift, wall)
 }
+
+// A member who is reading the schedule.
+data Reader { seeker: Seeker, stakes: Stakes }
 
 // A leader or a coordinator who isn't a member can read the schedule, but can't sign up.
-fn seeker_for(db: State, caller: Caller, now: WallTime) -> Seeker? {
-  if caller.is_member(db) { Seeker(db, caller.id, now) } else { none }
+fn reader_for(db: State, caller: Caller, now: WallTime) -> Reader? {
+  if not caller.is_member(db) { return none }
+  Reader { seeker: Seeker(db, caller.id, now), stakes: Stakes(db, caller.id, now.day) }
 }
 
-fn listed(db: State, seeker: Seeker?, id: Str, shift: Shift, now: WallTime) -> Listed {
+fn listed(db: State, reader: Reader?, id: Str, shift: Shift, now: WallTime) -> Listed {
   // Reading a whole history for each shift would let one member tie up the server.
   claim never uses replay.bookings_of
 
@@ -72,18 +76,18 @@ fn listed(db: State, seeker: Seeker?, id: Str, shift: Shift, now: WallTime) -> L
     notes: shift.plan.notes,
     places: places.on_shift(db, id, shift.plan),
     has_started: shift.slot.has_started(now),
-    choice: if seeker is some(member) { choice(db, member, id, shift) } else { :nothing },
+    choice: if reader is some(member) { choice(db, member, id, shift) } else { :nothing },
   }
 }
 
-fn choice(db: State, seeker: Seeker, id: Str, shift: Shift) -> Choice {
+fn choice(db: State, reader: Reader, id: Str, shift: Shift) -> Choice {
   if shift.called_off_on is not none { return :nothing }
-  if db.seat(id, seeker.id) is some((booking_id, booking)) {
-    return :signed_up(bookings.held(db, booking_id, booking, seeker.now.day))
+  if db.seat(id, reader.seeker.id) is some((booking_id, _)) {
+    return :signed_up(reader.stakes.held(booking_id))
   }
 
-  match places.offer(db, seeker, id, shift) {
-    :place(place) => :sign_up(seeker.id, place)
+  match places.offer(db, reader.seeker, id, shift) {
+    :place(place) => :sign_up(reader.seeker.id, place)
     :refused(refusal) => :refused(refusal.message())
   }
 }

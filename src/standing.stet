@@ -102,7 +102,7 @@ fn puts_off(visit: Visit, limit: Day, day: Day) -> Bool {
   when <= day and visit.booked_on <= limit and limit < visit.day + grace_days
 }
 
-fn protects(visit: Visit, limit: Day, day: Day) -> Bool {
+pub fn protects(visit: Visit, limit: Day, day: Day) -> Bool {
   visit.booked_on <= limit and is_held(visit, day)
 }
 
