@@ -9,6 +9,7 @@ import ./bookings
 import ./schedule
 import ./reset
 import ./roster
+import ./roles { Role }
 
 with scenarios
 
@@ -46,6 +47,18 @@ test "a leader who is demoted or disabled comes off their upcoming shifts, and n
     )
     listed = cora.send(Server.schedule.fortnight(none)).shifts
     expect listed.map(it => it.shift.leader) == ["lee", none]
+  })
+}
+
+test "a leader who is invited again as a member comes off their upcoming shifts" {
+  play(() => {
+    cora = signed_in("admin")
+    cora.send(Server.people.invite("lee", "lee@example.com", :leader))
+    id = copy cora.send(Server.roster.newcomers())[0].id
+    shift = post(cora, "Produce", at(1), leader_id: id)
+    role = each(Role.member, Role.leader)
+    cora.send(Server.people.invite("lee", "lee@example.com", role))
+    expect (cora.send(Server.schedule.one(shift)).shift.leader is none) == (role is :member)
   })
 }
 
