@@ -9,6 +9,8 @@ import ./bookings
 import ./schedule
 import ./reset
 import ./roster
+import ./overview
+import ./shifts { Details }
 import ./roles { Role }
 
 with scenarios
@@ -98,6 +100,35 @@ test "someone who has left can't get back in by a link that they had asked for" 
       and e.kind is :invalid
     for password in ["a-password", "another-password"] {
       expect visitor.send(Server.account.sign_in("ann@example.com", password)) fails _
+    }
+  })
+}
+
+type AccountChange = invite(Role) | set_role(Role) | set_disabled(Bool) | withdraw | enroll
+
+test "the shift book follows every change to an account" (changes: [AccountChange; 5]) {
+  play(() => {
+    cora = signed_in("admin")
+    cora.send(Server.people.invite("lee", "lee@example.com", :leader))
+    id = copy cora.send(Server.roster.newcomers())[0].id
+    for change in changes {
+      // Any of these calls may be refused.
+      _ = cora.post_call(Server.shifts.post(Details { title: "Produce", leader_id: id }, at(1)))
+      _ = cora.post_call(match change {
+        :invite(role) => Server.people.invite("lee", "lee@example.com", role)
+        :set_role(role) => Server.people.set_role(id, role)
+        :set_disabled(is_disabled) => Server.people.set_disabled(id, is_disabled)
+        :withdraw => Server.people.withdraw(id)
+        :enroll => Server.roster.enroll(id, date(0))
+      })
+
+      lee = cora.send(Server.people.list()).first_where(it => it.id == id)
+      can_mark = lee is some(person) and person.role != :member and not person.is_disabled
+      listed = cora.send(Server.schedule.fortnight(none)).shifts
+      expect can_mark or listed.all(it => it.shift.leader is none)
+      for row in cora.send(Server.overview.everyone()).rows {
+        expect lee?.is_disabled == (row.status is :left)
+      }
     }
   })
 }
