@@ -70,6 +70,17 @@ test "nobody is enrolled twice, and only a coordinator enrolls" {
   })
 }
 
+test "a coordinator can put off someone else's first cycle, but not their own" {
+  play(() => {
+    cora = signed_in("admin")
+    own_id = copy cora.send(Server.account.me()).id
+    expect cora.send(Server.roster.enroll(own_id, date(each(1, 366)))) fails e
+      and e.message == "Your own first day can't be after today. Another coordinator can move it."
+    cora.send(Server.roster.enroll(own_id, date(each(0, -366))))
+    expect enrolled("ann", days_ago: -366).record().standing.may_shop()
+  })
+}
+
 test "a coordinator is reminded of what's waiting, and can enroll themselves" with test_tabs {
   play(() => {
     cora = signed_in("admin")
