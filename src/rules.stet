@@ -19,10 +19,13 @@ pub fn coordinators_run_the_office(before: State, after: State, tx: Tx) -> Bool 
     and after.shifts.all_changes(before.shifts, (_, _, _) => is_allowed)
 }
 
+// A member may shop before their first cycle, so starting late is a favor too.
 pub fn others_grant_the_favors(before: State, after: State, tx: Tx) -> Bool {
   after.excuses.all_changes(before.excuses, (key, _, _) => key.0 != tx.user_id)
     and after.memberships.all_changes(before.memberships, (id, was, now) => {
-      id != tx.user_id or was is none or now?.started == was?.started
+      if id != tx.user_id { return true }
+      started = now?.started else return false
+      if was is none { started <= before.wall_time(tx.now).day } else { started == was?.started }
     })
 }
 

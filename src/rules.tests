@@ -128,6 +128,12 @@ test "nobody excuses their own cycle, or moves their own start date" {
   })) == rule
 
   expect broken_by("cora", db => db.memberships.remove("cora")) == rule
+
+  var outside = sample_state()
+  outside.memberships.remove("cora")
+  joining = Membership { number: 101, started: each(99, 100, 101) }
+  expect broken_from(outside, "cora", db => db.memberships.put("cora", joining))
+    == if joining.started > 100 { some(rule) } else { none }
 }
 
 test "an excuse is signed, and its reason is private to its member" {
