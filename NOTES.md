@@ -55,7 +55,7 @@ Each has been decided for now, in the way that it says.
 | A squad leader | Also the names and marks on the shifts that they lead, and at the door, whether someone may shop, but not why | Marks those shifts, corrects the marks, and adds walk-ins |
 | A coordinator | Everything | Posts, edits and calls off shifts. Enrolls members, books and cancels for them, and excuses cycles. Marks any shift. Gives out roles |
 
-- Nobody excuses their own cycle, or moves their own start date.
+- Nobody excuses their own cycle, moves their own start date, or enrolls themselves from a future one.
 - A member who is behind learns a little about others, since the line has to work that way: whether
   it's their turn for a kept place, and if it isn't, how many members are ahead of them. They aren't
   told who those are, their deadlines or why the number changed, though in a small co-op they may guess.

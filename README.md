@@ -39,7 +39,7 @@ The coordinators' overview, the list of cycles and reasons, the warning before a
 - Nobody is put on two shifts that overlap, unless they missed one, whether by signing up, as a walk-in or by a correction.
 - A booking, a cancellation and a call-off are each dated the day that they're made. A cancellation comes before the shift starts, and a call-off before any mark. No booking is both canceled and marked.
 - No booking or shift is moved or erased, and no membership is erased.
-- Only a coordinator changes shifts, memberships, excuses or settings. Nobody excuses their own cycle or moves their own start date. An excuse is signed, and no start date moves while a cycle is excused.
+- Only a coordinator changes shifts, memberships, excuses or settings. Nobody excuses their own cycle, moves their own start date or enrolls themselves from a future one. An excuse is signed, and no start date moves while a cycle is excused.
 
 They're about changes, so they say nothing of rows that were saved before a rule was added. Only overbooking is checked for those, when a new release starts.
 

@@ -68,6 +68,13 @@ pub fn membership_to_change(db: State, caller: Caller, member_id: Str) -> Member
   membership(db, caller, member_id)
 }
 
+// A member may shop before their first cycle, so nobody puts off their own.
+pub fn check_may_start(caller: Caller, member_id: Str, first_day: Int, today: Int) {
+  if member_id == caller.id and first_day > today {
+    fail calls.invalid("Your own first day can't be after today. Another coordinator can move it.", field: "started")
+  }
+}
+
 pub fn reason_for(caller: Caller, excuse: Excuse) -> Text? {
   claim if result is not none {
     caller.id == excuse.reason.owner or caller.rank >= Role.coordinator.rank()

@@ -27,8 +27,11 @@ export mutation enroll(_: Staff, edit db: State, edit tx: Tx, id: Text, started:
   if person.disabled { fail calls.invalid("That account is disabled.") }
   if db.memberships.has(id) { fail calls.invalid("They've already been enrolled.") }
 
+  first_day = checked_start(db, tx, started)
+  access.check_may_start(access.acting(tx), id, first_day, db.wall_time(tx.now).day)
+
   number = first_number + db.memberships.size()
-  db.memberships.insert(id, Membership { number, started: checked_start(db, tx, started) })
+  db.memberships.insert(id, Membership { number, started: first_day })
 }
 
 export mutation move_start(
