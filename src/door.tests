@@ -4,6 +4,7 @@ import ./account { signed_in }
 import ./helpers { at, enrolled, post }
 import ./main { play }
 import ./attendance
+import ./duties
 
 with scenarios
 
@@ -35,6 +36,15 @@ test "a search that's cut short says so" with test_tabs {
     tab = signed_in("admin").open_tab("/door?search=ann")
     expect tab.count(css(".shoppers li")) == 10
     expect tab.is_visible("There may be others. Keep typing to find them.")
+  })
+}
+
+test "a member whose whole name is part of ten others can still be found" {
+  play(() => {
+    for number in 0..10 { _ = enrolled("lisa{number}") }
+    (li, cora) = (enrolled("li"), signed_in("admin"))
+    expect cora.send(Server.door.look_up("Li"))[0].name == "li"
+    expect cora.send(Server.duties.find_members("Li"))[0].id == li.id
   })
 }
 
