@@ -1,10 +1,13 @@
 import test_tabs { css }
+import server/saved_state
 import server/scenarios { becomes_true, wait }
 import ./account { signed_in }
 import ./helpers { at, enrolled, post }
 import ./main { play }
 import ./attendance
 import ./duties
+import ./roles { Role }
+import ./state { Membership }
 
 with scenarios
 
@@ -52,4 +55,46 @@ test "a member can't look anyone up" {
   play(() => {
     expect enrolled("ann").client.send(Server.door.look_up("ann")) fails e and e.kind is :forbidden
   })
+}
+
+// ## Searching, on generated names and numbers
+
+// Each is part of the next, so a search for one matches many others.
+table Word | spelling: Str {
+  an       | "An"
+  ann      | "Ánn"
+  anna     | "Anna"
+  hannah   | "Hannah"
+}
+
+const numbers: List<Int> = [
+  1010, 1011, 1012, 1013, 1014, 1015, 1016, 1017, 1018, 1019, 1101, 110, 101,
+]
+
+// The members have those numbers, in that order.
+fn numbers_found(names: [Text], search: Str) -> List<Int> {
+  var db = State {}
+  for i, name in names {
+    db.names.put(i.zero_pad(2), name)
+    db.memberships.put(i.zero_pad(2), Membership { number: numbers[i], started: 0 })
+  }
+
+  lee = access.acting(saved_state.fake_tx("lee", Moment.epoch(), Role.leader.rank()))
+  access.members_matching(db, lee, search).map(row => row.1.number)
+}
+
+test "a member's own number or whole name finds them first" (drawn: [(Word, Word); 13]) {
+  names: List<Text> = drawn.map(((first, last)) => "{first.spelling} {last.spelling}")
+  for i, (first, last) in drawn {
+    for search in ["{numbers[i]}", " #{numbers[i]}", "{first.name} {numbers[i]}"] {
+      expect numbers_found(names, search).first() == numbers[i]
+    }
+
+    namesakes_before = names[..i].count(name => name == names[i])
+    if namesakes_before < 10 {
+      expect numbers_found(names, " {first.name}  {last.name}").get(namesakes_before) == numbers[i]
+    }
+  }
+
+  expect numbers_found(names, "HANN").size == min(names.count(name => name.contains("Hannah")), 10)
 }
