@@ -5,6 +5,7 @@ import text_search
 import server/backend { Staff, Tx, User }
 import server/private_rows
 import ../share/limits { most_matches }
+import ./account
 import ./roles { Role }
 import ./state { Booking, Excuse, Membership, Shift, State }
 
@@ -159,16 +160,27 @@ pub fn members_matching(db: State, caller: Caller, search: Str) -> List<(Text, M
   }
 
   check_is_leader(caller)
-  var found = List<(Text, Membership)>()
-  for row in db.memberships.all() {
-    (id, member) = (row.key(), row.value())
-    label = "{db.names.get(id) else ""} #{member.number}"
-    if not member.has_left and search.words().all(word => text_search.contains(label, word)) {
-      found.push((id, member))
-    }
+  found = db.memberships.all().to_list().filter(((id, member)) => {
+    not member.has_left and has_words("{account.name_of(db, id)} #{member.number}", search)
+  })
 
-    if found.size == most_matches { break }
-  }
+  // The list is cut short, so whoever has just that number or that name comes first.
+  typed = plain_words(search)
+  var best = found.sorted_by(((id, member)) => (
+    not has_number(search, member.number),
+    plain_words(account.name_of(db, id)) != typed,
+  ))
 
-  found
+  best.truncate(most_matches)
+  best
 }
+
+fn has_words(label: Str, search: Str) -> Bool {
+  search.words().all(word => text_search.contains(label, word))
+}
+
+fn has_number(search: Str, number: Int) -> Bool {
+  search.words().any(word => word == "{number}" or word == "#{number}")
+}
+
+fn plain_words(text: Str) -> List<Text> { text.words().list().map(word => text_search.fold(word)) }
