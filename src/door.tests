@@ -51,6 +51,12 @@ test "a member whose whole name is part of ten others can still be found" {
   })
 }
 
+test "a search can hold the longest name and a number, but one that's far longer isn't run" {
+  longest = "é ".repeat(49) + "éé"
+  expect numbers_found([longest], "{longest} #1010") == [1010]
+  expect numbers_found([longest], "é ".repeat(1000)).is_empty()
+}
+
 test "a member can't look anyone up" {
   play(() => {
     expect enrolled("ann").client.send(Server.door.look_up("ann")) fails e and e.kind is :forbidden
