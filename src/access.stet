@@ -175,7 +175,12 @@ pub fn members_matching(db: State, caller: Caller, search: Str) -> List<(Text, M
   best
 }
 
+// In bytes. That's room for the longest name in any script, and a number.
+const longest_search = 500
+
 fn has_words(label: Str, search: Str) -> Bool {
+  proved require search.size <= longest_search  // This runs for every member.
+
   search.words().all(word => text_search.contains(label, word))
 }
 
