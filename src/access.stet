@@ -160,6 +160,8 @@ pub fn members_matching(db: State, caller: Caller, search: Str) -> List<(Text, M
   }
 
   check_is_leader(caller)
+  if search.size > longest_search { return [] }
+
   found = db.memberships.all().to_list().filter(((id, member)) => {
     not member.has_left and has_words("{account.name_of(db, id)} #{member.number}", search)
   })
