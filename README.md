@@ -47,7 +47,7 @@ They're about changes, so they say nothing of rows that were saved before a rule
 
 ## What's only checked at run time
 
-Before each save, it's checked that only a coordinator sets someone else's name, and that nobody has two places on one shift.
+Before each save, it's checked that only a coordinator changes a name or sets someone else's, and that nobody has two places on one shift.
 
 ## What's only tested
 

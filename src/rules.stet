@@ -8,7 +8,10 @@ import ./state { Booking, Place, Shift, Slot, State }
 fn is_by_coordinator(tx: Tx) -> Bool { tx.role >= Role.coordinator.rank() }
 
 pub fn names_are_protected(before: State, after: State, tx: Tx) -> Bool {
-  after.names.all_changes(before.names, (id, _, _) => id == tx.user_id or is_by_coordinator(tx))
+  after.names.all_changes(before.names, (id, was, _) => {
+    is_joining = id == tx.user_id and was is none
+    is_joining or is_by_coordinator(tx)
+  })
 }
 
 pub fn coordinators_run_the_office(before: State, after: State, tx: Tx) -> Bool {

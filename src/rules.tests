@@ -97,10 +97,15 @@ fn call_off(edit db: State, id: Str, day: Int) {
   expect db.shifts.update(id, shift => { shift.called_off_on = day })
 }
 
-test "only a coordinator can set someone else's name" {
-  rule = "only a coordinator can set someone else's name"
+test "only a coordinator changes a name, or sets someone else's" {
+  rule = "only a coordinator changes a name, or sets someone else's"
   expect is_allowed(each("ann", "cora"), db => db.names.put("ann", "Ann"))
   expect broken_by("bo", db => db.names.put("ann", "Ann")) == rule
+
+  var named = sample_state()
+  named.names.put("ann", "Ann")
+  expect broken_from(named, "cora", db => db.names.put("ann", "Bo")) is none
+  expect broken_from(named, "ann", db => db.names.put("ann", "Bo")) == rule
 }
 
 test "only a coordinator changes the settings, a membership, an excuse or a shift" {

@@ -154,7 +154,7 @@ pub State is saved_state.Stored {
     State { coop: _, names: _, memberships: _, excuses: _, shifts: _, bookings: _ } = after
 
     tx.guard_rule(
-      "only a coordinator can set someone else's name",
+      "only a coordinator changes a name, or sets someone else's",
       rules.names_are_protected(before, after, tx),
     )
 
