@@ -13,6 +13,22 @@ Each has been decided for now, in the way that it says.
 5. **Should a correction bring a fresh deadline?** It doesn't, since the standing has to be as if the
    mark had always been right. So changing an old "worked" to "missed" can suspend someone at once.
    A coordinator can excuse the cycle if that's unfair.
+6. **Does a saved place have to last until its member's deadline?** No, any that can be booked now
+   will do. So someone further back can take next week's, and leave the nearest member one that
+   starts in five minutes. Counting only those that last would leave more kept places unused.
+7. **May one member take all the kept places?** Yes, one for each shift that they owe, while nobody is
+   in line. Someone who falls behind the next day then finds none. The limit could be one at a time.
+8. **May a coordinator call off a shift that they're on?** Yes, and it moves their own deadline like
+   anyone's. So by posting, booking and calling off a shift, they can put off their suspension ten
+   weeks at a time. Another coordinator could be required, though a small co-op may have only one.
+9. **Can a mark be withdrawn?** No, only changed between worked and missed. If a shift never took
+   place and someone is marked as missing it, it can't be called off, and they may be suspended.
+   A coordinator can excuse the cycle. A call-off could be allowed while nobody is marked as worked.
+10. **Do shifts from before a start date count?** Yes. So moving a returning member's start date to
+    today lets all their old shifts settle new cycles. Those could be left out instead.
+11. **Is there a limit on signing up and canceling?** No. One member can hold a place on every shift
+    that doesn't clash, and each cancellation is a row that's kept for good. A daily limit would
+    bound that, but could turn someone away on the day of their deadline.
 
 ## Rules that must always hold
 
@@ -83,6 +99,7 @@ Each has been decided for now, in the way that it says.
 - A member may shop as soon as they're enrolled, even if their first cycle begins later.
 - A shift's date and a start date have to be within a year of today when they're entered, and so
   does a future cycle that's excused.
+- A search lists up to ten members, with an exact number first and then an exact name.
 - Only a coordinator can rename someone, since the door goes by names.
 - Disabling an account ends the right to shop, cancels its upcoming bookings, and takes it off the
   upcoming shifts that it leads. Its cycles keep running, so excuse them if the member comes back.

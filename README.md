@@ -24,9 +24,9 @@ The proofs are about calls that return, and take Stet's word for how its store w
 **The history that it comes from** (src/replay.stet):
 - It has the member's start date, their excused cycles and each of their bookings once, and nothing else.
 - Rewriting a booking's marks changes nobody's history, as long as the last one says the same. Marking or correcting leaves the new mark last, and changes nothing else in the book.
-- The standing in a member's record is the one that their history gives, and so is each yes or no at the door.
+- The standing in a member's record is the one that their history gives, and so is each yes or no at the door. The sentence that explains a standing includes its date.
 
-The coordinators' overview, the list of cycles and reasons, the warning before a cancellation, and finding someone by name are only tested.
+The coordinators' overview, the list of cycles and reasons, the warning before a cancellation, and finding someone at the door and showing their name are only tested.
 
 **Places** (src/makeup_line.stet and src/places.stet):
 - It's a member's turn for a kept place exactly when they're behind by more shifts than they have to come, and taking one would leave one for each current member who is nearer suspension and has none to come. That includes finding everyone's deadlines and counting the free places, from the saved rows.
@@ -51,7 +51,7 @@ Before each save, it's checked that only a coordinator changes a name or sets so
 
 ## What's only tested
 
-Everything else, including that allowed changes go through, and all of the page. The replay is also compared, on generated histories, with a separate model that keeps the book a day at a time. Scenes run the real page and server with races, stale screens, lost replies, crashes and strangers.
+Everything else, including that allowed changes go through, and the rest of the page. The replay is also compared, on generated histories, with a separate model that keeps the book a day at a time. Cancellation warnings, searches and changes to accounts are tried on generated cases too. Scenes run the real page and server with races, stale screens, lost replies, crashes and strangers.
 
 src/access.tests tries every route as another squad's leader and member. It and src/secrets.tests also play scenes twice, changing only a secret, to see that a member who is behind, or a squad leader, learns no more than NOTES.md allows. They don't compare how long a reply takes.
 

@@ -6,5 +6,5 @@ pub const cycle_days = 28
 // How long there is to make up a shift, once its cycle has ended.
 pub const grace_days = 14
 
-// How far ahead a shift can be booked, and so the longest that one booking puts off a suspension.
+// How far ahead a shift can be booked, which limits how long one booking puts off a suspension.
 pub const booking_days = 56
