@@ -72,7 +72,10 @@ pub fn membership_to_change(db: State, caller: Caller, member_id: Str) -> Member
 // A member may shop before their first cycle, so nobody puts off their own.
 pub fn check_may_start(caller: Caller, member_id: Str, first_day: Int, today: Int) {
   if member_id == caller.id and first_day > today {
-    fail calls.invalid("Your own first day can't be after today. Another coordinator can move it.", field: "started")
+    fail calls.invalid(
+      "Your own first day can't be after today. Another coordinator can move it.",
+      field: "started",
+    )
   }
 }
 
@@ -168,10 +171,12 @@ pub fn members_matching(db: State, caller: Caller, search: Str) -> List<(Text, M
 
   // The list is cut short, so whoever has just that number or that name comes first.
   typed = plain_words(search)
-  var best = found.sorted_by(((id, member)) => (
-    not has_number(search, member.number),
-    plain_words(account.name_of(db, id)) != typed,
-  ))
+  var best = found.sorted_by(
+    ((id, member)) => (
+      not has_number(search, member.number),
+      plain_words(account.name_of(db, id)) != typed,
+    )
+  )
 
   best.truncate(most_matches)
   best

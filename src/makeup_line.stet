@@ -22,14 +22,10 @@ spec fn shifts_to_come(history: History, today: Day) -> Int {
 
 // The deadline of a member who is behind, has no shift to come, and still has time to book one.
 spec fn open_deadline(history: History, today: Day) -> Day? {
+  has_none = shifts_to_come(history, today) == 0
   match standing.on(history, today) {
-    :owes(deadline) | :makeup_booked(deadline) => if today <= deadline
-        and shifts_to_come(history, today) == 0 {
-      some(deadline)
-    } else {
-      none
-    }
-    :good(_) | :suspended(_) => none
+    :owes(day) | :makeup_booked(day) if has_none and today <= day => some(day)
+    else => none
   }
 }
 

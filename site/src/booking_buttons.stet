@@ -36,9 +36,9 @@ pub view Choices(listed: Listed) {
 }
 
 table consequence(risk: Risk) -> Str {
-  :suspension => "The deadline has passed, so canceling means suspension at once. Booking another shift won't undo that."
+  :suspension    => "The deadline has passed, so canceling means suspension at once. Booking another shift won't undo that."
   :past_deadline => "The deadline has passed, so another shift that's booked in its place may not hold off suspension."
-  :safe => "The place goes back on the schedule."
+  :safe          => "The place goes back on the schedule."
 }
 
 pub view CancelButton(shift: Heading, held: Held) {

@@ -72,7 +72,7 @@ fn protection(record: Record) -> Text {
   "{held} {overdue(record)}, so another is needed."
 }
 
-// Whether they're protected only by a shift that has started, and so may have been missed.
+// Whether they're protected with no shift to come, and so by one that may have been missed.
 pub fn rests_on_a_mark(record: Record) -> Bool {
   record.standing is :makeup_booked(_) and record.upcoming.all(it => it.shift.is_called_off)
 }
