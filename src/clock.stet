@@ -17,3 +17,15 @@ test "it's still the day before in Los Angeles" {
   expect wall_time("America/Los_Angeles", early).day == 20_877
   expect wall_time("America/Los_Angeles", early).time.hour == 19
 }
+
+test "midnight follows summer time in both directions" {
+  for (moment, date) in [
+    ("2027-03-14T04:59:59Z", "2027-03-13"),
+    ("2027-03-15T04:00:00Z", "2027-03-15"),
+    ("2027-11-07T04:00:00Z", "2027-11-07"),
+    ("2027-11-08T04:59:59Z", "2027-11-07"),
+  ] {
+    now = time.parse(moment) else panic("it's a moment")
+    expect "{days.to_date(wall_time("America/New_York", now).day)}" == date
+  }
+}
