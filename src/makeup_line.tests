@@ -3,7 +3,7 @@ import tasks
 import test_tabs { css }
 import server/scenarios
 import ./account { signed_in }
-import ./helpers { at, enrolled, post }
+import ./helpers { Member, at, enrolled, post }
 import ./main { play }
 import ./shifts { Details }
 import ./bookings
@@ -60,6 +60,35 @@ test "someone further back gets a kept place once there are enough to go round" 
 
     later = kept_shift(56)
     expect far.sign_up(shift) == :kept and near.sign_up(later) == :kept
+  })
+}
+
+// Ann's deadline is March 4 and Bo's is March 12. There's a kept place at 10:00 today, and one on
+// March 8. Returns the two members, and then the two shifts.
+fn today_and_next_week() -> (Member, Member, Text, Text) {
+  today = post(signed_in("admin"), "Dairy", at(0, hour: 10), places: 1, kept: 1)
+  (enrolled("ann", days_ago: 38), enrolled("bo", days_ago: 30), today, kept_shift(7))
+}
+
+test "the place that's saved for the nearest member isn't one that's about to start"
+    with test_tabs {
+  play(() => {
+    (ann, bo, today, next_week) = today_and_next_week()
+    for client in [copy bo.client, signed_in("admin")] {
+      expect client.send(Server.bookings.sign_up(next_week, bo.id)) fails e
+        and e.message == saved_for_one
+    }
+
+    tab = bo.client.open_tab("/shifts")
+    expect tab.texts(css(".choices")) == ["Take a kept place", saved_for_one]
+    expect bo.sign_up(today) == :kept and ann.sign_up(next_week) == :kept
+  })
+}
+
+test "the nearest member may have today's place or next week's" {
+  play(() => {
+    (ann, _, today, next_week) = today_and_next_week()
+    expect ann.sign_up(if each(true, false) { today } else { next_week }) == :kept
   })
 }
 
