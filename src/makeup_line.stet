@@ -95,6 +95,9 @@ pub fn turn(db: State, member_id: Str, now: WallTime) -> Turn {
     :now => owed > booked and kept_places_left(db, now) - 1 >= ahead
   }
 
+  // Today's places will be gone by morning, so they can't stand in for a later one.
+  claim if result is :now { kept_places_after_today(db, now) - 1 >= ahead }
+
   need = need_of(replay.history_of(db, member_id), now.day)
 
   // This spares most members the replay of everyone else's history.
@@ -190,6 +193,14 @@ fn free_on(db: State, day: Int, now: WallTime) -> Int {
 // The same, found by looking at every shift and every booking, and not by an index.
 spec fn kept_places_left(db: State, now: WallTime) -> Int {
   db.shifts.entries().sum(((id, shift)) => kept_on_offer(db, id, shift, now))
+}
+
+spec fn kept_places_after_today(db: State, now: WallTime) -> Int {
+  db.shifts.entries().sum(((id, shift)) => if shift.slot.day > now.day {
+    kept_on_offer(db, id, shift, now)
+  } else {
+    0
+  })
 }
 
 spec fn kept_on_offer(db: State, id: Str, shift: Shift, now: WallTime) -> Int {

@@ -8,6 +8,8 @@ import ./main { play }
 import ./shifts { Details }
 import ./bookings
 import ./coop
+import ./places { Seeker }
+import ./state { Booking, Plan, Slot }
 
 with scenarios
 
@@ -172,4 +174,46 @@ test "the schedule offers a kept place to the nearest member, and tells the next
     expect tab.is_visible("You're on this shift") and tab.is_visible("Full")
     expect tab.count(css(".dots .kept")) == 1 and tab.count(css(".dots .free")) == 0
   })
+}
+
+// ## Generated books
+
+type Few = Int where 0 <= it <= 2
+type Asker = far | farther | suspended
+
+// It's 09:00 on day 200, and nobody has ever worked. Near's deadline is the first that's still to
+// come. There's an evening shift with one kept place for each of `days_on`, whose position is its
+// id.
+fn book_with_kept_places(days_on: [Few]) -> State {
+  var db = State {}
+  for (id, days_ago) in [("near", 38), ("far", 33), ("farther", 30), ("suspended", 120)] {
+    db.memberships.put(id, Membership { number: 101, started: 200 - days_ago })
+  }
+
+  plan = Plan { title: "Produce", notes: "", leader_id: none, places: 1, kept: 1 }
+  for i, wait in days_on {
+    slot = Slot { day: 200 + wait, starts: at(0).starts, ends: at(0).ends }
+    db.shifts.put("{i}", Shift { slot, plan })
+  }
+
+  db
+}
+
+// The member asks for this shift at 09:00 on that day, and takes any place that they're offered.
+fn asks(edit db: State, member_id: Str, position: Int, day: Day) -> Bool {
+  (shift_id, now) = ("{position}", WallTime { day, time: at(0, hour: 9).starts })
+  shift = db.shifts.get(shift_id) else return false
+  :place(place) = places.offer(db, Seeker(db, member_id, now), shift_id, shift) else return false
+  db.bookings.put(shift_id, Booking { member_id, shift_id, place, booked_on: day })
+  true
+}
+
+test "whatever the others ask for, the nearest member still finds a place in the morning" (
+  days_on: [Few; 3],
+  requests: List<(Asker, Few)>,
+) {
+  var db = book_with_kept_places(days_on), found = 0
+  for (asker, position) in requests { _ = asks(edit db, asker.name, position, 200) }
+  for position in 0..3 { found += Int(asks(edit db, "near", position, 201)) }
+  expect found == Int(days_on.any(wait => wait > 0))
 }
