@@ -13,9 +13,6 @@ Each has been decided for now, in the way that it says.
 5. **Should a correction bring a fresh deadline?** It doesn't, since the standing has to be as if the
    mark had always been right. So changing an old "worked" to "missed" can suspend someone at once.
    A coordinator can excuse the cycle if that's unfair.
-6. **Does a saved place have to last until its member's deadline?** No, any that can be booked now
-   will do. So someone further back can take next week's, and leave the nearest member one that
-   starts in five minutes. Counting only those that last would leave more kept places unused.
 7. **May one member take all the kept places?** Yes, one for each shift that they owe, while nobody is
    in line. Someone who falls behind the next day then finds none. The limit could be one at a time.
 8. **May a coordinator call off a shift that they're on?** Yes, and it moves their own deadline like
@@ -54,6 +51,7 @@ Each has been decided for now, in the way that it says.
   still unmarked when its day is over no longer counts, since it may have been missed.
 - Nobody gets a kept place unless that leaves one, on some shift that can be booked, for everyone
   who is nearer suspension and has no shift to come.
+- Nobody gets a kept place after today unless one after today is left for each of those members.
 - A booking is never backdated, moved or erased, and nor is a shift.
 - Only a current member gets a booking. Sign-up opens eight weeks before a shift, which limits how
   long one booking can put off a suspension. It closes when the shift starts or is called off.

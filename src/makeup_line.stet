@@ -1,5 +1,5 @@
-// Who gets the kept places. Any booking that's made in time stops a suspension, so it doesn't
-// matter which kept place is saved for a member, as long as one is.
+// Who gets the kept places. Any booking that's made in time stops a suspension, so no particular
+// place is saved for a member. Today's are gone by morning, so later ones are also counted apart.
 import ../share/days { Day }
 import ../share/policy { booking_days }
 import ./clock { WallTime }
@@ -53,20 +53,31 @@ pub fn need_of(history: History, today: Day) -> Need {
 }
 
 // Whether someone may have a kept place.
-pub type Turn = not_behind | all_booked | after(others: Int) | now
+pub type Turn =
+  | not_behind
+  | all_booked
+  | after(others: Int)
+  | today_only(others: Int)  // The later places are all being saved for those others.
+  | now
 
-// `deadlines` are those of everyone whose need is urgent, and `free` counts the kept places on
-// offer.
-fn turn_for(need: Need, deadlines: [Day], free: Int) -> Turn {
-  claim if need is :not_behind | :all_booked { result is not :now }
+pub fn Turn.allows(self, is_today: Bool) -> Bool {
+  self is :now or (self is :today_only(_) and is_today)
+}
+
+// `deadlines` are those of everyone whose need is urgent. `free` counts the kept places on offer,
+// and `later` counts those of them that are after today.
+fn turn_for(need: Need, deadlines: [Day], free: Int, later: Int) -> Turn {
+  claim if need is :not_behind | :all_booked { result is :not_behind | :all_booked }
   claim if need is :urgent(own) {
-    (result is :now) == (free - 1 >= deadlines.count(it => it < own))
+    goes_by(result, deadlines.count(it => it < own), free, later)
   }
 
-  claim if need is :not_urgent { (result is :now) == (free - 1 >= deadlines.size) }
+  claim if need is :not_urgent { goes_by(result, deadlines.size, free, later) }
 
   // Whoever is nearest suspension is never made to wait while there's a place.
-  claim if need is :urgent(own) and free > 0 and deadlines.all(it => own <= it) { result is :now }
+  claim if need is :urgent(own) and free > 0 and deadlines.all(it => own <= it) {
+    result.allows(is_today: later <= 0)
+  }
 
   ahead = match need {
     :not_behind => return :not_behind
@@ -75,7 +86,18 @@ fn turn_for(need: Need, deadlines: [Day], free: Int) -> Turn {
     :not_urgent => deadlines.size
   }
 
-  if free > ahead { :now } else { :after(ahead) }
+  if free <= ahead { return :after(ahead) }
+  if later <= ahead { :today_only(ahead) } else { :now }
+}
+
+// Whether this is the turn of someone who needs a place, and has `ahead` members ahead of them.
+spec fn goes_by(turn: Turn, ahead: Int, free: Int, later: Int) -> Bool {
+  match turn {
+    :after(others) => others == ahead and free - 1 < ahead
+    :today_only(others) => others == ahead and free - 1 >= ahead and later - 1 < ahead
+    :now => free - 1 >= ahead and later - 1 >= ahead
+    else => false
+  }
 }
 
 // `State.rules` calls this too, so its claims have to say all that it does.
@@ -91,8 +113,8 @@ pub fn turn(db: State, member_id: Str, now: WallTime) -> Turn {
   claim match result {
     :not_behind => owed == 0
     :all_booked => 0 < owed <= booked
-    :after(others) => owed > booked and kept_places_left(db, now) - 1 < ahead and others == ahead
-    :now => owed > booked and kept_places_left(db, now) - 1 >= ahead
+    else => owed > booked
+      and goes_by(result, ahead, kept_places_left(db, now), kept_places_after_today(db, now))
   }
 
   // Today's places will be gone by morning, so they can't stand in for a later one.
@@ -101,8 +123,8 @@ pub fn turn(db: State, member_id: Str, now: WallTime) -> Turn {
   need = need_of(replay.history_of(db, member_id), now.day)
 
   // This spares most members the replay of everyone else's history.
-  if need is :not_behind | :all_booked { return turn_for(need, [], 0) }
-  turn_for(need, urgent_deadlines(db, now.day), free_places(db, now))
+  if need is :not_behind | :all_booked { return turn_for(need, [], 0, 0) }
+  turn_for(need, urgent_deadlines(db, now.day), free_places(db, now), free_after_today(db, now))
 }
 
 fn urgent_deadlines(db: State, today: Day) -> List<Day> {
@@ -164,6 +186,12 @@ pub fn free_places(db: State, now: WallTime) -> Int {
   }
 
   free
+}
+
+fn free_after_today(db: State, now: WallTime) -> Int {
+  claim result == kept_places_after_today(db, now)
+
+  free_places(db, now) - free_on(db, now.day, now)
 }
 
 fn free_on(db: State, day: Int, now: WallTime) -> Int {

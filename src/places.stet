@@ -68,7 +68,9 @@ pub fn offer(db: State, seeker: Seeker, shift_id: Str, shift: Shift) -> Offer {
     and shift.slot.day - seeker.now.day <= 56
     and db.seat(shift_id, seeker.id) is none
     and every id: Text { not is_at_work(db, id, seeker.id, shift.slot) }
-  spec may_have_kept = seeker.turn is :now and taken(db, shift_id, :kept) < shift.plan.kept
+  spec is_their_turn =
+    seeker.turn is :now or (seeker.turn is :today_only(_) and shift.slot.day == seeker.now.day)
+  spec may_have_kept = is_their_turn and taken(db, shift_id, :kept) < shift.plan.kept
   spec may_have_open = taken(db, shift_id, :open) < shift.plan.places - shift.plan.kept
 
   // The rules say who mustn't get a place. This says that everyone else is offered one.
@@ -86,16 +88,16 @@ pub fn offer(db: State, seeker: Seeker, shift_id: Str, shift: Shift) -> Offer {
   }
 
   if conflict(db, seeker.id, shift_id, shift.slot) is some(refusal) { return :refused(refusal) }
-  choose(on_shift(db, shift_id, shift.plan), seeker.turn)
+  choose(on_shift(db, shift_id, shift.plan), seeker.turn, shift.slot.day == seeker.now.day)
 }
 
 // A kept place comes first, which leaves the open ones for members who can't have any other.
-fn choose(places: Places, turn: Turn) -> Offer {
-  if places.kept_left > 0 and turn is :now { return :place(:kept) }
+fn choose(places: Places, turn: Turn, is_today: Bool) -> Offer {
+  if places.kept_left > 0 and turn.allows(is_today) { return :place(:kept) }
   if places.open_left > 0 { return :place(:open) }
   if places.kept_left <= 0 { return :refused(:full) }
   :refused(match turn {
-    :after(others) => :saved_for(others)
+    :after(others) | :today_only(others) => :saved_for(others)
     :all_booked => :makeups_booked
     else => :only_kept
   })

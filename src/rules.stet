@@ -172,9 +172,15 @@ fn takes_up(db: State, booking: Booking, slot: Slot) -> Bool {
 pub fn kept_places_go_in_turn(before: State, after: State, tx: Tx) -> Bool {
   after.bookings.all_new_values(
     before.bookings,
-    booking => (booking.place, booking.member_id),
-    ((place, member_id)) => {
-      place is not :kept or makeup_line.turn(before, member_id, before.wall_time(tx.now)) is :now
+    booking => (booking.place, booking.member_id, booking.shift_id),
+    ((place, member_id, shift_id)) => {
+      if place is not :kept { return true }
+      now = before.wall_time(tx.now)
+      match makeup_line.turn(before, member_id, now) {
+        :now => true
+        :today_only(_) => before.shifts.get(shift_id)?.slot.day == now.day
+        else => false
+      }
     },
   )
 }

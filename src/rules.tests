@@ -293,6 +293,15 @@ test "a kept place only goes to a member whose turn it is" {
     == if name == "near" { none } else { "a kept place only goes to a member whose turn it is" }
 }
 
+test "a kept place today can't be left for someone in place of a later one" {
+  var db = sample_state()
+  db.shifts.put("tonight", shift_on(100, hour: 18))
+  expect broken_from(db, "far", it => it.bookings.put("2", booking("far", "tonight", :kept)))
+    is none
+  expect broken_from(db, "far", it => it.bookings.put("2", booking("far", "next", :kept)))
+    == "a kept place only goes to a member whose turn it is"
+}
+
 // It's Near's turn for either place, but they only owe one shift.
 test "kept places are given out one at a time" {
   var db = sample_state()
