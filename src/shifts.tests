@@ -1,7 +1,7 @@
 import test_tabs { css }
-import server/scenarios
+import server/scenarios { wait }
 import ./account { signed_in }
-import ./helpers { at }
+import ./helpers { at, day, enrolled, mark_as, sheet_of }
 import ./main { play }
 import ./people { invited }
 
@@ -44,6 +44,53 @@ test "a squad leader can't post, edit or call off even their own shift" {
     expect lee.send(Server.shifts.post(seen, at(2))) fails e and e.kind is :forbidden
     expect lee.send(Server.shifts.update(id, Edit.of(seen, seen))) fails e and e.kind is :forbidden
     expect lee.send(Server.shifts.call_off(id)) fails e and e.kind is :forbidden
+  })
+}
+
+// Ann's deadline is March 1. She books March 3 with these others, and on March 4 is marked as
+// missing it. Returns her and the shift's id.
+fn missed_makeup(others: [helpers.Member]) -> (helpers.Member, Text) {
+  (cora, ann) = (signed_in("admin"), enrolled("ann", days_ago: 41))
+  shift = helpers.post(cora, "Produce", at(2))
+  _ = ann.sign_up(shift)
+  for other in others { _ = other.sign_up(shift) }
+  wait(24h * 3)
+  mark_as(cora, shift, ann, :missed)
+  expect ann.record().standing == :suspended(day(0))
+  (ann, shift)
+}
+
+test "a shift that was only missed can be called off, and its marks stay on record" with test_tabs {
+  play(() => {
+    ((ann, shift), cora) = (missed_makeup([]), signed_in("admin"))
+    cora.send(Server.shifts.call_off(shift))
+    expect ann.record().standing == :owes(day(16))
+
+    (home, signed) = (ann.client.open_tab("/"), "Marked missed by Coordinator on Mar 4.")
+    expect home.is_visible("May shop")
+    expect home.texts(css(".reasons li:first-child :is(time, p, small, strong)")) == [
+      "Mar 4, 2027",
+      "The co-op called off Produce on Mar 3.",
+      signed,
+      "Owes a makeup by Mar 17",
+    ]
+    expect cora.open_tab("/shifts/{shift}").is_visible(signed)
+  })
+}
+
+test "a shift that someone worked can't be called off, until that's corrected" {
+  play(() => {
+    (cora, bo) = (signed_in("admin"), enrolled("bo"))
+    (ann, shift) = missed_makeup([copy bo])
+    mark_as(cora, shift, bo, :worked)
+    expect cora.send(Server.shifts.call_off(shift)) fails e and e.kind is :invalid
+    expect ann.record().standing == :suspended(day(0))
+
+    mark_as(cora, shift, bo, :missed)
+    cora.send(Server.shifts.call_off(shift))
+    expect ann.record().standing == :owes(day(16))
+    expect sheet_of(cora, shift)[1].marks.map(it => it.mark) == [:worked, :missed]
+    expect mark_as(cora, shift, bo, :worked) fails e and e.message == "This shift was called off."
   })
 }
 
