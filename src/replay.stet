@@ -34,6 +34,15 @@ pub proof fn corrections_leave_no_trace(corrected: Booking, always_right: Bookin
   }
 }
 
+// Nobody who signed up is held to have missed a shift that was called off.
+pub proof fn call_offs_set_marks_aside(booking: Booking, shift: Shift) {
+  claim if shift.called_off_on is not none
+      and booking.place is not :walk_in
+      and booking.marks.last()?.mark != :worked {
+    visit_of(booking, shift) == visit_of(Booking { ..booking, marks: [] }, shift)
+  }
+}
+
 // A member's bookings and their ids, in the order that they were made.
 pub fn bookings_of(db: State, member_id: Str) -> List<(Text, Booking)> {
   claim identical(result, rows_of(db, member_id))

@@ -4,6 +4,8 @@ import ./account { signed_in }
 import ./helpers { at, day, enrolled, mark_as, sheet_of }
 import ./main { play }
 import ./people { invited }
+import ./state { Mark }
+import ./attendance
 
 with scenarios
 
@@ -91,6 +93,36 @@ test "a shift that someone worked can't be called off, until that's corrected" {
     expect ann.record().standing == :owes(day(16))
     expect sheet_of(cora, shift)[1].marks.map(it => it.mark) == [:worked, :missed]
     expect mark_as(cora, shift, bo, :worked) fails e and e.message == "This shift was called off."
+  })
+}
+
+// Ann and Bo have the same history, and so have Cy and Di, but for these marks. Cy is a walk-in if
+// she has any.
+test "a call-off goes through unless someone worked, and leaves standings as if nobody was marked" (
+  for_ann: [Mark?; 2],
+  for_cy: [Mark?; 2],
+) {
+  play(() => {
+    cora = signed_in("admin")
+    [ann, bo, cy, di] = ["ann", "bo", "cy", "di"].map(name => enrolled(name, days_ago: 40))
+      else panic("there are four")
+    shift = helpers.post(cora, "Produce", at(0, hour: 10))
+    _ = (ann.sign_up(shift), bo.sign_up(shift))
+    wait(1h)
+    (anns, cys) = (for_ann.filter_map(it => it), for_cy.filter_map(it => it))
+    if not cys.is_empty() { cora.send(Server.attendance.add_walk_in(shift, cy.id)) }
+    for mark in anns { mark_as(cora, shift, ann, mark) }
+    for mark in cys { mark_as(cora, shift, cy, mark) }
+
+    wait(24h * 2)
+    (sheet, was_worked) = (sheet_of(cora, shift), anns.last() == :worked or cys.last() == :worked)
+    expect cora.post_call(Server.shifts.call_off(shift)).status()
+      == if was_worked { 400 } else { 200 }
+    expect sheet_of(cora, shift) == sheet
+    if was_worked { return }
+
+    expect [ann, bo].all(it => it.record().standing == :owes(day(14)))
+    expect [cy, di].all(it => it.record().standing == :suspended(day(1)))
   })
 }
 
