@@ -18,9 +18,6 @@ Each has been decided for now, in the way that it says.
 8. **May a coordinator call off a shift that they're on?** Yes, and it moves their own deadline like
    anyone's. So by posting, booking and calling off a shift, they can put off their suspension ten
    weeks at a time. Another coordinator could be required, though a small co-op may have only one.
-9. **Can a mark be withdrawn?** No, only changed between worked and missed. If a shift never took
-   place and someone is marked as missing it, it can't be called off, and they may be suspended.
-   A coordinator can excuse the cycle. A call-off could be allowed while nobody is marked as worked.
 10. **Do shifts from before a start date count?** Yes. So moving a returning member's start date to
     today lets all their old shifts settle new cycles. Those could be left out instead.
 11. **Is there a limit on signing up and canceling?** No. One member can hold a place on every shift
@@ -56,8 +53,9 @@ Each has been decided for now, in the way that it says.
 - Only a current member gets a booking. Sign-up opens eight weeks before a shift, which limits how
   long one booking can put off a suspension. It closes when the shift starts or is called off.
 - A walk-in is marked as worked, and doesn't need a place.
-- A booking is only canceled while its shift is still to come, and a shift is only called off while
-  nobody on it has been marked. Each is dated the day that it's done.
+- A booking is only canceled before its shift starts, and a shift is only called off while nobody's
+  latest mark on it is "worked". Each is dated the day that it's done.
+- A called-off shift's marks stay on record, but each standing is as if they'd never been made.
 - No booking is both canceled and marked, even if the co-op's clock goes back.
 
 ### Who may see and do what
@@ -86,7 +84,7 @@ Each has been decided for now, in the way that it says.
 - Canceling after the deadline comes with a warning, even if another booking protects the member for
   now, since a new one wouldn't.
 - If the co-op calls off a shift that was booked by the deadline, the deadline is at least two weeks
-  after that shift's date.
+  after that shift's date. A walk-in hadn't booked it, and gets no extra time.
 - Someone who may have a kept place is given one. Otherwise they get an open place, if there is one.
 - Kept places never open up by themselves. A coordinator releases them by editing the shift.
 - Members with the same deadline get kept places in the order that they ask.

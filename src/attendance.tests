@@ -106,14 +106,14 @@ test "someone who went to the wrong squad is credited with one shift, and never 
   })
 }
 
-test "a shift is either marked or called off, and never both" {
+test "a shift is either worked or called off, and never both" {
   play(() => {
     ((lee, ann, shift), cora) = (lee_and_ann(), signed_in("admin"))
     wait(1h)
     if each(true, false) {
       mark_as(lee.client, shift, ann, :worked)
       expect cora.send(Server.shifts.call_off(shift)) fails e
-        and e.message == "Attendance has been marked, so this shift can't be called off."
+        and e.message == "Someone is marked as having worked this shift, so it can't be called off."
     } else {
       cora.send(Server.shifts.call_off(shift))
       expect mark_as(lee.client, shift, ann, :worked) fails e

@@ -3,7 +3,10 @@ import ./history { History, Outcome, Visit }
 import ./state { Booking, Marking, Shift, State }
 
 pub fn visit_of(booking: Booking, shift: Shift) -> Visit {
-  spec last_mark = booking.marks.last()?.mark
+  spec is_set_aside = shift.called_off_on is not none
+    and booking.place != :walk_in
+    and booking.marks.last()?.mark == :missed
+  spec last_mark = if is_set_aside { none } else { booking.marks.last()?.mark }
 
   claim result.day == shift.slot.day and result.booked_on == booking.booked_on
   claim match result.outcome {
@@ -15,12 +18,14 @@ pub fn visit_of(booking: Booking, shift: Shift) -> Visit {
     :pending => last_mark is none and booking.canceled_on is none and shift.called_off_on is none
   }
 
+  // A call-off sets a missed mark aside. But a walk-in wouldn't be on the shift without their
+  // marks, so they get no time for it.
   outcome: Outcome = match (booking.mark(), booking.canceled_on, shift.called_off_on) {
     (some(:worked), _, _) => :worked
-    (some(:missed), _, _) => :missed
-    (none, some(day), _) => :canceled(day)
-    (none, none, some(day)) => :called_off(day)
-    (none, none, none) => :pending
+    (some(:missed), _, off) if off is none or booking.place is :walk_in => :missed
+    (_, some(day), _) => :canceled(day)
+    (_, none, some(day)) => :called_off(day)
+    (_, none, none) => :pending
   }
 
   Visit { day: shift.slot.day, booked_on: booking.booked_on, outcome }

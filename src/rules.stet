@@ -64,8 +64,7 @@ pub fn call_offs_are_fair(before: State, after: State, tx: Tx) -> Bool {
     day = now?.called_off_on else return true
     if was?.called_off_on == day { return true }
 
-    crew = after.bookings.all_with_key(it => it.crew, id).values()
-    day == before.wall_time(tx.now).day and crew.all(booking => booking.marks.is_empty())
+    day == before.wall_time(tx.now).day and after.bookings.count_by(it => it.worked, id) == 0
   })
 }
 

@@ -170,8 +170,8 @@ test "a shift is never moved, erased or put back on" {
   expect broken_by("cora", db => db.shifts.put("off", shift_on(102))) == rule
 }
 
-test "a call-off is dated today, and is of a shift that has no marks" {
-  rule = "a call-off is dated today, and is of a shift that has no marks"
+test "a call-off is dated today, and is of a shift that nobody worked" {
+  rule = "a call-off is dated today, and is of a shift that nobody worked"
   expect is_allowed("cora", db => call_off(edit db, each("next", "begun"), 100))
   expect broken_by("cora", db => call_off(edit db, "next", each(99, 101))) == rule
   expect broken_by("cora", db => call_off(edit db, "past", 100)) == rule
@@ -182,6 +182,22 @@ test "a call-off is dated today, and is of a shift that has no marks" {
     db.bookings.put("2", Booking { ..marked("bo", ["cora"]), shift_id: "begun" })
     call_off(edit db, "begun", 100)
   }) == rule
+}
+
+test "a call-off goes by each booking's latest mark, even if an early release canceled it too" {
+  (mark, canceled_on) = (each(state.Mark.worked, state.Mark.missed), each(none, some(99)))
+  var db = sample_state()
+  change_booking(edit db, "ann-past", it => {
+    it.marks.push(Marking { mark, by_id: "lee", on: 100 })
+    it.canceled_on = canceled_on
+  })
+
+  expect broken_from(db, "cora", it => call_off(edit it, "past", 100))
+    == if mark is :worked {
+      "a call-off is dated today, and is of a shift that nobody worked"
+    } else {
+      none
+    }
 }
 
 test "a booking is never backdated, moved or erased" {

@@ -132,10 +132,19 @@ fn check_has_room(room: Places) {
 }
 
 export mutation call_off(staff: Staff, edit db: State, edit tx: Tx, id: Text) {
+  // The rule on call-offs counts by the same index as this code, so this looks at every booking.
+  claim if succeeds and (old db).shifts.row(id)?.called_off_on is none {
+    every booking_id: Text {
+      if db.bookings.row(booking_id) is some(booking) and booking.shift_id == id {
+        booking.marks.last()?.mark != :worked
+      }
+    }
+  }
+
   var shift = access.shift(db, access.coordinating(staff), id)
   if shift.called_off_on is not none { return }
-  if db.bookings.all_with_key(it => it.crew, id).values().any(it => it.mark() is not none) {
-    fail calls.invalid("Attendance has been marked, so this shift can't be called off.")
+  if db.bookings.count_by(it => it.worked, id) > 0 {
+    fail calls.invalid("Someone is marked as having worked this shift, so it can't be called off.")
   }
 
   shift.called_off_on = db.wall_time(tx.now).day

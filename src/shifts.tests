@@ -157,6 +157,20 @@ test "a coordinator posts a weekly shift, edits one week's, and calls it off" wi
   })
 }
 
+test "a walk-in who was added by mistake is told why a call-off gave them no time" with test_tabs {
+  play(() => {
+    (cora, cy) = (signed_in("admin"), enrolled("cy", days_ago: 40))
+    shift = helpers.post(cora, "Produce", at(-1))
+    cora.send(Server.attendance.add_walk_in(shift, cy.id))
+    mark_as(cora, shift, cy, :missed)
+    cora.send(Server.shifts.call_off(shift))
+    expect cy.client.open_tab("/").texts(css(".reasons li:first-child :is(p, small)")) == [
+      "Produce was called off, which gives a walk-in no extra time.",
+      "Marked worked by Coordinator on Mar 1. Corrected to missed by Coordinator on Mar 1.",
+    ]
+  })
+}
+
 test "a date that has passed is explained, and what was typed stays" with test_tabs {
   play(() => {
     tab = signed_in("admin").open_tab("/shifts/new")

@@ -75,9 +75,11 @@ pub data Booking {
 
 pub fn Booking.mark(self) -> Mark? { @marks.last()?.mark }
 
-// All but `member` leave out the bookings that were canceled.
+// All but `member` and `worked` leave out the bookings that were canceled. An early release could
+// save one that's both canceled and worked, and it still counts.
 pub data BookingIndexes {
   member: store.Index<Text>,
+  worked: store.Index<Text>,        // by shift
   seat: store.Index<(Text, Text)>,  // by shift and member
   crew: store.Index<Text>,          // by shift
   unmarked: store.Index<Text>,      // by shift
@@ -88,6 +90,7 @@ pub data BookingIndexes {
 pub BookingIndexes is store.Indexes<Text, Booking> {
   fn add_keys(edit self, _id: Text, booking: Booking) {
     @member.add(booking.member_id)
+    if booking.marks.last()?.mark == :worked { @worked.add(booking.shift_id) }
     if booking.canceled_on is not none { return }
 
     @seat.add_unique((booking.shift_id, booking.member_id))
@@ -189,7 +192,7 @@ pub State is saved_state.Stored {
     proved require kept_shifts
 
     kept_call_offs = tx.keeps_rule(
-      "a call-off is dated today, and is of a shift that has no marks",
+      "a call-off is dated today, and is of a shift that nobody worked",
       rules.call_offs_are_fair(before, after, tx),
     )
     proved require kept_call_offs

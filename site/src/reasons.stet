@@ -37,7 +37,8 @@ view Reason(record: Record, entry: Entry) {
             and record.excuses.first_where(it => it.cycle == cycle) is some(excuse) {
           <small>"{excuse.reason} ({excuse.by}, {days.brief(excuse.on)})"</small>
         }
-        if event is :worked(visit, _) | :missed(visit) {
+        if event is :worked(visit, _) | :missed(visit) | :called_off(visit)
+            and not record.bookings[visit].marks.is_empty() {
           <small>{marks_in_words(record.bookings[visit].marks)}</small>
         }
       }
@@ -64,6 +65,8 @@ fn sentence(record: Record, event: Event) -> Text {
     :called_off(visit) => "The co-op called off {shift(record, visit)}."
     :worked(visit, cycle) =>
       "Worked {job(record, visit)}, which settled {dates(record.cycles[cycle])}."
+    :missed(visit) if record.bookings[visit].shift.is_called_off =>
+      "{job(record, visit)} was called off, which gives a walk-in no extra time."
     :missed(visit) => "Missed {job(record, visit)}."
     :unmarked(visit) => "{job(record, visit)} is waiting to be marked."
     :left_unmarked(visit) =>
