@@ -3,7 +3,7 @@ import tasks
 import test_tabs { css }
 import server/scenarios
 import ./account { signed_in }
-import ./helpers { Member, at, enrolled, post }
+import ./helpers { Member, at, enrolled, mark_as, post }
 import ./main { play }
 import ./shifts { Details }
 import ./bookings
@@ -134,6 +134,34 @@ test "a member gets one kept place for each shift that they owe, and no more" {
     expect ann.sign_up(kept_shift(1)) == :kept and ann.sign_up(kept_shift(2)) == :kept
     expect ann.sign_up(kept_shift(3)) fails e
       and e.message == "The places left are kept for members who haven't booked their makeups."
+  })
+}
+
+const one_at_a_time = "A suspended member may hold only one kept place at a time."
+
+test "a suspended member holds one kept place at a time, and may still take open ones"
+    with test_tabs {
+  play(() => {
+    (cora, dee, ann) =
+      (signed_in("admin"), enrolled("dee", days_ago: 120), enrolled("ann", days_ago: 27))
+    (fourth, fifth, sixth) = (kept_shift(3), kept_shift(4), kept_shift(5))
+    expect dee.record().shifts_owed == 4 and dee.sign_up(fourth) == :kept
+    for client in [copy dee.client, copy cora] {
+      expect client.send(Server.bookings.sign_up(fifth, dee.id)) fails e
+        and e.message == one_at_a_time
+    }
+
+    tab = dee.client.open_tab("/shifts/{fifth}")
+    expect tab.texts(css(".choices")) == [one_at_a_time]
+    tab.close()
+    expect dee.sign_up(post(cora, "Dairy", at(8), places: 2, kept: 1)) == :open
+    scenarios.wait(24h)
+    expect ann.sign_up(sixth) == :kept
+
+    scenarios.wait(24h * 2 + 10h)  // Her shift on March 4 began an hour ago.
+    expect dee.sign_up(fifth) fails e and e.message == one_at_a_time
+    mark_as(cora, fourth, dee, :worked)
+    expect dee.sign_up(fifth) == :kept
   })
 }
 
