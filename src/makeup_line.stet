@@ -120,11 +120,29 @@ pub fn turn(db: State, member_id: Str, now: WallTime) -> Turn {
   // Today's places will be gone by morning, so they can't stand in for a later one.
   claim if result is :now { kept_places_after_today(db, now) - 1 >= ahead }
 
+  // Nobody who is suspended piles up kept places.
+  claim if standing.on(history, now.day) is :suspended(_)
+      and has_kept_place(db, member_id, now.day) {
+    not result.allows(is_today: true)
+  }
+
   need = need_of(replay.history_of(db, member_id), now.day)
 
   // This spares most members the replay of everyone else's history.
   if need is :not_behind | :all_booked { return turn_for(need, [], 0, 0) }
   turn_for(need, urgent_deadlines(db, now.day), free_places(db, now), free_after_today(db, now))
+}
+
+// Whether any of the member's shifts to come is in a kept place.
+spec fn has_kept_place(db: State, member_id: Str, today: Day) -> Bool {
+  any (_, booking) in replay.rows_of(db, member_id) {
+    booking.place == :kept
+      and booking.marks.is_empty()
+      and booking.canceled_on is none
+      and db.shifts.row(booking.shift_id) is some(shift)
+      and shift.called_off_on is none
+      and today <= shift.slot.day
+  }
 }
 
 fn urgent_deadlines(db: State, today: Day) -> List<Day> {

@@ -245,3 +245,13 @@ test "whatever the others ask for, the nearest member still finds a place in the
   for position in 0..3 { found += Int(asks(edit db, "near", position, 201)) }
   expect found == Int(days_on.any(wait => wait > 0))
 }
+
+test "however many places a suspended member asks for, they're given just one" (
+  days_on: [Few; 3],
+  positions: List<Few>,
+) {
+  var db = book_with_kept_places(days_on), found = 0
+  for id in ["near", "far", "farther"] { db.memberships.remove(id) }
+  for position in positions { found += Int(asks(edit db, "suspended", position, 200)) }
+  expect found == min(positions.size, 1)
+}
