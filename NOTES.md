@@ -13,8 +13,6 @@ Each has been decided for now, in the way that it says.
 5. **Should a correction bring a fresh deadline?** It doesn't, since the standing has to be as if the
    mark had always been right. So changing an old "worked" to "missed" can suspend someone at once.
    A coordinator can excuse the cycle if that's unfair.
-7. **May one member take all the kept places?** Yes, one for each shift that they owe, while nobody is
-   in line. Someone who falls behind the next day then finds none. The limit could be one at a time.
 8. **May a coordinator call off a shift that they're on?** Yes, and it moves their own deadline like
    anyone's. So by posting, booking and calling off a shift, they can put off their suspension ten
    weeks at a time. Another coordinator could be required, though a small co-op may have only one.
@@ -44,8 +42,10 @@ Each has been decided for now, in the way that it says.
 ### Places
 - A shift never has more people signed up than it has places, and nobody has two places on one.
 - Nobody is on two shifts that overlap, unless they're marked as having missed one.
-- A kept place only goes to a member who is behind by more shifts than they have to come. One that's
-  still unmarked when its day is over no longer counts, since it may have been missed.
+- A kept place only goes to a member who is behind by more shifts than they have to come. A shift is
+  to come until it's marked or its day is over, since after that it may have been missed.
+- A suspended member gets no kept place while they hold one on a shift that's to come, whoever books
+  for them. They may take open places, and places that are already booked stay.
 - Nobody gets a kept place unless that leaves one, on some shift that can be booked, for everyone
   who is nearer suspension and has no shift to come.
 - Nobody gets a kept place after today unless one after today is left for each of those members.

@@ -3,7 +3,7 @@
 import ../share/days { Day }
 import ../share/policy { booking_days }
 import ./clock { WallTime }
-import ./history { History }
+import ./history { History, Visit }
 import ./places
 import ./replay
 import ./standing
@@ -47,15 +47,18 @@ pub fn need_of(history: History, today: Day) -> Need {
     :owes(day) | :makeup_booked(day) | :suspended(day) => day
   }
 
-  booked = history.visits.count(visit => visit.outcome is :pending and visit.day >= today)
+  booked = history.visits.count(visit => is_to_come(visit, today))
   if booked == 0 and today <= deadline { return :urgent(deadline) }
   if booked < history.shifts_owed(today) { :not_urgent } else { :all_booked }
 }
+
+fn is_to_come(visit: Visit, today: Day) -> Bool { visit.outcome is :pending and visit.day >= today }
 
 // Whether someone may have a kept place.
 pub type Turn =
   | not_behind
   | all_booked
+  | holds_one  // They're suspended, and already have a kept place to come.
   | after(others: Int)
   | today_only(others: Int)  // The later places are all being saved for those others.
   | now
@@ -105,6 +108,8 @@ pub fn turn(db: State, member_id: Str, now: WallTime) -> Turn {
   spec history = replay.history_of(db, member_id)
   spec owed = history.shifts_owed(now.day)
   spec booked = shifts_to_come(history, now.day)
+  spec is_at_limit =
+    standing.on(history, now.day) is :suspended(_) and has_kept_place(db, member_id, now.day)
 
   // Everyone who can still avoid suspension by booking is ahead of a member who can't.
   spec own = open_deadline(history, now.day)
@@ -113,7 +118,9 @@ pub fn turn(db: State, member_id: Str, now: WallTime) -> Turn {
   claim match result {
     :not_behind => owed == 0
     :all_booked => 0 < owed <= booked
+    :holds_one => owed > booked and is_at_limit
     else => owed > booked
+      and not is_at_limit
       and goes_by(result, ahead, kept_places_left(db, now), kept_places_after_today(db, now))
   }
 
@@ -121,16 +128,27 @@ pub fn turn(db: State, member_id: Str, now: WallTime) -> Turn {
   claim if result is :now { kept_places_after_today(db, now) - 1 >= ahead }
 
   // Nobody who is suspended piles up kept places.
-  claim if standing.on(history, now.day) is :suspended(_)
-      and has_kept_place(db, member_id, now.day) {
-    not result.allows(is_today: true)
-  }
+  claim if is_at_limit { not result.allows(is_today: true) }
 
-  need = need_of(replay.history_of(db, member_id), now.day)
+  replayed = replay.history_of(db, member_id)
+  need = need_of(replayed, now.day)
 
   // This spares most members the replay of everyone else's history.
   if need is :not_behind | :all_booked { return turn_for(need, [], 0, 0) }
+  if not standing.on(replayed, now.day).may_shop() and holds_kept_place(db, member_id, now.day) {
+    return :holds_one
+  }
+
   turn_for(need, urgent_deadlines(db, now.day), free_places(db, now), free_after_today(db, now))
+}
+
+fn holds_kept_place(db: State, member_id: Str, today: Day) -> Bool {
+  claim result == has_kept_place(db, member_id, today)
+
+  replay.bookings_of(db, member_id).any(((_, booking)) => {
+    visit = replay.visit_of(booking, db.shift_of(booking))
+    booking.place is :kept and is_to_come(visit, today)
+  })
 }
 
 // Whether any of the member's shifts to come is in a kept place.

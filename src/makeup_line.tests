@@ -130,9 +130,11 @@ test "a coordinator can release kept places, but not one that's taken" {
 
 test "a member gets one kept place for each shift that they owe, and no more" {
   play(() => {
-    ann = enrolled("ann", days_ago: 60)
-    expect ann.sign_up(kept_shift(1)) == :kept and ann.sign_up(kept_shift(2)) == :kept
-    expect ann.sign_up(kept_shift(3)) fails e
+    ann = enrolled("ann", days_ago: 41)
+    expect ann.sign_up(kept_shift(21)) == :kept
+    scenarios.wait(24h * 15)  // She now owes two, and that booking keeps her from being suspended.
+    expect ann.sign_up(kept_shift(22)) == :kept
+    expect ann.sign_up(kept_shift(23)) fails e
       and e.message == "The places left are kept for members who haven't booked their makeups."
   })
 }
@@ -162,6 +164,35 @@ test "a suspended member holds one kept place at a time, and may still take open
     expect dee.sign_up(fifth) fails e and e.message == one_at_a_time
     mark_as(cora, fourth, dee, :worked)
     expect dee.sign_up(fifth) == :kept
+  })
+}
+
+test "a suspended member may have another once theirs is canceled, called off or over" {
+  play(() => {
+    (cora, dee) = (signed_in("admin"), enrolled("dee", days_ago: 120))
+    (first, second) = (kept_shift(1), kept_shift(5))
+    expect dee.sign_up(post(cora, "Dairy", at(8))) == :open and dee.sign_up(first) == :kept
+    match each("canceled", "called off", "over") {
+      "canceled" =>
+        dee.client.send(Server.bookings.cancel(calls.Seen.of(dee.record().upcoming[0].held)))
+      "called off" => cora.send(Server.shifts.call_off(first))
+      else => scenarios.wait(24h * 2)
+    }
+
+    expect dee.sign_up(second) == :kept
+  })
+}
+
+test "a suspended member and a coordinator race for two kept places, and get one" {
+  play(() => {
+    (dee, posted) = (enrolled("dee", days_ago: 120), [kept_shift(3), kept_shift(4)])
+    clients = [copy dee.client, signed_in("admin")]
+    simulate(only: [], () => {
+      replies =
+        tasks.map_index(2, i => clients[i].post_call(Server.bookings.sign_up(posted[i], dee.id)))
+      expect replies.count(reply => reply.status() == 200) == 1
+      expect replies.count(reply => reply.contains(one_at_a_time)) == 1
+    })
   })
 }
 

@@ -51,6 +51,7 @@ pub type Refusal =
   | full
   | only_kept
   | makeups_booked
+  | one_at_a_time
   | saved_for(others: Int)
 
 pub type Offer = place(Place) | refused(Refusal)
@@ -99,6 +100,7 @@ fn choose(places: Places, turn: Turn, is_today: Bool) -> Offer {
   :refused(match turn {
     :after(others) | :today_only(others) => :saved_for(others)
     :all_booked => :makeups_booked
+    :holds_one => :one_at_a_time
     else => :only_kept
   })
 }
@@ -156,6 +158,7 @@ pub fn Refusal.message(self) -> Text {
     :full => "This shift is full."
     :only_kept => "The places left are kept for members who owe a makeup."
     :makeups_booked => "The places left are kept for members who haven't booked their makeups."
+    :one_at_a_time => "A suspended member may hold only one kept place at a time."
     :saved_for(others) => {
       who = others.with_noun("member who is", "members who are")
       "The kept places are being saved for {who} nearer suspension."
