@@ -126,6 +126,33 @@ test "a call-off goes through unless someone worked, and leaves standings as if 
   })
 }
 
+test "calling off a shift gives extra time to everyone on it but whoever called it off" {
+  play(() => {
+    (cora, ann) =
+      (enrolled("cora", days_ago: 41, role: :coordinator), enrolled("ann", days_ago: 41))
+    shift = helpers.post(cora.client, "Produce", at(56))
+    _ = (cora.sign_up(shift), ann.sign_up(shift))
+
+    // Only the first call counts.
+    is_own = each(true, false)
+    callers = [copy cora.client, signed_in("admin")]
+    for i in if is_own { [0, 1] } else { [1, 0] } { callers[i].send(Server.shifts.call_off(shift)) }
+    wait(24h)
+    expect ann.record().standing == :owes(day(70))
+    expect cora.record().standing == if is_own { :suspended(day(0)) } else { :owes(day(70)) }
+  })
+}
+
+test "a coordinator can't shed their own missed makeup by calling it off" {
+  play(() => {
+    cora = enrolled("cora", days_ago: 41, role: :coordinator)
+    (ann, shift) = missed_makeup([copy cora])
+    mark_as(signed_in("admin"), shift, cora, :missed)
+    cora.client.send(Server.shifts.call_off(shift))
+    expect (cora.record().standing, ann.record().standing) == (:suspended(day(0)), :owes(day(16)))
+  })
+}
+
 // ## Through the page
 
 test "a coordinator posts a weekly shift, edits one week's, and calls it off" with test_tabs {
