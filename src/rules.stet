@@ -2,7 +2,9 @@
 import server/saved_state { Tx }
 import ./clock { WallTime }
 import ./makeup_line
+import ./replay
 import ./roles { Role }
+import ./standing
 import ./state { Booking, Place, Shift, Slot, State }
 
 fn is_by_coordinator(tx: Tx) -> Bool { tx.role >= Role.coordinator.rank() }
@@ -65,6 +67,18 @@ pub fn call_offs_are_fair(before: State, after: State, tx: Tx) -> Bool {
     if was?.called_off_on == day { return true }
 
     day == before.wall_time(tx.now).day and after.bookings.count_by(it => it.worked, id) == 0
+  })
+}
+
+pub fn call_offs_are_no_favor(before: State, after: State, tx: Tx) -> Bool {
+  after.shifts.all_changes(before.shifts, (_, was, now) => {
+    if now?.called_off_on == was?.called_off_on or not before.memberships.has(tx.user_id) {
+      return true
+    }
+
+    today = before.wall_time(tx.now).day
+    standing.deadline(replay.history_of(after, tx.user_id), today)
+      == standing.deadline(replay.history_of(before, tx.user_id), today)
   })
 }
 

@@ -200,6 +200,14 @@ test "a call-off goes by each booking's latest mark, even if an early release ca
     }
 }
 
+test "a call-off never moves the deadline of the coordinator who made it" {
+  var db = sample_state()
+  db.memberships.put("cora", Membership { number: 101, started: 60 })
+  db.bookings.put("cora-next", booking("cora"))
+  expect broken_from(db, "cora", it => call_off(edit it, "next", 100))
+    == "a call-off never moves the deadline of the coordinator who made it"
+}
+
 test "a booking is never backdated, moved or erased" {
   rule = "a booking is never backdated, moved or erased"
   expect broken_by("bo", db => db.bookings.put("2", Booking { ..booking("bo"), booked_on: 99 }))

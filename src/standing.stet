@@ -66,7 +66,7 @@ pub fn on(history: History, day: Day) -> Standing {
 }
 
 // The last day to work or book a makeup for the oldest unsettled cycle.
-fn deadline(history: History, day: Day) -> Day {
+pub fn deadline(history: History, day: Day) -> Day {
   spec usual = history.cycle_end(history.oldest_unsettled(day)) + 14
 
   claim result >= usual

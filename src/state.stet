@@ -197,6 +197,12 @@ pub State is saved_state.Stored {
     )
     proved require kept_call_offs
 
+    kept_own_deadline = tx.keeps_rule(
+      "a call-off never moves the deadline of the coordinator who made it",
+      rules.call_offs_are_no_favor(before, after, tx),
+    )
+    proved require kept_own_deadline
+
     kept_dates = tx.keeps_rule(
       "a booking is never backdated, moved or erased",
       rules.bookings_stay(before, after, tx),
