@@ -13,9 +13,6 @@ Each has been decided for now, in the way that it says.
 5. **Should a correction bring a fresh deadline?** It doesn't, since the standing has to be as if the
    mark had always been right. So changing an old "worked" to "missed" can suspend someone at once.
    A coordinator can excuse the cycle if that's unfair.
-8. **May a coordinator call off a shift that they're on?** Yes, and it moves their own deadline like
-   anyone's. So by posting, booking and calling off a shift, they can put off their suspension ten
-   weeks at a time. Another coordinator could be required, though a small co-op may have only one.
 10. **Do shifts from before a start date count?** Yes. So moving a returning member's start date to
     today lets all their old shifts settle new cycles. Those could be left out instead.
 11. **Is there a limit on signing up and canceling?** No. One member can hold a place on every shift
@@ -33,6 +30,8 @@ Each has been decided for now, in the way that it says.
 - Correcting an old mark gives the same standing as if it had always been right.
 - A membership is never erased, and its start date isn't moved while a cycle is excused.
 - An excuse says who granted it and when.
+- No new call-off moves the deadline of the coordinator who made it. If they're on the shift, it
+  counts as their own cancellation. They're told so before they confirm, and in their reasons.
 
 ### Attendance
 - Nobody marks their own attendance, not even a coordinator.
@@ -84,7 +83,8 @@ Each has been decided for now, in the way that it says.
 - Canceling after the deadline comes with a warning, even if another booking protects the member for
   now, since a new one wouldn't.
 - If the co-op calls off a shift that was booked by the deadline, the deadline is at least two weeks
-  after that shift's date. A walk-in hadn't booked it, and gets no extra time.
+  after that shift's date. A walk-in hadn't booked it, and gets no extra time. An older call-off
+  that doesn't say who made it gives the time to everyone who had booked.
 - Someone who may have a kept place is given one. Otherwise they get an open place, if there is one.
 - Kept places never open up by themselves. A coordinator releases them by editing the shift.
 - Members with the same deadline get kept places in the order that they ask.

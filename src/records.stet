@@ -12,7 +12,12 @@ import ./standing { Standing }
 import ./state { Booking, Excuse, Place, State }
 import ./timeline { Cycle, Entry }
 
-pub data Booked { shift: Heading, place: Place, marks: List<SignedMark> }
+pub data Booked {
+  shift: Heading,
+  place: Place,
+  marks: List<SignedMark>,
+  is_own_call_off: Bool,  // The member held it until they called the shift off themselves.
+}
 
 // A booking whose shift hasn't started, though it may have been called off.
 pub data Upcoming { held: Held, shift: Heading, is_kept: Bool }
@@ -71,6 +76,7 @@ fn record(db: State, caller: Caller, id: Str, now: WallTime) -> Record {
       shift: heading_of(db, booking),
       place: booking.place,
       marks: attendance.signed_marks(db, booking),
+      is_own_call_off: booking.canceled_on is none and db.shift_of(booking).called_off_by == id,
     }),
     upcoming: upcoming(db, rows, Stakes(db, id, now.day), now),
     excuses: db.excuses.all().under(id).map(row => excused(db, caller, row.key().1, row.value())),

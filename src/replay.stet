@@ -7,14 +7,22 @@ pub fn visit_of(booking: Booking, shift: Shift) -> Visit {
     and booking.place != :walk_in
     and booking.marks.last()?.mark == :missed
   spec last_mark = if is_set_aside { none } else { booking.marks.last()?.mark }
+  spec is_own_call_off = shift.called_off_by == booking.member_id
 
   claim result.day == shift.slot.day and result.booked_on == booking.booked_on
   claim match result.outcome {
     :worked => last_mark == :worked
     :missed => last_mark == :missed
-    :canceled(day) => last_mark is none and booking.canceled_on == day
-    :called_off(day) =>
-      last_mark is none and booking.canceled_on is none and shift.called_off_on == day
+    :canceled(day) => last_mark is none
+      and if booking.canceled_on is none {
+        is_own_call_off and shift.called_off_on == day
+      } else {
+        booking.canceled_on == day
+      }
+    :called_off(day) => last_mark is none
+      and booking.canceled_on is none
+      and shift.called_off_on == day
+      and not is_own_call_off
     :pending => last_mark is none and booking.canceled_on is none and shift.called_off_on is none
   }
 
@@ -24,6 +32,7 @@ pub fn visit_of(booking: Booking, shift: Shift) -> Visit {
     (some(:worked), _, _) => :worked
     (some(:missed), _, off) if off is none or booking.place is :walk_in => :missed
     (_, some(day), _) => :canceled(day)
+    (_, none, some(day)) if shift.called_off_by == booking.member_id => :canceled(day)
     (_, none, some(day)) => :called_off(day)
     (_, none, none) => :pending
   }

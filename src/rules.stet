@@ -57,7 +57,9 @@ pub fn shifts_stay(before: State, after: State) -> Bool {
   after.shifts.all_changes(before.shifts, (_, old_shift, new_shift) => {
     was = old_shift else return true
     now = new_shift else return false
-    now.slot == was.slot and (was.called_off_on is none or now.called_off_on == was.called_off_on)
+    is_same_call_off =
+      (now.called_off_on, now.called_off_by) == (was.called_off_on, was.called_off_by)
+    now.slot == was.slot and (was.called_off_on is none or is_same_call_off)
   })
 }
 
@@ -66,7 +68,9 @@ pub fn call_offs_are_fair(before: State, after: State, tx: Tx) -> Bool {
     day = now?.called_off_on else return true
     if was?.called_off_on == day { return true }
 
-    day == before.wall_time(tx.now).day and after.bookings.count_by(it => it.worked, id) == 0
+    day == before.wall_time(tx.now).day
+      and now?.called_off_by == tx.user_id
+      and after.bookings.count_by(it => it.worked, id) == 0
   })
 }
 
@@ -76,9 +80,11 @@ pub fn call_offs_are_no_favor(before: State, after: State, tx: Tx) -> Bool {
       return true
     }
 
-    today = before.wall_time(tx.now).day
-    standing.deadline(replay.history_of(after, tx.user_id), today)
-      == standing.deadline(replay.history_of(before, tx.user_id), today)
+    standing.have_same_deadline(
+      replay.history_of(before, tx.user_id),
+      replay.history_of(after, tx.user_id),
+      before.wall_time(tx.now).day,
+    )
   })
 }
 

@@ -93,8 +93,11 @@ fn change_booking(edit db: State, id: Str, change: fn(edit Booking)) {
   expect db.bookings.update(id, change)
 }
 
-fn call_off(edit db: State, id: Str, day: Int) {
-  expect db.shifts.update(id, shift => { shift.called_off_on = day })
+fn call_off(edit db: State, id: Str, day: Int, by_id: Text? = "cora") {
+  expect db.shifts.update(id, shift => {
+    shift.called_off_on = day
+    shift.called_off_by = by_id
+  })
 }
 
 test "only a coordinator changes a name, or sets someone else's" {
@@ -160,20 +163,19 @@ test "a membership is never erased, or moved while a cycle is excused" {
 
 test "a shift is never moved, erased or put back on" {
   rule = "a shift is never moved, erased or put back on"
-  expect is_allowed("cora", db => db.shifts.put("next", Shift {
-    ..shift_on(101),
-    called_off_on: 100,
-  }))
-
+  expect is_allowed("cora", db => call_off(edit db, "next", 100))
   expect broken_by("cora", db => db.shifts.put("next", shift_on(102))) == rule
   expect broken_by("cora", db => db.shifts.remove("next")) == rule
   expect broken_by("cora", db => db.shifts.put("off", shift_on(102))) == rule
+  expect broken_by("cora", db => call_off(edit db, "off", 98)) == rule
 }
 
-test "a call-off is dated today, and is of a shift that nobody worked" {
-  rule = "a call-off is dated today, and is of a shift that nobody worked"
+test "a call-off is signed and dated today, and is of a shift that nobody worked" {
+  rule = "a call-off is signed and dated today, and is of a shift that nobody worked"
   expect is_allowed("cora", db => call_off(edit db, each("next", "begun"), 100))
   expect broken_by("cora", db => call_off(edit db, "next", each(99, 101))) == rule
+  expect broken_by("cora", db => call_off(edit db, "next", 100, by_id: each(none, some("dev"))))
+    == rule
   expect broken_by("cora", db => call_off(edit db, "past", 100)) == rule
   expect broken_by("cora", db => db.shifts.put("new", Shift { ..shift_on(105), called_off_on: 90 }))
     == rule
@@ -194,7 +196,7 @@ test "a call-off goes by each booking's latest mark, even if an early release ca
 
   expect broken_from(db, "cora", it => call_off(edit it, "past", 100))
     == if mark is :worked {
-      "a call-off is dated today, and is of a shift that nobody worked"
+      "a call-off is signed and dated today, and is of a shift that nobody worked"
     } else {
       none
     }
@@ -204,8 +206,13 @@ test "a call-off never moves the deadline of the coordinator who made it" {
   var db = sample_state()
   db.memberships.put("cora", Membership { number: 101, started: 60 })
   db.bookings.put("cora-next", booking("cora"))
-  expect broken_from(db, "cora", it => call_off(edit it, "next", 100))
-    == "a call-off never moves the deadline of the coordinator who made it"
+  expect broken_from(db, "cora", it => call_off(edit it, "next", 100)) is none
+
+  // A signed call-off can't break this by itself, so the same change gets her the time another way.
+  expect broken_from(db, "cora", it => {
+    call_off(edit it, "next", 100)
+    it.bookings.put("2", booking("cora", "off"))
+  }) == "a call-off never moves the deadline of the coordinator who made it"
 }
 
 test "a booking is never backdated, moved or erased" {

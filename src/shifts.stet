@@ -148,5 +148,6 @@ export mutation call_off(staff: Staff, edit db: State, edit tx: Tx, id: Text) {
   }
 
   shift.called_off_on = db.wall_time(tx.now).day
+  shift.called_off_by = tx.user_id
   db.shifts.put(id, shift)
 }

@@ -6,6 +6,9 @@ import ./main { play }
 import ./people { invited }
 import ./state { Mark }
 import ./attendance
+import ./bookings
+import ./standing
+import ./replay
 
 with scenarios
 
@@ -143,6 +146,12 @@ test "calling off a shift gives extra time to everyone on it but whoever called 
   })
 }
 
+test "a call-off that was saved before they were signed still gives its extra time" {
+  db = bookings.book_with([standing.visit(40, 50, :called_off(45))])
+  expect db.shifts.get("0")?.called_off_by is none
+  expect standing.on(replay.history_of(db, "ann"), 45) == :owes(64)
+}
+
 test "a coordinator can't shed their own missed makeup by calling it off" {
   play(() => {
     cora = enrolled("cora", days_ago: 41, role: :coordinator)
@@ -208,5 +217,48 @@ test "a date that has passed is explained, and what was typed stays" with test_t
     tab.click("It's a past shift that I'm copying from paper")
     tab.click("Post")
     expect tab.texts(css(".date-tile b")) == ["20"]
+  })
+}
+
+const own_call_off = "for you it counts as your own cancellation, with no extra time."
+
+test "a coordinator is told what their own call-off means, before and after" with test_tabs {
+  play(() => {
+    cora = enrolled("cora", days_ago: 41, role: :coordinator)
+    shift = helpers.post(cora.client, "Produce", at(56))
+    _ = cora.sign_up(shift)
+    wait(24h)
+    tab = cora.client.open_tab("/shifts/{shift}")
+    tab.click("Call off")
+    expect tab.has_text(css("dialog"), own_call_off)
+    expect tab.has_text(css("dialog"), "canceling means suspension at once")
+    tab.click("Keep it")
+    expect cora.record().standing == :makeup_booked(day(0))
+
+    tab.click("Call off")
+    tab.click("Call it off")
+    tab.visit("/")
+    expect tab.texts(css(".reasons li:first-child :is(p, strong)")) == [
+      "The makeup deadline of Mar 1 passed.",
+      "Called off Produce on Apr 26. For whoever calls a shift off, that counts as their own cancellation, with no extra time.",
+      "Suspended",
+    ]
+  })
+}
+
+test "a coordinator who is signed up while they're deciding is asked again" with test_tabs {
+  play(() => {
+    cora = enrolled("cora", days_ago: 30, role: :coordinator)
+    shift = helpers.post(cora.client, "Produce", at(5))
+    tab = cora.client.open_tab("/shifts/{shift}")
+    tab.click("Call off")
+    expect not tab.has_text(css("dialog"), own_call_off)
+    _ = signed_in("admin").send(Server.bookings.sign_up(shift, cora.id))
+    tab.click("Call it off")
+    expect tab.has_text(css("dialog"), own_call_off)
+      and not tab.has_text(css("dialog"), "suspension")
+    expect cora.record().standing == :makeup_booked(day(11))
+    tab.click("Call it off")
+    expect cora.record().standing == :owes(day(11))
   })
 }

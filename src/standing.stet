@@ -66,7 +66,7 @@ pub fn on(history: History, day: Day) -> Standing {
 }
 
 // The last day to work or book a makeup for the oldest unsettled cycle.
-pub fn deadline(history: History, day: Day) -> Day {
+fn deadline(history: History, day: Day) -> Day {
   spec usual = history.cycle_end(history.oldest_unsettled(day)) + 14
 
   claim result >= usual
@@ -88,6 +88,30 @@ pub fn deadline(history: History, day: Day) -> Day {
 
   limit
 }
+
+pub fn have_same_deadline(a: History, b: History, day: Day) -> Bool {
+  spec has_same_cycles = a.started == b.started
+    and every cycle: Int { a.excused.has(cycle) == b.excused.has(cycle) }
+  spec has_same_visits = a.visits.size == b.visits.size and every i, visit in a.visits {
+    visit == b.visits[i] or (gives_no_time(visit) and gives_no_time(b.visits[i]))
+  }
+
+  claim if has_same_cycles and has_same_visits { result }
+
+  (first, second) = (deadline(a, day), deadline(b, day))
+  prove if has_same_visits { a.shifts_worked(day) == b.shifts_worked(day) }
+  prove if has_same_cycles {
+    every cycles: Int { a.shifts_due(cycles) == b.shifts_due(cycles) }
+  }
+
+  prove if has_same_cycles and has_same_visits {
+    a.oldest_unsettled(day) == b.oldest_unsettled(day)
+  }
+
+  first == second
+}
+
+spec fn gives_no_time(visit: Visit) -> Bool { visit.outcome is :pending | :missed | :canceled(_) }
 
 // Whether this deadline would leave under two weeks after a called-off shift that was booked by it.
 spec fn is_too_soon(history: History, limit: Int, day: Int) -> Bool {

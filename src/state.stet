@@ -49,7 +49,12 @@ pub fn Slot.has_started(self, now: WallTime) -> Bool {
 pub data Plan { title: Title, notes: Notes, leader_id: Text?, places: PlaceCount, kept: KeptCount }
   where kept <= places
 
-pub data Shift { slot: Slot, plan: Plan, called_off_on: Day? = none }
+pub data Shift {
+  slot: Slot,
+  plan: Plan,
+  called_off_on: Day? = none,
+  called_off_by: Text? = none,  // This is none for a call-off from before it was recorded.
+}
 
 pub data ShiftIndexes { day: store.Index<Int> }
 
@@ -192,7 +197,7 @@ pub State is saved_state.Stored {
     proved require kept_shifts
 
     kept_call_offs = tx.keeps_rule(
-      "a call-off is dated today, and is of a shift that nobody worked",
+      "a call-off is signed and dated today, and is of a shift that nobody worked",
       rules.call_offs_are_fair(before, after, tx),
     )
     proved require kept_call_offs

@@ -35,7 +35,7 @@ pub view Choices(listed: Listed) {
   </div>
 }
 
-table consequence(risk: Risk) -> Str {
+pub table consequence(risk: Risk) -> Str {
   :suspension    => "The deadline has passed, so canceling means suspension at once. Booking another shift won't undo that."
   :past_deadline => "The deadline has passed, so another shift that's booked in its place may not hold off suspension."
   :safe          => "The place goes back on the schedule."

@@ -37,7 +37,7 @@ view Reason(record: Record, entry: Entry) {
             and record.excuses.first_where(it => it.cycle == cycle) is some(excuse) {
           <small>"{excuse.reason} ({excuse.by}, {days.brief(excuse.on)})"</small>
         }
-        if event is :worked(visit, _) | :missed(visit) | :called_off(visit)
+        if event is :worked(visit, _) | :missed(visit) | :canceled(visit) | :called_off(visit)
             and not record.bookings[visit].marks.is_empty() {
           <small>{marks_in_words(record.bookings[visit].marks)}</small>
         }
@@ -61,6 +61,7 @@ fn sentence(record: Record, event: Event) -> Text {
     :ended_unsettled(cycle) => "The cycle {dates(record.cycles[cycle])} ended without its shift."
     :deadline_passed(deadline) => "The makeup deadline of {days.brief(deadline)} passed."
     :booked(visit) => "Signed up for {shift(record, visit)}."
+    :canceled(visit) if record.bookings[visit].is_own_call_off => "Called off {shift(record, visit)}. For whoever calls a shift off, that counts as their own cancellation, with no extra time."
     :canceled(visit) => "Canceled {shift(record, visit)}."
     :called_off(visit) => "The co-op called off {shift(record, visit)}."
     :worked(visit, cycle) =>

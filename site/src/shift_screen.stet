@@ -3,9 +3,9 @@ import icons { Icon }
 import widgets/dialog
 import ../../share/days
 import ../../src/account
-import ../../src/schedule { Heading }
+import ../../src/schedule { Choice, Heading }
 import ../../src/shifts
-import ./booking_buttons { Choices }
+import ./booking_buttons { Choices, consequence }
 import ./layout { Shell }
 import ./sheet { Sheet }
 import ./shift_parts { PlaceDots, TimeAndLeader }
@@ -43,26 +43,38 @@ view ShiftScreen(id: Text) at "/shifts/{id}" in Shell {
   }
 }
 
-const call_off_warning = """
-  This can't be undone. Anyone who booked it as a makeup in time gets until two weeks after its date. Nobody is emailed, so tell the crew.
-  """
+// `choice` says whether the reader is on the shift.
+fn call_off_warning(choice: Choice) -> Text {
+  rest = "who booked it as a makeup in time gets until two weeks after its date. Nobody is emailed, so tell the crew."
+  :signed_up(held) = choice else return "This can't be undone. Anyone {rest}"
+  risk = if held.risk is :safe { "" } else { " {consequence(held.risk)}" }
+  "This can't be undone. You're on this shift, so for you it counts as your own cancellation, with no extra time.{risk} Anyone else {rest}"
+}
 
 view Controls(shift: Heading) {
-  <a class="button" href="/shifts/{shift.id}/edit"><Icon name={icons.pencil}/>"Edit"</a>
-  <button
-    on.click={
-      question = "Call off {shift_parts.full_name(shift)}?"
-      if await dialog.confirm(
-        question,
-        detail: call_off_warning,
+  // They may be signed up, or pass their deadline, while the question is open. It's then asked
+  // again.
+  fn call_off() {
+    var accepted = ""
+    loop {
+      warning = call_off_warning((await Server.schedule.one(shift.id)).choice)
+      if warning == accepted { break }
+
+      is_sure = await dialog.confirm(
+        "Call off {shift_parts.full_name(shift)}?",
+        detail: warning,
         accept: "Call it off",
         decline: "Keep it",
         is_destructive: true,
-      ) {
-        await Server.shifts.call_off(shift.id)
-      }
+      )
+
+      if not is_sure { return }
+      accepted = warning
     }
-  >
-    <Icon name={icons.calendar_x}/>"Call off"
-  </button>
+
+    await Server.shifts.call_off(shift.id)
+  }
+
+  <a class="button" href="/shifts/{shift.id}/edit"><Icon name={icons.pencil}/>"Edit"</a>
+  <button on.click={await call_off()}><Icon name={icons.calendar_x}/>"Call off"</button>
 }
