@@ -53,6 +53,20 @@ pub fn cycles_stay(before: State, after: State) -> Bool {
   })
 }
 
+// A shift that was left behind would settle one of the new cycles, as well as the one it was for.
+pub fn starts_pass_no_work(before: State, after: State) -> Bool {
+  after.memberships.all_changes(before.memberships, (id, was, now) => {
+    old_start = was?.started else return true
+    new_start = now?.started else return true
+    if new_start <= old_start { return true }
+
+    replay.bookings_of(after, id).all(((_, booking)) => {
+      day = after.shifts.get(booking.shift_id)?.slot.day else return false
+      booking.marks.last()?.mark != :worked or day < old_start or new_start <= day
+    })
+  })
+}
+
 pub fn shifts_stay(before: State, after: State) -> Bool {
   after.shifts.all_changes(before.shifts, (_, old_shift, new_shift) => {
     was = old_shift else return true

@@ -161,6 +161,17 @@ test "a membership is never erased, or moved while a cycle is excused" {
   expect broken_from(db, "cora", it => it.memberships.remove("cy")) == rule
 }
 
+// Ann worked on day 99, and has a shift on day 100 that hasn't been marked.
+test "a start date never moves forward past a shift that its member worked" {
+  (old_start, new_start) = (each(98..=101), each(98..=101))
+  var db = sample_state()
+  db.memberships.put("ann", Membership { number: 101, started: old_start })
+  moved = Membership { number: 101, started: new_start }
+  rule = "a start date never moves forward past a shift that its member worked"
+  expect broken_from(db, "cora", it => it.memberships.put("ann", moved))
+    == if old_start <= 99 and 99 < new_start { rule } else { none }
+}
+
 test "a shift is never moved, erased or put back on" {
   rule = "a shift is never moved, erased or put back on"
   expect is_allowed("cora", db => call_off(edit db, "next", 100))

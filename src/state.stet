@@ -190,6 +190,12 @@ pub State is saved_state.Stored {
     )
     proved require kept_cycles
 
+    kept_work = tx.keeps_rule(
+      "a start date never moves forward past a shift that its member worked",
+      rules.starts_pass_no_work(before, after),
+    )
+    proved require kept_work
+
     kept_shifts = tx.keeps_rule(
       "a shift is never moved, erased or put back on",
       rules.shifts_stay(before, after),
