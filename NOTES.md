@@ -13,8 +13,6 @@ Each has been decided for now, in the way that it says.
 5. **Should a correction bring a fresh deadline?** It doesn't, since the standing has to be as if the
    mark had always been right. So changing an old "worked" to "missed" can suspend someone at once.
    A coordinator can excuse the cycle if that's unfair.
-10. **Do shifts from before a start date count?** Yes. So moving a returning member's start date to
-    today lets all their old shifts settle new cycles. Those could be left out instead.
 11. **Is there a limit on signing up and canceling?** No. One member can hold a place on every shift
     that doesn't clash, and each cancellation is a row that's kept for good. A daily limit would
     bound that, but could turn someone away on the day of their deadline.
@@ -29,6 +27,8 @@ Each has been decided for now, in the way that it says.
 - Nobody is suspended while holding an upcoming makeup that they booked by their deadline.
 - Correcting an old mark gives the same standing as if it had always been right.
 - A membership is never erased, and its start date isn't moved while a cycle is excused.
+- A start date never moves forward past a shift that its member worked: one that's on or after the
+  old date, and before the new one. The refusal points to excusing the cycles that they were away.
 - An excuse says who granted it and when.
 - No new call-off moves the deadline of the coordinator who made it. If they're on the shift, it
   counts as their own cancellation. They're told so before they confirm, and in their reasons.
@@ -76,7 +76,8 @@ Each has been decided for now, in the way that it says.
 
 ## Other rules that a user would notice
 - Dates and times are the co-op's, in the time zone that a coordinator sets. It's UTC until then.
-- A shift that's worked when nothing is owed settles the next cycle ahead of time.
+- A shift that's worked when nothing is owed settles the next cycle ahead of time. So does one
+  that's worked before a member's first cycle begins.
 - Any shift that's booked counts as a makeup once its member is behind, whichever kind of place it is.
 - A makeup that has started goes on protecting its member until it's marked, for up to two weeks, so
   that nobody is suspended while their squad leader catches up.

@@ -5,6 +5,7 @@ import server/backend { Staff, Tx }
 import ../share/days { Day }
 import ./access
 import ./account
+import ./replay
 import ./roles { Role }
 import ./state { database, Membership, State }
 
@@ -44,12 +45,25 @@ export mutation move_start(
   membership = access.membership_to_change(db, access.acting(tx), id)
   started = change.over(days.to_date(membership.started))
   if started == days.to_date(membership.started) { return started }
+
+  // This comes first, so that nobody is told to take back the very excuses that it recommends.
+  first_day = checked_start(db, tx, started)
+  check_passes_no_work(db, id, membership.started, first_day)
   if db.excuses.count_under(id) > 0 {
     fail calls.invalid("Take back their excused cycles first, since those would move too.")
   }
 
-  db.memberships.put(id, Membership { ..membership, started: checked_start(db, tx, started) })
+  db.memberships.put(id, Membership { ..membership, started: first_day })
   started
+}
+
+fn check_passes_no_work(db: State, id: Str, old_start: Day, new_start: Day) {
+  visits = replay.history_of(db, id).visits
+  passed = visits.filter(visit => visit.outcome is :worked and old_start <= visit.day < new_start)
+  first = passed.min_by(visit => visit.day) else return
+  fail calls.invalid(
+    "They worked on {days.with_year(first.day)}, so their start can't move past that. Excuse the cycles that they were away instead."
+  )
 }
 
 fn checked_start(db: State, tx: Tx, started: time.Date) -> Day {
