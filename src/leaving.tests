@@ -1,3 +1,4 @@
+import calls { Edit }
 import test_tabs { css }
 import server/scenarios
 import ./account { mailed_code, signed_in }
@@ -12,6 +13,7 @@ import ./roster
 import ./overview
 import ./shifts { Details }
 import ./roles { Role }
+import ./attendance
 
 with scenarios
 
@@ -49,6 +51,50 @@ test "a leader who is demoted or disabled comes off their upcoming shifts, and n
     )
     listed = cora.send(Server.schedule.fortnight(none)).shifts
     expect listed.map(it => it.shift.leader) == ["lee", none]
+  })
+}
+
+test "a past shift's title can be corrected once its leader has left or been demoted"
+    with test_tabs {
+  play(() => {
+    (cora, lee) = (signed_in("admin"), enrolled("lee", role: :leader))
+    (past, other) = (post(cora, "Prodce", at(-1), leader_id: lee.id), post(cora, "Dairy", at(-2)))
+    has_left = each(true, false)
+    cora.send(
+      if has_left {
+        Server.people.set_disabled(lee.id, true)
+      } else {
+        Server.people.set_role(lee.id, :member)
+      }
+    )
+
+    tab = cora.open_tab("/shifts/{past}/edit")
+    tab.type("Job", "Produce")
+    tab.click("Save")
+    expect tab.texts(css("h1")) == ["Produce"] and tab.texts(css(".facts span"))[1] == "lee"
+    tab.click("Edit")
+    expect tab.value("Squad leader") == lee.id
+    expect tab.texts(css("option"))
+      == ["Nobody yet", "Coordinator", "lee (no longer a squad leader)"]
+    if has_left {
+      expect lee.client.send(Server.attendance.sheet(past)) fails e and e.kind is :signed_out
+    } else {
+      expect lee.client.send(Server.attendance.sheet(past)) is none
+      expect lee.client.send(Server.attendance.add_walk_in(past, enrolled("ann").id)) fails e
+        and e.kind is :forbidden
+    }
+
+    tab.visit("/shifts/{other}/edit")
+    expect tab.texts(css("option")) == ["Nobody yet", "Coordinator"]
+    saved = cora.send(Server.shifts.details(other))
+    led_by_lee = Details { ..saved, leader_id: lee.id }
+    expect cora.send(Server.shifts.update(other, Edit.of(saved, led_by_lee))) fails e
+      and e.message == "That person isn't a squad leader."
+
+    // It's no use pretending that he led it already.
+    pretense = Edit.of(led_by_lee, Details { ..led_by_lee, title: "Bulk" })
+    _ = cora.post_call(Server.shifts.update(other, pretense))
+    expect cora.send(Server.shifts.details(other)).leader_id is none
   })
 }
 
