@@ -157,6 +157,7 @@ test "the shift book follows every change to an account" (changes: [AccountChang
     cora = signed_in("admin")
     cora.send(Server.people.invite("lee", "lee@example.com", :leader))
     id = copy cora.send(Server.roster.newcomers())[0].id
+    past = post(cora, "Bulk", at(-1), leader_id: id)
     for change in changes {
       // Any of these calls may be refused.
       _ = cora.post_call(Server.shifts.post(Details { title: "Produce", leader_id: id }, at(1)))
@@ -172,6 +173,16 @@ test "the shift book follows every change to an account" (changes: [AccountChang
       can_mark = lee is some(person) and person.role != :member and not person.is_disabled
       listed = cora.send(Server.schedule.fortnight(none)).shifts
       expect can_mark or listed.all(it => it.shift.leader is none)
+
+      // Their past shift can always be edited, but they're only given another if they can mark it.
+      saved = cora.send(Server.shifts.details(past))
+      edited = Details { ..saved, places: saved.places + 1 }
+      expect cora.send(Server.shifts.update(past, Edit.of(saved, edited))).leader_id == id
+      other = post(cora, "Dairy", at(-2))
+      unled = cora.send(Server.shifts.details(other))
+      giving = Server.shifts.update(other, Edit.of(unled, Details { ..unled, leader_id: id }))
+      expect (cora.post_call(giving).status() == 200) == can_mark
+
       for row in cora.send(Server.overview.everyone()).rows {
         expect lee?.is_disabled == (row.status is :left)
       }
