@@ -92,6 +92,8 @@ Each has been decided for now, in the way that it says.
 - A squad leader isn't told who has a kept place, but on a small crew may guess it from the counts.
   And one who keeps asking at the door, or asks after making a mark, can see when the answer changes.
 - Nobody is emailed about shifts or standings. A called-off shift shows on its members' first screen.
+- An edit may leave a shift's leader as it was, even if they've left or been demoted, and the form
+  shows who that was. It gives them no right to the sheet. A new leader has to be able to lead.
 - A shift in the past can be posted only on purpose, to copy it from a paper book.
 - A member may shop as soon as they're enrolled, even if their first cycle begins later.
 - A shift's date and a start date have to be within a year of today when they're entered, and so

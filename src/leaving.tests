@@ -178,6 +178,7 @@ test "the shift book follows every change to an account" (changes: [AccountChang
       saved = cora.send(Server.shifts.details(past))
       edited = Details { ..saved, places: saved.places + 1 }
       expect cora.send(Server.shifts.update(past, Edit.of(saved, edited))).leader_id == id
+      expect cora.send(Server.shifts.leaders(past)).count(leader => leader.id == id) == 1
       other = post(cora, "Dairy", at(-2))
       unled = cora.send(Server.shifts.details(other))
       giving = Server.shifts.update(other, Edit.of(unled, Details { ..unled, leader_id: id }))

@@ -36,7 +36,7 @@ export mutation post(
   details: Details,
   when: When,
 ) -> List<Text> {
-  (plan, first) = (checked_plan(tx, details), checked_slot(db, tx, when))
+  (plan, first) = (checked_plan(tx, details, none), checked_slot(db, tx, when))
   var ids = List<Text>()
   for week in 0..when.weeks {
     invariant every other: Text {
@@ -73,13 +73,14 @@ fn checked_slot(db: State, tx: Tx, when: When) -> Slot {
   slot
 }
 
-fn checked_plan(tx: Tx, details: Details) -> Plan {
+// A shift may keep the leader that it was saved with, even one who can't lead any more.
+fn checked_plan(tx: Tx, details: Details, saved_leader_id: Text?) -> Plan {
   Details { title, notes, leader_id, places, kept } = details
   if kept > places {
     fail calls.invalid("You can't keep more places than the shift has.", field: "kept")
   }
 
-  if leader_id is some(id) and tx.members.get(id).map(can_lead) != true {
+  if leader_id is some(id) and id != saved_leader_id and tx.members.get(id).map(can_lead) != true {
     fail calls.invalid("That person isn't a squad leader.", field: "leader_id")
   }
 
@@ -90,10 +91,20 @@ fn can_lead(person: Member) -> Bool { person.role >= Role.leader.rank() and not 
 
 pub data Leader { key id: Text, name: Text }
 
-export query leaders(_: Staff) -> List<Leader> {
+// Whom a new shift may have as its leader, or else the shift with this id.
+export query leaders(staff: Staff, shift_id: Text? = none) -> List<Leader> {
+  db = database.state()
   able = database.members().list().items.filter(can_lead)
-  found = able.map(it => Leader { id: it.id, name: account.name_of(database.state(), it.id) })
-  found.sorted_by(leader => leader.name)
+  var found = able.map(it => Leader { id: it.id, name: account.name_of(db, it.id) })
+  found.sort_by(leader => leader.name)
+
+  shift = access.shift(db, access.coordinating(staff), shift_id else return found)
+  if shift.plan.leader_id is some(id) and not found.any(leader => leader.id == id) {
+    name = db.names.get(id) else "A deleted account"
+    found.push(Leader { id, name: "{name} (no longer a squad leader)" })
+  }
+
+  found
 }
 
 fn details_of(plan: Plan) -> Details {
@@ -113,7 +124,7 @@ export mutation update(
   change: Edit<Details>,
 ) -> Details {
   var shift = access.shift(db, access.coordinating(staff), id)
-  shift.plan = checked_plan(tx, change.over(details_of(shift.plan)))
+  shift.plan = checked_plan(tx, change.over(details_of(shift.plan)), shift.plan.leader_id)
   check_has_room(places.on_shift(db, id, shift.plan))
   db.shifts.put(id, shift)
   details_of(shift.plan)

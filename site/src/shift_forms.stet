@@ -56,7 +56,7 @@ view WhenFields(tomorrow: time.Date) {
 
 view EditScreen(id: Text) at "/shifts/{id}/edit" in Shell {
   live details = await Server.shifts.details(id)
-  live leaders = await Server.shifts.leaders()
+  live leaders = await Server.shifts.leaders(id)
   var draft = Draft.of(@details)
 
   <title>"Edit a shift"</title>
