@@ -29,6 +29,27 @@ test "excusing a cycle lifts a suspension, and taking it back restores it" with 
   })
 }
 
+test "a future cycle's excuse shows its reason at once, though not to a squad leader"
+    with test_tabs {
+  play(() => {
+    (cora, ann, lee) = (signed_in("admin"), enrolled("ann"), enrolled("lee", role: :leader))
+    cora.send(Server.excuses.grant(ann.id, day(28), "Surgery"))
+    for tab in [ann.client.open_tab("/"), cora.open_tab("/members/{ann.id}")] {
+      expect tab.texts(css(".reasons :is(time, p, small)")) == [
+        "Mar 29, 2027",
+        "The cycle Mar 29 – Apr 25 is excused.",
+        "Surgery (Coordinator, Mar 1)",
+        "Mar 1, 2027",
+        "The first four-week cycle began.",
+      ]
+    }
+
+    outside = lee.client.open_tab("/members/{ann.id}")
+    expect outside.is_visible("There's no such member.")
+      and not outside.screen().contains("Surgery")
+  })
+}
+
 test "moving a start date moves every cycle" with test_tabs {
   play(() => {
     ann = enrolled("ann", days_ago: 50)
