@@ -72,7 +72,8 @@ Each has been decided for now, in the way that it says.
   told who those are, their deadlines or why the number changed, though in a small co-op they may guess.
 - A squad leader who can't credit someone because they're on another shift at that time is told so,
   but not which shift it is, or whether they worked it or are only signed up.
-- Why a cycle was excused is seen only by that member and the coordinators.
+- Why a cycle was excused is seen only by that member and the coordinators. They see it, who granted
+  it and when, from the moment that it's granted.
 
 ## Other rules that a user would notice
 - Dates and times are the co-op's, in the time zone that a coordinator sets. It's UTC until then.

@@ -17,6 +17,7 @@ pub view Reasons(record: Record) {
       <p class="empty">"The first cycle begins on {days.with_year(record.started)}."</p>
     }
     <ol class="reasons">
+      for entry in excuses_to_come(record) { <Reason record={record} entry={entry}/> }
       for entry in record.entries[..min(@shown, record.entries.size)] {
         <Reason record={record} entry={entry}/>
       }
@@ -25,6 +26,12 @@ pub view Reasons(record: Record) {
       <div><button on.click={@shown += 3 * page_size}>"Show earlier dates"</button></div>
     }
   </section>
+}
+
+// The entries stop at today, but an excuse is shown from when it's granted, and isn't folded away.
+fn excuses_to_come(record: Record) -> List<Entry> {
+  ahead = record.cycles.filter(it => it.progress is :excused and it.first_day > record.today)
+  ahead.reversed().map(it => Entry { day: it.first_day, events: [:excused(it.number)], became: none })
 }
 
 view Reason(record: Record, entry: Entry) {
@@ -57,6 +64,8 @@ view Reason(record: Record, entry: Entry) {
 fn sentence(record: Record, event: Event) -> Text {
   match event {
     :started => "The first four-week cycle began."
+    :excused(cycle) if record.cycles[cycle].first_day > record.today =>
+      "The cycle {dates(record.cycles[cycle])} is excused."
     :excused(cycle) => "The cycle {dates(record.cycles[cycle])} was excused."
     :ended_unsettled(cycle) => "The cycle {dates(record.cycles[cycle])} ended without its shift."
     :deadline_passed(deadline) => "The makeup deadline of {days.brief(deadline)} passed."
