@@ -91,3 +91,11 @@ test "someone who joins is told to wait, and a sign-out clears every tab"
     expect tab.is_visible("Sign in") and not tab.is_visible("Welcome, ann")
   })
 }
+
+test "the Home link leads back to the first screen" with scenarios, test_tabs {
+  play(() => {
+    tab = joined("ann").open_tab("/account")
+    tab.click("Home")
+    expect tab.is_visible("Welcome, ann")
+  })
+}
