@@ -1,5 +1,5 @@
 // Scenes get their users from `joined`, `signed_in` and `join_by_form`, and from people.tests.
-import test_tabs { BrowserTab, open_tab }
+import test_tabs { BrowserTab, css, open_tab }
 import server/scenarios {
   Checkpoint, Reply, TestClient, anonymous, as_user, becomes_true, checkpoint, last_as_reply,
 }
@@ -97,5 +97,17 @@ test "the Home link leads back to the first screen" with scenarios, test_tabs {
     tab = joined("ann").open_tab("/account")
     tab.click("Home")
     expect tab.is_visible("Welcome, ann")
+  })
+}
+
+test "each link in the menu leads to the screen that it's marked as" with scenarios, test_tabs {
+  play(() => {
+    tab = signed_in("admin").open_tab("/account")
+    labels = tab.texts(css("nav a"))
+    expect labels.size == 7
+    for label in labels {
+      tab.click(css("nav a", text: label))
+      expect tab.texts(css("nav [aria-current]")) == [label]
+    }
   })
 }
