@@ -107,7 +107,7 @@ test "each link in the menu leads to the screen that it's marked as" with scenar
     expect labels.size == 7
     for label in labels {
       tab.click(css("nav a", text: label))
-      expect tab.texts(css("nav [aria-current]")) == [label]
+      expect tab.texts(css("header nav [aria-current]")) == [label]
     }
   })
 }

@@ -237,7 +237,7 @@ test "a coordinator is told what their own call-off means, before and after" wit
 
     tab.click("Call off")
     tab.click("Call it off")
-    tab.visit("/")
+    tab.click("Home")
     expect tab.texts(css(".reasons li:first-child :is(p, strong)")) == [
       "The makeup deadline of Mar 1 passed.",
       "Called off Produce on Apr 26. For whoever calls a shift off, that counts as their own cancellation, with no extra time.",
