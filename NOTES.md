@@ -1,21 +1,7 @@
 # Notes
 
 ## Open questions about the spec
-Each has been decided for now, in the way that it says.
-
-1. **What does "booked before their deadline" date?** The booking, and not the shift. A makeup that
-   was booked by the end of the deadline's day protects the member, even if the shift comes later.
-   If several shifts are owed, the deadline is that of the oldest.
-2. **How long is there to make a shift up?** Two weeks from the end of the cycle.
-3. **Does a no-show cost an extra shift?** No. It settles nothing, and that's all.
-4. **Who is "nearest suspension"?** Members who can still avoid it, earliest deadline first. Those
-   who are already suspended come after them, or people who have drifted away would hold every place.
-5. **Should a correction bring a fresh deadline?** It doesn't, since the standing has to be as if the
-   mark had always been right. So changing an old "worked" to "missed" can suspend someone at once.
-   A coordinator can excuse the cycle if that's unfair.
-11. **Is there a limit on signing up and canceling?** No. One member can hold a place on every shift
-    that doesn't clash, and each cancellation is a row that's kept for good. A daily limit would
-    bound that, but could turn someone away on the day of their deadline.
+None.
 
 ## Rules that must always hold
 
@@ -24,8 +10,12 @@ Each has been decided for now, in the way that it says.
 - One worked shift settles exactly one cycle, and it's the oldest that isn't settled or excused.
 - A member is in good standing until a cycle ends unsettled. Then they owe a makeup by a deadline,
   and may still shop. After the deadline they're suspended, and may not.
-- Nobody is suspended while holding an upcoming makeup that they booked by their deadline.
-- Correcting an old mark gives the same standing as if it had always been right.
+- The deadline is two weeks from the end of the cycle. If several are owed, it's that of the oldest.
+- Nobody is suspended while holding an upcoming makeup that they booked by their deadline. The booking
+  has to be made by the end of that day, but the shift may come later.
+- A no-show settles nothing, and costs no extra shift.
+- Correcting an old mark gives the same standing as if it had always been right. So it brings no fresh
+  deadline, and can suspend someone at once. A coordinator can excuse the cycle if that's unfair.
 - A membership is never erased, and its start date isn't moved while a cycle is excused.
 - A start date never moves forward past a shift that its member worked: one that's on or after the
   old date, and before the new one. The refusal points to excusing the cycles that they were away.
@@ -45,6 +35,8 @@ Each has been decided for now, in the way that it says.
   to come until it's marked or its day is over, since after that it may have been missed.
 - A suspended member gets no kept place while they hold one on a shift that's to come, whoever books
   for them. They may take open places, and places that are already booked stay.
+- Nearest suspension are the members who can still avoid it, earliest deadline first. Those who are
+  already suspended come after them.
 - Nobody gets a kept place unless that leaves one, on some shift that can be booked, for everyone
   who is nearer suspension and has no shift to come.
 - Nobody gets a kept place after today unless one after today is left for each of those members.
@@ -67,6 +59,7 @@ Each has been decided for now, in the way that it says.
 | A coordinator | Everything | Posts, edits and calls off shifts. Enrolls members, books and cancels for them, and excuses cycles. Marks any shift. Gives out roles |
 
 - Nobody excuses their own cycle, moves their own start date, or enrolls themselves from a future one.
+  Such rules go by accounts, and coordinators are trusted to keep one.
 - A member who is behind learns a little about others, since the line has to work that way: whether
   it's their turn for a kept place, and if it isn't, how many members are ahead of them. They aren't
   told who those are, their deadlines or why the number changed, though in a small co-op they may guess.
@@ -82,6 +75,8 @@ Each has been decided for now, in the way that it says.
 - Any shift that's booked counts as a makeup once its member is behind, whichever kind of place it is.
 - A makeup that has started goes on protecting its member until it's marked, for up to two weeks, so
   that nobody is suspended while their squad leader catches up.
+- There's no limit on signing up and canceling. A member can hold a place on every shift that doesn't
+  clash, and each cancellation is kept for good.
 - Canceling after the deadline comes with a warning, even if another booking protects the member for
   now, since a new one wouldn't.
 - If the co-op calls off a shift that was booked by the deadline, the deadline is at least two weeks

@@ -2,7 +2,9 @@
 
 A food co-op's shift book. Each member owes one work shift every four weeks in return for shopping there. Coordinators post shifts, members sign up, and squad leaders record who came. The app replays that history to say who is in good standing, who owes a makeup by when, and who is suspended, with the reasons laid out by date. Some places are kept for makeups, and go first to those nearest suspension.
 
-[NOTES.md](NOTES.md) has the rules, who may see and do what, and the open questions.
+A saved place is only sure to last through today, so a member who is in line should book at once. The one that's left for them may be tomorrow's, and if there are too few after today, it may be one of today's that's about to start.
+
+[NOTES.md](NOTES.md) has the rules, and who may see and do what.
 
 ## Starting it
 
@@ -23,13 +25,14 @@ The proofs are about calls that return, and take Stet's word for how its store w
 
 **The history that it comes from** (src/replay.stet):
 - It has the member's start date, their excused cycles and each of their bookings once, and nothing else.
+- A call-off sets aside the missed marks of those who had signed up, and a walk-in's still counts as missed, which gains them no time. For the coordinator who made it, it's a cancellation.
 - Rewriting a booking's marks changes nobody's history, as long as the last one says the same. Marking or correcting leaves the new mark last, and changes nothing else in the book.
 - The standing in a member's record is the one that their history gives, and so is each yes or no at the door. The sentence that explains a standing includes its date.
 
-The coordinators' overview, the list of cycles and reasons, the warning before a cancellation, and finding someone at the door and showing their name are only tested.
+The coordinators' overview, the list of cycles and reasons, the warnings before a cancellation or a call-off, and finding someone at the door and showing their name are only tested.
 
 **Places** (src/makeup_line.stet and src/places.stet):
-- It's a member's turn for a kept place exactly when they're behind by more shifts than they have to come, and taking one would leave one for each current member who is nearer suspension and has none to come. That includes finding everyone's deadlines and counting the free places, from the saved rows.
+- It's a member's turn for a kept place exactly when they're behind by more shifts than they have to come, they aren't suspended with a kept place to come, and taking one would leave one for each current member who is nearer suspension and has none to come. For a place after today, the ones that are left have to be after today too. That includes finding everyone's deadlines and counting the free places, from the saved rows.
 - Given whose turn it is, a member is offered a place exactly when sign-up is open, they're free then, and there's one that they may have. That signing up then saves it is only tested.
 
 **Every mutation** keeps these rules, which are also checked before each save (`State.rules`, in src/state.stet):
@@ -37,9 +40,10 @@ The coordinators' overview, the list of cycles and reasons, the warning before a
 - No shift is overbooked, in its open places or its kept ones. Kept places go one at a time, each to a member whose turn it is.
 - Only its member or a coordinator signs up or cancels, and only a current member gets a booking. A place is booked in the eight weeks before a shift that's still on, and a walk-in is added as having worked.
 - Nobody is put on two shifts that overlap, unless they missed one, whether by signing up, as a walk-in or by a correction.
-- A booking, a cancellation and a call-off are each dated the day that they're made. A cancellation comes before the shift starts, and a call-off before any mark. No booking is both canceled and marked.
+- A booking, a cancellation and a call-off are each dated the day that they're made. A cancellation comes before the shift starts. No booking is both canceled and marked.
+- A shift is only called off while nobody's latest mark on it is "worked", and can't be marked afterwards. A call-off is signed, and doesn't move the deadline of the coordinator who made it.
 - No booking or shift is moved or erased, and no membership is erased.
-- Only a coordinator changes shifts, memberships, excuses or settings. Nobody excuses their own cycle, moves their own start date or enrolls themselves from a future one. An excuse is signed, and no start date moves while a cycle is excused.
+- Only a coordinator changes shifts, memberships, excuses or settings. Nobody excuses their own cycle, moves their own start date or enrolls themselves from a future one. An excuse is signed, and no start date moves while a cycle is excused, or forward past a shift that its member worked.
 
 They're about changes, so they say nothing of rows that were saved before a rule was added. Only overbooking is checked for those, when a new release starts.
 
@@ -51,7 +55,7 @@ Before each save, it's checked that only a coordinator changes a name or sets so
 
 ## What's only tested
 
-Everything else, including that allowed changes go through, and the rest of the page. The replay is also compared, on generated histories, with a separate model that keeps the book a day at a time. Cancellation warnings, searches and changes to accounts are tried on generated cases too. Scenes run the real page and server with races, stale screens, lost replies, crashes and strangers.
+Everything else, including that allowed changes go through, and the rest of the page. The replay is also compared, on generated histories, with a separate model that keeps the book a day at a time. Cancellation warnings, searches, changes to accounts, requests for kept places, call-offs after marks and the showing of excuses are tried on generated cases too. Scenes run the real page and server with races, stale screens, lost replies, crashes and strangers.
 
 src/access.tests tries every route as another squad's leader and member. It and src/secrets.tests also play scenes twice, changing only a secret, to see that a member who is behind, or a squad leader, learns no more than NOTES.md allows. They don't compare how long a reply takes.
 
