@@ -27,7 +27,7 @@ pub fn visit_of(booking: Booking, shift: Shift) -> Visit {
   }
 
   // A call-off sets a missed mark aside. But a walk-in wouldn't be on the shift without their
-  // marks, so they get no time for it.
+  // marks, so they get no time for it. Nor does the coordinator who called it off.
   outcome: Outcome = match (booking.mark(), booking.canceled_on, shift.called_off_on) {
     (some(:worked), _, _) => :worked
     (some(:missed), _, off) if off is none or booking.place is :walk_in => :missed

@@ -91,14 +91,15 @@ fn can_lead(person: Member) -> Bool { person.role >= Role.leader.rank() and not 
 
 pub data Leader { key id: Text, name: Text }
 
-// Whom a new shift may have as its leader, or else the shift with this id.
+// The choices of leader in a form. When a shift is edited, they include the one that it has.
 export query leaders(staff: Staff, shift_id: Text? = none) -> List<Leader> {
   db = database.state()
   able = database.members().list().items.filter(can_lead)
   var found = able.map(it => Leader { id: it.id, name: account.name_of(db, it.id) })
   found.sort_by(leader => leader.name)
 
-  shift = access.shift(db, access.coordinating(staff), shift_id else return found)
+  edited_id = shift_id else return found
+  shift = access.shift(db, access.coordinating(staff), edited_id)
   if shift.plan.leader_id is some(id) and not found.any(leader => leader.id == id) {
     name = db.names.get(id) else "A deleted account"
     found.push(Leader { id, name: "{name} (no longer a squad leader)" })

@@ -89,6 +89,8 @@ fn deadline(history: History, day: Day) -> Day {
   limit
 }
 
+// For the rule on call-offs, whose proof rests on this claim: a booking that's pending, missed or
+// canceled has no bearing on a deadline.
 pub fn have_same_deadline(a: History, b: History, day: Day) -> Bool {
   spec has_same_cycles = a.started == b.started
     and every cycle: Int { a.excused.has(cycle) == b.excused.has(cycle) }

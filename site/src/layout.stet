@@ -66,7 +66,11 @@ pub view Shell(children: view()) in Layout {
 view NavLink(section: Str, label: Str, icon: icons.Drawing, ...a) {
   live is_current = (router.segments().first() else "") == section
 
-  <a href={if section.is_empty() { "/" } else { "/{section}" }} aria-current={if @is_current { "page" }} ...>
+  <a
+    href={if section.is_empty() { "/" } else { "/{section}" }}
+    aria-current={if @is_current { "page" }}
+    ...
+  >
     <Icon name={icon}/>{label}
   </a>
 }

@@ -31,7 +31,8 @@ pub view Reasons(record: Record) {
 // The entries stop at today, but an excuse is shown from when it's granted, and isn't folded away.
 fn excuses_to_come(record: Record) -> List<Entry> {
   ahead = record.cycles.filter(it => it.progress is :excused and it.first_day > record.today)
-  ahead.reversed().map(it => Entry { day: it.first_day, events: [:excused(it.number)], became: none })
+  ahead.reversed()
+    .map(it => Entry { day: it.first_day, events: [:excused(it.number)], became: none })
 }
 
 view Reason(record: Record, entry: Entry) {

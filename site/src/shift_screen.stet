@@ -52,8 +52,7 @@ fn call_off_warning(choice: Choice) -> Text {
 }
 
 view Controls(shift: Heading) {
-  // They may be signed up, or pass their deadline, while the question is open. It's then asked
-  // again.
+  // It asks again if they're signed up, or pass their deadline, while the question is open.
   fn call_off() {
     var accepted = ""
     loop {
