@@ -55,7 +55,7 @@ Before each save, it's checked that only a coordinator changes a name or sets so
 
 ## What's only tested
 
-Everything else, including that allowed changes go through, and the rest of the page. The replay is also compared, on generated histories, with a separate model that keeps the book a day at a time. Cancellation warnings, searches, changes to accounts, requests for kept places, call-offs after marks and the showing of excuses are tried on generated cases too. Scenes run the real page and server with races, stale screens, lost replies, crashes and strangers.
+Everything else, including that allowed changes go through, and the rest of the page. The replay is also compared, on generated histories, with a separate model that keeps the book a day at a time. Cancellation warnings, searches, changes to accounts, requests for kept places and call-offs after marks are tried on generated cases too. Scenes run the real page and server with races, stale screens, lost replies, crashes and strangers.
 
 src/access.tests tries every route as another squad's leader and member. It and src/secrets.tests also play scenes twice, changing only a secret, to see that a member who is behind, or a squad leader, learns no more than NOTES.md allows. They don't compare how long a reply takes.
 

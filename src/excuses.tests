@@ -51,14 +51,13 @@ test "a future cycle's excuse shows its reason at once, though not to a squad le
 }
 
 // The start may be in the past or still to come, and a cycle may begin today or tomorrow.
-test "each excuse is shown once, with its reason, whenever its cycle is" (is_excused: [Bool; 4])
-    with test_tabs {
+test "each excuse is shown once, with its reason, whenever its cycle is" with test_tabs {
   play(() => {
     days_ago = each(-5, 0, 27, 28, 60)
     (cora, ann) = (signed_in("admin"), enrolled("ann", days_ago: days_ago))
     var expected = List<Text>()
     for cycle in 0..4 {
-      if not is_excused[cycle] { continue }
+      if each(true, false) { continue }
       cora.send(Server.excuses.grant(ann.id, day(28 * cycle - days_ago), "Reason {cycle}"))
       expected.insert(0, "Reason {cycle} (Coordinator, Mar 1)")
     }
