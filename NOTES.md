@@ -1,7 +1,13 @@
 # Notes
 
 ## Open questions about the spec
-None.
+- Should a regular shift follow a rename of the shift that it was made from? "Its present job name" is
+  taken to be the name at that moment, so renaming one date never moves anyone to another slot.
+- Should ending a regular shift and starting it again bring back dates that were skipped, canceled or
+  passed over? It doesn't, since those are never held again. It does hold the dates that ending freed.
+- What if a slot has two shifts on one date, as when one is called off and posted again? A regular is
+  held on the second unless they skipped or canceled the first, or still have a place on it. So call
+  off the first before posting its replacement.
 
 ## Rules that must always hold
 
@@ -49,14 +55,36 @@ None.
 - A called-off shift's marks stay on record, but each standing is as if they'd never been made.
 - No booking is both canceled and marked, even if the co-op's clock goes back.
 
+### Regular shifts
+- A current member has one regular shift at most, made from a shift to come that they're signed up for.
+  Later shifts match it if they have that job name, ignoring capitals, and that start time, a multiple
+  of four weeks on. Together they make a slot.
+- Nobody becomes a regular if the slot already has as many as their shift has open places.
+- An open place is held for a regular on each matching shift to come, in the same change that makes
+  them a regular, or that posts or renames it. The slot's longest regular comes first. A date is passed
+  over if no open place is left, or they're on another shift then.
+- A kept place is never held. Held and booked open places together never exceed a shift's open places.
+- A held place never goes to anyone else until it's freed: by a skip, by the end of the regular shift,
+  or because it can't be booked when its time comes. It stays if the shift is renamed.
+- Nobody signs up for a shift that overlaps a date that's held for them, until they skip that.
+- A held date counts for nothing in a standing or in the line for kept places, and gives no extra time
+  if it's called off.
+- The app books a held date as the co-op's day begins two weeks before the shift, and never earlier.
+  If that has passed, it does so within a minute of being able to, unless the shift has started. A date
+  in an excused cycle is freed instead. That's the only booking that the app makes by itself.
+- Booking a held date early uses the held place, even for a member who could have a kept one.
+- A date that was skipped, canceled or passed over is never held or booked again by itself.
+- Ending a regular shift frees every held date, and leaves bookings alone. Leaving the co-op ends it for
+  good. Missing shifts or being suspended doesn't.
+
 ### Who may see and do what
 | Who | Sees | Does |
 |-|-|-|
 | A visitor | The sign-in form | Creates an account |
 | Someone who has joined | That they're waiting | Nothing, until a coordinator enrolls them |
-| A member | Their own standing and history. The schedule, with counts of places and no names but the leaders' | Signs up, and cancels before the shift starts |
+| A member | Their own standing, history and regular shift. The schedule, with counts of places and no names but the leaders' | Signs up, and cancels before the shift starts. Starts and ends their regular shift, and skips its dates |
 | A squad leader | Also the names and marks on the shifts that they lead, and at the door, whether someone may shop, but not why | Marks those shifts, corrects the marks, and adds walk-ins |
-| A coordinator | Everything | Posts, edits and calls off shifts. Enrolls members, books and cancels for them, and excuses cycles. Marks any shift. Gives out roles |
+| A coordinator | Everything | Posts, edits and calls off shifts. Enrolls members, books and cancels for them, looks after their regular shifts, and excuses cycles. Marks any shift. Gives out roles |
 
 - Nobody excuses their own cycle, moves their own start date, or enrolls themselves from a future one.
   Such rules go by accounts, and coordinators are trusted to keep one.
@@ -65,6 +93,8 @@ None.
   told who those are, their deadlines or why the number changed, though in a small co-op they may guess.
 - A squad leader who can't credit someone because they're on another shift at that time is told so,
   but not which shift it is, or whether they worked it or are only signed up.
+- Only a member and the coordinators are told that they're a regular. To anyone else a held place is
+  just taken, and a squad leader sees them on the sheet once they're booked.
 - Why a cycle was excused is seen only by that member and the coordinators. They see it, who granted
   it and when, from the moment that it's granted.
 
@@ -82,11 +112,19 @@ None.
 - If the co-op calls off a shift that was booked by the deadline, the deadline is at least two weeks
   after that shift's date. A walk-in hadn't booked it, and gets no extra time. An older call-off
   that doesn't say who made it gives the time to everyone who had booked.
-- Someone who may have a kept place is given one. Otherwise they get an open place, if there is one.
+- Someone who may have a kept place is given one, unless a place is held for them on that shift.
+  Otherwise they get an open place, if there is one.
 - Kept places never open up by themselves. A coordinator releases them by editing the shift.
 - Members with the same deadline get kept places in the order that they ask.
 - A squad leader isn't told who has a kept place, but on a small crew may guess it from the counts.
   And one who keeps asking at the door, or asks after making a mark, can see when the answer changes.
+- Spaces around a job's name don't stop it from matching a regular shift.
+- A shift that a member canceled before they became a regular isn't held for them either.
+- A held date doesn't stop a walk-in on another shift. If they overlap, the held date is passed over.
+- Whether a date's cycle is excused is asked once, when it's due to be booked. An excuse that's granted
+  or taken back after that neither cancels the booking nor brings the date back.
+- The list of regulars flags a slot's dates from its earliest regular's first shift on, and also flags
+  one whose shift is called off.
 - Nobody is emailed about shifts or standings. A called-off shift shows on its members' first screen.
 - An edit may leave a shift's leader as it was, even if they've left or been demoted, and the form
   shows who that was. It gives them no right to the sheet. A new leader has to be able to lead.
@@ -96,5 +134,6 @@ None.
   does a future cycle that's excused.
 - A search lists up to ten members, with an exact number first and then an exact name.
 - Only a coordinator can rename someone, since the door goes by names.
-- Disabling an account ends the right to shop, cancels its upcoming bookings, and takes it off the
-  upcoming shifts that it leads. Its cycles keep running, so excuse them if the member comes back.
+- Disabling an account ends the right to shop and any regular shift, cancels its upcoming bookings, and
+  takes it off the upcoming shifts that it leads. Its cycles keep running, so excuse them if the member
+  comes back.
