@@ -23,6 +23,7 @@ test "each route keeps users apart" with scenarios {
     :shared("/_calls/reset/*"),
     :shared("/_calls/schedule/*"),
     :shared_input("/_calls/bookings/sign_up", "shift_id"),
+    :shared_input("/_calls/regulars/start", "shift_id"),
 
     // A leader may look up any member, and add them to a shift that they lead.
     :shared_reply("/_calls/door/look_up /_calls/duties/find_members"),
@@ -105,7 +106,10 @@ fn set_up_users(name: Str) -> Customer {
   expect signed_out.post("/_calls/sign_out", "").status() == 204
   (leader, leaver) =
     (enrolled("leader-{name}", role: :leader), enrolled("left-{name}", role: :coordinator))
-  _ = member.sign_up(post(admin, "Produce", at(1), leader_id: leader.id))
+  produce = post(admin, "Produce", at(1), leader_id: leader.id)
+  member.join(produce)
+  member.end_regular()
+  member.make_regular(produce)
   _ = member.sign_up(post(admin, "Dairy", at(2)))
   member.client.send(Server.bookings.cancel(Seen.of(member.record().upcoming[1].held)))
   past = post(admin, "Bulk", at(-1), leader_id: leader.id)

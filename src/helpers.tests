@@ -8,10 +8,12 @@ import ./people { invited }
 import ./records { Record }
 import ./roles { Role }
 import ./shifts { Details, When }
-import ./state { Mark, Place }
+import ./state { Mark, Place, Slot }
 import ./roster
 import ./attendance { Line }
 import ./bookings
+import ./regular_dates { RegularShift }
+import ./regulars { Habit }
 
 // The date that's this many days after the scene's first.
 pub fn date(days_on: Int) -> time.Date {
@@ -38,6 +40,13 @@ pub fn post(
   coordinator.send(Server.shifts.post(Details { title, places, kept, leader_id }, when))[0]
 }
 
+// Posts Produce for 26 Wednesdays from March 3, with three places of which one is kept. Every
+// fourth is in March 3's slot: March 31, April 28, May 26, June 23, July 21 and August 18.
+pub fn post_produce() -> List<Text> {
+  details = Details { title: "Produce", places: 3, kept: 1 }
+  signed_in("admin").send(Server.shifts.post(details, When { ..at(2), weeks: 26 }))
+}
+
 pub data Member { client: TestClient, id: Text }
 
 // Someone who is signed in, and whose first cycle began `days_ago`. With no shifts worked, they owe
@@ -54,6 +63,22 @@ pub fn Member.sign_up(self, shift_id: Str) -> Place {
 
 pub fn Member.record(self) -> Record { @client.send(Server.records.of_member(@id)) }
 
+pub fn Member.make_regular(self, shift_id: Str) {
+  @client.send(Server.regulars.start(shift_id, @id))
+}
+
+// Signs up for a shift, and makes it their regular shift.
+pub fn Member.join(self, shift_id: Str) {
+  _ = @sign_up(shift_id)
+  @make_regular(shift_id)
+}
+
+pub fn Member.regular(self) -> RegularShift {
+  @record().regular else panic("they aren't a regular")
+}
+
+pub fn Member.end_regular(self) { @client.send(Server.regulars.end(Seen.of(@regular().habit))) }
+
 pub fn sheet_of(marker: TestClient, shift_id: Str) -> List<Line> {
   marker.send(Server.attendance.sheet(shift_id)) else panic("they don't run that shift")
 }
@@ -68,4 +93,6 @@ pub fn mark_as(marker: TestClient, shift_id: Str, member: Member, mark: Mark) {
 pub fn try_the_office(outsider: TestClient, member_id: Str, days_ago: Int = 0) {
   _ = outsider.post_call(Server.shifts.post(Details { title: "Produce" }, at(1)))
   _ = outsider.post_call(Server.roster.move_start(member_id, Edit.of(date(-days_ago), date(1))))
+  first = Slot { day: day(2), starts: at(2).starts, ends: at(2).ends }
+  _ = outsider.post_call(Server.regulars.end(Seen.of(Habit { member_id, title: "Produce", first })))
 }

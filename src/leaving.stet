@@ -14,6 +14,7 @@ pub fn leave(edit db: State, id: Str, now: WallTime) {
     give_up(edit db, booking_id, now)
   }
 
+  db.regulars.remove(id)
   step_down(edit db, id, now)
 }
 

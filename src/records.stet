@@ -6,6 +6,7 @@ import ./account
 import ./attendance { SignedMark }
 import ./bookings { Held, Stakes }
 import ./clock { WallTime }
+import ./regular_dates { RegularShift }
 import ./replay
 import ./schedule { Heading }
 import ./standing { Standing }
@@ -39,6 +40,7 @@ pub data Record {
   entries: List<Entry>,
   bookings: List<Booked>,  // An entry's events refer to these by position.
   upcoming: List<Upcoming>,
+  regular: RegularShift?,
   excuses: List<Excused>,
 }
 
@@ -79,6 +81,7 @@ fn record(db: State, caller: Caller, id: Str, now: WallTime) -> Record {
       is_own_call_off: booking.canceled_on is none and db.shift_of(booking).called_off_by == id,
     }),
     upcoming: upcoming(db, rows, Stakes(db, id, now.day), now),
+    regular: regular_dates.of_member(db, id),
     excuses: db.excuses.all().under(id).map(row => excused(db, caller, row.key().1, row.value())),
   }
 }

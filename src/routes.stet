@@ -12,6 +12,7 @@ import ./excuses
 import ./overview
 import ./people
 import ./records
+import ./regulars
 import ./reset
 import ./roster
 import ./schedule
@@ -37,6 +38,7 @@ pub fn add(edit router: backend.Router) {
   overview.add_routes(edit router)
   people.add_routes(edit router)
   records.add_routes(edit router)
+  regulars.add_routes(edit router)
   reset.add_routes(edit router)
   roster.add_routes(edit router)
   schedule.add_routes(edit router)

@@ -9,6 +9,10 @@ import ./state { Booking, Place, Shift, Slot, State }
 
 fn is_by_coordinator(tx: Tx) -> Bool { tx.role >= Role.coordinator.rank() }
 
+fn is_by_member_or_coordinator(tx: Tx, member_id: Str) -> Bool {
+  member_id == tx.user_id or is_by_coordinator(tx)
+}
+
 pub fn names_are_protected(before: State, after: State, tx: Tx) -> Bool {
   after.names.all_changes(before.names, (id, was, _) => {
     is_joining = id == tx.user_id and was is none
@@ -120,7 +124,7 @@ pub fn members_book_for_themselves(before: State, after: State, tx: Tx) -> Bool 
       none => now.place is :walk_in and not now.marks.is_empty()
     }
 
-    is_only_a_mark or now.member_id == tx.user_id or is_by_coordinator(tx)
+    is_only_a_mark or is_by_member_or_coordinator(tx, now.member_id)
   })
 }
 
@@ -257,6 +261,24 @@ pub fn marks_stay(before: State, after: State, tx: Tx) -> Bool {
       and added.by_id == tx.user_id
       and added.on == before.wall_time(tx.now).day
   })
+}
+
+// An edit could move someone to another slot, or ahead of those who were there first.
+pub fn members_choose_their_regular_shifts(before: State, after: State, tx: Tx) -> Bool {
+  after.regulars.all_changes(before.regulars, (member_id, was, now) => {
+    (was is none or now is none) and is_by_member_or_coordinator(tx, member_id)
+  })
+}
+
+pub fn regulars_are_members(before: State, after: State) -> Bool {
+  after.regulars.all_changes(before.regulars, (id, _, _) => is_current_if_regular(after, id))
+    and after.memberships.all_changes(before.memberships, (id, was, now) => {
+      now?.has_left != true or was?.has_left == true or is_current_if_regular(after, id)
+    })
+}
+
+fn is_current_if_regular(db: State, member_id: Str) -> Bool {
+  not db.regulars.has(member_id) or db.memberships.get(member_id)?.has_left == false
 }
 
 // A shift can be overbooked by adding a booking, or by taking places away.

@@ -4,7 +4,7 @@
 import time
 import server/private_rows { Private }
 import server/saved_state
-import ./state { Booking, Excuse, Marking, Membership, Plan, Shift, Slot }
+import ./state { Booking, Excuse, Marking, Membership, Plan, Regular, Shift, Slot }
 
 // It's noon on day 100.
 const now = Moment.epoch() + 24h * 100 + 12h
@@ -395,4 +395,30 @@ test "a mark is signed, and never erased" {
     "cora",
     db => change_booking(edit db, "ann-past", it => it.marks.push(backdated)),
   ) == rule
+}
+
+// ## Regular shifts
+
+fn regular(seniority: Int = 1) -> Regular {
+  Regular { title: "Produce", first: shift_on(101).slot, seniority }
+}
+
+test "only its member or a coordinator starts or ends a regular shift, and nobody edits one" {
+  rule = "only its member or a coordinator starts or ends a regular shift, and nobody edits one"
+  (user, expected) = each(("ann", none), ("cora", none), ("lee", some(rule)), ("", some(rule)))
+  var db = sample_state()
+  expect broken_from(db, user, it => it.regulars.put("ann", regular())) == expected
+  db.regulars.put("ann", regular())
+  expect broken_from(db, user, it => it.regulars.remove("ann")) == expected
+  expect broken_from(db, user, it => it.regulars.put("ann", regular(seniority: 0))) == rule
+}
+
+test "only a current member has a regular shift" {
+  rule = "only a current member has a regular shift"
+  expect broken_by("cora", db => db.regulars.put(each("gone", "never-enrolled"), regular())) == rule
+
+  var db = sample_state()
+  db.regulars.put("ann", regular())
+  left = Membership { number: 101, started: 95, has_left: true }
+  expect broken_from(db, "cora", it => it.memberships.put("ann", left)) == rule
 }

@@ -1,11 +1,13 @@
 // What the server saves. Rows are held in memory, and each change is synced to a log on disk before
 // the reply is sent. The rules that every change has to follow are at the end.
 import time
+import unicode
 import server/members
 import server/private_rows { Private }
 import server/saved_state
 import server/store
 import ../share/days { Day }
+import ../share/policy { cycle_days }
 import ./clock { WallTime }
 import ./roles { Role }
 import ./rules
@@ -106,6 +108,29 @@ pub BookingIndexes is store.Indexes<Text, Booking> {
   }
 }
 
+// What the shifts in one of the regulars' slots share: the job's name without its capitals, the day
+// of the four weeks, and the start time. It isn't called a slot here, since `Slot` is one shift's.
+pub type Series = (Text, Int, time.TimeOfDay)
+
+pub fn series_of(title: Str, slot: Slot) -> Series {
+  (unicode.name_key(title), slot.day.floor_mod(cycle_days), slot.starts)
+}
+
+// A member's regular shift, with the name and time of the shift that it was made from.
+pub data Regular {
+  title: Title,
+  first: Slot,
+  seniority: Int,  // It's lowest for whoever has been the slot's regular longest.
+}
+
+pub fn Regular.series(self) -> Series { series_of(@title, @first) }
+
+pub data RegularIndexes { series: store.Index<Series> }
+
+pub RegularIndexes is store.Indexes<Text, Regular> {
+  fn add_keys(edit self, _member_id: Text, regular: Regular) { @series.add(regular.series()) }
+}
+
 pub type State {
   pub coop: Coop = Coop {},
 
@@ -115,6 +140,7 @@ pub type State {
   pub excuses: store.Table<(Text, Int), Excuse> = store.Table(),   // by member and cycle
   pub shifts: store.Table<Text, Shift, store.InMemory, ShiftIndexes> = store.Table(),
   pub bookings: store.Table<Text, Booking, store.InMemory, BookingIndexes> = store.Table(),
+  pub regulars: store.Table<Text, Regular, store.InMemory, RegularIndexes> = store.Table(),
 }
 
 pub State is store.Tables
@@ -159,7 +185,8 @@ pub State is saved_state.Stored {
   // nothing is saved. Each with a `proved require` line is also proved of every mutation.
   fn rules(before: State, after: State, edit tx: saved_state.Tx) {
     // A new table won't compile until it's listed here, as a reminder to give it a rule.
-    State { coop: _, names: _, memberships: _, excuses: _, shifts: _, bookings: _ } = after
+    State { coop: _, names: _, memberships: _, excuses: _, shifts: _, bookings: _, regulars: _ } =
+      after
 
     tx.guard_rule(
       "only a coordinator changes a name, or sets someone else's",
@@ -287,6 +314,18 @@ pub State is saved_state.Stored {
     kept_marks =
       tx.keeps_rule("a mark is signed, and never erased", rules.marks_stay(before, after, tx))
     proved require kept_marks
+
+    kept_own_regulars = tx.keeps_rule(
+      "only its member or a coordinator starts or ends a regular shift, and nobody edits one",
+      rules.members_choose_their_regular_shifts(before, after, tx),
+    )
+    proved require kept_own_regulars
+
+    kept_regulars_current = tx.keeps_rule(
+      "only a current member has a regular shift",
+      rules.regulars_are_members(before, after),
+    )
+    proved require kept_regulars_current
   }
 
   // A new release also tests this on the rows that it starts with.

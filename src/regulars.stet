@@ -1,0 +1,44 @@
+// Starting and ending a regular shift. Members do it themselves, or a coordinator does it for them.
+import calls { Seen }
+import server/backend { Tx }
+import ./access
+import ./state { Regular, Slot, State }
+
+export mutation start(edit db: State, edit tx: Tx, shift_id: Text, member_id: Text) {
+  (caller, now) = (access.acting(tx), db.wall_time(tx.now))
+  shift = access.shift(db, caller, shift_id)
+  if access.membership(db, caller, member_id).has_left {
+    fail calls.invalid("They've left the co-op.")
+  }
+
+  if shift.called_off_on is not none { fail calls.invalid("This shift has been called off.") }
+  if shift.slot.has_started(now) { fail calls.invalid("This shift has already started.") }
+  if db.seat(shift_id, member_id) is none { fail calls.invalid("Sign up for this shift first.") }
+  if db.regulars.has(member_id) {
+    fail calls.invalid("A member has one regular shift at most. End the other one first.")
+  }
+
+  series = state.series_of(shift.plan.title, shift.slot)
+  if db.regulars.count_by(it => it.series, series) >= shift.plan.places - shift.plan.kept {
+    fail calls.invalid("This slot already has as many regulars as the shift has open places.")
+  }
+
+  last = db.regulars.all_with_key(it => it.series, series).values().map(it => it.seniority).max()
+  regular = Regular { title: shift.plan.title, first: shift.slot, seniority: (last else 0) + 1 }
+  db.regulars.insert(member_id, regular)
+}
+
+// A regular shift as it was shown to whoever ends it.
+pub data Habit { member_id: Text, title: Text, first: Slot }
+
+pub fn habit_of(member_id: Str, regular: Regular) -> Habit {
+  Habit { member_id, title: regular.title, first: regular.first }
+}
+
+export mutation end(edit db: State, edit tx: Tx, seen: Seen<Habit>) {
+  member_id = seen.value.member_id
+  _ = access.membership(db, access.acting(tx), member_id)
+  regular = db.regulars.get(member_id) else return
+  seen.check_unchanged(habit_of(member_id, regular), "The regular shift has changed. Look again.")
+  db.regulars.remove(member_id)
+}
