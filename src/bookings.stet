@@ -4,6 +4,7 @@ import calls { Seen }
 import server/backend { Tx }
 import ../share/days { Day }
 import ./access
+import ./holds
 import ./places { Seeker }
 import ./replay
 import ./standing
@@ -22,6 +23,7 @@ export mutation sign_up(edit db: State, edit tx: Tx, shift_id: Text, member_id: 
   }
 
   db.bookings.insert(tx.new_id(), Booking { member_id, shift_id, place, booked_on: now.day })
+  holds.use_place(edit db, member_id, shift_id)
   place
 }
 

@@ -12,6 +12,7 @@ import ./state { Mark, Place, Slot }
 import ./roster
 import ./attendance { Line }
 import ./bookings
+import ./schedule
 import ./regular_dates { RegularShift }
 import ./regulars { Habit }
 
@@ -47,6 +48,20 @@ pub fn post_produce() -> List<Text> {
   signed_in("admin").send(Server.shifts.post(details, When { ..at(2), weeks: 26 }))
 }
 
+pub fn change_shift(id: Str, change: fn(edit Details)) {
+  coordinator = signed_in("admin")
+  saved = coordinator.send(Server.shifts.details(id))
+  var wanted = copy saved
+  change(edit wanted)
+  _ = coordinator.send(Server.shifts.update(id, Edit.of(saved, wanted)))
+}
+
+// The open places and the kept ones that the schedule shows as free.
+pub fn places_left(shift_id: Str) -> (Int, Int) {
+  places = signed_in("admin").send(Server.schedule.one(shift_id)).places
+  (places.open_left, places.kept_left)
+}
+
 pub data Member { client: TestClient, id: Text }
 
 // Someone who is signed in, and whose first cycle began `days_ago`. With no shifts worked, they owe
@@ -63,6 +78,12 @@ pub fn Member.sign_up(self, shift_id: Str) -> Place {
 
 pub fn Member.record(self) -> Record { @client.send(Server.records.of_member(@id)) }
 
+pub fn Member.cancel(self, shift_id: Str) {
+  upcoming = @record().upcoming
+  booked = upcoming.first_where(it => it.shift.id == shift_id) else panic("they aren't on it")
+  @client.send(Server.bookings.cancel(Seen.of(booked.held)))
+}
+
 pub fn Member.make_regular(self, shift_id: Str) {
   @client.send(Server.regulars.start(shift_id, @id))
 }
@@ -75,6 +96,11 @@ pub fn Member.join(self, shift_id: Str) {
 
 pub fn Member.regular(self) -> RegularShift {
   @record().regular else panic("they aren't a regular")
+}
+
+// Their regular shift's coming dates, as in "Mar 31 held".
+pub fn Member.dates(self) -> List<Text> {
+  @regular().dates.map(it => "{days.brief(it.shift.slot.day)} {it.fate.name}")
 }
 
 pub fn Member.end_regular(self) { @client.send(Server.regulars.end(Seen.of(@regular().habit))) }

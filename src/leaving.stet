@@ -1,5 +1,6 @@
 // What happens to the shift book when someone leaves the co-op, or stops leading a squad.
 import ./clock { WallTime }
+import ./holds
 import ./replay
 import ./state { Booking, Plan, Shift, State }
 
@@ -14,7 +15,7 @@ pub fn leave(edit db: State, id: Str, now: WallTime) {
     give_up(edit db, booking_id, now)
   }
 
-  db.regulars.remove(id)
+  holds.end(edit db, id)
   step_down(edit db, id, now)
 }
 

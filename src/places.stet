@@ -10,7 +10,7 @@ import ./state { Place, Plan, Shift, Slot, State }
 pub data Places { open: Int, kept: Int, open_left: Int, kept_left: Int }
 
 pub fn on_shift(db: State, shift_id: Str, plan: Plan) -> Places {
-  claim result.open_left == plan.places - plan.kept - taken(db, shift_id, :open)
+  claim result.open_left == plan.places - plan.kept - taken(db, shift_id, :open) - held(db, shift_id)
   claim result.kept_left == plan.kept - taken(db, shift_id, :kept)
 
   open_taken = db.bookings.count_by(it => it.open, shift_id)
@@ -23,9 +23,14 @@ pub fn on_shift(db: State, shift_id: Str, plan: Plan) -> Places {
     db.bookings.rows_with(it => it.kept, shift_id).keys(),
     takers(db, shift_id, :kept),
   )
+  open_held = db.regular_dates.count_by(it => it.held_on, shift_id)
+  proof same_items(
+    db.regular_dates.rows_with(it => it.held_on, shift_id).keys(),
+    holders(db, shift_id),
+  )
 
   open = plan.places - plan.kept
-  Places { open, kept: plan.kept, open_left: open - open_taken, kept_left: plan.kept - kept_taken }
+  Places { open, kept: plan.kept, open_left: open - open_taken - open_held, kept_left: plan.kept - kept_taken }
 }
 
 // How many places of one kind are taken on a shift. The store stops counting at 2^50.
@@ -42,12 +47,21 @@ spec fn takers(db: State, shift_id: Str, place: Place) -> [Text] {
   rows.map(row => row.0)
 }
 
+// How many of a shift's open places are held for regulars.
+spec fn held(db: State, shift_id: Str) -> Int { min(holders(db, shift_id).size, 1 << 50) }
+
+spec fn holders(db: State, shift_id: Str) -> [(Text, Text)] {
+  rows = db.regular_dates.entries().filter(((key, date)) => key.1 == shift_id and date.fate == :held)
+  rows.map(row => row.0)
+}
+
 pub type Refusal =
   | called_off
   | started
   | too_early(opens: Day)
   | already_on
   | clash(title: Text)
+  | held_clash(title: Text)
   | full
   | only_kept
   | makeups_booked
@@ -69,10 +83,12 @@ pub fn offer(db: State, seeker: Seeker, shift_id: Str, shift: Shift) -> Offer {
     and shift.slot.day - seeker.now.day <= 56
     and db.seat(shift_id, seeker.id) is none
     and every id: Text { not is_at_work(db, id, seeker.id, shift.slot) }
+    and every id: Text { id == shift_id or not is_held_then(db, id, seeker.id, shift.slot) }
+  spec is_held_for_them = db.regular_dates.row((seeker.id, shift_id))?.fate == :held
   spec is_their_turn =
     seeker.turn is :now or (seeker.turn is :today_only(_) and shift.slot.day == seeker.now.day)
-  spec may_have_kept = is_their_turn and taken(db, shift_id, :kept) < shift.plan.kept
-  spec may_have_open = taken(db, shift_id, :open) < shift.plan.places - shift.plan.kept
+  spec may_have_kept = is_their_turn and not is_held_for_them and taken(db, shift_id, :kept) < shift.plan.kept
+  spec may_have_open = is_held_for_them or taken(db, shift_id, :open) + held(db, shift_id) < shift.plan.places - shift.plan.kept
 
   // The rules say who mustn't get a place. This says that everyone else is offered one.
   claim match result {
@@ -89,6 +105,11 @@ pub fn offer(db: State, seeker: Seeker, shift_id: Str, shift: Shift) -> Offer {
   }
 
   if conflict(db, seeker.id, shift_id, shift.slot) is some(refusal) { return :refused(refusal) }
+  if held_clash(db, seeker.id, shift_id, shift.slot) is some(title) {
+    return :refused(:held_clash(title))
+  }
+
+  if db.holds(shift_id, seeker.id) { return :place(:open) }
   choose(on_shift(db, shift_id, shift.plan), seeker.turn, shift.slot.day == seeker.now.day)
 }
 
@@ -147,6 +168,35 @@ spec fn is_at_work(db: State, booking_id: Text, member_id: Str, slot: Slot) -> B
     and slot.starts < shift.slot.ends
 }
 
+// The title of another shift that has a place held for the member at this time.
+pub fn held_clash(db: State, member_id: Str, shift_id: Str, slot: Slot) -> Text? {
+  claim (result is none)
+    == every id: Text { id == shift_id or not is_held_then(db, id, member_id, slot) }
+
+  for row in db.shifts.all_with_key(it => it.day, slot.day) {
+    invariant every id: Text {
+      if id != shift_id and is_held_then(db, id, member_id, slot) { _rest.rows_left().has(id) }
+    }
+
+    if row.key() == shift_id or not db.holds(row.key(), member_id) { continue }
+    other = row.value()
+    overlaps = other.slot.starts < slot.ends and slot.starts < other.slot.ends
+    if overlaps and other.called_off_on is none { return other.plan.title }
+  }
+
+  none
+}
+
+// Whether the shift with this id has a place held for the member, for some of that time.
+spec fn is_held_then(db: State, shift_id: Text, member_id: Str, slot: Slot) -> Bool {
+  db.regular_dates.row((member_id, shift_id))?.fate == :held
+    and db.shifts.row(shift_id) is some(shift)
+    and shift.called_off_on is none
+    and shift.slot.day == slot.day
+    and shift.slot.starts < slot.ends
+    and slot.starts < shift.slot.ends
+}
+
 // These are read by the member, or by someone who is acting for them.
 pub fn Refusal.message(self) -> Text {
   match self {
@@ -155,6 +205,7 @@ pub fn Refusal.message(self) -> Text {
     :too_early(opens) => "Sign-up opens on {days.short(opens)}."
     :already_on => "Already signed up for this shift."
     :clash(title) => "Already signed up for {title} at that time."
+    :held_clash(title) => "A place is held on {title} at that time. Skip that date first."
     :full => "This shift is full."
     :only_kept => "The places left are kept for members who owe a makeup."
     :makeups_booked => "The places left are kept for members who haven't booked their makeups."

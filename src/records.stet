@@ -81,7 +81,7 @@ fn record(db: State, caller: Caller, id: Str, now: WallTime) -> Record {
       is_own_call_off: booking.canceled_on is none and db.shift_of(booking).called_off_by == id,
     }),
     upcoming: upcoming(db, rows, Stakes(db, id, now.day), now),
-    regular: regular_dates.of_member(db, id),
+    regular: regular_dates.of_member(db, id, now),
     excuses: db.excuses.all().under(id).map(row => excused(db, caller, row.key().1, row.value())),
   }
 }

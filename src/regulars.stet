@@ -2,6 +2,7 @@
 import calls { Seen }
 import server/backend { Tx }
 import ./access
+import ./holds
 import ./state { Regular, Slot, State }
 
 export mutation start(edit db: State, edit tx: Tx, shift_id: Text, member_id: Text) {
@@ -18,7 +19,7 @@ export mutation start(edit db: State, edit tx: Tx, shift_id: Text, member_id: Te
     fail calls.invalid("A member has one regular shift at most. End the other one first.")
   }
 
-  series = state.series_of(shift.plan.title, shift.slot)
+  series = shift.series()
   if db.regulars.count_by(it => it.series, series) >= shift.plan.places - shift.plan.kept {
     fail calls.invalid("This slot already has as many regulars as the shift has open places.")
   }
@@ -26,6 +27,7 @@ export mutation start(edit db: State, edit tx: Tx, shift_id: Text, member_id: Te
   last = db.regulars.all_with_key(it => it.series, series).values().map(it => it.seniority).max()
   regular = Regular { title: shift.plan.title, first: shift.slot, seniority: (last else 0) + 1 }
   db.regulars.insert(member_id, regular)
+  holds.hold_for_member(edit db, member_id, shift_id, now)
 }
 
 // A regular shift as it was shown to whoever ends it.
@@ -40,5 +42,5 @@ export mutation end(edit db: State, edit tx: Tx, seen: Seen<Habit>) {
   _ = access.membership(db, access.acting(tx), member_id)
   regular = db.regulars.get(member_id) else return
   seen.check_unchanged(habit_of(member_id, regular), "The regular shift has changed. Look again.")
-  db.regulars.remove(member_id)
+  holds.end(edit db, member_id)
 }

@@ -281,7 +281,7 @@ fn is_current_if_regular(db: State, member_id: Str) -> Bool {
   not db.regulars.has(member_id) or db.memberships.get(member_id)?.has_left == false
 }
 
-// A shift can be overbooked by adding a booking, or by taking places away.
+// A shift can be overbooked by adding a booking, by holding a place, or by taking places away.
 pub fn places_suffice(before: State, after: State) -> Bool {
   bookings_fit = after.bookings.all_new_values(
     before.bookings,
@@ -296,13 +296,20 @@ pub fn places_suffice(before: State, after: State) -> Bool {
     is_same_size or (fits(after, id, :open) and fits(after, id, :kept))
   })
 
-  bookings_fit and shifts_fit
+  holds_fit = after.regular_dates.all_changes(before.regular_dates, (key, was, now) => {
+    now?.fate != :held or was?.fate == :held or fits(after, key.1, :open)
+  })
+
+  bookings_fit and shifts_fit and holds_fit
 }
 
 fn fits(db: State, shift_id: Str, place: Place) -> Bool {
   plan = db.shifts.get(shift_id)?.plan else return false
   match place {
-    :open => db.bookings.count_by(it => it.open, shift_id) <= plan.places - plan.kept
+    :open => {
+      held = db.regular_dates.count_by(it => it.held_on, shift_id)
+      db.bookings.count_by(it => it.open, shift_id) + held <= plan.places - plan.kept
+    }
     :kept => db.bookings.count_by(it => it.kept, shift_id) <= plan.kept
     :walk_in => true
   }

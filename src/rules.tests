@@ -4,7 +4,7 @@
 import time
 import server/private_rows { Private }
 import server/saved_state
-import ./state { Booking, Excuse, Marking, Membership, Plan, Regular, Shift, Slot }
+import ./state { Booking, Excuse, Marking, Membership, Plan, Regular, RegularDate, Shift, Slot }
 
 // It's noon on day 100.
 const now = Moment.epoch() + 24h * 100 + 12h
@@ -421,4 +421,32 @@ test "only a current member has a regular shift" {
   db.regulars.put("ann", regular())
   left = Membership { number: 101, started: 95, has_left: true }
   expect broken_from(db, "cora", it => it.memberships.put("ann", left)) == rule
+}
+
+fn date(fate: state.Fate = :held) -> RegularDate { RegularDate { job: "produce", fate } }
+
+// Ann and Bo are regulars, and each has a place held on day 129's shift, which has no others open.
+fn with_holds() -> State {
+  var db = sample_state()
+  db.shifts.put("again", shift_on(129))
+  for name in ["ann", "bo"] {
+    db.regulars.put(name, regular())
+    db.regular_dates.put((name, "again"), date())
+  }
+
+  db
+}
+
+test "held places count toward overbooking" {
+  (rule, db) = ("no shift is overbooked", with_holds())
+  expect broken_from(db, "cy", it => it.bookings.put("2", booking("cy", "again"))) == rule
+  expect broken_from(db, "cora", it => {
+    _ = it.shifts.update("again", shift => { shift.plan.kept = 2 })
+  }) == rule
+
+  var open = with_holds()
+  open.regular_dates.remove(("bo", "again"))
+  expect broken_from(open, "cora", it => it.regular_dates.put(("bo", "again"), date())) is none
+  open.bookings.put("2", booking("cy", "again"))
+  expect broken_from(open, "cora", it => it.regular_dates.put(("bo", "again"), date())) == rule
 }

@@ -6,6 +6,7 @@ import server/members { Member }
 import ../share/days
 import ./access
 import ./account
+import ./holds
 import ./places { Places }
 import ./roles { Role }
 import ./state { database, KeptCount, Notes, PlaceCount, Plan, Shift, Slot, State, Title }
@@ -52,6 +53,8 @@ export mutation post(
     ids.push(id)
   }
 
+  now = db.wall_time(tx.now)
+  for id in ids { holds.hold_on_shift(edit db, id, now) }
   ids
 }
 
@@ -128,6 +131,7 @@ export mutation update(
   shift.plan = checked_plan(tx, change.over(details_of(shift.plan)), shift.plan.leader_id)
   check_has_room(places.on_shift(db, id, shift.plan))
   db.shifts.put(id, shift)
+  holds.hold_on_shift(edit db, id, db.wall_time(tx.now))
   details_of(shift.plan)
 }
 

@@ -112,9 +112,11 @@ pub BookingIndexes is store.Indexes<Text, Booking> {
 // of the four weeks, and the start time. It isn't called a slot here, since `Slot` is one shift's.
 pub type Series = (Text, Int, time.TimeOfDay)
 
-pub fn series_of(title: Str, slot: Slot) -> Series {
+fn series_of(title: Str, slot: Slot) -> Series {
   (unicode.name_key(title), slot.day.floor_mod(cycle_days), slot.starts)
 }
+
+pub fn Shift.series(self) -> Series { series_of(@plan.title, @slot) }
 
 // A member's regular shift, with the name and time of the shift that it was made from.
 pub data Regular {
@@ -125,10 +127,51 @@ pub data Regular {
 
 pub fn Regular.series(self) -> Series { series_of(@title, @first) }
 
+pub fn Regular.job(self) -> Text { unicode.name_key(@title) }
+
+// Whether this is the time of their first shift, or a multiple of four weeks on.
+pub fn Regular.falls_on(self, slot: Slot) -> Bool {
+  slot.starts == @first.starts
+    and slot.day >= @first.day
+    and (slot.day - @first.day) % cycle_days == 0
+}
+
+pub fn Regular.matches(self, shift: Shift) -> Bool {
+  shift.slot.day > @first.day
+    and @falls_on(shift.slot)
+    and unicode.name_key(shift.plan.title) == @job()
+}
+
 pub data RegularIndexes { series: store.Index<Series> }
 
 pub RegularIndexes is store.Indexes<Text, Regular> {
   fn add_keys(edit self, _member_id: Text, regular: Regular) { @series.add(regular.series()) }
+}
+
+// What became of one shift for one of its regulars. Only `held` takes up a place, or ever changes.
+pub type Fate =
+  | held
+  | booked
+  | canceled
+  | called_off
+  | full  // It was passed over, since no open place was left.
+  | busy  // It was passed over, since they were on another shift then.
+
+// `job` is that of the regular shift, which the shift may not go on having.
+pub data RegularDate { job: Text, fate: Fate }
+
+// Both have only the dates that are held.
+pub data RegularDateIndexes {
+  held_on: store.Index<Text>,   // by shift
+  held_for: store.Index<Text>,  // by member
+}
+
+pub RegularDateIndexes is store.Indexes<(Text, Text), RegularDate> {
+  fn add_keys(edit self, key: (Text, Text), date: RegularDate) {
+    if date.fate is not :held { return }
+    @held_on.add(key.1)
+    @held_for.add(key.0)
+  }
 }
 
 pub type State {
@@ -141,6 +184,10 @@ pub type State {
   pub shifts: store.Table<Text, Shift, store.InMemory, ShiftIndexes> = store.Table(),
   pub bookings: store.Table<Text, Booking, store.InMemory, BookingIndexes> = store.Table(),
   pub regulars: store.Table<Text, Regular, store.InMemory, RegularIndexes> = store.Table(),
+
+  // By member and shift.
+  pub regular_dates: store.Table<(Text, Text), RegularDate, store.InMemory, RegularDateIndexes> =
+    store.Table(),
 }
 
 pub State is store.Tables
@@ -164,6 +211,11 @@ pub fn State.seat(self, shift_id: Str, member_id: Str) -> (Text, Booking)? {
   @bookings.find(it => it.seat, (shift_id, member_id))
 }
 
+// Whether a place on this shift is held for the member.
+pub fn State.holds(self, shift_id: Str, member_id: Str) -> Bool {
+  @regular_dates.get((member_id, shift_id))?.fate == :held
+}
+
 pub const database = saved_state.Database<State>.new()
 
 // Users sign in with an email address that they've shown is theirs. Their session is in a cookie.
@@ -185,7 +237,7 @@ pub State is saved_state.Stored {
   // nothing is saved. Each with a `proved require` line is also proved of every mutation.
   fn rules(before: State, after: State, edit tx: saved_state.Tx) {
     // A new table won't compile until it's listed here, as a reminder to give it a rule.
-    State { coop: _, names: _, memberships: _, excuses: _, shifts: _, bookings: _, regulars: _ } =
+    State { coop: _, names: _, memberships: _, excuses: _, shifts: _, bookings: _, regulars: _, regular_dates: _ } =
       after
 
     tx.guard_rule(

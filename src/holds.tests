@@ -1,0 +1,160 @@
+import calls { Seen }
+import tasks
+import server/scenarios
+import ./account { signed_in }
+import ./bookings
+import ./helpers { at, change_shift, enrolled, places_left, post, post_produce }
+import ./main { play }
+import ./people
+import ./shifts
+
+with scenarios
+
+const every_fourth_week: List<Text> = [
+  "Mar 3 booked", "Mar 31 held", "Apr 28 held", "May 26 held", "Jun 23 held", "Jul 21 held",
+  "Aug 18 held",
+]
+
+test "places are held every four weeks however far ahead, and count as taken" {
+  play(() => {
+    (produce, ann, bo, cy) = (post_produce(), enrolled("ann"), enrolled("bo"), enrolled("cy"))
+    for member in [ann, bo] { member.join(produce[0]) }
+    expect ann.dates() == every_fourth_week and bo.dates() == every_fourth_week
+    for week, shift in produce {
+      expect places_left(shift) == (if week % 4 == 0 { 0 } else { 2 }, 1)
+    }
+
+    expect cy.sign_up(produce[4]) fails e
+      and e.message == "The places left are kept for members who owe a makeup."
+    expect change_shift(produce[12], it => { it.places = 2 }) fails e
+      and e.message == "There have to be enough open places for the 2 already taken."
+  })
+}
+
+test "a shift is held as it's posted or renamed to match, for the longest regular first" {
+  play(() => {
+    (cora, produce) = (signed_in("admin"), post_produce())
+    (one, other) = (enrolled("one"), enrolled("other"))
+    (ann, bo) = if each(true, false) { (one, other) } else { (other, one) }
+    for member in [ann, bo] { member.join(produce[0]) }
+
+    _ = post(cora, "produce", at(198), places: 2, kept: 1)
+    misspelled = post(cora, "Prodce", at(226), places: 3, kept: 1)
+    early = post(cora, "Produce", at(254, hour: 17), places: 3, kept: 1)
+    expect ann.dates()[7..] == ["Sep 15 held"] and bo.dates()[7..] == ["Sep 15 full"]
+    expect places_left(misspelled) == (2, 1) and places_left(early) == (2, 1)
+
+    change_shift(misspelled, it => { it.title = "Produce" })
+    expect ann.dates()[8..] == ["Oct 13 held"] and bo.dates()[8..] == ["Oct 13 held"]
+  })
+}
+
+test "a regular who ends and starts again goes behind the others" {
+  play(() => {
+    (produce, ann, bo) = (post_produce(), enrolled("ann"), enrolled("bo"))
+    for member in [ann, bo] { member.join(produce[0]) }
+    ann.end_regular()
+    expect places_left(produce[4]) == (1, 1)
+    ann.make_regular(produce[0])
+    _ = post(signed_in("admin"), "Produce", at(198), places: 1)
+    expect ann.dates() == every_fourth_week + ["Sep 15 full"]
+    expect bo.dates() == every_fourth_week + ["Sep 15 held"]
+  })
+}
+
+test "a held place stays through a rename, and a date that was passed over stays so" {
+  play(() => {
+    (produce, ann, bo) = (post_produce(), enrolled("ann"), enrolled("bo"))
+    change_shift(produce[4], it => { it.places = 2 })
+    for member in [ann, bo] { member.join(produce[0]) }
+    change_shift(produce[4], it => { it.places = 3 })
+    for title in ["Stocktaking", "Produce"] {
+      for shift in [produce[0], produce[4]] {
+        change_shift(shift, it => { it.title = title })
+      }
+
+      expect ann.dates() == every_fourth_week and bo.dates()[1] == "Mar 31 full"
+      expect places_left(produce[4]) == (1, 1)
+    }
+  })
+}
+
+test "nothing is held on an earlier shift, or on one that the member is on or has canceled" {
+  play(() => {
+    (cora, ann) = (signed_in("admin"), enrolled("ann"))
+    [earlier, first, later] =
+      [0, 28, 56].map(days_on => post(cora, "Produce", at(days_on))) else panic("there are three")
+    _ = ann.sign_up(later)
+    has_canceled = each(false, true)
+    if has_canceled { ann.cancel(later) }
+    ann.join(first)
+    expect ann.dates()
+      == ["Mar 29 booked", if has_canceled { "Apr 26 canceled" } else { "Apr 26 booked" }]
+    expect places_left(earlier) == (4, 0) and places_left(later).0 == 3 + Int(has_canceled)
+  })
+}
+
+test "a shift that's posted twice is held once, and again if it replaces one that was called off" {
+  play(() => {
+    (cora, produce, ann) = (signed_in("admin"), post_produce(), enrolled("ann"))
+    ann.join(produce[0])
+    expect places_left(post(cora, "Produce", at(30))) == (4, 0)
+    cora.send(Server.shifts.call_off(produce[8]))
+    expect places_left(post(cora, "Produce", at(58))) == (3, 0)
+    expect ann.dates()[1..5] == ["Mar 31 held", "Mar 31 busy", "Apr 28 called_off", "Apr 28 held"]
+  })
+}
+
+test "a held date stops a sign-up that overlaps it, unless it's called off" {
+  play(() => {
+    (cora, produce, ann) = (signed_in("admin"), post_produce(), enrolled("ann"))
+    ann.join(produce[0])
+    expect ann.sign_up(post(cora, "Bulk", at(30, hour: each(16, 20)))) == :open
+    dairy = post(cora, "Dairy", at(30, hour: 18))
+    expect each(ann.client, cora).send(Server.bookings.sign_up(dairy, ann.id)) fails e
+      and e.message == "A place is held on Produce at that time. Skip that date first."
+    cora.send(Server.shifts.call_off(produce[4]))
+    expect ann.sign_up(dairy) == :open
+  })
+}
+
+test "booking early uses the held place, even on a full shift or in line for a kept one" {
+  play(() => {
+    (produce, ann, bo) = (post_produce(), enrolled("ann", days_ago: each(0, 70)), enrolled("bo"))
+    for member in [ann, bo] { member.join(produce[0]) }
+    expect each(ann.client, signed_in("admin")).send(Server.bookings.sign_up(produce[4], ann.id))
+      == :open
+    expect places_left(produce[4]) == (0, 1) and ann.dates()[1] == "Mar 31 booked"
+    expect ann.sign_up(produce[8]) fails e and e.message == "Sign-up opens on Wed, Mar 3."
+
+    ann.cancel(produce[4])
+    expect places_left(produce[4]) == (1, 1) and ann.dates()[1] == "Mar 31 canceled"
+    expect places_left(post(signed_in("admin"), "Produce", at(30))) == (4, 0)
+  })
+}
+
+test "leaving frees every held date" {
+  play(() => {
+    (produce, ann) = (post_produce(), enrolled("ann"))
+    ann.join(produce[0])
+    signed_in("admin").send(Server.people.set_disabled(ann.id, true))
+    expect produce.all(shift => places_left(shift) == (2, 1))
+  })
+}
+
+test "a new regular and another member race for the last place, and exactly one has it" {
+  play(() => {
+    (produce, ann, bo) = (post_produce(), enrolled("ann"), enrolled("bo"))
+    change_shift(produce[4], it => { it.places = 2 })
+    _ = ann.sign_up(produce[0])
+    simulate(only: [], () => {
+      (_, reply) = tasks.all(
+        () => ann.make_regular(produce[0]),
+        () => bo.client.post_call(Server.bookings.sign_up(produce[4], bo.id)),
+      )
+
+      expect ann.dates()[1] == if reply.status() == 200 { "Mar 31 full" } else { "Mar 31 held" }
+      expect places_left(produce[4]) == (0, 1)
+    })
+  })
+}
