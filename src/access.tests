@@ -106,10 +106,13 @@ fn set_up_users(name: Str) -> Customer {
   expect signed_out.post("/_calls/sign_out", "").status() == 204
   (leader, leaver) =
     (enrolled("leader-{name}", role: :leader), enrolled("left-{name}", role: :coordinator))
-  produce = post(admin, "Produce", at(1), leader_id: leader.id)
+  job = "Produce for {name}"
+  produce = post(admin, job, at(1), leader_id: leader.id)
   member.join(produce)
   member.end_regular()
   member.make_regular(produce)
+  member.skip(post(admin, job, at(29)))
+  _ = post(admin, job, at(57))
   _ = member.sign_up(post(admin, "Dairy", at(2)))
   member.client.send(Server.bookings.cancel(Seen.of(member.record().upcoming[1].held)))
   past = post(admin, "Bulk", at(-1), leader_id: leader.id)

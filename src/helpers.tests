@@ -103,6 +103,8 @@ pub fn Member.dates(self) -> List<Text> {
   @regular().dates.map(it => "{days.brief(it.shift.slot.day)} {it.fate.name}")
 }
 
+pub fn Member.skip(self, shift_id: Str) { @client.send(Server.regulars.skip(shift_id, @id)) }
+
 pub fn Member.end_regular(self) { @client.send(Server.regulars.end(Seen.of(@regular().habit))) }
 
 pub fn sheet_of(marker: TestClient, shift_id: Str) -> List<Line> {
@@ -121,4 +123,5 @@ pub fn try_the_office(outsider: TestClient, member_id: Str, days_ago: Int = 0) {
   _ = outsider.post_call(Server.roster.move_start(member_id, Edit.of(date(-days_ago), date(1))))
   first = Slot { day: day(2), starts: at(2).starts, ends: at(2).ends }
   _ = outsider.post_call(Server.regulars.end(Seen.of(Habit { member_id, title: "Produce", first })))
+  _ = outsider.post_call(Server.regulars.skip("no-such-shift", member_id))
 }

@@ -36,8 +36,11 @@ fn fate_of(db: State, member_id: Str, regular: Regular, shift_id: Str, shift: Sh
   if db.seat(shift_id, member_id) is not none { return :booked }
 
   // Someone who gave up this date isn't put back on it by a second shift in the same slot.
-  same_date = shifts_on(db, member_id, regular, shift.slot.day)
-  if same_date.any(id => has_canceled(db, member_id, id)) { return :canceled }
+  for id in shifts_on(db, member_id, regular, shift.slot.day) {
+    if db.seat(id, member_id) is not none { continue }
+    if db.regular_dates.get((member_id, id))?.fate == :skipped { return :skipped }
+    if replay.bookings_of(db, member_id).any(row => row.1.shift_id == id) { return :canceled }
+  }
 
   if places.clash(db, member_id, shift.slot) is not none
       or places.held_clash(db, member_id, shift_id, shift.slot) is not none {
@@ -45,11 +48,6 @@ fn fate_of(db: State, member_id: Str, regular: Regular, shift_id: Str, shift: Sh
   }
 
   if places.on_shift(db, shift_id, shift.plan).open_left > 0 { :held } else { :full }
-}
-
-fn has_canceled(db: State, member_id: Str, shift_id: Str) -> Bool {
-  db.seat(shift_id, member_id) is none
-    and replay.bookings_of(db, member_id).any(row => row.1.shift_id == shift_id)
 }
 
 // The ids of the shifts that are this regular's on one day. There's seldom more than one.
@@ -79,6 +77,6 @@ pub fn use_place(edit db: State, member_id: Str, shift_id: Str) {
   if db.holds(shift_id, member_id) { free(edit db, member_id, shift_id, :booked) }
 }
 
-fn free(edit db: State, member_id: Str, shift_id: Str, fate: Fate) {
+pub fn free(edit db: State, member_id: Str, shift_id: Str, fate: Fate) {
   _ = db.regular_dates.update((member_id, shift_id), date => { date.fate = fate })
 }

@@ -7,6 +7,7 @@ import ./helpers { at, change_shift, enrolled, places_left, post, post_produce }
 import ./main { play }
 import ./people
 import ./shifts
+import ./regulars
 
 with scenarios
 
@@ -130,6 +131,55 @@ test "booking early uses the held place, even on a full shift or in line for a k
     ann.cancel(produce[4])
     expect places_left(produce[4]) == (1, 1) and ann.dates()[1] == "Mar 31 canceled"
     expect places_left(post(signed_in("admin"), "Produce", at(30))) == (4, 0)
+  })
+}
+
+test "a skipped date goes back on the schedule, and its member may sign up as anyone may" {
+  play(() => {
+    (produce, ann, bo) = (post_produce(), enrolled("ann"), enrolled("bo"))
+    for member in [ann, bo] { member.join(produce[0]) }
+    skipping = Server.regulars.skip(produce[4], ann.id)
+    expect bo.client.send(skipping) fails e and e.kind is :not_found
+    for _ in 0..2 { each(ann.client, signed_in("admin")).send(skipping) }
+    expect places_left(produce[4]) == (1, 1)
+    expect ann.dates()[1..3] == ["Mar 31 skipped", "Apr 28 held"]
+
+    expect ann.sign_up(produce[4]) == :open and ann.dates()[1] == "Mar 31 booked"
+    expect ann.skip(produce[4]) fails e
+      and e.message == "That date has been booked. To give it up, cancel the booking."
+    expect ann.skip(produce[5]) fails e and e.message == "No place is held on that date."
+  })
+}
+
+test "a skipped date isn't held again by a rename, a second shift or a fresh start" {
+  play(() => {
+    (cora, produce, ann) = (signed_in("admin"), post_produce(), enrolled("ann"))
+    ann.join(produce[0])
+    ann.skip(produce[4])
+    for title in ["Stocktaking", "Produce"] {
+      change_shift(produce[4], it => { it.title = title })
+    }
+
+    ann.end_regular()
+    ann.make_regular(produce[0])
+    expect places_left(produce[4]) == (2, 1)
+
+    cora.send(Server.shifts.call_off(produce[4]))
+    expect places_left(post(cora, "Produce", at(30))) == (4, 0)
+    expect ann.dates()[1..4] == ["Mar 31 called_off", "Mar 31 skipped", "Apr 28 held"]
+  })
+}
+
+test "a new regular shift owes nothing to the dates of an old one" {
+  play(() => {
+    (cora, produce, ann) = (signed_in("admin"), post_produce(), enrolled("ann"))
+    dairy = [2, 30].map(days_on => post(cora, "Dairy", at(days_on)))
+    ann.join(produce[0])
+    ann.skip(produce[4])
+    ann.end_regular()
+    ann.cancel(produce[0])
+    ann.join(dairy[0])
+    expect ann.dates() == ["Mar 3 booked", "Mar 31 held"]
   })
 }
 

@@ -1,4 +1,5 @@
-// Starting and ending a regular shift. Members do it themselves, or a coordinator does it for them.
+// Starting a regular shift, skipping a date, and ending it. Members do it themselves, or a
+// coordinator does it for them.
 import calls { Seen }
 import server/backend { Tx }
 import ./access
@@ -28,6 +29,19 @@ export mutation start(edit db: State, edit tx: Tx, shift_id: Text, member_id: Te
   regular = Regular { title: shift.plan.title, first: shift.slot, seniority: (last else 0) + 1 }
   db.regulars.insert(member_id, regular)
   holds.hold_for_member(edit db, member_id, shift_id, now)
+}
+
+export mutation skip(edit db: State, edit tx: Tx, shift_id: Text, member_id: Text) {
+  _ = access.membership(db, access.acting(tx), member_id)
+  match db.regular_dates.get((member_id, shift_id))?.fate {
+    some(:held) => holds.free(edit db, member_id, shift_id, :skipped)
+
+    // A page can stay open until the date is booked, and canceling may need a warning.
+    _ if db.seat(shift_id, member_id) is not none =>
+      fail calls.invalid("That date has been booked. To give it up, cancel the booking.")
+    some(:skipped) => {}
+    else => fail calls.invalid("No place is held on that date.")
+  }
 }
 
 // A regular shift as it was shown to whoever ends it.

@@ -281,6 +281,37 @@ fn is_current_if_regular(db: State, member_id: Str) -> Bool {
   not db.regulars.has(member_id) or db.memberships.get(member_id)?.has_left == false
 }
 
+pub fn holds_go_to_regulars(before: State, after: State, tx: Tx) -> Bool {
+  after.regular_dates.all_changes(before.regular_dates, (key, was, now) => {
+    if was is not none or now?.fate != :held { return true }
+    regular = after.regulars.get(key.0) else return false
+    shift = after.shifts.get(key.1) else return false
+    regular.matches(shift) and is_to_come(shift, before.wall_time(tx.now))
+  })
+}
+
+// A held place counts toward overbooking, so nobody else can have it unless this lets it go.
+pub fn holds_are_freed_for_a_reason(before: State, after: State, tx: Tx) -> Bool {
+  after.regular_dates.all_changes(before.regular_dates, (key, was, now) => {
+    if was?.fate != :held { return true }
+
+    (member_id, shift_id) = key
+    fate = now?.fate
+      else return is_by_member_or_coordinator(tx, member_id) and not after.regulars.has(member_id)
+
+    match fate {
+      :held => true
+      :booked => after.seat(shift_id, member_id)?.1.place == :open
+      :skipped => is_by_member_or_coordinator(tx, member_id)
+      :canceled | :called_off | :full | :busy => false
+    }
+  })
+}
+
+pub fn decided_dates_stay(before: State, after: State) -> Bool {
+  after.regular_dates.all_old_rows(before.regular_dates, date => date.fate is :held)
+}
+
 // A shift can be overbooked by adding a booking, by holding a place, or by taking places away.
 pub fn places_suffice(before: State, after: State) -> Bool {
   bookings_fit = after.bookings.all_new_values(

@@ -437,6 +437,8 @@ fn with_holds() -> State {
   db
 }
 
+const anns_date: (Text, Text) = ("ann", "again")
+
 test "held places count toward overbooking" {
   (rule, db) = ("no shift is overbooked", with_holds())
   expect broken_from(db, "cy", it => it.bookings.put("2", booking("cy", "again"))) == rule
@@ -449,4 +451,58 @@ test "held places count toward overbooking" {
   expect broken_from(open, "cora", it => it.regular_dates.put(("bo", "again"), date())) is none
   open.bookings.put("2", booking("cy", "again"))
   expect broken_from(open, "cora", it => it.regular_dates.put(("bo", "again"), date())) == rule
+}
+
+test "a place is only held for a regular, on a matching shift that's still to come" {
+  rule = "a place is only held for a regular, on a matching shift that's still to come"
+  var db = with_holds()
+  db.shifts.put("later", shift_on(157))
+  expect broken_from(db, "cora", it => it.regular_dates.put(("ann", "later"), date())) is none
+  expect broken_from(db, "cora", it => it.regular_dates.put(("cy", "later"), date())) == rule
+
+  db.shifts.put(
+    "later",
+    each(
+      shift_on(101),
+      shift_on(143),
+      shift_on(157, hour: 10),
+      Shift { ..shift_on(157), plan: Plan { ..shift_on(157).plan, title: "Dairy" } },
+      Shift { ..shift_on(157), called_off_on: 99 },
+    ),
+  )
+  expect broken_from(db, "cora", it => it.regular_dates.put(("ann", "later"), date())) == rule
+}
+
+const no_reason = "a held place is only freed for a reason"
+
+test "only its member or a coordinator skips a held date, or frees it by ending the regular shift" {
+  db = with_holds()
+  (user, expected) =
+    each(("ann", none), ("cora", none), ("bo", some(no_reason)), ("", some(no_reason)))
+  expect broken_from(db, user, it => it.regular_dates.put(anns_date, date(:skipped))) == expected
+  expect broken_from(db, user, it => it.regular_dates.remove(anns_date)) == no_reason
+  expect broken_from(db, each("ann", "cora"), it => {
+    it.regulars.remove("ann")
+    it.regular_dates.remove(anns_date)
+  }) is none
+}
+
+test "a held date is only marked as booked once its member has the place" {
+  db = with_holds()
+  fate = each(state.Fate.booked, :canceled, :called_off, :full, :busy)
+  expect broken_from(db, "cora", it => it.regular_dates.put(anns_date, date(fate))) == no_reason
+
+  name = each("ann", "cy")
+  expect broken_from(db, "cora", it => {
+    it.regular_dates.put(anns_date, date(:booked))
+    it.bookings.put("2", booking(name, "again"))
+  }) == if name == "ann" { none } else { no_reason }
+}
+
+test "a date that isn't held is never held again" {
+  rule = "a date that isn't held is never held again"
+  var db = with_holds()
+  db.regular_dates.put(anns_date, date(each(:booked, :skipped, :canceled, :full, :busy)))
+  expect broken_from(db, "cora", it => it.regular_dates.put(anns_date, date())) == rule
+  expect broken_from(db, "cora", it => it.regular_dates.remove(anns_date)) == rule
 }

@@ -152,6 +152,7 @@ pub RegularIndexes is store.Indexes<Text, Regular> {
 pub type Fate =
   | held
   | booked
+  | skipped
   | canceled
   | called_off
   | full  // It was passed over, since no open place was left.
@@ -378,6 +379,24 @@ pub State is saved_state.Stored {
       rules.regulars_are_members(before, after),
     )
     proved require kept_regulars_current
+
+    kept_holds = tx.keeps_rule(
+      "a place is only held for a regular, on a matching shift that's still to come",
+      rules.holds_go_to_regulars(before, after, tx),
+    )
+    proved require kept_holds
+
+    kept_held = tx.keeps_rule(
+      "a held place is only freed for a reason",
+      rules.holds_are_freed_for_a_reason(before, after, tx),
+    )
+    proved require kept_held
+
+    kept_decided = tx.keeps_rule(
+      "a date that isn't held is never held again",
+      rules.decided_dates_stay(before, after),
+    )
+    proved require kept_decided
   }
 
   // A new release also tests this on the rows that it starts with.
