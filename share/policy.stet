@@ -8,3 +8,6 @@ pub const grace_days = 14
 
 // How far ahead a shift can be booked, which limits how long one booking puts off a suspension.
 pub const booking_days = 56
+
+// How long before a shift the app books the places that are held on it for regulars.
+pub const notice_days = 14

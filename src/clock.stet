@@ -11,6 +11,11 @@ pub fn wall_time(zone_name: Str, now: Moment) -> WallTime {
   WallTime { day: days.from_date(local.date), time: local.time }
 }
 
+pub fn start_of_day(zone_name: Str, day: Day) -> Moment {
+  zone = tzdata.load(zone_name) else panic("a zone is checked before it's saved")
+  zone.start_of_day(days.to_date(day))
+}
+
 test "it's still the day before in Los Angeles" {
   early = days.to_date(20_878).start_of_day() + 3h
   expect wall_time("UTC", early).day == 20_878

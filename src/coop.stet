@@ -2,6 +2,7 @@
 import calls { Edit }
 import tzdata
 import server/backend { Staff }
+import ./holds
 import ./state { Coop, State, Title }
 
 pub data Details { name: Title, zone: Text? }
@@ -17,6 +18,8 @@ export mutation update(_: Staff, edit db: State, change: Edit<Details>) -> Detai
   zone = wanted.zone else ""
   if tzdata.load(zone) is none { fail calls.invalid("Choose a time zone from the list.") }
 
+  is_new_zone = zone != db.coop.zone
   db.coop = Coop { name: wanted.name, zone }
+  if is_new_zone { holds.follow_zone(edit db) }
   details_of(db.coop)
 }

@@ -23,6 +23,13 @@ pub fn date(days_on: Int) -> time.Date {
 
 pub fn day(days_on: Int) -> Day { days.from_date(date(days_on)) }
 
+// Sets the clock to a time of that day in UTC, and gives the app a moment to catch up.
+pub fn go_to(days_on: Int, time_of_day: Duration = 9h) {
+  wanted = date(days_on).start_of_day() + time_of_day
+  scenarios.move_clock(Duration.from_ms(wanted.ms() - scenarios.checkpoint().at))
+  scenarios.wait(5s)
+}
+
 // A shift's time, which lasts two hours.
 pub fn at(days_on: Int, hour: time.Hour = 18) -> When {
   starts = time.TimeOfDay { hour, minute: 0, second: 0, ms: 0 }
@@ -77,6 +84,11 @@ pub fn Member.sign_up(self, shift_id: Str) -> Place {
 }
 
 pub fn Member.record(self) -> Record { @client.send(Server.records.of_member(@id)) }
+
+// The day that their newest booking is dated.
+pub fn Member.last_booked_on(self) -> Day? {
+  @record().entries.first_where(entry => entry.events.any(it => it is :booked(_)))?.day
+}
 
 pub fn Member.cancel(self, shift_id: Str) {
   upcoming = @record().upcoming

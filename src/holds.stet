@@ -1,5 +1,6 @@
 // Holding places for regulars. Each shift is decided once for each of its regulars, and the answer
 // is saved, so a date that wasn't held, or has been freed, never comes back by itself.
+import ../share/policy { notice_days }
 import ./clock { WallTime }
 import ./places
 import ./replay
@@ -28,7 +29,24 @@ fn decide(edit db: State, member_id: Str, regular: Regular, shift_id: Str, now: 
   if shift.slot.has_started(now) or db.regular_dates.has((member_id, shift_id)) { return }
 
   fate = fate_of(db, member_id, regular, shift_id, shift)
-  db.regular_dates.insert((member_id, shift_id), RegularDate { job: regular.job(), fate })
+  date = RegularDate { job: regular.job(), fate, due: due_time(db, shift) }
+  db.regular_dates.insert((member_id, shift_id), date)
+}
+
+fn due_time(db: State, shift: Shift) -> Moment {
+  clock.start_of_day(db.coop.zone, shift.slot.day - notice_days)
+}
+
+pub fn set_due(edit db: State, member_id: Str, shift_id: Str) {
+  due = due_time(db, db.shifts.get(shift_id) else panic("a shift is never erased"))
+  _ = db.regular_dates.update((member_id, shift_id), date => { date.due = due })
+}
+
+// Call this when the co-op's zone has changed, since its days then begin at other times.
+pub fn follow_zone(edit db: State) {
+  for (member_id, shift_id) in db.regular_dates.all_by(it => it.held_on).keys() {
+    set_due(edit db, member_id, shift_id)
+  }
 }
 
 fn fate_of(db: State, member_id: Str, regular: Regular, shift_id: Str, shift: Shift) -> Fate {

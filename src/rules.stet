@@ -2,6 +2,7 @@
 import server/saved_state { Tx }
 import ./clock { WallTime }
 import ./makeup_line
+import ./places
 import ./replay
 import ./roles { Role }
 import ./standing
@@ -124,8 +125,23 @@ pub fn members_book_for_themselves(before: State, after: State, tx: Tx) -> Bool 
       none => now.place is :walk_in and not now.marks.is_empty()
     }
 
-    is_only_a_mark or is_by_member_or_coordinator(tx, now.member_id)
+    is_only_a_mark
+      or is_by_member_or_coordinator(tx, now.member_id)
+      or (old_booking is none and is_booked_by_the_app(before, tx, now))
   })
+}
+
+fn is_booked_by_the_app(before: State, tx: Tx, booking: Booking) -> Bool {
+  shift = before.shifts.get(booking.shift_id) else return false
+  is_due(before, tx, shift)
+    and before.holds(booking.shift_id, booking.member_id)
+    and not before.is_excused(booking.member_id, shift.slot.day)
+    and (booking.place, booking.canceled_on) == (:open, none)
+}
+
+// Whether this change is the app's own, and comes at most two weeks before the shift.
+fn is_due(db: State, tx: Tx, shift: Shift) -> Bool {
+  tx.user_id == "" and shift.slot.day - db.wall_time(tx.now).day <= 14
 }
 
 pub fn sign_ups_are_in_time(before: State, after: State, tx: Tx) -> Bool {
@@ -299,11 +315,16 @@ pub fn holds_are_freed_for_a_reason(before: State, after: State, tx: Tx) -> Bool
     fate = now?.fate
       else return is_by_member_or_coordinator(tx, member_id) and not after.regulars.has(member_id)
 
+    shift = before.shifts.get(shift_id) else return false
     match fate {
       :held => true
       :booked => after.seat(shift_id, member_id)?.1.place == :open
       :skipped => is_by_member_or_coordinator(tx, member_id)
-      :canceled | :called_off | :full | :busy => false
+      :excused => is_due(before, tx, shift) and before.is_excused(member_id, shift.slot.day)
+      :called_off => shift.called_off_on is not none
+      :too_late => shift.slot.has_started(before.wall_time(tx.now))
+      :busy => places.conflict(before, member_id, shift_id, shift.slot) is not none
+      :canceled | :full => false
     }
   })
 }

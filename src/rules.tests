@@ -243,14 +243,17 @@ test "a booking is never backdated, moved or erased" {
   })) == rule
 }
 
+const own_bookings =
+  "only its member or a coordinator signs up or cancels, unless the app books a date that's due"
+
 test "only its member or a coordinator signs up or cancels" {
-  rule = "only its member or a coordinator signs up or cancels"
+  rule = own_bookings
   expect is_allowed(each("bo", "cora"), db => db.bookings.put("2", booking("bo")))
-  expect broken_by(each("ann", "lee"), db => db.bookings.put("2", booking("bo"))) == rule
+  expect broken_by(each("ann", "lee", ""), db => db.bookings.put("2", booking("bo"))) == rule
 
   canceled = Booking { ..booking("ann"), canceled_on: 100 }
   expect is_allowed(each("ann", "cora"), db => db.bookings.put("ann-next", canceled))
-  expect broken_by(each("bo", "lee"), db => db.bookings.put("ann-next", canceled)) == rule
+  expect broken_by(each("bo", "lee", ""), db => db.bookings.put("ann-next", canceled)) == rule
 }
 
 test "a place is only booked in the eight weeks before a shift that's still on" {
@@ -423,7 +426,7 @@ test "only a current member has a regular shift" {
   expect broken_from(db, "cora", it => it.memberships.put("ann", left)) == rule
 }
 
-fn date(fate: state.Fate = :held) -> RegularDate { RegularDate { job: "produce", fate } }
+fn date(fate: state.Fate = :held) -> RegularDate { RegularDate { job: "produce", fate, due: now } }
 
 // Ann and Bo are regulars, and each has a place held on day 129's shift, which has no others open.
 fn with_holds() -> State {
@@ -489,8 +492,9 @@ test "only its member or a coordinator skips a held date, or frees it by ending 
 
 test "a held date is only marked as booked once its member has the place" {
   db = with_holds()
-  fate = each(state.Fate.booked, :canceled, :called_off, :full, :busy)
-  expect broken_from(db, "cora", it => it.regular_dates.put(anns_date, date(fate))) == no_reason
+  fate = each(state.Fate.booked, :canceled, :called_off, :full, :busy, :excused, :too_late)
+  expect broken_from(db, each("cora", ""), it => it.regular_dates.put(anns_date, date(fate)))
+    == no_reason
 
   name = each("ann", "cy")
   expect broken_from(db, "cora", it => {
@@ -505,4 +509,21 @@ test "a date that isn't held is never held again" {
   db.regular_dates.put(anns_date, date(each(:booked, :skipped, :canceled, :full, :busy)))
   expect broken_from(db, "cora", it => it.regular_dates.put(anns_date, date())) == rule
   expect broken_from(db, "cora", it => it.regular_dates.remove(anns_date)) == rule
+}
+
+// Ann started on day 95, so days 114 and 115 are in her first cycle.
+test "the app books a held date, or frees it for an excuse, at most two weeks ahead" {
+  (user, day, is_excused) = (each("", "lee"), each(114, 115), each(false, true))
+  var db = with_holds()
+  db.shifts.put("again", shift_on(day))
+  if is_excused { db.excuses.put(("ann", 0), excuse("ann")) }
+  is_due = user == "" and day == 114
+
+  expect broken_from(db, user, it => {
+    it.regular_dates.put(anns_date, date(:booked))
+    it.bookings.put("2", booking("ann", "again"))
+  }) == if is_due and not is_excused { none } else { own_bookings }
+
+  expect broken_from(db, user, it => it.regular_dates.put(anns_date, date(:excused)))
+    == if is_due and is_excused { none } else { no_reason }
 }

@@ -155,16 +155,22 @@ pub type Fate =
   | skipped
   | canceled
   | called_off
-  | full  // It was passed over, since no open place was left.
-  | busy  // It was passed over, since they were on another shift then.
+  | full      // It was passed over, since no open place was left.
+  | busy      // It was passed over, since they were on another shift then.
+  | excused   // It was freed when it fell due, since its cycle was excused.
+  | too_late  // The shift had started before the app could book it.
 
-// `job` is that of the regular shift, which the shift may not go on having.
-pub data RegularDate { job: Text, fate: Fate }
+pub data RegularDate {
+  job: Text,  // This is the regular shift's, which the shift may not go on having.
+  fate: Fate,
+  due: Moment,  // When the app books it, if it's still held then.
+}
 
-// Both have only the dates that are held.
+// These have only the dates that are held.
 pub data RegularDateIndexes {
   held_on: store.Index<Text>,   // by shift
   held_for: store.Index<Text>,  // by member
+  due: store.Due,
 }
 
 pub RegularDateIndexes is store.Indexes<(Text, Text), RegularDate> {
@@ -172,6 +178,7 @@ pub RegularDateIndexes is store.Indexes<(Text, Text), RegularDate> {
     if date.fate is not :held { return }
     @held_on.add(key.1)
     @held_for.add(key.0)
+    @due.add(date.due)
   }
 }
 
@@ -215,6 +222,12 @@ pub fn State.seat(self, shift_id: Str, member_id: Str) -> (Text, Booking)? {
 // Whether a place on this shift is held for the member.
 pub fn State.holds(self, shift_id: Str, member_id: Str) -> Bool {
   @regular_dates.get((member_id, shift_id))?.fate == :held
+}
+
+// Whether this day is in one of the member's cycles that's excused.
+pub fn State.is_excused(self, member_id: Str, day: Day) -> Bool {
+  started = @memberships.get(member_id)?.started else return false
+  started <= day and @excuses.has((member_id, (day - started) / cycle_days))
 }
 
 pub const database = saved_state.Database<State>.new()
@@ -301,7 +314,7 @@ pub State is saved_state.Stored {
     proved require kept_dates
 
     kept_own_bookings = tx.keeps_rule(
-      "only its member or a coordinator signs up or cancels",
+      "only its member or a coordinator signs up or cancels, unless the app books a date that's due",
       rules.members_book_for_themselves(before, after, tx),
     )
     proved require kept_own_bookings

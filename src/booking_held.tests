@@ -1,0 +1,166 @@
+import calls { Edit }
+import tasks
+import server/saved_state
+import server/scenarios { becomes_true, kill, move_clock, start, wait }
+import ./account { signed_in }
+import ./attendance
+import ./coop
+import ./excuses
+import ./helpers {
+  Member, at, change_shift, day, enrolled, go_to, places_left, post, post_produce, sheet_of,
+}
+import ./main { play }
+import ./regulars
+import ./timeline
+import ./bookings
+
+with scenarios
+
+fn crew(shift_id: Str) -> List<Text> { sheet_of(signed_in("admin"), shift_id).map(it => it.name) }
+
+fn set_zone(zone: Str) {
+  cora = signed_in("admin")
+  saved = cora.send(Server.coop.details())
+  _ = cora.send(Server.coop.update(Edit.of(saved, coop.Details { ..saved, zone })))
+}
+
+// New York's summer time begins on March 14, between the joining and the booking.
+test "a date is booked as the co-op's day begins, even if its zone was set after it was held" {
+  play(() => {
+    (produce, ann) = (post_produce(), enrolled("ann"))
+    (zone, midnight) = each(("UTC", 0h), ("America/New_York", 4h), ("Pacific/Auckland", -13h))
+    is_set_first = each(true, false)
+    if is_set_first { set_zone(zone) }
+    ann.join(produce[0])
+    if not is_set_first { set_zone(zone) }
+
+    go_to(16, midnight - 20s)
+    expect crew(produce[4]) == []
+    wait(1m)
+    expect crew(produce[4]) == ["ann"] and ann.last_booked_on() == day(16)
+    expect places_left(produce[4]) == (1, 1)
+    expect ann.dates()[..2] == ["Mar 31 booked", "Apr 28 held"]
+  })
+}
+
+test "a shift that's posted or renamed late is booked within a minute, and dated that day" {
+  play(() => {
+    (cora, ann) = (signed_in("admin"), enrolled("ann"))
+    ann.join(post(cora, "Produce", at(2)))
+    go_to(25)
+    title = each("Produce", "Prodce")
+    shift = post(cora, title, at(30))
+    if title != "Produce" {
+      change_shift(shift, it => { it.title = "Produce" })
+    }
+
+    expect becomes_true(1m, () => crew(shift) == ["ann"])
+    expect ann.last_booked_on() == day(25)
+  })
+}
+
+test "dates that fell due while the app was off are booked as it starts, unless they've started" {
+  play(() => {
+    (produce, ann) = (post_produce(), enrolled("ann"))
+    ann.join(produce[0])
+    (days_on, hour, expected) = each((30, 17, 1), (30, 18, 0), (45, 9, 0))
+    kill()
+    go_to(days_on, 1h * hour)
+    start([])
+    wait(1m)
+    expect crew(produce[4]).size == expected and places_left(produce[4]) == (2 - expected, 1)
+    expect crew(produce[8]).size == Int(days_on == 45)
+  })
+}
+
+test "a date is booked once, even if the server crashes or its disk fails" {
+  play(() => {
+    (produce, ann) = (post_produce(), enrolled("ann"))
+    ann.join(produce[0])
+    go_to(16, -20s)
+    simulate(() => wait(30s))
+    expect becomes_true(2m, () => crew(produce[4]) == ["ann"])
+    expect ann.record().bookings.size == 2 and places_left(produce[4]) == (1, 1)
+  })
+}
+
+test "a date that's skipped or booked by hand just as it falls due has one outcome" {
+  play(() => {
+    (produce, ann) = (post_produce(), enrolled("ann"))
+    ann.join(produce[0])
+    go_to(15)
+    simulate(only: [], () => {
+      move_clock(24h)
+      (skipping, _) = tasks.all(
+        () => ann.client.post_call(Server.regulars.skip(produce[4], ann.id)),
+        () => ann.client.post_call(Server.bookings.sign_up(produce[8], ann.id)),
+      )
+
+      wait(1m)
+      is_booked = skipping.contains("That date has been booked.")
+      expect ann.dates()[..2]
+        == [if is_booked { "Mar 31 booked" } else { "Mar 31 skipped" }, "Apr 28 booked"]
+      expect crew(produce[4]).size == Int(is_booked) and crew(produce[8]) == ["ann"]
+    })
+  })
+}
+
+test "a booking that the app made can be canceled, and isn't made again" {
+  play(() => {
+    (produce, ann) = (post_produce(), enrolled("ann"))
+    ann.join(produce[0])
+    go_to(16)
+    ann.cancel(produce[4])
+    kill()
+    start([])
+    go_to(17)
+    expect crew(produce[4]) == [] and ann.dates()[0] == "Mar 31 canceled"
+  })
+}
+
+// March 31 is day 30, so it's the first or the last day of a cycle, or before they all begin.
+test "a date is freed if its own cycle is excused when it falls due" {
+  play(() => {
+    (days_ago, first_day, expected) = each(
+      (-2, 30, "excused"),
+      (-2, 2, "booked"),
+      (-3, 3, "excused"),
+      (-3, 31, "booked"),
+      (-31, 31, "booked"),
+    )
+
+    (cora, produce, ann) = (signed_in("admin"), post_produce(), enrolled("ann", days_ago: days_ago))
+    ann.join(produce[0])
+    cora.send(Server.excuses.grant(ann.id, day(first_day), "Away"))
+    go_to(15)
+    expect ann.dates()[0] == "Mar 31 held"
+    go_to(16)
+    cora.send(Server.excuses.take_back(ann.id, day(first_day)))
+    wait(1m)
+    expect ann.dates()[0] == "Mar 31 {expected}"
+    expect places_left(produce[4]).0 == if expected == "booked" { 1 } else { 2 }
+  })
+}
+
+test "a held date is passed over if its member has walked in on another shift by then" {
+  (now, starts) = (Moment.epoch() + 24h * 30 + 17h + 30m, at(0).starts)
+  plan = state.Plan { title: "Produce", notes: "", leader_id: none, places: 1, kept: 0 }
+  slot = state.Slot { day: 30, starts, ends: starts.plus(2h) }
+  var db = State {}, tx = saved_state.fake_tx("", now)
+  db.memberships.put("ann", state.Membership { number: 101, started: 0 })
+  db.shifts.put("held", Shift { slot, plan })
+  db.shifts.put("other", Shift { slot: state.Slot { ..slot, starts: starts.plus(-1h) }, plan })
+  db.regular_dates.put(("ann", "held"), state.RegularDate { job: "produce", fate: :held, due: now })
+  db.bookings.put("1", Booking {
+    member_id: "ann",
+    shift_id: "other",
+    place: :walk_in,
+    booked_on: 30,
+  })
+
+  before = copy db
+  book(edit db, edit tx, ("ann", "held"))
+  saved_state.run_rules(before, db, edit tx)
+  expect db.regular_dates.get(("ann", "held"))?.fate == :busy and db.bookings.size() == 1
+  expect tx.broken_rule is none
+}
