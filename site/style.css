@@ -31,8 +31,8 @@
 .record { display: grid; align-items: start; gap: 2rem 2.5rem; margin-top: 2.5rem }
 .record > section { margin: 0; padding-top: 0.75rem }
 @media (width >= 68rem) {
-  .record { grid-template: auto 1fr / minmax(0, 4fr) minmax(0, 3fr) }
-  .record > #reasons { grid-area: 1 / 1 / span 2 }
+  .record { grid-template: auto auto 1fr / minmax(0, 4fr) minmax(0, 3fr) }
+  .record > #reasons { grid-area: 1 / 1 / span 3 }
 }
 
 main section { border-top: 1px solid var(--border) }

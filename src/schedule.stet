@@ -31,7 +31,15 @@ pub type Choice =
   | refused(why: Text)
   | nothing
 
-pub data Listed { shift: Heading, notes: Text, places: Places, has_started: Bool, choice: Choice }
+pub data Listed {
+  shift: Heading,
+  notes: Text,
+  places: Places,
+  has_started: Bool,
+  is_held: Bool,  // A place is held for the reader, who is a regular.
+  choice: Choice,
+}
+
 pub data Fortnight { today: Day, first_day: Day, shifts: List<Listed> }
 
 // Two weeks of shifts in order, starting from today unless `from` says otherwise.
@@ -76,6 +84,9 @@ fn listed(db: State, reader: Reader?, id: Str, shift: Shift, now: WallTime) -> L
     notes: shift.plan.notes,
     places: places.on_shift(db, id, shift.plan),
     has_started: shift.slot.has_started(now),
+    is_held: shift.called_off_on is none
+      and reader is some(member)
+      and db.holds(id, member.seeker.id),
     choice: if reader is some(member) { choice(db, member, id, shift) } else { :nothing },
   }
 }

@@ -7,6 +7,7 @@ import ./house_rules { HouseRules }
 import ./layout { Shell }
 import ./office { MarksReminder, NewcomersReminder, Office }
 import ./reasons { Reasons }
+import ./regular_shift { RegularSection }
 import ./standing_card { StandingCard, rests_on_a_mark }
 import ./upcoming_shifts { UpcomingShifts }
 
@@ -40,7 +41,8 @@ view OwnRecord(record: Record) {
   </StandingCard>
   <CycleStrip cycles={record.cycles} today={record.today}/>
   <div class="record">
-    <UpcomingShifts all={record.upcoming}/>
+    <UpcomingShifts record={record}/>
+    <RegularSection regular={record.regular}/>
     <Reasons record={record}/>
     <section><h2>"How it works"</h2><HouseRules/></section>
   </div>

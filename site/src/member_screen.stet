@@ -6,6 +6,7 @@ import ./cycle_strip { CycleStrip }
 import ./layout { Shell }
 import ./member_dialogs { ExcuseButton, StartDialog }
 import ./reasons { Reasons }
+import ./regular_shift { RegularSection }
 import ./standing_card { StandingCard }
 import ./upcoming_shifts { UpcomingShifts }
 
@@ -35,7 +36,8 @@ view MemberScreen(id: Text) at "/members/{id}" in Shell {
     }
   </CycleStrip>
   <div class="record">
-    <UpcomingShifts all={@record.upcoming}/>
+    <UpcomingShifts record={@record}/>
+    <RegularSection regular={@record.regular}/>
     <Reasons record={@record}/>
   </div>
 }

@@ -1,19 +1,20 @@
 // The shifts that a member has coming up, each with a button to cancel.
-import ../../src/records { Upcoming }
+import ../../src/records { Record, Upcoming }
 import ./booking_buttons { CancelButton }
+import ./regular_shift { MakeRegularButton }
 import ./shift_parts { DateTile, TimeAndLeader }
 
-pub view UpcomingShifts(all: [Upcoming]) {
+pub view UpcomingShifts(record: Record) {
   <section id="upcoming">
     <h2>"Coming up"</h2>
-    if all.is_empty() { <p class="empty">"No shifts are booked."</p> }
+    if record.upcoming.is_empty() { <p class="empty">"No shifts are booked."</p> }
     <ul class="list">
-      for upcoming in all key upcoming.held.booking_id { <UpcomingRow upcoming={upcoming}/> }
+      for upcoming in record.upcoming key upcoming.held.booking_id { <UpcomingRow record={record} upcoming={upcoming}/> }
     </ul>
   </section>
 }
 
-view UpcomingRow(upcoming: Upcoming) {
+view UpcomingRow(record: Record, upcoming: Upcoming) {
   live shift = upcoming.shift
 
   <li>
@@ -28,6 +29,9 @@ view UpcomingRow(upcoming: Upcoming) {
         }
       </div>
       <TimeAndLeader shift={@shift}/>
+      if record.regular is none and not @shift.is_called_off {
+        <MakeRegularButton shift={@shift} member_id={record.id}/>
+      }
     </div>
     if not @shift.is_called_off {
       <CancelButton shift={@shift} held={upcoming.held}/>
