@@ -92,7 +92,7 @@ test "no request breaks a rule or crashes" (seed: request_search.Seed) with scen
 
 const only_for_coordinators: List<Text> = [
   "/_calls/coop/*", "/_calls/excuses/*", "/_calls/overview/*", "/_calls/people/*",
-  "/_calls/roster/*", "/_calls/shifts/*",
+  "/_calls/roster/*", "/_calls/shifts/*", "/_calls/slots/*",
 ]
 
 const only_for_leaders: List<Text> = [

@@ -104,7 +104,7 @@ test "each link in the menu leads to the screen that it's marked as" with scenar
   play(() => {
     tab = signed_in("admin").open_tab("/account")
     labels = tab.texts(css("nav a"))
-    expect labels.size == 7
+    expect labels.size == 8
     for label in labels {
       tab.click(css("nav a", text: label))
       expect tab.texts(css("header nav [aria-current]")) == [label]

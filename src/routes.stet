@@ -18,6 +18,7 @@ import ./reset
 import ./roster
 import ./schedule
 import ./shifts
+import ./slots
 import ./state { database }
 
 // To keep one user from filling the server, add `calls_per_tenant` (`stet doc OVERLOAD`).
@@ -44,6 +45,7 @@ pub fn add(edit router: backend.Router) {
   roster.add_routes(edit router)
   schedule.add_routes(edit router)
   shifts.add_routes(edit router)
+  slots.add_routes(edit router)
   backend.add_sign_out(edit router, database)
   router.background(() => account_mail.send_codes(database))
   router.background(() => account_mail.send_links(database))

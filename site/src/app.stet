@@ -10,6 +10,7 @@ import ./home_screen
 import ./member_screen
 import ./members_screen
 import ./people_screen
+import ./regulars_screen
 import ./reset_screens
 import ./schedule_screen
 import ./settings_screen

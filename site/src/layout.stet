@@ -44,6 +44,7 @@ pub view Shell(children: view()) in Layout {
         }
         if @me.is_coordinator {
           <NavLink section="members" label="Members" icon={icons.users}/>
+          <NavLink section="regulars" label="Regulars" icon={icons.repeat} class="wide-only"/>
           <NavLink section="people" label="Accounts" icon={icons.key_round} class="wide-only"/>
           <NavLink section="settings" label="Settings" icon={icons.settings}/>
         }

@@ -30,6 +30,7 @@ view MembersScreen() at "/members" in Shell {
   <title>"Members"</title>
   <header>
     <h1>"Members"</h1>
+    <a class="button" href="/regulars">"Regulars"</a>
     <a class="button" href="/people">"Invitations and roles"</a>
   </header>
   <dl class="stats">

@@ -1,0 +1,60 @@
+// What coordinators are told about regulars: who is in each slot, and what posting a shift held.
+import server/backend { Now, Staff }
+import ../share/days { Day }
+import ../share/policy { booking_days, cycle_days }
+import ./account
+import ./holds
+import ./state { Regular, Series, Slot, State }
+
+pub data Named { key id: Text, name: Text, number: Int }
+
+fn named(db: State, id: Str) -> Named {
+  number = db.memberships.get(id)?.number else panic("only members are regulars")
+  Named { id, name: account.name_of(db, id), number }
+}
+
+pub type Posting = posted | called_off | missing
+pub data SlotDate { key day: Day, posting: Posting }
+
+pub data RegularSlot {
+  title: Text,
+  next: Slot,
+  regulars: List<Named>,  // The longest regular is first.
+  dates: List<SlotDate>,  // These are the ones in the next eight weeks.
+}
+
+// Every slot that has a regular, in the order that they next come round.
+export query list(_: Staff, db: State, now: Now) -> List<RegularSlot> {
+  var by_series = Map<Series, List<(Text, Regular)>>()
+  for (id, regular) in db.regulars.all().to_list().sorted_by(row => row.1.seniority) {
+    by_series.get_or_insert(regular.series(), []).push((id, regular))
+  }
+
+  today = db.wall_time(now).day
+  by_series
+    .map((_, regulars) => slot_of(db, regulars, today))
+    .sorted_by(it => (it.next.day, it.next.starts, it.title[..]))
+}
+
+fn slot_of(db: State, regulars: [(Text, Regular)], today: Day) -> RegularSlot {
+  (_, earliest) = regulars.min_by(row => row.1.first.day) else panic("a slot has a regular")
+  first = earliest.first
+  next_day = max(first.day, today + (first.day - today).floor_mod(cycle_days))
+  var dates = List<SlotDate>()
+  for day in next_day..today + booking_days + 1 by cycle_days {
+    dates.push(SlotDate { day, posting: posting_on(db, regulars, day) })
+  }
+
+  RegularSlot {
+    title: earliest.title,
+    next: Slot { ..first, day: next_day },
+    regulars: regulars.map(row => named(db, row.0)),
+    dates,
+  }
+}
+
+fn posting_on(db: State, regulars: [(Text, Regular)], day: Int) -> Posting {
+  ids = regulars.flat_map(((id, regular)) => holds.shifts_on(db, id, regular, day))
+  if ids.is_empty() { return :missing }
+  if ids.any(id => db.shifts.get(id)?.called_off_on is none) { :posted } else { :called_off }
+}

@@ -1,0 +1,48 @@
+import test_tabs { BrowserTab, css }
+import server/scenarios
+import ./account { signed_in }
+import ./helpers { at, change_shift, enrolled, go_to, post, post_produce }
+import ./main { play }
+import ./shifts
+
+with scenarios
+
+fn table_of(tab: BrowserTab) -> List<Text> {
+  tab.texts(css("tbody td")).chunks(4).map(cells => cells.join(" | "))
+}
+
+test "coordinators see the regulars by slot, and each date that has no shift" with test_tabs {
+  play(() => {
+    (cora, produce) = (signed_in("admin"), post_produce())
+    tab = cora.open_tab("/members")
+    tab.click(css("main a", text: "Regulars"))
+    expect tab.is_visible("Nobody has a regular shift yet.")
+
+    (ann, bo, cy, di) = (enrolled("ann"), enrolled("bo"), enrolled("cy"), enrolled("di"))
+    for member in [bo, ann] { member.join(produce[0]) }
+    cy.join(post(cora, "Dairy", at(0, hour: 10)))
+    _ = (post(cora, "Dairy", at(28, hour: 11)), post(cora, "Diary", at(56, hour: 10)))
+    di.join(post(cora, "Bulk", at(50)))
+    tab.reload()
+    expect table_of(tab) == [
+      "Dairy | Monday at 10:00 AM | cy #103 | Mar 1 Mar 29 No shift posted Apr 26 No shift posted",
+      "Produce | Wednesday at 6:00 PM | bo #102 ann #101 | Mar 3 Mar 31",
+      "Bulk | Tuesday at 6:00 PM | di #104 | Apr 20",
+    ]
+    expect tab.is_visible("2 dates in the next eight weeks have no shift posted.")
+
+    // A renamed shift keeps its held places, so it isn't missing.
+    change_shift(produce[4], it => { it.title = "Stocktaking" })
+    cora.send(Server.shifts.call_off(produce[8]))
+    go_to(3)
+    tab.reload()
+    expect table_of(tab)[1].ends_with("| Mar 31 Apr 28 Called off")
+  })
+}
+
+test "nobody else gets the list of regulars" {
+  play(() => {
+    outsider = enrolled("lee", role: each(:member, :leader))
+    expect outsider.client.send(Server.slots.list()) fails e and e.kind is :forbidden
+  })
+}
