@@ -45,14 +45,14 @@ pub fn post(
   kept: Int = 0,
   leader_id: Text? = none,
 ) -> Text {
-  coordinator.send(Server.shifts.post(Details { title, places, kept, leader_id }, when))[0]
+  coordinator.send(Server.shifts.post(Details { title, places, kept, leader_id }, when)).ids[0]
 }
 
 // Posts Produce for 26 Wednesdays from March 3, with three places of which one is kept. Every
 // fourth is in March 3's slot: March 31, April 28, May 26, June 23, July 21 and August 18.
 pub fn post_produce() -> List<Text> {
   details = Details { title: "Produce", places: 3, kept: 1 }
-  signed_in("admin").send(Server.shifts.post(details, When { ..at(2), weeks: 26 }))
+  signed_in("admin").send(Server.shifts.post(details, When { ..at(2), weeks: 26 })).ids
 }
 
 pub fn change_shift(id: Str, change: fn(edit Details)) {

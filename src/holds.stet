@@ -15,13 +15,18 @@ pub fn hold_for_member(edit db: State, member_id: Str, first_id: Str, now: WallT
   }
 }
 
-// Decides a shift that has just been posted or renamed, for its longest regular first.
+// Decides a shift that has just been posted or renamed.
 pub fn hold_on_shift(edit db: State, shift_id: Str, now: WallTime) {
   shift = db.shifts.get(shift_id) else panic("it has just been saved")
-  regulars = db.regulars.all_with_key(it => it.series, shift.series()).to_list()
-  for (member_id, regular) in regulars.sorted_by(row => row.1.seniority) {
+  for (member_id, regular) in regulars_of(db, shift) {
     if regular.matches(shift) { decide(edit db, member_id, regular, shift_id, now) }
   }
+}
+
+// The regulars of the slot that this shift is in, and their ids. The longest regular is first.
+pub fn regulars_of(db: State, shift: Shift) -> List<(Text, Regular)> {
+  regulars = db.regulars.all_with_key(it => it.series, shift.series()).to_list()
+  regulars.sorted_by(row => row.1.seniority)
 }
 
 fn decide(edit db: State, member_id: Str, regular: Regular, shift_id: Str, now: WallTime) {

@@ -20,13 +20,13 @@ export mutation start(edit db: State, edit tx: Tx, shift_id: Text, member_id: Te
     fail calls.invalid("A member has one regular shift at most. End the other one first.")
   }
 
-  series = shift.series()
-  if db.regulars.count_by(it => it.series, series) >= shift.plan.places - shift.plan.kept {
+  others = holds.regulars_of(db, shift)
+  if others.size >= shift.plan.places - shift.plan.kept {
     fail calls.invalid("This slot already has as many regulars as the shift has open places.")
   }
 
-  last = db.regulars.all_with_key(it => it.series, series).values().map(it => it.seniority).max()
-  regular = Regular { title: shift.plan.title, first: shift.slot, seniority: (last else 0) + 1 }
+  seniority = (others.last()?.1.seniority else 0) + 1
+  regular = Regular { title: shift.plan.title, first: shift.slot, seniority }
   db.regulars.insert(member_id, regular)
   holds.hold_for_member(edit db, member_id, shift_id, now)
 }

@@ -9,6 +9,7 @@ import ./account
 import ./holds
 import ./places { Places }
 import ./roles { Role }
+import ./slots { Report }
 import ./state { database, KeptCount, Notes, PlaceCount, Plan, Shift, Slot, State, Title }
 
 pub data Details {
@@ -29,14 +30,16 @@ pub data When {
   is_past: Bool = false,  // The coordinator means to copy a past shift from a paper book.
 }
 
-// Posts the same shift for each of some weeks, and returns their ids.
+pub data Posted { ids: List<Text>, regulars: Report }
+
+// Posts the same shift for each of some weeks.
 export mutation post(
   _: Staff,
   edit db: State,
   edit tx: Tx,
   details: Details,
   when: When,
-) -> List<Text> {
+) -> Posted {
   (plan, first) = (checked_plan(tx, details, none), checked_slot(db, tx, when))
   var ids = List<Text>()
   for week in 0..when.weeks {
@@ -55,7 +58,7 @@ export mutation post(
 
   now = db.wall_time(tx.now)
   for id in ids { holds.hold_on_shift(edit db, id, now) }
-  ids
+  Posted { regulars: slots.report(db, ids), ids }
 }
 
 fn checked_slot(db: State, tx: Tx, when: When) -> Slot {

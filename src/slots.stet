@@ -4,13 +4,38 @@ import ../share/days { Day }
 import ../share/policy { booking_days, cycle_days }
 import ./account
 import ./holds
-import ./state { Regular, Series, Slot, State }
+import ./state { Fate, Regular, Series, Slot, State }
 
 pub data Named { key id: Text, name: Text, number: Int }
 
 fn named(db: State, id: Str) -> Named {
   number = db.memberships.get(id)?.number else panic("only members are regulars")
   Named { id, name: account.name_of(db, id), number }
+}
+
+pub data LeftOut { regular: Named, day: Day, why: Fate }
+pub data Report { held: Int = 0, left_out: List<LeftOut> = [] }
+
+// How the regulars fared on some shifts that have just been posted.
+pub fn report(db: State, shift_ids: [Text]) -> Report {
+  var found = Report {}
+  for shift_id in shift_ids {
+    shift = db.shifts.get(shift_id) else panic("it has just been saved")
+    for (member_id, _) in holds.regulars_of(db, shift) {
+      fate = db.regular_dates.get((member_id, shift_id))?.fate else continue
+      if fate is :held {
+        found.held += 1
+      } else {
+        found.left_out.push(LeftOut {
+          regular: named(db, member_id),
+          day: shift.slot.day,
+          why: fate,
+        })
+      }
+    }
+  }
+
+  found
 }
 
 pub type Posting = posted | called_off | missing

@@ -46,3 +46,36 @@ test "nobody else gets the list of regulars" {
     expect outsider.client.send(Server.slots.list()) fails e and e.kind is :forbidden
   })
 }
+
+test "after posting, a coordinator is told how many places were held and who was left out"
+    with test_tabs {
+  play(() => {
+    (cora, ann, bo) = (signed_in("admin"), enrolled("ann"), enrolled("bo"))
+    first = post(cora, "Produce", at(2))
+    for member in [ann, bo] { member.join(first) }
+    places = each(2, 3)
+    if places == 2 { _ = ann.sign_up(post(cora, "Dairy", at(30, hour: 19))) }
+
+    tab = cora.open_tab("/shifts/new")
+    for (field, text) in [
+      ("Job", "produce"), ("Places in all", "{places}"), ("Date", "2027-03-10"),
+      ("Weeks in a row", "8"), ("Starts", "18:00"), ("Ends", "20:00"),
+    ] {
+      tab.type(field, text)
+    }
+
+    tab.click("Post")
+    if places == 2 {
+      expect tab.texts(css("dialog :is(p, li)")) == [
+        "Posted 8 shifts. 2 places were held for regulars.",
+        "ann #101 was left out on Mar 31. On another shift at that time.",
+        "bo #102 was left out on Apr 28. The shift was full.",
+      ]
+      tab.click("Done")
+    } else {
+      expect tab.is_visible("Posted 8 shifts. 4 places were held for regulars.")
+    }
+
+    expect tab.address() == "/shifts?from=2027-03-10"
+  })
+}

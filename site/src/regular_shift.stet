@@ -39,7 +39,7 @@ pub fn rhythm(slot: Slot) -> Text {
   "{days.weekday(slot.day)} at {locale.time(slot.starts)}, every four weeks"
 }
 
-table label(fate: Fate) -> Str {
+pub table label(fate: Fate) -> Str {
   :held                       => "Held"
   :booked                     => "Booked"
   :skipped                    => "Skipped"
@@ -57,7 +57,7 @@ table tone(fate: Fate) -> Literal {
   :skipped or :canceled or :excused => ""
 }
 
-table why(fate: Fate) -> Str? {
+pub table why(fate: Fate) -> Str? {
   :full     => "The shift was full."
   :busy     => "On another shift at that time."
   :too_late => "It started before it could be booked."

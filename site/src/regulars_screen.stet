@@ -56,7 +56,7 @@ view SlotTable(all: List<RegularSlot>) {
         </div>
         "next" => <div>
           for date in slot.dates {
-            <div class="date">
+            <div>
               "{days.brief(date.day)} "
               if flag(date.posting) is some(text) { <span class="badge warning">{text}</span> }
             </div>

@@ -2,21 +2,29 @@
 import editing { Draft }
 import router
 import time
+import widgets/dialog { Dialog }
 import widgets/toasts
 import ../../share/days
 import ../../src/account
-import ../../src/shifts { Details, Leader, When }
+import ../../src/shifts { Details, Leader, Posted, When }
 import ./layout { Field, Shell }
+import ./regular_shift
 
 view PostScreen() at "/shifts/new" in Shell {
   live me = await Server.account.me()
   live leaders = await Server.shifts.leaders()
   var draft = Draft<Details>.blank()
+  var unread: (Posted, time.Date)? = none
 
+  // A toast wouldn't stay long enough to read who was left out.
   fn post(details: Details, when: When) {
-    ids = await Server.shifts.post(details, when)
-    toasts.show("Posted {ids.size.with_noun("shift", "shifts")}.", kind: :success)
-    router.push("/shifts?from={when.date}")
+    posted = await Server.shifts.post(details, when)
+    if posted.regulars.left_out.is_empty() {
+      toasts.show(summary(posted), kind: :success)
+      router.push("/shifts?from={when.date}")
+    } else {
+      @unread = (posted, when.date)
+    }
   }
 
   <title>"Post a shift"</title>
@@ -37,6 +45,32 @@ view PostScreen() at "/shifts/new" in Shell {
       <button class="primary">"Post"</button>
     </footer>
   </form>
+  if @unread is some((posted, date)) {
+    <LeftOutDialog posted={posted} on.close={router.push("/shifts?from={date}")}/>
+  }
+}
+
+fn summary(posted: Posted) -> Text {
+  held = posted.regulars.held.with_noun("place was", "places were")
+  "Posted {posted.ids.size.with_noun("shift", "shifts")}. {held} held for regulars."
+}
+
+view LeftOutDialog(posted: Posted, on.close) {
+  <Dialog aria-label="Regulars who were left out" on.close={on.close()}>
+    <h2>"Not every regular has a place"</h2>
+    <p>{summary(posted)}</p>
+    <ul class="list">
+      for i, it in posted.regulars.left_out key i {
+        <li>
+          <div>
+            "{it.regular.name} #{it.regular.number} was left out on {days.brief(it.day)}."
+            <small>{regular_shift.why(it.why) else "{regular_shift.label(it.why)} that date."}</small>
+          </div>
+        </li>
+      }
+    </ul>
+    <footer><button class="primary" on.click={on.close()}>"Done"</button></footer>
+  </Dialog>
 }
 
 view WhenFields(tomorrow: time.Date) {
