@@ -7,7 +7,7 @@ import ./attendance
 import ./coop
 import ./excuses
 import ./helpers {
-  Member, at, change_shift, day, enrolled, go_to, places_left, post, post_produce, sheet_of,
+  Member, at, change_shift, crew, day, enrolled, go_to, places_left, post, post_produce,
 }
 import ./main { play }
 import ./regulars
@@ -15,8 +15,6 @@ import ./timeline
 import ./bookings
 
 with scenarios
-
-fn crew(shift_id: Str) -> List<Text> { sheet_of(signed_in("admin"), shift_id).map(it => it.name) }
 
 fn set_zone(zone: Str) {
   cora = signed_in("admin")

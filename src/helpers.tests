@@ -123,6 +123,9 @@ pub fn sheet_of(marker: TestClient, shift_id: Str) -> List<Line> {
   marker.send(Server.attendance.sheet(shift_id)) else panic("they don't run that shift")
 }
 
+// The names on a shift's sheet.
+pub fn crew(shift_id: Str) -> List<Text> { sheet_of(signed_in("admin"), shift_id).map(it => it.name) }
+
 pub fn mark_as(marker: TestClient, shift_id: Str, member: Member, mark: Mark) {
   lines = sheet_of(marker, shift_id)
   line = lines.first_where(it => it.member_id == member.id) else panic("they aren't on that shift")

@@ -14,6 +14,7 @@ import ./roster
 import ./schedule
 import ./state { Mark }
 import ./door
+import ./regulars
 
 with scenarios
 
@@ -223,5 +224,31 @@ test "he can't tell that anyone is ahead of him while there are places enough" {
     )
     expect bo.client.send(Server.schedule.one(kept)).choice == :sign_up(bo.id, :kept)
     try_the_office(bo.client, ann.id, days_ago: 40)
+  })
+}
+
+// ## Regulars
+
+test "neither a shift's leader nor another member can tell whose place is held on it" {
+  set_time_limit(5m)
+  two_worlds.run(play, worlds => {
+    (cora, ann, bo) = (signed_in("admin"), enrolled("ann"), enrolled("bo"))
+    (cy, lee) = (enrolled("cy"), enrolled("lee", role: :leader))
+    first = post(cora, "Produce", at(2), places: 3, kept: 0, leader_id: lee.id)
+    later = post(cora, "Produce", at(30), places: 1, leader_id: lee.id)
+    _ = (ann.sign_up(first), bo.sign_up(first), cy.sign_up(first))
+    _ = worlds.secretly_either(
+      owner: cora,
+      outsiders: [copy lee.client, copy cy.client],
+      () => cora.post_call(Server.regulars.start(first, ann.id)),
+      () => cora.post_call(Server.regulars.start(first, bo.id)),
+    )
+    expect sheet_of(lee.client, later).is_empty()
+    expect cy.sign_up(later) fails e and e.message == "This shift is full."
+    for outsider in [lee.client, cy.client] {
+      _ = outsider.post_call(Server.regulars.start(first, ann.id))
+      _ = outsider.post_call(Server.regulars.skip(later, ann.id))
+      try_the_office(outsider, ann.id)
+    }
   })
 }
