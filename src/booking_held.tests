@@ -3,7 +3,6 @@ import tasks
 import server/saved_state
 import server/scenarios { becomes_true, kill, move_clock, start, wait }
 import ./account { signed_in }
-import ./attendance
 import ./coop
 import ./excuses
 import ./helpers {
@@ -11,7 +10,6 @@ import ./helpers {
 }
 import ./main { play }
 import ./regulars
-import ./timeline
 import ./bookings
 
 with scenarios

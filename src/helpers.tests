@@ -124,7 +124,9 @@ pub fn sheet_of(marker: TestClient, shift_id: Str) -> List<Line> {
 }
 
 // The names on a shift's sheet.
-pub fn crew(shift_id: Str) -> List<Text> { sheet_of(signed_in("admin"), shift_id).map(it => it.name) }
+pub fn crew(shift_id: Str) -> List<Text> {
+  sheet_of(signed_in("admin"), shift_id).map(it => it.name)
+}
 
 pub fn mark_as(marker: TestClient, shift_id: Str, member: Member, mark: Mark) {
   lines = sheet_of(marker, shift_id)

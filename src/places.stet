@@ -10,7 +10,8 @@ import ./state { Place, Plan, Shift, Slot, State }
 pub data Places { open: Int, kept: Int, open_left: Int, kept_left: Int }
 
 pub fn on_shift(db: State, shift_id: Str, plan: Plan) -> Places {
-  claim result.open_left == plan.places - plan.kept - taken(db, shift_id, :open) - held(db, shift_id)
+  claim result.open_left
+    == plan.places - plan.kept - taken(db, shift_id, :open) - held(db, shift_id)
   claim result.kept_left == plan.kept - taken(db, shift_id, :kept)
 
   open_taken = db.bookings.count_by(it => it.open, shift_id)
@@ -30,7 +31,12 @@ pub fn on_shift(db: State, shift_id: Str, plan: Plan) -> Places {
   )
 
   open = plan.places - plan.kept
-  Places { open, kept: plan.kept, open_left: open - open_taken - open_held, kept_left: plan.kept - kept_taken }
+  Places {
+    open,
+    kept: plan.kept,
+    open_left: open - open_taken - open_held,
+    kept_left: plan.kept - kept_taken,
+  }
 }
 
 // How many places of one kind are taken on a shift. The store stops counting at 2^50.
@@ -51,7 +57,8 @@ spec fn takers(db: State, shift_id: Str, place: Place) -> [Text] {
 spec fn held(db: State, shift_id: Str) -> Int { min(holders(db, shift_id).size, 1 << 50) }
 
 spec fn holders(db: State, shift_id: Str) -> [(Text, Text)] {
-  rows = db.regular_dates.entries().filter(((key, date)) => key.1 == shift_id and date.fate == :held)
+  rows =
+    db.regular_dates.entries().filter(((key, date)) => key.1 == shift_id and date.fate == :held)
   rows.map(row => row.0)
 }
 
@@ -83,12 +90,17 @@ pub fn offer(db: State, seeker: Seeker, shift_id: Str, shift: Shift) -> Offer {
     and shift.slot.day - seeker.now.day <= 56
     and db.seat(shift_id, seeker.id) is none
     and every id: Text { not is_at_work(db, id, seeker.id, shift.slot) }
-    and every id: Text { id == shift_id or not is_held_then(db, id, seeker.id, shift.slot) }
+    and every id: Text {
+      id == shift_id or not is_held_then(db, id, seeker.id, shift.slot)
+    }
+
   spec is_held_for_them = db.regular_dates.row((seeker.id, shift_id))?.fate == :held
   spec is_their_turn =
     seeker.turn is :now or (seeker.turn is :today_only(_) and shift.slot.day == seeker.now.day)
-  spec may_have_kept = is_their_turn and not is_held_for_them and taken(db, shift_id, :kept) < shift.plan.kept
-  spec may_have_open = is_held_for_them or taken(db, shift_id, :open) + held(db, shift_id) < shift.plan.places - shift.plan.kept
+  spec may_have_kept =
+    is_their_turn and not is_held_for_them and taken(db, shift_id, :kept) < shift.plan.kept
+  spec may_have_open = is_held_for_them
+    or taken(db, shift_id, :open) + held(db, shift_id) < shift.plan.places - shift.plan.kept
 
   // The rules say who mustn't get a place. This says that everyone else is offered one.
   claim match result {

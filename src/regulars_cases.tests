@@ -10,7 +10,6 @@ import ./helpers {
 import ./main { play }
 import ./overview
 import ./people
-import ./records
 import ./shifts { Details }
 
 with scenarios

@@ -3,7 +3,6 @@
 import calls { Seen }
 import server/scenarios
 import ./account { signed_in }
-import ./bookings
 import ./excuses
 import ./helpers { Member, at, change_shift, crew, day, enrolled, go_to, places_left, post }
 import ./main { play }

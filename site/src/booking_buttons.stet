@@ -17,14 +17,22 @@ pub view Choices(listed: Listed) {
   }
 
   <div class="choices">
-    if listed.is_held { <b class="success"><Icon name={icons.repeat}/>"Held for you"</b> }
+    if listed.is_held {
+      <b class="success"><Icon name={icons.repeat}/>"Held for you"</b>
+    }
     match listed.choice {
       :sign_up(member_id, place) => <button
         class="as-{place.name}"
         aria-label="Sign up for {full_name(@shift)}"
         on.click={await sign_up(member_id)}
       >
-        if place is :kept { "Take a kept place" } else if listed.is_held { "Book now" } else { "Sign up" }
+        if place is :kept {
+          "Take a kept place"
+        } else if listed.is_held {
+          "Book now"
+        } else {
+          "Sign up"
+        }
       </button>
       :signed_up(held) => {
         <b class="success"><Icon name={icons.check}/>"You're on this shift"</b>

@@ -19,7 +19,9 @@ pub view RegularSection(regular: RegularShift?) {
     </header>
     if regular is some(shift) {
       <p><b>{shift.habit.title}</b> " on {rhythm(shift.habit.first)}"</p>
-      <p class="muted">"A held date doesn't count until it's booked, which the app does two weeks ahead."</p>
+      <p class="muted">
+        "A held date doesn't count until it's booked, which the app does two weeks ahead."
+      </p>
       if shift.dates.is_empty() { <p class="empty">"No more dates have been posted yet."</p> }
       <ul class="list">
         for date in shift.dates key date.shift.id {
@@ -121,7 +123,9 @@ view EndButton(habit: Habit) {
     if is_sure { await Server.regulars.end(@decision.seen) }
   }
 
-  <button class="ghost small" aria-label="End the regular shift" on.click={await end()}>"End"</button>
+  <button class="ghost small" aria-label="End the regular shift" on.click={await end()}>
+    "End"
+  </button>
 }
 
 pub view MakeRegularButton(shift: Heading, member_id: Str) {

@@ -15,7 +15,9 @@ view RegularsScreen() at "/regulars" in Shell {
   <header>
     <hgroup>
       <h1>"Regulars"</h1>
-      <p>"Each slot comes round every four weeks. When places are short, those listed first get them."</p>
+      <p>
+        "Each slot comes round every four weeks. When places are short, those listed first get them."
+      </p>
     </hgroup>
     <a class="button" href="/shifts/new">"Post a shift"</a>
   </header>

@@ -64,7 +64,9 @@ view LeftOutDialog(posted: Posted, on.close) {
         <li>
           <div>
             "{it.regular.name} #{it.regular.number} was left out on {days.brief(it.day)}."
-            <small>{regular_shift.why(it.why) else "{regular_shift.label(it.why)} that date."}</small>
+            <small>
+              {regular_shift.why(it.why) else "{regular_shift.label(it.why)} that date."}
+            </small>
           </div>
         </li>
       }

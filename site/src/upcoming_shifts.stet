@@ -9,7 +9,9 @@ pub view UpcomingShifts(record: Record) {
     <h2>"Coming up"</h2>
     if record.upcoming.is_empty() { <p class="empty">"No shifts are booked."</p> }
     <ul class="list">
-      for upcoming in record.upcoming key upcoming.held.booking_id { <UpcomingRow record={record} upcoming={upcoming}/> }
+      for upcoming in record.upcoming key upcoming.held.booking_id {
+        <UpcomingRow record={record} upcoming={upcoming}/>
+      }
     </ul>
   </section>
 }
