@@ -23,15 +23,18 @@ fn book(edit db: State, edit tx: Tx, key: (Text, Text)) {
 
   fate = fate_when_due(db, member_id, shift_id, shift, now)
   if fate is :booked {
+    if db.memberships.get(member_id)?.has_left != false { panic("leaving frees every held date") }
     db.bookings.insert(tx.new_id(), Booking {
       member_id,
       shift_id,
       place: :open,
       booked_on: now.day,
     })
-  }
 
-  holds.free(edit db, member_id, shift_id, fate)
+    holds.use_place(edit db, member_id, shift_id)
+  } else {
+    holds.free(edit db, member_id, shift_id, fate)
+  }
 }
 
 fn fate_when_due(db: State, member_id: Str, shift_id: Str, shift: Shift, now: WallTime) -> Fate {

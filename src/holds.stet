@@ -4,57 +4,118 @@ import ../share/policy { notice_days }
 import ./clock { WallTime }
 import ./places
 import ./replay
+import ./rules
 import ./state { Fate, Regular, RegularDate, Shift, State }
 
 // Decides every date that's posted for a new regular, starting with the shift that they chose.
 pub fn hold_for_member(edit db: State, member_id: Str, first_id: Str, now: WallTime) {
   regular = db.regulars.get(member_id) else panic("they've just become a regular")
-  decide(edit db, member_id, regular, first_id, now)
-  for (shift_id, shift) in db.shifts.all_by(it => it.day).from(regular.first.day).to_list() {
-    if regular.matches(shift) { decide(edit db, member_id, regular, shift_id, now) }
-  }
+  add_date(edit db, (member_id, first_id), regular.job(), :booked)
+  later_ids = db.shifts.all_by(it => it.day).from(regular.first.day).keys()
+  decide(edit db, later_ids.map(id => (Text(member_id), id)), now)
 }
 
-// Decides a shift that has just been posted or renamed.
-pub fn hold_on_shift(edit db: State, shift_id: Str, now: WallTime) {
-  shift = db.shifts.get(shift_id) else panic("it has just been saved")
-  for (member_id, regular) in regulars_of(db, shift) {
-    if regular.matches(shift) { decide(edit db, member_id, regular, shift_id, now) }
-  }
+// Decides some shifts that have just been posted or renamed.
+pub fn hold_on_shifts(edit db: State, shift_ids: [Text], now: WallTime) {
+  keys = shift_ids.flat_map(id => regulars_of(db, id).map(row => (row.0, id)))
+  decide(edit db, keys, now)
 }
 
 // The regulars of the slot that this shift is in, and their ids. The longest regular is first.
-pub fn regulars_of(db: State, shift: Shift) -> List<(Text, Regular)> {
+pub fn regulars_of(db: State, shift_id: Str) -> List<(Text, Regular)> {
+  shift = db.shifts.get(shift_id) else panic("a shift is never erased")
   regulars = db.regulars.all_with_key(it => it.series, shift.series()).to_list()
   regulars.sorted_by(row => row.1.seniority)
 }
 
-fn decide(edit db: State, member_id: Str, regular: Regular, shift_id: Str, now: WallTime) {
-  shift = db.shifts.get(shift_id) else panic("a shift is never erased")
-  if shift.slot.has_started(now) or db.regular_dates.has((member_id, shift_id)) { return }
+// Each key is a regular and a shift, which may not match. Earlier ones get the places first.
+fn decide(edit db: State, keys: [(Text, Text)], now: WallTime) {
+  for key in keys {
+    invariant identical(db, State { ..old db, regular_dates: db.regular_dates })
+    invariant every other: (Text, Text) { same_or_decided(old db, db, other, now) }
+    invariant every other: (Text, Text) {
+      if is_newly_held(old db, db, other)
+          and db.regulars.row(other.0) is some(its_regular)
+          and db.shifts.row(other.1) is some(its_shift) {
+        its_regular.matches(its_shift)
+      }
+    }
 
-  fate = fate_of(db, member_id, regular, shift_id, shift)
-  date = RegularDate { job: regular.job(), fate, due: due_time(db, shift) }
-  db.regular_dates.insert((member_id, shift_id), date)
+    (member_id, shift_id) = key
+    regular = db.regulars.get(member_id) else panic("only a regular has dates")
+    shift = db.shifts.get(shift_id) else panic("a shift is never erased")
+    if not regular.matches(shift) or shift.slot.has_started(now) { continue }
+
+    add_date(edit db, key, regular.job(), fate_of(db, member_id, regular, shift_id, shift))
+  }
 }
 
-fn due_time(db: State, shift: Shift) -> Moment {
+spec fn is_newly_held(before: State, after: State, key: (Text, Text)) -> Bool {
+  not before.regular_dates.has(key) and after.regular_dates.row(key)?.fate == :held
+}
+
+// This date is as it was, or is new. If it's newly held, its shift is to come, and had room.
+spec fn same_or_decided(before: State, after: State, key: (Text, Text), now: WallTime) -> Bool {
+  if before.regular_dates.has(key) {
+    identical(after.regular_dates.row(key), before.regular_dates.row(key))
+  } else if is_newly_held(before, after, key) {
+    after.regulars.has(key.0)
+      and after.shifts.row(key.1) is some(shift)
+      and shift.called_off_on is none
+      and not shift.slot.has_started(now)
+      and places.taken(before, key.1, :open) + places.held(after, key.1)
+        <= shift.plan.places - shift.plan.kept
+  }
+}
+
+// Does nothing if the date has already been decided.
+fn add_date(edit db: State, key: (Text, Text), job: Str, fate: Fate) {
+  claim identical(db, State { ..old db, regular_dates: db.regular_dates })
+  claim every other: (Text, Text) {
+    if other == key and not (old db).regular_dates.has(key) {
+      db.regular_dates.row(other)?.fate == fate
+    } else {
+      identical(db.regular_dates.row(other), (old db).regular_dates.row(other))
+    }
+  }
+
+  claim every id: Text {
+    places.held(db, id) <= places.held(old db, id) + Int(id == key.1 and fate is :held)
+  }
+
+  if db.regular_dates.has(key) { return }
+  db.regular_dates.insert(key, RegularDate { job, fate, due: due_time(db, key.1) })
+}
+
+fn due_time(db: State, shift_id: Str) -> Moment {
+  shift = db.shifts.get(shift_id) else panic("a shift is never erased")
   clock.start_of_day(db.coop.zone, shift.slot.day - notice_days)
 }
 
 pub fn set_due(edit db: State, member_id: Str, shift_id: Str) {
-  due = due_time(db, db.shifts.get(shift_id) else panic("a shift is never erased"))
+  due = due_time(db, shift_id)
   _ = db.regular_dates.update((member_id, shift_id), date => { date.due = due })
 }
 
 // Call this when the co-op's zone has changed, since its days then begin at other times.
 pub fn follow_zone(edit db: State) {
   for (member_id, shift_id) in db.regular_dates.all_by(it => it.held_on).keys() {
+    invariant every key: (Text, Text) {
+      identical(db.regular_dates.row(key), (old db).regular_dates.row(key))
+        or (db.holds(key.1, key.0) and (old db).holds(key.1, key.0))
+    }
+
     set_due(edit db, member_id, shift_id)
   }
 }
 
 fn fate_of(db: State, member_id: Str, regular: Regular, shift_id: Str, shift: Shift) -> Fate {
+  claim if result is :held {
+    shift.called_off_on is none
+      and places.taken(db, shift_id, :open) + places.held(db, shift_id)
+        < shift.plan.places - shift.plan.kept
+  }
+
   if shift.called_off_on is not none { return :called_off }
   if db.seat(shift_id, member_id) is not none { return :booked }
 
@@ -89,15 +150,27 @@ pub fn is_theirs(db: State, member_id: Str, regular: Regular, id: Str, shift: Sh
 // Ends any regular shift that the member has, and frees their held dates. Those are forgotten, so
 // that a new regular shift can hold them.
 pub fn end(edit db: State, member_id: Str) {
+  claim every shift_id: Text { not db.holds(shift_id, member_id) }
+
   db.regulars.remove(member_id)
-  for key in db.regular_dates.all_with_key(it => it.held_for, member_id).keys() {
+  held = db.regular_dates.all_with_key(it => it.held_for, member_id).keys()
+  for done, key in held {
+    invariant every other: (Text, Text) {
+      identical(
+        db.regular_dates.row(other),
+        if held[..done].has(other) { none } else { (old db).regular_dates.row(other) },
+      )
+    }
+
     db.regular_dates.remove(key)
   }
 }
 
 // Call this when a member has been booked on a shift, which uses any place that was held for them.
 pub fn use_place(edit db: State, member_id: Str, shift_id: Str) {
-  if db.holds(shift_id, member_id) { free(edit db, member_id, shift_id, :booked) }
+  if not db.holds(shift_id, member_id) { return }
+  free(edit db, member_id, shift_id, :booked)
+  if not rules.fits(db, shift_id, :open) { panic("a held place was one of the open ones") }
 }
 
 pub fn free(edit db: State, member_id: Str, shift_id: Str, fate: Fate) {

@@ -54,7 +54,7 @@ spec fn takers(db: State, shift_id: Str, place: Place) -> [Text] {
 }
 
 // How many of a shift's open places are held for regulars.
-spec fn held(db: State, shift_id: Str) -> Int { min(holders(db, shift_id).size, 1 << 50) }
+pub spec fn held(db: State, shift_id: Str) -> Int { min(holders(db, shift_id).size, 1 << 50) }
 
 spec fn holders(db: State, shift_id: Str) -> [(Text, Text)] {
   rows =

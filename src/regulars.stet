@@ -7,6 +7,8 @@ import ./holds
 import ./state { Regular, Slot, State }
 
 export mutation start(edit db: State, edit tx: Tx, shift_id: Text, member_id: Text) {
+  claim changes_only_regulars(old db, db)
+
   (caller, now) = (access.acting(tx), db.wall_time(tx.now))
   shift = access.shift(db, caller, shift_id)
   if access.membership(db, caller, member_id).has_left {
@@ -20,7 +22,7 @@ export mutation start(edit db: State, edit tx: Tx, shift_id: Text, member_id: Te
     fail calls.invalid("A member has one regular shift at most. End the other one first.")
   }
 
-  others = holds.regulars_of(db, shift)
+  others = holds.regulars_of(db, shift_id)
   if others.size >= shift.plan.places - shift.plan.kept {
     fail calls.invalid("This slot already has as many regulars as the shift has open places.")
   }
@@ -32,6 +34,8 @@ export mutation start(edit db: State, edit tx: Tx, shift_id: Text, member_id: Te
 }
 
 export mutation skip(edit db: State, edit tx: Tx, shift_id: Text, member_id: Text) {
+  claim changes_only_regulars(old db, db)
+
   _ = access.membership(db, access.acting(tx), member_id)
   match db.regular_dates.get((member_id, shift_id))?.fate {
     some(:held) => holds.free(edit db, member_id, shift_id, :skipped)
@@ -52,9 +56,16 @@ pub fn habit_of(member_id: Str, regular: Regular) -> Habit {
 }
 
 export mutation end(edit db: State, edit tx: Tx, seen: Seen<Habit>) {
+  claim changes_only_regulars(old db, db)
+
   member_id = seen.value.member_id
   _ = access.membership(db, access.acting(tx), member_id)
   regular = db.regulars.get(member_id) else return
   seen.check_unchanged(habit_of(member_id, regular), "The regular shift has changed. Look again.")
   holds.end(edit db, member_id)
+}
+
+// Bookings are left alone, and so is everything else that a standing depends on.
+spec fn changes_only_regulars(before: State, after: State) -> Bool {
+  identical(after, State { ..before, regulars: after.regulars, regular_dates: after.regular_dates })
 }

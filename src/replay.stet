@@ -113,3 +113,13 @@ pub fn corrections_change_no_history(
   db.bookings.put(id, Booking { ..booking, marks })
   history_of(db, member_id) == before
 }
+
+// Nothing calls this either. It proves that no regular shift or held date is part of a history.
+pub fn held_dates_change_no_history(edit db: State, other: State, member_id: Str) -> Bool {
+  claim result
+
+  before = history_of(db, member_id)
+  db.regulars = copy other.regulars
+  db.regular_dates = copy other.regular_dates
+  history_of(db, member_id) == before
+}

@@ -6,7 +6,7 @@ import ./places
 import ./replay
 import ./roles { Role }
 import ./standing
-import ./state { Booking, Place, Shift, Slot, State }
+import ./state { Booking, Fate, Place, Shift, Slot, State }
 
 fn is_by_coordinator(tx: Tx) -> Bool { tx.role >= Role.coordinator.rank() }
 
@@ -315,18 +315,24 @@ pub fn holds_are_freed_for_a_reason(before: State, after: State, tx: Tx) -> Bool
     fate = now?.fate
       else return is_by_member_or_coordinator(tx, member_id) and not after.regulars.has(member_id)
 
-    shift = before.shifts.get(shift_id) else return false
     match fate {
       :held => true
       :booked => after.seat(shift_id, member_id)?.1.place == :open
       :skipped => is_by_member_or_coordinator(tx, member_id)
-      :excused => is_due(before, tx, shift) and before.is_excused(member_id, shift.slot.day)
-      :called_off => shift.called_off_on is not none
-      :too_late => shift.slot.has_started(before.wall_time(tx.now))
-      :busy => places.conflict(before, member_id, shift_id, shift.slot) is not none
-      :canceled | :full => false
+      else => cannot_be_booked(before, tx, member_id, shift_id, fate)
     }
   })
+}
+
+fn cannot_be_booked(before: State, tx: Tx, member_id: Str, shift_id: Str, why: Fate) -> Bool {
+  shift = before.shifts.get(shift_id) else return false
+  match why {
+    :excused => is_due(before, tx, shift) and before.is_excused(member_id, shift.slot.day)
+    :called_off => shift.called_off_on is not none
+    :too_late => shift.slot.has_started(before.wall_time(tx.now))
+    :busy => places.conflict(before, member_id, shift_id, shift.slot) is not none
+    else => false
+  }
 }
 
 pub fn decided_dates_stay(before: State, after: State) -> Bool {
@@ -349,13 +355,15 @@ pub fn places_suffice(before: State, after: State) -> Bool {
   })
 
   holds_fit = after.regular_dates.all_changes(before.regular_dates, (key, was, now) => {
-    now?.fate != :held or was?.fate == :held or fits(after, key.1, :open)
+    if now?.fate != :held or was?.fate == :held { return true }
+    plan = after.shifts.get(key.1)?.plan else return false
+    places.on_shift(after, key.1, plan).open_left >= 0
   })
 
   bookings_fit and shifts_fit and holds_fit
 }
 
-fn fits(db: State, shift_id: Str, place: Place) -> Bool {
+pub fn fits(db: State, shift_id: Str, place: Place) -> Bool {
   plan = db.shifts.get(shift_id)?.plan else return false
   match place {
     :open => {

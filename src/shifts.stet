@@ -56,8 +56,7 @@ export mutation post(
     ids.push(id)
   }
 
-  now = db.wall_time(tx.now)
-  for id in ids { holds.hold_on_shift(edit db, id, now) }
+  holds.hold_on_shifts(edit db, ids, db.wall_time(tx.now))
   Posted { regulars: slots.report(db, ids), ids }
 }
 
@@ -132,9 +131,9 @@ export mutation update(
 ) -> Details {
   var shift = access.shift(db, access.coordinating(staff), id)
   shift.plan = checked_plan(tx, change.over(details_of(shift.plan)), shift.plan.leader_id)
-  check_has_room(places.on_shift(db, id, shift.plan))
   db.shifts.put(id, shift)
-  holds.hold_on_shift(edit db, id, db.wall_time(tx.now))
+  holds.hold_on_shifts(edit db, [id], db.wall_time(tx.now))
+  check_has_room(places.on_shift(db, id, shift.plan))
   details_of(shift.plan)
 }
 

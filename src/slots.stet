@@ -21,7 +21,7 @@ pub fn report(db: State, shift_ids: [Text]) -> Report {
   var found = Report {}
   for shift_id in shift_ids {
     shift = db.shifts.get(shift_id) else panic("it has just been saved")
-    for (member_id, _) in holds.regulars_of(db, shift) {
+    for (member_id, _) in holds.regulars_of(db, shift_id) {
       fate = db.regular_dates.get((member_id, shift_id))?.fate else continue
       if fate is :held {
         found.held += 1

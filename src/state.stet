@@ -137,6 +137,14 @@ pub fn Regular.falls_on(self, slot: Slot) -> Bool {
 }
 
 pub fn Regular.matches(self, shift: Shift) -> Bool {
+  spec days_on = shift.slot.day - @first.day
+
+  claim result
+    == (days_on >= 28
+      and days_on % 28 == 0
+      and shift.slot.starts == @first.starts
+      and unicode.name_key(shift.plan.title) == unicode.name_key(@title))
+
   shift.slot.day > @first.day
     and @falls_on(shift.slot)
     and unicode.name_key(shift.plan.title) == @job()
@@ -226,6 +234,13 @@ pub fn State.holds(self, shift_id: Str, member_id: Str) -> Bool {
 
 // Whether this day is in one of the member's cycles that's excused.
 pub fn State.is_excused(self, member_id: Str, day: Day) -> Bool {
+  claim result
+    == (@memberships.row(member_id) is some(membership) and any cycle: Int {
+      cycle >= 0
+        and @excuses.has((member_id, cycle))
+        and 0 <= day - membership.started - 28 * cycle < 28
+    })
+
   started = @memberships.get(member_id)?.started else return false
   started <= day and @excuses.has((member_id, (day - started) / cycle_days))
 }
@@ -251,8 +266,16 @@ pub State is saved_state.Stored {
   // nothing is saved. Each with a `proved require` line is also proved of every mutation.
   fn rules(before: State, after: State, edit tx: saved_state.Tx) {
     // A new table won't compile until it's listed here, as a reminder to give it a rule.
-    State { coop: _, names: _, memberships: _, excuses: _, shifts: _, bookings: _, regulars: _, regular_dates: _ } =
-      after
+    State {
+      coop: _,
+      names: _,
+      memberships: _,
+      excuses: _,
+      shifts: _,
+      bookings: _,
+      regulars: _,
+      regular_dates: _,
+    } = after
 
     tx.guard_rule(
       "only a coordinator changes a name, or sets someone else's",
