@@ -6,8 +6,8 @@
 - Should ending a regular shift and starting it again bring back dates that were skipped, canceled or
   passed over? It doesn't, since those are never held again. It does hold the dates that ending freed.
 - What if a slot has two shifts on one date, as when one is called off and posted again? A regular is
-  held on the second unless they skipped or canceled the first, or still have a place on it. So call
-  off the first before posting its replacement.
+  held on the second, even if they were passed over for the first, but not if they skipped or canceled
+  it, or still have a place on it. So call off the first before posting its replacement.
 
 ## Rules that must always hold
 

@@ -2,6 +2,8 @@
 
 A food co-op's shift book. Each member owes one work shift every four weeks in return for shopping there. Coordinators post shifts, members sign up, and squad leaders record who came. The app replays that history to say who is in good standing, who owes a makeup by when, and who is suspended, with the reasons laid out by date. Some places are kept for makeups, and go first to those nearest suspension.
 
+A member can make a shift that they're signed up for their regular shift, under Coming up on their first screen. An open place is then held for them every four weeks, and the app books each date two weeks ahead. Coordinators see who is in each slot, and which dates still need a shift, under Regulars.
+
 A saved place is only sure to last through today, so a member who is in line should book at once. The one that's left for them may be tomorrow's, and if there are too few after today, it may be one of today's that's about to start.
 
 [NOTES.md](NOTES.md) has the rules, and who may see and do what.
@@ -24,7 +26,7 @@ The proofs are about calls that return, and take Stet's word for how its store w
 - They're suspended exactly when that has passed and they hold no makeup that they booked by it. So nobody is suspended while holding an upcoming one, or if they've worked every shift that was due two weeks ago. Nobody who hasn't goes on shopping once all their bookings are over two weeks behind them.
 
 **The history that it comes from** (src/replay.stet):
-- It has the member's start date, their excused cycles and each of their bookings once, and nothing else.
+- It has the member's start date, their excused cycles and each of their bookings once, and nothing else. So a held date changes nobody's standing until it's booked.
 - A call-off sets aside the missed marks of those who had signed up, and a walk-in's still counts as missed, which gains them no time. For the coordinator who made it, it's a cancellation.
 - Rewriting a booking's marks changes nobody's history, as long as the last one says the same. Marking or correcting leaves the new mark last, and changes nothing else in the book.
 - The standing in a member's record is the one that their history gives, and so is each yes or no at the door. The sentence that explains a standing includes its date.
@@ -33,15 +35,19 @@ The coordinators' overview, the list of cycles and reasons, the warnings before 
 
 **Places** (src/makeup_line.stet and src/places.stet):
 - It's a member's turn for a kept place exactly when they're behind by more shifts than they have to come, they aren't suspended with a kept place to come, and taking one would leave one for each current member who is nearer suspension and has none to come. For a place after today, the ones that are left have to be after today too. That includes finding everyone's deadlines and counting the free places, from the saved rows.
-- Given whose turn it is, a member is offered a place exactly when sign-up is open, they're free then, and there's one that they may have. That signing up then saves it is only tested.
+- Given whose turn it is, a member is offered a place exactly when sign-up is open, they have no other booking or held date then, and there's one that they may have. Held places count as taken, and a member who has one is offered that and never a kept one. That signing up then saves it is only tested.
 
-**Every mutation** keeps these rules, which are also checked before each save (`State.rules`, in src/state.stet):
+**Regular shifts** (src/regulars.stet and src/holds.stet): starting one, skipping a date and ending one change no booking, or anything else that a standing depends on. Ending one frees every date that's held for its member. The rules below say when a place may be held, freed or booked. That each date then is held and is booked on time, who comes first, and the limit on a slot's regulars are only tested.
+
+**Every mutation,** and each booking that the app makes by itself, keeps these rules, which are also checked before each save (`State.rules`, in src/state.stet):
 - Nobody marks their own attendance. Only a shift's leader or a coordinator marks it, once it has started. A mark is signed and never erased.
-- No shift is overbooked, in its open places or its kept ones. Kept places go one at a time, each to a member whose turn it is.
-- Only its member or a coordinator signs up or cancels, and only a current member gets a booking. A place is booked in the eight weeks before a shift that's still on, and a walk-in is added as having worked.
+- No shift is overbooked, in its open places or its kept ones. Held places count against the open ones, so a kept place is never held. Kept places go one at a time, each to a member whose turn it is.
+- Only its member or a coordinator signs up or cancels, except that the app books an open place that's held for the member, at most two weeks ahead and never in an excused cycle. Only a current member gets a booking. A place is booked in the eight weeks before a shift that's still on, and a walk-in is added as having worked.
 - Nobody is put on two shifts that overlap, unless they missed one, whether by signing up, as a walk-in or by a correction.
 - A booking, a cancellation and a call-off are each dated the day that they're made. A cancellation comes before the shift starts. No booking is both canceled and marked.
 - A shift is only called off while nobody's latest mark on it is "worked", and can't be marked afterwards. A call-off is signed, and doesn't move the deadline of the coordinator who made it.
+- Only a current member has a regular shift, and only they or a coordinator start or end it. A place is only held for a regular, on a matching shift that's still to come.
+- A held place stays held until its member is booked in it, or they or a coordinator skip it or end the regular shift, or it can't be booked: its cycle is excused when it falls due, the shift is called off or has started, or they're on a shift then. Once a shift has been booked, skipped or passed over for a regular, it's never held for them again.
 - No booking or shift is moved or erased, and no membership is erased.
 - Only a coordinator changes shifts, memberships, excuses or settings. Nobody excuses their own cycle, moves their own start date or enrolls themselves from a future one. An excuse is signed, and no start date moves while a cycle is excused, or forward past a shift that its member worked.
 
@@ -51,24 +57,26 @@ They're about changes, so they say nothing of rows that were saved before a rule
 
 ## What's only checked at run time
 
-Before each save, it's checked that only a coordinator changes a name or sets someone else's, and that nobody has two places on one shift.
+Before each save, it's checked that only a coordinator changes a name or sets someone else's, and that nobody has two places on one shift. When a held date is booked, it's checked that its shift isn't then overbooked, and if the app books it, that its member hasn't left. The proofs above rest on those two checks.
 
 ## What's only tested
 
-Everything else, including that allowed changes go through, and the rest of the page. The replay is also compared, on generated histories, with a separate model that keeps the book a day at a time. Cancellation warnings, searches, changes to accounts, requests for kept places and call-offs after marks are tried on generated cases too. Scenes run the real page and server with races, stale screens, lost replies, crashes and strangers.
+Everything else, including that allowed changes go through, and the rest of the page. The replay is also compared, on generated histories, with a separate model that keeps the book a day at a time, and who is held and booked with another, on generated steps. Cancellation warnings, searches, changes to accounts, requests for kept places and call-offs after marks are tried on generated cases too. Scenes run the real page and server with races, stale screens, lost replies, crashes and strangers.
 
-src/access.tests tries every route as another squad's leader and member. It and src/secrets.tests also play scenes twice, changing only a secret, to see that a member who is behind, or a squad leader, learns no more than NOTES.md allows. They don't compare how long a reply takes.
+src/access.tests tries every route as another squad's leader and member. It and src/secrets.tests also play scenes twice, changing only a secret, to see that a member who is behind, or a squad leader, learns no more than NOTES.md allows, and that nobody else can tell whose place is held. They don't compare how long a reply takes.
 
     stet prove --thorough
     stet test --thorough --scripts
 
 ## Finding your way
 
-- src/ is the server. Start with history.stet, standing.stet and makeup_line.stet, which are the idea. state.stet has the saved data, rules.stet what no change may break, and access.stet who may do what. Run `stet accept` after changing a saved type.
+- src/ is the server. Start with history.stet, standing.stet and makeup_line.stet, which are the idea. state.stet has the saved data, rules.stet what no change may break, and access.stet who may do what. holds.stet holds places for regulars, and booking_held.stet is the job that books them. Run `stet accept` after changing a saved type.
 - site/ is the page, which starts in site/src/app.stet. share/policy.stet has the co-op's numbers, which the claims and the page's wording repeat.
-- The page uses Stet's look, icons, avatars, data tables, dialogs, menus, toasts and combobox. The schedule and the attendance sheet are lists rather than data tables, since they have one natural order and nothing to sort or page. It has no tabs, since each screen has an address of its own.
+- The page uses Stet's look, icons, avatars, data tables, dialogs, menus, toasts and combobox. The schedule, the attendance sheet and a regular's dates are lists rather than data tables, since they have one natural order and nothing to sort or page. It has no tabs, since each screen has an address of its own.
 
 No standing is saved. Finding whose turn it is replays everyone, which took about 26 ms for 1,000 members with five years of history each.
+
+Posting 26 weeks of a shift for 800 regulars, which holds 5,200 places, took about 150 ms.
 
 ## Putting it online
 Stet's pages are experimental.
