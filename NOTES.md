@@ -1,13 +1,11 @@
 # Notes
 
 ## Open questions about the spec
-- Should a regular shift follow a rename of the shift that it was made from? "Its present job name" is
-  taken to be the name at that moment, so renaming one date never moves anyone to another slot.
-- Should ending a regular shift and starting it again bring back dates that were skipped, canceled or
-  passed over? It doesn't, since those are never held again. It does hold the dates that ending freed.
-- What if a slot has two shifts on one date, as when one is called off and posted again? A regular is
-  held on the second, even if they were passed over for the first, but not if they skipped or canceled
-  it, or still have a place on it. So call off the first before posting its replacement.
+- How far may switching put off a suspension? Read alone, the ticket for switches lets one makeup that
+  was booked in time be switched every few weeks for ever, by a member who shops and never works. That
+  clashes with the rule that eight weeks' sign-up limits how long one booking can put off a suspension,
+  so the rule is kept: such a makeup can't be switched to a shift more than eight weeks after the
+  deadline, which is as far as a booking on the deadline's own day could reach.
 
 ## Rules that must always hold
 
@@ -55,10 +53,27 @@
 - A called-off shift's marks stay on record, but each standing is as if they'd never been made.
 - No booking is both canceled and marked, even if the co-op's clock goes back.
 
+### Switches
+- Any booking that can be canceled can be switched to another shift, by its member or a coordinator. A
+  held date isn't a booking yet, so it can't be.
+- A switch happens whole or not at all. Nobody ends up with both places, or with neither. If it's
+  refused, they're told why and keep the old booking.
+- The new shift has to be one that they could sign up for with the old place given up, so the two may
+  overlap. They get the kind of place that signing up would then give them.
+- The old place goes back on the schedule, as after a cancellation. A regular keeps their regular shift.
+- If the old booking was made by their deadline, the new one counts as made by it too, however often
+  it has been switched. Otherwise it's like any booking.
+- No booking counts as made before sign-up opened for its shift. So one that was made by the deadline
+  can't be switched to a shift that's more than eight weeks after that deadline.
+- A member who may shop just before a switch may shop just after it, and one who is suspended stays so.
+- The member's reasons show a switch on the day that it was made, and name both shifts.
+
 ### Regular shifts
 - A current member has one regular shift at most, made from a shift to come that they're signed up for.
   Later shifts match it if they have that job name, ignoring capitals, and that start time, a multiple
   of four weeks on. Together they make a slot.
+- A regular shift keeps the job name that its shift had when it was made. Renaming that shift later
+  moves nobody to another slot.
 - Nobody becomes a regular if the slot already has as many as their shift has open places.
 - An open place is held for a regular on each matching shift to come, in the same change that makes
   them a regular, or that posts or renames it. The slot's longest regular comes first. A date is passed
@@ -73,7 +88,11 @@
   If that has passed, it does so within a minute of being able to, unless the shift has started. A date
   in an excused cycle is freed instead. That's the only booking that the app makes by itself.
 - Booking a held date early uses the held place, even for a member who could have a kept one.
-- A date that was skipped, canceled or passed over is never held or booked again by itself.
+- A date that was skipped, canceled or passed over is never held or booked again by itself, even if
+  the regular shift is ended and started again. That does hold the dates that ending it freed.
+- If a slot has two shifts on one date, as when one is called off and posted again, a regular is held
+  on the second, even if they were passed over for the first. They aren't if they skipped or canceled
+  the first, or still have a place on it. So call off the first before posting its replacement.
 - Ending a regular shift frees every held date, and leaves bookings alone. Leaving the co-op ends it for
   good. Missing shifts or being suspended doesn't.
 
@@ -82,9 +101,9 @@
 |-|-|-|
 | A visitor | The sign-in form | Creates an account |
 | Someone who has joined | That they're waiting | Nothing, until a coordinator enrolls them |
-| A member | Their own standing, history and regular shift. The schedule, with counts of places and no names but the leaders' | Signs up, and cancels before the shift starts. Starts and ends their regular shift, and skips its dates |
+| A member | Their own standing, history and regular shift. The schedule, with counts of places and no names but the leaders' | Signs up, and cancels or switches before the shift starts. Starts and ends their regular shift, and skips its dates |
 | A squad leader | Also the names and marks on the shifts that they lead, and at the door, whether someone may shop, but not why | Marks those shifts, corrects the marks, and adds walk-ins |
-| A coordinator | Everything | Posts, edits and calls off shifts. Enrolls members, books and cancels for them, looks after their regular shifts, and excuses cycles. Marks any shift. Gives out roles |
+| A coordinator | Everything | Posts, edits and calls off shifts. Enrolls members, books, cancels and switches for them, looks after their regular shifts, and excuses cycles. Marks any shift. Gives out roles |
 
 - Nobody excuses their own cycle, moves their own start date, or enrolls themselves from a future one.
   Such rules go by accounts, and coordinators are trusted to keep one.
@@ -94,7 +113,8 @@
 - A squad leader who can't credit someone because they're on another shift at that time is told so,
   but not which shift it is, or whether they worked it or are only signed up.
 - Only a member and the coordinators are told that they're a regular. To anyone else a held place is
-  just taken, and a squad leader sees them on the sheet once they're booked.
+  just taken, and a squad leader sees them on the sheet once they're booked. A shift's page names
+  the regulars whose places are held on it, to coordinators only.
 - Why a cycle was excused is seen only by that member and the coordinators. They see it, who granted
   it and when, from the moment that it's granted.
 
@@ -109,6 +129,12 @@
   clash, and each cancellation is kept for good.
 - Canceling after the deadline comes with a warning, even if another booking protects the member for
   now, since a new one wouldn't.
+- Whether a switched booking was made in time is replayed like the rest, against the deadline as it now
+  stands. So if a correction, an excuse or a worked shift moves the deadline, the new booking counts
+  as the old one would have, though never from more than eight weeks before its own shift.
+- For a switch, a member's turn for a kept place is what it would be had they just canceled. So if
+  only that booking holds off their suspension, they're in line as a suspended member would be.
+- A regular's date that they switched away from is listed as canceled.
 - If the co-op calls off a shift that was booked by the deadline, the deadline is at least two weeks
   after that shift's date. A walk-in hadn't booked it, and gets no extra time. An older call-off
   that doesn't say who made it gives the time to everyone who had booked.
