@@ -124,6 +124,16 @@ pub fn crew(db: State, caller: Caller, shift_id: Str) -> List<(Text, Booking)>? 
   db.bookings.all_with_key(it => it.crew, shift_id).to_list()
 }
 
+// The ids of the regulars whose places are held on a shift. It's none for anyone but a
+// coordinator, since to them a held place is just taken.
+pub fn held_for(db: State, caller: Caller, shift_id: Str) -> List<Text>? {
+  claim if succeeds and result is not none { caller.rank >= Role.coordinator.rank() }
+
+  if not caller.is_coordinator() { return none }
+  if shift(db, caller, shift_id).called_off_on is not none { return some([]) }
+  db.regular_dates.all_with_key(it => it.held_on, shift_id).keys().map(key => key.0)
+}
+
 // Returns the shift, if the caller may say whether this member came to it.
 pub fn shift_to_mark(db: State, caller: Caller, shift_id: Str, member_id: Str) -> Shift {
   found = shift(db, caller, shift_id)

@@ -8,7 +8,7 @@ import ./state { Fate, Regular, Series, Slot, State }
 
 pub data Named { key id: Text, name: Text, number: Int }
 
-fn named(db: State, id: Str) -> Named {
+pub fn named(db: State, id: Str) -> Named {
   number = db.memberships.get(id)?.number else panic("only members are regulars")
   Named { id, name: account.name_of(db, id), number }
 }

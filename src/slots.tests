@@ -4,6 +4,7 @@ import ./account { signed_in }
 import ./helpers { at, change_shift, enrolled, go_to, post, post_produce }
 import ./main { play }
 import ./shifts
+import ./attendance
 
 with scenarios
 
@@ -77,5 +78,37 @@ test "after posting, a coordinator is told how many places were held and who was
     }
 
     expect tab.address() == "/shifts?from=2027-03-10"
+  })
+}
+
+fn sheet_on(tab: BrowserTab) -> List<Text> { tab.texts(css(".sheet :is(.who, .badge)")) }
+
+test "a shift's page names the regulars whose places are held, to coordinators only"
+    with test_tabs {
+  play(() => {
+    (cora, produce) = (signed_in("admin"), post_produce())
+    (ann, bo, lee) = (enrolled("ann"), enrolled("bo"), enrolled("lee", role: :leader))
+    change_shift(produce[4], it => { it.leader_id = lee.id })
+    for member in [bo, ann] { member.join(produce[0]) }
+
+    tab = cora.open_tab("/shifts/{produce[4]}")
+    expect sheet_on(tab) == ["ann #101", "Held as a regular", "bo #102", "Held as a regular"]
+    expect not tab.is_visible("Nobody has signed up.")
+    leading = lee.client.open_tab("/shifts/{produce[4]}")
+    expect sheet_on(leading) == [] and leading.is_visible("Nobody has signed up.")
+    for outsider in [ann, lee] {
+      expect outsider.client.send(Server.attendance.held_for(produce[4])) is none
+    }
+
+    _ = bo.sign_up(produce[4])
+    tab.reload()
+    expect sheet_on(tab) == ["bo #102", "ann #101", "Held as a regular"]
+    ann.skip(produce[4])
+    tab.reload()
+    expect sheet_on(tab) == ["bo #102"]
+
+    cora.send(Server.shifts.call_off(produce[8]))
+    tab.visit("/shifts/{produce[8]}")
+    expect sheet_on(tab) == [] and tab.is_visible("Nobody has signed up.")
   })
 }

@@ -8,9 +8,10 @@ import ../../src/attendance { Line, SignedMark }
 import ../../src/bookings
 import ../../src/duties
 import ../../src/schedule { Listed }
+import ../../src/slots { Named }
 import ../../src/state { Mark }
 
-pub view Sheet(listed: Listed, lines: [Line], is_coordinator: Bool) {
+pub view Sheet(listed: Listed, lines: [Line], held_for: [Named], is_coordinator: Bool) {
   live is_on = not listed.shift.is_called_off
   live can_mark = listed.has_started and @is_on
 
@@ -25,9 +26,10 @@ pub view Sheet(listed: Listed, lines: [Line], is_coordinator: Bool) {
         </p>
       }
     </header>
-    if lines.is_empty() { <p class="empty">"Nobody has signed up."</p> }
+    if lines.is_empty() and held_for.is_empty() { <p class="empty">"Nobody has signed up."</p> }
     <ul class="list sheet">
       for line in lines key line.tick.booking_id { <SheetLine line={line} can_mark={@can_mark}/> }
+      for regular in held_for { <HeldLine regular={regular}/> }
     </ul>
     if @can_mark {
       <AddMember
@@ -89,6 +91,17 @@ view SheetLine(line: Line, can_mark: Bool) {
         }
       </div>
     }
+  </li>
+}
+
+view HeldLine(regular: Named) {
+  <li>
+    <Avatar name={regular.name}/>
+    <div class="who">
+      <a href="/members/{regular.id}"><b>{regular.name}</b></a>
+      <span class="muted">" #{regular.number}"</span>
+    </div>
+    <span class="badge hue-1">"Held as a regular"</span>
   </li>
 }
 

@@ -15,6 +15,7 @@ view ShiftScreen(id: Text) at "/shifts/{id}" in Shell {
   live me = await Server.account.me()
   live listed = await Server.schedule.one(id)
   live lines = await Server.attendance.sheet(id)
+  live held_for = await Server.attendance.held_for(id)
   live shift = @listed.shift
 
   <title>{@shift.title}</title>
@@ -39,7 +40,7 @@ view ShiftScreen(id: Text) at "/shifts/{id}" in Shell {
     }
   </div>
   if @lines is some(lines) {
-    <Sheet listed={@listed} lines={lines} is_coordinator={@me.is_coordinator}/>
+    <Sheet listed={@listed} lines={lines} held_for={@held_for else []} is_coordinator={@me.is_coordinator}/>
   }
 }
 
