@@ -24,6 +24,7 @@ test "each route keeps users apart" with scenarios {
     :shared("/_calls/schedule/*"),
     :shared_input("/_calls/bookings/sign_up", "shift_id"),
     :shared_input("/_calls/regulars/start", "shift_id"),
+    :shared_input("/_calls/switches/switch", "shift_id"),
 
     // A leader may look up any member, and add them to a shift that they lead.
     :shared_reply("/_calls/door/look_up /_calls/duties/find_members"),
@@ -115,6 +116,9 @@ fn set_up_users(name: Str) -> Customer {
   _ = post(admin, job, at(57))
   _ = member.sign_up(post(admin, "Dairy", at(2)))
   member.client.send(Server.bookings.cancel(Seen.of(member.record().upcoming[1].held)))
+  (bakery, deli) = (post(admin, "Bakery", at(3)), post(admin, "Deli", at(4)))
+  _ = member.sign_up(bakery)
+  _ = member.switch(bakery, deli)
   past = post(admin, "Bulk", at(-1), leader_id: leader.id)
   admin.send(Server.excuses.grant(member.id, day(0), "{name} is ill"))
 

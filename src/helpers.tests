@@ -15,6 +15,7 @@ import ./bookings
 import ./schedule
 import ./regular_dates { RegularShift }
 import ./regulars { Habit }
+import ./switches
 
 // The date that's this many days after the scene's first.
 pub fn date(days_on: Int) -> time.Date {
@@ -46,6 +47,10 @@ pub fn post(
   leader_id: Text? = none,
 ) -> Text {
   coordinator.send(Server.shifts.post(Details { title, places, kept, leader_id }, when)).ids[0]
+}
+
+pub fn one_place(title: Str, days_on: Int, hour: Int = 18, kept: Int = 0) -> Text {
+  post(signed_in("admin"), title, at(days_on, hour: hour), places: 1, kept: kept)
 }
 
 // Posts Produce for 26 Wednesdays from March 3, with three places of which one is kept. Every
@@ -95,6 +100,19 @@ pub fn Member.cancel(self, shift_id: Str) {
   booked = upcoming.first_where(it => it.shift.id == shift_id) else panic("they aren't on it")
   @client.send(Server.bookings.cancel(Seen.of(booked.held)))
 }
+
+pub fn Member.booking_on(self, shift_id: Str) -> Text {
+  upcoming = @record().upcoming
+  upcoming.first_where(it => it.shift.id == shift_id)?.held.booking_id
+    else panic("they aren't on it")
+}
+
+pub fn Member.switch(self, from_shift_id: Str, to_shift_id: Str) -> Place {
+  @client.send(Server.switches.switch(@booking_on(from_shift_id), to_shift_id))
+}
+
+// The ids of the shifts that they have coming up, soonest first.
+pub fn Member.shift_ids(self) -> List<Text> { @record().upcoming.map(it => it.shift.id) }
 
 pub fn Member.make_regular(self, shift_id: Str) {
   @client.send(Server.regulars.start(shift_id, @id))

@@ -6,7 +6,8 @@ import ../share/policy { cycle_days }
 pub type Outcome = pending | worked | missed | canceled(on: Day) | called_off(on: Day)
 
 // A booking, with just what a standing depends on. It doesn't say when it was marked, or what it
-// was marked before, so a corrected mark can't be told from one that was always right.
+// was marked before, so a corrected mark can't be told from one that was always right. One
+// that came by a switch has the day that it counts as booked on, which may be before the switch.
 pub data Visit { day: Day, booked_on: Day, outcome: Outcome }
 
 // The lists may be in any order.

@@ -74,6 +74,7 @@ pub type Refusal =
   | makeups_booked
   | one_at_a_time
   | saved_for(others: Int)
+  | too_far(last_day: Day)  // This is only for a switch.
 
 pub type Offer = place(Place) | refused(Refusal)
 
@@ -226,5 +227,7 @@ pub fn Refusal.message(self) -> Text {
       who = others.with_noun("member who is", "members who are")
       "The kept places are being saved for {who} nearer suspension."
     }
+    :too_far(last_day) =>
+      "A makeup can't be put off past {days.short(last_day)}, eight weeks after its deadline."
   }
 }

@@ -9,7 +9,8 @@ pub fn visit_of(booking: Booking, shift: Shift) -> Visit {
   spec last_mark = if is_set_aside { none } else { booking.marks.last()?.mark }
   spec is_own_call_off = shift.called_off_by == booking.member_id
 
-  claim result.day == shift.slot.day and result.booked_on == booking.booked_on
+  claim result.day == shift.slot.day
+  claim result.booked_on == (booking.switch?.counts_from else booking.booked_on)
   claim match result.outcome {
     :worked => last_mark == :worked
     :missed => last_mark == :missed
@@ -37,7 +38,7 @@ pub fn visit_of(booking: Booking, shift: Shift) -> Visit {
     (_, none, none) => :pending
   }
 
-  Visit { day: shift.slot.day, booked_on: booking.booked_on, outcome }
+  Visit { day: shift.slot.day, booked_on: booking.counts_from(), outcome }
 }
 
 // Only the last mark counts. What came before it, and who made it and when, make no difference.

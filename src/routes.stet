@@ -20,6 +20,7 @@ import ./schedule
 import ./shifts
 import ./slots
 import ./state { database }
+import ./switches
 
 // To keep one user from filling the server, add `calls_per_tenant` (`stet doc OVERLOAD`).
 pub fn config() -> http.Config {
@@ -46,6 +47,7 @@ pub fn add(edit router: backend.Router) {
   schedule.add_routes(edit router)
   shifts.add_routes(edit router)
   slots.add_routes(edit router)
+  switches.add_routes(edit router)
   backend.add_sign_out(edit router, database)
   router.background(() => account_mail.send_codes(database))
   router.background(() => account_mail.send_links(database))

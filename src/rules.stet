@@ -222,14 +222,20 @@ fn takes_up(db: State, booking: Booking, slot: Slot) -> Bool {
   may_be_credited(booking) and shift.called_off_on is none and not is_apart
 }
 
+// For a switch, it has to be their turn with the old place given up.
 pub fn kept_places_go_in_turn(before: State, after: State, tx: Tx) -> Bool {
   after.bookings.all_new_values(
     before.bookings,
-    booking => (booking.place, booking.member_id, booking.shift_id),
-    ((place, member_id, shift_id)) => {
+    booking => (booking.place, booking.member_id, booking.shift_id, booking.switch),
+    ((place, member_id, shift_id, switch)) => {
       if place is not :kept { return true }
       now = before.wall_time(tx.now)
-      match makeup_line.turn(before, member_id, now) {
+      turn = match switch {
+        some(made) => makeup_line.turn(before.without(made.from_id, now.day), member_id, now)
+        none => makeup_line.turn(before, member_id, now)
+      }
+
+      match turn {
         :now => true
         :today_only(_) => before.shifts.get(shift_id)?.slot.day == now.day
         else => false

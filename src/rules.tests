@@ -4,7 +4,9 @@
 import time
 import server/private_rows { Private }
 import server/saved_state
-import ./state { Booking, Excuse, Marking, Membership, Plan, Regular, RegularDate, Shift, Slot }
+import ./state {
+  Booking, Excuse, Marking, Membership, Plan, Regular, RegularDate, Shift, Slot, Switch,
+}
 
 // It's noon on day 100.
 const now = Moment.epoch() + 24h * 100 + 12h
@@ -355,6 +357,21 @@ test "it isn't the turn of a suspended member who already has a kept place" {
   db.bookings.put("1", booking("di", "next", held))
   expect broken_from(db, "cora", it => it.bookings.put("2", booking("di", "day-105", :kept)))
     == if held is :open { none } else { "a kept place only goes to a member whose turn it is" }
+}
+
+fn switched(from_id: Str, counts_from: Int, taken: Booking) -> Booking {
+  Booking { ..taken, switch: Switch { from_id, counts_from } }
+}
+
+// Each owes one shift, so it's nobody's turn until they give up the one that they have.
+test "for a switch, it has to be the member's turn with the old place given up" {
+  name = each("bo", "near", "far")
+  var db = sample_state()
+  db.bookings.put("1", booking(name, "in-56-days"))
+  expect broken_from(db, name, it => {
+    it.cancel("1", 100)
+    it.bookings.put("2", switched("1", 100, booking(name, "next", :kept)))
+  }) == if name == "near" { none } else { "a kept place only goes to a member whose turn it is" }
 }
 
 // It's Near's turn for either place, but they only owe one shift.

@@ -70,6 +70,10 @@ pub type Place = open | kept | walk_in
 pub type Mark = worked | missed
 pub data Marking { mark: Mark, by_id: Text, on: Day }
 
+// How a booking took the place of another, which was canceled in the same change. To a standing,
+// it was made on `counts_from`.
+pub data Switch { from_id: Text, counts_from: Day }
+
 // A canceled booking stays, since it may explain a past standing.
 pub data Booking {
   member_id: Text,
@@ -78,9 +82,12 @@ pub data Booking {
   booked_on: Day,
   canceled_on: Day? = none,
   marks: List<Marking> = [],  // Each corrects the one before it.
+  switch: Switch? = none,
 }
 
 pub fn Booking.mark(self) -> Mark? { @marks.last()?.mark }
+
+pub fn Booking.counts_from(self) -> Day { @switch?.counts_from else @booked_on }
 
 // All but `member` and `worked` leave out the bookings that were canceled. An early release could
 // save one that's both canceled and worked, and it still counts.
@@ -225,6 +232,17 @@ pub fn State.seat(self, shift_id: Str, member_id: Str) -> (Text, Booking)? {
   }
 
   @bookings.find(it => it.seat, (shift_id, member_id))
+}
+
+pub fn State.cancel(edit self, booking_id: Str, today: Day) {
+  _ = @bookings.update(booking_id, booking => { booking.canceled_on = today })
+}
+
+// The book as it would be with this booking given up. It shares its rows, so it's cheap to make.
+pub fn State.without(self, booking_id: Str, today: Day) -> State {
+  var rest = copy self
+  rest.cancel(booking_id, today)
+  rest
 }
 
 // Whether a place on this shift is held for the member.

@@ -1,0 +1,139 @@
+import tasks
+import server/scenarios
+import ./account { signed_in }
+import ./helpers { crew, day, enrolled, go_to, mark_as, one_place, places_left, post_produce }
+import ./main { play }
+import ./shifts
+
+with scenarios
+
+test "only a booking that could be canceled is switched, and only to another shift" {
+  play(() => {
+    (ann, produce, dairy) = (enrolled("ann"), one_place("Produce", 2), one_place("Dairy", 4))
+    _ = ann.sign_up(produce)
+    expect ann.switch(produce, produce) fails e and e.message == "Already signed up for this shift."
+
+    stale = Server.switches.switch(ann.booking_on(produce), dairy)
+    is_called_off = each(false, true)
+    if is_called_off { signed_in("admin").send(Server.shifts.call_off(produce)) }
+    if not is_called_off { ann.cancel(produce) }
+    expect ann.client.send(stale) fails e
+      and e.message
+        == if is_called_off {
+          "Produce has been called off, so there's no place to switch."
+        } else {
+          "That booking has already been canceled or switched."
+        }
+
+    expect crew(dairy) == []
+  })
+}
+
+test "the new shift may overlap the old one, but not another booking or a held date" {
+  play(() => {
+    (ann, produce) = (enrolled("ann"), post_produce())
+    ann.join(produce[0])
+    _ = ann.sign_up(produce[1])
+    expect ann.switch(produce[1], one_place("Dairy", 2, hour: 19)) fails e
+      and e.message == "Already signed up for Produce at that time."
+    expect ann.switch(produce[1], one_place("Dairy", 30, hour: 19)) fails e
+      and e.message.contains("Skip that date first.")
+    expect ann.switch(produce[1], one_place("Dairy", 9, hour: 19)) == :open
+  })
+}
+
+test "a switch to a date that's held for the member uses the held place" {
+  play(() => {
+    (ann, produce) = (enrolled("ann", days_ago: 35), post_produce())
+    ann.join(produce[0])
+    expect ann.switch(produce[0], produce[4]) == :open
+    expect places_left(produce[4]) == (1, 1) and places_left(produce[0]) == (2, 1)
+    expect ann.dates()[..3] == ["Mar 3 canceled", "Mar 31 booked", "Apr 28 held"]
+  })
+}
+
+test "a suspended member can trade their one kept place for another" {
+  play(() => {
+    dee = enrolled("dee", days_ago: 120)
+    (first, second) = (one_place("Produce", 2, kept: 1), one_place("Dairy", 4, kept: 1))
+    expect dee.sign_up(first) == :kept and dee.switch(first, second) == :kept
+    expect dee.shift_ids() == [second] and not dee.record().standing.may_shop()
+  })
+}
+
+// Her deadline is March 7, and May 2 is eight weeks after that.
+test "a makeup stays in time through several switches, but can't be put off for ever" {
+  play(() => {
+    (ann, shifts) =
+      (enrolled("ann", days_ago: 35), [9, 20, 62, 63].map(it => one_place("Dairy", it)))
+    _ = ann.sign_up(shifts[0])
+    go_to(8)
+    _ = ann.switch(shifts[0], shifts[1])
+    go_to(19)
+    _ = ann.switch(shifts[1], shifts[2])
+    expect ann.switch(shifts[2], shifts[3]) fails e
+      and e.message == "A makeup can't be put off past Sun, May 2, eight weeks after its deadline."
+    _ = ann.switch(shifts[2], shifts[1])
+    expect ann.record().standing == :makeup_booked(day(6))
+  })
+}
+
+// If she worked on March 1, her deadline is March 21, and otherwise it's February 21.
+test "whether a switched booking was in time follows a correction, made before or after" {
+  play(() => {
+    (cora, ann) = (signed_in("admin"), enrolled("ann", days_ago: 49))
+    (first, late, soon) = (one_place("Bulk", 0), one_place("Produce", 28), one_place("Dairy", 26))
+    _ = (ann.sign_up(first), ann.sign_up(late))
+    go_to(24)
+    (wrong, right) = each((state.Mark.missed, state.Mark.worked), (:worked, :missed))
+    mark_as(cora, first, ann, wrong)
+    if each(true, false) { mark_as(cora, first, ann, right) }
+    _ = ann.switch(late, soon)
+    mark_as(cora, first, ann, right)
+    expect ann.record().standing
+      == if right is :worked { :makeup_booked(day(20)) } else { :suspended(day(-8)) }
+  })
+}
+
+test "two members race to switch to the last place, and the loser keeps their own" {
+  play(() => {
+    (racers, wanted) = ([enrolled("ann"), enrolled("bo")], one_place("Dairy", 4))
+    own = [one_place("Produce", 2), one_place("Bulk", 3)]
+    for i, racer in racers { _ = racer.sign_up(own[i]) }
+    ids = [0, 1].map(i => racers[i].booking_on(own[i]))
+    simulate(only: [], () => {
+      replies =
+        tasks.map_index(2, i => racers[i].client.post_call(Server.switches.switch(ids[i], wanted)))
+      expect replies.count(reply => reply.status() == 200) == 1
+      for i, racer in racers {
+        expect racer.shift_ids() == [if replies[i].status() == 200 { wanted } else { own[i] }]
+      }
+    })
+  })
+}
+
+test "a member and a coordinator race to switch one booking, and it ends up on one shift" {
+  play(() => {
+    (ann, produce) = (enrolled("ann"), one_place("Produce", 2))
+    _ = ann.sign_up(produce)
+    (id, wanted) = (ann.booking_on(produce), [one_place("Dairy", 4), one_place("Bulk", 5)])
+    clients = [copy ann.client, signed_in("admin")]
+    simulate(only: [], () => {
+      replies = tasks.map_index(2, i => clients[i].post_call(Server.switches.switch(id, wanted[i])))
+      expect replies.count(reply => reply.status() == 200) == 1
+      expect ann.shift_ids() == [wanted[if replies[0].status() == 200 { 0 } else { 1 }]]
+    })
+  })
+}
+
+test "a switch is saved whole or not at all, even if the server crashes or its disk fails" {
+  play(() => {
+    (ann, produce, dairy) = (enrolled("ann"), one_place("Produce", 2), one_place("Dairy", 4))
+    _ = ann.sign_up(produce)
+    switching = Server.switches.switch(ann.booking_on(produce), dairy)
+    same_call = ann.client.with_header("idempotency-key", "k1")
+    _ = simulate(() => same_call.post_call(switching))
+    expect ann.shift_ids().size == 1
+    expect same_call.send(switching) == :open and ann.shift_ids() == [dairy]
+  })
+}
