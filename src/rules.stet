@@ -6,7 +6,7 @@ import ./places
 import ./replay
 import ./roles { Role }
 import ./standing
-import ./state { Booking, Fate, Place, Shift, Slot, State }
+import ./state { Booking, Fate, Place, Shift, Slot, State, Switch }
 
 fn is_by_coordinator(tx: Tx) -> Bool { tx.role >= Role.coordinator.rank() }
 
@@ -111,9 +111,46 @@ pub fn bookings_stay(before: State, after: State, tx: Tx) -> Bool {
   after.bookings.all_changes(before.bookings, (_, old_booking, new_booking) => {
     now = new_booking else return false
     was = old_booking else return now.booked_on == before.wall_time(tx.now).day
-    (now.member_id, now.shift_id, now.place, now.booked_on)
-        == (was.member_id, was.shift_id, was.place, was.booked_on)
+    (now.member_id, now.shift_id, now.place, now.booked_on, now.switch)
+        == (was.member_id, was.shift_id, was.place, was.booked_on, was.switch)
       and (was.canceled_on is none or now.canceled_on == was.canceled_on)
+  })
+}
+
+pub fn switches_give_up_a_place(before: State, after: State) -> Bool {
+  after.bookings.all_changes(before.bookings, (_, was, now) => {
+    (booking, switch) = added_by_switch(was, now) else return true
+    given_up = before.bookings.get(switch.from_id) else return false
+    given_up.member_id == booking.member_id
+      and given_up.shift_id != booking.shift_id
+      and given_up.canceled_on is none
+      and after.bookings.get(switch.from_id)?.canceled_on is not none
+  })
+}
+
+fn added_by_switch(was: Booking?, now: Booking?) -> (Booking, Switch)? {
+  if was is not none { return none }
+  booking = try now
+  (booking, try booking.switch)
+}
+
+// With the rule on sign-ups, this limits how long one booking can put off a suspension.
+pub fn switches_carry_their_date(before: State, after: State) -> Bool {
+  after.bookings.all_changes(before.bookings, (_, was, now) => {
+    (booking, switch) = added_by_switch(was, now) else return true
+    given_up = before.bookings.get(switch.from_id) else return false
+    shift = before.shifts.get(booking.shift_id) else return false
+    first_booked_on = min(given_up.switch?.counts_from else given_up.booked_on, booking.booked_on)
+    switch.counts_from == max(first_booked_on, shift.slot.day - 56)
+  })
+}
+
+pub fn switches_keep_the_right_to_shop(before: State, after: State, tx: Tx) -> Bool {
+  after.bookings.all_changes(before.bookings, (_, was, now) => {
+    (booking, _) = added_by_switch(was, now) else return true
+    today = before.wall_time(tx.now).day
+    standing.on(replay.history_of(before, booking.member_id), today).may_shop()
+      == standing.on(replay.history_of(after, booking.member_id), today).may_shop()
   })
 }
 

@@ -359,21 +359,6 @@ test "it isn't the turn of a suspended member who already has a kept place" {
     == if held is :open { none } else { "a kept place only goes to a member whose turn it is" }
 }
 
-fn switched(from_id: Str, counts_from: Int, taken: Booking) -> Booking {
-  Booking { ..taken, switch: Switch { from_id, counts_from } }
-}
-
-// Each owes one shift, so it's nobody's turn until they give up the one that they have.
-test "for a switch, it has to be the member's turn with the old place given up" {
-  name = each("bo", "near", "far")
-  var db = sample_state()
-  db.bookings.put("1", booking(name, "in-56-days"))
-  expect broken_from(db, name, it => {
-    it.cancel("1", 100)
-    it.bookings.put("2", switched("1", 100, booking(name, "next", :kept)))
-  }) == if name == "near" { none } else { "a kept place only goes to a member whose turn it is" }
-}
-
 // It's Near's turn for either place, but they only owe one shift.
 test "kept places are given out one at a time" {
   var db = sample_state()
@@ -415,6 +400,87 @@ test "a mark is signed, and never erased" {
     "cora",
     db => change_booking(edit db, "ann-past", it => it.marks.push(backdated)),
   ) == rule
+}
+
+// ## Switches
+
+fn switched(from_id: Str, counts_from: Int, taken: Booking) -> Booking {
+  Booking { ..taken, switch: Switch { from_id, counts_from } }
+}
+
+// Each owes one shift, so it's nobody's turn until they give up the one that they have.
+test "for a switch, it has to be the member's turn with the old place given up" {
+  name = each("bo", "near", "far")
+  var db = sample_state()
+  db.bookings.put("1", booking(name, "in-56-days"))
+  expect broken_from(db, name, it => {
+    it.cancel("1", 100)
+    it.bookings.put("2", switched("1", 100, booking(name, "next", :kept)))
+  }) == if name == "near" { none } else { "a kept place only goes to a member whose turn it is" }
+}
+
+test "a switch gives up its member's place on another shift, in the same change" {
+  rule = "a switch gives up its member's place on another shift, in the same change"
+  far = booking("ann", "in-56-days")
+  expect broken_by("ann", db => db.bookings.put("2", switched("ann-next", 100, far))) == rule
+
+  (added, expected) = each<(Booking, Text?)>(
+    (switched("ann-next", 100, far), none),
+    (switched("no-such-booking", 100, far), some(rule)),
+    (switched("ann-next", 100, booking("ann", "next")), some(rule)),
+    (switched("ann-next", 100, booking("bo", "in-56-days")), some(rule)),
+    (switched("bo-past", 100, booking("bo", "in-56-days")), some(rule)),
+  )
+  expect broken_by("cora", db => {
+    db.cancel("ann-next", 100)
+    db.bookings.put("2", added)
+  }) == expected
+}
+
+// Sign-up for the new shift opened on day 49 or on day 100.
+test "a switched booking counts from when the old one did, but not from before sign-up opened" {
+  ((shift_id, right), counts_from) = (each(("later", 90), ("in-56-days", 100)), each(89, 90, 100))
+  var db = sample_state()
+  db.shifts.put("later", shift_on(105))
+  db.bookings.put(
+    "1",
+    each(Booking { ..booking("bo"), booked_on: 90 }, switched("bo-past", 90, booking("bo"))),
+  )
+  expect broken_from(db, "bo", it => {
+    it.cancel("1", 100)
+    it.bookings.put("2", switched("1", counts_from, booking("bo", shift_id)))
+  })
+    == if counts_from == right {
+      none
+    } else {
+      "a switched booking counts from when the old one did, but not from before sign-up opened"
+    }
+}
+
+test "the day that a booking counts from is never changed" {
+  backdated = switched("ann-off", 90, booking("ann"))
+  expect broken_by("cora", db => db.bookings.put("ann-next", backdated))
+    == "a booking is never backdated, moved or erased"
+}
+
+// Di's deadline was day 91.
+test "a switch never changes whether its member may shop" {
+  rule = "a switch never changes whether its member may shop"
+  var db = sample_state()
+  db.memberships.put("di", Membership { number: 101, started: 50 })
+  db.bookings.put("1", Booking { ..booking("di"), booked_on: 91 })
+  expect broken_from(db, "di", it => {
+    it.cancel("1", 100)
+    it.bookings.put("2", switched("1", 100, booking("di", "in-56-days")))
+  }) == rule
+
+  // A switch can't lift a suspension by itself, so the same change does that another way.
+  change_booking(edit db, "1", it => { it.booked_on = 100 })
+  expect broken_from(db, "cora", it => {
+    it.cancel("1", 100)
+    it.bookings.put("2", switched("1", 100, booking("di", "in-56-days")))
+    it.excuses.put(("di", 0), excuse("di"))
+  }) == rule
 }
 
 // ## Regular shifts

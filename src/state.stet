@@ -376,6 +376,24 @@ pub State is saved_state.Stored {
     )
     proved require kept_to_members
 
+    kept_one_place = tx.keeps_rule(
+      "a switch gives up its member's place on another shift, in the same change",
+      rules.switches_give_up_a_place(before, after),
+    )
+    proved require kept_one_place
+
+    kept_first_dates = tx.keeps_rule(
+      "a switched booking counts from when the old one did, but not from before sign-up opened",
+      rules.switches_carry_their_date(before, after),
+    )
+    proved require kept_first_dates
+
+    kept_shopping = tx.keeps_rule(
+      "a switch never changes whether its member may shop",
+      rules.switches_keep_the_right_to_shop(before, after, tx),
+    )
+    proved require kept_shopping
+
     kept_cancellations = tx.keeps_rule(
       "a cancellation is dated today, and is of a shift that's still to come",
       rules.cancellations_are_in_time(before, after, tx),
