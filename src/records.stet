@@ -11,7 +11,7 @@ import ./replay
 import ./schedule { Heading }
 import ./standing { Standing }
 import ./state { Booking, Excuse, Place, State }
-import ./timeline { Cycle, Entry }
+import ./timeline { Cycle, Entry, Switched }
 
 pub data Booked {
   shift: Heading,
@@ -73,7 +73,7 @@ fn record(db: State, caller: Caller, id: Str, now: WallTime) -> Record {
     shifts_booked: history.visits.count(visit => standing.is_held(visit, now.day)),
     shifts_unmarked: rows.count(((_, booking)) => awaits_mark(db, booking, now)),
     cycles: timeline.cycles(history, now.day),
-    entries: timeline.entries(history, now.day),
+    entries: timeline.entries(history, now.day, switches_in(rows)),
     bookings: rows.map(((_, booking)) => Booked {
       shift: heading_of(db, booking),
       place: booking.place,
@@ -84,6 +84,18 @@ fn record(db: State, caller: Caller, id: Str, now: WallTime) -> Record {
     regular: regular_dates.of_member(db, id, now),
     excuses: db.excuses.all().under(id).map(row => excused(db, caller, row.key().1, row.value())),
   }
+}
+
+fn switches_in(rows: [(Text, Booking)]) -> List<Switched> {
+  var positions = Map<Text, Int>(), found = List<Switched>()
+  for i, (id, _) in rows { positions[id] = i }
+  for i, (_, booking) in rows {
+    switch = booking.switch else continue
+    given_up = positions.get(switch.from_id) else panic("a member only switches their own booking")
+    found.push(Switched { on: booking.booked_on, given_up, taken: i })
+  }
+
+  found
 }
 
 fn awaits_mark(db: State, booking: Booking, now: WallTime) -> Bool {

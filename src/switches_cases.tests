@@ -1,6 +1,6 @@
 // The cases in the ticket for switches. Days count from March 1, so March 3 is day 2, and someone
 // who started on January 25 did so 35 days ago.
-import test_tabs
+import test_tabs { css }
 import server/scenarios
 import ./account { signed_in }
 import ./helpers { Member, change_shift, crew, day, enrolled, go_to, mark_as, one_place }
@@ -11,7 +11,7 @@ import ./state
 
 with scenarios
 
-test "case 1: a switch takes the new place and frees the old one" {
+test "case 1: a switch takes the new place and frees the old one" with test_tabs {
   play(() => {
     (ann, bo) = (enrolled("ann"), enrolled("bo"))
     (produce, dairy) = (one_place("Produce", 2), one_place("Dairy", 4))
@@ -19,6 +19,12 @@ test "case 1: a switch takes the new place and frees the old one" {
     _ = ann.sign_up(produce)
     expect ann.switch(produce, dairy) == :open
     expect crew(dairy) == ["ann"] and bo.sign_up(produce) == :open
+    expect ann.client.open_tab("/").texts(css("#reasons :is(time, li p)")) == [
+      "Mar 1, 2027",
+      "The first four-week cycle began.",
+      "Signed up for Produce on Mar 3.",
+      "Switched from Produce on Mar 3 to Dairy on Mar 5.",
+    ]
 
     to_bulk = Server.switches.switch(ann.booking_on(dairy), bulk)
     expect bo.client.send(to_bulk) fails e and e.kind is :not_found
@@ -60,11 +66,13 @@ fn ann_books_a_makeup(days_on: Int) -> (Member, Text, Text) {
   (ann, late, soon)
 }
 
-test "case 3: a makeup that was booked in time still is after a switch" {
+test "case 3: a makeup that was booked in time still is after a switch" with test_tabs {
   play(() => {
     (ann, late, soon) = ann_books_a_makeup(0)
     _ = ann.switch(late, soon)
     expect ann.record().standing == :makeup_booked(day(6))
+    expect ann.client.open_tab("/").texts(css("#reasons li:first-child :is(time, p, strong)"))
+      == ["Mar 10, 2027", "Switched from Produce on Mar 24 to Dairy on Mar 12."]
 
     go_to(11, 20h)
     mark = each(state.Mark.worked, state.Mark.missed)

@@ -15,11 +15,15 @@ pub type Event =
   | deadline_passed(deadline: Day)
   | booked(visit: Int)
   | canceled(visit: Int)
+  | switched(given_up: Int, taken: Int)
   | called_off(visit: Int)
   | worked(visit: Int, cycle: Int)
   | missed(visit: Int)
   | unmarked(visit: Int)
   | left_unmarked(visit: Int)
+
+// One visit that was switched for another. The history has it as a cancellation and a booking.
+pub data Switched { on: Day, given_up: Int, taken: Int }
 
 // `became` is the standing at the end of the day, if that changed.
 pub data Entry { key day: Day, events: List<Event>, became: Standing? }
@@ -56,9 +60,9 @@ pub fn cycles(history: History, today: Day) -> List<Cycle> {
 }
 
 // The days on which something happened, newest first.
-pub fn entries(history: History, today: Day) -> List<Entry> {
+pub fn entries(history: History, today: Day, switches: [Switched] = []) -> List<Entry> {
   var by_day = Map<Day, List<Event>>(), found = List<Entry>()
-  for (day, event) in cycle_events(history, today) + visit_events(history, today) {
+  for (day, event) in cycle_events(history, today) + visit_events(history, today, switches) {
     by_day.get_or_insert(day, []).push(event)
   }
 
@@ -96,14 +100,21 @@ fn cycle_events(history: History, today: Day) -> List<(Day, Event)> {
 }
 
 // Some of these may be after today, and `entries` leaves those out.
-fn visit_events(history: History, today: Day) -> List<(Day, Event)> {
+fn visit_events(history: History, today: Day, switches: [Switched]) -> List<(Day, Event)> {
+  given_up = Set.of(switches.map(it => it.given_up))
+  taken = Map.of(switches, it => (it.taken, it))
   var events = List<(Day, Event)>()
   for i, visit in history.visits {
     // For a walk-in, the mark says it all.
     is_walk_in = visit.booked_on >= visit.day and visit.outcome is :worked | :missed
-    if not is_walk_in { events.push((visit.booked_on, :booked(i))) }
+    if taken.get(i) is some(switch) {
+      events.push((switch.on, :switched(switch.given_up, i)))
+    } else if not is_walk_in {
+      events.push((visit.booked_on, :booked(i)))
+    }
 
     match visit.outcome {
+      :canceled(_) if given_up.has(i) => {}
       :canceled(day) => events.push((day, :canceled(i)))
       :called_off(day) => events.push((day, :called_off(i)))
       :missed => events.push((visit.day, :missed(i)))

@@ -26,6 +26,21 @@ test "the reasons go from a missed shift to a suspension and back" {
   ]
 }
 
+test "a switch is one reason, on its own day, though the new booking counts from earlier" {
+  member =
+    having([visit(40, 60, :canceled(44)), visit(40, 50, :canceled(45)), visit(40, 45, :worked)])
+  switches = [
+    Switched { on: 44, given_up: 0, taken: 1 },
+    Switched { on: 45, given_up: 1, taken: 2 },
+  ]
+  expect entries(member, 48, switches).reversed()[2..] == [
+    entry(40, [:booked(0)], became: :makeup_booked(41)),
+    entry(42, [:deadline_passed(41)]),
+    entry(44, [:switched(0, 1)]),
+    entry(45, [:switched(1, 2), :worked(2, 0)], became: :good(55)),
+  ]
+}
+
 test "someone who hasn't started has no history yet" {
   expect entries(having([]), -3).is_empty()
   expect cycles(having([]), -3).map(cycle => cycle.progress) == [:ahead, :ahead]

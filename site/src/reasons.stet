@@ -73,6 +73,8 @@ fn sentence(record: Record, event: Event) -> Text {
     :booked(visit) => "Signed up for {shift(record, visit)}."
     :canceled(visit) if record.bookings[visit].is_own_call_off => "Called off {shift(record, visit)}. For whoever calls a shift off, that counts as their own cancellation, with no extra time."
     :canceled(visit) => "Canceled {shift(record, visit)}."
+    :switched(given_up, taken) =>
+      "Switched from {shift(record, given_up)} to {shift(record, taken)}."
     :called_off(visit) => "The co-op called off {shift(record, visit)}."
     :worked(visit, cycle) =>
       "Worked {job(record, visit)}, which settled {dates(record.cycles[cycle])}."
