@@ -12,6 +12,7 @@ import ./reset
 import ./roster
 import ./attendance
 import ./excuses
+import ./switches
 
 // This fails if a user can see or change what's another's, or use what's only for staff. It finds
 // each export by itself. What the app is meant to share is listed here.
@@ -25,6 +26,7 @@ test "each route keeps users apart" with scenarios {
     :shared_input("/_calls/bookings/sign_up", "shift_id"),
     :shared_input("/_calls/regulars/start", "shift_id"),
     :shared_input("/_calls/switches/switch", "shift_id"),
+    :shared_reply("/_calls/switches/alternatives"),  // It lists shifts from the schedule.
 
     // A leader may look up any member, and add them to a shift that they lead.
     :shared_reply("/_calls/door/look_up /_calls/duties/find_members"),
@@ -83,6 +85,8 @@ test "a member in good standing can't tell how another was marked" with scenario
       booking_id: seen.value.booking_id,
       risk: :safe,
     })))
+
+    _ = bo.client.post_call(Server.switches.switch(seen.value.booking_id, shift))
   })
 }
 
@@ -118,7 +122,7 @@ fn set_up_users(name: Str) -> Customer {
   member.client.send(Server.bookings.cancel(Seen.of(member.record().upcoming[1].held)))
   (bakery, deli) = (post(admin, "Bakery", at(3)), post(admin, "Deli", at(4)))
   _ = member.sign_up(bakery)
-  _ = member.switch(bakery, deli)
+  booking_id = member.booking_on(bakery)
   past = post(admin, "Bulk", at(-1), leader_id: leader.id)
   admin.send(Server.excuses.grant(member.id, day(0), "{name} is ill"))
 
@@ -140,6 +144,7 @@ fn set_up_users(name: Str) -> Customer {
   mark_as(leader.client, past, newcomer, :missed)
   _ = admin.send(Server.people.rename(newcomer.id, Edit.of("new-{name}", "renamed-{name}")))
   admin.send(Server.people.withdraw(guest_id))
+  _ = member.client.send(Server.switches.switch(booking_id, deli))
   Customer {
     people: [copy leader.client, copy member.client],
     staff: [copy admin],  // They may see other users' data.

@@ -15,6 +15,7 @@ import ./schedule
 import ./state { Mark }
 import ./door
 import ./regulars
+import ./switches
 
 with scenarios
 
@@ -250,5 +251,30 @@ test "neither a shift's leader nor another member can tell whose place is held o
       _ = outsider.post_call(Server.regulars.skip(later, ann.id))
       try_the_office(outsider, ann.id)
     }
+  })
+}
+
+// ## Switches
+
+// As above, either Ann or Cy missed the shift. Bo has an open place, and wants the kept one
+// instead.
+test "a member who is refused a switch can't tell who the kept place is being saved for" {
+  set_time_limit(5m)
+  two_worlds.run(play, worlds => {
+    (cora, ann, cy) =
+      (signed_in("admin"), enrolled("ann", days_ago: 40), enrolled("cy", days_ago: 33))
+    ((bo, kept), own) = (bo_and_kept_place(cora), post(cora, "Bulk", at(4)))
+    _ = bo.sign_up(own)
+    shift = started_shift(cora, [ann, cy])
+    _ = worlds.secretly_either(
+      owner: cora,
+      outsiders: [copy bo.client],
+      () => marking(cora, shift, :missed, line: 0),
+      () => marking(cora, shift, :missed, line: 1),
+    )
+    expect bo.client.send(Server.switches.alternatives(bo.booking_on(own))).map(it => it.chance)
+      == [:refused(saved_for_one)]
+    expect bo.switch(own, kept) fails e and e.message == saved_for_one
+    try_the_office(bo.client, ann.id, days_ago: 40)
   })
 }

@@ -1,7 +1,7 @@
 // Switching a booking to another shift, which gives up one place and takes another in one change.
 // Members do it themselves, or a coordinator does it for them.
 import calls
-import server/backend { Tx }
+import server/backend { Now, Tx, User }
 import ../share/days { Day }
 import ../share/policy { booking_days }
 import ./access
@@ -9,6 +9,7 @@ import ./clock { WallTime }
 import ./holds
 import ./places { Offer, Seeker }
 import ./replay
+import ./schedule { Heading }
 import ./standing
 import ./state { Booking, Place, Shift, State, Switch }
 
@@ -38,6 +39,32 @@ export mutation switch(edit db: State, edit tx: Tx, booking_id: Text, shift_id: 
 
   holds.use_place(edit db, member_id, shift_id)
   place
+}
+
+pub type Chance = place(Place) | refused(why: Text)
+pub data Alternative { shift: Heading, chance: Chance }
+
+// The other shifts that are open for sign-up, in order, and what a switch to each would give.
+export query alternatives(user: User, db: State, now: Now, booking_id: Text) -> List<Alternative> {
+  (caller, wall) = (access.asking(user), db.wall_time(now))
+  booking = access.booking(db, caller, booking_id)
+  check_can_switch(db, booking, wall)
+  deadline = deadline_met(db, booking, wall.day)
+
+  rest = db.without(booking_id, wall.day)
+  seeker = Seeker(rest, booking.member_id, wall)
+  var found = List<Alternative>()
+  for (id, shift) in access.shifts_between(db, caller, wall.day, wall.day + booking_days) {
+    chance: Chance = match offer(rest, seeker, booking, deadline, id, shift) {
+      :place(place) => :place(place)
+      :refused(:called_off | :started | :already_on) => continue
+      :refused(refusal) => :refused(refusal.message())
+    }
+
+    found.push(Alternative { shift: schedule.heading(db, id, shift), chance })
+  }
+
+  found.sorted_by(it => (it.shift.slot.day, it.shift.slot.starts))
 }
 
 fn check_can_switch(db: State, booking: Booking, now: WallTime) {

@@ -1,5 +1,6 @@
 import tasks
-import server/scenarios
+import test_tabs { BrowserTab, css }
+import server/scenarios { becomes_true }
 import ./account { signed_in }
 import ./helpers { crew, day, enrolled, go_to, mark_as, one_place, places_left, post_produce }
 import ./main { play }
@@ -26,6 +27,16 @@ test "only a booking that could be canceled is switched, and only to another shi
         }
 
     expect crew(dairy) == []
+  })
+}
+
+test "neither another member nor a squad leader can switch a booking, or see its alternatives" {
+  play(() => {
+    (ann, produce, dairy) = (enrolled("ann"), one_place("Produce", 2), one_place("Dairy", 4))
+    _ = ann.sign_up(produce)
+    (id, other) = (ann.booking_on(produce), enrolled("bo", role: each(:member, :leader)).client)
+    expect other.send(Server.switches.switch(id, dairy)) fails e and e.kind is :not_found
+    expect other.send(Server.switches.alternatives(id)) fails e and e.kind is :not_found
   })
 }
 
@@ -135,5 +146,103 @@ test "a switch is saved whole or not at all, even if the server crashes or its d
     _ = simulate(() => same_call.post_call(switching))
     expect ann.shift_ids().size == 1
     expect same_call.send(switching) == :open and ann.shift_ids() == [dairy]
+  })
+}
+
+// ## The page
+
+const switch_produce = "Switch Produce on Mar 3 at 6:00 PM"
+const to_dairy = "Switch to Dairy on Mar 5 at 6:00 PM"
+
+fn alternatives_on(tab: BrowserTab) -> List<Text> {
+  tab.texts(css("dialog li :is(div > b, .badge, div > small, button)"))
+}
+
+test "Switch is beside each Cancel, for the member and for a coordinator" with test_tabs {
+  play(() => {
+    (ann, produce, dairy) = (enrolled("ann"), one_place("Produce", 2), one_place("Dairy", 4))
+    _ = ann.sign_up(produce)
+    path = each("/", "/shifts", "/shifts/{produce}", "/members/{ann.id}")
+    reader = if path.starts_with("/members") { signed_in("admin") } else { copy ann.client }
+    tab = reader.open_tab(path)
+    tab.click(switch_produce)
+    tab.click("Keep it")
+    expect ann.shift_ids() == [produce]
+
+    tab.click(switch_produce)
+    tab.click(to_dairy)
+    expect tab.is_visible("Switched to Dairy on Mar 5 at 6:00 PM.")
+      and tab.count(css("dialog")) == 0
+    expect ann.shift_ids() == [dairy] and not tab.is_visible(switch_produce)
+  })
+}
+
+test "the choices are the member's own, in order, and say why a shift can't be had" with test_tabs {
+  play(() => {
+    (cora, ann, produce) =
+      (signed_in("admin"), enrolled("ann", days_ago: 35), one_place("Produce", 2))
+    _ = ann.sign_up(produce)
+    tab = cora.open_tab("/members/{ann.id}")
+    tab.click(switch_produce)
+    expect tab.is_visible("There's no other shift in the next eight weeks.")
+
+    _ = (one_place("Last day", 56), one_place("Too far", 57), one_place("Begun", 0, hour: 8))
+    _ = (one_place("Overlaps", 2, hour: 19), one_place("Kept", 2, hour: 7, kept: 1))
+    _ = enrolled("bo").sign_up(one_place("Taken", 3))
+    cora.send(Server.shifts.call_off(one_place("Off", 4)))
+    tab.reload()
+    tab.click(switch_produce)
+    expect alternatives_on(tab) == [
+      "Kept",
+      "Kept place",
+      "Switch",
+      "Overlaps",
+      "Switch",
+      "Taken",
+      "This shift is full.",
+      "Last day",
+      "Switch",
+    ]
+  })
+}
+
+test "a member whose page still offers a place is told that it's gone" with test_tabs {
+  play(() => {
+    (ann, bo) = (enrolled("ann"), enrolled("bo"))
+    (produce, dairy) = (one_place("Produce", 2), one_place("Dairy", 4))
+    _ = ann.sign_up(produce)
+    tab = ann.client.open_tab("/")
+    tab.click(switch_produce)
+    tab.set_network(:late_request(2s))
+    tab.click(to_dairy)
+    _ = bo.sign_up(dairy)
+    expect becomes_true(5s, () => tab.has_text(css("#notices"), "This shift is full."))
+    expect ann.shift_ids() == [produce]
+  })
+}
+
+test "a switch is made once, whatever the network does" with test_tabs {
+  play(() => {
+    (ann, produce, dairy) = (enrolled("ann"), one_place("Produce", 2), one_place("Dairy", 4))
+    _ = ann.sign_up(produce)
+    tab = ann.client.open_tab("/")
+    tab.click(switch_produce)
+    tab.set_network(each(:lost_request(1), :lost_reply(1), :repeat(5s)))
+    tab.click(to_dairy)
+    scenarios.wait(45s)
+    expect ann.shift_ids() == [dairy] and not tab.has_text(css("body"), "already been")
+  })
+}
+
+test "there's no Switch for a held date, or a shift that has started or is called off"
+    with test_tabs {
+  play(() => {
+    (ann, produce, off) = (enrolled("ann"), post_produce(), one_place("Dairy", 4))
+    ann.join(produce[0])
+    _ = ann.sign_up(off)
+    signed_in("admin").send(Server.shifts.call_off(off))
+    go_to(2, 18h)
+    tab = ann.client.open_tab(each("/", "/shifts", "/shifts/{produce[4]}"))
+    expect tab.count(css("button", text: "Switch")) == 0
   })
 }

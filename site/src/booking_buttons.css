@@ -1,6 +1,7 @@
-.choices { display: flex; align-items: center; gap: 0.5rem }
+.choices { display: flex; flex-wrap: wrap; align-items: center; gap: 0.5rem }
 .choices:empty { display: none }
 .choices b { display: inline-flex; align-items: center; gap: 0.35rem; white-space: nowrap }
+.changes { display: flex; flex: none }
 
 .as-open { --tint: var(--primary-text) }
 .as-kept { --tint: var(--owing) }

@@ -1,4 +1,4 @@
-// Signing up for a shift, and canceling.
+// Signing up for a shift, switching and canceling.
 import calls
 import icons { Icon }
 import widgets/dialog
@@ -6,6 +6,7 @@ import widgets/toasts
 import ../../src/bookings { Held, Risk }
 import ../../src/schedule { Heading, Listed }
 import ./shift_parts { full_name }
+import ./switch_button { SwitchButton }
 
 // Whatever the reader can do about a shift, or else why they can't.
 pub view Choices(listed: Listed) {
@@ -36,7 +37,7 @@ pub view Choices(listed: Listed) {
       </button>
       :signed_up(held) => {
         <b class="success"><Icon name={icons.check}/>"You're on this shift"</b>
-        if not listed.has_started { <CancelButton shift={@shift} held={held}/> }
+        if not listed.has_started { <ChangeButtons shift={@shift} held={held}/> }
       }
       :refused(why) => <small class="muted">{why}</small>
       :nothing => {}
@@ -50,7 +51,14 @@ pub table consequence(risk: Risk) -> Str {
   :safe          => "The place goes back on the schedule."
 }
 
-pub view CancelButton(shift: Heading, held: Held) {
+pub view ChangeButtons(shift: Heading, held: Held) {
+  <span class="changes">
+    <SwitchButton shift={shift} booking_id={held.booking_id}/>
+    <CancelButton shift={shift} held={held}/>
+  </span>
+}
+
+view CancelButton(shift: Heading, held: Held) {
   live decision = calls.deciding_on(held)
 
   fn cancel() {

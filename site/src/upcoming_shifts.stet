@@ -1,6 +1,6 @@
-// The shifts that a member has coming up, each with a button to cancel.
+// The shifts that a member has coming up, each with buttons to switch and to cancel.
 import ../../src/records { Record, Upcoming }
-import ./booking_buttons { CancelButton }
+import ./booking_buttons { ChangeButtons }
 import ./regular_shift { MakeRegularButton }
 import ./shift_parts { DateTile, TimeAndLeader }
 
@@ -36,7 +36,7 @@ view UpcomingRow(record: Record, upcoming: Upcoming) {
       }
     </div>
     if not @shift.is_called_off {
-      <CancelButton shift={@shift} held={upcoming.held}/>
+      <ChangeButtons shift={@shift} held={upcoming.held}/>
     }
   </li>
 }
