@@ -24,6 +24,7 @@ type Step =
   | call_off(Pick)
   | sign_up(Who, Pick)
   | cancel(Who, Pick)
+  | switch(Who, Pick, Pick)
   | make_regular(Who, Pick)
   | skip(Who, Pick)
   | end(Who)
@@ -108,6 +109,18 @@ fn Model.end(edit self, who: Who) {
   }
 }
 
+fn Model.sign_up(edit self, who: Who, at: Int) -> Bool {
+  may = @is_to_come(at)
+    and @shifts[at].day - @today <= 56
+    and not @shifts[at].booked.has(who)
+    and not @is_elsewhere(who, at)
+    and (@shifts[at].held.has(who) or @has_room(at))
+  if not may { return false }
+  @shifts[at].held.retain(it => it != who)
+  @shifts[at].booked.push(who)
+  true
+}
+
 fn Model.cancel(edit self, who: Who, at: Int) -> Bool {
   if not @is_to_come(at) or not @shifts[at].booked.has(who) { return false }
   @shifts[at].booked.retain(it => it != who)
@@ -148,16 +161,16 @@ fn take_step(edit model: Model, ids: [Text], step: Step) {
       model.shifts[pick % count].is_off = true
     }
     :sign_up(who, pick) => {
-      shift = copy model.shifts[pick % count]
-      may = model.is_to_come(pick % count)
-        and shift.day - model.today <= 56
-        and not shift.booked.has(who)
-        and not model.is_elsewhere(who, pick % count)
-        and (shift.held.has(who) or model.has_room(pick % count))
-      expect goes_through(() => { _ = members[who].sign_up(shift.id) }) == may
-      if may {
-        model.shifts[pick % count].held.retain(it => it != who)
-        model.shifts[pick % count].booked.push(who)
+      may = model.sign_up(who, pick % count)
+      expect goes_through(() => { _ = members[who].sign_up(model.shifts[pick % count].id) }) == may
+    }
+    :switch(who, from, to) => {
+      var switched = copy model
+      if switched.cancel(who, from % count) {
+        (from_id, to_id) = (model.shifts[from % count].id, model.shifts[to % count].id)
+        may = from_id != to_id and switched.sign_up(who, to % count)
+        expect goes_through(() => { _ = members[who].switch(from_id, to_id) }) == may
+        if may { model = switched }
       }
     }
     :cancel(who, pick) => if model.cancel(who, pick % count) {

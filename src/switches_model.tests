@@ -1,0 +1,208 @@
+// Tries switches on generated steps, against the ticket's words. There's no server, so that many
+// weeks can pass quickly, but each change still has to pass `State.rules`.
+import calls { Seen }
+import error
+import server/backend { Tx }
+import server/saved_state
+import ./bookings { Held }
+import ./helpers { at }
+import ./replay
+import ./roles { Role }
+import ./standing { Standing }
+import ./state { Mark, Marking, Membership, Place, Plan, Shift, Slot, State }
+import ./switches
+
+type Who = good | behind | nearer | suspended
+type Wait = Int where 0 <= it <= 60
+type Pick = Int where 0 <= it <= 5  // It wraps round the member's bookings.
+type Gap = Int where 1 <= it <= 20
+
+type Step =
+  | sign_up(Who, Wait)
+  | switch(Who, Pick, Wait)
+  | cancel(Who, Pick)
+  | call_off(Who, Pick)
+  | mark(Who, Pick, Mark)
+  | days_pass(Gap)
+
+type Steps = List<Step> where it.size <= 30
+
+const first_day = 200
+
+// It's 09:00, and each day has an evening shift with one place, which is kept on every tenth. Its
+// id is its day.
+data Book { db: State = State {}, today: Int = first_day }
+
+fn Book.new() -> Book {
+  var book = Book {}
+  for (who, days_ago) in [(Who.good, 0), (:behind, 35), (:nearer, 40), (:suspended, 60)] {
+    book.db.memberships.put(who.name, Membership { number: 101, started: first_day - days_ago })
+  }
+
+  book.pass(0)
+  book
+}
+
+fn Book.pass(edit self, days: Int) {
+  @today += days
+  for day in @today..=@today + 60 {
+    if @db.shifts.has("{day}") { continue }
+    plan = Plan {
+      title: "Produce",
+      notes: "",
+      leader_id: none,
+      places: 1,
+      kept: Int(day % 10 == 0),
+    }
+
+    @db.shifts.put("{day}", Shift {
+      slot: Slot { day, starts: at(0).starts, ends: at(0).ends },
+      plan,
+    })
+  }
+}
+
+// Makes a change for a member as the store would. It's none, and nothing is saved, if it's refused.
+fn Book.change(
+  edit self,
+  who: Who,
+  make: fn(edit State, edit Tx) -> Place fails calls.CallError | error.Error,
+) -> Place? {
+  // A fake's ids come from its time, so each booking needs a moment of its own.
+  now = Moment.epoch() + 24h * @today + 9h + 1s * @db.bookings.size()
+  var after = copy @db, tx = saved_state.fake_tx(who.name, now, Role.member.rank())
+  place = make(edit after, edit tx) catch calls.CallError(e) {
+    expect e.kind is :invalid
+    return none
+  }
+
+  saved_state.run_rules(@db, after, edit tx)
+  expect tx.broken_rule is none
+  @db = after
+  place
+}
+
+fn Book.sign_up(edit self, who: Who, wait: Int) -> Place? {
+  shift_id = "{@today + wait}"
+  @change(who, (db, tx) => bookings.sign_up(edit db, edit tx, shift_id, who.name))
+}
+
+fn Book.cancel(edit self, who: Who, booking_id: Str) -> Bool {
+  seen = Seen.of(Held { booking_id, risk: :suspension })
+  @change(who, (db, tx) => {
+    bookings.cancel(edit db, edit tx, seen)
+    :open
+  }) is not none
+}
+
+fn Book.switch(edit self, who: Who, booking_id: Str, wait: Int) -> Place? {
+  shift_id = "{@today + wait}"
+  @change(who, (db, tx) => switches.switch(edit db, edit tx, booking_id, shift_id))
+}
+
+fn Book.standing(self, who: Who, day: Int) -> Standing {
+  standing.on(replay.history_of(@db, who.name), day)
+}
+
+fn Book.pick(self, who: Who, pick: Int) -> Text? {
+  held = replay.bookings_of(@db, who.name).filter(row => row.1.canceled_on is none)
+  held.get(pick % max(held.size, 1))?.0
+}
+
+fn Book.shift_ids(self, who: Who) -> List<Text> {
+  held = replay.bookings_of(@db, who.name).filter(row => row.1.canceled_on is none)
+  held.map(row => row.1.shift_id).sorted()
+}
+
+// Whether this booking was made by the deadline, or was switched from one that counts as made by
+// it. The second needs a shift that could have been booked by then.
+fn Book.was_in_time(self, booking_id: Str, deadline: Int) -> Bool {
+  booking = @db.bookings.get(booking_id) else panic("it's never erased")
+  if booking.booked_on <= deadline { return true }
+  from_id = booking.switch?.from_id else return false
+  @db.shift_of(booking).slot.day - deadline <= 56 and @was_in_time(from_id, deadline)
+}
+
+fn Book.check_switch(edit self, who: Who, booking_id: Str, wait: Int) {
+  before = copy self
+  old_shift_id = @db.bookings.get(booking_id)?.shift_id else panic("it was picked")
+  is_too_far = @standing(who, @today) is :makeup_booked(deadline)
+    and @was_in_time(booking_id, deadline)
+    and @today + wait > deadline + 56
+
+  // It gives what canceling and signing up would, or else changes nothing.
+  var by_hand = copy self
+  expected = if by_hand.cancel(who, booking_id) { by_hand.sign_up(who, wait) } else { none }
+  is_refused = expected is none or is_too_far or old_shift_id == "{@today + wait}"
+  expect @switch(who, booking_id, wait) == if is_refused { none } else { expected }
+  expect @shift_ids(who) == if is_refused { before.shift_ids(who) } else { by_hand.shift_ids(who) }
+
+  // It changes nobody's standing, today or in the past.
+  for member in Who.all {
+    for day in first_day..=@today {
+      expect @standing(member, day) == before.standing(member, day)
+    }
+  }
+}
+
+fn Book.take_step(edit self, step: Step) {
+  match step {
+    :sign_up(who, wait) => _ = @sign_up(who, wait)
+    :switch(who, pick, wait) => if @pick(who, pick) is some(id) { @check_switch(who, id, wait) }
+    :cancel(who, pick) => if @pick(who, pick) is some(id) { _ = @cancel(who, id) }
+    :call_off(who, pick) => {
+      booking = @db.bookings.get(@pick(who, pick) else return) else return
+      var shift = @db.shift_of(booking)
+      if shift.called_off_on is not none or not booking.marks.is_empty() { return }
+      shift.called_off_on = @today
+      @db.shifts.put(booking.shift_id, shift)
+    }
+    :mark(who, pick, mark) => {
+      id = @pick(who, pick) else return
+      var booking = @db.bookings.get(id) else return
+      shift = @db.shift_of(booking)
+      if shift.called_off_on is not none or shift.slot.day >= @today { return }
+      booking.marks.push(Marking { mark, by_id: "lee", on: @today })
+      @db.bookings.put(id, booking)
+    }
+    :days_pass(days) => @pass(days)
+  }
+}
+
+test "a switch is a cancellation and a sign-up, except that a makeup stays in time" (
+  waits: [Wait; 4],
+  steps: Steps,
+) {
+  var book = Book()
+  for i, who in Who.all { _ = book.sign_up(who, waits[i]) }
+  for step in steps {
+    book.take_step(step)
+    for who in Who.all {
+      (:owes(deadline) | :makeup_booked(deadline) | :suspended(deadline)) =
+        book.standing(who, book.today) else continue
+      has_makeup = replay.bookings_of(book.db, who.name).any(((id, booking)) => {
+        shift = book.db.shift_of(booking)
+        (booking.canceled_on, shift.called_off_on) == (none, none)
+          and booking.marks.is_empty()
+          and book.today <= shift.slot.day + 14
+          and book.was_in_time(id, deadline)
+      })
+
+      expect (book.standing(who, book.today) is :makeup_booked(_)) == has_makeup
+    }
+  }
+}
+
+// Her deadline is day 206. With no switching, she could book day 262 then, and go unmarked for two
+// weeks more.
+test "however a member switches, they can't shop for longer than one booking would let them" (
+  moves: List<(Gap, Wait)>,
+) {
+  var book = Book()
+  expect book.sign_up(:behind, 55) == :open
+  for (days, wait) in moves + [(20, 45), (20, 45), (20, 45), (20, 45)] {
+    book.pass(days)
+    _ = book.switch(:behind, book.pick(:behind, 0) else panic("she always has one"), wait)
+    expect book.today <= 262 + 14 or not book.standing(:behind, book.today).may_shop()
+  }
+}
