@@ -1,5 +1,4 @@
-// A fact about lists, for the proof that an index counts the same rows as a look at every row
-// would.
+// Facts about lists, for the proofs that two ways of counting rows agree.
 
 // Two lists that have the same items, and none twice, differ only in their order.
 pub proof fn same_items<T: Exact>(a: [T], b: [T]) {
@@ -15,4 +14,13 @@ pub proof fn same_items<T: Exact>(a: [T], b: [T]) {
   claim is_permutation(a, b)
 
   prove every x in a + b { a.count_of(x) == b.count_of(x) }
+}
+
+// Two lists whose items pass their tests at the same positions have as many that pass.
+pub proof fn same_count<A: Exact, B: Exact>(a: [A], b: [B], f: fn(A) -> Bool, g: fn(B) -> Bool) {
+  require a.size == b.size, every i, x in a { f(x) == g(b[i]) }
+
+  claim a.count(f) == b.count(g)
+
+  if a.size > 0 { same_count(a[..a.size - 1], b[..b.size - 1], f, g) }
 }

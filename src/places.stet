@@ -169,7 +169,7 @@ pub fn clash(db: State, member_id: Str, slot: Slot) -> Text? {
 }
 
 // Whether the booking with this id has the member on a shift for some of that time.
-spec fn is_at_work(db: State, booking_id: Text, member_id: Str, slot: Slot) -> Bool {
+pub spec fn is_at_work(db: State, booking_id: Text, member_id: Str, slot: Slot) -> Bool {
   db.bookings.row(booking_id) is some(booking)
     and booking.member_id == member_id
     and booking.canceled_on is none

@@ -1,5 +1,7 @@
 // Turns a member's saved rows into the history that their standing is worked out from.
+import ../share/days { Day }
 import ./history { History, Outcome, Visit }
+import ./lemmas { same_count }
 import ./state { Booking, Marking, Shift, State }
 
 pub fn visit_of(booking: Booking, shift: Shift) -> Visit {
@@ -95,6 +97,52 @@ pub fn history_of(db: State, member_id: Str) -> History {
   }
 
   history
+}
+
+// The same as `history_of`, for a proof about a change that adds a booking. That shifts positions
+// in the list of visits, so these claims go by ids and totals.
+pub fn history_by_ids(db: State, member_id: Str) -> History {
+  claim identical(result, history_of(db, member_id))
+  claim every day: Day { result.shifts_worked(day) == worked_by(db, member_id, day) }
+  claim every visit in result.visits {
+    any id: Text { visit_with(db, member_id, id) == visit }
+  }
+
+  claim every id: Text {
+    if visit_with(db, member_id, id) is some(visit) { result.visits.has(visit) }
+  }
+
+  history = history_of(db, member_id)
+  spec rows = rows_of(db, member_id)
+  prove every day: Day {
+    history.shifts_worked(day) == rows.count(row => is_worked_by(db, row.1, day))
+  } by {
+    same_count(
+      history.visits,
+      rows,
+      visit => visit.day <= day and visit.outcome == :worked,
+      row => is_worked_by(db, row.1, day),
+    )
+  }
+
+  history
+}
+
+pub spec fn worked_by(db: State, member_id: Str, day: Int) -> Int {
+  db.bookings.entries().count(row => row.1.member_id == member_id and is_worked_by(db, row.1, day))
+}
+
+spec fn is_worked_by(db: State, booking: Booking, day: Int) -> Bool {
+  booking.marks.last()?.mark == :worked
+    and db.shifts.row(booking.shift_id) is some(shift)
+    and shift.slot.day <= day
+}
+
+// The visit that the booking with this id is in the member's history, if it's theirs.
+pub spec fn visit_with(db: State, member_id: Str, id: Text) -> Visit? {
+  booking = try db.bookings.row(id)
+  if booking.member_id != member_id { return none }
+  visit_of(booking, try db.shifts.row(booking.shift_id))
 }
 
 // Nothing calls this. It proves that rewriting a booking's marks changes nobody's history, as long

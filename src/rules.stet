@@ -1,5 +1,6 @@
 // What each rule in `State.rules` means. They're given the State before a change and after it.
 import server/saved_state { Tx }
+import ../share/days { Day }
 import ./clock { WallTime }
 import ./makeup_line
 import ./places
@@ -146,12 +147,58 @@ pub fn switches_carry_their_date(before: State, after: State) -> Bool {
 }
 
 pub fn switches_keep_the_right_to_shop(before: State, after: State, tx: Tx) -> Bool {
-  after.bookings.all_changes(before.bookings, (_, was, now) => {
-    (booking, _) = added_by_switch(was, now) else return true
-    today = before.wall_time(tx.now).day
-    standing.on(replay.history_of(before, booking.member_id), today).may_shop()
-      == standing.on(replay.history_of(after, booking.member_id), today).may_shop()
+  after.bookings.all_changes(before.bookings, (id, was, now) => {
+    (booking, switch) = added_by_switch(was, now) else return true
+    keeps_rights(before, after, switch.from_id, id, booking, before.wall_time(tx.now).day)
   })
+}
+
+// The claim says what about a switch makes this true, for the proof of the rule above.
+fn keeps_rights(
+  before: State,
+  after: State,
+  from_id: Text,
+  id: Text,
+  taken: Booking,
+  today: Day,
+) -> Bool {
+  spec is_only_a_trade = identical(after, State {
+    ..before,
+    bookings: after.bookings,
+    regular_dates: after.regular_dates,
+  })
+    and not before.bookings.has(id)
+    and identical(after.bookings.row(id), some(taken))
+    and every other: Text {
+      other == from_id
+        or other == id
+        or identical(after.bookings.row(other), before.bookings.row(other))
+    }
+    and replay.worked_by(after, taken.member_id, today)
+      == replay.worked_by(before, taken.member_id, today)
+
+  claim if is_only_a_trade
+      and replay.visit_with(before, taken.member_id, from_id) is some(given_up)
+      and given_up.outcome == :pending
+      and today <= given_up.day
+      and replay.visit_with(after, taken.member_id, from_id)?.outcome == :canceled(today)
+      and replay.visit_with(after, taken.member_id, id) is some(visit)
+      and visit.outcome == :pending
+      and today <= visit.day <= today + 56
+      and visit.booked_on == max(min(given_up.booked_on, today), visit.day - 56)
+      and (if standing.on(replay.history_of(before, taken.member_id), today)
+            is :makeup_booked(limit)
+          and given_up.booked_on <= limit {
+            visit.day <= limit + 56
+          }) {
+    result
+  }
+
+  standing.have_same_rights(
+    replay.history_by_ids(before, taken.member_id),
+    replay.history_by_ids(after, taken.member_id),
+    today,
+  )
 }
 
 pub fn members_book_for_themselves(before: State, after: State, tx: Tx) -> Bool {
@@ -242,9 +289,17 @@ pub fn shifts_are_apart(before: State, after: State) -> Bool {
     if not may_be_credited(booking) or was.map(may_be_credited) == true { return true }
 
     slot = after.shifts.get(booking.shift_id)?.slot else return false
-    theirs = after.bookings.all_with_key(it => it.member, booking.member_id).to_list()
-    theirs.all(((other_id, other)) => other_id == id or not takes_up(after, other, slot))
+    has_no_other(after, booking.member_id, id, slot)
   })
+}
+
+fn has_no_other(db: State, member_id: Str, id: Str, slot: Slot) -> Bool {
+  claim result == every other: Text {
+    other == id or not places.is_at_work(db, other, member_id, slot)
+  }
+
+  theirs = db.bookings.all_with_key(it => it.member, member_id).to_list()
+  theirs.all(((other_id, other)) => other_id == id or not takes_up(db, other, slot))
 }
 
 fn may_be_credited(booking: Booking) -> Bool {
@@ -409,11 +464,8 @@ pub fn places_suffice(before: State, after: State) -> Bool {
 pub fn fits(db: State, shift_id: Str, place: Place) -> Bool {
   plan = db.shifts.get(shift_id)?.plan else return false
   match place {
-    :open => {
-      held = db.regular_dates.count_by(it => it.held_on, shift_id)
-      db.bookings.count_by(it => it.open, shift_id) + held <= plan.places - plan.kept
-    }
-    :kept => db.bookings.count_by(it => it.kept, shift_id) <= plan.kept
+    :open => places.on_shift(db, shift_id, plan).open_left >= 0
+    :kept => places.on_shift(db, shift_id, plan).kept_left >= 0
     :walk_in => true
   }
 }

@@ -464,8 +464,8 @@ test "the day that a booking counts from is never changed" {
 }
 
 // Di's deadline was day 91.
-test "a switch never changes whether its member may shop" {
-  rule = "a switch never changes whether its member may shop"
+test "a switch never moves its member's deadline, or changes whether they may shop" {
+  rule = "a switch never moves its member's deadline, or changes whether they may shop"
   var db = sample_state()
   db.memberships.put("di", Membership { number: 101, started: 50 })
   db.bookings.put("1", Booking { ..booking("di"), booked_on: 91 })

@@ -113,6 +113,39 @@ pub fn have_same_deadline(a: History, b: History, day: Day) -> Bool {
   first == second
 }
 
+// Whether two histories give the same deadline, and the same answer at the door. It's for the rule
+// on switches, whose proof rests on the second claim.
+pub fn have_same_rights(a: History, b: History, day: Day) -> Bool {
+  spec has_same_cycles = a.started == b.started
+    and every cycle: Int { a.excused.has(cycle) == b.excused.has(cycle) }
+  spec has_same_work = a.shifts_worked(day) == b.shifts_worked(day)
+  spec has_same_call_offs = has_call_offs_of(a, b) and has_call_offs_of(b, a)
+  spec limit = deadline(a, day)
+  spec has_same_makeups = a.visits.any(visit => visit.booked_on <= limit and holds(visit, day))
+    == b.visits.any(visit => visit.booked_on <= limit and holds(visit, day))
+
+  claim if result {
+    limit == deadline(b, day) and on(a, day).may_shop() == on(b, day).may_shop()
+  }
+
+  claim if has_same_cycles and has_same_work and has_same_call_offs {
+    result == (day <= limit or has_same_makeups)
+  }
+
+  (first, second) = (deadline(a, day), deadline(b, day))
+  prove if has_same_cycles {
+    every cycles: Int { a.shifts_due(cycles) == b.shifts_due(cycles) }
+  }
+
+  prove if has_same_cycles and has_same_work { a.oldest_unsettled(day) == b.oldest_unsettled(day) }
+  prove if has_same_cycles and has_same_work and has_same_call_offs { first == second }
+  on(a, day).may_shop() == on(b, day).may_shop() and first == second
+}
+
+spec fn has_call_offs_of(a: History, b: History) -> Bool {
+  every visit in b.visits { visit.outcome is not :called_off(_) or a.visits.has(visit) }
+}
+
 spec fn gives_no_time(visit: Visit) -> Bool { visit.outcome is :pending | :missed | :canceled(_) }
 
 // Whether this deadline would leave under two weeks after a called-off shift that was booked by it.

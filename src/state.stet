@@ -9,6 +9,7 @@ import server/store
 import ../share/days { Day }
 import ../share/policy { cycle_days }
 import ./clock { WallTime }
+import ./places
 import ./roles { Role }
 import ./rules
 
@@ -235,7 +236,16 @@ pub fn State.seat(self, shift_id: Str, member_id: Str) -> (Text, Booking)? {
 }
 
 pub fn State.cancel(edit self, booking_id: Str, today: Day) {
-  _ = @bookings.update(booking_id, booking => { booking.canceled_on = today })
+  // It frees no place on any other shift.
+  claim every shift_id: Text {
+    every place: Place {
+      (old self).bookings.row(booking_id)?.shift_id == shift_id
+        or places.taken(self, shift_id, place) == places.taken(old self, shift_id, place)
+    }
+  }
+
+  booking = @bookings.get(booking_id) else return
+  @bookings.put(booking_id, Booking { ..booking, canceled_on: today })
 }
 
 // The book as it would be with this booking given up. It shares its rows, so it's cheap to make.
@@ -389,7 +399,7 @@ pub State is saved_state.Stored {
     proved require kept_first_dates
 
     kept_shopping = tx.keeps_rule(
-      "a switch never changes whether its member may shop",
+      "a switch never moves its member's deadline, or changes whether they may shop",
       rules.switches_keep_the_right_to_shop(before, after, tx),
     )
     proved require kept_shopping

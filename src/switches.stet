@@ -7,6 +7,7 @@ import ../share/policy { booking_days }
 import ./access
 import ./clock { WallTime }
 import ./holds
+import ./makeup_line
 import ./places { Offer, Seeker }
 import ./replay
 import ./schedule { Heading }
@@ -14,31 +15,131 @@ import ./standing
 import ./state { Booking, Place, Shift, State, Switch }
 
 export mutation switch(edit db: State, edit tx: Tx, booking_id: Text, shift_id: Text) -> Place {
+  claim if fails { identical(db, old db) }
+
+  // One booking is canceled, one is added for the same member, and no other is touched.
+  claim if succeeds {
+    (old db).bookings.row(booking_id) is some(was)
+      and was.canceled_on is none
+      and db.bookings.row(booking_id)?.canceled_on is not none
+      and any new_id: Text {
+        not (old db).bookings.has(new_id)
+          and db.bookings.row(new_id) is some(taken)
+          and (taken.member_id, taken.shift_id, taken.place) == (was.member_id, shift_id, result)
+          and taken.canceled_on is none
+          and every other: Text {
+            other == booking_id
+              or other == new_id
+              or identical(db.bookings.row(other), (old db).bookings.row(other))
+          }
+      }
+  }
+
+  // A regular keeps their regular shift.
+  claim identical(db, State { ..old db, bookings: db.bookings, regular_dates: db.regular_dates })
+
   (caller, now) = (access.acting(tx), db.wall_time(tx.now))
   booking = access.booking(db, caller, booking_id)
-  shift = access.shift(db, caller, shift_id)
+  taken = replacement(db, booking_id, booking, shift_id, access.shift(db, caller, shift_id), now)
+  trade(edit db, booking_id, tx.new_id(), taken)
+  holds.use_place(edit db, taken.member_id, shift_id)
+  taken.place
+}
+
+fn trade(edit db: State, from_id: Str, id: Str, taken: Booking) {
+  // It changes no count of worked shifts, and takes one place at most.
+  claim if taken.marks.is_empty() {
+    every day: Day {
+      replay.worked_by(db, taken.member_id, day) == replay.worked_by(old db, taken.member_id, day)
+    }
+  }
+
+  claim every place: Place {
+    (old db).bookings.row(from_id)?.shift_id == taken.shift_id
+      or places.taken(db, taken.shift_id, place) <= places.taken(old db, taken.shift_id, place) + 1
+  }
+
+  db.cancel(from_id, taken.booked_on)
+  db.bookings.insert(id, taken)
+}
+
+// The booking that would take this one's place. It fails with the reason if there's none. The
+// claims say all that the proofs of `State.rules` need, which keeps those short.
+fn replacement(
+  db: State,
+  id: Str,
+  booking: Booking,
+  shift_id: Str,
+  shift: Shift,
+  now: WallTime,
+) -> Booking {
+  proved require identical(db.bookings.row(id), some(booking))
+
+  spec member_id = booking.member_id
+
+  // The old booking could be canceled.
+  claim if succeeds {
+    booking.canceled_on is none
+      and booking.marks.is_empty()
+      and db.shifts.row(booking.shift_id) is some(old_shift)
+      and old_shift.called_off_on is none
+      and not old_shift.slot.has_started(now)
+      and db.memberships.row(member_id)?.has_left == false
+  }
+
+  claim if succeeds {
+    (result.member_id, result.shift_id, result.booked_on, result.canceled_on)
+        == (member_id, shift_id, now.day, none)
+      and result.marks.is_empty()
+      and result.switch is some(made)
+      and made.from_id == id
+      and made.counts_from == max(min(booking.counts_from(), now.day), shift.slot.day - 56)
+  }
+
+  // With it given up, the new shift is open to them, has room, and has a place that they may have.
+  claim if succeeds {
+    shift_id != booking.shift_id
+      and shift.called_off_on is none
+      and not shift.slot.has_started(now)
+      and shift.slot.day - now.day <= 56
+      and every other: Text {
+        other == id or not places.is_at_work(db, other, member_id, shift.slot)
+      }
+  }
+
+  claim if succeeds {
+    match result.place {
+      :kept =>
+        not db.holds(shift_id, member_id) and places.taken(db, shift_id, :kept) < shift.plan.kept
+      :open => db.holds(shift_id, member_id)
+        or places.taken(db, shift_id, :open) + places.held(db, shift_id)
+          < shift.plan.places - shift.plan.kept
+      :walk_in => false
+    }
+  }
+
+  claim if succeeds and result.place is :kept {
+    makeup_line.turn(db.without(id, now.day), member_id, now).allows(shift.slot.day == now.day)
+  }
+
+  // A makeup goes no further than one that was booked on the deadline could.
+  claim if succeeds
+      and standing.on(replay.history_of(db, member_id), now.day) is :makeup_booked(limit)
+      and booking.counts_from() <= limit {
+    shift.slot.day <= limit + 56
+  }
+
   check_can_switch(db, booking, now)
   deadline = deadline_met(db, booking, now.day)
-
-  // A refusal saves nothing, so they keep this booking unless they get the new one.
-  db.cancel(booking_id, now.day)
-  member_id = booking.member_id
-  place = match offer(db, Seeker(db, member_id, now), booking, deadline, shift_id, shift) {
+  rest = db.without(id, now.day)
+  seeker = Seeker(rest, booking.member_id, now)
+  place = match offer(rest, seeker, booking, deadline, shift_id, shift) {
     :place(offered) => offered
     :refused(refusal) => fail calls.invalid(refusal.message())
   }
 
-  switch = Switch { from_id: booking_id, counts_from: counts_from(booking, shift, now.day) }
-  db.bookings.insert(tx.new_id(), Booking {
-    member_id,
-    shift_id,
-    place,
-    booked_on: now.day,
-    switch,
-  })
-
-  holds.use_place(edit db, member_id, shift_id)
-  place
+  switch = Switch { from_id: id, counts_from: counts_from(booking, shift, now.day) }
+  Booking { member_id: booking.member_id, shift_id, place, booked_on: now.day, switch }
 }
 
 pub type Chance = place(Place) | refused(why: Text)

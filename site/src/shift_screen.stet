@@ -40,7 +40,12 @@ view ShiftScreen(id: Text) at "/shifts/{id}" in Shell {
     }
   </div>
   if @lines is some(lines) {
-    <Sheet listed={@listed} lines={lines} held_for={@held_for else []} is_coordinator={@me.is_coordinator}/>
+    <Sheet
+      listed={@listed}
+      lines={lines}
+      held_for={@held_for else []}
+      is_coordinator={@me.is_coordinator}
+    />
   }
 }
 

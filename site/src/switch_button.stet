@@ -33,7 +33,9 @@ view SwitchDialog(shift: Heading, booking_id: Str, on.close) {
     if @found.failure is some(failure) {
       <p class="alert danger">{failure.message}</p>
     } else if @found is some(all) {
-      if all.is_empty() { <p class="empty">"There's no other shift in the next eight weeks."</p> }
+      if all.is_empty() {
+        <p class="empty">"There's no other shift in the next eight weeks."</p>
+      }
       <ul class="list">
         for other in all key other.shift.id {
           <AlternativeRow other={other} on.choose={await switch_to(other.shift)}/>
