@@ -2,7 +2,9 @@
 
 A food co-op's shift book. Each member owes one work shift every four weeks in return for shopping there. Coordinators post shifts, members sign up, and squad leaders record who came. The app replays that history to say who is in good standing, who owes a makeup by when, and who is suspended, with the reasons laid out by date. Some places are kept for makeups, and go first to those nearest suspension.
 
-A member can make a shift that they're signed up for their regular shift, under Coming up on their first screen. An open place is then held for them every four weeks, and the app books each date two weeks ahead. Coordinators see who is in each slot, and which dates still need a shift, under Regulars.
+A member can make a shift that they're signed up for their regular shift, under Coming up on their first screen. An open place is then held for them every four weeks, and the app books each date two weeks ahead. Coordinators see who is in each slot, and which dates still need a shift, under Regulars. A shift's page tells them whose places are held on it.
+
+“Switch”, beside a booking, trades it for a place on another shift in one step. If that place has gone, the member keeps the old one. A makeup that was booked in time still counts, as long as the new shift is at most eight weeks after the deadline.
 
 A saved place is only sure to last through today, so a member who is in line should book at once. The one that's left for them may be tomorrow's, and if there are too few after today, it may be one of today's that's about to start.
 
@@ -26,7 +28,7 @@ The proofs are about calls that return, and take Stet's word for how its store w
 - They're suspended exactly when that has passed and they hold no makeup that they booked by it. So nobody is suspended while holding an upcoming one, or if they've worked every shift that was due two weeks ago. Nobody who hasn't goes on shopping once all their bookings are over two weeks behind them.
 
 **The history that it comes from** (src/replay.stet):
-- It has the member's start date, their excused cycles and each of their bookings once, and nothing else. So a held date changes nobody's standing until it's booked.
+- It has the member's start date, their excused cycles and each of their bookings once, and nothing else. So a held date changes nobody's standing until it's booked. A booking that came by a switch is dated the day that it counts from.
 - A call-off sets aside the missed marks of those who had signed up, and a walk-in's still counts as missed, which gains them no time. For the coordinator who made it, it's a cancellation.
 - Rewriting a booking's marks changes nobody's history, as long as the last one says the same. Marking or correcting leaves the new mark last, and changes nothing else in the book.
 - The standing in a member's record is the one that their history gives, and so is each yes or no at the door. The sentence that explains a standing includes its date.
@@ -39,12 +41,15 @@ The coordinators' overview, the list of cycles and reasons, the warnings before 
 
 **Regular shifts** (src/regulars.stet and src/holds.stet): starting one, skipping a date and ending one change no booking, or anything else that a standing depends on. Ending one frees every date that's held for its member. The rules below say when a place may be held, freed or booked. That each date then is held and is booked on time, who comes first, and the limit on a slot's regulars are only tested.
 
+**Switches** (src/switches.stet): one that goes through cancels the old booking, gives its member one on the chosen shift, and touches no other booking and no regular shift. One that's refused changes nothing. A makeup that was booked by the deadline is never switched to a shift more than eight weeks after it. The rules below say the rest. That a switch goes through whenever it should, that it gives a kept place whenever signing up would, the list of shifts to choose from and the line in the reasons are only tested.
+
 **Every mutation,** and each booking that the app makes by itself, keeps these rules, which are also checked before each save (`State.rules`, in src/state.stet):
 - Nobody marks their own attendance. Only a shift's leader or a coordinator marks it, once it has started. A mark is signed and never erased.
-- No shift is overbooked, in its open places or its kept ones. Held places count against the open ones, so a kept place is never held. Kept places go one at a time, each to a member whose turn it is.
+- No shift is overbooked, in its open places or its kept ones. Held places count against the open ones, so a kept place is never held. Kept places go one at a time, each to a member whose turn it is. For a switch, that's with the old place given up.
 - Only its member or a coordinator signs up or cancels, except that the app books an open place that's held for the member, at most two weeks ahead and never in an excused cycle. Only a current member gets a booking. A place is booked in the eight weeks before a shift that's still on, and a walk-in is added as having worked.
 - Nobody is put on two shifts that overlap, unless they missed one, whether by signing up, as a walk-in or by a correction.
 - A booking, a cancellation and a call-off are each dated the day that they're made. A cancellation comes before the shift starts. No booking is both canceled and marked.
+- A switch gives up its member's place on another shift in the same change. The new booking counts from when the old one did, but never from before sign-up opened for its own shift. The member's deadline that day stays as it was, and so does whether they may shop.
 - A shift is only called off while nobody's latest mark on it is "worked", and can't be marked afterwards. A call-off is signed, and doesn't move the deadline of the coordinator who made it.
 - Only a current member has a regular shift, and only they or a coordinator start or end it. A place is only held for a regular, on a matching shift that's still to come.
 - A held place stays held until its member is booked in it, or they or a coordinator skip it or end the regular shift, or it can't be booked: its cycle is excused when it falls due, the shift is called off or has started, or they're on a shift then. Once a shift has been booked, skipped or passed over for a regular, it's never held for them again.
@@ -53,7 +58,7 @@ The coordinators' overview, the list of cycles and reasons, the warnings before 
 
 They're about changes, so they say nothing of rows that were saved before a rule was added. Only overbooking is checked for those, when a new release starts.
 
-**Who may see what** (src/access.stet): the one function that can read an excuse's reason gives it only to its member or a coordinator. The one that fetches a sheet gives it only to that shift's leader or a coordinator. That replies give nothing else away is only tested.
+**Who may see what** (src/access.stet): the one function that can read an excuse's reason gives it only to its member or a coordinator. The one that fetches a sheet gives it only to that shift's leader or a coordinator, and the one that says whose places are held on a shift tells only a coordinator. That replies give nothing else away is only tested.
 
 ## What's only checked at run time
 
@@ -61,7 +66,7 @@ Before each save, it's checked that only a coordinator changes a name or sets so
 
 ## What's only tested
 
-Everything else, including that allowed changes go through, and the rest of the page. The replay is also compared, on generated histories, with a separate model that keeps the book a day at a time, and who is held and booked with another, on generated steps. Cancellation warnings, searches, changes to accounts, requests for kept places and call-offs after marks are tried on generated cases too. Scenes run the real page and server with races, stale screens, lost replies, crashes and strangers.
+Everything else, including that allowed changes go through, and the rest of the page. The replay is also compared, on generated histories, with a separate model that keeps the book a day at a time, and who is held and booked with another, on generated steps. So are switches, with canceling and then signing up. Cancellation warnings, searches, changes to accounts, requests for kept places and call-offs after marks are tried on generated cases too. Scenes run the real page and server with races, stale screens, lost replies, crashes and strangers.
 
 src/access.tests tries every route as another squad's leader and member. It and src/secrets.tests also play scenes twice, changing only a secret, to see that a member who is behind, or a squad leader, learns no more than NOTES.md allows, and that nobody else can tell whose place is held. They don't compare how long a reply takes.
 
@@ -70,13 +75,15 @@ src/access.tests tries every route as another squad's leader and member. It and 
 
 ## Finding your way
 
-- src/ is the server. Start with history.stet, standing.stet and makeup_line.stet, which are the idea. state.stet has the saved data, rules.stet what no change may break, and access.stet who may do what. holds.stet holds places for regulars, and booking_held.stet is the job that books them. Run `stet accept` after changing a saved type.
+- src/ is the server. Start with history.stet, standing.stet and makeup_line.stet, which are the idea. state.stet has the saved data, rules.stet what no change may break, and access.stet who may do what. switches.stet trades one booking for another. holds.stet holds places for regulars, and booking_held.stet is the job that books them. Run `stet accept` after changing a saved type.
 - site/ is the page, which starts in site/src/app.stet. share/policy.stet has the co-op's numbers, which the claims and the page's wording repeat.
-- The page uses Stet's look, icons, avatars, data tables, dialogs, menus, toasts and combobox. The schedule, the attendance sheet and a regular's dates are lists rather than data tables, since they have one natural order and nothing to sort or page. It has no tabs, since each screen has an address of its own.
+- The page uses Stet's look, icons, avatars, data tables, dialogs, menus, toasts and combobox. The schedule, the attendance sheet, a regular's dates and the shifts to switch to are lists rather than data tables, since they have one natural order and nothing to sort or page. That last isn't a combobox, since it also says why a shift can't be had, and two shifts may have the same label. It has no tabs, since each screen has an address of its own.
 
 No standing is saved. Finding whose turn it is replays everyone, which took about 26 ms for 1,000 members with five years of history each.
 
 Posting 26 weeks of a shift for 800 regulars, which holds 5,200 places, took about 150 ms.
+
+With 1,000 members, a year of history and 560 shifts to choose from, listing those shifts or switching took about 15 ms for a member who is behind, and 5 ms or less for one who isn't.
 
 ## Putting it online
 Stet's pages are experimental.
