@@ -151,6 +151,8 @@ pub fn is_theirs(db: State, member_id: Str, regular: Regular, id: Str, shift: Sh
 // that a new regular shift can hold them.
 pub fn end(edit db: State, member_id: Str) {
   claim every shift_id: Text { not db.holds(shift_id, member_id) }
+  claim identical(db, State { ..old db, regulars: db.regulars, regular_dates: db.regular_dates })
+  claim only_ends_regular(old db, db, member_id)
 
   db.regulars.remove(member_id)
   held = db.regular_dates.all_with_key(it => it.held_for, member_id).keys()
@@ -163,6 +165,21 @@ pub fn end(edit db: State, member_id: Str) {
     }
 
     db.regular_dates.remove(key)
+  }
+}
+
+// The member's regular shift and held dates are gone, and all the others are as they were.
+pub spec fn only_ends_regular(before: State, after: State, member_id: Str) -> Bool {
+  has_other_regulars = every id: Text {
+    identical(after.regulars.row(id), if id == member_id { none } else { before.regulars.row(id) })
+  }
+
+  has_other_regulars and every key: (Text, Text) {
+    is_freed = key.0 == member_id and before.regular_dates.row(key)?.fate == :held
+    identical(
+      after.regular_dates.row(key),
+      if is_freed { none } else { before.regular_dates.row(key) },
+    )
   }
 }
 

@@ -6,6 +6,8 @@ import ./state { Booking, Plan, Shift, State }
 
 // Their history stays, but their upcoming places go back on the schedule.
 pub fn leave(edit db: State, id: Str, now: WallTime) {
+  claim holds.only_ends_regular(old db, db, id)
+
   _ = db.memberships.update(id, membership => { membership.has_left = true })
   for (booking_id, _) in replay.bookings_of(db, id) {
     invariant every other: Text {
