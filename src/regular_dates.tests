@@ -27,7 +27,7 @@ test "a member, or a coordinator for them, starts a regular shift, books, skips 
     tab.click("Make regular: Produce on Mar 3 at 6:00 PM")
     expect tab.is_visible("Produce on Wednesday at 6:00 PM, every four weeks")
     expect shown(tab).join(" ") == "3 Booked 31 Held 28 Held 26 Held 23 Held 21 Held 18 Held"
-    expect tab.texts(css("#upcoming button")) == ["Cancel"]
+    expect tab.texts(css("#upcoming button")) == ["Switch", "Cancel"]
     expect tab.count(css("#regular button", text: "Book now")) == 1
 
     tab.click("Book Produce on Mar 31 at 6:00 PM now")
