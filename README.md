@@ -22,34 +22,40 @@ Coordinators can demote or disable each other. The rules go by accounts, so they
 
 The proofs are about calls that return, and take Stet's word for how its store works. Those that need today's date or the time get it from `clock.wall_time`, as the code does, so time zones are only tested.
 
-**A standing,** for every history (src/history.stet and src/standing.stet):
+What's proved about a switch is about the moment that it's made, and the member's deadline as it stands then. Their deadline can change later, by a correction, an excuse that's taken back or a worked shift. Nothing proves that the new booking then protects them as the old one would have, and it may not (see [REVIEWS.md](REVIEWS.md)).
+
+**Today's standing,** for every history (src/history.stet and src/standing.stet):
 - Each worked shift settles its own cycle, the oldest that's neither settled nor excused.
 - A member is in good standing exactly when they've worked as many shifts as their ended cycles call for. Otherwise their deadline is two weeks after the oldest unsettled cycle, and a called-off shift puts it off just as far as NOTES.md says.
-- They're suspended exactly when that has passed and they hold no makeup that they booked by it. So nobody is suspended while holding an upcoming one, or if they've worked every shift that was due two weeks ago. Nobody who hasn't goes on shopping once all their bookings are over two weeks behind them.
+- They're suspended exactly when that deadline has passed and they hold no makeup that counts as booked by it. They hold one until it's marked, canceled or called off, or has waited two weeks for a mark.
+- So nobody is suspended while such a makeup is still to come, or if they've worked every shift that was due two weeks ago. Anyone who is further behind than that may not shop, once every shift that they booked is over two weeks past.
 
 **The history that it comes from** (src/replay.stet):
-- It has the member's start date, their excused cycles and each of their bookings once, and nothing else. So a held date changes nobody's standing until it's booked. A booking that came by a switch is dated the day that it counts from.
-- A call-off sets aside the missed marks of those who had signed up, and a walk-in's still counts as missed, which gains them no time. For the coordinator who made it, it's a cancellation.
-- Rewriting a booking's marks changes nobody's history, as long as the last one says the same. Marking or correcting leaves the new mark last, and changes nothing else in the book.
+- It has the member's start date, their excused cycles and each of their bookings once, and nothing else. So a held date changes nobody's standing until it's booked. A booking that came by a switch counts as booked when the old one did, but no earlier than eight weeks before its own shift.
+- When a shift is called off, those who had signed up no longer count as having missed it. A walk-in who is marked as missing it still does, and gets no extra time. For the coordinator who called it off, it counts as a cancellation.
+- Only a booking's latest mark counts, and marking or correcting changes nothing else in the book. So with the same bookings, a corrected mark gives the same standing as one that was always right. A correction doesn't undo what the wrong mark allowed meanwhile, such as a switch.
 - The standing in a member's record is the one that their history gives, and so is each yes or no at the door. The sentence that explains a standing includes its date.
 
-The coordinators' overview, the list of cycles and reasons, the warnings before a cancellation or a call-off, and finding someone at the door and showing their name are only tested.
+The coordinators' overview, the list of cycles, the reasons by date, the warnings before a cancellation or a call-off, and finding someone at the door and showing their name are only tested.
 
 **Places** (src/makeup_line.stet and src/places.stet):
-- It's a member's turn for a kept place exactly when they're behind by more shifts than they have to come, they aren't suspended with a kept place to come, and taking one would leave one for each current member who is nearer suspension and has none to come. For a place after today, the ones that are left have to be after today too. That includes finding everyone's deadlines and counting the free places, from the saved rows.
+- It's a member's turn for a kept place exactly when these three things are true. Finding everyone's deadlines and counting the free places are proved too.
+  - They owe more shifts than they have to come.
+  - If they're suspended, they have no kept place to come.
+  - Taking one would leave one for each current member who is nearer suspension and has no shift to come. For a place after today, the ones that are left have to be after today too.
 - Given whose turn it is, a member is offered a place exactly when sign-up is open, they have no other booking or held date then, and there's one that they may have. Held places count as taken, and a member who has one is offered that and never a kept one. That signing up then saves it is only tested.
 
-**Regular shifts** (src/regulars.stet and src/holds.stet): starting one, skipping a date and ending one change no booking, or anything else that a standing depends on. Ending one frees every date that's held for its member. The rules below say when a place may be held, freed or booked. That each date then is held and is booked on time, who comes first, and the limit on a slot's regulars are only tested.
+**Regular shifts** (src/regulars.stet and src/holds.stet): starting one, skipping a date and ending one change no booking, or anything else that a standing depends on. The function that ends one frees every date that's held for its member. The rules below say when a place may be held, freed or booked, but not that it will be. So these are only tested: that “End” calls that function, that each date is held and is booked on time, who comes first, and the limit on a slot's regulars.
 
-**Switches** (src/switches.stet): one that goes through cancels the old booking, gives its member one on the chosen shift, and touches no other booking and no regular shift. One that's refused changes nothing. A makeup that was booked by the deadline is never switched to a shift more than eight weeks after it. The rules below say the rest. That a switch goes through whenever it should, that it gives a kept place whenever signing up would, the list of shifts to choose from and the line in the reasons are only tested.
+**Switches** (src/switches.stet): one that goes through cancels the old booking, gives its member one on the chosen shift, and touches no other booking and no regular shift. One that's refused changes nothing. A member who is behind can't switch a makeup that they booked in time to a shift more than eight weeks after their deadline. The rules below say the rest. These are only tested: that a switch goes through whenever it should, that it gives a kept place whenever signing up would, the list of shifts to choose from, and the line in the reasons.
 
-**Every mutation,** and each booking that the app makes by itself, keeps these rules, which are also checked before each save (`State.rules`, in src/state.stet):
+**Every request that changes the book,** and each booking that the app makes by itself, keeps these rules, which are also checked before each save (`State.rules`, in src/state.stet):
 - Nobody marks their own attendance. Only a shift's leader or a coordinator marks it, once it has started. A mark is signed and never erased.
 - No shift is overbooked, in its open places or its kept ones. Held places count against the open ones, so a kept place is never held. Kept places go one at a time, each to a member whose turn it is. For a switch, that's with the old place given up.
 - Only its member or a coordinator signs up or cancels, except that the app books an open place that's held for the member, at most two weeks ahead and never in an excused cycle. Only a current member gets a booking. A place is booked in the eight weeks before a shift that's still on, and a walk-in is added as having worked.
 - Nobody is put on two shifts that overlap, unless they missed one, whether by signing up, as a walk-in or by a correction.
 - A booking, a cancellation and a call-off are each dated the day that they're made. A cancellation comes before the shift starts. No booking is both canceled and marked.
-- A switch gives up its member's place on another shift in the same change. The new booking counts from when the old one did, but never from before sign-up opened for its own shift. The member's deadline that day stays as it was, and so does whether they may shop.
+- A switch gives up its member's place on another shift in the same change. The new booking counts from when the old one did, but never from before sign-up opened for its own shift. Just after it, the member has the same deadline and the same right to shop as just before.
 - A shift is only called off while nobody's latest mark on it is "worked", and can't be marked afterwards. A call-off is signed, and doesn't move the deadline of the coordinator who made it.
 - Only a current member has a regular shift, and only they or a coordinator start or end it. A place is only held for a regular, on a matching shift that's still to come.
 - A held place stays held until its member is booked in it, or they or a coordinator skip it or end the regular shift, or it can't be booked: its cycle is excused when it falls due, the shift is called off or has started, or they're on a shift then. Once a shift has been booked, skipped or passed over for a regular, it's never held for them again.
@@ -62,7 +68,7 @@ They're about changes, so they say nothing of rows that were saved before a rule
 
 ## What's only checked at run time
 
-Before each save, it's checked that only a coordinator changes a name or sets someone else's, and that nobody has two places on one shift. When a held date is booked, it's checked that its shift isn't then overbooked, and if the app books it, that its member hasn't left. The proofs above rest on those two checks.
+Before each save, it's checked that only a coordinator changes a name or sets someone else's, and that nobody has two places on one shift. When a held date is booked, it's checked that its shift isn't then overbooked, and if the app books it, that it's still held and its member hasn't left. The proofs above rest on those checks of a held date.
 
 ## What's only tested
 
