@@ -41,3 +41,41 @@ These follow the rules as they're written, but could hurt a member.
 7. **One member can take an open place on every shift,** even while suspended. One took the only place on six days in a row, and another member was refused each.
 
 Two more are already before the owner, and behave as described. A makeup can't be switched to more than eight weeks after its deadline (NOTES.md's open question). And the kept place that's left for the nearest member can be at 06:00 tomorrow (README.md).
+
+## January 9, 2027, a second look
+
+**What I tried.** I looked where the review above didn't, and don't repeat its findings. In scenes I tried the wording of the standing card, start dates, invitations and roles, two crews at one time, changes of time zone, names at the door, forms left open, Back during a question, browsers in other zones and languages, random presses, and long names on a phone. I also tried a full disk, a power loss and days of downtime as held dates fell due, and a year of midnights in all 598 zones. On the built server I tried data from two earlier releases, a journal that was cut short or damaged, 150 races of two coordinators demoting each other, and 3,000 members with a year of history. That server lost nothing, refused the bad journals, and answered each call that I timed within 60 ms. I couldn't try `stet deploy docker` or its backup, since this toolchain lacks them.
+
+Each case below begins on March 1, 2027, at 09:00 UTC, with a new book. Shifts are at 18:00. I saw each in a scene, by `stet eval src/main.stet`.
+
+### Bugs, worst first
+
+**1. A member who books too late is told that she's covered.**
+- *Input.* Ann started on January 19, so her deadline is March 1. That day she books Produce on March 2, and misses it. On March 3 it isn't marked yet, and her card says "If it was missed, another is needed", above "Find a shift". So she books Dairy on March 26.
+- *Right answer.* The card goes on warning her. Dairy was booked after her deadline, so it holds off nothing, and she's still protected only by the missing mark. Had she known, she could have picked the soonest shift.
+- *What it did.* The warning and the button go, and the card reads "A makeup was booked in time, so there's no suspension while it's held". Dairy is the only shift under Coming up. On March 4 Produce is marked as missed, and she's suspended while she holds Dairy. If nobody marks it, that happens on March 17. The standing itself is right throughout.
+
+**2. A suspended coordinator can backdate her own booking, and shop for eight more weeks.**
+- *Input.* Cora, a coordinator, started on January 18, so she's suspended from March 1. Under Settings she changes the zone from UTC to Pacific/Honolulu, signs up for April 25, and changes it back.
+- *Right answer.* She's still suspended. NOTES.md says that a booking "is never backdated", and has to be made by the end of the deadline's day. It also keeps a coordinator from excusing her own cycle, moving her own start date or gaining by her own call-off.
+- *What it did.* The door says that she may shop, and still does on April 25. Her reasons have her signing up on February 28, and show neither the suspension nor the change of zone. This only works while it's still the deadline's day in some zone.
+
+**3. A wrong mark lets a start date move past a shift that was worked, and correcting it then gives a different standing.**
+- *Input.* Ann started on March 1. She works Produce on March 3, and is wrongly marked as missing it. On March 29 a coordinator moves her start to that day, and the mark is then corrected to worked.
+- *Right answer.* Her next shift is due by April 25, and with no more work she may not shop on May 10. That's what happens if the mark was always right, since the move is refused. SPEC.md says that a correction gives the same standing, and NOTES.md that a start date "never moves forward past a shift that its member worked".
+- *What it did.* Both go through with no warning. March 3 now settles March 29 – April 25, her next shift is due by May 23, and she may shop on May 10. The same move goes through if the shift was simply not marked yet. README.md names this gap, and the first review's bug 1 is another case of it.
+
+**4. A regular's date that she switched away from is listed as "Passed over".**
+- *Input.* Produce is posted weekly from March 3, with two open places and a kept one. Bo and Cy sign up for March 31, and Ann then makes March 3 her regular shift. Cy cancels. Ann signs up for March 31, and switches it to April 7.
+- *Right answer.* March 31 reads "Canceled", as NOTES.md says of a date that a regular switched away from.
+- *What it did.* It reads "Passed over. The shift was full", though she had a place on it, and that place is free.
+
+### For the owner to decide
+These break no written rule, but could hurt someone.
+
+1. **Sending a leader's invitation again can take them off every shift.** Lee is invited as a squad leader, and named on 26 shifts. The invitation expires, so a coordinator sends another, and leaves the role at "Member", where the form starts. All 26 lose their leader, and the page says only "The invitation is on its way". One press of "Make a member" does the same, with no question, and making Lee a leader again brings none back.
+2. **With two crews on one job at one time, a regular is put on the wrong crew.** Checkout is posted weekly for Lee's crew and then for Max's, with two places each. Ann makes Max's March 3 her regular shift. She's held and then booked on Lee's March 31, and passed over for Max's. If Lee's is called off, she gets neither. And the four places take only two regulars in all.
+3. **A slip in posting costs the regulars half a year.** Ann is a regular, and 26 weeks of her job are posted with one place, which is kept. The coordinator is told that she was left out, and edits each to six places. Her six dates stay "Passed over", even if she ends her regular shift and starts it again.
+4. **When the network is down, the door keeps the last person's answer.** A leader looks up 101, loses the connection, and types 102, who is suspended. The green "May shop" for 101 stays under it, undimmed. It has 101's name, and a notice at the foot of the window says that the page couldn't be brought up to date.
+5. **A squad leader isn't told that their shift is called off,** unless they're signed up for it. It just goes from their Attendance screen, and their first screen says nothing.
+6. **The reasons can blame a member for what someone else did.** If a coordinator cancels Ann's makeup after her deadline, they read "Canceled Produce on Mar 21. Suspended", and don't say who did it. A walk-in who was added by mistake can only be corrected to "Missed Produce", for good.
