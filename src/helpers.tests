@@ -84,6 +84,9 @@ pub fn enrolled(name: Str, days_ago: Int = 0, role: Role = :member) -> Member {
   Member { client, id }
 }
 
+// A session lasts 30 days, so this acts through a coordinator who has just signed in.
+pub fn by_office(member: Member) -> Member { Member { client: signed_in("admin"), id: member.id } }
+
 pub fn Member.sign_up(self, shift_id: Str) -> Place {
   @client.send(Server.bookings.sign_up(shift_id, @id))
 }

@@ -5,7 +5,7 @@ import server/scenarios { kill, start }
 import ./account { signed_in }
 import ./excuses
 import ./helpers {
-  Member, at, change_shift, crew, day, enrolled, go_to, mark_as, places_left, post, post_produce,
+  Member, at, by_office, change_shift, crew, day, enrolled, go_to, mark_as, places_left, post, post_produce,
 }
 import ./main { play }
 import ./overview
@@ -13,9 +13,6 @@ import ./people
 import ./shifts { Details }
 
 with scenarios
-
-// A session lasts 30 days, so this asks through a coordinator who has just signed in.
-fn by_office(member: Member) -> Member { Member { client: signed_in("admin"), id: member.id } }
 
 fn is_in_line(member: Member) -> Bool {
   signed_in("admin")

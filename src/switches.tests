@@ -2,7 +2,11 @@ import tasks
 import test_tabs { BrowserTab, css }
 import server/scenarios { becomes_true }
 import ./account { signed_in }
-import ./helpers { crew, day, enrolled, go_to, mark_as, one_place, places_left, post_produce }
+import ./attendance
+import ./excuses
+import ./helpers {
+  Member, by_office, crew, day, enrolled, go_to, mark_as, one_place, places_left, post_produce,
+}
 import ./main { play }
 import ./shifts
 
@@ -103,6 +107,71 @@ test "whether a switched booking was in time follows a correction, made before o
     mark_as(cora, first, ann, right)
     expect ann.record().standing
       == if right is :worked { :makeup_booked(day(20)) } else { :suspended(day(-8)) }
+  })
+}
+
+// Ann started on January 25, and seems to owe nothing when she switches March 24 to May 4. On
+// March 11 that's put right, so her deadline was March 7.
+fn ann_switches_in_error(was_excused: Bool, switches_back: Bool) -> (Member, Text) {
+  (cora, ann) = (signed_in("admin"), enrolled("ann", days_ago: 35))
+  (past, soon, far) = (one_place("Bulk", -9), one_place("Produce", 23), one_place("Dairy", 64))
+  if was_excused {
+    cora.send(Server.excuses.grant(ann.id, day(-35), "Away"))
+  } else {
+    cora.send(Server.attendance.add_walk_in(past, ann.id))
+  }
+
+  _ = ann.sign_up(soon)
+  go_to(9)
+  _ = ann.switch(soon, far)
+  if switches_back { _ = ann.switch(far, soon) }
+
+  go_to(10)
+  if was_excused {
+    cora.send(Server.excuses.take_back(ann.id, day(-35)))
+  } else {
+    mark_as(cora, past, ann, :missed)
+  }
+
+  (ann, far)
+}
+
+test "a switched booking is in time for a deadline that a correction brings to light" {
+  play(() => {
+    (ann, _) = ann_switches_in_error(each(false, true), each(false, true))
+    record = ann.record()
+    expect record.standing == :makeup_booked(day(6))
+    expect record.entries.all(it => it.became is not some(:suspended(_)))
+  })
+}
+
+test "a makeup that's already past the limit can be brought forward, but not put off" {
+  play(() => {
+    (ann, far) = ann_switches_in_error(false, false)
+    expect ann.switch(far, one_place("Deli", 65)) fails e
+      and e.message == "A makeup can't be put off past Sun, May 2, eight weeks after its deadline."
+    same_day = one_place("Bakery", 64, hour: 20)
+    _ = (ann.switch(far, same_day), ann.switch(same_day, one_place("Checkout", 63)))
+    go_to(63)
+    expect by_office(ann).record().standing == :makeup_booked(day(6))
+  })
+}
+
+// Her deadlines are March 1 and March 29, and May 24 is eight weeks after the second.
+test "a second makeup is limited by the deadline that it was booked by, and stays in time" {
+  play(() => {
+    ann = enrolled("ann", days_ago: 41)
+    (first, second) = (one_place("Produce", 40), one_place("Dairy", 45))
+    _ = ann.sign_up(first)
+    go_to(20)
+    _ = ann.sign_up(second)
+    go_to(35)
+    expect by_office(ann).switch(second, one_place("Deli", 85)) fails e
+      and e.message == "A makeup can't be put off past Mon, May 24, eight weeks after its deadline."
+    _ = by_office(ann).switch(second, one_place("Bulk", 84))
+    go_to(40, 21h)
+    mark_as(signed_in("admin"), first, ann, :worked)
+    expect by_office(ann).record().standing == :makeup_booked(day(28))
   })
 }
 
