@@ -74,6 +74,14 @@ pub spec fn rows_of(db: State, member_id: Str) -> [(Text, Booking)] {
   db.bookings.entries().filter(row => row.1.member_id == member_id)
 }
 
+// The day that this booking was made, or else the first of those that it was switched from. It's
+// none unless that's found within `steps` switches.
+spec fn first_made(db: State, id: Text, steps: Int) -> Day? {
+  booking = try db.bookings.row(id)
+  switch = booking.switch else return booking.booked_on
+  if steps > 0 { first_made(db, switch.from_id, steps - 1) } else { none }
+}
+
 // The visits are in the same order as `bookings_of`.
 pub fn history_of(db: State, member_id: Str) -> History {
   spec rows = rows_of(db, member_id)
@@ -87,6 +95,11 @@ pub fn history_of(db: State, member_id: Str) -> History {
   claim result.visits.size == rows.size
   claim every i, (_, booking) in rows {
     db.shifts.row(booking.shift_id) is some(shift) and result.visits[i] == visit_of(booking, shift)
+  }
+
+  // A switched booking counts as made when the first one was. No mark or excuse has a say in that.
+  claim every i, (id, _) in rows {
+    first_made(db, id, db.bookings.size()) == result.visits[i].booked_on
   }
 
   membership = db.memberships.get(member_id) else panic("only a member has a history")

@@ -3,19 +3,21 @@
 import calls { Seen }
 import error
 import server/backend { Tx }
+import server/private_rows { Private }
 import server/saved_state
 import ./bookings { Held }
 import ./helpers { at }
 import ./replay
 import ./roles { Role }
 import ./standing { Standing }
-import ./state { Mark, Marking, Membership, Place, Plan, Shift, Slot, State }
+import ./state { Excuse, Mark, Marking, Membership, Place, Plan, Shift, Slot, State }
 import ./switches
 
 type Who = good | behind | nearer | suspended
 type Wait = Int where 0 <= it <= 60
 type Pick = Int where 0 <= it <= 5  // It wraps round the member's bookings.
 type Gap = Int where 1 <= it <= 20
+type Cycle = Int where 0 <= it <= 2
 
 type Step =
   | sign_up(Who, Wait)
@@ -23,6 +25,7 @@ type Step =
   | cancel(Who, Pick)
   | call_off(Who, Pick)
   | mark(Who, Pick, Mark)
+  | excuse_or_take_back(Who, Cycle)
   | days_pass(Gap)
 
 type Steps = List<Step> where it.size <= 30
@@ -114,20 +117,38 @@ fn Book.shift_ids(self, who: Who) -> List<Text> {
   held.map(row => row.1.shift_id).sorted()
 }
 
-// Whether this booking was made by the deadline, or was switched from one that counts as made by
-// it. The second needs a shift that could have been booked by then.
-fn Book.was_in_time(self, booking_id: Str, deadline: Int) -> Bool {
+// The day that this booking was made, or else the first of those that it was switched from.
+fn Book.first_made(self, booking_id: Str) -> Int {
   booking = @db.bookings.get(booking_id) else panic("it's never erased")
-  if booking.booked_on <= deadline { return true }
-  from_id = booking.switch?.from_id else return false
-  @db.shift_of(booking).slot.day - deadline <= 56 and @was_in_time(from_id, deadline)
+  if booking.switch is some(made) { @first_made(made.from_id) } else { booking.booked_on }
+}
+
+// The deadlines of the member's cycles that are neither settled nor excused, for two years.
+fn Book.deadlines(self, who: Who) -> List<Int> {
+  started = @db.memberships.get(who.name)?.started else panic("they're all members")
+  rows = replay.bookings_of(@db, who.name).sorted_by(row => @first_made(row.0))
+  var found = List<Int>()
+  for cycle in 0..26 {
+    if @db.excuses.has((who.name, cycle)) { continue }
+    var deadline = started + 28 * cycle + 41
+    for (id, booking) in rows {
+      shift = @db.shift_of(booking)
+      is_lost = booking.canceled_on is none and shift.called_off_on is not none
+      if is_lost and @first_made(id) <= deadline { deadline = max(deadline, shift.slot.day + 14) }
+    }
+
+    found.push(deadline)
+  }
+
+  found[rows.count(row => row.1.mark() == :worked)..].list()
 }
 
 fn Book.check_switch(edit self, who: Who, booking_id: Str, wait: Int) {
   before = copy self
   old_shift_id = @db.bookings.get(booking_id)?.shift_id else panic("it was picked")
-  is_too_far = @standing(who, @today) is :makeup_booked(deadline)
-    and @was_in_time(booking_id, deadline)
+  is_too_far = @db.shifts.get(old_shift_id) is some(old_shift)
+    and @today + wait > old_shift.slot.day
+    and @deadlines(who).filter(it => @first_made(booking_id) <= it).min() is some(deadline)
     and @today + wait > deadline + 56
 
   // It gives what canceling and signing up would, or else changes nothing.
@@ -165,6 +186,12 @@ fn Book.take_step(edit self, step: Step) {
       booking.marks.push(Marking { mark, by_id: "lee", on: @today })
       @db.bookings.put(id, booking)
     }
+    :excuse_or_take_back(who, cycle) => if @db.excuses.has((who.name, cycle)) {
+      @db.excuses.remove((who.name, cycle))
+    } else {
+      excuse = Excuse { by_id: "cora", on: @today, reason: Private(who.name, "Away") }
+      @db.excuses.put((who.name, cycle), excuse)
+    }
     :days_pass(days) => @pass(days)
   }
 }
@@ -185,10 +212,35 @@ test "a switch is a cancellation and a sign-up, except that a makeup stays in ti
         (booking.canceled_on, shift.called_off_on) == (none, none)
           and booking.marks.is_empty()
           and book.today <= shift.slot.day + 14
-          and book.was_in_time(id, deadline)
+          and book.first_made(id) <= deadline
       })
 
       expect (book.standing(who, book.today) is :makeup_booked(_)) == has_makeup
+    }
+  }
+}
+
+// Far shifts are the ones that matter here, so each is drawn by how far it's short of the last.
+type Short = Int where 0 <= it <= 30
+type Moves = List<(Gap, Short)> where it.size <= 8
+
+// Moving the start date stands for anything that can move a deadline afterwards.
+test "however a booking was switched, it meets every deadline that the first one would have" (
+  who: Who,
+  moves: Moves,
+) {
+  var book = Book()
+  expect book.sign_up(who, 55) == :open
+  for (days, short) in moves {
+    book.pass(days)
+    id = book.pick(who, 0) else panic("they always have one")
+    if book.db.bookings.get(id) is some(it) and book.db.shift_of(it).slot.day < book.today { break }
+
+    book.check_switch(who, id, 56 - short)
+    for deadline in first_day - 2..book.today {
+      var corrected = copy book
+      corrected.db.memberships.put(who.name, Membership { number: 101, started: deadline - 41 })
+      expect corrected.standing(who, book.today).may_shop() == (first_day <= deadline)
     }
   }
 }
