@@ -1,11 +1,7 @@
 # Notes
 
 ## Open questions about the spec
-- How far may switching put off a suspension? Read alone, the ticket for switches lets one makeup that
-  was booked in time be switched every few weeks for ever, by a member who shops and never works. That
-  clashes with the rule that eight weeks' sign-up limits how long one booking can put off a suspension,
-  so the rule is kept: such a makeup can't be switched to a shift more than eight weeks after the
-  deadline, which is as far as a booking on the deadline's own day could reach.
+None.
 
 ## Rules that must always hold
 
@@ -61,10 +57,11 @@
 - The new shift has to be one that they could sign up for with the old place given up, so the two may
   overlap. They get the kind of place that signing up would then give them.
 - The old place goes back on the schedule, as after a cancellation. A regular keeps their regular shift.
-- If the old booking was made by their deadline, the new one counts as made by it too, however often
-  it has been switched. Otherwise it's like any booking.
-- No booking counts as made before sign-up opened for its shift. So one that was made by the deadline
-  can't be switched to a shift that's more than eight weeks after that deadline.
+- A switched booking counts as made on the day that the first one was, however often it's switched,
+  and whatever is corrected afterwards.
+- A switch to a later date is refused if that's more than eight weeks after the earliest deadline that
+  the booking was made by, among the cycles that are neither settled nor excused. That's only asked as
+  the switch is made, so a booking stays good if a deadline then moves.
 - A member who may shop just before a switch may shop just after it, and one who is suspended stays so.
 - The member's reasons show a switch on the day that it was made, and name both shifts.
 
@@ -129,9 +126,8 @@
   clash, and each cancellation is kept for good.
 - Canceling after the deadline comes with a warning, even if another booking protects the member for
   now, since a new one wouldn't.
-- Whether a switched booking was made in time is replayed like the rest, against the deadline as it now
-  stands. So if a correction, an excuse or a worked shift moves the deadline, the new booking counts
-  as the old one would have, though never from more than eight weeks before its own shift.
+- The limit on a switch goes by deadlines as call-offs have moved them. Another time on the same date
+  isn't a later date.
 - For a switch, a member's turn for a kept place is what it would be had they just canceled. So if
   only that booking holds off their suspension, they're in line as a suspended member would be.
 - A regular's date that they switched away from is listed as canceled.

@@ -4,7 +4,7 @@ A food co-op's shift book. Each member owes one work shift every four weeks in r
 
 A member can make a shift that they're signed up for their regular shift, under Coming up on their first screen. An open place is then held for them every four weeks, and the app books each date two weeks ahead. Coordinators see who is in each slot, and which dates still need a shift, under Regulars. A shift's page tells them whose places are held on it.
 
-“Switch”, beside a booking, trades it for a place on another shift in one step. If that place has gone, the member keeps the old one. A makeup that was booked in time still counts, as long as the new shift is at most eight weeks after the deadline.
+“Switch”, beside a booking, trades it for a place on another shift in one step. If that place has gone, the member keeps the old one. The new booking counts as made when the first one was, so a makeup that was booked in time still is. It can't be put off to more than eight weeks after the deadline.
 
 A saved place is only sure to last through today, so a member who is in line should book at once. The one that's left for them may be tomorrow's, and if there are too few after today, it may be one of today's that's about to start.
 
@@ -22,8 +22,6 @@ Coordinators can demote or disable each other. The rules go by accounts, so they
 
 The proofs are about calls that return, and take Stet's word for how its store works. Those that need today's date or the time get it from `clock.wall_time`, as the code does, so time zones are only tested.
 
-What's proved about a switch is about the moment that it's made, and the member's deadline as it stands then. Their deadline can change later, by a correction, an excuse that's taken back or a worked shift. Nothing proves that the new booking then protects them as the old one would have, and it may not (see [REVIEWS.md](REVIEWS.md)).
-
 **Today's standing,** for every history (src/history.stet and src/standing.stet):
 - Each worked shift settles its own cycle, the oldest that's neither settled nor excused.
 - A member is in good standing exactly when they've worked as many shifts as their ended cycles call for. Otherwise their deadline is two weeks after the oldest unsettled cycle, and a called-off shift puts it off just as far as NOTES.md says.
@@ -31,9 +29,10 @@ What's proved about a switch is about the moment that it's made, and the member'
 - So nobody is suspended while such a makeup is still to come, or if they've worked every shift that was due two weeks ago. Anyone who is further behind than that may not shop, once every shift that they booked is over two weeks past.
 
 **The history that it comes from** (src/replay.stet):
-- It has the member's start date, their excused cycles and each of their bookings once, and nothing else. So a held date changes nobody's standing until it's booked. A booking that came by a switch counts as booked when the old one did, but no earlier than eight weeks before its own shift.
+- It has the member's start date, their excused cycles and each of their bookings once, and nothing else. So a held date changes nobody's standing until it's booked.
+- A booking that came by a switch counts as made on the day that the first one was, however often it was switched. No mark, excuse or start date has a say in that, so it holds whatever is corrected afterwards.
 - When a shift is called off, those who had signed up no longer count as having missed it. A walk-in who is marked as missing it still does, and gets no extra time. For the coordinator who called it off, it counts as a cancellation.
-- Only a booking's latest mark counts, and marking or correcting changes nothing else in the book. So with the same bookings, a corrected mark gives the same standing as one that was always right. A correction doesn't undo what the wrong mark allowed meanwhile, such as a switch.
+- Only a booking's latest mark counts, and marking or correcting changes nothing else in the book. So with the same bookings, a corrected mark gives the same standing as one that was always right. A correction doesn't undo what the wrong mark allowed meanwhile, such as a switch to a far date or a later start date.
 - The standing in a member's record is the one that their history gives, and so is each yes or no at the door. The sentence that explains a standing includes its date.
 
 The coordinators' overview, the list of cycles, the reasons by date, the warnings before a cancellation or a call-off, and finding someone at the door and showing their name are only tested.
@@ -47,7 +46,7 @@ The coordinators' overview, the list of cycles, the reasons by date, the warning
 
 **Regular shifts** (src/regulars.stet and src/holds.stet): starting one, skipping a date and ending one change no booking, or anything else that a standing depends on. The function that ends one frees every date that's held for its member. The rules below say when a place may be held, freed or booked, but not that it will be. So these are only tested: that “End” calls that function, that each date is held and is booked on time, who comes first, and the limit on a slot's regulars.
 
-**Switches** (src/switches.stet): one that goes through cancels the old booking, gives its member one on the chosen shift, and touches no other booking and no regular shift. One that's refused changes nothing. A member who is behind can't switch a makeup that they booked in time to a shift more than eight weeks after their deadline. The rules below say the rest. These are only tested: that a switch goes through whenever it should, that it gives a kept place whenever signing up would, the list of shifts to choose from, and the line in the reasons.
+**Switches** (src/switches.stet): one that goes through cancels the old booking, gives its member one on the chosen shift, and touches no other booking and no regular shift. One that's refused changes nothing. The rules below say the rest. These are only tested: that a switch goes through whenever it should, that it gives a kept place whenever signing up would, the list of shifts to choose from, and the line in the reasons.
 
 **Every request that changes the book,** and each booking that the app makes by itself, keeps these rules, which are also checked before each save (`State.rules`, in src/state.stet):
 - Nobody marks their own attendance. Only a shift's leader or a coordinator marks it, once it has started. A mark is signed and never erased.
@@ -55,7 +54,7 @@ The coordinators' overview, the list of cycles, the reasons by date, the warning
 - Only its member or a coordinator signs up or cancels, except that the app books an open place that's held for the member, at most two weeks ahead and never in an excused cycle. Only a current member gets a booking. A place is booked in the eight weeks before a shift that's still on, and a walk-in is added as having worked.
 - Nobody is put on two shifts that overlap, unless they missed one, whether by signing up, as a walk-in or by a correction.
 - A booking, a cancellation and a call-off are each dated the day that they're made. A cancellation comes before the shift starts. No booking is both canceled and marked.
-- A switch gives up its member's place on another shift in the same change. The new booking counts from when the old one did, but never from before sign-up opened for its own shift. Just after it, the member has the same deadline and the same right to shop as just before.
+- A switch gives up its member's place on another shift in the same change. It's never to a later date that's more than eight weeks after a deadline that the booking was made by, of any cycle that's neither settled nor excused at the time. Just after it, the member has the same deadline and the same right to shop as just before.
 - A shift is only called off while nobody's latest mark on it is "worked", and can't be marked afterwards. A call-off is signed, and doesn't move the deadline of the coordinator who made it.
 - Only a current member has a regular shift, and only they or a coordinator start or end it. A place is only held for a regular, on a matching shift that's still to come.
 - A held place stays held until its member is booked in it, or they or a coordinator skip it or end the regular shift, or it can't be booked: its cycle is excused when it falls due, the shift is called off or has started, or they're on a shift then. Once a shift has been booked, skipped or passed over for a regular, it's never held for them again.

@@ -146,8 +146,10 @@ fn holds_kept_place(db: State, member_id: Str, today: Day) -> Bool {
   claim result == has_kept_place(db, member_id, today)
 
   replay.bookings_of(db, member_id).any(((_, booking)) => {
-    visit = replay.visit_of(booking, db.shift_of(booking))
-    booking.place is :kept and is_to_come(visit, today)
+    shift = db.shift_of(booking)
+    booking.place is :kept
+      and replay.outcome_of(booking, shift) is :pending
+      and shift.slot.day >= today
   })
 }
 

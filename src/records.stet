@@ -87,11 +87,10 @@ fn record(db: State, caller: Caller, id: Str, now: WallTime) -> Record {
 }
 
 fn switches_in(rows: [(Text, Booking)]) -> List<Switched> {
-  var positions = Map<Text, Int>(), found = List<Switched>()
-  for i, (id, _) in rows { positions[id] = i }
+  var found = List<Switched>()
   for i, (_, booking) in rows {
     switch = booking.switch else continue
-    given_up = positions.get(switch.from_id) else panic("a member only switches their own booking")
+    given_up = replay.position_of(rows, switch.from_id)
     found.push(Switched { on: booking.booked_on, given_up, taken: i })
   }
 
@@ -100,7 +99,7 @@ fn switches_in(rows: [(Text, Booking)]) -> List<Switched> {
 
 fn awaits_mark(db: State, booking: Booking, now: WallTime) -> Bool {
   shift = db.shift_of(booking)
-  replay.visit_of(booking, shift).outcome is :pending and shift.slot.has_started(now)
+  replay.outcome_of(booking, shift) is :pending and shift.slot.has_started(now)
 }
 
 fn excused(db: State, caller: Caller, cycle: Int, excuse: Excuse) -> Excused {

@@ -5,7 +5,8 @@ import server/scenarios { kill, start }
 import ./account { signed_in }
 import ./excuses
 import ./helpers {
-  Member, at, by_office, change_shift, crew, day, enrolled, go_to, mark_as, places_left, post, post_produce,
+  Member, at, by_office, change_shift, crew, day, enrolled, go_to, mark_as, places_left, post,
+  post_produce,
 }
 import ./main { play }
 import ./overview

@@ -135,21 +135,31 @@ fn added_by_switch(was: Booking?, now: Booking?) -> (Booking, Switch)? {
   (booking, try booking.switch)
 }
 
+// Every rule runs, even once one is broken, and no history can be replayed without this.
+fn is_from_their_own(db: State, booking: Booking, switch: Switch) -> Bool {
+  db.bookings.get(switch.from_id)?.member_id == booking.member_id
+}
+
 // With the rule on sign-ups, this limits how long one booking can put off a suspension.
-pub fn switches_carry_their_date(before: State, after: State) -> Bool {
+pub fn switches_stay_within_the_limit(before: State, after: State, tx: Tx) -> Bool {
   after.bookings.all_changes(before.bookings, (_, was, now) => {
     (booking, switch) = added_by_switch(was, now) else return true
-    given_up = before.bookings.get(switch.from_id) else return false
-    shift = before.shifts.get(booking.shift_id) else return false
-    first_booked_on = min(given_up.switch?.counts_from else given_up.booked_on, booking.booked_on)
-    switch.counts_from == max(first_booked_on, shift.slot.day - 56)
+    if not is_from_their_own(before, booking, switch) { return false }
+
+    day = before.shifts.get(booking.shift_id)?.slot.day else return false
+    given_up = replay.visit_of(before, booking.member_id, switch.from_id)
+    history = replay.history_of(before, booking.member_id)
+    deadline =
+      standing.first_deadline_met(history, given_up.booked_on, before.wall_time(tx.now).day)
+    day <= given_up.day or day - deadline <= 56
   })
 }
 
 pub fn switches_keep_the_right_to_shop(before: State, after: State, tx: Tx) -> Bool {
   after.bookings.all_changes(before.bookings, (id, was, now) => {
     (booking, switch) = added_by_switch(was, now) else return true
-    keeps_rights(before, after, switch.from_id, id, booking, before.wall_time(tx.now).day)
+    is_from_their_own(before, booking, switch)
+      and keeps_rights(before, after, switch.from_id, id, booking, before.wall_time(tx.now).day)
   })
 }
 
@@ -168,7 +178,10 @@ fn keeps_rights(
     regular_dates: after.regular_dates,
   })
     and not before.bookings.has(id)
+    and after.bookings.size() == before.bookings.size() + 1
     and identical(after.bookings.row(id), some(taken))
+    and before.bookings.row(from_id) is some(was)
+    and identical(after.bookings.row(from_id), some(Booking { ..was, canceled_on: today }))
     and every other: Text {
       other == from_id
         or other == id
@@ -177,28 +190,78 @@ fn keeps_rights(
     and replay.worked_by(after, taken.member_id, today)
       == replay.worked_by(before, taken.member_id, today)
 
-  claim if is_only_a_trade
-      and replay.visit_with(before, taken.member_id, from_id) is some(given_up)
-      and given_up.outcome == :pending
-      and today <= given_up.day
-      and replay.visit_with(after, taken.member_id, from_id)?.outcome == :canceled(today)
-      and replay.visit_with(after, taken.member_id, id) is some(visit)
-      and visit.outcome == :pending
-      and today <= visit.day <= today + 56
-      and visit.booked_on == max(min(given_up.booked_on, today), visit.day - 56)
-      and (if standing.on(replay.history_of(before, taken.member_id), today)
-            is :makeup_booked(limit)
-          and given_up.booked_on <= limit {
-            visit.day <= limit + 56
-          }) {
-    result
+  spec is_a_switch = is_only_a_trade
+    and taken.switch?.from_id == from_id
+    and before.bookings.row(from_id)?.member_id == taken.member_id
+    and is_pending_from(before, from_id, today)
+    and is_pending_from(after, id, today)
+
+  claim if is_a_switch { result }
+
+  member_id = taken.member_id
+  (first, second) =
+    (replay.history_by_ids(before, member_id), replay.history_by_ids(after, member_id))
+  spec steps = before.bookings.size()
+  prove every other: Text {
+    if is_only_a_trade and replay.first_made(before, other, steps) is some(day) {
+      replay.first_made(after, other, steps) == day
+        and replay.first_made(after, other, steps + 1) == day
+    }
+  } by {
+    replay.first_made_stays(before, after, other, steps, steps)
+    replay.first_made_stays(before, after, other, steps, steps + 1)
   }
 
-  standing.have_same_rights(
-    replay.history_by_ids(before, taken.member_id),
-    replay.history_by_ids(after, taken.member_id),
-    today,
-  )
+  prove every other: Text {
+    if is_a_switch and other != from_id and other != id {
+      replay.visit_with(after, member_id, other) == replay.visit_with(before, member_id, other)
+    }
+  }
+
+  prove if is_a_switch {
+    replay.visit_with(before, member_id, from_id) is some(given_up)
+      and given_up.outcome == :pending
+      and today <= given_up.day
+      and replay.visit_with(after, member_id, from_id)?.outcome == :canceled(today)
+      and replay.visit_with(after, member_id, id) is some(visit)
+      and visit.outcome == :pending
+      and today <= visit.day
+      and visit.booked_on == given_up.booked_on
+  }
+
+  prove every visit in first.visits {
+    if is_a_switch and visit.outcome is :called_off(_) { second.visits.has(visit) }
+  }
+
+  prove every visit in second.visits {
+    if is_a_switch and visit.outcome is :called_off(_) { first.visits.has(visit) }
+  }
+
+  prove every visit in first.visits {
+    if is_a_switch and standing.is_held(visit, today) {
+      any other in second.visits {
+        other.booked_on == visit.booked_on and standing.is_held(other, today)
+      }
+    }
+  }
+
+  prove every visit in second.visits {
+    if is_a_switch and standing.is_held(visit, today) {
+      any other in first.visits {
+        other.booked_on == visit.booked_on and standing.is_held(other, today)
+      }
+    }
+  }
+
+  standing.have_same_rights(first, second, today)
+}
+
+// Whether this booking is pending, and its shift is today or later.
+spec fn is_pending_from(db: State, id: Text, today: Day) -> Bool {
+  db.bookings.row(id) is some(booking)
+    and db.shifts.row(booking.shift_id) is some(shift)
+    and replay.outcome_of(booking, shift) == :pending
+    and today <= shift.slot.day
 }
 
 pub fn members_book_for_themselves(before: State, after: State, tx: Tx) -> Bool {

@@ -404,8 +404,8 @@ test "a mark is signed, and never erased" {
 
 // ## Switches
 
-fn switched(from_id: Str, counts_from: Int, taken: Booking) -> Booking {
-  Booking { ..taken, switch: Switch { from_id, counts_from } }
+fn switched(from_id: Str, taken: Booking) -> Booking {
+  Booking { ..taken, switch: Switch { from_id } }
 }
 
 // Each owes one shift, so it's nobody's turn until they give up the one that they have.
@@ -415,50 +415,44 @@ test "for a switch, it has to be the member's turn with the old place given up" 
   db.bookings.put("1", booking(name, "in-56-days"))
   expect broken_from(db, name, it => {
     it.cancel("1", 100)
-    it.bookings.put("2", switched("1", 100, booking(name, "next", :kept)))
+    it.bookings.put("2", switched("1", booking(name, "next", :kept)))
   }) == if name == "near" { none } else { "a kept place only goes to a member whose turn it is" }
 }
 
 test "a switch gives up its member's place on another shift, in the same change" {
   rule = "a switch gives up its member's place on another shift, in the same change"
   far = booking("ann", "in-56-days")
-  expect broken_by("ann", db => db.bookings.put("2", switched("ann-next", 100, far))) == rule
+  expect broken_by("ann", db => db.bookings.put("later", switched("ann-next", far))) == rule
 
   (added, expected) = each<(Booking, Text?)>(
-    (switched("ann-next", 100, far), none),
-    (switched("no-such-booking", 100, far), some(rule)),
-    (switched("ann-next", 100, booking("ann", "next")), some(rule)),
-    (switched("ann-next", 100, booking("bo", "in-56-days")), some(rule)),
-    (switched("bo-past", 100, booking("bo", "in-56-days")), some(rule)),
+    (switched("ann-next", far), none),
+    (switched("no-such-booking", far), some(rule)),
+    (switched("ann-next", booking("ann", "next")), some(rule)),
+    (switched("ann-next", booking("bo", "in-56-days")), some(rule)),
+    (switched("bo-past", booking("bo", "in-56-days")), some(rule)),
   )
   expect broken_by("cora", db => {
     db.cancel("ann-next", 100)
-    db.bookings.put("2", added)
+    db.bookings.put("later", added)
   }) == expected
 }
 
-// Sign-up for the new shift opened on day 49 or on day 100.
-test "a switched booking counts from when the old one did, but not from before sign-up opened" {
-  ((shift_id, right), counts_from) = (each(("later", 90), ("in-56-days", 100)), each(89, 90, 100))
+// Di's deadlines are this day and four weeks on, and day 156 is eight weeks after day 100.
+test "a switch puts no booking off to over eight weeks after a deadline that it was made by" {
+  rule = "a switch puts no booking off to over eight weeks after a deadline that it was made by"
+  (deadline, booked_on, old_day) = (each(99, 100), each(99, 100), each(155, 156))
   var db = sample_state()
-  db.shifts.put("later", shift_on(105))
-  db.bookings.put(
-    "1",
-    each(Booking { ..booking("bo"), booked_on: 90 }, switched("bo-past", 90, booking("bo"))),
-  )
-  expect broken_from(db, "bo", it => {
+  db.memberships.put("di", Membership { number: 101, started: deadline - 41 })
+  db.shifts.put("old", shift_on(old_day))
+  db.bookings.put("1", Booking { ..booking("di", "old"), booked_on })
+  expect broken_from(db, "di", it => {
     it.cancel("1", 100)
-    it.bookings.put("2", switched("1", counts_from, booking("bo", shift_id)))
-  })
-    == if counts_from == right {
-      none
-    } else {
-      "a switched booking counts from when the old one did, but not from before sign-up opened"
-    }
+    it.bookings.put("2", switched("1", booking("di", "in-56-days")))
+  }) == if (deadline, booked_on, old_day) == (99, 99, 155) { rule } else { none }
 }
 
 test "the day that a booking counts from is never changed" {
-  backdated = switched("ann-off", 90, booking("ann"))
+  backdated = switched("ann-off", booking("ann"))
   expect broken_by("cora", db => db.bookings.put("ann-next", backdated))
     == "a booking is never backdated, moved or erased"
 }
@@ -469,16 +463,18 @@ test "a switch never moves its member's deadline, or changes whether they may sh
   var db = sample_state()
   db.memberships.put("di", Membership { number: 101, started: 50 })
   db.bookings.put("1", Booking { ..booking("di"), booked_on: 91 })
+  db.shifts.put("later", shift_on(105))
+
+  // A switch can't do either by itself, so the same change suspends her or lifts that another way.
   expect broken_from(db, "di", it => {
     it.cancel("1", 100)
-    it.bookings.put("2", switched("1", 100, booking("di", "in-56-days")))
+    it.bookings.put("2", switched("1", Booking { ..booking("di", "later"), canceled_on: 100 }))
   }) == rule
 
-  // A switch can't lift a suspension by itself, so the same change does that another way.
   change_booking(edit db, "1", it => { it.booked_on = 100 })
   expect broken_from(db, "cora", it => {
     it.cancel("1", 100)
-    it.bookings.put("2", switched("1", 100, booking("di", "in-56-days")))
+    it.bookings.put("2", switched("1", booking("di", "in-56-days")))
     it.excuses.put(("di", 0), excuse("di"))
   }) == rule
 }

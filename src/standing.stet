@@ -67,7 +67,12 @@ pub fn on(history: History, day: Day) -> Standing {
 
 // The last day to work or book a makeup for the oldest unsettled cycle.
 fn deadline(history: History, day: Day) -> Day {
-  spec usual = history.cycle_end(history.oldest_unsettled(day)) + 14
+  deadline_of(history, history.oldest_unsettled(day), day)
+}
+
+// A cycle's deadline, with the call-offs that have been made by `day`.
+fn deadline_of(history: History, cycle: Int, day: Day) -> Day {
+  spec usual = history.cycle_end(cycle) + 14
 
   claim result >= usual
   claim result == usual
@@ -81,12 +86,46 @@ fn deadline(history: History, day: Day) -> Day {
   // It's put off no further than that calls for, so a shift that was booked too late doesn't count.
   claim every earlier in usual..result { is_too_soon(history, earlier, day) }
 
-  var limit = history.cycle_end(history.oldest_unsettled(day)) + grace_days
+  var limit = history.cycle_end(cycle) + grace_days
   while history.visits.first_where(visit => puts_off(visit, limit, day)) is some(called_off) {
     limit = called_off.day + grace_days
   }
 
   limit
+}
+
+// The earliest deadline that a booking was made by, among the cycles that are neither settled nor
+// excused. That cycle may not have ended yet.
+pub fn first_deadline_met(history: History, booked_on: Day, day: Day) -> Day {
+  claim booked_on <= result
+  claim any cycle: Int { is_open_deadline(history, cycle, result, day) }
+  claim every cycle: Int {
+    every other in booked_on..result { not is_open_deadline(history, cycle, other, day) }
+  }
+
+  var cycle = history.oldest_unsettled(day)
+  while history.excused.has(cycle) or deadline_of(history, cycle, day) < booked_on {
+    invariant cycle >= history.oldest_unsettled(day)
+    invariant every earlier: Int {
+      every other: Int {
+        if earlier < cycle and is_open_deadline(history, earlier, other, day) { other < booked_on }
+      }
+    }
+
+    cycle += 1
+  }
+
+  deadline_of(history, cycle, day)
+}
+
+// Whether a cycle is neither settled nor excused, and this is its deadline.
+spec fn is_open_deadline(history: History, cycle: Int, limit: Int, day: Day) -> Bool {
+  usual = history.started + cycle * 28 + 27 + 14
+  cycle >= history.oldest_unsettled(day)
+    and not history.excused.has(cycle)
+    and usual <= limit
+    and not is_too_soon(history, limit, day)
+    and every earlier in usual..limit { is_too_soon(history, earlier, day) }
 }
 
 // For the rule on call-offs, whose proof rests on this claim: a booking that's pending, missed or

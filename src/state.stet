@@ -72,8 +72,10 @@ pub type Mark = worked | missed
 pub data Marking { mark: Mark, by_id: Text, on: Day }
 
 // How a booking took the place of another, which was canceled in the same change. To a standing,
-// it was made on `counts_from`.
-pub data Switch { from_id: Text, counts_from: Day }
+// it was made when that one was, which the replay works out.
+pub data Switch { from_id: Text }
+
+pub Switch is store.Row { removed = ["counts_from"] }
 
 // A canceled booking stays, since it may explain a past standing.
 pub data Booking {
@@ -87,8 +89,6 @@ pub data Booking {
 }
 
 pub fn Booking.mark(self) -> Mark? { @marks.last()?.mark }
-
-pub fn Booking.counts_from(self) -> Day { @switch?.counts_from else @booked_on }
 
 // All but `member` and `worked` leave out the bookings that were canceled. An early release could
 // save one that's both canceled and worked, and it still counts.
@@ -392,11 +392,11 @@ pub State is saved_state.Stored {
     )
     proved require kept_one_place
 
-    kept_first_dates = tx.keeps_rule(
-      "a switched booking counts from when the old one did, but not from before sign-up opened",
-      rules.switches_carry_their_date(before, after),
+    kept_within_limit = tx.keeps_rule(
+      "a switch puts no booking off to over eight weeks after a deadline that it was made by",
+      rules.switches_stay_within_the_limit(before, after, tx),
     )
-    proved require kept_first_dates
+    proved require kept_within_limit
 
     kept_shopping = tx.keeps_rule(
       "a switch never moves its member's deadline, or changes whether they may shop",

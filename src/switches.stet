@@ -91,9 +91,7 @@ fn replacement(
     (result.member_id, result.shift_id, result.booked_on, result.canceled_on)
         == (member_id, shift_id, now.day, none)
       and result.marks.is_empty()
-      and result.switch is some(made)
-      and made.from_id == id
-      and made.counts_from == max(min(booking.counts_from(), now.day), shift.slot.day - 56)
+      and result.switch?.from_id == id
   }
 
   // With it given up, the new shift is open to them, has room, and has a place that they may have.
@@ -122,15 +120,15 @@ fn replacement(
     makeup_line.turn(db.without(id, now.day), member_id, now).allows(shift.slot.day == now.day)
   }
 
-  // A makeup goes no further than one that was booked on the deadline could.
-  claim if succeeds
-      and standing.on(replay.history_of(db, member_id), now.day) is :makeup_booked(limit)
-      and booking.counts_from() <= limit {
-    shift.slot.day <= limit + 56
+  // It's put off no further than a booking that was made on the deadline could reach.
+  claim if succeeds {
+    given_up = replay.visit_of(db, member_id, id)
+    met = standing.first_deadline_met(replay.history_of(db, member_id), given_up.booked_on, now.day)
+    shift.slot.day <= given_up.day or shift.slot.day <= met + 56
   }
 
   check_can_switch(db, booking, now)
-  deadline = deadline_met(db, booking, now.day)
+  deadline = deadline_met(db, id, booking, now.day)
   rest = db.without(id, now.day)
   seeker = Seeker(rest, booking.member_id, now)
   place = match offer(rest, seeker, booking, deadline, shift_id, shift) {
@@ -138,7 +136,7 @@ fn replacement(
     :refused(refusal) => fail calls.invalid(refusal.message())
   }
 
-  switch = Switch { from_id: id, counts_from: counts_from(booking, shift, now.day) }
+  switch = Switch { from_id: id }
   Booking { member_id: booking.member_id, shift_id, place, booked_on: now.day, switch }
 }
 
@@ -150,7 +148,7 @@ export query alternatives(user: User, db: State, now: Now, booking_id: Text) -> 
   (caller, wall) = (access.asking(user), db.wall_time(now))
   booking = access.booking(db, caller, booking_id)
   check_can_switch(db, booking, wall)
-  deadline = deadline_met(db, booking, wall.day)
+  deadline = deadline_met(db, booking_id, booking, wall.day)
 
   rest = db.without(booking_id, wall.day)
   seeker = Seeker(rest, booking.member_id, wall)
@@ -188,11 +186,10 @@ fn check_can_switch(db: State, booking: Booking, now: WallTime) {
   }
 }
 
-// The member's deadline, if they're behind and this booking is a makeup that was made by it.
-fn deadline_met(db: State, booking: Booking, today: Day) -> Day? {
-  history = replay.history_of(db, booking.member_id)
-  :makeup_booked(deadline) = standing.on(history, today) else return none
-  if booking.counts_from() <= deadline { deadline } else { none }
+// The earliest of the member's open deadlines that this booking counts as made by.
+fn deadline_met(db: State, id: Str, booking: Booking, today: Day) -> Day {
+  booked_on = replay.visit_of(db, booking.member_id, id).booked_on
+  standing.first_deadline_met(replay.history_of(db, booking.member_id), booked_on, today)
 }
 
 // What the member can have in place of this booking, which has been given up in `db`.
@@ -200,7 +197,7 @@ fn offer(
   db: State,
   seeker: Seeker,
   booking: Booking,
-  deadline: Day?,
+  deadline: Day,
   shift_id: Str,
   shift: Shift,
 ) -> Offer {
@@ -208,15 +205,10 @@ fn offer(
   offered = places.offer(db, seeker, shift_id, shift)
 
   // Otherwise one makeup could be switched for ever, and its member would never have to work.
-  if offered is :place(_) and deadline is some(day) and shift.slot.day > day + booking_days {
-    return :refused(:too_far(day + booking_days))
+  last_day = deadline + booking_days
+  if offered is :place(_) and shift.slot.day > max(last_day, db.shift_of(booking).slot.day) {
+    return :refused(:too_far(last_day))
   }
 
   offered
-}
-
-// Which deadlines this meets is left to the replay, since a correction can move one. It's never
-// before sign-up opened, so a switched booking puts off a suspension no longer than any other can.
-fn counts_from(given_up: Booking, shift: Shift, today: Day) -> Day {
-  max(min(given_up.counts_from(), today), shift.slot.day - booking_days)
 }
