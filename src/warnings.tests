@@ -65,3 +65,46 @@ test "on the deadline's own day, booking another is still enough" {
     expect card_of(ann) == ("{in_time} {deadline}", false)
   })
 }
+
+// ## The card against what then happens, on generated bookings
+
+type Pause = Int where 0 <= it <= 12
+type Wait = Int where 0 <= it <= 45
+type Later = List<(Pause, Wait)> where 1 <= it.size <= 3
+
+// She books one shift on March 1, and then each of the others after a pause. This returns the last
+// of those days, and the shifts with their days.
+fn book_all(ann: Member, first: Wait, later: Later) -> (Int, List<(Int, Text)>) {
+  var today = 0, shifts: List<(Int, Text)> = [(first, book(ann, 0, first, hour: 12))]
+  for i, (pause, wait) in later {
+    today += pause
+    shifts.push((today + wait, book(ann, today, today + wait, hour: 14 + 2 * i)))
+  }
+
+  (today, shifts)
+}
+
+test "the card only says that a member is covered if no missing mark could undo that" (
+  first: Pause,
+  later: Later,
+) {
+  set_time_limit(2m)
+  play(() => {
+    ann = enrolled("ann", days_ago: 41)
+    (today, shifts) = book_all(ann, first, later)
+    go_to(today, 21h)
+    if by_office(ann).record().standing is not :makeup_booked(_) { return }
+
+    (words, offers_a_shift) = card_of(ann)
+    cora = signed_in("admin")
+    for (shift_day, shift) in shifts {
+      if shift_day <= today { mark_as(cora, shift, ann, :missed) }
+    }
+
+    standing = by_office(ann).record().standing
+    is_covered = standing is :makeup_booked(_)
+    expect words.contains(in_time) == is_covered and words.contains(waiting) != is_covered
+    expect is_covered or offers_a_shift
+    expect words.contains(not_enough) == (standing is :suspended(_))
+  })
+}
