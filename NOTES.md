@@ -122,6 +122,9 @@ None.
 - Any shift that's booked counts as a makeup once its member is behind, whichever kind of place it is.
 - A makeup that has started goes on protecting its member until it's marked, for up to two weeks, so
   that nobody is suspended while their squad leader catches up.
+- While only such a shift protects a member, their card warns them and offers "Find a shift", whatever
+  they've booked since the deadline. Once that has passed, it adds that if the shift was missed, another
+  has to be worked, and not just booked.
 - There's no limit on signing up and canceling. A member can hold a place on every shift that doesn't
   clash, and each cancellation is kept for good.
 - Canceling after the deadline comes with a warning, even if another booking protects the member for

@@ -6,6 +6,7 @@ import ./account
 import ./attendance { SignedMark }
 import ./bookings { Held, Stakes }
 import ./clock { WallTime }
+import ./history { History }
 import ./regular_dates { RegularShift }
 import ./replay
 import ./schedule { Heading }
@@ -36,6 +37,7 @@ pub data Record {
   shifts_owed: Int,
   shifts_booked: Int,
   shifts_unmarked: Int,
+  rests_on_a_mark: Bool,
   cycles: List<Cycle>,
   entries: List<Entry>,
   bookings: List<Booked>,  // An entry's events refer to these by position.
@@ -72,6 +74,7 @@ fn record(db: State, caller: Caller, id: Str, now: WallTime) -> Record {
     shifts_owed: history.shifts_owed(now.day),
     shifts_booked: history.visits.count(visit => standing.is_held(visit, now.day)),
     shifts_unmarked: rows.count(((_, booking)) => awaits_mark(db, booking, now)),
+    rests_on_a_mark: rests_on_a_mark(db, rows, history, now),
     cycles: timeline.cycles(history, now.day),
     entries: timeline.entries(history, now.day, switches_in(rows)),
     bookings: rows.map(((_, booking)) => Booked {
@@ -100,6 +103,19 @@ fn switches_in(rows: [(Text, Booking)]) -> List<Switched> {
 fn awaits_mark(db: State, booking: Booking, now: WallTime) -> Bool {
   shift = db.shift_of(booking)
   replay.outcome_of(booking, shift) is :pending and shift.slot.has_started(now)
+}
+
+// Whether the member is only protected by shifts that have started, and so may have been missed.
+fn rests_on_a_mark(db: State, rows: [(Text, Booking)], history: History, now: WallTime) -> Bool {
+  :makeup_booked(deadline) = standing.on(history, now.day) else return false
+  for i, (_, booking) in rows {
+    if standing.protects(history.visits[i], deadline, now.day)
+        and not awaits_mark(db, booking, now) {
+      return false
+    }
+  }
+
+  true
 }
 
 fn excused(db: State, caller: Caller, cycle: Int, excuse: Excuse) -> Excused {

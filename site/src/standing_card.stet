@@ -49,9 +49,9 @@ fn explanation(record: Record) -> Text {
     :owes(deadline) =>
       "To avoid suspension, work or book a makeup by {countdown(deadline, record.today)}."
     :makeup_booked(deadline) if deadline < record.today =>
-      "{protection(record)} The deadline was {days.with_year(deadline)}."
+      "{protection(record, deadline)} The deadline was {days.with_year(deadline)}."
     :makeup_booked(deadline) =>
-      "{protection(record)} The deadline is {countdown(deadline, record.today)}."
+      "{protection(record, deadline)} The deadline is {countdown(deadline, record.today)}."
     :suspended(deadline) => {
       "The deadline was {days.with_year(deadline)}, and {overdue(record)}. Booking isn't enough now. Each shift that's past its deadline has to be worked."
     }
@@ -62,19 +62,16 @@ fn overdue(record: Record) -> Text {
   "{record.shifts_owed.with_noun("shift is", "shifts are")} overdue"
 }
 
-fn protection(record: Record) -> Text {
-  if rests_on_a_mark(record) {
-    return "A shift puts off suspension for up to two weeks while it waits for its mark. If it was missed, another is needed."
+fn protection(record: Record, deadline: Day) -> Text {
+  if record.rests_on_a_mark {
+    waiting = "A shift puts off suspension for up to two weeks while it waits for its mark. If it was missed, another is needed."
+    if record.today <= deadline { return waiting }
+    return "{waiting} In that case, booking another isn't enough. It has to be worked."
   }
 
   held = "A makeup was booked in time, so there's no suspension while it's held."
   if record.shifts_booked >= record.shifts_owed { return held }
   "{held} {overdue(record)}, so another is needed."
-}
-
-// Whether they're protected with no shift to come, and so by one that may have been missed.
-pub fn rests_on_a_mark(record: Record) -> Bool {
-  record.standing is :makeup_booked(_) and record.upcoming.all(it => it.shift.is_called_off)
 }
 
 // `children` is what to do next.
