@@ -66,6 +66,43 @@ test "on the deadline's own day, booking another is still enough" {
   })
 }
 
+const one_more = "2 shifts are overdue, so another is needed."
+const too_late = "A later cycle's deadline was Mar 29, 2027. Once the shifts that were booked by then are worked, the right to shop will be suspended, unless another is worked sooner."
+
+test "a member who owes two shifts is told the second deadline, from when its cycle ends" {
+  play(() => {
+    ann = enrolled("ann", days_ago: 41)
+    _ = book(ann, 0, 40)
+    go_to(14)
+    expect card_of(ann) == ("{in_time} {first_deadline}", false)
+    for (today, left) in [(15, "in 13 days"), (28, "today")] {
+      go_to(today)
+      warning = "A later cycle has its own deadline. To avoid suspension, book another shift by Mon, Mar 29, which is {left}."
+      expect card_of(ann) == ("{in_time} {one_more} {first_deadline} {warning}", true)
+    }
+  })
+}
+
+test "that warning only goes for a shift that's booked by then, or comes soon enough" {
+  play(() => {
+    ann = enrolled("ann", days_ago: 41)
+    first = book(ann, 0, 40)
+    (booked_on, shift_day, is_safe) = each((28, 45, true), (29, 45, false), (29, 35, true))
+    second = book(ann, booked_on, shift_day)
+    expect card_of(ann)
+      == if is_safe {
+        ("{in_time} {first_deadline}", false)
+      } else {
+        ("{in_time} {first_deadline} {too_late}", true)
+      }
+
+    go_to(40, 21h)
+    if shift_day < 40 { mark_as(signed_in("admin"), second, ann, :worked) }
+    mark_as(signed_in("admin"), first, ann, :worked)
+    expect by_office(ann).record().standing.may_shop() == is_safe
+  })
+}
+
 // ## The card against what then happens, on generated bookings
 
 type Pause = Int where 0 <= it <= 12
