@@ -2,6 +2,7 @@
 // which is day 0, and her second is March 29, which is day 28.
 import test_tabs { BrowserTab, css }
 import server/scenarios
+import ../share/days
 import ./account { signed_in }
 import ./helpers { Member, by_office, day, enrolled, go_to, mark_as, one_place }
 import ./main { play }
@@ -109,10 +110,10 @@ type Pause = Int where 0 <= it <= 12
 type Wait = Int where 0 <= it <= 45
 type Later = List<(Pause, Wait)> where 1 <= it.size <= 3
 
-// She books one shift on March 1, and then each of the others after a pause. This returns the last
-// of those days, and the shifts with their days.
-fn book_all(ann: Member, first: Wait, later: Later) -> (Int, List<(Int, Text)>) {
-  var today = 0, shifts: List<(Int, Text)> = [(first, book(ann, 0, first, hour: 12))]
+// She books one shift on March 1, and then each of the others after a pause, counting from a day.
+// This returns the day of the last booking, and the shifts with their days.
+fn book_all(ann: Member, first: Int, later: Later, from: Int = 0) -> (Int, List<(Int, Text)>) {
+  var today = from, shifts: List<(Int, Text)> = [(first, book(ann, 0, first, hour: 12))]
   for i, (pause, wait) in later {
     today += pause
     shifts.push((today + wait, book(ann, today, today + wait, hour: 14 + 2 * i)))
@@ -143,5 +144,38 @@ test "the card only says that a member is covered if no missing mark could undo 
     expect words.contains(in_time) == is_covered and words.contains(waiting) != is_covered
     expect is_covered or offers_a_shift
     expect words.contains(not_enough) == (standing is :suspended(_))
+  })
+}
+
+type Near = Int where -14 <= it <= 30  // It counts from March 29.
+
+test "the card warns exactly when working every booking would still end in suspension" (
+  first: Near,
+  from: Near,
+  later: Later,
+) {
+  set_time_limit(2m)
+  play(() => {
+    ann = enrolled("ann", days_ago: 41)
+    (today, shifts) = book_all(ann, min(40 + first, 56), later, from: 28 + from)
+    if by_office(ann).record().standing is not :makeup_booked(_) { return }
+
+    (words, offers_a_shift) = card_of(ann)
+    go_to(today + 60)
+    cora = signed_in("admin")
+    for (shift_day, shift) in shifts {
+      if today <= shift_day + 14 { mark_as(cora, shift, ann, :worked) }
+    }
+
+    // These are her standings from that day on, newest first.
+    changes = by_office(ann).record().entries.filter(it => it.became is not none)
+    since = changes.find_where(it => it.day <= day(today)) else panic("she was behind by then")
+    first_suspension = changes[..since + 1].last_where(it => it.became is some(:suspended(_)))
+    if first_suspension?.became is some(:suspended(deadline)) and deadline - 14 < day(today) {
+      expect words.contains("A later cycle") and words.contains(days.brief(deadline))
+      expect words.contains("book another shift by") == (day(today) <= deadline) and offers_a_shift
+    } else {
+      expect not words.contains("A later cycle")
+    }
   })
 }
