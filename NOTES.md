@@ -1,7 +1,9 @@
 # Notes
 
 ## Open questions about the spec
-None.
+- When a card looks ahead, does a shift that's waiting for its mark count as worked? It does for the two
+  weeks that it can protect its member. After that it doesn't, so they may be warned of a suspension that
+  a late mark would prevent.
 
 ## Rules that must always hold
 
@@ -13,6 +15,8 @@ None.
 - The deadline is two weeks from the end of the cycle. If several are owed, it's that of the oldest.
 - Nobody is suspended while holding an upcoming makeup that they booked by their deadline. The booking
   has to be made by the end of that day, but the shift may come later.
+- If working all their bookings wouldn't save a member from suspension over a cycle that has ended,
+  their card warns them.
 - A no-show settles nothing, and costs no extra shift.
 - Correcting an old mark gives the same standing as if it had always been right. So it brings no fresh
   deadline, and can suspend someone at once. A coordinator can excuse the cycle if that's unfair.
@@ -125,6 +129,12 @@ None.
 - While only such a shift protects a member, their card warns them and offers "Find a shift", whatever
   they've booked since the deadline. Once that has passed, it adds that if the shift was missed, another
   has to be worked, and not just booked.
+- A "Makeup booked" card looks ahead, as if the member works each booking on its day and books nothing
+  more. If a cycle that has ended would still suspend them, it gives the first such cycle's deadline and
+  offers "Find a shift". Up to that deadline it says to book by then, and afterwards that they'll be
+  suspended unless they work another shift sooner.
+- A coordinator sees both warnings on the member's page, with "Find a shift" leading to the whole
+  schedule. Neither changes a standing, or the line for kept places.
 - There's no limit on signing up and canceling. A member can hold a place on every shift that doesn't
   clash, and each cancellation is kept for good.
 - Canceling after the deadline comes with a warning, even if another booking protects the member for

@@ -35,6 +35,8 @@ The proofs are about calls that return, and take Stet's word for how its store w
 - Only a booking's latest mark counts, and marking or correcting changes nothing else in the book. So with the same bookings, a corrected mark gives the same standing as one that was always right. A correction doesn't undo what the wrong mark allowed meanwhile, such as a switch to a far date or a later start date.
 - The standing in a member's record is the one that their history gives, and so is each yes or no at the door. The sentence that explains a standing includes its date.
 
+**Looking ahead** (src/outlook.stet): take a member who has a makeup booked, and suppose that they work each booking that they hold on its day, and book nothing more. Their record has a deadline to warn them of exactly when they'd still be suspended over a cycle that has already ended, and it's the first that they'd miss. The warning's sentence includes that date. That the card shows it and offers “Find a shift” is only tested, and so is the warning about a shift that's waiting for its mark.
+
 The coordinators' overview, the list of cycles, the reasons by date, the warnings before a cancellation or a call-off, and finding someone at the door and showing their name are only tested.
 
 **Places** (src/makeup_line.stet and src/places.stet):
@@ -71,7 +73,7 @@ Before each save, it's checked that only a coordinator changes a name or sets so
 
 ## What's only tested
 
-Everything else, including that allowed changes go through, and the rest of the page. The replay is also compared, on generated histories, with a separate model that keeps the book a day at a time, and who is held and booked with another, on generated steps. So are switches, with canceling and then signing up. Cancellation warnings, searches, changes to accounts, requests for kept places and call-offs after marks are tried on generated cases too. Scenes run the real page and server with races, stale screens, lost replies, crashes and strangers.
+Everything else, including that allowed changes go through, and the rest of the page. The replay is also compared, on generated histories, with a separate model that keeps the book a day at a time, and who is held and booked with another, on generated steps. So are switches, with canceling and then signing up. The card's warnings, cancellation warnings, searches, changes to accounts, requests for kept places and call-offs after marks are tried on generated cases too. Scenes run the real page and server with races, stale screens, lost replies, crashes and strangers.
 
 src/access.tests tries every route as another squad's leader and member. It and src/secrets.tests also play scenes twice, changing only a secret, to see that a member who is behind, or a squad leader, learns no more than NOTES.md allows, and that nobody else can tell whose place is held. They don't compare how long a reply takes.
 
@@ -80,7 +82,7 @@ src/access.tests tries every route as another squad's leader and member. It and 
 
 ## Finding your way
 
-- src/ is the server. Start with history.stet, standing.stet and makeup_line.stet, which are the idea. state.stet has the saved data, rules.stet what no change may break, and access.stet who may do what. switches.stet trades one booking for another. holds.stet holds places for regulars, and booking_held.stet is the job that books them. Run `stet accept` after changing a saved type.
+- src/ is the server. Start with history.stet, standing.stet and makeup_line.stet, which are the idea. state.stet has the saved data, rules.stet what no change may break, and access.stet who may do what. outlook.stet looks ahead for the card. switches.stet trades one booking for another. holds.stet holds places for regulars, and booking_held.stet is the job that books them. Run `stet accept` after changing a saved type.
 - site/ is the page, which starts in site/src/app.stet. share/policy.stet has the co-op's numbers, which the claims and the page's wording repeat.
 - The page uses Stet's look, icons, avatars, data tables, dialogs, menus, toasts and combobox. The schedule, the attendance sheet, a regular's dates and the shifts to switch to are lists rather than data tables, since they have one natural order and nothing to sort or page. That last isn't a combobox, since it also says why a shift can't be had, and two shifts may have the same label. It has no tabs, since each screen has an address of its own.
 

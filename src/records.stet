@@ -7,6 +7,7 @@ import ./attendance { SignedMark }
 import ./bookings { Held, Stakes }
 import ./clock { WallTime }
 import ./history { History }
+import ./outlook
 import ./regular_dates { RegularShift }
 import ./replay
 import ./schedule { Heading }
@@ -38,6 +39,7 @@ pub data Record {
   shifts_booked: Int,
   shifts_unmarked: Int,
   rests_on_a_mark: Bool,
+  unmet_deadline: Day?,  // Working all their bookings wouldn't keep them from missing this one.
   cycles: List<Cycle>,
   entries: List<Entry>,
   bookings: List<Booked>,  // An entry's events refer to these by position.
@@ -59,6 +61,7 @@ export query mine(user: User, db: State, now: Now) -> Record? {
 fn record(db: State, caller: Caller, id: Str, now: WallTime) -> Record {
   claim if succeeds {
     result.standing == standing.on(replay.history_of(db, id), now.day)
+      and result.unmet_deadline == outlook.unmet_deadline(replay.history_of(db, id), now.day)
   }
 
   membership = access.membership(db, caller, id)
@@ -75,6 +78,7 @@ fn record(db: State, caller: Caller, id: Str, now: WallTime) -> Record {
     shifts_booked: history.visits.count(visit => standing.is_held(visit, now.day)),
     shifts_unmarked: rows.count(((_, booking)) => awaits_mark(db, booking, now)),
     rests_on_a_mark: rests_on_a_mark(db, rows, history, now),
+    unmet_deadline: outlook.unmet_deadline(history, now.day),
     cycles: timeline.cycles(history, now.day),
     entries: timeline.entries(history, now.day, switches_in(rows)),
     bookings: rows.map(((_, booking)) => Booked {

@@ -20,7 +20,7 @@ fn book(ann: Member, booked_on: Int, shift_day: Int, hour: Int = 18) -> Text {
 // Her card's words, and whether it offers a shift. A coordinator has to read the same.
 fn card_of(ann: Member) -> (Text, Bool) {
   own = read_card(signed_in("ann").open_tab("/"))
-  expect read_card(signed_in("admin").open_tab("/members/{ann.id}")).0 == own.0
+  expect read_card(signed_in("admin").open_tab("/members/{ann.id}")) == own
   own
 }
 

@@ -8,7 +8,7 @@ import ./layout { Shell }
 import ./office { MarksReminder, NewcomersReminder, Office }
 import ./reasons { Reasons }
 import ./regular_shift { RegularSection }
-import ./standing_card { StandingCard }
+import ./standing_card { StandingCard, has_warning }
 import ./upcoming_shifts { UpcomingShifts }
 
 view HomeScreen() at "/" in Shell {
@@ -32,7 +32,7 @@ view HomeScreen() at "/" in Shell {
 }
 
 view OwnRecord(record: Record) {
-  live needs_a_shift = record.shifts_booked < max(record.shifts_owed, 1) or record.rests_on_a_mark
+  live needs_a_shift = record.shifts_booked < max(record.shifts_owed, 1) or has_warning(record)
 
   <StandingCard record={record}>
     if @needs_a_shift {

@@ -7,7 +7,7 @@ import ./layout { Shell }
 import ./member_dialogs { ExcuseButton, StartDialog }
 import ./reasons { Reasons }
 import ./regular_shift { RegularSection }
-import ./standing_card { StandingCard }
+import ./standing_card { StandingCard, has_warning }
 import ./upcoming_shifts { UpcomingShifts }
 
 view MemberScreen(id: Text) at "/members/{id}" in Shell {
@@ -29,7 +29,9 @@ view MemberScreen(id: Text) at "/members/{id}" in Shell {
   if @is_moving {
     <StartDialog record={@record} on.close={@is_moving = false}/>
   }
-  <StandingCard record={@record}/>
+  <StandingCard record={@record}>
+    if has_warning(@record) { <a class="button" href="/shifts">"Find a shift"</a> }
+  </StandingCard>
   <CycleStrip cycles={@record.cycles} today={@record.today}>
     view extra(cycle) {
       if @may_change { <ExcuseButton member_id={id} cycle={cycle}/> }

@@ -13,4 +13,5 @@
 .emblem { width: 3.75rem; height: 3.75rem; padding: 0.85rem; border-radius: 50%; background: var(--tint); color: var(--background) }
 .standing :global(p) { margin: 0 }
 .standing :global(.button) { margin-top: 0.9rem }
+.explanation strong { display: block; margin-block: 0.4rem }
 .verdict { color: var(--tint); font-size: 0.8rem; font-weight: 700; letter-spacing: 0.06em; text-transform: uppercase }

@@ -74,6 +74,21 @@ fn protection(record: Record, deadline: Day) -> Text {
   "{held} {overdue(record)}, so another is needed."
 }
 
+fn warning(deadline: Day, today: Day) -> Text {
+  claim result.contains(days.brief(deadline))
+
+  if today <= deadline {
+    "A later cycle has its own deadline. To avoid suspension, book another shift by {countdown(deadline, today)}."
+  } else {
+    "A later cycle's deadline was {days.with_year(deadline)}. Once the shifts that were booked by then are worked, the right to shop will be suspended, unless another is worked sooner."
+  }
+}
+
+// Whether they have a makeup booked, and yet their card warns them.
+pub fn has_warning(record: Record) -> Bool {
+  record.rests_on_a_mark or record.unmet_deadline is not none
+}
+
 // `children` is what to do next.
 pub view StandingCard(record: Record, children: view()) {
   if record.has_left {
@@ -87,7 +102,12 @@ pub view StandingCard(record: Record, children: view()) {
       may_shop={record.standing is not :suspended(_)}
       title={label(record.standing)}
     >
-      <p class="explanation">{explanation(record)}</p>
+      <p class="explanation">
+        {explanation(record)}
+        if record.unmet_deadline is some(deadline) {
+          " " <strong>{warning(deadline, record.today)}</strong>
+        }
+      </p>
       if record.shifts_unmarked > 0 {
         <p>
           "{record.shifts_unmarked.with_noun("shift is", "shifts are")} waiting to be marked, and can't count until then."
