@@ -3,10 +3,10 @@ import tasks
 import server/scenarios
 import ./account { signed_in }
 import ./bookings
-import ./helpers { at, change_shift, enrolled, places_left, post, post_produce }
+import ./helpers { at, change_shift, crew, enrolled, places_left, post, post_produce }
 import ./main { play }
 import ./people
-import ./shifts
+import ./shifts { Details }
 import ./regulars
 
 with scenarios
@@ -103,6 +103,45 @@ test "a shift that's posted twice is held once, and again if it replaces one tha
     cora.send(Server.shifts.call_off(produce[8]))
     expect places_left(post(cora, "Produce", at(58))) == (3, 0)
     expect ann.dates()[1..5] == ["Mar 31 held", "Mar 31 busy", "Apr 28 called_off", "Apr 28 held"]
+  })
+}
+
+test "a regular's first shift is held again if it's replaced, for the longest regular first" {
+  play(() => {
+    (cora, produce, ann, bo) = (signed_in("admin"), post_produce(), enrolled("ann"), enrolled("bo"))
+    bo.join(produce[0])
+    ann.join(produce[4])
+    cora.send(Server.shifts.call_off(produce[4]))
+    places = each(3, 2)
+    posted = cora.send(Server.shifts.post(Details { title: "Produce", places, kept: 1 }, at(30)))
+    expect (posted.regulars.held, posted.regulars.left_out.map(it => it.regular.name))
+      == if places == 3 { (2, []) } else { (1, ["ann"]) }
+    expect bo.dates()[1..3] == ["Mar 31 called_off", "Mar 31 held"]
+    expect ann.dates()[..2]
+      == ["Mar 31 called_off", if places == 3 { "Mar 31 held" } else { "Mar 31 full" }]
+    expect enrolled("cy").sign_up(posted.ids[0]) fails e
+      and e.message == "The places left are kept for members who owe a makeup."
+
+    // Nothing is held for her before that date.
+    cora.send(Server.shifts.call_off(produce[0]))
+    earlier = cora.send(Server.shifts.post(Details { title: "Produce" }, at(2))).regulars
+    expect earlier.held == 1
+      and earlier.left_out.is_empty()
+      and ann.dates()[0] == "Mar 31 called_off"
+  })
+}
+
+test "that replacement is booked if it's due, unless they canceled the first or are still on it" {
+  play(() => {
+    (cora, produce, ann) = (signed_in("admin"), post_produce(), enrolled("ann"))
+    ann.join(produce[0])
+    fate = each("booked", "canceled", "busy")
+    if fate == "canceled" { ann.cancel(produce[0]) }
+    if fate != "busy" { cora.send(Server.shifts.call_off(produce[0])) }
+    again = post(cora, "Produce", at(2))
+    scenarios.wait(1m)
+    expect crew(again).size == Int(fate == "booked") and ann.dates()[1] == "Mar 3 {fate}"
+    expect places_left(again) == (4 - Int(fate == "booked"), 0)
   })
 }
 
