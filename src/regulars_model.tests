@@ -4,10 +4,10 @@ import calls { Seen }
 import server/scenarios
 import ./account { signed_in }
 import ./excuses
-import ./helpers { Member, at, change_shift, crew, day, enrolled, go_to, places_left, post }
+import ./helpers { Member, at, change_shift, crew, day, enrolled, go_to, places_left }
 import ./main { play }
 import ./people
-import ./shifts
+import ./shifts { Details }
 
 with scenarios
 
@@ -78,7 +78,6 @@ fn Model.settle(edit self) {
       (who, shift) = (habit.who, copy @shifts[at])
       if shift.job != habit.job or shift.day < max(habit.day, @today) { continue }
       if shift.decided.any(it => it.0 == who) { continue }
-      if shift.day == habit.day and not shift.booked.has(who) { continue }
 
       @shifts[at].decided.push((who, habit.job))
       gave_up = @shifts.any(it => {
@@ -143,8 +142,14 @@ fn take_step(edit model: Model, ids: [Text], step: Step) {
   members = ids.map(id => Member { client: cora, id })
   match step {
     :post(round, job, room) => if 2 + 28 * round >= model.today {
-      id = post(cora, job.name, at(2 + 28 * round), places: room)
-      model.shifts.push(Posted { id, day: 2 + 28 * round, job, room })
+      on = 2 + 28 * round
+      posted =
+        cora.send(Server.shifts.post(Details { title: job.name, places: room, kept: 0 }, at(on)))
+      model.shifts.push(Posted { id: posted.ids[0], day: on, job, room })
+
+      // No regular goes without a place unless the coordinator is told.
+      expect posted.regulars.held + posted.regulars.left_out.size
+        == model.habits.count(it => it.job == job and it.day <= on)
     }
     :rename(pick, job) => {
       change_shift(model.shifts[pick % count].id, it => { it.title = job.name.upper_ascii() })
