@@ -71,8 +71,8 @@
 
 ### Regular shifts
 - A current member has one regular shift at most, made from a shift to come that they're signed up for.
-  Later shifts match it if they have that job name, ignoring capitals, and that start time, a multiple
-  of four weeks on. Together they make a slot.
+  Shifts match it if they have that job name, ignoring capitals, and that start time, on its date or a
+  multiple of four weeks on. Together they make a slot. Nothing before that first date is held.
 - A regular shift keeps the job name that its shift had when it was made. Renaming that shift later
   moves nobody to another slot.
 - Nobody becomes a regular if the slot already has as many as their shift has open places.
@@ -93,7 +93,8 @@
   the regular shift is ended and started again. That does hold the dates that ending it freed.
 - If a slot has two shifts on one date, as when one is called off and posted again, a regular is held
   on the second, even if they were passed over for the first. They aren't if they skipped or canceled
-  the first, or still have a place on it. So call off the first before posting its replacement.
+  the first, or still have a place on it. So call off the first before posting its replacement. A
+  regular's first date is no different, and the report of a posting counts or names each of them.
 - Ending a regular shift frees every held date, and leaves bookings alone. Leaving the co-op ends it for
   good. Missing shifts or being suspended doesn't.
 

@@ -11,8 +11,8 @@ import ./state { Fate, Regular, RegularDate, Shift, State }
 pub fn hold_for_member(edit db: State, member_id: Str, first_id: Str, now: WallTime) {
   regular = db.regulars.get(member_id) else panic("they've just become a regular")
   add_date(edit db, (member_id, first_id), regular.job(), :booked)
-  later_ids = db.shifts.all_by(it => it.day).from(regular.first.day).keys()
-  decide(edit db, later_ids.map(id => (Text(member_id), id)), now)
+  shift_ids = db.shifts.all_by(it => it.day).from(regular.first.day).keys()
+  decide(edit db, shift_ids.map(id => (Text(member_id), id)), now)
 }
 
 // Decides some shifts that have just been posted or renamed.

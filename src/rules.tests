@@ -542,6 +542,10 @@ test "a place is only held for a regular, on a matching shift that's still to co
   expect broken_from(db, "cora", it => it.regular_dates.put(("ann", "later"), date())) is none
   expect broken_from(db, "cora", it => it.regular_dates.put(("cy", "later"), date())) == rule
 
+  db.regulars.put("ann", Regular { ..regular(), first: shift_on(157).slot })
+  expect broken_from(db, "cora", it => it.regular_dates.put(("ann", "later"), date())) is none
+
+  db.regulars.put("ann", Regular { ..regular(), first: shift_on(129).slot })
   db.shifts.put(
     "later",
     each(

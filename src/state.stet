@@ -148,14 +148,12 @@ pub fn Regular.matches(self, shift: Shift) -> Bool {
   spec days_on = shift.slot.day - @first.day
 
   claim result
-    == (days_on >= 28
+    == (days_on >= 0
       and days_on % 28 == 0
       and shift.slot.starts == @first.starts
       and unicode.name_key(shift.plan.title) == unicode.name_key(@title))
 
-  shift.slot.day > @first.day
-    and @falls_on(shift.slot)
-    and unicode.name_key(shift.plan.title) == @job()
+  @falls_on(shift.slot) and unicode.name_key(shift.plan.title) == @job()
 }
 
 pub data RegularIndexes { series: store.Index<Series> }
