@@ -1,5 +1,5 @@
 import calls { Edit }
-import test_tabs { css }
+import test_tabs { BrowserTab, css }
 import server/scenarios
 import ./account { mailed_code, signed_in }
 import ./helpers { at, date, enrolled, post }
@@ -11,7 +11,7 @@ import ./schedule
 import ./reset
 import ./roster
 import ./overview
-import ./shifts { Details }
+import ./shifts { Details, When }
 import ./roles { Role }
 import ./attendance
 
@@ -98,15 +98,71 @@ test "a past shift's title can be corrected once its leader has left or been dem
   })
 }
 
-test "a leader who is invited again as a member comes off their upcoming shifts" {
+// Invites Lee as a squad leader, names him on some weeks of Produce, and returns his id.
+fn invite_lee(weeks: Int) -> Text {
+  cora = signed_in("admin")
+  cora.send(Server.people.invite("lee", "lee@example.com", :leader))
+  id = copy cora.send(Server.roster.newcomers())[0].id
+  details = Details { title: "Produce", leader_id: id }
+  _ = cora.send(Server.shifts.post(details, When { ..at(2), weeks }))
+  id
+}
+
+// How many of the shifts that are still to come have a leader.
+fn led_count() -> Int {
+  cora = signed_in("admin")
+  var count = 0
+  for days_on in 0..26 * 7 by 14 {
+    listed = cora.send(Server.schedule.fortnight(date(days_on))).shifts
+    count += listed.count(it => {
+      it.shift.leader is not none and not it.has_started and not it.shift.is_called_off
+    })
+  }
+
+  count
+}
+
+fn role_of(id: Str) -> Role? {
+  signed_in("admin").send(Server.people.list()).first_where(it => it.id == id)?.role
+}
+
+fn invite_again(tab: BrowserTab, role: Str) {
+  tab.click("Invite someone")
+  tab.type("Their name", "lee")
+  tab.type("Their email", "Lee@example.com")
+  tab.type("Their role", role)
+  tab.click("Invite")
+}
+
+test "inviting a leader again sends a new link, and leaves their role and their shifts"
+    with test_tabs {
   play(() => {
-    cora = signed_in("admin")
-    cora.send(Server.people.invite("lee", "lee@example.com", :leader))
-    id = copy cora.send(Server.roster.newcomers())[0].id
-    shift = post(cora, "Produce", at(1), leader_id: id)
-    role = each(Role.member, Role.leader)
-    cora.send(Server.people.invite("lee", "lee@example.com", role))
-    expect (cora.send(Server.schedule.one(shift)).shift.leader is none) == (role is :member)
+    id = invite_lee(26)
+    scenarios.wait(1m)
+    (tab, since) = (signed_in("admin").open_tab("/people"), scenarios.checkpoint())
+    invite_again(tab, each("Member", "Squad leader", "Coordinator"))
+    expect role_of(id) == :leader and led_count() == 26
+    expect tab.is_visible("A new link is on its way. They're still a squad leader.")
+
+    scenarios.anonymous().send(Server.reset.set_password(mailed_code("lee", since), "a-password"))
+    expect signed_in("lee").send(Server.account.me()).is_leader
+  })
+}
+
+test "making a leader a member asks first, and says how many shifts would lose their leader"
+    with test_tabs {
+  play(() => {
+    (id, tab) = (invite_lee(26), signed_in("admin").open_tab("/people"))
+    for (answer, role, led) in [("Cancel", Role.leader, 26), ("Make them a member", :member, 0)] {
+      tab.click("Change lee@example.com")
+      tab.click("Make a member")
+      expect tab.has_text(
+        css("dialog"),
+        "26 shifts that are still to come would lose their leader.",
+      )
+      tab.click(answer)
+      expect role_of(id) == role and led_count() == led
+    }
   })
 }
 
