@@ -246,3 +246,55 @@ test "the shift book follows every change to an account" (changes: [AccountChang
     }
   })
 }
+
+type Press = invite_again(Role) | choose(Pick, is_accepted: Bool)
+type Pick = Int where 0 <= it <= 3  // It wraps round the menu, whatever that offers besides Rename.
+type Extra = to_come | started | called_off
+
+test "nothing on the accounts page takes a leader off a shift without saying how many" (
+  steps: [(Extra, Press); 3],
+) with test_tabs {
+  set_time_limit(2m)
+  play(() => {
+    (cora, id) = (signed_in("admin"), invite_lee(2))
+    for (extra, press) in steps {
+      role = role_of(id) else return
+      when = at(0, hour: if extra is :started { 8 } else { 10 })
+      reply = cora.post_call(Server.shifts.post(Details { title: "Dairy", leader_id: id }, when))
+      if extra is :called_off and reply.status() == 200 {
+        cora.send(Server.shifts.call_off(reply.text_at("ids.0")))
+      }
+
+      (tab, led) = (cora.open_tab("/people"), led_count())
+      var told = 0
+      match press {
+        :invite_again(wanted) => {
+          invite_again(tab, wanted.name)
+          expect role_of(id) == role
+        }
+        :choose(pick, is_accepted) => {
+          tab.click("Change lee@example.com")
+          items = tab.texts(css("[role=menuitem]"))[1..].list()
+          tab.click(items[pick % items.size])
+          if tab.count(css("dialog")) > 0 {
+            words = tab.texts(css("dialog")).join(" ").words().list()
+            if is_accepted {
+              told = words.filter_map(word => word.to_int()).first() else 0
+            }
+
+            tab.click(
+              if is_accepted {
+                css("dialog button:last-child")
+              } else {
+                css("dialog button:first-child")
+              }
+            )
+          }
+        }
+      }
+
+      expect led - led_count() == told
+      tab.close()
+    }
+  })
+}

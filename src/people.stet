@@ -62,6 +62,9 @@ data Invitation { name: UserName, email: Text, role: Role }
 
 Invitation is backend.Change {
   fn save(self, staff: Staff, edit db: State, edit tx: Tx) {
+    // An invitation changes no shift, or anything else in the book but a name.
+    claim identical(db, State { ..old db, names: db.names })
+
     member = password_reset.invite(edit tx, @email, members.as_staff(staff), database)
     give_role(staff, edit db, edit tx, member.id, @role)
     db.names.put(member.id, @name)
