@@ -109,6 +109,7 @@
 
 - Nobody excuses their own cycle, moves their own start date, or enrolls themselves from a future one.
   Such rules go by accounts, and coordinators are trusted to keep one.
+- Sending an invitation again changes no role and no shift, whatever role the form shows.
 - A member who is behind learns a little about others, since the line has to work that way: whether
   it's their turn for a kept place, and if it isn't, how many members are ahead of them. They aren't
   told who those are, their deadlines or why the number changed, though in a small co-op they may guess.
@@ -173,3 +174,7 @@
 - Disabling an account ends the right to shop and any regular shift, cancels its upcoming bookings, and
   takes it off the upcoming shifts that it leads. Its cycles keep running, so excuse them if the member
   comes back.
+- Inviting again someone who hasn't accepted sends a new link, and takes the name that's typed. The page
+  says which role they've kept.
+- "Make a member", "Disable" and "Delete the invitation" each take someone off the shifts to come that
+  they lead. If there are any, the page asks first and says how many, leaving out those that are called off.

@@ -65,6 +65,8 @@ The coordinators' overview, the list of cycles, the reasons by date, the warning
 
 They're about changes, so they say nothing of rows that were saved before a rule was added. Only overbooking is checked for those, when a new release starts.
 
+**Invitations** (src/people.stet): sending one changes no shift, or anything else in the book but a name. That a second one leaves the role alone is only tested, and so is the question before a leader is taken off their shifts.
+
 **Who may see what** (src/access.stet): the one function that can read an excuse's reason gives it only to its member or a coordinator. The one that fetches a sheet gives it only to that shift's leader or a coordinator, and the one that says whose places are held on a shift tells only a coordinator. That replies give nothing else away is only tested.
 
 ## What's only checked at run time

@@ -131,7 +131,7 @@ fn set_up_users(name: Str) -> Customer {
   newcomer = Member { id: waiting.send(Server.account.me()).id, client: waiting }
   admin.send(Server.roster.enroll(newcomer.id, date(0)))
   _ = admin.send(Server.roster.move_start(newcomer.id, Edit.of(date(0), date(-30))))
-  admin.send(Server.people.invite("guest-{name}", "guest-{name}@example.com", :leader))
+  _ = admin.send(Server.people.invite("guest-{name}", "guest-{name}@example.com", :leader))
   guest_id = copy admin.send(Server.roster.newcomers())[0].id
 
   // It can't read mail, so this shows it a code that hasn't been used up.

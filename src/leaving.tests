@@ -101,7 +101,7 @@ test "a past shift's title can be corrected once its leader has left or been dem
 // Invites Lee as a squad leader, names him on some weeks of Produce, and returns his id.
 fn invite_lee(weeks: Int) -> Text {
   cora = signed_in("admin")
-  cora.send(Server.people.invite("lee", "lee@example.com", :leader))
+  _ = cora.send(Server.people.invite("lee", "lee@example.com", :leader))
   id = copy cora.send(Server.roster.newcomers())[0].id
   details = Details { title: "Produce", leader_id: id }
   _ = cora.send(Server.shifts.post(details, When { ..at(2), weeks }))
@@ -166,10 +166,26 @@ test "making a leader a member asks first, and says how many shifts would lose t
   })
 }
 
+test "the question counts the shifts that they lead now, and is asked again if that changes"
+    with test_tabs {
+  play(() => {
+    (cora, lee) = (signed_in("admin"), enrolled("lee", role: :leader))
+    tab = cora.open_tab("/people")
+    _ = post(cora, "Produce", at(1), leader_id: lee.id)
+    tab.click("Change lee@example.com")
+    tab.click("Make a member")
+    expect tab.has_text(css("dialog"), "1 shift that's still to come would lose its leader.")
+
+    _ = post(cora, "Dairy", at(2), leader_id: lee.id)
+    tab.click("Make them a member")
+    expect tab.has_text(css("dialog"), "2 shifts that are") and led_count() == 2
+  })
+}
+
 test "an invitation can't be deleted once its owner is enrolled" {
   play(() => {
     cora = signed_in("admin")
-    cora.send(Server.people.invite("ann", "ann@example.com", :member))
+    _ = cora.send(Server.people.invite("ann", "ann@example.com", :member))
     id = copy cora.send(Server.roster.newcomers())[0].id
     cora.send(Server.roster.enroll(id, date(0)))
     expect cora.send(Server.people.withdraw(id)) fails e and e.message.contains("disable")
@@ -179,7 +195,7 @@ test "an invitation can't be deleted once its owner is enrolled" {
 test "deleting an invitation ends its link, takes them off their shifts, and frees the address" {
   play(() => {
     (cora, since) = (signed_in("admin"), scenarios.checkpoint())
-    cora.send(Server.people.invite("lee", "lee@example.com", :leader))
+    _ = cora.send(Server.people.invite("lee", "lee@example.com", :leader))
     (code, id) = (mailed_code("lee", since), copy cora.send(Server.roster.newcomers())[0].id)
     shift = post(cora, "Produce", at(1), leader_id: id)
     cora.send(Server.people.withdraw(id))
@@ -211,19 +227,19 @@ type AccountChange = invite(Role) | set_role(Role) | set_disabled(Bool) | withdr
 test "the shift book follows every change to an account" (changes: [AccountChange; 5]) {
   play(() => {
     cora = signed_in("admin")
-    cora.send(Server.people.invite("lee", "lee@example.com", :leader))
+    _ = cora.send(Server.people.invite("lee", "lee@example.com", :leader))
     id = copy cora.send(Server.roster.newcomers())[0].id
     past = post(cora, "Bulk", at(-1), leader_id: id)
     for change in changes {
       // Any of these calls may be refused.
       _ = cora.post_call(Server.shifts.post(Details { title: "Produce", leader_id: id }, at(1)))
-      _ = cora.post_call(match change {
-        :invite(role) => Server.people.invite("lee", "lee@example.com", role)
-        :set_role(role) => Server.people.set_role(id, role)
-        :set_disabled(is_disabled) => Server.people.set_disabled(id, is_disabled)
-        :withdraw => Server.people.withdraw(id)
-        :enroll => Server.roster.enroll(id, date(0))
-      })
+      _ = match change {
+        :invite(role) => cora.post_call(Server.people.invite("lee", "lee@example.com", role))
+        :set_role(role) => cora.post_call(Server.people.set_role(id, role))
+        :set_disabled(is_disabled) => cora.post_call(Server.people.set_disabled(id, is_disabled))
+        :withdraw => cora.post_call(Server.people.withdraw(id))
+        :enroll => cora.post_call(Server.roster.enroll(id, date(0)))
+      }
 
       lee = cora.send(Server.people.list()).first_where(it => it.id == id)
       can_mark = lee is some(person) and person.role != :member and not person.is_disabled

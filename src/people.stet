@@ -5,7 +5,7 @@
 // read what's private to them. People choose their own passwords, by a link that's mailed to them.
 import calls { Edit }
 import fields
-import server/backend { After, Staff, Tx }
+import server/backend { After, Now, Staff, Tx }
 import server/members
 import server/password_reset
 import ./account { UserName }
@@ -50,10 +50,16 @@ export query list(staff: Staff) -> List<Person> {
   })
 }
 
-// Adds a member, and mails them a link. Until they've used it, inviting them again sends a new one.
+// Adds a member, and mails them a link. Until they've used it, inviting them again sends a new one,
+// and returns the role that they keep.
 // Checking the mail settings needs a port, which a transaction can't use. So this returns `After`,
 // and Invitation's `save` is the transaction.
-export mutation invite(_: Staff, name: UserName, email: Text, role: Role) -> After<Invitation, ()> {
+export mutation invite(
+  _: Staff,
+  name: UserName,
+  email: Text,
+  role: Role,
+) -> After<Invitation, Role?> {
   account_mail.check_can_send()
   After(Invitation { name, email, role })
 }
@@ -61,14 +67,26 @@ export mutation invite(_: Staff, name: UserName, email: Text, role: Role) -> Aft
 data Invitation { name: UserName, email: Text, role: Role }
 
 Invitation is backend.Change {
-  fn save(self, staff: Staff, edit db: State, edit tx: Tx) {
+  fn save(self, staff: Staff, edit db: State, edit tx: Tx) -> Role? {
     // An invitation changes no shift, or anything else in the book but a name.
     claim identical(db, State { ..old db, names: db.names })
 
     member = password_reset.invite(edit tx, @email, members.as_staff(staff), database)
-    give_role(staff, edit db, edit tx, member.id, @role)
+    is_again = db.names.has(member.id)
     db.names.put(member.id, @name)
+    if is_again { return roles.with_rank(member.role) }
+
+    members.set_role(edit tx, member.id, @role.rank(), members.as_staff(staff), database)
+    none
   }
+}
+
+// How many shifts to come would need a leader if this person stopped being one.
+export query shifts_led(_: Staff, db: State, now: Now, id: Text) -> Int {
+  wall = db.wall_time(now)
+  db.shifts.all_by(it => it.day).from(wall.day).values().count(shift => {
+    shift.plan.leader_id == id and shift.called_off_on is none and not shift.slot.has_started(wall)
+  })
 }
 
 // Removes someone who hasn't accepted, which ends their link and frees their address.
@@ -90,10 +108,6 @@ export mutation rename(_: Staff, edit db: State, id: Text, change: Edit<UserName
 }
 
 export mutation set_role(staff: Staff, edit db: State, edit tx: Tx, id: Text, role: Role) {
-  give_role(staff, edit db, edit tx, id, role)
-}
-
-fn give_role(staff: Staff, edit db: State, edit tx: Tx, id: Str, role: Role) {
   members.set_role(edit tx, id, role.rank(), members.as_staff(staff), database)
   if role is :member { leaving.step_down(edit db, id, db.wall_time(tx.now)) }
 }

@@ -60,16 +60,45 @@ view PeopleScreen() at "/people" in Shell {
 const disabling_warning =
   "They won't be able to sign in or shop, and their upcoming shifts are canceled."
 
+fn leader_warning(shifts_led: Int) -> Text {
+  match shifts_led {
+    0 => ""
+    1 => "1 shift that's still to come would lose its leader."
+    else => "{shifts_led} shifts that are still to come would lose their leader."
+  }
+}
+
 view PersonMenu(person: Person, on.rename) {
+  // For a change that takes them off the shifts that they lead. It only asks if there's something
+  // to warn of, and asks again if the number changes while the question is open.
+  fn is_sure(question: Str, accept: Str, detail: Str = "") -> Bool {
+    var accepted = ""
+    loop {
+      warning = Text("{detail} {leader_warning(await Server.people.shifts_led(person.id))}".trim())
+      if warning.is_empty() or warning == accepted { return true }
+      if not await dialog.confirm(question, detail: warning, accept: accept, is_destructive: true) {
+        return false
+      }
+
+      accepted = warning
+    }
+  }
+
+  fn set_role(role: Role) {
+    if role is not :member or await is_sure("Make {person.name} a member?", "Make them a member") {
+      await Server.people.set_role(person.id, role)
+    }
+  }
+
   fn disable() {
-    question = "Disable {person.name}'s account?"
-    if await dialog.confirm(
-      question,
-      detail: disabling_warning,
-      accept: "Disable it",
-      is_destructive: true,
-    ) {
+    if await is_sure("Disable {person.name}'s account?", "Disable it", detail: disabling_warning) {
       await Server.people.set_disabled(person.id, true)
+    }
+  }
+
+  fn withdraw() {
+    if await is_sure("Delete {person.name}'s invitation?", "Delete it") {
+      await Server.people.withdraw(person.id)
     }
   }
 
@@ -78,9 +107,7 @@ view PersonMenu(person: Person, on.rename) {
     <MenuItem on.click={on.rename()}>"Rename"</MenuItem>
     if person.may_change {
       for role in Role.all.filter(it => it != person.role) key role {
-        <MenuItem on.click={await Server.people.set_role(person.id, role)}>
-          "Make a {label(role).lower_ascii()}"
-        </MenuItem>
+        <MenuItem on.click={await set_role(role)}>"Make a {label(role).lower_ascii()}"</MenuItem>
       }
       if person.is_disabled {
         <MenuItem on.click={await Server.people.set_disabled(person.id, false)}>"Enable"</MenuItem>
@@ -88,20 +115,23 @@ view PersonMenu(person: Person, on.rename) {
         <MenuItem on.click={await disable()}>"Disable"</MenuItem>
       }
       if person.is_invited {
-        <MenuItem on.click={await Server.people.withdraw(person.id)}>
-          "Delete the invitation"
-        </MenuItem>
+        <MenuItem on.click={await withdraw()}>"Delete the invitation"</MenuItem>
       }
     }
   </Menu>
+}
+
+fn invitation_news(kept_role: Role?) -> Text {
+  role = kept_role else return "The invitation is on its way."
+  "A new link is on its way. They're still a {label(role).lower_ascii()}."
 }
 
 view InviteDialog(on.close) {
   <Dialog aria-label="Invitation" on.close={on.close()}>
     <form
       on.submit={
-        await Server.people.invite(form)
-        toasts.show("The invitation is on its way.", kind: :success)
+        kept_role = await Server.people.invite(form)
+        toasts.show(invitation_news(kept_role), kind: :success)
         await on.close()
       }
     >
