@@ -125,6 +125,7 @@ fn set_up_users(name: Str) -> Customer {
   booking_id = member.booking_on(bakery)
   past = post(admin, "Bulk", at(-1), leader_id: leader.id)
   admin.send(Server.excuses.grant(member.id, day(0), "{name} is ill"))
+  _ = admin.send(Server.people.shifts_led(leader.id))
 
   // The search replays these with new ids, which it can only follow if each has a reply to itself.
   waiting = joined("new-{name}")
