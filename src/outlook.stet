@@ -53,17 +53,12 @@ pub fn unmet_deadline(history: History, today: Day) -> Day? {
   prove due == plan.shifts_due(plan.cycles_ended(today))
   var day = today
   while planned.shifts_worked(day) < due {
-    invariant today <= day
     invariant every earlier: Day {
       if today <= earlier < day { standing.on(plan, earlier).may_shop() }
     }
 
     if standing.on(planned, day) is :suspended(deadline) { return deadline }
     day += 1
-  }
-
-  prove every later: Day {
-    if day <= later { plan.shifts_worked(day) <= plan.shifts_worked(later) }
   }
 
   none

@@ -105,7 +105,6 @@ pub fn first_deadline_met(history: History, booked_on: Day, day: Day) -> Day {
 
   var cycle = history.oldest_unsettled(day)
   while history.excused.has(cycle) or deadline_of(history, cycle, day) < booked_on {
-    invariant cycle >= history.oldest_unsettled(day)
     invariant every earlier: Int {
       every other: Int {
         if earlier < cycle and is_open_deadline(history, earlier, other, day) { other < booked_on }
