@@ -118,8 +118,9 @@ fn set_up_users(name: Str) -> Customer {
   member.make_regular(produce)
   member.skip(post(admin, job, at(29)))
   _ = post(admin, job, at(57))
-  _ = member.sign_up(post(admin, "Dairy", at(2)))
-  member.client.send(Server.bookings.cancel(Seen.of(member.record().upcoming[1].held)))
+  dairy = post(admin, "Dairy", at(2))
+  _ = member.sign_up(dairy)
+  member.cancel(dairy)
   (bakery, deli) = (post(admin, "Bakery", at(3)), post(admin, "Deli", at(4)))
   _ = member.sign_up(bakery)
   booking_id = member.booking_on(bakery)

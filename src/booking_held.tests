@@ -3,22 +3,15 @@ import tasks
 import server/saved_state
 import server/scenarios { becomes_true, kill, move_clock, start, wait }
 import ./account { signed_in }
-import ./coop
 import ./excuses
 import ./helpers {
-  Member, at, change_shift, crew, day, enrolled, go_to, places_left, post, post_produce,
+  Member, at, change_shift, crew, day, enrolled, go_to, places_left, post, post_produce, set_zone,
 }
 import ./main { play }
 import ./regulars
 import ./bookings
 
 with scenarios
-
-fn set_zone(zone: Str) {
-  cora = signed_in("admin")
-  saved = cora.send(Server.coop.details())
-  _ = cora.send(Server.coop.update(Edit.of(saved, coop.Details { ..saved, zone })))
-}
 
 // New York's summer time begins on March 14, between the joining and the booking.
 test "a date is booked as the co-op's day begins, even if its zone was set after it was held" {

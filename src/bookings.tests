@@ -1,8 +1,7 @@
 import tasks
 import server/scenarios { kill, start, wait }
 import ./account { joined, signed_in }
-import ./coop
-import ./helpers { at, enrolled, mark_as, post }
+import ./helpers { at, change_shift, enrolled, mark_as, post, set_zone }
 import ./people
 import ./main { play }
 import ./shifts { Details }
@@ -89,12 +88,10 @@ test "only a coordinator signs someone else up, and a stranger can't sign up at 
 
 test "a shift can't be cut below the places that are taken" {
   play(() => {
-    cora = signed_in("admin")
-    shift = post(cora, "Produce", at(1), places: 3)
+    shift = post(signed_in("admin"), "Produce", at(1), places: 3)
     for name in ["ann", "bo"] { _ = enrolled(name).sign_up(shift) }
-    saved = cora.send(Server.shifts.details(shift))
-    smaller = each(Details { ..saved, places: 1 }, Details { ..saved, kept: 2 })
-    expect cora.send(Server.shifts.update(shift, calls.Edit.of(saved, smaller))) fails e
+    (places, kept) = each((1, 0), (3, 2))
+    expect change_shift(shift, it => { it = Details { ..it, places, kept } }) fails e
       and e.message == "There have to be enough open places for the 2 already taken."
   })
 }
@@ -105,12 +102,10 @@ test "a shift that was worked can't be given up and worked again, even if the cl
     (cora, ann) = (signed_in("admin"), enrolled("ann"))
     shift = post(cora, "Produce", at(0, hour: 10))
     _ = ann.sign_up(shift)
-    canceling = Server.bookings.cancel(Seen.of(ann.record().upcoming[0].held))
+    canceling = Server.bookings.cancel(ann.seen_on(shift))
     wait(1h)
     mark_as(cora, shift, ann, :worked)
-    saved = cora.send(Server.coop.details())
-    in_denver = coop.Details { ..saved, zone: "America/Denver" }
-    _ = cora.send(Server.coop.update(calls.Edit.of(saved, in_denver)))
+    set_zone("America/Denver")
 
     if each(true, false) {
       expect ann.client.send(canceling) fails e and e.message.contains("too late to cancel")

@@ -4,14 +4,15 @@ import time
 import server/scenarios { TestClient }
 import ../share/days { Day }
 import ./account { signed_in }
+import ./coop
 import ./people { invited }
-import ./records { Record }
+import ./records { Record, Upcoming }
 import ./roles { Role }
 import ./shifts { Details, When }
 import ./state { Mark, Place, Slot }
 import ./roster
 import ./attendance { Line }
-import ./bookings
+import ./bookings { Held }
 import ./schedule
 import ./regular_dates { RegularShift }
 import ./regulars { Habit }
@@ -49,6 +50,7 @@ pub fn post(
   coordinator.send(Server.shifts.post(Details { title, places, kept, leader_id }, when)).ids[0]
 }
 
+// Posts a shift with just one place, which is open unless `kept` is 1.
 pub fn one_place(title: Str, days_on: Int, hour: Int = 18, kept: Int = 0) -> Text {
   post(signed_in("admin"), title, at(days_on, hour: hour), places: 1, kept: kept)
 }
@@ -66,6 +68,12 @@ pub fn change_shift(id: Str, change: fn(edit Details)) {
   var wanted = copy saved
   change(edit wanted)
   _ = coordinator.send(Server.shifts.update(id, Edit.of(saved, wanted)))
+}
+
+pub fn set_zone(zone: Str) {
+  cora = signed_in("admin")
+  saved = cora.send(Server.coop.details())
+  _ = cora.send(Server.coop.update(Edit.of(saved, coop.Details { ..saved, zone })))
 }
 
 // The open places and the kept ones that the schedule shows as free.
@@ -98,17 +106,19 @@ pub fn Member.last_booked_on(self) -> Day? {
   @record().entries.first_where(entry => entry.events.any(it => it is :booked(_)))?.day
 }
 
-pub fn Member.cancel(self, shift_id: Str) {
-  upcoming = @record().upcoming
-  booked = upcoming.first_where(it => it.shift.id == shift_id) else panic("they aren't on it")
-  @client.send(Server.bookings.cancel(Seen.of(booked.held)))
+fn Member.upcoming_on(self, shift_id: Str) -> Upcoming {
+  copy (@record().upcoming.first_where(it => it.shift.id == shift_id)
+    else panic("they aren't on it"))
 }
 
-pub fn Member.booking_on(self, shift_id: Str) -> Text {
-  upcoming = @record().upcoming
-  upcoming.first_where(it => it.shift.id == shift_id)?.held.booking_id
-    else panic("they aren't on it")
+// Their booking as it's shown now, for a cancellation that's sent later or by someone else.
+pub fn Member.seen_on(self, shift_id: Str) -> Seen<Held> { Seen.of(@upcoming_on(shift_id).held) }
+
+pub fn Member.cancel(self, shift_id: Str) {
+  @client.send(Server.bookings.cancel(@seen_on(shift_id)))
 }
+
+pub fn Member.booking_on(self, shift_id: Str) -> Text { @upcoming_on(shift_id).held.booking_id }
 
 pub fn Member.switch(self, from_shift_id: Str, to_shift_id: Str) -> Place {
   @client.send(Server.switches.switch(@booking_on(from_shift_id), to_shift_id))
@@ -153,6 +163,16 @@ pub fn mark_as(marker: TestClient, shift_id: Str, member: Member, mark: Mark) {
   lines = sheet_of(marker, shift_id)
   line = lines.first_where(it => it.member_id == member.id) else panic("they aren't on that shift")
   marker.send(Server.attendance.mark(Seen.of(line.tick), mark))
+}
+
+// Whether a call succeeds. If it doesn't, it has to have been refused as invalid.
+pub fn goes_through(call: fn() fails calls.CallError) -> Bool {
+  call() catch e {
+    expect e.kind is :invalid
+    return false
+  }
+
+  true
 }
 
 // two_worlds can't make up the arguments of these, so each outsider has to send them in the scene.

@@ -2,7 +2,7 @@ import calls { Edit }
 import test_tabs { BrowserTab, css }
 import server/scenarios
 import ./account { mailed_code, signed_in }
-import ./helpers { at, date, enrolled, post }
+import ./helpers { at, change_shift, date, enrolled, goes_through, post }
 import ./main { play }
 import ./people
 import ./door
@@ -86,12 +86,11 @@ test "a past shift's title can be corrected once its leader has left or been dem
 
     tab.visit("/shifts/{other}/edit")
     expect tab.texts(css("option")) == ["Nobody yet", "Coordinator"]
-    saved = cora.send(Server.shifts.details(other))
-    led_by_lee = Details { ..saved, leader_id: lee.id }
-    expect cora.send(Server.shifts.update(other, Edit.of(saved, led_by_lee))) fails e
+    expect change_shift(other, it => { it.leader_id = lee.id }) fails e
       and e.message == "That person isn't a squad leader."
 
     // It's no use pretending that he led it already.
+    led_by_lee = Details { ..cora.send(Server.shifts.details(other)), leader_id: lee.id }
     pretense = Edit.of(led_by_lee, Details { ..led_by_lee, title: "Bulk" })
     _ = cora.post_call(Server.shifts.update(other, pretense))
     expect cora.send(Server.shifts.details(other)).leader_id is none
@@ -247,14 +246,11 @@ test "the shift book follows every change to an account" (changes: [AccountChang
       expect can_mark or listed.all(it => it.shift.leader is none)
 
       // Their past shift can always be edited, but they're only given another if they can mark it.
-      saved = cora.send(Server.shifts.details(past))
-      edited = Details { ..saved, places: saved.places + 1 }
-      expect cora.send(Server.shifts.update(past, Edit.of(saved, edited))).leader_id == id
+      change_shift(past, it => { it.places += 1 })
+      expect cora.send(Server.shifts.details(past)).leader_id == id
       expect cora.send(Server.shifts.leaders(past)).count(leader => leader.id == id) == 1
       other = post(cora, "Dairy", at(-2))
-      unled = cora.send(Server.shifts.details(other))
-      giving = Server.shifts.update(other, Edit.of(unled, Details { ..unled, leader_id: id }))
-      expect (cora.post_call(giving).status() == 200) == can_mark
+      expect goes_through(() => change_shift(other, it => { it.leader_id = id })) == can_mark
 
       for row in cora.send(Server.overview.everyone()).rows {
         expect lee?.is_disabled == (row.status is :left)

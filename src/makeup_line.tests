@@ -3,26 +3,20 @@ import tasks
 import test_tabs { css }
 import server/scenarios
 import ./account { signed_in }
-import ./helpers { Member, at, enrolled, mark_as, post }
+import ./helpers { Member, at, change_shift, enrolled, mark_as, one_place, post, set_zone }
 import ./main { play }
 import ./shifts { Details }
 import ./bookings
-import ./coop
 import ./places { Seeker }
 import ./state { Booking, Plan, Slot }
 
 with scenarios
 
-// Posts a shift whose places are all kept, and returns its id.
-fn kept_shift(days_on: Int, kept: Int = 1) -> Text {
-  post(signed_in("admin"), "Produce", at(days_on), places: kept, kept: kept)
-}
-
 const saved_for_one = "The kept places are being saved for 1 member who is nearer suspension."
 
 test "a member in good standing can't have a kept place, even from a coordinator" {
   play(() => {
-    (ann, shift) = (enrolled("ann", days_ago: 27), kept_shift(3))
+    (ann, shift) = (enrolled("ann", days_ago: 27), one_place("Produce", 3, kept: 1))
     for client in [copy ann.client, signed_in("admin")] {
       expect client.send(Server.bookings.sign_up(shift, ann.id)) fails e
         and e.message == "The places left are kept for members who owe a makeup."
@@ -34,7 +28,7 @@ test "a member in good standing can't have a kept place, even from a coordinator
 
 test "the last kept place goes to the nearest deadline, whoever asks first" {
   play(() => {
-    shift = kept_shift(3)
+    shift = one_place("Produce", 3, kept: 1)
     racers = [
       enrolled("ann", days_ago: 30),
       enrolled("bo", days_ago: 41),
@@ -53,14 +47,14 @@ test "the last kept place goes to the nearest deadline, whoever asks first" {
 test "someone further back gets a kept place once there are enough to go round" {
   play(() => {
     (near, far) = (enrolled("near", days_ago: 40), enrolled("far", days_ago: each(30, 60)))
-    shift = kept_shift(3)
+    shift = one_place("Produce", 3, kept: 1)
 
     // Nobody can book these, so they're no help.
-    _ = (kept_shift(57), post(signed_in("admin"), "Begun", at(0, hour: 8), places: 1, kept: 1))
-    signed_in("admin").send(Server.shifts.call_off(kept_shift(4)))
+    _ = (one_place("Produce", 57, kept: 1), one_place("Begun", 0, hour: 8, kept: 1))
+    signed_in("admin").send(Server.shifts.call_off(one_place("Produce", 4, kept: 1)))
     expect far.sign_up(shift) fails e and e.message == saved_for_one
 
-    later = kept_shift(56)
+    later = one_place("Produce", 56, kept: 1)
     expect far.sign_up(shift) == :kept and near.sign_up(later) == :kept
   })
 }
@@ -68,8 +62,13 @@ test "someone further back gets a kept place once there are enough to go round" 
 // Ann's deadline is March 4 and Bo's is March 12. There's a kept place at 10:00 today, and one on
 // March 8. Returns the two members, and then the two shifts.
 fn today_and_next_week() -> (Member, Member, Text, Text) {
-  today = post(signed_in("admin"), "Dairy", at(0, hour: 10), places: 1, kept: 1)
-  (enrolled("ann", days_ago: 38), enrolled("bo", days_ago: 30), today, kept_shift(7))
+  today = one_place("Dairy", 0, hour: 10, kept: 1)
+  (
+    enrolled("ann", days_ago: 38),
+    enrolled("bo", days_ago: 30),
+    today,
+    one_place("Produce", 7, kept: 1),
+  )
 }
 
 test "the place that's saved for the nearest member isn't one that's about to start"
@@ -99,7 +98,7 @@ test "a place isn't saved for someone who has booked, or who has the same deadli
     (near, ann, bo) =
       (enrolled("near", days_ago: 40), enrolled("ann", days_ago: 30), enrolled("bo", days_ago: 30))
     expect near.sign_up(post(signed_in("admin"), "Dairy", at(2))) == :open
-    shift = kept_shift(3)
+    shift = one_place("Produce", 3, kept: 1)
     expect bo.sign_up(shift) == :kept
     expect ann.sign_up(shift) fails e and e.message == "This shift is full."
   })
@@ -115,15 +114,12 @@ test "a member who has to wait for a kept place can still have an open one" {
 
 test "a coordinator can release kept places, but not one that's taken" {
   play(() => {
-    (cora, shift) = (signed_in("admin"), kept_shift(3, kept: 2))
+    shift = post(signed_in("admin"), "Produce", at(3), places: 2, kept: 2)
     _ = enrolled("ann", days_ago: 30).sign_up(shift)
-    saved = cora.send(Server.shifts.details(shift))
-    expect cora.send(Server.shifts.update(shift, Edit.of(saved, Details {
-      ..saved,
-      kept: 0,
-    }))) fails e and e.message == "There have to be enough kept places for the 1 already taken."
+    expect change_shift(shift, it => { it.kept = 0 }) fails e
+      and e.message == "There have to be enough kept places for the 1 already taken."
 
-    _ = cora.send(Server.shifts.update(shift, Edit.of(saved, Details { ..saved, kept: 1 })))
+    change_shift(shift, it => { it.kept = 1 })
     expect enrolled("bo").sign_up(shift) == :open
   })
 }
@@ -131,10 +127,10 @@ test "a coordinator can release kept places, but not one that's taken" {
 test "a member gets one kept place for each shift that they owe, and no more" {
   play(() => {
     ann = enrolled("ann", days_ago: 41)
-    expect ann.sign_up(kept_shift(21)) == :kept
+    expect ann.sign_up(one_place("Produce", 21, kept: 1)) == :kept
     scenarios.wait(24h * 15)  // She now owes two, and that booking keeps her from being suspended.
-    expect ann.sign_up(kept_shift(22)) == :kept
-    expect ann.sign_up(kept_shift(23)) fails e
+    expect ann.sign_up(one_place("Produce", 22, kept: 1)) == :kept
+    expect ann.sign_up(one_place("Produce", 23, kept: 1)) fails e
       and e.message == "The places left are kept for members who haven't booked their makeups."
   })
 }
@@ -146,7 +142,11 @@ test "a suspended member holds one kept place at a time, and may still take open
   play(() => {
     (cora, dee, ann) =
       (signed_in("admin"), enrolled("dee", days_ago: 120), enrolled("ann", days_ago: 27))
-    (fourth, fifth, sixth) = (kept_shift(3), kept_shift(4), kept_shift(5))
+    (fourth, fifth, sixth) = (
+      one_place("Produce", 3, kept: 1),
+      one_place("Produce", 4, kept: 1),
+      one_place("Produce", 5, kept: 1),
+    )
     expect dee.record().shifts_owed == 4 and dee.sign_up(fourth) == :kept
     for client in [copy dee.client, copy cora] {
       expect client.send(Server.bookings.sign_up(fifth, dee.id)) fails e
@@ -170,11 +170,10 @@ test "a suspended member holds one kept place at a time, and may still take open
 test "a suspended member may have another once theirs is canceled, called off or over" {
   play(() => {
     (cora, dee) = (signed_in("admin"), enrolled("dee", days_ago: 120))
-    (first, second) = (kept_shift(1), kept_shift(5))
+    (first, second) = (one_place("Produce", 1, kept: 1), one_place("Produce", 5, kept: 1))
     expect dee.sign_up(post(cora, "Dairy", at(8))) == :open and dee.sign_up(first) == :kept
     match each("canceled", "called off", "over") {
-      "canceled" =>
-        dee.client.send(Server.bookings.cancel(calls.Seen.of(dee.record().upcoming[0].held)))
+      "canceled" => dee.cancel(first)
       "called off" => cora.send(Server.shifts.call_off(first))
       else => scenarios.wait(24h * 2)
     }
@@ -185,7 +184,10 @@ test "a suspended member may have another once theirs is canceled, called off or
 
 test "a suspended member and a coordinator race for two kept places, and get one" {
   play(() => {
-    (dee, posted) = (enrolled("dee", days_ago: 120), [kept_shift(3), kept_shift(4)])
+    (dee, posted) = (
+      enrolled("dee", days_ago: 120),
+      [one_place("Produce", 3, kept: 1), one_place("Produce", 4, kept: 1)],
+    )
     clients = [copy dee.client, signed_in("admin")]
     simulate(only: [], () => {
       replies =
@@ -200,7 +202,7 @@ test "a member who missed a shift keeps their place in line while it's waiting f
   play(() => {
     (near, far) = (enrolled("near", days_ago: 27), enrolled("far", days_ago: 20))
     _ = near.sign_up(post(signed_in("admin"), "Dairy", at(0, hour: 10)))
-    shift = kept_shift(20)
+    shift = one_place("Produce", 20, kept: 1)
     scenarios.wait(24h * 14)  // It's now the last day on which a booking can save them.
     expect far.sign_up(shift) fails e and e.message == saved_for_one
     expect near.sign_up(shift) == :kept
@@ -211,12 +213,10 @@ test "a member who missed a shift keeps their place in line while it's waiting f
 
 test "a makeup still counts as booked if the co-op's clock goes back to the day before" {
   play(() => {
-    (cora, ann) = (signed_in("admin"), enrolled("ann", days_ago: 30))
-    expect ann.sign_up(kept_shift(3)) == :kept
-    saved = cora.send(Server.coop.details())
-    in_hawaii = coop.Details { ..saved, zone: "Pacific/Honolulu" }
-    _ = cora.send(Server.coop.update(Edit.of(saved, in_hawaii)))
-    expect ann.sign_up(kept_shift(4)) fails e
+    ann = enrolled("ann", days_ago: 30)
+    expect ann.sign_up(one_place("Produce", 3, kept: 1)) == :kept
+    set_zone("Pacific/Honolulu")
+    expect ann.sign_up(one_place("Produce", 4, kept: 1)) fails e
       and e.message == "The places left are kept for members who haven't booked their makeups."
   })
 }
@@ -225,7 +225,7 @@ test "the schedule offers a kept place to the nearest member, and tells the next
     with test_tabs {
   play(() => {
     (near, far) = (enrolled("near", days_ago: 40), enrolled("far", days_ago: 30))
-    _ = kept_shift(3)
+    _ = one_place("Produce", 3, kept: 1)
     expect far.client.open_tab("/shifts").is_visible(saved_for_one)
     tab = near.client.open_tab("/shifts")
     expect tab.texts(css(".shift button")) == ["Take a kept place"]

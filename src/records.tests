@@ -6,10 +6,9 @@ import server/scenarios { kill, start, wait }
 import ./account { signed_in }
 import ./bookings { book_with }
 import ./standing { visit }
-import ./helpers { Member, at, day, enrolled, mark_as, post }
+import ./helpers { Member, at, day, enrolled, mark_as, one_place, post, set_zone }
 import ./main { play }
 import ./shifts
-import ./coop
 import ./overview
 
 with scenarios
@@ -57,10 +56,8 @@ test "correcting an old mark gives the standing and reasons of one that was alwa
 
 test "a deadline ends at the co-op's midnight" {
   play(() => {
-    (cora, ann) = (signed_in("admin"), enrolled("ann", days_ago: 41))
-    saved = cora.send(Server.coop.details())
-    in_denver = coop.Details { ..saved, zone: "America/Denver" }
-    _ = cora.send(Server.coop.update(calls.Edit.of(saved, in_denver)))
+    ann = enrolled("ann", days_ago: 41)
+    set_zone("America/Denver")
     wait(21h + 50m)
     expect standing_of(ann) == :owes(day(0))
     wait(10m)
@@ -84,7 +81,7 @@ test "calling off a shift does nothing for someone who had canceled" {
     (cora, ann) = (signed_in("admin"), enrolled("ann", days_ago: 41))
     makeup = post(cora, "Produce", at(5))
     _ = ann.sign_up(makeup)
-    ann.client.send(Server.bookings.cancel(Seen.of(ann.record().upcoming[0].held)))
+    ann.cancel(makeup)
     cora.send(Server.shifts.call_off(makeup))
     expect standing_of(ann) == :owes(day(0))
   })
@@ -92,13 +89,13 @@ test "calling off a shift does nothing for someone who had canceled" {
 
 test "a cancellation that has come to mean suspension is refused until the member has seen that" {
   play(() => {
-    ann = enrolled("ann", days_ago: 41)
-    _ = ann.sign_up(post(signed_in("admin"), "Produce", at(5)))
-    yesterday = copy ann.record().upcoming[0].held
+    (ann, makeup) = (enrolled("ann", days_ago: 41), post(signed_in("admin"), "Produce", at(5)))
+    _ = ann.sign_up(makeup)
+    yesterday = ann.seen_on(makeup)
     wait(24h)
-    expect ann.client.send(Server.bookings.cancel(Seen.of(yesterday))) fails e
+    expect ann.client.send(Server.bookings.cancel(yesterday)) fails e
       and e.message.contains("would now mean suspension")
-    ann.client.send(Server.bookings.cancel(Seen.of(ann.record().upcoming[0].held)))
+    ann.cancel(makeup)
     expect standing_of(ann) == :suspended(day(0))
   })
 }
@@ -106,15 +103,13 @@ test "a cancellation that has come to mean suspension is refused until the membe
 test "so is one that can no longer be replaced, though another makeup is still held" {
   play(() => {
     ann = enrolled("ann", days_ago: 41)
-    for days_on in [5, 6] {
-      _ = ann.sign_up(post(signed_in("admin"), "Produce", at(days_on)))
-    }
-
-    yesterday = copy ann.record().upcoming[0].held
+    makeups = [5, 6].map(days_on => post(signed_in("admin"), "Produce", at(days_on)))
+    for makeup in makeups { _ = ann.sign_up(makeup) }
+    yesterday = ann.seen_on(makeups[0])
     wait(24h)
-    expect ann.client.send(Server.bookings.cancel(Seen.of(yesterday))) fails e
+    expect ann.client.send(Server.bookings.cancel(yesterday)) fails e
       and e.message.contains("The deadline has now passed.")
-    ann.client.send(Server.bookings.cancel(Seen.of(ann.record().upcoming[0].held)))
+    ann.cancel(makeups[0])
     expect standing_of(ann) == :makeup_booked(day(0))
   })
 }
@@ -122,14 +117,14 @@ test "so is one that can no longer be replaced, though another makeup is still h
 test "canceling frees the place, but only for its member and before the shift starts" {
   play(() => {
     (ann, bo) = (enrolled("ann"), enrolled("bo"))
-    shift = post(signed_in("admin"), "Produce", at(0, hour: 10), places: 1)
+    shift = one_place("Produce", 0, hour: 10)
     _ = ann.sign_up(shift)
-    canceling = Server.bookings.cancel(Seen.of(ann.record().upcoming[0].held))
+    canceling = Server.bookings.cancel(ann.seen_on(shift))
     expect bo.client.send(canceling) fails e and e.kind is :not_found
     ann.client.send(canceling)
 
     _ = bo.sign_up(shift)
-    too_late = Server.bookings.cancel(Seen.of(bo.record().upcoming[0].held))
+    too_late = Server.bookings.cancel(bo.seen_on(shift))
     wait(1h)
     expect bo.client.send(too_late) fails e and e.message.contains("too late to cancel")
   })

@@ -4,7 +4,7 @@ import calls { Seen }
 import server/scenarios
 import ./account { signed_in }
 import ./excuses
-import ./helpers { Member, at, change_shift, crew, day, enrolled, go_to, places_left }
+import ./helpers { Member, at, change_shift, crew, day, enrolled, go_to, goes_through, places_left }
 import ./main { play }
 import ./people
 import ./shifts { Details }
@@ -124,15 +124,6 @@ fn Model.cancel(edit self, who: Who, at: Int) -> Bool {
   if not @is_to_come(at) or not @shifts[at].booked.has(who) { return false }
   @shifts[at].booked.retain(it => it != who)
   @shifts[at].gave_up.push(who)
-  true
-}
-
-fn goes_through(call: fn() fails calls.CallError) -> Bool {
-  call() catch e {
-    expect e.kind is :invalid
-    return false
-  }
-
   true
 }
 
