@@ -5,9 +5,11 @@ import server/scenarios { anonymous, checkpoint }
 import server/two_worlds
 import ./account { joined, mailed_code, signed_in }
 import ./bookings { Held }
-import ./helpers { Member, at, day, enrolled, mark_as, date, post, sheet_of, try_the_office }
+import ./helpers {
+  Member, at, day, enrolled, invited, mark_as, date, post, sheet_of, try_the_office,
+}
 import ./main { play }
-import ./people { invited }
+import ./people
 import ./reset
 import ./roster
 import ./attendance

@@ -10,6 +10,7 @@ import ./helpers {
 import ./main { play }
 import ./regulars
 import ./bookings
+import ./samples { produce_on }
 
 with scenarios
 
@@ -132,13 +133,11 @@ test "a date is freed if its own cycle is excused when it falls due" {
 }
 
 test "a held date is passed over if its member has walked in on another shift by then" {
-  (now, starts) = (Moment.epoch() + 24h * 30 + 17h + 30m, at(0).starts)
-  plan = state.Plan { title: "Produce", notes: "", leader_id: none, places: 1, kept: 0 }
-  slot = state.Slot { day: 30, starts, ends: starts.plus(2h) }
+  now = Moment.epoch() + 24h * 30 + 17h + 30m
   var db = State {}, tx = saved_state.fake_tx("", now)
   db.memberships.put("ann", state.Membership { number: 101, started: 0 })
-  db.shifts.put("held", Shift { slot, plan })
-  db.shifts.put("other", Shift { slot: state.Slot { ..slot, starts: starts.plus(-1h) }, plan })
+  db.shifts.put("held", produce_on(30))
+  db.shifts.put("other", produce_on(30, hour: 17))
   db.regular_dates.put(("ann", "held"), state.RegularDate { job: "produce", fate: :held, due: now })
   db.bookings.put("1", Booking {
     member_id: "ann",

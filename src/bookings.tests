@@ -7,8 +7,7 @@ import ./main { play }
 import ./shifts { Details }
 import ./schedule
 import ./history { Visit }
-import ./standing { Drawn, Gap, having, visit }
-import ./state { Marking, Membership, Plan, Shift, Slot }
+import ./samples { Drawn, book_with, having, visit }
 
 with scenarios
 
@@ -121,30 +120,6 @@ test "a shift that was worked can't be given up and worked again, even if the cl
 }
 
 // ## The warning before a cancellation, on generated histories
-
-// A book in which Ann started on day 0. Each visit's position is the id of its shift and booking.
-pub fn book_with(visits: [Visit]) -> State {
-  var db = State {}
-  db.memberships.put("ann", Membership { number: 101, started: 0 })
-  plan = Plan { title: "Produce", notes: "", leader_id: none, places: 1, kept: 0 }
-  for i, each_visit in visits {
-    Visit { day, booked_on, outcome } = each_visit
-    var shift = Shift { slot: Slot { day, starts: at(0).starts, ends: at(0).ends }, plan }
-    var booking = Booking { member_id: "ann", shift_id: "{i}", place: :open, booked_on }
-    match outcome {
-      :pending => {}
-      :worked => booking.marks.push(Marking { mark: :worked, by_id: "lee", on: day })
-      :missed => booking.marks.push(Marking { mark: :missed, by_id: "lee", on: day })
-      :canceled(when) => booking.canceled_on = when
-      :called_off(when) => shift.called_off_on = when
-    }
-
-    db.shifts.put("{i}", shift)
-    db.bookings.put("{i}", booking)
-  }
-
-  db
-}
 
 test "a cancellation that comes with no warning can be undone by booking again" (
   drawn: List<Drawn>,

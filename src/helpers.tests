@@ -1,11 +1,13 @@
 // What the scenes share. Each scene starts on Monday, March 1, 2027, just after 09:00 UTC.
+// Signing in and joining are in account.tests, and what needs no server is in samples.tests.
 import calls { Edit, Seen }
 import time
-import server/scenarios { TestClient }
+import server/scenarios { TestClient, anonymous, checkpoint }
 import ../share/days { Day }
-import ./account { signed_in }
+import ./account { mailed_code, signed_in }
 import ./coop
-import ./people { invited }
+import ./people
+import ./reset
 import ./records { Record, Upcoming }
 import ./roles { Role }
 import ./shifts { Details, When }
@@ -80,6 +82,19 @@ pub fn set_zone(zone: Str) {
 pub fn places_left(shift_id: Str) -> (Int, Int) {
   places = signed_in("admin").send(Server.schedule.one(shift_id)).places
   (places.open_left, places.kept_left)
+}
+
+// Returns someone whom the first coordinator has invited, and their account's id.
+pub fn invited(name: Str, role: Role = :member) -> (TestClient, Text) {
+  (admin, since) = (signed_in("admin"), checkpoint())
+  _ = admin.send(Server.people.invite(name, "{name}@example.com", role))
+  anonymous().send(Server.reset.set_password(mailed_code(name, since), "a-password"))
+  (signed_in(name), id_of(admin, name))
+}
+
+pub fn id_of(staff: TestClient, name: Str) -> Text {
+  everyone = staff.send(Server.people.list())
+  copy (everyone.first_where(it => it.email == "{name}@example.com") else panic("not listed")).id
 }
 
 pub data Member { client: TestClient, id: Text }

@@ -8,7 +8,8 @@ import ./main { play }
 import ./shifts { Details }
 import ./bookings
 import ./places { Seeker }
-import ./state { Booking, Plan, Slot }
+import ./samples { produce_on }
+import ./state { Booking }
 
 with scenarios
 
@@ -249,12 +250,7 @@ fn book_with_kept_places(days_on: [Few]) -> State {
     db.memberships.put(id, Membership { number: 101, started: 200 - days_ago })
   }
 
-  plan = Plan { title: "Produce", notes: "", leader_id: none, places: 1, kept: 1 }
-  for i, wait in days_on {
-    slot = Slot { day: 200 + wait, starts: at(0).starts, ends: at(0).ends }
-    db.shifts.put("{i}", Shift { slot, plan })
-  }
-
+  for i, wait in days_on { db.shifts.put("{i}", produce_on(200 + wait, kept: 1)) }
   db
 }
 

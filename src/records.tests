@@ -4,10 +4,9 @@ import test_tabs { css }
 import server/saved_state
 import server/scenarios { kill, start, wait }
 import ./account { signed_in }
-import ./bookings { book_with }
-import ./standing { visit }
 import ./helpers { Member, at, day, enrolled, mark_as, one_place, post, set_zone }
 import ./main { play }
+import ./samples { book_with, visit }
 import ./shifts
 import ./overview
 

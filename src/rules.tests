@@ -4,6 +4,7 @@
 import time
 import server/private_rows { Private }
 import server/saved_state
+import ./samples { produce_on }
 import ./state {
   Booking, Excuse, Marking, Membership, Plan, Regular, RegularDate, Shift, Slot, Switch,
 }
@@ -13,11 +14,7 @@ const now = Moment.epoch() + 24h * 100 + 12h
 
 // A morning shift that Lee leads, with two open places and one that's kept.
 fn shift_on(day: Int, hour: time.Hour = 9) -> Shift {
-  starts = time.TimeOfDay { hour, minute: 0, second: 0, ms: 0 }
-  Shift {
-    slot: Slot { day, starts, ends: starts.plus(2h) },
-    plan: Plan { title: "Produce", notes: "", leader_id: "lee", places: 3, kept: 1 },
-  }
+  produce_on(day, hour: hour, places: 3, kept: 1, leader_id: "lee")
 }
 
 fn booking(member_id: Str, shift_id: Str = "next", place: Place = :open) -> Booking {

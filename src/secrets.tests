@@ -6,9 +6,10 @@ import server/scenarios { Reply, TestClient, wait }
 import server/two_worlds
 import ./account { signed_in }
 import ./attendance
-import ./helpers { Member, at, date, day, enrolled, mark_as, post, sheet_of, try_the_office }
+import ./helpers {
+  Member, at, date, day, enrolled, invited, mark_as, post, sheet_of, try_the_office,
+}
 import ./main { play }
-import ./people { invited }
 import ./excuses
 import ./roster
 import ./schedule

@@ -1,14 +1,14 @@
 import test_tabs { css }
 import server/scenarios { wait }
 import ./account { signed_in }
-import ./helpers { at, day, enrolled, mark_as, sheet_of }
+import ./helpers { at, day, enrolled, invited, mark_as, sheet_of }
 import ./main { play }
-import ./people { invited }
 import ./state { Mark }
 import ./attendance
-import ./bookings
+import ./samples { book_with, visit }
 import ./standing
 import ./replay
+import ./bookings
 
 with scenarios
 
@@ -147,7 +147,7 @@ test "calling off a shift gives extra time to everyone on it but whoever called 
 }
 
 test "a call-off that was saved before they were signed still gives its extra time" {
-  db = bookings.book_with([standing.visit(40, 50, :called_off(45))])
+  db = book_with([visit(40, 50, :called_off(45))])
   expect db.shifts.get("0")?.called_off_by is none
   expect standing.on(replay.history_of(db, "ann"), 45) == :owes(64)
 }

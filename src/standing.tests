@@ -1,15 +1,5 @@
-import ./history { Outcome }
-
 // In these tests a member starts on day 0, so their cycles end on days 27, 55, 83 and so on.
-pub fn having(visits: List<Visit>, excused: List<Int> = []) -> History {
-  History { started: 0, excused, visits }
-}
-
-pub fn visit(booked_on: Day, day: Day, outcome: Outcome) -> Visit {
-  Visit { day, booked_on, outcome }
-}
-
-pub fn worked(day: Day) -> Visit { visit(day, day, :worked) }
+import ./samples { Drawn, SmallCycle, having, visit, worked }
 
 test "someone who never works owes a makeup after four weeks, and is suspended after six" {
   expect on(having([]), each(-5, 0, 27)) == :good(27)
@@ -66,23 +56,6 @@ test "each makeup that the co-op calls off moves the deadline" {
 }
 
 // ## Generated histories
-
-pub type SmallDay = Int where 0 <= it <= 150
-pub type Gap = Int where 0 <= it <= 56
-pub type SmallCycle = Int where 0 <= it <= 5
-pub type Ending = pending | worked | missed | canceled | called_off
-pub data Drawn { booked_on: SmallDay, wait: Gap, ending: Ending, ended_after: Gap }
-
-pub fn Drawn.to_visit(self) -> Visit {
-  ended_on = @booked_on + min(@ended_after, @wait)
-  visit(@booked_on, @booked_on + @wait, match @ending {
-    :pending => :pending
-    :worked => :worked
-    :missed => :missed
-    :canceled => :canceled(ended_on)
-    :called_off => :called_off(ended_on)
-  })
-}
 
 // A clerk who keeps the book by hand, a day at a time, with a queue of the cycles to settle.
 fn clerk(visits: [Visit], excused: [Int], last_day: Day) -> List<Standing> {

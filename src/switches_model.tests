@@ -6,11 +6,11 @@ import server/backend { Tx }
 import server/private_rows { Private }
 import server/saved_state
 import ./bookings { Held }
-import ./helpers { at }
 import ./replay
 import ./roles { Role }
+import ./samples { produce_on }
 import ./standing { Standing }
-import ./state { Excuse, Mark, Marking, Membership, Place, Plan, Shift, Slot, State }
+import ./state { Excuse, Mark, Marking, Membership, Place, State }
 import ./switches
 
 type Who = good | behind | nearer | suspended
@@ -50,18 +50,7 @@ fn Book.pass(edit self, days: Int) {
   @today += days
   for day in @today..=@today + 60 {
     if @db.shifts.has("{day}") { continue }
-    plan = Plan {
-      title: "Produce",
-      notes: "",
-      leader_id: none,
-      places: 1,
-      kept: Int(day % 10 == 0),
-    }
-
-    @db.shifts.put("{day}", Shift {
-      slot: Slot { day, starts: at(0).starts, ends: at(0).ends },
-      plan,
-    })
+    @db.shifts.put("{day}", produce_on(day, kept: Int(day % 10 == 0)))
   }
 }
 

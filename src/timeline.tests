@@ -1,4 +1,4 @@
-import ./standing { Drawn, SmallCycle, SmallDay, having, visit, worked }
+import ./samples { Drawn, SmallCycle, SmallDay, having, visit, worked }
 
 fn entry(day: Day, events: List<Event>, became: Standing? = none) -> Entry {
   Entry { day, events, became }
