@@ -1,11 +1,11 @@
-import calls { Edit }
+import calls
 import tasks
 import server/saved_state
 import server/scenarios { becomes_true, kill, move_clock, start, wait }
 import ./account { signed_in }
 import ./excuses
 import ./helpers {
-  Member, at, change_shift, crew, day, enrolled, go_to, places_left, post, post_produce, set_zone,
+  at, change_shift, crew, day, enrolled, go_to, places_left, post, post_produce, set_zone,
 }
 import ./main { play }
 import ./regulars

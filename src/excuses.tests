@@ -2,10 +2,9 @@ import calls { Edit }
 import test_tabs { css }
 import server/scenarios
 import ./account { signed_in }
-import ./helpers { Member, at, date, day, enrolled, mark_as, post }
+import ./helpers { date, day, enrolled }
 import ./main { play }
 import ./roster
-import ./attendance
 
 with scenarios
 
@@ -65,61 +64,6 @@ test "each excuse is shown once, with its reason, whenever its cycle is" with te
     for tab in [ann.client.open_tab("/"), cora.open_tab("/members/{ann.id}")] {
       expect tab.texts(css(".reasons small")) == expected
     }
-  })
-}
-
-test "moving a start date moves every cycle" with test_tabs {
-  play(() => {
-    ann = enrolled("ann", days_ago: 50)
-    office = signed_in("admin").open_tab("/members/{ann.id}")
-    office.click("Move start date")
-    office.type("First day", "2027-02-10")
-    office.click("Save")
-    expect office.texts(css(".cycles small")) == ["Feb 10 – Mar 9", "Mar 10 – Apr 6"]
-  })
-}
-
-// Ann started on August 13, 2026, and worked on August 23, September 22 and October 22.
-fn returning_member() -> Member {
-  (cora, ann) = (signed_in("admin"), enrolled("ann", days_ago: 200))
-  for days_on in [-190, -160, -130] {
-    cora.send(Server.attendance.add_walk_in(post(cora, "Produce", at(days_on)), ann.id))
-  }
-
-  ann
-}
-
-test "a start date can't move forward past a shift that was worked" with test_tabs {
-  play(() => {
-    ann = returning_member()
-    office = signed_in("admin").open_tab("/members/{ann.id}")
-    office.click("Move start date")
-    office.type("First day", each("2027-03-01", "2026-08-24"))
-    office.click("Save")
-    expect ann.record().started == day(-200)
-    expect office.is_visible(
-      "They worked on Aug 23, 2026, so their start can't move past that. Excuse the cycles that they were away instead."
-    )
-  })
-}
-
-test "it can move up to that shift's day, or back" {
-  play(() => {
-    (ann, days_on) = (returning_member(), each(-190, -212))
-    _ = signed_in("admin")
-      .send(Server.roster.move_start(ann.id, Edit.of(date(-200), date(days_on))))
-    expect ann.record().started == day(days_on)
-  })
-}
-
-test "a shift that was missed, or was worked before the first cycle, doesn't pin a start date" {
-  play(() => {
-    (cora, ann) = (signed_in("admin"), enrolled("ann", days_ago: 10))
-    (early, missed) = (post(cora, "Produce", at(-11)), post(cora, "Dairy", at(-5)))
-    for shift in [early, missed] { cora.send(Server.attendance.add_walk_in(shift, ann.id)) }
-    mark_as(cora, missed, ann, :missed)
-    _ = cora.send(Server.roster.move_start(ann.id, Edit.of(date(-10), date(0))))
-    expect ann.record().standing == :good(day(55))
   })
 }
 

@@ -1,11 +1,11 @@
-import calls { Edit }
+import calls
 import tasks
 import test_tabs { css }
 import server/scenarios
 import ./account { signed_in }
 import ./helpers { Member, at, change_shift, enrolled, mark_as, one_place, post, set_zone }
 import ./main { play }
-import ./shifts { Details }
+import ./shifts
 import ./bookings
 import ./places { Seeker }
 import ./samples { produce_on }

@@ -1,4 +1,4 @@
-import calls { Seen }
+import calls
 import sim
 import test_tabs { css }
 import server/saved_state

@@ -1,6 +1,6 @@
 // Compares the server with a plain model of the rules for regular shifts, on generated steps. Every
 // shift is on March 3 or a multiple of four weeks on, and has no kept place.
-import calls { Seen }
+import calls
 import server/scenarios
 import ./account { signed_in }
 import ./excuses

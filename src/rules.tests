@@ -5,9 +5,7 @@ import time
 import server/private_rows { Private }
 import server/saved_state
 import ./samples { produce_on }
-import ./state {
-  Booking, Excuse, Marking, Membership, Plan, Regular, RegularDate, Shift, Slot, Switch,
-}
+import ./state { Booking, Excuse, Marking, Membership, Plan, Regular, RegularDate, Shift, Switch }
 
 // It's noon on day 100.
 const now = Moment.epoch() + 24h * 100 + 12h
