@@ -1,15 +1,18 @@
 import tasks
+import test_tabs { css }
 import server/scenarios { kill, start, wait }
 import ./account { joined, signed_in }
-import ./helpers { at, change_shift, enrolled, mark_as, post, set_zone }
+import ./helpers { at, day, enrolled, mark_as, one_place, post, set_zone }
 import ./people
 import ./main { play }
-import ./shifts { Details }
+import ./shifts
 import ./schedule
 import ./history { Visit }
 import ./samples { Drawn, book_with, having, visit }
 
 with scenarios
+
+// ## Signing up
 
 test "five members race for three places, and exactly three get one" {
   play(() => {
@@ -85,13 +88,88 @@ test "only a coordinator signs someone else up, and a stranger can't sign up at 
   })
 }
 
-test "a shift can't be cut below the places that are taken" {
+// ## Canceling
+
+test "canceling frees the place, but only for its member and before the shift starts" {
   play(() => {
-    shift = post(signed_in("admin"), "Produce", at(1), places: 3)
-    for name in ["ann", "bo"] { _ = enrolled(name).sign_up(shift) }
-    (places, kept) = each((1, 0), (3, 2))
-    expect change_shift(shift, it => { it = Details { ..it, places, kept } }) fails e
-      and e.message == "There have to be enough open places for the 2 already taken."
+    (ann, bo) = (enrolled("ann"), enrolled("bo"))
+    shift = one_place("Produce", 0, hour: 10)
+    _ = ann.sign_up(shift)
+    canceling = Server.bookings.cancel(ann.seen_on(shift))
+    expect bo.client.send(canceling) fails e and e.kind is :not_found
+    ann.client.send(canceling)
+
+    _ = bo.sign_up(shift)
+    too_late = Server.bookings.cancel(bo.seen_on(shift))
+    wait(1h)
+    expect bo.client.send(too_late) fails e and e.message.contains("too late to cancel")
+  })
+}
+
+test "a cancellation that has come to mean suspension is refused until the member has seen that" {
+  play(() => {
+    (ann, makeup) = (enrolled("ann", days_ago: 41), post(signed_in("admin"), "Produce", at(5)))
+    _ = ann.sign_up(makeup)
+    yesterday = ann.seen_on(makeup)
+    wait(24h)
+    expect ann.client.send(Server.bookings.cancel(yesterday)) fails e
+      and e.message.contains("would now mean suspension")
+    ann.cancel(makeup)
+    expect ann.record().standing == :suspended(day(0))
+  })
+}
+
+test "so is one that can no longer be replaced, though another makeup is still held" {
+  play(() => {
+    ann = enrolled("ann", days_ago: 41)
+    makeups = [5, 6].map(days_on => post(signed_in("admin"), "Produce", at(days_on)))
+    for makeup in makeups { _ = ann.sign_up(makeup) }
+    yesterday = ann.seen_on(makeups[0])
+    wait(24h)
+    expect ann.client.send(Server.bookings.cancel(yesterday)) fails e
+      and e.message.contains("The deadline has now passed.")
+    ann.cancel(makeups[0])
+    expect ann.record().standing == :makeup_booked(day(0))
+  })
+}
+
+test "a member books a makeup, and is warned before canceling it too late" with test_tabs {
+  play(() => {
+    (cora, ann) = (signed_in("admin"), enrolled("ann", days_ago: 41))
+    _ = post(cora, "Produce", at(5), kept: 1)
+    tab = ann.client.open_tab("/")
+    tab.click("Find a shift")
+    tab.click("Sign up for Produce on Mar 6 at 6:00 PM")
+    tab.close()
+    wait(24h)
+
+    home = ann.client.open_tab("/")
+    expect home.is_visible("Makeup booked") and not home.is_visible("Find a shift")
+    expect home.texts(css("#upcoming a")) == ["Produce"] and home.is_visible("Kept place")
+    home.click("Cancel Produce on Mar 6 at 6:00 PM")
+    expect home.has_text(css("dialog"), "canceling means suspension at once")
+    home.click("Give up the place")
+    expect home.is_visible("May not shop") and home.is_visible("No shifts are booked.")
+  })
+}
+
+test "a member is warned before canceling, even if an unmarked shift protects them for now"
+    with test_tabs {
+  play(() => {
+    (cora, ann) = (signed_in("admin"), enrolled("ann", days_ago: 30))
+    _ = ann.sign_up(post(cora, "Dairy", at(0, hour: 10)))
+    _ = ann.sign_up(post(cora, "Produce", at(20)))
+    wait(24h * 14)
+
+    home = ann.client.open_tab("/")
+    home.click("Cancel Produce on Mar 21 at 6:00 PM")
+    expect home.has_text(css("dialog"), "The deadline has passed")
+    home.click("Give up the place")
+    expect home.is_visible("May shop")
+    home.close()
+    _ = ann.sign_up(post(cora, "Sooner", at(19)))
+    wait(24h)
+    expect ann.record().standing == :suspended(day(11))
   })
 }
 

@@ -1,7 +1,7 @@
 import test_tabs { css }
 import server/scenarios { wait }
 import ./account { signed_in }
-import ./helpers { at, day, enrolled, invited, mark_as, sheet_of }
+import ./helpers { at, change_shift, day, enrolled, invited, mark_as, sheet_of }
 import ./main { play }
 import ./state { Mark }
 import ./attendance
@@ -41,6 +41,16 @@ test "one coordinator's edit doesn't overwrite another's" {
   })
 }
 
+test "a shift can't be cut below the places that are taken" {
+  play(() => {
+    shift = helpers.post(signed_in("admin"), "Produce", at(1), places: 3)
+    for name in ["ann", "bo"] { _ = enrolled(name).sign_up(shift) }
+    (places, kept) = each((1, 0), (3, 2))
+    expect change_shift(shift, it => { it = Details { ..it, places, kept } }) fails e
+      and e.message == "There have to be enough open places for the 2 already taken."
+  })
+}
+
 test "a squad leader can't post, edit or call off even their own shift" {
   play(() => {
     (cora, (lee, lee_id)) = (signed_in("admin"), invited("lee", :leader))
@@ -49,6 +59,30 @@ test "a squad leader can't post, edit or call off even their own shift" {
     expect lee.send(Server.shifts.post(seen, at(2))) fails e and e.kind is :forbidden
     expect lee.send(Server.shifts.update(id, Edit.of(seen, seen))) fails e and e.kind is :forbidden
     expect lee.send(Server.shifts.call_off(id)) fails e and e.kind is :forbidden
+  })
+}
+
+// ## Calling off
+
+test "calling off a makeup after the deadline doesn't suspend its member" {
+  play(() => {
+    (cora, ann) = (signed_in("admin"), enrolled("ann", days_ago: 41))
+    makeup = helpers.post(cora, "Produce", at(5))
+    _ = ann.sign_up(makeup)
+    wait(24h * 2)
+    cora.send(Server.shifts.call_off(makeup))
+    expect ann.record().standing == :owes(day(19))
+  })
+}
+
+test "calling off a shift does nothing for someone who had canceled" {
+  play(() => {
+    (cora, ann) = (signed_in("admin"), enrolled("ann", days_ago: 41))
+    makeup = helpers.post(cora, "Produce", at(5))
+    _ = ann.sign_up(makeup)
+    ann.cancel(makeup)
+    cora.send(Server.shifts.call_off(makeup))
+    expect ann.record().standing == :owes(day(0))
   })
 }
 

@@ -1,13 +1,64 @@
-// What a member's card warns them of. Ann started on January 19, so her first deadline is March 1,
-// which is day 0, and her second is March 29, which is day 28.
+// What a member's card says, what it warns them of, and when it offers a shift.
 import test_tabs { BrowserTab, css }
 import server/scenarios
 import ../share/days
 import ./account { signed_in }
-import ./helpers { Member, by_office, day, enrolled, go_to, mark_as, one_place }
+import ./helpers { Member, at, by_office, date, day, enrolled, go_to, mark_as, one_place, post }
 import ./main { play }
+import ./overview
 
 with scenarios, test_tabs
+
+test "each standing is shown with its date" {
+  play(() => {
+    cards: List<(Int, Text, Text, Text)> = [
+      (26, "May shop", "In good standing", "due by Tue, Mar 2, which is tomorrow."),
+      (28, "May shop", "Owes a makeup", "by Sun, Mar 14, which is in 13 days."),
+      (41, "May shop", "Owes a makeup", "by Mon, Mar 1, which is today."),
+      (60, "May not shop", "Suspended", "The deadline was Feb 10, 2027, and 2 shifts are overdue."),
+    ]
+
+    for (days_ago, verdict, title, explanation) in cards {
+      tab = enrolled("m{days_ago}", days_ago: days_ago).client.open_tab("/")
+      expect tab.texts(css(".verdict")) == [verdict] and tab.texts(css(".standing h2")) == [title]
+      expect tab.has_text(css(".explanation"), explanation)
+    }
+  })
+}
+
+test "the card asks for a shift until enough are booked, and lists them in order" {
+  play(() => {
+    (cora, ann) = (signed_in("admin"), enrolled("ann", days_ago: 41))
+    expect enrolled("bo").client.open_tab("/").is_visible("Find a shift")
+    _ = ann.sign_up(post(cora, "Later", at(25)))
+    scenarios.wait(24h * 15)
+
+    tab = ann.client.open_tab("/")
+    expect tab.has_text(css(".explanation"), "2 shifts are overdue, so another is needed.")
+    expect tab.is_visible("Find a shift")
+    _ = ann.sign_up(post(cora, "Sooner", at(20)))
+    tab.reload()
+    expect not tab.has_text(css(".explanation"), "another") and not tab.is_visible("Find a shift")
+    expect tab.texts(css("#upcoming a")) == ["Sooner", "Later"]
+    expect cora.send(Server.overview.everyone()).rows[0].next_shift == date(20)
+  })
+}
+
+test "a member whose only shift is waiting for its mark is told their deadline" {
+  play(() => {
+    ann = enrolled("ann", days_ago: 27)
+    _ = ann.sign_up(post(signed_in("admin"), "Produce", at(0, hour: 10)))
+    scenarios.wait(24h * 13)
+    tab = ann.client.open_tab("/")
+    expect tab.has_text(css(".explanation"), "Mon, Mar 15, which is tomorrow.")
+    expect tab.has_text(css(".explanation"), "If it was missed, another is needed.")
+    expect tab.is_visible("May shop") and tab.is_visible("Find a shift")
+  })
+}
+
+// ## The warnings
+// Ann started on January 19, so her first deadline is March 1, which is day 0, and her second is
+// March 29, which is day 28.
 
 // Goes to one day, and has her book a shift on another.
 fn book(ann: Member, booked_on: Int, shift_day: Int, hour: Int = 18) -> Text {
