@@ -1,4 +1,4 @@
-// Tries switches on generated steps, against the ticket's words. There's no server, so that many
+// Tries switches on generated steps, against the words of NOTES.md. There's no server, so that many
 // weeks can pass quickly, but each change still has to pass `State.rules`.
 import calls { Seen }
 import error
