@@ -152,6 +152,13 @@ pub fn Member.join(self, shift_id: Str) {
   @make_regular(shift_id)
 }
 
+// Posts Produce, and makes March 3 the regular shift of Ann and then of Bo.
+pub fn ann_and_bo_join() -> (List<Text>, Member, Member) {
+  (produce, ann, bo) = (post_produce(), enrolled("ann"), enrolled("bo"))
+  for member in [ann, bo] { member.join(produce[0]) }
+  (produce, ann, bo)
+}
+
 pub fn Member.regular(self) -> RegularShift {
   @record().regular else panic("they aren't a regular")
 }

@@ -1,9 +1,14 @@
+// Days count from March 1, and Produce's weeks from March 3. So March 31 is day 30 and week 4, and
+// April 28 is day 58 and week 8.
 import calls { Seen }
 import tasks
+import test_tabs { css }
 import server/scenarios
 import ./account { signed_in }
 import ./bookings
-import ./helpers { at, change_shift, crew, enrolled, places_left, post, post_produce }
+import ./helpers {
+  ann_and_bo_join, at, change_shift, crew, enrolled, go_to, places_left, post, post_produce,
+}
 import ./main { play }
 import ./people
 import ./shifts { Details }
@@ -18,42 +23,49 @@ const every_fourth_week: List<Text> = [
 
 test "places are held every four weeks however far ahead, and count as taken" {
   play(() => {
-    (produce, ann, bo, cy) = (post_produce(), enrolled("ann"), enrolled("bo"), enrolled("cy"))
-    for member in [ann, bo] { member.join(produce[0]) }
+    ((produce, ann, bo), cy) = (ann_and_bo_join(), enrolled("cy"))
     expect ann.dates() == every_fourth_week and bo.dates() == every_fourth_week
     for week, shift in produce {
       expect places_left(shift) == (if week % 4 == 0 { 0 } else { 2 }, 1)
     }
 
     expect cy.sign_up(produce[4]) fails e
+      and e.kind is :invalid
       and e.message == "The places left are kept for members who owe a makeup."
     expect change_shift(produce[12], it => { it.places = 2 }) fails e
+      and e.kind is :invalid
       and e.message == "There have to be enough open places for the 2 already taken."
   })
 }
 
-test "a shift is held as it's posted or renamed to match, for the longest regular first" {
+test "a shift is held as it's posted or renamed to match, for the longest regular first"
+    with test_tabs {
   play(() => {
     (cora, produce) = (signed_in("admin"), post_produce())
     (one, other) = (enrolled("one"), enrolled("other"))
     (ann, bo) = if each(true, false) { (one, other) } else { (other, one) }
     for member in [ann, bo] { member.join(produce[0]) }
 
-    _ = post(cora, "produce", at(198), places: 2, kept: 1)
+    small = Details { title: "produce", places: 2, kept: 1 }
+    report = cora.send(Server.shifts.post(small, at(198))).regulars
+    expect report.held == 1 and report.left_out.map(it => it.regular.name) == [bo.record().name]
+    expect bo.client.open_tab("/").texts(css("#regular li:last-child :is(time b, div > small)"))
+      == ["15", "The shift was full."]
+
     misspelled = post(cora, "Prodce", at(226), places: 3, kept: 1)
     early = post(cora, "Produce", at(254, hour: 17), places: 3, kept: 1)
     expect ann.dates()[7..] == ["Sep 15 held"] and bo.dates()[7..] == ["Sep 15 full"]
     expect places_left(misspelled) == (2, 1) and places_left(early) == (2, 1)
 
     change_shift(misspelled, it => { it.title = "Produce" })
-    expect ann.dates()[8..] == ["Oct 13 held"] and bo.dates()[8..] == ["Oct 13 held"]
+    expect ann.dates()[7..] == ["Sep 15 held", "Oct 13 held"]
+    expect bo.dates()[7..] == ["Sep 15 full", "Oct 13 held"]
   })
 }
 
 test "a regular who ends and starts again goes behind the others" {
   play(() => {
-    (produce, ann, bo) = (post_produce(), enrolled("ann"), enrolled("bo"))
-    for member in [ann, bo] { member.join(produce[0]) }
+    (produce, ann, bo) = ann_and_bo_join()
     ann.end_regular()
     expect places_left(produce[4]) == (1, 1)
     ann.make_regular(produce[0])
@@ -158,6 +170,22 @@ test "a held date stops a sign-up that overlaps it, unless it's called off" {
   })
 }
 
+test "another shift passes a date over for good, and a held date blocks another shift" {
+  play(() => {
+    (cora, produce, ann) = (signed_in("admin"), post_produce(), enrolled("ann"))
+    dairy = [30, 58].map(days_on => post(cora, "Dairy", at(days_on, hour: 19)))
+    _ = ann.sign_up(dairy[0])
+    ann.join(produce[0])
+    ann.cancel(dairy[0])
+    go_to(16)
+    expect ann.dates()[0] == "Mar 31 busy" and crew(produce[4]) == []
+
+    expect ann.sign_up(dairy[1]) fails e and e.message.contains("Skip that date first.")
+    ann.skip(produce[8])
+    expect ann.sign_up(dairy[1]) == :open
+  })
+}
+
 test "booking early uses the held place, even on a full shift or in line for a kept one" {
   play(() => {
     (produce, ann, bo) = (post_produce(), enrolled("ann", days_ago: each(0, 70)), enrolled("bo"))
@@ -175,8 +203,7 @@ test "booking early uses the held place, even on a full shift or in line for a k
 
 test "a skipped date goes back on the schedule, and its member may sign up as anyone may" {
   play(() => {
-    (produce, ann, bo) = (post_produce(), enrolled("ann"), enrolled("bo"))
-    for member in [ann, bo] { member.join(produce[0]) }
+    (produce, ann, bo) = ann_and_bo_join()
     skipping = Server.regulars.skip(produce[4], ann.id)
     expect bo.client.send(skipping) fails e and e.kind is :not_found
     for _ in 0..2 { each(ann.client, signed_in("admin")).send(skipping) }

@@ -1,7 +1,7 @@
 import tasks
 import server/scenarios { wait }
 import ./account { signed_in }
-import ./helpers { at, enrolled, post, post_produce }
+import ./helpers { ann_and_bo_join, at, crew, enrolled, go_to, post, post_produce }
 import ./main { play }
 import ./people
 import ./shifts
@@ -72,6 +72,22 @@ test "a slot's regulars are counted together, whichever of its shifts they start
     } else {
       expect ann.make_regular(first) succeeds
     }
+  })
+}
+
+test "skipping frees one date, but only ending makes room for another regular" {
+  play(() => {
+    ((produce, ann, bo), cy) = (ann_and_bo_join(), enrolled("cy"))
+    ann.skip(produce[4])
+    expect cy.sign_up(produce[4]) == :open
+    expect cy.make_regular(produce[4]) fails e and e.message.contains("as many regulars")
+
+    go_to(17)
+    expect ann.dates()[..2] == ["Mar 31 skipped", "Apr 28 held"]
+    bo.end_regular()
+    expect crew(produce[4]) == ["cy", "bo"]
+    cy.make_regular(produce[4])
+    expect cy.dates()[..2] == ["Mar 31 booked", "Apr 28 held"]
   })
 }
 
