@@ -1,7 +1,7 @@
 import tasks
 import server/scenarios { wait }
 import ./account { signed_in }
-import ./helpers { Member, at, enrolled, mark_as, post, sheet_of }
+import ./helpers { Member, at, crew, day, enrolled, mark_as, one_place, post, sheet_of }
 import ./main { play }
 import ./people
 import ./shifts
@@ -73,6 +73,20 @@ test "a mark from a sheet that's out of date doesn't overwrite a newer one" {
     expect lee.client.send(Server.attendance.mark(seen, :missed)) fails e
       and e.message == "Someone else has just marked them. Look again."
     expect sheet_of(lee.client, shift)[0].marks.map(it => it.mark) == [:worked]
+  })
+}
+
+test "someone who canceled can't be marked from an old sheet, but can be added as a walk-in" {
+  play(() => {
+    (cora, ann, shift) = (signed_in("admin"), enrolled("ann"), one_place("Produce", 0, hour: 10))
+    _ = ann.sign_up(shift)
+    seen = Seen.of(sheet_of(cora, shift)[0].tick)
+    ann.cancel(shift)
+    wait(2h)
+    expect cora.send(Server.attendance.mark(seen, :worked)) fails e
+      and e.message == "They canceled before the shift."
+    cora.send(Server.attendance.add_walk_in(shift, ann.id))
+    expect crew(shift) == ["ann"] and ann.record().standing == :good(day(55))
   })
 }
 

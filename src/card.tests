@@ -6,6 +6,7 @@ import ./account { signed_in }
 import ./helpers { Member, at, by_office, date, day, enrolled, go_to, mark_as, one_place, post }
 import ./main { play }
 import ./overview
+import ./excuses
 
 with scenarios, test_tabs
 
@@ -41,6 +42,25 @@ test "the card asks for a shift until enough are booked, and lists them in order
     expect not tab.has_text(css(".explanation"), "another") and not tab.is_visible("Find a shift")
     expect tab.texts(css("#upcoming a")) == ["Sooner", "Later"]
     expect cora.send(Server.overview.everyone()).rows[0].next_shift == date(20)
+  })
+}
+
+test "a member who isn't warned is offered a shift on their own screen, but a coordinator isn't" {
+  play(() => {
+    ann = enrolled("ann", days_ago: each(0, 30, 60))
+    expect ann.client.open_tab("/").is_visible("Find a shift")
+    expect not signed_in("admin").open_tab("/members/{ann.id}").is_visible("Find a shift")
+  })
+}
+
+test "an unmarked shift counts as booked for two weeks, so no other is offered meanwhile" {
+  play(() => {
+    ann = enrolled("ann")
+    _ = ann.sign_up(one_place("Produce", 0))
+    for (today, is_offered) in [(14, false), (15, true)] {
+      go_to(today)
+      expect read_card(ann.client.open_tab("/")).1 == is_offered
+    }
   })
 }
 
@@ -152,6 +172,35 @@ test "that warning only goes for a shift that's booked by then, or comes soon en
     if shift_day < 40 { mark_as(signed_in("admin"), second, ann, :worked) }
     mark_as(signed_in("admin"), first, ann, :worked)
     expect by_office(ann).record().standing.may_shop() == is_safe
+  })
+}
+
+test "looking ahead, an unmarked shift counts as worked for two weeks, and then doesn't" {
+  play(() => {
+    ann = enrolled("ann", days_ago: 41)
+    (unmarked, _) = (book(ann, 0, 1), book(ann, 0, 40))
+    go_to(15)
+    expect card_of(ann) == ("{in_time} {first_deadline}", false)
+    go_to(16)
+    warning = "A later cycle has its own deadline. To avoid suspension, book another shift by Mon, Mar 29, which is in 12 days."
+    expect card_of(ann) == ("{in_time} {one_more} {first_deadline} {warning}", true)
+
+    mark_as(signed_in("admin"), unmarked, ann, :worked)
+    expect card_of(ann) == ("{in_time} The deadline is Mon, Mar 29, which is in 12 days.", false)
+    expect ann.record().standing == :makeup_booked(day(28))
+  })
+}
+
+test "looking ahead passes over an excused cycle, and warns once the next one has ended" {
+  play(() => {
+    ann = enrolled("ann", days_ago: 41)
+    _ = book(ann, 0, 55)
+    signed_in("admin").send(Server.excuses.grant(ann.id, day(-13), "Away"))
+    go_to(42)
+    expect card_of(ann) == ("{in_time} {first_deadline}", false)
+    go_to(43)
+    warning = "A later cycle has its own deadline. To avoid suspension, book another shift by Mon, Apr 26, which is in 13 days."
+    expect card_of(ann) == ("{in_time} {one_more} {first_deadline} {warning}", true)
   })
 }
 

@@ -92,3 +92,15 @@ test "an excuse has to be for a real cycle, and pins the start date" {
       and e.message.contains("Take back their excused cycles first")
   })
 }
+
+// Her cycles begin on February 28, 2028, which is day 364, and on March 27.
+test "a cycle can be excused up to a year ahead" {
+  play(() => {
+    (cora, ann) = (signed_in("admin"), enrolled("ann"))
+    cora.send(Server.excuses.grant(ann.id, day(364), "Away"))
+    expect cora.send(Server.excuses.grant(ann.id, day(392), "Away")) fails e
+      and e.message == "That cycle is more than a year away."
+    expect ann.record().excuses.map(it => it.cycle) == [13]
+    expect ann.record().standing == :good(day(27))
+  })
+}

@@ -120,6 +120,37 @@ test "inviting a leader again sends a new link, and leaves their role and their 
   })
 }
 
+// The name and the role that the accounts page has for Lee's address.
+fn lee_as_listed() -> (Text, Role)? {
+  everyone = signed_in("admin").send(Server.people.list())
+  everyone.first_where(it => it.email == "lee@example.com").map(it => (Text(it.name), it.role))
+}
+
+test "a second invitation changes only a name, and nothing once the first is accepted"
+    with test_tabs {
+  play(() => {
+    cora = signed_in("admin")
+    _ = cora.send(Server.people.invite("Le", "lee@example.com", :member))
+    scenarios.wait(1m)
+    _ = cora.send(Server.people.invite("Lee", "lee@example.com", :coordinator))
+    expect lee_as_listed() == some(("Lee", :member))
+
+    tab = cora.open_tab("/people")
+    tab.click("Change lee@example.com")
+    tab.click("Delete the invitation")
+    expect tab.count(css("dialog")) == 0 and lee_as_listed() is none
+
+    scenarios.wait(1m)
+    since = checkpoint()
+    _ = cora.send(Server.people.invite("Lee", "lee@example.com", :coordinator))
+    expect lee_as_listed() == some(("Lee", :coordinator))
+    anonymous().send(Server.reset.set_password(mailed_code("lee", since), "a-password"))
+    expect cora.send(Server.people.invite("Leo", "lee@example.com", :member)) fails e
+      and e.kind is :invalid
+    expect lee_as_listed() == some(("Lee", :coordinator))
+  })
+}
+
 test "an invitation can't be deleted once its owner is enrolled" {
   play(() => {
     cora = signed_in("admin")
@@ -162,6 +193,27 @@ test "making a leader a member asks first, and says how many shifts would lose t
       tab.click(answer)
       expect role_of(id) == role and led_count() == led
     }
+  })
+}
+
+test "disabling a leader asks first, and enabling them brings back no shift" with test_tabs {
+  play(() => {
+    (cora, lee) = (signed_in("admin"), enrolled("lee", role: :leader))
+    led = [at(0, hour: 8), at(1), at(2), at(3)].map(
+      it => post(cora, "Produce", it, leader_id: lee.id)
+    )
+    cora.send(Server.shifts.call_off(led[3]))
+
+    tab = cora.open_tab("/people")
+    tab.click("Change lee@example.com")
+    tab.click("Disable")
+    expect tab.has_text(css("dialog"), "2 shifts that are still to come would lose their leader.")
+    tab.click("Disable it")
+    tab.click("Change lee@example.com")
+    tab.click("Enable")
+    expect signed_in("lee").send(Server.account.me()).is_leader and role_of(lee.id) == :leader
+    expect led.map(id => cora.send(Server.schedule.one(id)).shift.leader)
+      == ["lee", none, none, none]
   })
 }
 

@@ -2,8 +2,9 @@ import test_tabs { css }
 import server/scenarios { becomes_true }
 import ./account { joined, signed_in }
 import ./attendance
-import ./helpers { Member, at, date, day, enrolled, mark_as, post }
+import ./helpers { Member, at, date, day, enrolled, go_to, mark_as, one_place, post }
 import ./main { play }
+import ./door
 
 with scenarios
 
@@ -44,6 +45,20 @@ test "a coordinator can put off someone else's first cycle, but not their own" {
       and e.message == "Your own first day can't be after today. Another coordinator can move it."
     cora.send(Server.roster.enroll(own_id, date(each(0, -366))))
     expect enrolled("ann", days_ago: -366).record().standing.may_shop()
+  })
+}
+
+test "a member may shop before their first cycle, and a shift then settles it" with test_tabs {
+  play(() => {
+    (cora, ann, shift) =
+      (signed_in("admin"), enrolled("ann", days_ago: -7), one_place("Produce", 2))
+    expect cora.send(Server.door.look_up("ann"))[0].may_shop
+    expect ann.record().standing == :good(day(34))
+    _ = ann.sign_up(shift)
+    go_to(2, 20h)
+    mark_as(cora, shift, ann, :worked)
+    expect ann.client.open_tab("/").is_visible("Worked Produce, which settled Mar 8 – Apr 4.")
+    expect ann.record().standing == :good(day(62))
   })
 }
 

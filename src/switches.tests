@@ -228,6 +228,24 @@ test "a makeup stays in time through several switches, but can't be put off for 
   })
 }
 
+// Her deadline was March 7, and the call-off moves it to March 24.
+test "the limit on a switch goes by the deadline as a call-off has moved it" {
+  play(() => {
+    ann = enrolled("ann", days_ago: 35)
+    (off, makeup) = (one_place("Produce", 9), one_place("Dairy", 40))
+    _ = (ann.sign_up(off), ann.sign_up(makeup))
+    go_to(1)
+    signed_in("admin").send(Server.shifts.call_off(off))
+    expect ann.record().standing == :makeup_booked(day(23))
+
+    go_to(25)
+    expect ann.switch(makeup, one_place("Deli", 80)) fails e
+      and e.message == "A makeup can't be put off past Wed, May 19, eight weeks after its deadline."
+    expect ann.switch(makeup, one_place("Bulk", 79)) == :open
+    expect ann.record().standing == :makeup_booked(day(23))
+  })
+}
+
 // If she worked on March 1, her deadline is March 21, and otherwise it's February 21.
 test "whether a switched booking was in time follows a correction, made before or after" {
   play(() => {
