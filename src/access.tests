@@ -4,7 +4,7 @@ import server/request_search
 import server/scenarios { anonymous, checkpoint }
 import server/two_worlds
 import ./account { joined, mailed_code, signed_in }
-import ./bookings { Held }
+import ./bookings { Stake }
 import ./helpers {
   Member, at, day, enrolled, invited, mark_as, date, post, sheet_of, try_the_office,
 }
@@ -83,7 +83,7 @@ test "a member in good standing can't tell how another was marked" with scenario
     )
     try_the_office(bo.client, ann.id, days_ago: 50)
     _ = bo.client.post_call(Server.attendance.add_walk_in(shift, ann.id))
-    _ = bo.client.post_call(Server.bookings.cancel(Seen.of(Held {
+    _ = bo.client.post_call(Server.bookings.cancel(Seen.of(Stake {
       booking_id: seen.value.booking_id,
       risk: :safe,
     })))

@@ -31,8 +31,8 @@ export mutation sign_up(edit db: State, edit tx: Tx, shift_id: Text, member_id: 
 // protect against it, so even one that isn't needed today can't then be replaced.
 pub type Risk = safe | past_deadline | suspension
 
-// A booking as it was shown to whoever cancels it.
-pub data Held { booking_id: Text, risk: Risk }
+// A booking and the risk of canceling it, as they were shown to whoever cancels.
+pub data Stake { booking_id: Text, risk: Risk }
 
 // What a member stands to lose by canceling. It takes their whole history, so it's found once.
 pub type Stakes { is_past_deadline: Bool = false, protecting_ids: List<Text> = [] }
@@ -52,16 +52,16 @@ pub fn Stakes.new(db: State, member_id: Str, today: Day) -> Stakes {
   Stakes { is_past_deadline: true, protecting_ids }
 }
 
-pub fn Stakes.held(self, booking_id: Str) -> Held {
+pub fn Stakes.on(self, booking_id: Str) -> Stake {
   risk: Risk = match @protecting_ids {
     [only] if only == booking_id => :suspension
     else => if @is_past_deadline { :past_deadline } else { :safe }
   }
 
-  Held { booking_id, risk }
+  Stake { booking_id, risk }
 }
 
-export mutation cancel(edit db: State, edit tx: Tx, seen: Seen<Held>) {
+export mutation cancel(edit db: State, edit tx: Tx, seen: Seen<Stake>) {
   (caller, now, id) = (access.acting(tx), db.wall_time(tx.now), seen.value.booking_id)
   booking = access.booking(db, caller, id)
   if booking.canceled_on is not none { return }
@@ -75,7 +75,7 @@ export mutation cancel(edit db: State, edit tx: Tx, seen: Seen<Held>) {
   }
 
   // A page can stay open past a deadline, and nobody should be suspended without a warning.
-  risk = Stakes(db, booking.member_id, now.day).held(id).risk
+  risk = Stakes(db, booking.member_id, now.day).on(id).risk
   if Int(risk) > Int(seen.value.risk) {
     news = if risk is :suspension {
       "Canceling this would now mean suspension."

@@ -119,7 +119,7 @@ test "a cancellation that has come to mean suspension is refused until the membe
   })
 }
 
-test "so is one that can no longer be replaced, though another makeup is still held" {
+test "so is one that can no longer be replaced, though another makeup is still booked" {
   play(() => {
     ann = enrolled("ann", days_ago: 41)
     makeups = [5, 6].map(days_on => post(signed_in("admin"), "Produce", at(days_on)))
@@ -211,7 +211,7 @@ test "a cancellation that comes with no warning can be undone by booking again" 
     suspends_at_once =
       standing.on(before, today).may_shop() and not standing.on(having(canceled), today).may_shop()
 
-    risk = Stakes(db, "ann", today).held("0").risk
+    risk = Stakes(db, "ann", today).on("0").risk
     expect (risk is :suspension) == suspends_at_once
     if standing.on(having(canceled), today) is :good(_) | :owes(_) { expect risk is :safe }
     if risk is not :safe { continue }

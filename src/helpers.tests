@@ -14,7 +14,7 @@ import ./shifts { Details, When }
 import ./state { Mark, Place, Slot }
 import ./roster
 import ./attendance { Line }
-import ./bookings { Held }
+import ./bookings { Stake }
 import ./schedule
 import ./regular_dates { RegularShift }
 import ./regulars { Habit }
@@ -127,13 +127,13 @@ fn Member.upcoming_on(self, shift_id: Str) -> Upcoming {
 }
 
 // Their booking as it's shown now, for a cancellation that's sent later or by someone else.
-pub fn Member.seen_on(self, shift_id: Str) -> Seen<Held> { Seen.of(@upcoming_on(shift_id).held) }
+pub fn Member.seen_on(self, shift_id: Str) -> Seen<Stake> { Seen.of(@upcoming_on(shift_id).stake) }
 
 pub fn Member.cancel(self, shift_id: Str) {
   @client.send(Server.bookings.cancel(@seen_on(shift_id)))
 }
 
-pub fn Member.booking_on(self, shift_id: Str) -> Text { @upcoming_on(shift_id).held.booking_id }
+pub fn Member.booking_on(self, shift_id: Str) -> Text { @upcoming_on(shift_id).stake.booking_id }
 
 pub fn Member.switch(self, from_shift_id: Str, to_shift_id: Str) -> Place {
   @client.send(Server.switches.switch(@booking_on(from_shift_id), to_shift_id))

@@ -17,7 +17,7 @@ import ./attendance
 
 with scenarios
 
-test "someone who has left can't shop, holds no place, and has none saved for them" with test_tabs {
+test "someone who has left can't shop, keeps no place, and has none saved for them" with test_tabs {
   play(() => {
     cora = signed_in("admin")
     (ann, bo) = (enrolled("ann", days_ago: 40), enrolled("bo", days_ago: 30))

@@ -13,16 +13,16 @@ pub type Need =
   | not_behind
   | all_booked
   | urgent(deadline: Day)  // Booking a makeup would keep them from being suspended.
-  | not_urgent             // Their deadline has passed, or they already have a shift to come.
+  | not_urgent             // Their deadline has passed, or they're already expected on a shift.
 
 // A past shift that's waiting for its mark doesn't count, since it may have been missed.
-spec fn shifts_to_come(history: History, today: Day) -> Int {
+spec fn shifts_expected(history: History, today: Day) -> Int {
   history.visits.count(visit => visit.outcome == :pending and today <= visit.day)
 }
 
-// The deadline of a member who is behind, has no shift to come, and still has time to book one.
+// The deadline of a member who is behind, isn't expected on any shift, and still has time to book.
 spec fn open_deadline(history: History, today: Day) -> Day? {
-  has_none = shifts_to_come(history, today) == 0
+  has_none = shifts_expected(history, today) == 0
   match standing.on(history, today) {
     :owes(day) | :makeup_booked(day) if has_none and today <= day => some(day)
     else => none
@@ -33,10 +33,10 @@ pub fn need_of(history: History, today: Day) -> Need {
   spec owed = history.shifts_owed(today)
 
   // Nobody is turned away with too few shifts to catch up, and nobody with enough takes a place.
-  claim (result is :not_behind | :all_booked) == (owed <= shifts_to_come(history, today))
+  claim (result is :not_behind | :all_booked) == (owed <= shifts_expected(history, today))
   claim (result is :not_behind) == (owed == 0)
 
-  // A place is saved for anyone who has no shift to come, for as long as booking one would help.
+  // A place is saved for anyone who isn't expected on any shift, for as long as booking would help.
   claim match open_deadline(history, today) {
     some(deadline) => result == :urgent(deadline)
     none => result is not :urgent(_)
@@ -47,18 +47,21 @@ pub fn need_of(history: History, today: Day) -> Need {
     :owes(day) | :makeup_booked(day) | :suspended(day) => day
   }
 
-  booked = history.visits.count(visit => is_to_come(visit, today))
+  booked = history.visits.count(visit => is_expected(visit, today))
   if booked == 0 and today <= deadline { return :urgent(deadline) }
   if booked < history.shifts_owed(today) { :not_urgent } else { :all_booked }
 }
 
-fn is_to_come(visit: Visit, today: Day) -> Bool { visit.outcome is :pending and visit.day >= today }
+// A member is expected on a shift until it's marked or its day is over, even once it has started.
+fn is_expected(visit: Visit, today: Day) -> Bool {
+  visit.outcome is :pending and visit.day >= today
+}
 
 // Whether someone may have a kept place.
 pub type Turn =
   | not_behind
   | all_booked
-  | holds_one  // They're suspended, and already have a kept place to come.
+  | has_one  // They're suspended, and are already expected in a kept place.
   | after(others: Int)
   | today_only(others: Int)  // The later places are all being saved for those others.
   | now
@@ -107,9 +110,9 @@ spec fn goes_by(turn: Turn, ahead: Int, free: Int, later: Int) -> Bool {
 pub fn turn(db: State, member_id: Str, now: WallTime) -> Turn {
   spec history = replay.history_of(db, member_id)
   spec owed = history.shifts_owed(now.day)
-  spec booked = shifts_to_come(history, now.day)
+  spec booked = shifts_expected(history, now.day)
   spec is_at_limit =
-    standing.on(history, now.day) is :suspended(_) and has_kept_place(db, member_id, now.day)
+    standing.on(history, now.day) is :suspended(_) and has_kept_place_spec(db, member_id, now.day)
 
   // Everyone who can still avoid suspension by booking is ahead of a member who can't.
   spec own = open_deadline(history, now.day)
@@ -118,7 +121,7 @@ pub fn turn(db: State, member_id: Str, now: WallTime) -> Turn {
   claim match result {
     :not_behind => owed == 0
     :all_booked => 0 < owed <= booked
-    :holds_one => owed > booked and is_at_limit
+    :has_one => owed > booked and is_at_limit
     else => owed > booked
       and not is_at_limit
       and goes_by(result, ahead, kept_places_left(db, now), kept_places_after_today(db, now))
@@ -135,15 +138,15 @@ pub fn turn(db: State, member_id: Str, now: WallTime) -> Turn {
 
   // This spares most members the replay of everyone else's history.
   if need is :not_behind | :all_booked { return turn_for(need, [], 0, 0) }
-  if not standing.on(replayed, now.day).may_shop() and holds_kept_place(db, member_id, now.day) {
-    return :holds_one
+  if not standing.on(replayed, now.day).may_shop() and has_kept_place(db, member_id, now.day) {
+    return :has_one
   }
 
   turn_for(need, urgent_deadlines(db, now.day), free_places(db, now), free_after_today(db, now))
 }
 
-fn holds_kept_place(db: State, member_id: Str, today: Day) -> Bool {
-  claim result == has_kept_place(db, member_id, today)
+fn has_kept_place(db: State, member_id: Str, today: Day) -> Bool {
+  claim result == has_kept_place_spec(db, member_id, today)
 
   replay.bookings_of(db, member_id).any(((_, booking)) => {
     shift = db.shift_of(booking)
@@ -153,8 +156,8 @@ fn holds_kept_place(db: State, member_id: Str, today: Day) -> Bool {
   })
 }
 
-// Whether any of the member's shifts to come is in a kept place.
-spec fn has_kept_place(db: State, member_id: Str, today: Day) -> Bool {
+// Whether the member is expected on any shift in a kept place.
+spec fn has_kept_place_spec(db: State, member_id: Str, today: Day) -> Bool {
   any (_, booking) in replay.rows_of(db, member_id) {
     booking.place == :kept
       and booking.marks.is_empty()

@@ -138,7 +138,7 @@ test "a member gets one kept place for each shift that they owe, and no more" {
 
 const one_at_a_time = "A suspended member may hold only one kept place at a time."
 
-test "a suspended member holds one kept place at a time, and may still take open ones"
+test "a suspended member has one kept place at a time, and may still take open ones"
     with test_tabs {
   play(() => {
     (cora, dee, ann) =

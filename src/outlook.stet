@@ -4,7 +4,7 @@ import ./history { History, Visit }
 import ./standing
 
 // The history that they'd have by working each booking on its day, and booking nothing more. One
-// that has gone two weeks without a mark is no longer held, so it isn't relied on.
+// that has gone two weeks without a mark is no longer live, so it isn't relied on.
 fn as_planned(history: History, today: Day) -> History {
   claim (result.started, result.excused) == (history.started, history.excused)
   claim result.visits.size == history.visits.size
@@ -14,7 +14,7 @@ fn as_planned(history: History, today: Day) -> History {
   }
 
   visits = history.visits.map(visit => {
-    is_booked = visit.outcome is :pending and standing.is_held(visit, today)
+    is_booked = visit.outcome is :pending and standing.is_live(visit, today)
     if is_booked { Visit { ..visit, outcome: :worked } } else { visit }
   })
 

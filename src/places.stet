@@ -134,7 +134,7 @@ fn choose(places: Places, turn: Turn, is_today: Bool) -> Offer {
   :refused(match turn {
     :after(others) | :today_only(others) => :saved_for(others)
     :all_booked => :makeups_booked
-    :holds_one => :one_at_a_time
+    :has_one => :one_at_a_time
     else => :only_kept
   })
 }

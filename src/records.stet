@@ -4,7 +4,7 @@ import ../share/days { Day }
 import ./access { Caller }
 import ./account
 import ./attendance { SignedMark }
-import ./bookings { Held, Stakes }
+import ./bookings { Stake, Stakes }
 import ./clock { WallTime }
 import ./history { History }
 import ./outlook
@@ -19,11 +19,11 @@ pub data Booked {
   shift: Heading,
   place: Place,
   marks: List<SignedMark>,
-  is_own_call_off: Bool,  // The member held it until they called the shift off themselves.
+  is_own_call_off: Bool,  // The member was on it until they called the shift off themselves.
 }
 
 // A booking whose shift hasn't started, though it may have been called off.
-pub data Upcoming { held: Held, shift: Heading, is_kept: Bool }
+pub data Upcoming { stake: Stake, shift: Heading, is_kept: Bool }
 
 pub data Excused { cycle: Int, reason: Text, by: Text, on: Day }
 
@@ -75,7 +75,7 @@ fn record(db: State, caller: Caller, id: Str, now: WallTime) -> Record {
     today: now.day,
     standing: standing.on(history, now.day),
     shifts_owed: history.shifts_owed(now.day),
-    shifts_booked: history.visits.count(visit => standing.is_held(visit, now.day)),
+    shifts_booked: history.visits.count(visit => standing.is_live(visit, now.day)),
     shifts_unmarked: rows.count(((_, booking)) => awaits_mark(db, booking, now)),
     rests_on_a_mark: rests_on_a_mark(db, rows, history, now),
     unmet_deadline: outlook.unmet_deadline(history, now.day),
@@ -139,7 +139,7 @@ fn upcoming(db: State, rows: [(Text, Booking)], stakes: Stakes, now: WallTime) -
   for (id, booking) in rows {
     shift = heading_of(db, booking)
     if booking.canceled_on is not none or shift.slot.has_started(now) { continue }
-    found.push(Upcoming { held: stakes.held(id), shift, is_kept: booking.place is :kept })
+    found.push(Upcoming { stake: stakes.on(id), shift, is_kept: booking.place is :kept })
   }
 
   found.sorted_by(it => (it.shift.slot.day, it.shift.slot.starts))

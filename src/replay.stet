@@ -47,7 +47,7 @@ pub proof fn corrections_leave_no_trace(corrected: Booking, always_right: Bookin
   }
 }
 
-// Nobody who signed up is held to have missed a shift that was called off.
+// Nobody who signed up counts as having missed a shift that was called off.
 pub proof fn call_offs_set_marks_aside(booking: Booking, shift: Shift) {
   claim if shift.called_off_on is not none
       and booking.place is not :walk_in

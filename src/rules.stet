@@ -238,17 +238,17 @@ fn keeps_rights(
   }
 
   prove every visit in first.visits {
-    if is_a_switch and standing.is_held(visit, today) {
+    if is_a_switch and standing.is_live(visit, today) {
       any other in second.visits {
-        other.booked_on == visit.booked_on and standing.is_held(other, today)
+        other.booked_on == visit.booked_on and standing.is_live(other, today)
       }
     }
   }
 
   prove every visit in second.visits {
-    if is_a_switch and standing.is_held(visit, today) {
+    if is_a_switch and standing.is_live(visit, today) {
       any other in first.visits {
-        other.booked_on == visit.booked_on and standing.is_held(other, today)
+        other.booked_on == visit.booked_on and standing.is_live(other, today)
       }
     }
   }
@@ -332,6 +332,7 @@ pub fn cancellations_are_in_time(before: State, after: State, tx: Tx) -> Bool {
   )
 }
 
+// A shift is to come until it starts or is called off.
 fn is_to_come(shift: Shift, now: WallTime) -> Bool {
   shift.called_off_on is none and not shift.slot.has_started(now)
 }

@@ -348,10 +348,10 @@ test "it isn't the turn of a suspended member who already has a kept place" {
   var db = sample_state()
   db.memberships.put("di", Membership { number: 101, started: 0 })
   for day in 105..110 { db.shifts.put("day-{day}", shift_on(day)) }
-  held = each(Place.open, Place.kept)
-  db.bookings.put("1", booking("di", "next", held))
+  place = each(Place.open, Place.kept)
+  db.bookings.put("1", booking("di", "next", place))
   expect broken_from(db, "cora", it => it.bookings.put("2", booking("di", "day-105", :kept)))
-    == if held is :open { none } else { "a kept place only goes to a member whose turn it is" }
+    == if place is :open { none } else { "a kept place only goes to a member whose turn it is" }
 }
 
 // It's Near's turn for either place, but they only owe one shift.

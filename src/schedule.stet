@@ -6,7 +6,7 @@ import server/backend { Now, User }
 import ../share/days { Day }
 import ./access { Caller }
 import ./account
-import ./bookings { Held, Stakes }
+import ./bookings { Stake, Stakes }
 import ./clock { WallTime }
 import ./places { Places, Seeker }
 import ./replay
@@ -27,7 +27,7 @@ pub fn heading(db: State, id: Str, shift: Shift) -> Heading {
 // What the reader can do about a shift.
 pub type Choice =
   | sign_up(member_id: Text, place: Place)
-  | signed_up(Held)
+  | signed_up(Stake)
   | refused(why: Text)
   | nothing
 
@@ -94,7 +94,7 @@ fn listed(db: State, reader: Reader?, id: Str, shift: Shift, now: WallTime) -> L
 fn choice(db: State, reader: Reader, id: Str, shift: Shift) -> Choice {
   if shift.called_off_on is not none { return :nothing }
   if db.seat(id, reader.seeker.id) is some((booking_id, _)) {
-    return :signed_up(reader.stakes.held(booking_id))
+    return :signed_up(reader.stakes.on(booking_id))
   }
 
   match places.offer(db, reader.seeker, id, shift) {

@@ -15,9 +15,9 @@ pub fn Standing.may_shop(self) -> Bool {
   self is not :suspended(_)
 }
 
-// Whether a booking is held at the end of `day`, as NOTES.md has it. The claims use this and the
-// code doesn't, so that one slip can't change both.
-spec fn holds(visit: Visit, day: Int) -> Bool {
+// What `is_live` has to say, by NOTES.md. The claims use this and the code doesn't, so that one
+// slip can't change both.
+spec fn is_live_spec(visit: Visit, day: Int) -> Bool {
   last_day = match visit.outcome {
     :pending => visit.day + 14
     :worked | :missed => visit.day - 1
@@ -31,7 +31,8 @@ spec fn holds(visit: Visit, day: Int) -> Bool {
 pub fn on(history: History, day: Day) -> Standing {
   spec worked = history.shifts_worked(day)
   spec last_day = deadline(history, day)
-  spec has_makeup = history.visits.any(visit => visit.booked_on <= last_day and holds(visit, day))
+  spec has_makeup =
+    history.visits.any(visit => visit.booked_on <= last_day and is_live_spec(visit, day))
 
   claim (result is :good(_)) == (worked >= history.shifts_due(history.cycles_ended(day)))
   claim match result {
@@ -41,7 +42,7 @@ pub fn on(history: History, day: Day) -> Standing {
     :suspended(shown) => shown == last_day and not has_makeup and day > last_day
   }
 
-  // Nobody is suspended while holding an upcoming makeup that they booked by their deadline.
+  // Nobody is suspended while they have an upcoming makeup that they booked by their deadline.
   claim every visit in history.visits {
     if visit.outcome is :pending and visit.booked_on <= min(day, last_day) and day <= visit.day {
       result.may_shop()
@@ -53,7 +54,7 @@ pub fn on(history: History, day: Day) -> Standing {
 
   // Nobody who hasn't goes on shopping, once all their bookings are over two weeks behind them.
   claim if worked < history.shifts_due(history.cycles_ended(day - 14))
-      and history.visits.all(visit => visit.day + 14 < day and not holds(visit, day)) {
+      and history.visits.all(visit => visit.day + 14 < day and not is_live_spec(visit, day)) {
     not result.may_shop()
   }
 
@@ -159,8 +160,9 @@ pub fn have_same_rights(a: History, b: History, day: Day) -> Bool {
   spec has_same_work = a.shifts_worked(day) == b.shifts_worked(day)
   spec has_same_call_offs = has_call_offs_of(a, b) and has_call_offs_of(b, a)
   spec limit = deadline(a, day)
-  spec has_same_makeups = a.visits.any(visit => visit.booked_on <= limit and holds(visit, day))
-    == b.visits.any(visit => visit.booked_on <= limit and holds(visit, day))
+  spec has_same_makeups = a.visits.any(
+    visit => visit.booked_on <= limit and is_live_spec(visit, day)
+  ) == b.visits.any(visit => visit.booked_on <= limit and is_live_spec(visit, day))
 
   claim if result {
     limit == deadline(b, day) and on(a, day).may_shop() == on(b, day).may_shop()
@@ -200,13 +202,14 @@ fn puts_off(visit: Visit, limit: Day, day: Day) -> Bool {
 }
 
 pub fn protects(visit: Visit, limit: Day, day: Day) -> Bool {
-  visit.booked_on <= limit and is_held(visit, day)
+  visit.booked_on <= limit and is_live(visit, day)
 }
 
-// Whether the member had this booking at the end of `day`. One that nobody has marked lasts a while
-// after its shift, since they may well have worked it.
-pub fn is_held(visit: Visit, day: Day) -> Bool {
-  claim result == holds(visit, day)
+// A booking is live from when it's made until it's marked, canceled or called off. One that nobody
+// has marked lasts a while after its shift, since they may well have worked it. This is at the end
+// of `day`.
+pub fn is_live(visit: Visit, day: Day) -> Bool {
+  claim result == is_live_spec(visit, day)
 
   is_over = match visit.outcome {
     :pending => day > visit.day + grace_days

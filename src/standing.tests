@@ -64,11 +64,11 @@ fn clerk(visits: [Visit], excused: [Int], last_day: Day) -> List<Standing> {
     if not excused.has(cycle) { dues.push_back(cycle * 28 + 27) }
   }
 
-  var due = dues.pop_front() else panic("there are enough"), held = Set<Int>()
+  var due = dues.pop_front() else panic("there are enough"), live_ones = Set<Int>()
   var lost = List<Visit>()
   for day in 0..=last_day {
     for i, booking in visits {
-      if booking.booked_on == day { held.add(i) }
+      if booking.booked_on == day { live_ones.add(i) }
       ends_on = match booking.outcome {
         :pending => booking.day + 15
         :worked | :missed => booking.day
@@ -76,7 +76,7 @@ fn clerk(visits: [Visit], excused: [Int], last_day: Day) -> List<Standing> {
       }
 
       if ends_on != day { continue }
-      _ = held.swap_remove(i)
+      _ = live_ones.swap_remove(i)
       if booking.outcome is :worked { due = dues.pop_front() else panic("there are enough") }
       if booking.outcome is :called_off(_) { lost.push(booking) }
     }
@@ -87,7 +87,7 @@ fn clerk(visits: [Visit], excused: [Int], last_day: Day) -> List<Standing> {
     }
 
     var standing: Standing = if day <= limit { :owes(limit) } else { :suspended(limit) }
-    for i in held {
+    for i in live_ones {
       if visits[i].booked_on <= limit { standing = :makeup_booked(limit) }
     }
 

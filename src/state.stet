@@ -1,4 +1,4 @@
-// What the server saves. Rows are held in memory, and each change is synced to a log on disk before
+// What the server saves. Rows stay in memory, and each change is synced to a log on disk before
 // the reply is sent. The rules that every change has to follow are at the end.
 import time
 import unicode
@@ -253,7 +253,8 @@ pub fn State.without(self, booking_id: Str, today: Day) -> State {
   rest
 }
 
-// Whether a place on this shift is held for the member.
+// Whether a place on this shift is held for the member, who is a regular. That isn't a booking, and
+// protects nobody from suspension.
 pub fn State.holds(self, shift_id: Str, member_id: Str) -> Bool {
   @regular_dates.get((member_id, shift_id))?.fate == :held
 }

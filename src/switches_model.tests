@@ -5,7 +5,7 @@ import error
 import server/backend { Tx }
 import server/private_rows { Private }
 import server/saved_state
-import ./bookings { Held }
+import ./bookings { Stake }
 import ./replay
 import ./roles { Role }
 import ./samples { produce_on }
@@ -80,7 +80,7 @@ fn Book.sign_up(edit self, who: Who, wait: Int) -> Place? {
 }
 
 fn Book.cancel(edit self, who: Who, booking_id: Str) -> Bool {
-  seen = Seen.of(Held { booking_id, risk: :suspension })
+  seen = Seen.of(Stake { booking_id, risk: :suspension })
   @change(who, (db, tx) => {
     bookings.cancel(edit db, edit tx, seen)
     :open
@@ -97,13 +97,13 @@ fn Book.standing(self, who: Who, day: Int) -> Standing {
 }
 
 fn Book.pick(self, who: Who, pick: Int) -> Text? {
-  held = replay.bookings_of(@db, who.name).filter(row => row.1.canceled_on is none)
-  held.get(pick % max(held.size, 1))?.0
+  booked = replay.bookings_of(@db, who.name).filter(row => row.1.canceled_on is none)
+  booked.get(pick % max(booked.size, 1))?.0
 }
 
 fn Book.shift_ids(self, who: Who) -> List<Text> {
-  held = replay.bookings_of(@db, who.name).filter(row => row.1.canceled_on is none)
-  held.map(row => row.1.shift_id).sorted()
+  booked = replay.bookings_of(@db, who.name).filter(row => row.1.canceled_on is none)
+  booked.map(row => row.1.shift_id).sorted()
 }
 
 // The day that this booking was made, or else the first of those that it was switched from.

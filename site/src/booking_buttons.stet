@@ -3,7 +3,7 @@ import calls
 import icons { Icon }
 import widgets/dialog
 import widgets/toasts
-import ../../src/bookings { Held, Risk }
+import ../../src/bookings { Stake, Risk }
 import ../../src/schedule { Heading, Listed }
 import ./shift_parts { full_name }
 import ./switch_button { SwitchButton }
@@ -35,9 +35,9 @@ pub view Choices(listed: Listed) {
           "Sign up"
         }
       </button>
-      :signed_up(held) => {
+      :signed_up(stake) => {
         <b class="success"><Icon name={icons.check}/>"You're on this shift"</b>
-        if not listed.has_started { <ChangeButtons shift={@shift} held={held}/> }
+        if not listed.has_started { <ChangeButtons shift={@shift} stake={stake}/> }
       }
       :refused(why) => <small class="muted">{why}</small>
       :nothing => {}
@@ -51,20 +51,20 @@ pub table consequence(risk: Risk) -> Str {
   :safe          => "The place goes back on the schedule."
 }
 
-pub view ChangeButtons(shift: Heading, held: Held) {
+pub view ChangeButtons(shift: Heading, stake: Stake) {
   <span class="changes">
-    <SwitchButton shift={shift} booking_id={held.booking_id}/>
-    <CancelButton shift={shift} held={held}/>
+    <SwitchButton shift={shift} booking_id={stake.booking_id}/>
+    <CancelButton shift={shift} stake={stake}/>
   </span>
 }
 
-view CancelButton(shift: Heading, held: Held) {
-  live decision = calls.deciding_on(held)
+view CancelButton(shift: Heading, stake: Stake) {
+  live decision = calls.deciding_on(stake)
 
   fn cancel() {
     is_sure = await dialog.confirm(
       "Cancel {full_name(shift)}?",
-      detail: consequence(held.risk),
+      detail: consequence(stake.risk),
       accept: "Give up the place",
       decline: "Keep it",
       is_destructive: true,

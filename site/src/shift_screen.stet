@@ -52,8 +52,8 @@ view ShiftScreen(id: Text) at "/shifts/{id}" in Shell {
 // `choice` says whether the reader is on the shift.
 fn call_off_warning(choice: Choice) -> Text {
   rest = "who booked it as a makeup in time gets until two weeks after its date. Nobody is emailed, so tell the crew."
-  :signed_up(held) = choice else return "This can't be undone. Anyone {rest}"
-  risk = if held.risk is :safe { "" } else { " {consequence(held.risk)}" }
+  :signed_up(stake) = choice else return "This can't be undone. Anyone {rest}"
+  risk = if stake.risk is :safe { "" } else { " {consequence(stake.risk)}" }
   "This can't be undone. You're on this shift, so for you it counts as your own cancellation, with no extra time.{risk} Anyone else {rest}"
 }
 

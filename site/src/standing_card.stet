@@ -69,9 +69,9 @@ fn protection(record: Record, deadline: Day) -> Text {
     return "{waiting} In that case, booking another isn't enough. It has to be worked."
   }
 
-  held = "A makeup was booked in time, so there's no suspension while it's held."
-  if record.shifts_booked >= record.shifts_owed { return held }
-  "{held} {overdue(record)}, so another is needed."
+  in_time = "A makeup was booked in time, so there's no suspension while it's held."
+  if record.shifts_booked >= record.shifts_owed { return in_time }
+  "{in_time} {overdue(record)}, so another is needed."
 }
 
 fn warning(deadline: Day, today: Day) -> Text {

@@ -9,7 +9,7 @@ pub view UpcomingShifts(record: Record) {
     <h2>"Coming up"</h2>
     if record.upcoming.is_empty() { <p class="empty">"No shifts are booked."</p> }
     <ul class="list">
-      for upcoming in record.upcoming key upcoming.held.booking_id {
+      for upcoming in record.upcoming key upcoming.stake.booking_id {
         <UpcomingRow record={record} upcoming={upcoming}/>
       }
     </ul>
@@ -36,7 +36,7 @@ view UpcomingRow(record: Record, upcoming: Upcoming) {
       }
     </div>
     if not @shift.is_called_off {
-      <ChangeButtons shift={@shift} held={upcoming.held}/>
+      <ChangeButtons shift={@shift} stake={upcoming.stake}/>
     }
   </li>
 }
