@@ -81,7 +81,7 @@ export mutation mark(edit db: State, edit tx: Tx, seen: Seen<Tick>, mark: Mark) 
   if booking.mark() == mark { return }
 
   seen.check_unchanged(tick_of(id, booking), "Someone else has just marked them. Look again.")
-  if booking.mark() == :missed and places.clash(db, booking.member_id, shift.slot) is some(title) {
+  if booking.mark() == :missed and places.clash(db, booking.member_id, shift.span) is some(title) {
     other = caller.name_for_clash(title)
     fail calls.invalid("They're down for {other} at the same time. That has to be corrected first.")
   }
@@ -99,7 +99,7 @@ export mutation add_walk_in(edit db: State, edit tx: Tx, shift_id: Text, member_
     fail calls.invalid("They aren't a member of the co-op.")
   }
 
-  match places.conflict(db, member_id, shift_id, shift.slot) {
+  match places.conflict(db, member_id, shift_id, shift.span) {
     some(:clash(title)) => fail calls.invalid(Refusal.clash(caller.name_for_clash(title)).message())
     some(refusal) => fail calls.invalid(refusal.message())
     none => {}
@@ -113,7 +113,7 @@ export mutation add_walk_in(edit db: State, edit tx: Tx, shift_id: Text, member_
 
 fn check_took_place(db: State, tx: Tx, shift: Shift) {
   if shift.called_off_on is not none { fail calls.invalid("This shift was called off.") }
-  if not shift.slot.has_started(db.wall_time(tx.now)) {
+  if not shift.span.has_started(db.wall_time(tx.now)) {
     fail calls.invalid("A shift can't be marked until it has started.")
   }
 }

@@ -19,7 +19,7 @@ fn book(edit db: State, edit tx: Tx, key: (Text, Text)) {
   if not db.holds(shift_id, member_id) { panic("only a held date falls due") }
 
   // The zone's own rules may have changed since the time was worked out.
-  if shift.slot.day > now.day + notice_days { return holds.set_due(edit db, member_id, shift_id) }
+  if shift.span.day > now.day + notice_days { return holds.set_due(edit db, member_id, shift_id) }
 
   fate = fate_when_due(db, member_id, shift_id, shift, now)
   if fate is :booked {
@@ -39,9 +39,9 @@ fn book(edit db: State, edit tx: Tx, key: (Text, Text)) {
 
 fn fate_when_due(db: State, member_id: Str, shift_id: Str, shift: Shift, now: WallTime) -> Fate {
   if shift.called_off_on is not none { return :called_off }
-  if shift.slot.has_started(now) { return :too_late }
-  if db.is_excused(member_id, shift.slot.day) { return :excused }
+  if shift.span.has_started(now) { return :too_late }
+  if db.is_excused(member_id, shift.span.day) { return :excused }
 
   // They can't have signed up for another shift at that time, but may be a walk-in on one.
-  if places.conflict(db, member_id, shift_id, shift.slot) is not none { :busy } else { :booked }
+  if places.conflict(db, member_id, shift_id, shift.span) is not none { :busy } else { :booked }
 }

@@ -70,7 +70,7 @@ export mutation cancel(edit db: State, edit tx: Tx, seen: Seen<Stake>) {
   if shift.called_off_on is not none { fail calls.invalid("This shift has been called off.") }
 
   // A marked shift has started, even if the co-op's clock has gone back since.
-  if shift.slot.has_started(now) or not booking.marks.is_empty() {
+  if shift.span.has_started(now) or not booking.marks.is_empty() {
     fail calls.invalid("This shift has already started, so it's too late to cancel.")
   }
 

@@ -15,15 +15,15 @@ pub data Duties { to_mark: List<Duty> = [], upcoming: List<Duty> = [], marked: L
 export query list(user: User, db: State, now: Now) -> Duties {
   wall = db.wall_time(now)
   var run = access.shifts_run(db, access.asking(user), wall.day + 14), duties = Duties {}
-  run.sort_by(((_, shift)) => (shift.slot.day, shift.slot.starts))
+  run.sort_by(((_, shift)) => (shift.span.day, shift.span.starts))
   for (id, shift) in run {
     unmarked = db.bookings.count_by(it => it.unmarked, id)
-    if unmarked == 0 and shift.slot.day < wall.day - 14 { continue }
+    if unmarked == 0 and shift.span.day < wall.day - 14 { continue }
 
     signed_up = db.bookings.count_by(it => it.crew, id)
-    is_due = unmarked > 0 and shift.slot.has_started(wall)
+    is_due = unmarked > 0 and shift.span.has_started(wall)
     duty = Duty { shift: schedule.heading(db, id, shift), signed_up, unmarked, is_due }
-    if not shift.slot.has_started(wall) {
+    if not shift.span.has_started(wall) {
       duties.upcoming.push(duty)
     } else if is_due {
       duties.to_mark.push(duty)

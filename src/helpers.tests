@@ -11,7 +11,7 @@ import ./reset
 import ./records { Record, Upcoming }
 import ./roles { Role }
 import ./shifts { Details, When }
-import ./state { Mark, Place, Slot }
+import ./state { Mark, Place, Span }
 import ./roster
 import ./attendance { Line }
 import ./bookings { Stake }
@@ -165,7 +165,7 @@ pub fn Member.regular(self) -> RegularShift {
 
 // Their regular shift's coming dates, as in "Mar 31 held".
 pub fn Member.dates(self) -> List<Text> {
-  @regular().dates.map(it => "{days.brief(it.shift.slot.day)} {it.fate.name}")
+  @regular().dates.map(it => "{days.brief(it.shift.span.day)} {it.fate.name}")
 }
 
 pub fn Member.skip(self, shift_id: Str) { @client.send(Server.regulars.skip(shift_id, @id)) }
@@ -201,7 +201,7 @@ pub fn goes_through(call: fn() fails calls.CallError) -> Bool {
 pub fn try_the_office(outsider: TestClient, member_id: Str, days_ago: Int = 0) {
   _ = outsider.post_call(Server.shifts.post(Details { title: "Produce" }, at(1)))
   _ = outsider.post_call(Server.roster.move_start(member_id, Edit.of(date(-days_ago), date(1))))
-  first = Slot { day: day(2), starts: at(2).starts, ends: at(2).ends }
+  first = Span { day: day(2), starts: at(2).starts, ends: at(2).ends }
   _ = outsider.post_call(Server.regulars.end(Seen.of(Habit { member_id, title: "Produce", first })))
   _ = outsider.post_call(Server.regulars.skip("no-such-shift", member_id))
 }

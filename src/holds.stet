@@ -24,7 +24,7 @@ pub fn hold_on_shifts(edit db: State, shift_ids: [Text], now: WallTime) {
 // The regulars of the slot that this shift is in, and their ids. The longest regular is first.
 pub fn regulars_of(db: State, shift_id: Str) -> List<(Text, Regular)> {
   shift = db.shifts.get(shift_id) else panic("a shift is never erased")
-  regulars = db.regulars.all_with_key(it => it.series, shift.series()).to_list()
+  regulars = db.regulars.all_with_key(it => it.slot, shift.slot()).to_list()
   regulars.sorted_by(row => row.1.seniority)
 }
 
@@ -44,7 +44,7 @@ fn decide(edit db: State, keys: [(Text, Text)], now: WallTime) {
     (member_id, shift_id) = key
     regular = db.regulars.get(member_id) else panic("only a regular has dates")
     shift = db.shifts.get(shift_id) else panic("a shift is never erased")
-    if not regular.matches(shift) or shift.slot.has_started(now) { continue }
+    if not regular.matches(shift) or shift.span.has_started(now) { continue }
 
     add_date(edit db, key, regular.job(), fate_of(db, member_id, regular, shift_id, shift))
   }
@@ -62,7 +62,7 @@ spec fn same_or_decided(before: State, after: State, key: (Text, Text), now: Wal
     after.regulars.has(key.0)
       and after.shifts.row(key.1) is some(shift)
       and shift.called_off_on is none
-      and not shift.slot.has_started(now)
+      and not shift.span.has_started(now)
       and places.taken(before, key.1, :open) + places.held(after, key.1)
         <= shift.plan.places - shift.plan.kept
   }
@@ -89,7 +89,7 @@ fn add_date(edit db: State, key: (Text, Text), job: Str, fate: Fate) {
 
 fn due_time(db: State, shift_id: Str) -> Moment {
   shift = db.shifts.get(shift_id) else panic("a shift is never erased")
-  clock.start_of_day(db.coop.zone, shift.slot.day - notice_days)
+  clock.start_of_day(db.coop.zone, shift.span.day - notice_days)
 }
 
 pub fn set_due(edit db: State, member_id: Str, shift_id: Str) {
@@ -120,14 +120,14 @@ fn fate_of(db: State, member_id: Str, regular: Regular, shift_id: Str, shift: Sh
   if db.seat(shift_id, member_id) is not none { return :booked }
 
   // Someone who gave up this date isn't put back on it by a second shift in the same slot.
-  for id in shifts_on(db, member_id, regular, shift.slot.day) {
+  for id in shifts_on(db, member_id, regular, shift.span.day) {
     if db.seat(id, member_id) is not none { continue }
     if db.regular_dates.get((member_id, id))?.fate == :skipped { return :skipped }
     if replay.bookings_of(db, member_id).any(row => row.1.shift_id == id) { return :canceled }
   }
 
-  if places.clash(db, member_id, shift.slot) is not none
-      or places.held_clash(db, member_id, shift_id, shift.slot) is not none {
+  if places.clash(db, member_id, shift.span) is not none
+      or places.held_clash(db, member_id, shift_id, shift.span) is not none {
     return :busy
   }
 
@@ -142,8 +142,8 @@ pub fn shifts_on(db: State, member_id: Str, regular: Regular, day: Int) -> List<
 
 // A shift stays one of a regular's dates if it's renamed.
 pub fn is_theirs(db: State, member_id: Str, regular: Regular, id: Str, shift: Shift) -> Bool {
-  regular.falls_on(shift.slot)
-    and (shift.series() == regular.series()
+  regular.falls_on(shift.span)
+    and (shift.slot() == regular.slot()
       or db.regular_dates.get((member_id, id))?.job == regular.job())
 }
 

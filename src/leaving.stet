@@ -28,7 +28,7 @@ spec fn same_or_given_up(db: State, before: Booking?, after: Booking?, now: Wall
       and was.marks.is_empty()
       and db.shifts.row(was.shift_id) is some(shift)
       and shift.called_off_on is none
-      and not shift.slot.has_started(now)
+      and not shift.span.has_started(now)
       and identical(after, some(Booking { ..was, canceled_on: now.day })))
 }
 
@@ -38,7 +38,7 @@ fn give_up(edit db: State, booking_id: Str, now: WallTime) {
   if booking.canceled_on is none
       and booking.marks.is_empty()
       and shift.called_off_on is none
-      and not shift.slot.has_started(now) {
+      and not shift.span.has_started(now) {
     booking.canceled_on = now.day
     db.bookings.put(booking_id, booking)
   }
@@ -56,7 +56,7 @@ pub fn step_down(edit db: State, id: Str, now: WallTime) {
     }
 
     var shift = db.shifts.get(shift_id) else continue
-    if shift.plan.leader_id == id and not shift.slot.has_started(now) {
+    if shift.plan.leader_id == id and not shift.span.has_started(now) {
       shift.plan.leader_id = none
       db.shifts.put(shift_id, shift)
     }

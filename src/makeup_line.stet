@@ -152,7 +152,7 @@ fn has_kept_place(db: State, member_id: Str, today: Day) -> Bool {
     shift = db.shift_of(booking)
     booking.place is :kept
       and replay.outcome_of(booking, shift) is :pending
-      and shift.slot.day >= today
+      and shift.span.day >= today
   })
 }
 
@@ -164,7 +164,7 @@ spec fn has_kept_place_spec(db: State, member_id: Str, today: Day) -> Bool {
       and booking.canceled_on is none
       and db.shifts.row(booking.shift_id) is some(shift)
       and shift.called_off_on is none
-      and today <= shift.slot.day
+      and today <= shift.span.day
   }
 }
 
@@ -217,7 +217,7 @@ pub fn free_places(db: State, now: WallTime) -> Int {
   // This goes day by day, since a proof doesn't know that a range of days has no shift twice.
   var free = 0
   for day in now.day..=now.day + booking_days {
-    invariant free == db.shifts.entries().sum(((id, shift)) => if shift.slot.day < day {
+    invariant free == db.shifts.entries().sum(((id, shift)) => if shift.span.day < day {
       kept_on_offer(db, id, shift, now)
     } else {
       0
@@ -238,12 +238,12 @@ fn free_after_today(db: State, now: WallTime) -> Int {
 fn free_on(db: State, day: Int, now: WallTime) -> Int {
   proved require day - now.day <= 56
   claim result == db.shifts.entries()
-    .sum(((id, shift)) => if shift.slot.day == day { kept_on_offer(db, id, shift, now) } else { 0 })
+    .sum(((id, shift)) => if shift.span.day == day { kept_on_offer(db, id, shift, now) } else { 0 })
 
   shifts = db.shifts.all_with_key(it => it.day, day).to_list()
   proof same_members_sorted(
     shifts,
-    db.shifts.entries().filter(row => row.1.slot.day == day),
+    db.shifts.entries().filter(row => row.1.span.day == day),
     (a, b) => a.0 < b.0,
   )
 
@@ -251,7 +251,7 @@ fn free_on(db: State, day: Int, now: WallTime) -> Int {
   for at, (id, shift) in shifts {
     invariant free == shifts[..at].sum(row => kept_on_offer(db, row.0, row.1, now))
 
-    if shift.called_off_on is none and not shift.slot.has_started(now) {
+    if shift.called_off_on is none and not shift.span.has_started(now) {
       free += places.on_shift(db, id, shift.plan).kept_left
     }
   }
@@ -265,7 +265,7 @@ spec fn kept_places_left(db: State, now: WallTime) -> Int {
 }
 
 spec fn kept_places_after_today(db: State, now: WallTime) -> Int {
-  db.shifts.entries().sum(((id, shift)) => if shift.slot.day > now.day {
+  db.shifts.entries().sum(((id, shift)) => if shift.span.day > now.day {
     kept_on_offer(db, id, shift, now)
   } else {
     0
@@ -274,7 +274,7 @@ spec fn kept_places_after_today(db: State, now: WallTime) -> Int {
 
 spec fn kept_on_offer(db: State, id: Str, shift: Shift, now: WallTime) -> Int {
   is_on_offer = shift.called_off_on is none
-    and (now.day, now.time) < (shift.slot.day, shift.slot.starts)
-    and shift.slot.day - now.day <= 56
+    and (now.day, now.time) < (shift.span.day, shift.span.starts)
+    and shift.span.day - now.day <= 56
   if is_on_offer { shift.plan.kept - places.taken(db, id, :kept) } else { 0 }
 }

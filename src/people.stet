@@ -85,7 +85,7 @@ Invitation is backend.Change {
 export query shifts_led(_: Staff, db: State, now: Now, id: Text) -> Int {
   wall = db.wall_time(now)
   db.shifts.all_by(it => it.day).from(wall.day).values().count(shift => {
-    shift.plan.leader_id == id and shift.called_off_on is none and not shift.slot.has_started(wall)
+    shift.plan.leader_id == id and shift.called_off_on is none and not shift.span.has_started(wall)
   })
 }
 

@@ -5,7 +5,7 @@ import ../share/policy { booking_days }
 import ./clock { WallTime }
 import ./lemmas { same_items }
 import ./makeup_line { Turn }
-import ./state { Place, Plan, Shift, Slot, State }
+import ./state { Place, Plan, Shift, Span, State }
 
 pub data Places { open: Int, kept: Int, open_left: Int, kept_left: Int }
 
@@ -87,17 +87,17 @@ pub fn Seeker.new(db: State, member_id: Str, now: WallTime) -> Seeker {
 
 pub fn offer(db: State, seeker: Seeker, shift_id: Str, shift: Shift) -> Offer {
   spec is_open_to_them = shift.called_off_on is none
-    and not shift.slot.has_started(seeker.now)
-    and shift.slot.day - seeker.now.day <= 56
+    and not shift.span.has_started(seeker.now)
+    and shift.span.day - seeker.now.day <= 56
     and db.seat(shift_id, seeker.id) is none
-    and every id: Text { not is_at_work(db, id, seeker.id, shift.slot) }
+    and every id: Text { not is_at_work(db, id, seeker.id, shift.span) }
     and every id: Text {
-      id == shift_id or not is_held_then(db, id, seeker.id, shift.slot)
+      id == shift_id or not is_held_then(db, id, seeker.id, shift.span)
     }
 
   spec is_held_for_them = db.regular_dates.row((seeker.id, shift_id))?.fate == :held
   spec is_their_turn =
-    seeker.turn is :now or (seeker.turn is :today_only(_) and shift.slot.day == seeker.now.day)
+    seeker.turn is :now or (seeker.turn is :today_only(_) and shift.span.day == seeker.now.day)
   spec may_have_kept =
     is_their_turn and not is_held_for_them and taken(db, shift_id, :kept) < shift.plan.kept
   spec may_have_open = is_held_for_them
@@ -112,18 +112,18 @@ pub fn offer(db: State, seeker: Seeker, shift_id: Str, shift: Shift) -> Offer {
   }
 
   if shift.called_off_on is not none { return :refused(:called_off) }
-  if shift.slot.has_started(seeker.now) { return :refused(:started) }
-  if shift.slot.day > seeker.now.day + booking_days {
-    return :refused(:too_early(shift.slot.day - booking_days))
+  if shift.span.has_started(seeker.now) { return :refused(:started) }
+  if shift.span.day > seeker.now.day + booking_days {
+    return :refused(:too_early(shift.span.day - booking_days))
   }
 
-  if conflict(db, seeker.id, shift_id, shift.slot) is some(refusal) { return :refused(refusal) }
-  if held_clash(db, seeker.id, shift_id, shift.slot) is some(title) {
+  if conflict(db, seeker.id, shift_id, shift.span) is some(refusal) { return :refused(refusal) }
+  if held_clash(db, seeker.id, shift_id, shift.span) is some(title) {
     return :refused(:held_clash(title))
   }
 
   if db.holds(shift_id, seeker.id) { return :place(:open) }
-  choose(on_shift(db, shift_id, shift.plan), seeker.turn, shift.slot.day == seeker.now.day)
+  choose(on_shift(db, shift_id, shift.plan), seeker.turn, shift.span.day == seeker.now.day)
 }
 
 // A kept place comes first, which leaves the open ones for members who can't have any other.
@@ -140,26 +140,26 @@ fn choose(places: Places, turn: Turn, is_today: Bool) -> Offer {
 }
 
 // Says if the member is on this shift, or on another at the same time.
-pub fn conflict(db: State, member_id: Str, shift_id: Str, slot: Slot) -> Refusal? {
+pub fn conflict(db: State, member_id: Str, shift_id: Str, span: Span) -> Refusal? {
   if db.seat(shift_id, member_id) is not none { return :already_on }
-  clash(db, member_id, slot).map(title => Refusal.clash(title))
+  clash(db, member_id, span).map(title => Refusal.clash(title))
 }
 
 // The title of a shift that the member is on at this time. One that they missed doesn't count,
 // since they may have been working on another.
-pub fn clash(db: State, member_id: Str, slot: Slot) -> Text? {
-  claim (result is none) == every id: Text { not is_at_work(db, id, member_id, slot) }
+pub fn clash(db: State, member_id: Str, span: Span) -> Text? {
+  claim (result is none) == every id: Text { not is_at_work(db, id, member_id, span) }
 
-  for row in db.shifts.all_with_key(it => it.day, slot.day) {
+  for row in db.shifts.all_with_key(it => it.day, span.day) {
     invariant every id: Text {
-      if is_at_work(db, id, member_id, slot) and db.bookings.row(id) is some(booking) {
+      if is_at_work(db, id, member_id, span) and db.bookings.row(id) is some(booking) {
         _rest.rows_left().has(booking.shift_id)
       }
     }
 
     other = row.value()
     (_, booking) = db.seat(row.key(), member_id) else continue
-    overlaps = other.slot.starts < slot.ends and slot.starts < other.slot.ends
+    overlaps = other.span.starts < span.ends and span.starts < other.span.ends
     if overlaps and other.called_off_on is none and booking.mark() != :missed {
       return other.plan.title
     }
@@ -169,31 +169,31 @@ pub fn clash(db: State, member_id: Str, slot: Slot) -> Text? {
 }
 
 // Whether the booking with this id has the member on a shift for some of that time.
-pub spec fn is_at_work(db: State, booking_id: Text, member_id: Str, slot: Slot) -> Bool {
+pub spec fn is_at_work(db: State, booking_id: Text, member_id: Str, span: Span) -> Bool {
   db.bookings.row(booking_id) is some(booking)
     and booking.member_id == member_id
     and booking.canceled_on is none
     and booking.marks.last()?.mark != :missed
     and db.shifts.row(booking.shift_id) is some(shift)
     and shift.called_off_on is none
-    and shift.slot.day == slot.day
-    and shift.slot.starts < slot.ends
-    and slot.starts < shift.slot.ends
+    and shift.span.day == span.day
+    and shift.span.starts < span.ends
+    and span.starts < shift.span.ends
 }
 
 // The title of another shift that has a place held for the member at this time.
-pub fn held_clash(db: State, member_id: Str, shift_id: Str, slot: Slot) -> Text? {
+pub fn held_clash(db: State, member_id: Str, shift_id: Str, span: Span) -> Text? {
   claim (result is none)
-    == every id: Text { id == shift_id or not is_held_then(db, id, member_id, slot) }
+    == every id: Text { id == shift_id or not is_held_then(db, id, member_id, span) }
 
-  for row in db.shifts.all_with_key(it => it.day, slot.day) {
+  for row in db.shifts.all_with_key(it => it.day, span.day) {
     invariant every id: Text {
-      if id != shift_id and is_held_then(db, id, member_id, slot) { _rest.rows_left().has(id) }
+      if id != shift_id and is_held_then(db, id, member_id, span) { _rest.rows_left().has(id) }
     }
 
     if row.key() == shift_id or not db.holds(row.key(), member_id) { continue }
     other = row.value()
-    overlaps = other.slot.starts < slot.ends and slot.starts < other.slot.ends
+    overlaps = other.span.starts < span.ends and span.starts < other.span.ends
     if overlaps and other.called_off_on is none { return other.plan.title }
   }
 
@@ -201,13 +201,13 @@ pub fn held_clash(db: State, member_id: Str, shift_id: Str, slot: Slot) -> Text?
 }
 
 // Whether the shift with this id has a place held for the member, for some of that time.
-spec fn is_held_then(db: State, shift_id: Text, member_id: Str, slot: Slot) -> Bool {
+spec fn is_held_then(db: State, shift_id: Text, member_id: Str, span: Span) -> Bool {
   db.regular_dates.row((member_id, shift_id))?.fate == :held
     and db.shifts.row(shift_id) is some(shift)
     and shift.called_off_on is none
-    and shift.slot.day == slot.day
-    and shift.slot.starts < slot.ends
-    and slot.starts < shift.slot.ends
+    and shift.span.day == span.day
+    and shift.span.starts < span.ends
+    and span.starts < shift.span.ends
 }
 
 // These are read by the member, or by someone who is acting for them.

@@ -106,7 +106,7 @@ fn switches_in(rows: [(Text, Booking)]) -> List<Switched> {
 
 fn awaits_mark(db: State, booking: Booking, now: WallTime) -> Bool {
   shift = db.shift_of(booking)
-  replay.outcome_of(booking, shift) is :pending and shift.slot.has_started(now)
+  replay.outcome_of(booking, shift) is :pending and shift.span.has_started(now)
 }
 
 // Whether the member is only protected by shifts that have started, and so may have been missed.
@@ -138,9 +138,9 @@ fn upcoming(db: State, rows: [(Text, Booking)], stakes: Stakes, now: WallTime) -
   var found = List<Upcoming>()
   for (id, booking) in rows {
     shift = heading_of(db, booking)
-    if booking.canceled_on is not none or shift.slot.has_started(now) { continue }
+    if booking.canceled_on is not none or shift.span.has_started(now) { continue }
     found.push(Upcoming { stake: stakes.on(id), shift, is_kept: booking.place is :kept })
   }
 
-  found.sorted_by(it => (it.shift.slot.day, it.shift.slot.starts))
+  found.sorted_by(it => (it.shift.span.day, it.shift.span.starts))
 }

@@ -17,17 +17,17 @@ pub fn of_member(db: State, member_id: Str, now: WallTime) -> RegularShift? {
   var dates = List<ComingDate>()
   for ((_, shift_id), date) in db.regular_dates.all().under(member_id).to_list() {
     shift = db.shifts.get(shift_id) else panic("a shift is never erased")
-    if shift.slot.has_started(now) { continue }
+    if shift.span.has_started(now) { continue }
     if not holds.is_theirs(db, member_id, regular, shift_id, shift) { continue }
 
     fate = present_fate(db, member_id, shift_id, shift, date.fate)
-    can_book = fate is :held and shift.slot.day <= now.day + booking_days
+    can_book = fate is :held and shift.span.day <= now.day + booking_days
     dates.push(ComingDate { shift: schedule.heading(db, shift_id, shift), fate, can_book })
   }
 
   RegularShift {
     habit: regulars.habit_of(member_id, regular),
-    dates: dates.sorted_by(it => it.shift.slot.day),
+    dates: dates.sorted_by(it => it.shift.span.day),
   }
 }
 

@@ -4,7 +4,7 @@ import calls { Seen }
 import server/backend { Tx }
 import ./access
 import ./holds
-import ./state { Regular, Slot, State }
+import ./state { Regular, Span, State }
 
 export mutation start(edit db: State, edit tx: Tx, shift_id: Text, member_id: Text) {
   claim changes_only_regulars(old db, db)
@@ -16,7 +16,7 @@ export mutation start(edit db: State, edit tx: Tx, shift_id: Text, member_id: Te
   }
 
   if shift.called_off_on is not none { fail calls.invalid("This shift has been called off.") }
-  if shift.slot.has_started(now) { fail calls.invalid("This shift has already started.") }
+  if shift.span.has_started(now) { fail calls.invalid("This shift has already started.") }
   if db.seat(shift_id, member_id) is none { fail calls.invalid("Sign up for this shift first.") }
   if db.regulars.has(member_id) {
     fail calls.invalid("A member has one regular shift at most. End the other one first.")
@@ -28,7 +28,7 @@ export mutation start(edit db: State, edit tx: Tx, shift_id: Text, member_id: Te
   }
 
   seniority = (others.last()?.1.seniority else 0) + 1
-  regular = Regular { title: shift.plan.title, first: shift.slot, seniority }
+  regular = Regular { title: shift.plan.title, first: shift.span, seniority }
   db.regulars.insert(member_id, regular)
   holds.hold_for_member(edit db, member_id, shift_id, now)
 }
@@ -49,7 +49,7 @@ export mutation skip(edit db: State, edit tx: Tx, shift_id: Text, member_id: Tex
 }
 
 // A regular shift as it was shown to whoever ends it.
-pub data Habit { member_id: Text, title: Text, first: Slot }
+pub data Habit { member_id: Text, title: Text, first: Span }
 
 pub fn habit_of(member_id: Str, regular: Regular) -> Habit {
   Habit { member_id, title: regular.title, first: regular.first }

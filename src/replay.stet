@@ -116,7 +116,7 @@ pub fn history_of(db: State, member_id: Str) -> History {
   claim result.visits.size == rows.size
   claim every i, (_, booking) in rows {
     db.shifts.row(booking.shift_id) is some(shift)
-      and result.visits[i].day == shift.slot.day
+      and result.visits[i].day == shift.span.day
       and result.visits[i].outcome == outcome_of(booking, shift)
   }
 
@@ -143,7 +143,7 @@ pub fn history_of(db: State, member_id: Str) -> History {
 
     shift = db.shift_of(booking)
     history.visits.push(Visit {
-      day: shift.slot.day,
+      day: shift.span.day,
       booked_on,
       outcome: outcome_of(booking, shift),
     })
@@ -210,7 +210,7 @@ pub spec fn worked_by(db: State, member_id: Str, day: Int) -> Int {
 spec fn is_worked_by(db: State, booking: Booking, day: Int) -> Bool {
   booking.marks.last()?.mark == :worked
     and db.shifts.row(booking.shift_id) is some(shift)
-    and shift.slot.day <= day
+    and shift.span.day <= day
 }
 
 // The visit that the booking with this id is in the member's history, if it's theirs.
@@ -219,7 +219,7 @@ pub spec fn visit_with(db: State, member_id: Str, id: Text) -> Visit? {
   if booking.member_id != member_id { return none }
   shift = try db.shifts.row(booking.shift_id)
   booked_on = try first_made(db, id, db.bookings.size())
-  Visit { day: shift.slot.day, booked_on, outcome: outcome_of(booking, shift) }
+  Visit { day: shift.span.day, booked_on, outcome: outcome_of(booking, shift) }
 }
 
 // Nothing calls this. It proves that rewriting a booking's marks changes nobody's history, as long

@@ -7,7 +7,7 @@ import ./places
 import ./replay
 import ./roles { Role }
 import ./standing
-import ./state { Booking, Fate, Place, Shift, Slot, State, Switch }
+import ./state { Booking, Fate, Place, Shift, Span, State, Switch }
 
 fn is_by_coordinator(tx: Tx) -> Bool { tx.role >= Role.coordinator.rank() }
 
@@ -67,7 +67,7 @@ pub fn starts_pass_no_work(before: State, after: State) -> Bool {
     if new_start <= old_start { return true }
 
     replay.bookings_of(after, id).all(((_, booking)) => {
-      day = after.shifts.get(booking.shift_id)?.slot.day else return false
+      day = after.shifts.get(booking.shift_id)?.span.day else return false
       booking.marks.last()?.mark != :worked or day < old_start or new_start <= day
     })
   })
@@ -79,7 +79,7 @@ pub fn shifts_stay(before: State, after: State) -> Bool {
     now = new_shift else return false
     is_same_call_off =
       (now.called_off_on, now.called_off_by) == (was.called_off_on, was.called_off_by)
-    now.slot == was.slot and (was.called_off_on is none or is_same_call_off)
+    now.span == was.span and (was.called_off_on is none or is_same_call_off)
   })
 }
 
@@ -146,7 +146,7 @@ pub fn switches_stay_within_the_limit(before: State, after: State, tx: Tx) -> Bo
     (booking, switch) = added_by_switch(was, now) else return true
     if not is_from_their_own(before, booking, switch) { return false }
 
-    day = before.shifts.get(booking.shift_id)?.slot.day else return false
+    day = before.shifts.get(booking.shift_id)?.span.day else return false
     given_up = replay.visit_of(before, booking.member_id, switch.from_id)
     history = replay.history_of(before, booking.member_id)
     deadline =
@@ -261,7 +261,7 @@ spec fn is_pending_from(db: State, id: Text, today: Day) -> Bool {
   db.bookings.row(id) is some(booking)
     and db.shifts.row(booking.shift_id) is some(shift)
     and replay.outcome_of(booking, shift) == :pending
-    and today <= shift.slot.day
+    and today <= shift.span.day
 }
 
 pub fn members_book_for_themselves(before: State, after: State, tx: Tx) -> Bool {
@@ -282,13 +282,13 @@ fn is_booked_by_the_app(before: State, tx: Tx, booking: Booking) -> Bool {
   shift = before.shifts.get(booking.shift_id) else return false
   is_due(before, tx, shift)
     and before.holds(booking.shift_id, booking.member_id)
-    and not before.is_excused(booking.member_id, shift.slot.day)
+    and not before.is_excused(booking.member_id, shift.span.day)
     and (booking.place, booking.canceled_on) == (:open, none)
 }
 
 // Whether this change is the app's own, and comes at most two weeks before the shift.
 fn is_due(db: State, tx: Tx, shift: Shift) -> Bool {
-  tx.user_id == "" and shift.slot.day - db.wall_time(tx.now).day <= 14
+  tx.user_id == "" and shift.span.day - db.wall_time(tx.now).day <= 14
 }
 
 pub fn sign_ups_are_in_time(before: State, after: State, tx: Tx) -> Bool {
@@ -299,7 +299,7 @@ pub fn sign_ups_are_in_time(before: State, after: State, tx: Tx) -> Bool {
       if place is :walk_in { return true }
       shift = before.shifts.get(shift_id) else return false
       now = before.wall_time(tx.now)
-      is_to_come(shift, now) and shift.slot.day - now.day <= 56
+      is_to_come(shift, now) and shift.span.day - now.day <= 56
     },
   )
 }
@@ -334,7 +334,7 @@ pub fn cancellations_are_in_time(before: State, after: State, tx: Tx) -> Bool {
 
 // A shift is to come until it starts or is called off.
 fn is_to_come(shift: Shift, now: WallTime) -> Bool {
-  shift.called_off_on is none and not shift.slot.has_started(now)
+  shift.called_off_on is none and not shift.span.has_started(now)
 }
 
 // A canceled booking frees its place, so its member could be credited with the same shift again.
@@ -352,18 +352,18 @@ pub fn shifts_are_apart(before: State, after: State) -> Bool {
     booking = now else return true
     if not may_be_credited(booking) or was.map(may_be_credited) == true { return true }
 
-    slot = after.shifts.get(booking.shift_id)?.slot else return false
-    has_no_other(after, booking.member_id, id, slot)
+    span = after.shifts.get(booking.shift_id)?.span else return false
+    has_no_other(after, booking.member_id, id, span)
   })
 }
 
-fn has_no_other(db: State, member_id: Str, id: Str, slot: Slot) -> Bool {
+fn has_no_other(db: State, member_id: Str, id: Str, span: Span) -> Bool {
   claim result == every other: Text {
-    other == id or not places.is_at_work(db, other, member_id, slot)
+    other == id or not places.is_at_work(db, other, member_id, span)
   }
 
   theirs = db.bookings.all_with_key(it => it.member, member_id).to_list()
-  theirs.all(((other_id, other)) => other_id == id or not takes_up(db, other, slot))
+  theirs.all(((other_id, other)) => other_id == id or not takes_up(db, other, span))
 }
 
 fn may_be_credited(booking: Booking) -> Bool {
@@ -371,10 +371,10 @@ fn may_be_credited(booking: Booking) -> Bool {
 }
 
 // Whether this booking has its member at work for some of that time.
-fn takes_up(db: State, booking: Booking, slot: Slot) -> Bool {
+fn takes_up(db: State, booking: Booking, span: Span) -> Bool {
   shift = db.shifts.get(booking.shift_id) else return false
   is_apart =
-    shift.slot.day != slot.day or shift.slot.ends <= slot.starts or slot.ends <= shift.slot.starts
+    shift.span.day != span.day or shift.span.ends <= span.starts or span.ends <= shift.span.starts
   may_be_credited(booking) and shift.called_off_on is none and not is_apart
 }
 
@@ -393,7 +393,7 @@ pub fn kept_places_go_in_turn(before: State, after: State, tx: Tx) -> Bool {
 
       match turn {
         :now => true
-        :today_only(_) => before.shifts.get(shift_id)?.slot.day == now.day
+        :today_only(_) => before.shifts.get(shift_id)?.span.day == now.day
         else => false
       }
     },
@@ -425,7 +425,7 @@ fn may_mark(db: State, tx: Tx, shift_id: Str) -> Bool {
   shift = db.shifts.get(shift_id) else return false
   is_its_leader = shift.plan.leader_id == tx.user_id and tx.role >= Role.leader.rank()
   (is_its_leader or is_by_coordinator(tx))
-    and shift.slot.has_started(db.wall_time(tx.now))
+    and shift.span.has_started(db.wall_time(tx.now))
     and shift.called_off_on is none
 }
 
@@ -489,10 +489,10 @@ pub fn holds_are_freed_for_a_reason(before: State, after: State, tx: Tx) -> Bool
 fn cannot_be_booked(before: State, tx: Tx, member_id: Str, shift_id: Str, why: Fate) -> Bool {
   shift = before.shifts.get(shift_id) else return false
   match why {
-    :excused => is_due(before, tx, shift) and before.is_excused(member_id, shift.slot.day)
+    :excused => is_due(before, tx, shift) and before.is_excused(member_id, shift.span.day)
     :called_off => shift.called_off_on is not none
-    :too_late => shift.slot.has_started(before.wall_time(tx.now))
-    :busy => places.conflict(before, member_id, shift_id, shift.slot) is not none
+    :too_late => shift.span.has_started(before.wall_time(tx.now))
+    :busy => places.conflict(before, member_id, shift_id, shift.span) is not none
     else => false
   }
 }

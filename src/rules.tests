@@ -477,7 +477,7 @@ test "a switch never moves its member's deadline, or changes whether they may sh
 // ## Regular shifts
 
 fn regular(seniority: Int = 1) -> Regular {
-  Regular { title: "Produce", first: shift_on(101).slot, seniority }
+  Regular { title: "Produce", first: shift_on(101).span, seniority }
 }
 
 test "only its member or a coordinator starts or ends a regular shift, and nobody edits one" {
@@ -537,10 +537,10 @@ test "a place is only held for a regular, on a matching shift that's still to co
   expect broken_from(db, "cora", it => it.regular_dates.put(("ann", "later"), date())) is none
   expect broken_from(db, "cora", it => it.regular_dates.put(("cy", "later"), date())) == rule
 
-  db.regulars.put("ann", Regular { ..regular(), first: shift_on(157).slot })
+  db.regulars.put("ann", Regular { ..regular(), first: shift_on(157).span })
   expect broken_from(db, "cora", it => it.regular_dates.put(("ann", "later"), date())) is none
 
-  db.regulars.put("ann", Regular { ..regular(), first: shift_on(129).slot })
+  db.regulars.put("ann", Regular { ..regular(), first: shift_on(129).span })
   db.shifts.put(
     "later",
     each(

@@ -2,7 +2,7 @@
 import time
 import ../share/days { Day }
 import ./history { History, Outcome, Visit }
-import ./state { Booking, Marking, Membership, Plan, Shift, Slot, State }
+import ./state { Booking, Marking, Membership, Plan, Shift, Span, State }
 
 // ## Histories
 
@@ -47,7 +47,7 @@ pub fn produce_on(
 ) -> Shift {
   starts = time.TimeOfDay { hour, minute: 0, second: 0, ms: 0 }
   Shift {
-    slot: Slot { day, starts, ends: starts.plus(2h) },
+    span: Span { day, starts, ends: starts.plus(2h) },
     plan: Plan { title: "Produce", notes: "", leader_id, places, kept },
   }
 }

@@ -10,15 +10,15 @@ import ./bookings { Stake, Stakes }
 import ./clock { WallTime }
 import ./places { Places, Seeker }
 import ./replay
-import ./state { Place, Shift, Slot, State }
+import ./state { Place, Shift, Span, State }
 
-pub data Heading { key id: Text, title: Text, slot: Slot, leader: Text?, is_called_off: Bool }
+pub data Heading { key id: Text, title: Text, span: Span, leader: Text?, is_called_off: Bool }
 
 pub fn heading(db: State, id: Str, shift: Shift) -> Heading {
   Heading {
     id,
     title: shift.plan.title,
-    slot: shift.slot,
+    span: shift.span,
     leader: shift.plan.leader_id.map(leader_id => account.name_of(db, leader_id)),
     is_called_off: shift.called_off_on is not none,
   }
@@ -56,7 +56,7 @@ export query fortnight(user: User, db: State, now: Now, from: time.Date?) -> For
     shifts.push(listed(db, reader, id, shift, wall))
   }
 
-  shifts.sort_by(it => (it.shift.slot.day, it.shift.slot.starts))
+  shifts.sort_by(it => (it.shift.span.day, it.shift.span.starts))
   Fortnight { today: wall.day, first_day, shifts }
 }
 
@@ -83,7 +83,7 @@ fn listed(db: State, reader: Reader?, id: Str, shift: Shift, now: WallTime) -> L
     shift: heading(db, id, shift),
     notes: shift.plan.notes,
     places: places.on_shift(db, id, shift.plan),
-    has_started: shift.slot.has_started(now),
+    has_started: shift.span.has_started(now),
     is_held: shift.called_off_on is none
       and reader is some(member)
       and db.holds(id, member.seeker.id),

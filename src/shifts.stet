@@ -10,7 +10,7 @@ import ./holds
 import ./places { Places }
 import ./roles { Role }
 import ./slots { Report }
-import ./state { database, KeptCount, Notes, PlaceCount, Plan, Shift, Slot, State, Title }
+import ./state { database, KeptCount, Notes, PlaceCount, Plan, Shift, Span, State, Title }
 
 pub data Details {
   title: Title,
@@ -40,7 +40,7 @@ export mutation post(
   details: Details,
   when: When,
 ) -> Posted {
-  (plan, first) = (checked_plan(tx, details, none), checked_slot(db, tx, when))
+  (plan, first) = (checked_plan(tx, details, none), checked_span(db, tx, when))
   var ids = List<Text>()
   for week in 0..when.weeks {
     invariant every other: Text {
@@ -52,7 +52,7 @@ export mutation post(
     }
 
     id = tx.new_id()
-    db.shifts.insert(id, Shift { slot: Slot { ..first, day: first.day + 7 * week }, plan })
+    db.shifts.insert(id, Shift { span: Span { ..first, day: first.day + 7 * week }, plan })
     ids.push(id)
   }
 
@@ -60,22 +60,22 @@ export mutation post(
   Posted { regulars: slots.report(db, ids), ids }
 }
 
-fn checked_slot(db: State, tx: Tx, when: When) -> Slot {
+fn checked_span(db: State, tx: Tx, when: When) -> Span {
   if when.ends <= when.starts {
     fail calls.invalid("A shift has to end after it starts, on the same day.", field: "ends")
   }
 
   now = db.wall_time(tx.now)
-  slot = Slot { day: days.from_date(when.date), starts: when.starts, ends: when.ends }
-  if (slot.day - now.day).abs() > 366 {
+  span = Span { day: days.from_date(when.date), starts: when.starts, ends: when.ends }
+  if (span.day - now.day).abs() > 366 {
     fail calls.invalid("Choose a date within a year of today.", field: "date")
   }
 
-  if slot.has_started(now) and not when.is_past {
+  if span.has_started(now) and not when.is_past {
     fail calls.invalid("That time has already passed.", field: "date")
   }
 
-  slot
+  span
 }
 
 // A shift may keep the leader that it was saved with, even one who can't lead any more.

@@ -4,7 +4,7 @@ import ../share/days { Day }
 import ../share/policy { booking_days, cycle_days }
 import ./account
 import ./holds
-import ./state { Fate, Regular, Series, Slot, State }
+import ./state { Fate, Regular, Slot, Span, State }
 
 pub data Named { key id: Text, name: Text, number: Int }
 
@@ -28,7 +28,7 @@ pub fn report(db: State, shift_ids: [Text]) -> Report {
       } else {
         found.left_out.push(LeftOut {
           regular: named(db, member_id),
-          day: shift.slot.day,
+          day: shift.span.day,
           why: fate,
         })
       }
@@ -41,27 +41,27 @@ pub fn report(db: State, shift_ids: [Text]) -> Report {
 pub type Posting = posted | called_off | missing
 pub data SlotDate { key day: Day, posting: Posting }
 
-pub data RegularSlot {
+pub data ListedSlot {
   title: Text,
-  next: Slot,
+  next: Span,
   regulars: List<Named>,  // The longest regular is first.
   dates: List<SlotDate>,  // These are the ones in the next eight weeks.
 }
 
 // Every slot that has a regular, in the order that they next come round.
-export query list(_: Staff, db: State, now: Now) -> List<RegularSlot> {
-  var by_series = Map<Series, List<(Text, Regular)>>()
+export query list(_: Staff, db: State, now: Now) -> List<ListedSlot> {
+  var by_slot = Map<Slot, List<(Text, Regular)>>()
   for (id, regular) in db.regulars.all().to_list().sorted_by(row => row.1.seniority) {
-    by_series.get_or_insert(regular.series(), []).push((id, regular))
+    by_slot.get_or_insert(regular.slot(), []).push((id, regular))
   }
 
   today = db.wall_time(now).day
-  by_series
-    .map((_, regulars) => slot_of(db, regulars, today))
+  by_slot
+    .map((_, regulars) => listed(db, regulars, today))
     .sorted_by(it => (it.next.day, it.next.starts, it.title[..]))
 }
 
-fn slot_of(db: State, regulars: [(Text, Regular)], today: Day) -> RegularSlot {
+fn listed(db: State, regulars: [(Text, Regular)], today: Day) -> ListedSlot {
   (_, earliest) = regulars.min_by(row => row.1.first.day) else panic("a slot has a regular")
   first = earliest.first
   next_day = max(first.day, today + (first.day - today).floor_mod(cycle_days))
@@ -70,9 +70,9 @@ fn slot_of(db: State, regulars: [(Text, Regular)], today: Day) -> RegularSlot {
     dates.push(SlotDate { day, posting: posting_on(db, regulars, day) })
   }
 
-  RegularSlot {
+  ListedSlot {
     title: earliest.title,
-    next: Slot { ..first, day: next_day },
+    next: Span { ..first, day: next_day },
     regulars: regulars.map(row => named(db, row.0)),
     dates,
   }

@@ -39,10 +39,10 @@ pub type Notes = Text where it.char_count() <= 500, "Keep this to 500 characters
 pub type PlaceCount = Int where 1 <= it <= 200, "Choose from 1 to 200 places."
 pub type KeptCount = Int where 0 <= it <= 200, "Keep from 0 to 200 places."
 
-// When a shift is, by the co-op's wall clock.
-pub data Slot { day: Day, starts: time.TimeOfDay, ends: time.TimeOfDay }
+// When one shift is, by the co-op's wall clock.
+pub data Span { day: Day, starts: time.TimeOfDay, ends: time.TimeOfDay }
 
-pub fn Slot.has_started(self, now: WallTime) -> Bool {
+pub fn Span.has_started(self, now: WallTime) -> Bool {
   claim result == (@day < now.day or (@day == now.day and @starts <= now.time))
 
   (@day, @starts) <= (now.day, now.time)
@@ -53,16 +53,19 @@ pub data Plan { title: Title, notes: Notes, leader_id: Text?, places: PlaceCount
   where kept <= places
 
 pub data Shift {
-  slot: Slot,
+  span: Span,
   plan: Plan,
   called_off_on: Day? = none,
   called_off_by: Text? = none,  // This is none for a call-off from before it was recorded.
 }
 
+// This is the name that it was first saved under.
+pub Shift is store.Row { span as "slot" }
+
 pub data ShiftIndexes { day: store.Index<Int> }
 
 pub ShiftIndexes is store.Indexes<Text, Shift> {
-  fn add_keys(edit self, _id: Text, shift: Shift) { @day.add(shift.slot.day) }
+  fn add_keys(edit self, _id: Text, shift: Shift) { @day.add(shift.span.day) }
 }
 
 // A walk-in worked without having signed up, and takes up no place.
@@ -116,50 +119,50 @@ pub BookingIndexes is store.Indexes<Text, Booking> {
   }
 }
 
-// What the shifts in one of the regulars' slots share: the job's name without its capitals, the day
-// of the four weeks, and the start time. It isn't called a slot here, since `Slot` is one shift's.
-pub type Series = (Text, Int, time.TimeOfDay)
+// A slot comes round every four weeks, and has its regulars. Its shifts share these: the job's name
+// without its capitals, the day of the four weeks, and the start time.
+pub type Slot = (Text, Int, time.TimeOfDay)
 
-fn series_of(title: Str, slot: Slot) -> Series {
-  (unicode.name_key(title), slot.day.floor_mod(cycle_days), slot.starts)
+fn slot_of(title: Str, span: Span) -> Slot {
+  (unicode.name_key(title), span.day.floor_mod(cycle_days), span.starts)
 }
 
-pub fn Shift.series(self) -> Series { series_of(@plan.title, @slot) }
+pub fn Shift.slot(self) -> Slot { slot_of(@plan.title, @span) }
 
 // A member's regular shift, with the name and time of the shift that it was made from.
 pub data Regular {
   title: Title,
-  first: Slot,
+  first: Span,
   seniority: Int,  // It's lowest for whoever has been the slot's regular longest.
 }
 
-pub fn Regular.series(self) -> Series { series_of(@title, @first) }
+pub fn Regular.slot(self) -> Slot { slot_of(@title, @first) }
 
 pub fn Regular.job(self) -> Text { unicode.name_key(@title) }
 
 // Whether this is the time of their first shift, or a multiple of four weeks on.
-pub fn Regular.falls_on(self, slot: Slot) -> Bool {
-  slot.starts == @first.starts
-    and slot.day >= @first.day
-    and (slot.day - @first.day) % cycle_days == 0
+pub fn Regular.falls_on(self, span: Span) -> Bool {
+  span.starts == @first.starts
+    and span.day >= @first.day
+    and (span.day - @first.day) % cycle_days == 0
 }
 
 pub fn Regular.matches(self, shift: Shift) -> Bool {
-  spec days_on = shift.slot.day - @first.day
+  spec days_on = shift.span.day - @first.day
 
   claim result
     == (days_on >= 0
       and days_on % 28 == 0
-      and shift.slot.starts == @first.starts
+      and shift.span.starts == @first.starts
       and unicode.name_key(shift.plan.title) == unicode.name_key(@title))
 
-  @falls_on(shift.slot) and unicode.name_key(shift.plan.title) == @job()
+  @falls_on(shift.span) and unicode.name_key(shift.plan.title) == @job()
 }
 
-pub data RegularIndexes { series: store.Index<Series> }
+pub data RegularIndexes { slot: store.Index<Slot> }
 
 pub RegularIndexes is store.Indexes<Text, Regular> {
-  fn add_keys(edit self, _member_id: Text, regular: Regular) { @series.add(regular.series()) }
+  fn add_keys(edit self, _member_id: Text, regular: Regular) { @slot.add(regular.slot()) }
 }
 
 // What became of one shift for one of its regulars. Only `held` takes up a place, or ever changes.

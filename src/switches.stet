@@ -83,7 +83,7 @@ fn replacement(
       and booking.marks.is_empty()
       and db.shifts.row(booking.shift_id) is some(old_shift)
       and old_shift.called_off_on is none
-      and not old_shift.slot.has_started(now)
+      and not old_shift.span.has_started(now)
       and db.memberships.row(member_id)?.has_left == false
   }
 
@@ -98,10 +98,10 @@ fn replacement(
   claim if succeeds {
     shift_id != booking.shift_id
       and shift.called_off_on is none
-      and not shift.slot.has_started(now)
-      and shift.slot.day - now.day <= 56
+      and not shift.span.has_started(now)
+      and shift.span.day - now.day <= 56
       and every other: Text {
-        other == id or not places.is_at_work(db, other, member_id, shift.slot)
+        other == id or not places.is_at_work(db, other, member_id, shift.span)
       }
   }
 
@@ -117,14 +117,14 @@ fn replacement(
   }
 
   claim if succeeds and result.place is :kept {
-    makeup_line.turn(db.without(id, now.day), member_id, now).allows(shift.slot.day == now.day)
+    makeup_line.turn(db.without(id, now.day), member_id, now).allows(shift.span.day == now.day)
   }
 
   // It's put off no further than a booking that was made on the deadline could reach.
   claim if succeeds {
     given_up = replay.visit_of(db, member_id, id)
     met = standing.first_deadline_met(replay.history_of(db, member_id), given_up.booked_on, now.day)
-    shift.slot.day <= given_up.day or shift.slot.day <= met + 56
+    shift.span.day <= given_up.day or shift.span.day <= met + 56
   }
 
   check_can_switch(db, booking, now)
@@ -163,7 +163,7 @@ export query alternatives(user: User, db: State, now: Now, booking_id: Text) -> 
     found.push(Alternative { shift: schedule.heading(db, id, shift), chance })
   }
 
-  found.sorted_by(it => (it.shift.slot.day, it.shift.slot.starts))
+  found.sorted_by(it => (it.shift.span.day, it.shift.span.starts))
 }
 
 fn check_can_switch(db: State, booking: Booking, now: WallTime) {
@@ -177,7 +177,7 @@ fn check_can_switch(db: State, booking: Booking, now: WallTime) {
   }
 
   // A marked shift has started, even if the co-op's clock has gone back since.
-  if shift.slot.has_started(now) or not booking.marks.is_empty() {
+  if shift.span.has_started(now) or not booking.marks.is_empty() {
     fail calls.invalid("{shift.plan.title} has already started, so it's too late to switch.")
   }
 
@@ -206,7 +206,7 @@ fn offer(
 
   // Otherwise one makeup could be switched for ever, and its member would never have to work.
   last_day = deadline + booking_days
-  if offered is :place(_) and shift.slot.day > max(last_day, db.shift_of(booking).slot.day) {
+  if offered is :place(_) and shift.span.day > max(last_day, db.shift_of(booking).span.day) {
     return :refused(:too_far(last_day))
   }
 

@@ -123,7 +123,7 @@ fn Book.deadlines(self, who: Who) -> List<Int> {
     for (id, booking) in rows {
       shift = @db.shift_of(booking)
       is_lost = booking.canceled_on is none and shift.called_off_on is not none
-      if is_lost and @first_made(id) <= deadline { deadline = max(deadline, shift.slot.day + 14) }
+      if is_lost and @first_made(id) <= deadline { deadline = max(deadline, shift.span.day + 14) }
     }
 
     found.push(deadline)
@@ -136,7 +136,7 @@ fn Book.check_switch(edit self, who: Who, booking_id: Str, wait: Int) {
   before = copy self
   old_shift_id = @db.bookings.get(booking_id)?.shift_id else panic("it was picked")
   is_too_far = @db.shifts.get(old_shift_id) is some(old_shift)
-    and @today + wait > old_shift.slot.day
+    and @today + wait > old_shift.span.day
     and @deadlines(who).filter(it => @first_made(booking_id) <= it).min() is some(deadline)
     and @today + wait > deadline + 56
 
@@ -171,7 +171,7 @@ fn Book.take_step(edit self, step: Step) {
       id = @pick(who, pick) else return
       var booking = @db.bookings.get(id) else return
       shift = @db.shift_of(booking)
-      if shift.called_off_on is not none or shift.slot.day >= @today { return }
+      if shift.called_off_on is not none or shift.span.day >= @today { return }
       booking.marks.push(Marking { mark, by_id: "lee", on: @today })
       @db.bookings.put(id, booking)
     }
@@ -200,7 +200,7 @@ test "a switch is a cancellation and a sign-up, except that a makeup stays in ti
         shift = book.db.shift_of(booking)
         (booking.canceled_on, shift.called_off_on) == (none, none)
           and booking.marks.is_empty()
-          and book.today <= shift.slot.day + 14
+          and book.today <= shift.span.day + 14
           and book.first_made(id) <= deadline
       })
 
@@ -223,7 +223,7 @@ test "however a booking was switched, it meets every deadline that the first one
   for (days, short) in moves {
     book.pass(days)
     id = book.pick(who, 0) else panic("they always have one")
-    if book.db.bookings.get(id) is some(it) and book.db.shift_of(it).slot.day < book.today { break }
+    if book.db.bookings.get(id) is some(it) and book.db.shift_of(it).span.day < book.today { break }
 
     book.check_switch(who, id, 56 - short)
     for deadline in first_day - 2..book.today {

@@ -40,7 +40,7 @@ view DutyList(title: Str, all: [Duty], empty: Str, ...section) {
     <ul class="list">
       for duty in all key duty.shift.id {
         <li>
-          <DateTile day={duty.shift.slot.day}/>
+          <DateTile day={duty.shift.span.day}/>
           <div>
             <a href="/shifts/{duty.shift.id}"><b>{duty.shift.title}</b></a>
             <TimeAndLeader shift={duty.shift}/>

@@ -90,5 +90,5 @@ fn sentence(record: Record, event: Event) -> Text {
 fn job(record: Record, visit: Int) -> Text { record.bookings[visit].shift.title }
 
 fn shift(record: Record, visit: Int) -> Text {
-  "{job(record, visit)} on {days.brief(record.bookings[visit].shift.slot.day)}"
+  "{job(record, visit)} on {days.brief(record.bookings[visit].shift.span.day)}"
 }

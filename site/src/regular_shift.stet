@@ -8,7 +8,7 @@ import ../../src/bookings
 import ../../src/regular_dates { ComingDate, RegularShift }
 import ../../src/regulars { Habit }
 import ../../src/schedule { Heading }
-import ../../src/state { Fate, Slot }
+import ../../src/state { Fate, Span }
 import ./shift_parts { DateTile, full_name }
 
 pub view RegularSection(regular: RegularShift?) {
@@ -37,8 +37,8 @@ pub view RegularSection(regular: RegularShift?) {
 }
 
 // As in "Wednesday at 6:00 PM, every four weeks".
-pub fn rhythm(slot: Slot) -> Text {
-  "{days.weekday(slot.day)} at {locale.time(slot.starts)}, every four weeks"
+pub fn rhythm(span: Span) -> Text {
+  "{days.weekday(span.day)} at {locale.time(span.starts)}, every four weeks"
 }
 
 pub table label(fate: Fate) -> Str {
@@ -83,7 +83,7 @@ view DateRow(date: ComingDate, member_id: Str) {
   }
 
   <li>
-    <DateTile day={@shift.slot.day}/>
+    <DateTile day={@shift.span.day}/>
     <div>
       <div class="row">
         <a href="/shifts/{@shift.id}"><b>{@shift.title}</b></a>
@@ -131,7 +131,7 @@ view EndButton(habit: Habit) {
 pub view MakeRegularButton(shift: Heading, member_id: Str) {
   fn start() {
     await Server.regulars.start(shift.id, member_id)
-    toasts.show("The regular shift is now {shift.title} on {rhythm(shift.slot)}.", kind: :success)
+    toasts.show("The regular shift is now {shift.title} on {rhythm(shift.span)}.", kind: :success)
   }
 
   <button class="link small" aria-label="Make regular: {full_name(shift)}" on.click={await start()}>

@@ -4,7 +4,7 @@ import locale
 import time
 import extra/data_table { DataTable }
 import ../../share/days
-import ../../src/slots { Posting, RegularSlot }
+import ../../src/slots { ListedSlot, Posting }
 import ./layout { Shell }
 
 view RegularsScreen() at "/regulars" in Shell {
@@ -34,7 +34,7 @@ data Row { at: Int, title: Text, when: Text, names: Text, next: time.Date }
 
 Row is fields.Fields
 
-view SlotTable(all: List<RegularSlot>) {
+view SlotTable(all: List<ListedSlot>) {
   live rows = List.filled_by(all.size, at => row_of(at, all[at]))
   live columns = [
     data_table.column("title", "Job"),
@@ -70,7 +70,7 @@ view SlotTable(all: List<RegularSlot>) {
   </DataTable>
 }
 
-fn row_of(at: Int, slot: RegularSlot) -> Row {
+fn row_of(at: Int, slot: ListedSlot) -> Row {
   Row {
     at,
     title: slot.title,

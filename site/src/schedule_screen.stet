@@ -52,7 +52,7 @@ view ScheduleScreen(from: time.Date? = none, edit only_free: Bool = false) at "/
     </p>
   }
   for day in @first_day..@first_day + 14 key day {
-    that_day = @shown.filter(it => it.shift.slot.day == day)
+    that_day = @shown.filter(it => it.shift.span.day == day)
     if not that_day.is_empty() {
       <DayRow day={day} today={@fortnight.today} shifts={that_day}/>
     }

@@ -4,13 +4,13 @@ import locale
 import ../../share/days { Day }
 import ../../src/places { Places }
 import ../../src/schedule { Heading }
-import ../../src/state { Slot }
+import ../../src/state { Span }
 
-pub fn hours(slot: Slot) -> Text { "{locale.time(slot.starts)} – {locale.time(slot.ends)}" }
+pub fn hours(span: Span) -> Text { "{locale.time(span.starts)} – {locale.time(span.ends)}" }
 
 // Tells a shift from all the others, for a button's label.
 pub fn full_name(shift: Heading) -> Text {
-  "{shift.title} on {days.brief(shift.slot.day)} at {locale.time(shift.slot.starts)}"
+  "{shift.title} on {days.brief(shift.span.day)} at {locale.time(shift.span.starts)}"
 }
 
 // A leaf from a desk calendar.
@@ -26,7 +26,7 @@ pub view DateTile(day: Day, is_today: Bool = false) {
 
 pub view TimeAndLeader(shift: Heading) {
   <p class="facts">
-    <span><Icon name={icons.clock}/>{hours(shift.slot)}</span>
+    <span><Icon name={icons.clock}/>{hours(shift.span)}</span>
     <span><Icon name={icons.clipboard_list}/>{shift.leader else "No leader yet"}</span>
   </p>
 }

@@ -22,7 +22,7 @@ view ShiftScreen(id: Text) at "/shifts/{id}" in Shell {
   <header>
     <hgroup>
       <h1>{@shift.title}</h1>
-      <p>"{days.weekday(@shift.slot.day)}, {days.with_year(@shift.slot.day)}"</p>
+      <p>"{days.weekday(@shift.span.day)}, {days.with_year(@shift.span.day)}"</p>
     </hgroup>
     if @me.is_coordinator and not @shift.is_called_off { <Controls shift={@shift}/> }
   </header>

@@ -48,7 +48,7 @@ view SwitchDialog(shift: Heading, booking_id: Str, on.close) {
 
 view AlternativeRow(other: Alternative, on.choose) {
   <li>
-    <DateTile day={other.shift.slot.day}/>
+    <DateTile day={other.shift.span.day}/>
     <div>
       <div class="row">
         <b>{other.shift.title}</b>

@@ -20,7 +20,7 @@ view UpcomingRow(record: Record, upcoming: Upcoming) {
   live shift = upcoming.shift
 
   <li>
-    <DateTile day={@shift.slot.day}/>
+    <DateTile day={@shift.span.day}/>
     <div>
       <div class="row">
         <a href="/shifts/{@shift.id}"><b>{@shift.title}</b></a>
