@@ -64,14 +64,12 @@ pub fn Stakes.on(self, booking_id: Str) -> Stake {
 export mutation cancel(edit db: State, edit tx: Tx, seen: Seen<Stake>) {
   (caller, now, id) = (access.acting(tx), db.wall_time(tx.now), seen.value.booking_id)
   booking = access.booking(db, caller, id)
-  if booking.canceled_on is not none { return }
-
-  shift = db.shift_of(booking)
-  if shift.called_off_on is not none { fail calls.invalid("This shift has been called off.") }
-
-  // A marked shift has started, even if the co-op's clock has gone back since.
-  if shift.span.has_started(now) or not booking.marks.is_empty() {
-    fail calls.invalid("This shift has already started, so it's too late to cancel.")
+  match db.obstacle_to_canceling(booking, now) {
+    some(:canceled) => return
+    some(:called_off) => fail calls.invalid("This shift has been called off.")
+    some(:started) =>
+      fail calls.invalid("This shift has already started, so it's too late to cancel.")
+    none => {}
   }
 
   // A page can stay open past a deadline, and nobody should be suspended without a warning.
@@ -86,5 +84,5 @@ export mutation cancel(edit db: State, edit tx: Tx, seen: Seen<Stake>) {
     fail calls.invalid("{news} Cancel again if you still want to.")
   }
 
-  db.bookings.put(id, Booking { ..booking, canceled_on: now.day })
+  db.cancel(id, now.day)
 }

@@ -33,15 +33,8 @@ spec fn same_or_given_up(db: State, before: Booking?, after: Booking?, now: Wall
 }
 
 fn give_up(edit db: State, booking_id: Str, now: WallTime) {
-  var booking = db.bookings.get(booking_id) else return
-  shift = db.shift_of(booking)
-  if booking.canceled_on is none
-      and booking.marks.is_empty()
-      and shift.called_off_on is none
-      and not shift.span.has_started(now) {
-    booking.canceled_on = now.day
-    db.bookings.put(booking_id, booking)
-  }
+  booking = db.bookings.get(booking_id) else return
+  if db.obstacle_to_canceling(booking, now) is none { db.cancel(booking_id, now.day) }
 }
 
 pub fn come_back(edit db: State, id: Str) {

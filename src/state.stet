@@ -236,6 +236,20 @@ pub fn State.seat(self, shift_id: Str, member_id: Str) -> (Text, Booking)? {
   @bookings.find(it => it.seat, (shift_id, member_id))
 }
 
+pub type Obstacle = canceled | called_off | started
+
+// Why this booking can't be given up, whether by canceling it, by switching or by leaving the
+// co-op.
+pub fn State.obstacle_to_canceling(self, booking: Booking, now: WallTime) -> Obstacle? {
+  if booking.canceled_on is not none { return :canceled }
+
+  shift = @shift_of(booking)
+  if shift.called_off_on is not none { return :called_off }
+
+  // A marked shift has started, even if the co-op's clock has gone back since.
+  if shift.span.has_started(now) or not booking.marks.is_empty() { :started } else { none }
+}
+
 pub fn State.cancel(edit self, booking_id: Str, today: Day) {
   // It frees no place on any other shift.
   claim every shift_id: Text {

@@ -127,11 +127,7 @@ fn replacement(
     shift.span.day <= given_up.day or shift.span.day <= met + 56
   }
 
-  check_can_switch(db, booking, now)
-  deadline = deadline_met(db, id, booking, now.day)
-  rest = db.without(id, now.day)
-  seeker = Seeker(rest, booking.member_id, now)
-  place = match offer(rest, seeker, booking, deadline, shift_id, shift) {
+  place = match Search(db, id, booking, now).offer(shift_id, shift) {
     :place(offered) => offered
     :refused(refusal) => fail calls.invalid(refusal.message())
   }
@@ -146,15 +142,10 @@ pub data Alternative { shift: Heading, chance: Chance }
 // The other shifts that are open for sign-up, in order, and what a switch to each would give.
 export query alternatives(user: User, db: State, now: Now, booking_id: Text) -> List<Alternative> {
   (caller, wall) = (access.asking(user), db.wall_time(now))
-  booking = access.booking(db, caller, booking_id)
-  check_can_switch(db, booking, wall)
-  deadline = deadline_met(db, booking_id, booking, wall.day)
-
-  rest = db.without(booking_id, wall.day)
-  seeker = Seeker(rest, booking.member_id, wall)
+  search = Search(db, booking_id, access.booking(db, caller, booking_id), wall)
   var found = List<Alternative>()
   for (id, shift) in access.shifts_between(db, caller, wall.day, wall.day + booking_days) {
-    chance: Chance = match offer(rest, seeker, booking, deadline, id, shift) {
+    chance: Chance = match search.offer(id, shift) {
       :place(place) => :place(place)
       :refused(:called_off | :started | :already_on) => continue
       :refused(refusal) => :refused(refusal.message())
@@ -166,19 +157,38 @@ export query alternatives(user: User, db: State, now: Now, booking_id: Text) -> 
   found.sorted_by(it => (it.shift.span.day, it.shift.span.starts))
 }
 
+// A member's search for a shift to take the place of one of their bookings.
+type Search {
+  rest: State,  // The book with that booking given up.
+  seeker: Seeker,
+  old_shift_id: Text,
+  old_day: Day,
+  deadline: Day,  // The earliest of their open deadlines that the booking counts as made by.
+}
+
+// It fails with the reason if the booking can't be switched at all.
+fn Search.new(db: State, id: Str, booking: Booking, now: WallTime) -> Search {
+  check_can_switch(db, booking, now)
+  history = replay.history_of(db, booking.member_id)
+  given_up = history.visits[replay.position_of(replay.bookings_of(db, booking.member_id), id)]
+  rest = db.without(id, now.day)
+  Search {
+    seeker: Seeker(rest, booking.member_id, now),
+    rest,
+    old_shift_id: booking.shift_id,
+    old_day: given_up.day,
+    deadline: standing.first_deadline_met(history, given_up.booked_on, now.day),
+  }
+}
+
 fn check_can_switch(db: State, booking: Booking, now: WallTime) {
-  if booking.canceled_on is not none {
-    fail calls.invalid("That booking has already been canceled or switched.")
-  }
-
-  shift = db.shift_of(booking)
-  if shift.called_off_on is not none {
-    fail calls.invalid("{shift.plan.title} has been called off, so there's no place to switch.")
-  }
-
-  // A marked shift has started, even if the co-op's clock has gone back since.
-  if shift.span.has_started(now) or not booking.marks.is_empty() {
-    fail calls.invalid("{shift.plan.title} has already started, so it's too late to switch.")
+  if db.obstacle_to_canceling(booking, now) is some(obstacle) {
+    title = db.shift_of(booking).plan.title
+    fail calls.invalid(match obstacle {
+      :canceled => "That booking has already been canceled or switched."
+      :called_off => "{title} has been called off, so there's no place to switch."
+      :started => "{title} has already started, so it's too late to switch."
+    })
   }
 
   if db.memberships.get(booking.member_id)?.has_left != false {
@@ -186,27 +196,14 @@ fn check_can_switch(db: State, booking: Booking, now: WallTime) {
   }
 }
 
-// The earliest of the member's open deadlines that this booking counts as made by.
-fn deadline_met(db: State, id: Str, booking: Booking, today: Day) -> Day {
-  booked_on = replay.visit_of(db, booking.member_id, id).booked_on
-  standing.first_deadline_met(replay.history_of(db, booking.member_id), booked_on, today)
-}
-
-// What the member can have in place of this booking, which has been given up in `db`.
-fn offer(
-  db: State,
-  seeker: Seeker,
-  booking: Booking,
-  deadline: Day,
-  shift_id: Str,
-  shift: Shift,
-) -> Offer {
-  if shift_id == booking.shift_id { return :refused(:already_on) }
-  offered = places.offer(db, seeker, shift_id, shift)
+// What the member can have on this shift in place of their booking.
+fn Search.offer(self, shift_id: Str, shift: Shift) -> Offer {
+  if shift_id == @old_shift_id { return :refused(:already_on) }
+  offered = places.offer(@rest, @seeker, shift_id, shift)
 
   // Otherwise one makeup could be switched for ever, and its member would never have to work.
-  last_day = deadline + booking_days
-  if offered is :place(_) and shift.span.day > max(last_day, db.shift_of(booking).span.day) {
+  last_day = @deadline + booking_days
+  if offered is :place(_) and shift.span.day > max(last_day, @old_day) {
     return :refused(:too_far(last_day))
   }
 
