@@ -5,7 +5,7 @@ import ../share/days { Day }
 import ./access
 import ./account
 import ./places { Refusal }
-import ./slots { Named }
+import ./roster { Named }
 import ./state { Booking, Mark, Marking, Shift, State }
 
 // A booking as its marker saw it. `marks_made` notices a mark that was changed and changed back.
@@ -52,7 +52,7 @@ export query sheet(user: User, db: State, shift_id: Text) -> List<Line>? {
 // The regulars whose places are held on a shift, who aren't on its sheet until they're booked.
 export query held_for(user: User, db: State, shift_id: Text) -> List<Named>? {
   ids = try access.held_for(db, access.asking(user), shift_id)
-  ids.map(id => slots.named(db, id)).sorted_by(it => it.number)
+  ids.map(id => roster.named(db, id)).sorted_by(it => it.number)
 }
 
 // Makes a first mark, or corrects one.

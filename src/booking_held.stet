@@ -14,7 +14,7 @@ pub fn run() {
 
 fn book(edit db: State, edit tx: Tx, key: (Text, Text)) {
   (member_id, shift_id) = key
-  shift = db.shifts.get(shift_id) else panic("a shift is never erased")
+  shift = db.known_shift(shift_id)
   now = db.wall_time(tx.now)
   if not db.holds(shift_id, member_id) { panic("only a held date falls due") }
 

@@ -2,6 +2,7 @@
 import server/backend { Now, User }
 import ./access
 import ./account
+import ./roster { Named }
 import ./schedule { Heading }
 import ./state { State }
 
@@ -35,13 +36,6 @@ export query list(user: User, db: State, now: Now) -> Duties {
   duties
 }
 
-pub data Found { id: Text, name: Text, number: Int }
-
-export query find_members(user: User, db: State, search: Text) -> List<Found> {
-  matches = access.members_matching(db, access.asking(user), search)
-  matches.map(((id, membership)) => Found {
-    id,
-    name: account.name_of(db, id),
-    number: membership.number,
-  })
+export query find_members(user: User, db: State, search: Text) -> List<Named> {
+  access.members_matching(db, access.asking(user), search).map(((id, _)) => roster.named(db, id))
 }

@@ -23,7 +23,7 @@ pub fn hold_on_shifts(edit db: State, shift_ids: [Text], now: WallTime) {
 
 // The regulars of the slot that this shift is in, and their ids. The longest regular is first.
 pub fn regulars_of(db: State, shift_id: Str) -> List<(Text, Regular)> {
-  shift = db.shifts.get(shift_id) else panic("a shift is never erased")
+  shift = db.known_shift(shift_id)
   regulars = db.regulars.all_with_key(it => it.slot, shift.slot()).to_list()
   regulars.sorted_by(row => row.1.seniority)
 }
@@ -43,7 +43,7 @@ fn decide(edit db: State, keys: [(Text, Text)], now: WallTime) {
 
     (member_id, shift_id) = key
     regular = db.regulars.get(member_id) else panic("only a regular has dates")
-    shift = db.shifts.get(shift_id) else panic("a shift is never erased")
+    shift = db.known_shift(shift_id)
     if not regular.matches(shift) or shift.span.has_started(now) { continue }
 
     add_date(edit db, key, regular.job(), fate_of(db, member_id, regular, shift_id, shift))
@@ -88,7 +88,7 @@ fn add_date(edit db: State, key: (Text, Text), job: Str, fate: Fate) {
 }
 
 fn due_time(db: State, shift_id: Str) -> Moment {
-  shift = db.shifts.get(shift_id) else panic("a shift is never erased")
+  shift = db.known_shift(shift_id)
   clock.start_of_day(db.coop.zone, shift.span.day - notice_days)
 }
 

@@ -3,7 +3,7 @@
 import ../share/days { Day }
 import ../share/policy { booking_days }
 import ./clock { WallTime }
-import ./history { History, Visit }
+import ./history { History, Outcome }
 import ./places
 import ./replay
 import ./standing
@@ -47,14 +47,14 @@ pub fn need_of(history: History, today: Day) -> Need {
     :owes(day) | :makeup_booked(day) | :suspended(day) => day
   }
 
-  booked = history.visits.count(visit => is_expected(visit, today))
+  booked = history.visits.count(visit => is_expected(visit.outcome, visit.day, today))
   if booked == 0 and today <= deadline { return :urgent(deadline) }
   if booked < history.shifts_owed(today) { :not_urgent } else { :all_booked }
 }
 
 // A member is expected on a shift until it's marked or its day is over, even once it has started.
-fn is_expected(visit: Visit, today: Day) -> Bool {
-  visit.outcome is :pending and visit.day >= today
+pub fn is_expected(outcome: Outcome, day: Day, today: Day) -> Bool {
+  outcome is :pending and day >= today
 }
 
 // Whether someone may have a kept place.
@@ -150,9 +150,7 @@ fn has_kept_place(db: State, member_id: Str, today: Day) -> Bool {
 
   replay.bookings_of(db, member_id).any(((_, booking)) => {
     shift = db.shift_of(booking)
-    booking.place is :kept
-      and replay.outcome_of(booking, shift) is :pending
-      and shift.span.day >= today
+    booking.place is :kept and is_expected(replay.outcome_of(booking, shift), shift.span.day, today)
   })
 }
 

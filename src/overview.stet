@@ -44,7 +44,7 @@ fn row(db: State, id: Str, membership: Membership, today: Day) -> Row {
     :suspended(day) => (:suspended, day)
   }
 
-  booked = history.visits.filter(visit => visit.outcome is :pending and visit.day >= today)
+  booked = history.visits.filter(it => makeup_line.is_expected(it.outcome, it.day, today))
   Row {
     id,
     name: account.name_of(db, id),

@@ -16,7 +16,7 @@ pub fn of_member(db: State, member_id: Str, now: WallTime) -> RegularShift? {
   regular = try db.regulars.get(member_id)
   var dates = List<ComingDate>()
   for ((_, shift_id), date) in db.regular_dates.all().under(member_id).to_list() {
-    shift = db.shifts.get(shift_id) else panic("a shift is never erased")
+    shift = db.known_shift(shift_id)
     if shift.span.has_started(now) { continue }
     if not holds.is_theirs(db, member_id, regular, shift_id, shift) { continue }
 

@@ -11,6 +11,14 @@ import ./state { database, Membership, State }
 
 const first_number = 101
 
+// A member in a list, where their number tells them from a namesake.
+pub data Named { key id: Text, name: Text, number: Int }
+
+pub fn named(db: State, id: Str) -> Named {
+  number = db.memberships.get(id)?.number else panic("only a member is named")
+  Named { id, name: account.name_of(db, id), number }
+}
+
 pub data Newcomer { key id: Text, name: Text, email: Text }
 
 // A coordinator needn't be a member, so they aren't listed. They can enroll on their first screen.

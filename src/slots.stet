@@ -4,14 +4,8 @@ import ../share/days { Day }
 import ../share/policy { booking_days, cycle_days }
 import ./account
 import ./holds
+import ./roster { Named }
 import ./state { Fate, Regular, Slot, Span, State }
-
-pub data Named { key id: Text, name: Text, number: Int }
-
-pub fn named(db: State, id: Str) -> Named {
-  number = db.memberships.get(id)?.number else panic("only members are regulars")
-  Named { id, name: account.name_of(db, id), number }
-}
 
 pub data LeftOut { regular: Named, day: Day, why: Fate }
 pub data Report { held: Int = 0, left_out: List<LeftOut> = [] }
@@ -20,14 +14,14 @@ pub data Report { held: Int = 0, left_out: List<LeftOut> = [] }
 pub fn report(db: State, shift_ids: [Text]) -> Report {
   var found = Report {}
   for shift_id in shift_ids {
-    shift = db.shifts.get(shift_id) else panic("it has just been saved")
+    shift = db.known_shift(shift_id)
     for (member_id, _) in holds.regulars_of(db, shift_id) {
       fate = db.regular_dates.get((member_id, shift_id))?.fate else continue
       if fate is :held {
         found.held += 1
       } else {
         found.left_out.push(LeftOut {
-          regular: named(db, member_id),
+          regular: roster.named(db, member_id),
           day: shift.span.day,
           why: fate,
         })
@@ -73,7 +67,7 @@ fn listed(db: State, regulars: [(Text, Regular)], today: Day) -> ListedSlot {
   ListedSlot {
     title: earliest.title,
     next: Span { ..first, day: next_day },
-    regulars: regulars.map(row => named(db, row.0)),
+    regulars: regulars.map(row => roster.named(db, row.0)),
     dates,
   }
 }

@@ -219,9 +219,12 @@ pub State is store.Tables
 
 pub fn State.wall_time(self, now: Moment) -> WallTime { clock.wall_time(@coop.zone, now) }
 
-pub fn State.shift_of(self, booking: Booking) -> Shift {
-  @shifts.get(booking.shift_id) else panic("a shift is never erased")
+// For an id that came from another row. `access.shift` is for one that a caller sent.
+pub fn State.known_shift(self, id: Str) -> Shift {
+  @shifts.get(id) else panic("a shift is never erased")
 }
+
+pub fn State.shift_of(self, booking: Booking) -> Shift { @known_shift(booking.shift_id) }
 
 // The member's booking on this shift and its id, unless they've canceled.
 pub fn State.seat(self, shift_id: Str, member_id: Str) -> (Text, Booking)? {

@@ -7,8 +7,8 @@ import ../../share/days
 import ../../src/attendance { Line, SignedMark }
 import ../../src/bookings
 import ../../src/duties
+import ../../src/roster { Named }
 import ../../src/schedule { Listed }
-import ../../src/slots { Named }
 import ../../src/state { Mark }
 
 pub view Sheet(listed: Listed, lines: [Line], held_for: [Named], is_coordinator: Bool) {
