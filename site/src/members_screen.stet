@@ -3,25 +3,10 @@ import locale
 import extra/data_table { DataTable, FilterOption }
 import ../../share/days
 import ../../src/overview { Overview, Row, Status }
+import ../../src/roster
 import ./layout { Shell }
 import ./newcomers { Newcomers }
-import ../../src/roster
-
-table label(status: Status) -> Str {
-  :suspended     => "Suspended"
-  :owes          => "Owes a makeup"
-  :makeup_booked => "Makeup booked"
-  :good          => "In good standing"
-  :left          => "Has left"
-}
-
-table tint(status: Status) -> Literal {
-  :suspended     => "danger-tint"
-  :owes          => "warning-tint"
-  :makeup_booked => "primary-tint"
-  :good          => "success-tint"
-  :left          => "gray-tint"
-}
+import ./statuses { label, tint }
 
 view MembersScreen() at "/members" in Shell {
   live overview = await Server.overview.everyone()
@@ -81,11 +66,10 @@ fn time_left(count: Int) -> Text {
 }
 
 view MemberTable(rows: List<Row>) {
-  live statuses =
-    Status.all.map(status => FilterOption { value: status.name, label: label(status) })
+  live options = Status.all.map(status => FilterOption { value: status.name, label: label(status) })
   live columns = [
     data_table.column("name", "Name", also_shows: ["number"]),
-    data_table.column("status", "Standing", filter: true, options: @statuses),
+    data_table.column("status", "Standing", filter: true, options: @options),
     data_table.column("due", "Due by", searchable: false),
     data_table.column("next_shift", "Next shift", searchable: false),
     data_table.column("shifts_owed", "Overdue", numeric: true, searchable: false),

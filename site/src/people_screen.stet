@@ -7,6 +7,7 @@ import widgets/menus { Menu, MenuItem }
 import widgets/toasts
 import ../../src/people { Person }
 import ../../src/roles { Role }
+import ./asking
 import ./layout { Field, Shell }
 
 table label(role: Role) -> Str {
@@ -69,19 +70,11 @@ fn leader_warning(shifts_led: Int) -> Text {
 }
 
 view PersonMenu(person: Person, on.rename) {
-  // For a change that takes them off the shifts that they lead. It only asks if there's something
-  // to warn of, and asks again if the number changes while the question is open.
+  // For a change that takes them off the shifts that they lead.
   fn is_sure(question: Str, accept: Str, detail: Str = "") -> Bool {
-    var accepted = ""
-    loop {
-      warning = Text("{detail} {leader_warning(await Server.people.shifts_led(person.id))}".trim())
-      if warning.is_empty() or warning == accepted { return true }
-      if not await dialog.confirm(question, detail: warning, accept: accept, is_destructive: true) {
-        return false
-      }
-
-      accepted = warning
-    }
+    await asking.is_sure(question, accept, () => {
+      Text("{detail} {leader_warning(await Server.people.shifts_led(person.id))}".trim())
+    })
   }
 
   fn set_role(role: Role) {

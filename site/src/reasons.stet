@@ -4,7 +4,7 @@ import ../../src/records { Record }
 import ../../src/timeline { Entry, Event }
 import ./cycle_strip { dates }
 import ./sheet { marks_in_words }
-import ./standing_card
+import ./statuses
 
 const page_size = 10
 
@@ -36,7 +36,7 @@ fn excuses_to_come(record: Record) -> List<Entry> {
 }
 
 view Reason(record: Record, entry: Entry) {
-  <li class={entry.became.map(standing_card.tint)}>
+  <li class={entry.became.map(it => statuses.tint(statuses.of(it)))}>
     <time datetime="{days.to_date(entry.day)}">{days.with_year(entry.day)}</time>
     <div>
       for i, event in entry.events key i {
@@ -54,7 +54,7 @@ view Reason(record: Record, entry: Entry) {
         <strong>
           match standing {
             :owes(deadline) => "Owes a makeup by {days.brief(deadline)}"
-            else => "{standing_card.label(standing)}"
+            else => "{statuses.label(statuses.of(standing))}"
           }
         </strong>
       }

@@ -1,10 +1,10 @@
 // One shift, with its attendance sheet if the reader runs it.
 import icons { Icon }
-import widgets/dialog
 import ../../share/days
 import ../../src/account
 import ../../src/schedule { Choice, Heading }
 import ../../src/shifts
+import ./asking
 import ./booking_buttons { Choices, consequence }
 import ./layout { Shell }
 import ./sheet { Sheet }
@@ -60,24 +60,14 @@ fn call_off_warning(choice: Choice) -> Text {
 view Controls(shift: Heading) {
   // It asks again if they're signed up, or pass their deadline, while the question is open.
   fn call_off() {
-    var accepted = ""
-    loop {
-      warning = call_off_warning((await Server.schedule.one(shift.id)).choice)
-      if warning == accepted { break }
+    is_sure = await asking.is_sure(
+      "Call off {shift_parts.full_name(shift)}?",
+      "Call it off",
+      () => call_off_warning((await Server.schedule.one(shift.id)).choice),
+      decline: "Keep it",
+    )
 
-      is_sure = await dialog.confirm(
-        "Call off {shift_parts.full_name(shift)}?",
-        detail: warning,
-        accept: "Call it off",
-        decline: "Keep it",
-        is_destructive: true,
-      )
-
-      if not is_sure { return }
-      accepted = warning
-    }
-
-    await Server.shifts.call_off(shift.id)
+    if is_sure { await Server.shifts.call_off(shift.id) }
   }
 
   <a class="button" href="/shifts/{shift.id}/edit"><Icon name={icons.pencil}/>"Edit"</a>

@@ -1,28 +1,16 @@
-// How a standing is worded and colored, and the card that leads a member's record.
+// The card that leads a member's record.
 import icons { Icon }
 import ../../share/days { Day }
+import ../../src/overview { Status }
 import ../../src/records { Record }
-import ../../src/standing { Standing }
+import ./statuses
 
-pub table label(standing: Standing) -> Str {
-  :good(_)          => "In good standing"
-  :owes(_)          => "Owes a makeup"
-  :makeup_booked(_) => "Makeup booked"
-  :suspended(_)     => "Suspended"
-}
-
-pub table tint(standing: Standing) -> Literal {
-  :good(_)          => "success-tint"
-  :owes(_)          => "warning-tint"
-  :makeup_booked(_) => "primary-tint"
-  :suspended(_)     => "danger-tint"
-}
-
-table icon(standing: Standing) -> icons.Drawing {
-  :good(_)          => icons.sprout
-  :owes(_)          => icons.hourglass
-  :makeup_booked(_) => icons.shield_check
-  :suspended(_)     => icons.ban
+table icon(status: Status) -> icons.Drawing {
+  :good          => icons.sprout
+  :owes          => icons.hourglass
+  :makeup_booked => icons.shield_check
+  :suspended     => icons.ban
+  :left          => icons.door_open
 }
 
 // As in "Sun, Mar 14, which is in 3 days".
@@ -92,16 +80,11 @@ pub fn has_warning(record: Record) -> Bool {
 // `children` is what to do next.
 pub view StandingCard(record: Record, children: view()) {
   if record.has_left {
-    <Card tint="gray-tint" icon={icons.door_open} may_shop={false} title="Has left">
+    <Card status={:left}>
       <p class="explanation">"Their account is disabled. Their cycles go on being counted."</p>
     </Card>
   } else {
-    <Card
-      tint={tint(record.standing)}
-      icon={icon(record.standing)}
-      may_shop={record.standing is not :suspended(_)}
-      title={label(record.standing)}
-    >
+    <Card status={statuses.of(record.standing)}>
       <p class="explanation">
         {explanation(record)}
         if record.unmet_deadline is some(deadline) {
@@ -118,14 +101,14 @@ pub view StandingCard(record: Record, children: view()) {
   }
 }
 
-view Card(tint: Literal, icon: icons.Drawing, may_shop: Bool, title: Str, children: view()) {
-  <div class="standing {tint}">
-    <Icon name={icon} class="emblem"/>
+view Card(status: Status, children: view()) {
+  <div class="standing {statuses.tint(status)}">
+    <Icon name={icon(status)} class="emblem"/>
     <div>
       <p class="verdict">
-        if may_shop { "May shop" } else { "May not shop" }
+        if status is :suspended | :left { "May not shop" } else { "May shop" }
       </p>
-      <h2>{title}</h2>
+      <h2>{statuses.label(status)}</h2>
       children()
     </div>
   </div>
