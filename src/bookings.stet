@@ -44,11 +44,8 @@ pub fn Stakes.new(db: State, member_id: Str, today: Day) -> Stakes {
     else => return Stakes {}
   }
 
-  var protecting_ids = List<Text>()
-  for i, (id, _) in replay.bookings_of(db, member_id) {
-    if standing.protects(history.visits[i], deadline, today) { protecting_ids.push(id) }
-  }
-
+  rows = replay.bookings_of(db, member_id)
+  protecting_ids = standing.protecting(history, deadline, today).map(i => rows[i].0)
   Stakes { is_past_deadline: true, protecting_ids }
 }
 

@@ -5,9 +5,8 @@ import ./access { Caller }
 import ./account
 import ./attendance { SignedMark }
 import ./bookings { Stake, Stakes }
+import ./card { Advice }
 import ./clock { WallTime }
-import ./history { History }
-import ./outlook
 import ./regular_dates { RegularShift }
 import ./replay
 import ./schedule { Heading }
@@ -36,10 +35,7 @@ pub data Record {
   today: Day,
   standing: Standing,
   shifts_owed: Int,
-  shifts_booked: Int,
-  shifts_unmarked: Int,
-  rests_on_a_mark: Bool,
-  unmet_deadline: Day?,  // Working all their bookings wouldn't keep them from missing this one.
+  advice: Advice,
   cycles: List<Cycle>,
   entries: List<Entry>,
   bookings: List<Booked>,  // An entry's events refer to these by position.
@@ -61,7 +57,7 @@ export query mine(user: User, db: State, now: Now) -> Record? {
 fn record(db: State, caller: Caller, id: Str, now: WallTime) -> Record {
   claim if succeeds {
     result.standing == standing.on(replay.history_of(db, id), now.day)
-      and result.unmet_deadline == outlook.unmet_deadline(replay.history_of(db, id), now.day)
+      and result.advice.unmet_deadline == card.unmet_deadline(replay.history_of(db, id), now.day)
   }
 
   membership = access.membership(db, caller, id)
@@ -75,10 +71,7 @@ fn record(db: State, caller: Caller, id: Str, now: WallTime) -> Record {
     today: now.day,
     standing: standing.on(history, now.day),
     shifts_owed: history.shifts_owed(now.day),
-    shifts_booked: history.visits.count(visit => standing.is_live(visit, now.day)),
-    shifts_unmarked: rows.count(((_, booking)) => awaits_mark(db, booking, now)),
-    rests_on_a_mark: rests_on_a_mark(db, rows, history, now),
-    unmet_deadline: outlook.unmet_deadline(history, now.day),
+    advice: card.advice(db, rows, history, now),
     cycles: timeline.cycles(history, now.day),
     entries: timeline.entries(history, now.day, switches_in(rows)),
     bookings: rows.map(((_, booking)) => Booked {
@@ -102,24 +95,6 @@ fn switches_in(rows: [(Text, Booking)]) -> List<Switched> {
   }
 
   found
-}
-
-fn awaits_mark(db: State, booking: Booking, now: WallTime) -> Bool {
-  shift = db.shift_of(booking)
-  replay.outcome_of(booking, shift) is :pending and shift.span.has_started(now)
-}
-
-// Whether the member is only protected by shifts that have started, and so may have been missed.
-fn rests_on_a_mark(db: State, rows: [(Text, Booking)], history: History, now: WallTime) -> Bool {
-  :makeup_booked(deadline) = standing.on(history, now.day) else return false
-  for i, (_, booking) in rows {
-    if standing.protects(history.visits[i], deadline, now.day)
-        and not awaits_mark(db, booking, now) {
-      return false
-    }
-  }
-
-  true
 }
 
 fn excused(db: State, caller: Caller, cycle: Int, excuse: Excuse) -> Excused {

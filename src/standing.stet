@@ -66,6 +66,16 @@ pub fn on(history: History, day: Day) -> Standing {
   if day <= limit { :owes(limit) } else { :suspended(limit) }
 }
 
+// The positions of the visits that keep their member from being suspended over this deadline.
+pub fn protecting(history: History, limit: Day, day: Day) -> List<Size> {
+  var found = List<Size>()
+  for i, visit in history.visits {
+    if protects(visit, limit, day) { found.push(i) }
+  }
+
+  found
+}
+
 // The last day to work or book a makeup for the oldest unsettled cycle.
 fn deadline(history: History, day: Day) -> Day {
   deadline_of(history, history.oldest_unsettled(day), day)
@@ -201,7 +211,7 @@ fn puts_off(visit: Visit, limit: Day, day: Day) -> Bool {
   when <= day and visit.booked_on <= limit and limit < visit.day + grace_days
 }
 
-pub fn protects(visit: Visit, limit: Day, day: Day) -> Bool {
+fn protects(visit: Visit, limit: Day, day: Day) -> Bool {
   visit.booked_on <= limit and is_live(visit, day)
 }
 

@@ -8,7 +8,7 @@ import ./layout { Shell }
 import ./office { MarksReminder, NewcomersReminder, Office }
 import ./reasons { Reasons }
 import ./regular_shift { RegularSection }
-import ./standing_card { StandingCard, has_warning }
+import ./standing_card { StandingCard }
 import ./upcoming_shifts { UpcomingShifts }
 
 view HomeScreen() at "/" in Shell {
@@ -32,10 +32,8 @@ view HomeScreen() at "/" in Shell {
 }
 
 view OwnRecord(record: Record) {
-  live needs_a_shift = record.shifts_booked < max(record.shifts_owed, 1) or has_warning(record)
-
   <StandingCard record={record}>
-    if @needs_a_shift {
+    if record.advice.offers_member_a_shift {
       <a class="button primary" href="/shifts?only_free=true">"Find a shift"</a>
     }
   </StandingCard>

@@ -7,7 +7,7 @@ import ./layout { Shell }
 import ./member_dialogs { ExcuseButton, StartDialog }
 import ./reasons { Reasons }
 import ./regular_shift { RegularSection }
-import ./standing_card { StandingCard, has_warning }
+import ./standing_card { StandingCard }
 import ./upcoming_shifts { UpcomingShifts }
 
 view MemberScreen(id: Text) at "/members/{id}" in Shell {
@@ -30,7 +30,9 @@ view MemberScreen(id: Text) at "/members/{id}" in Shell {
     <StartDialog record={@record} on.close={@is_moving = false}/>
   }
   <StandingCard record={@record}>
-    if has_warning(@record) { <a class="button" href="/shifts">"Find a shift"</a> }
+    if @record.advice.offers_coordinator_a_shift {
+      <a class="button" href="/shifts">"Find a shift"</a>
+    }
   </StandingCard>
   <CycleStrip cycles={@record.cycles} today={@record.today}>
     view extra(cycle) {

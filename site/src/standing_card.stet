@@ -1,4 +1,4 @@
-// The card that leads a member's record.
+// The card that leads a member's record. src/card.stet decides what it advises, and this words it.
 import icons { Icon }
 import ../../share/days { Day }
 import ../../src/overview { Status }
@@ -50,16 +50,17 @@ fn overdue(record: Record) -> Text {
   "{record.shifts_owed.with_noun("shift is", "shifts are")} overdue"
 }
 
-fn protection(record: Record, deadline: Day) -> Text {
-  if record.rests_on_a_mark {
-    waiting = "A shift puts off suspension for up to two weeks while it waits for its mark. If it was missed, another is needed."
-    if record.today <= deadline { return waiting }
-    return "{waiting} In that case, booking another isn't enough. It has to be worked."
-  }
+const in_time = "A makeup was booked in time, so there's no suspension while it's held."
+const waiting = "A shift puts off suspension for up to two weeks while it waits for its mark. If it was missed, another is needed."
 
-  in_time = "A makeup was booked in time, so there's no suspension while it's held."
-  if record.shifts_booked >= record.shifts_owed { return in_time }
-  "{in_time} {overdue(record)}, so another is needed."
+fn protection(record: Record, deadline: Day) -> Text {
+  match record.advice.doubt {
+    none => in_time
+    some(:too_few_booked) => "{in_time} {overdue(record)}, so another is needed."
+    some(:rests_on_a_mark) if record.today <= deadline => waiting
+    some(:rests_on_a_mark) =>
+      "{waiting} In that case, booking another isn't enough. It has to be worked."
+  }
 }
 
 fn warning(deadline: Day, today: Day) -> Text {
@@ -72,11 +73,6 @@ fn warning(deadline: Day, today: Day) -> Text {
   }
 }
 
-// Whether they have a makeup booked, and yet their card warns them.
-pub fn has_warning(record: Record) -> Bool {
-  record.rests_on_a_mark or record.unmet_deadline is not none
-}
-
 // `children` is what to do next.
 pub view StandingCard(record: Record, children: view()) {
   if record.has_left {
@@ -87,13 +83,13 @@ pub view StandingCard(record: Record, children: view()) {
     <Card status={statuses.of(record.standing)}>
       <p class="explanation">
         {explanation(record)}
-        if record.unmet_deadline is some(deadline) {
+        if record.advice.unmet_deadline is some(deadline) {
           " " <strong>{warning(deadline, record.today)}</strong>
         }
       </p>
-      if record.shifts_unmarked > 0 {
+      if record.advice.shifts_unmarked > 0 {
         <p>
-          "{record.shifts_unmarked.with_noun("shift is", "shifts are")} waiting to be marked, and can't count until then."
+          "{record.advice.shifts_unmarked.with_noun("shift is", "shifts are")} waiting to be marked, and can't count until then."
         </p>
       }
       children()

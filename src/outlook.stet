@@ -1,70 +1,0 @@
-// Looks ahead from a member's history, so that their card can warn them. No standing depends on it.
-import ../share/days { Day }
-import ./history { History, Visit }
-import ./standing
-
-// The history that they'd have by working each booking on its day, and booking nothing more. One
-// that has gone two weeks without a mark is no longer live, so it isn't relied on.
-fn as_planned(history: History, today: Day) -> History {
-  claim (result.started, result.excused) == (history.started, history.excused)
-  claim result.visits.size == history.visits.size
-  claim every i, visit in history.visits {
-    is_booked = visit.outcome == :pending and visit.booked_on <= today <= visit.day + 14
-    result.visits[i] == if is_booked { Visit { ..visit, outcome: :worked } } else { visit }
-  }
-
-  visits = history.visits.map(visit => {
-    is_booked = visit.outcome is :pending and standing.is_live(visit, today)
-    if is_booked { Visit { ..visit, outcome: :worked } } else { visit }
-  })
-
-  History { ..history, visits }
-}
-
-// For a member who has a makeup booked, the deadline of the first cycle that has ended and would
-// suspend them even so.
-pub fn unmet_deadline(history: History, today: Day) -> Day? {
-  spec plan = as_planned(history, today)
-  spec has_makeup = standing.on(history, today) is :makeup_booked(_)
-
-  // Nobody who works all their bookings is suspended over such a cycle without having been warned.
-  claim if has_makeup and result is none {
-    every day: Day {
-      if today <= day and is_behind(plan, today, day) { standing.on(plan, day).may_shop() }
-    }
-  }
-
-  // And nobody is warned for nothing, or of a later deadline than the first that they'd miss.
-  claim if result is some(deadline) {
-    has_makeup and any day: Day {
-      today <= day
-        and is_behind(plan, today, day)
-        and standing.on(plan, day) == :suspended(deadline)
-        and every earlier: Day {
-          if today <= earlier < day { standing.on(plan, earlier).may_shop() }
-        }
-    }
-  }
-
-  if standing.on(history, today) is not :makeup_booked(_) { return none }
-
-  planned = as_planned(history, today)
-  due = history.shifts_worked(today) + history.shifts_owed(today)
-  prove due == plan.shifts_due(plan.cycles_ended(today))
-  var day = today
-  while planned.shifts_worked(day) < due {
-    invariant every earlier: Day {
-      if today <= earlier < day { standing.on(plan, earlier).may_shop() }
-    }
-
-    if standing.on(planned, day) is :suspended(deadline) { return deadline }
-    day += 1
-  }
-
-  none
-}
-
-// Whether, on `day`, a cycle that ended before `today` is still neither settled nor excused.
-spec fn is_behind(history: History, today: Day, day: Day) -> Bool {
-  history.shifts_worked(day) < history.shifts_due(history.cycles_ended(today))
-}
