@@ -2,12 +2,15 @@
 import server/saved_state { Tx }
 import ../share/days { Day }
 import ./clock { WallTime }
+import ./history { History }
 import ./makeup_line
 import ./places
 import ./replay
 import ./roles { Role }
 import ./standing
 import ./state { Booking, Fate, Place, Shift, Span, State, Switch }
+
+part rules_proofs
 
 fn is_by_coordinator(tx: Tx) -> Bool { tx.role >= Role.coordinator.rank() }
 
@@ -163,7 +166,6 @@ pub fn switches_keep_the_right_to_shop(before: State, after: State, tx: Tx) -> B
   })
 }
 
-// The claim says what about a switch makes this true, for the proof of the rule above.
 fn keeps_rights(
   before: State,
   after: State,
@@ -172,96 +174,12 @@ fn keeps_rights(
   taken: Booking,
   today: Day,
 ) -> Bool {
-  spec is_only_a_trade = identical(after, State {
-    ..before,
-    bookings: after.bookings,
-    regular_dates: after.regular_dates,
-  })
-    and not before.bookings.has(id)
-    and after.bookings.size() == before.bookings.size() + 1
-    and identical(after.bookings.row(id), some(taken))
-    and before.bookings.row(from_id) is some(was)
-    and identical(after.bookings.row(from_id), some(Booking { ..was, canceled_on: today }))
-    and every other: Text {
-      other == from_id
-        or other == id
-        or identical(after.bookings.row(other), before.bookings.row(other))
-    }
-    and replay.worked_by(after, taken.member_id, today)
-      == replay.worked_by(before, taken.member_id, today)
+  claim if is_a_switch(before, after, from_id, id, taken, today) { result }
 
-  spec is_a_switch = is_only_a_trade
-    and taken.switch?.from_id == from_id
-    and before.bookings.row(from_id)?.member_id == taken.member_id
-    and is_pending_from(before, from_id, today)
-    and is_pending_from(after, id, today)
-
-  claim if is_a_switch { result }
-
-  member_id = taken.member_id
-  (first, second) =
-    (replay.history_by_ids(before, member_id), replay.history_by_ids(after, member_id))
-  spec steps = before.bookings.size()
-  prove every other: Text {
-    if is_only_a_trade and replay.first_made(before, other, steps) is some(day) {
-      replay.first_made(after, other, steps) == day
-        and replay.first_made(after, other, steps + 1) == day
-    }
-  } by {
-    replay.first_made_stays(before, after, other, steps, steps)
-    replay.first_made_stays(before, after, other, steps, steps + 1)
-  }
-
-  prove every other: Text {
-    if is_a_switch and other != from_id and other != id {
-      replay.visit_with(after, member_id, other) == replay.visit_with(before, member_id, other)
-    }
-  }
-
-  prove if is_a_switch {
-    replay.visit_with(before, member_id, from_id) is some(given_up)
-      and given_up.outcome == :pending
-      and today <= given_up.day
-      and replay.visit_with(after, member_id, from_id)?.outcome == :canceled(today)
-      and replay.visit_with(after, member_id, id) is some(visit)
-      and visit.outcome == :pending
-      and today <= visit.day
-      and visit.booked_on == given_up.booked_on
-  }
-
-  prove every visit in first.visits {
-    if is_a_switch and visit.outcome is :called_off(_) { second.visits.has(visit) }
-  }
-
-  prove every visit in second.visits {
-    if is_a_switch and visit.outcome is :called_off(_) { first.visits.has(visit) }
-  }
-
-  prove every visit in first.visits {
-    if is_a_switch and standing.is_live(visit, today) {
-      any other in second.visits {
-        other.booked_on == visit.booked_on and standing.is_live(other, today)
-      }
-    }
-  }
-
-  prove every visit in second.visits {
-    if is_a_switch and standing.is_live(visit, today) {
-      any other in first.visits {
-        other.booked_on == visit.booked_on and standing.is_live(other, today)
-      }
-    }
-  }
-
+  first = replay.history_of(before, taken.member_id)
+  second = replay.history_of(after, taken.member_id)
+  proof switch_trades_like_for_like(before, after, from_id, id, taken, today, first, second)
   standing.have_same_rights(first, second, today)
-}
-
-// Whether this booking is pending, and its shift is today or later.
-spec fn is_pending_from(db: State, id: Text, today: Day) -> Bool {
-  db.bookings.row(id) is some(booking)
-    and db.shifts.row(booking.shift_id) is some(shift)
-    and replay.outcome_of(booking, shift) == :pending
-    and today <= shift.span.day
 }
 
 pub fn members_book_for_themselves(before: State, after: State, tx: Tx) -> Bool {

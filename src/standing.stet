@@ -3,6 +3,8 @@ import ../share/days { Day }
 import ../share/policy { grace_days }
 import ./history { History, Visit }
 
+part standing_proofs
+
 pub type Standing =
   | good(next_due: Day)
   | owes(deadline: Day)
@@ -13,18 +15,6 @@ pub fn Standing.may_shop(self) -> Bool {
   claim result == (self is :good(_) | :owes(_) | :makeup_booked(_))
 
   self is not :suspended(_)
-}
-
-// What `is_live` has to say, by NOTES.md. The claims use this and the code doesn't, so that one
-// slip can't change both.
-spec fn is_live_spec(visit: Visit, day: Int) -> Bool {
-  last_day = match visit.outcome {
-    :pending => visit.day + 14
-    :worked | :missed => visit.day - 1
-    :canceled(when) | :called_off(when) => when - 1
-  }
-
-  visit.booked_on <= day <= last_day
 }
 
 // The standing at the end of `day`, or so far if that's today.
@@ -66,6 +56,8 @@ pub fn on(history: History, day: Day) -> Standing {
   if day <= limit { :owes(limit) } else { :suspended(limit) }
 }
 
+// ## Bookings that protect their member
+
 // The positions of the visits that keep their member from being suspended over this deadline.
 pub fn protecting(history: History, limit: Day, day: Day) -> List<Size> {
   var found = List<Size>()
@@ -75,6 +67,27 @@ pub fn protecting(history: History, limit: Day, day: Day) -> List<Size> {
 
   found
 }
+
+fn protects(visit: Visit, limit: Day, day: Day) -> Bool {
+  visit.booked_on <= limit and is_live(visit, day)
+}
+
+// A booking is live from when it's made until it's marked, canceled or called off. One that nobody
+// has marked lasts a while after its shift, since they may well have worked it. This is at the end
+// of `day`.
+pub fn is_live(visit: Visit, day: Day) -> Bool {
+  claim result == is_live_spec(visit, day)
+
+  is_over = match visit.outcome {
+    :pending => day > visit.day + grace_days
+    :worked | :missed => day >= visit.day
+    :canceled(when) | :called_off(when) => day >= when
+  }
+
+  visit.booked_on <= day and not is_over
+}
+
+// ## Deadlines
 
 // The last day to work or book a makeup for the oldest unsettled cycle.
 fn deadline(history: History, day: Day) -> Day {
@@ -105,6 +118,12 @@ fn deadline_of(history: History, cycle: Int, day: Day) -> Day {
   limit
 }
 
+// It isn't a member's fault if the co-op calls off their makeup, so they get time to find another.
+fn puts_off(visit: Visit, limit: Day, day: Day) -> Bool {
+  :called_off(when) = visit.outcome else return false
+  when <= day and visit.booked_on <= limit and limit < visit.day + grace_days
+}
+
 // The earliest deadline that a booking was made by, among the cycles that are neither settled nor
 // excused. That cycle may not have ended yet.
 pub fn first_deadline_met(history: History, booked_on: Day, day: Day) -> Day {
@@ -128,6 +147,20 @@ pub fn first_deadline_met(history: History, booked_on: Day, day: Day) -> Day {
   deadline_of(history, cycle, day)
 }
 
+// ## The claims' own definitions
+// The code doesn't use these, so that one slip can't change both.
+
+// What `is_live` has to say, by NOTES.md.
+spec fn is_live_spec(visit: Visit, day: Int) -> Bool {
+  last_day = match visit.outcome {
+    :pending => visit.day + 14
+    :worked | :missed => visit.day - 1
+    :canceled(when) | :called_off(when) => when - 1
+  }
+
+  visit.booked_on <= day <= last_day
+}
+
 // Whether a cycle is neither settled nor excused, and this is its deadline.
 spec fn is_open_deadline(history: History, cycle: Int, limit: Int, day: Day) -> Bool {
   usual = history.started + cycle * 28 + 27 + 14
@@ -138,94 +171,9 @@ spec fn is_open_deadline(history: History, cycle: Int, limit: Int, day: Day) -> 
     and every earlier in usual..limit { is_too_soon(history, earlier, day) }
 }
 
-// For the rule on call-offs, whose proof rests on this claim: a booking that's pending, missed or
-// canceled has no bearing on a deadline.
-pub fn have_same_deadline(a: History, b: History, day: Day) -> Bool {
-  spec has_same_cycles = a.started == b.started
-    and every cycle: Int { a.excused.has(cycle) == b.excused.has(cycle) }
-  spec has_same_visits = a.visits.size == b.visits.size and every i, visit in a.visits {
-    visit == b.visits[i] or (gives_no_time(visit) and gives_no_time(b.visits[i]))
-  }
-
-  claim if has_same_cycles and has_same_visits { result }
-
-  (first, second) = (deadline(a, day), deadline(b, day))
-  prove if has_same_visits { a.shifts_worked(day) == b.shifts_worked(day) }
-  prove if has_same_cycles {
-    every cycles: Int { a.shifts_due(cycles) == b.shifts_due(cycles) }
-  }
-
-  prove if has_same_cycles and has_same_visits {
-    a.oldest_unsettled(day) == b.oldest_unsettled(day)
-  }
-
-  first == second
-}
-
-// Whether two histories give the same deadline, and the same answer at the door. It's for the rule
-// on switches, whose proof rests on the second claim.
-pub fn have_same_rights(a: History, b: History, day: Day) -> Bool {
-  spec has_same_cycles = a.started == b.started
-    and every cycle: Int { a.excused.has(cycle) == b.excused.has(cycle) }
-  spec has_same_work = a.shifts_worked(day) == b.shifts_worked(day)
-  spec has_same_call_offs = has_call_offs_of(a, b) and has_call_offs_of(b, a)
-  spec limit = deadline(a, day)
-  spec has_same_makeups = a.visits.any(
-    visit => visit.booked_on <= limit and is_live_spec(visit, day)
-  ) == b.visits.any(visit => visit.booked_on <= limit and is_live_spec(visit, day))
-
-  claim if result {
-    limit == deadline(b, day) and on(a, day).may_shop() == on(b, day).may_shop()
-  }
-
-  claim if has_same_cycles and has_same_work and has_same_call_offs {
-    result == (day <= limit or has_same_makeups)
-  }
-
-  (first, second) = (deadline(a, day), deadline(b, day))
-  prove if has_same_cycles {
-    every cycles: Int { a.shifts_due(cycles) == b.shifts_due(cycles) }
-  }
-
-  prove if has_same_cycles and has_same_work { a.oldest_unsettled(day) == b.oldest_unsettled(day) }
-  prove if has_same_cycles and has_same_work and has_same_call_offs { first == second }
-  on(a, day).may_shop() == on(b, day).may_shop() and first == second
-}
-
-spec fn has_call_offs_of(a: History, b: History) -> Bool {
-  every visit in b.visits { visit.outcome is not :called_off(_) or a.visits.has(visit) }
-}
-
-spec fn gives_no_time(visit: Visit) -> Bool { visit.outcome is :pending | :missed | :canceled(_) }
-
 // Whether this deadline would leave under two weeks after a called-off shift that was booked by it.
 spec fn is_too_soon(history: History, limit: Int, day: Int) -> Bool {
   any visit in history.visits {
     visit.outcome is :called_off(when) and when <= day and visit.booked_on <= limit < visit.day + 14
   }
-}
-
-// It isn't a member's fault if the co-op calls off their makeup, so they get time to find another.
-fn puts_off(visit: Visit, limit: Day, day: Day) -> Bool {
-  :called_off(when) = visit.outcome else return false
-  when <= day and visit.booked_on <= limit and limit < visit.day + grace_days
-}
-
-fn protects(visit: Visit, limit: Day, day: Day) -> Bool {
-  visit.booked_on <= limit and is_live(visit, day)
-}
-
-// A booking is live from when it's made until it's marked, canceled or called off. One that nobody
-// has marked lasts a while after its shift, since they may well have worked it. This is at the end
-// of `day`.
-pub fn is_live(visit: Visit, day: Day) -> Bool {
-  claim result == is_live_spec(visit, day)
-
-  is_over = match visit.outcome {
-    :pending => day > visit.day + grace_days
-    :worked | :missed => day >= visit.day
-    :canceled(when) | :called_off(when) => day >= when
-  }
-
-  visit.booked_on <= day and not is_over
 }
