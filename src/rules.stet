@@ -1,4 +1,5 @@
-// What each rule in `State.rules` means. They're given the State before a change and after it.
+// What each rule in `State.rules` means, in the same order. They're given the State before a change
+// and after it. Where one restates the code that it checks, that's so one slip can't change both.
 import server/saved_state { Tx }
 import ../share/days { Day }
 import ./clock { WallTime }
@@ -17,6 +18,8 @@ fn is_by_coordinator(tx: Tx) -> Bool { tx.role >= Role.coordinator.rank() }
 fn is_by_member_or_coordinator(tx: Tx, member_id: Str) -> Bool {
   member_id == tx.user_id or is_by_coordinator(tx)
 }
+
+// ## The office
 
 pub fn names_are_protected(before: State, after: State, tx: Tx) -> Bool {
   after.names.all_changes(before.names, (id, was, _) => {
@@ -76,6 +79,8 @@ pub fn starts_pass_no_work(before: State, after: State) -> Bool {
   })
 }
 
+// ## Shifts and call-offs
+
 pub fn shifts_stay(before: State, after: State) -> Bool {
   after.shifts.all_changes(before.shifts, (_, old_shift, new_shift) => {
     was = old_shift else return true
@@ -111,6 +116,13 @@ pub fn call_offs_are_no_favor(before: State, after: State, tx: Tx) -> Bool {
   })
 }
 
+// A shift is to come until it starts or is called off.
+fn is_to_come(shift: Shift, now: WallTime) -> Bool {
+  shift.called_off_on is none and not shift.span.has_started(now)
+}
+
+// ## Bookings
+
 pub fn bookings_stay(before: State, after: State, tx: Tx) -> Bool {
   after.bookings.all_changes(before.bookings, (_, old_booking, new_booking) => {
     now = new_booking else return false
@@ -120,6 +132,63 @@ pub fn bookings_stay(before: State, after: State, tx: Tx) -> Bool {
       and (was.canceled_on is none or now.canceled_on == was.canceled_on)
   })
 }
+
+pub fn members_book_for_themselves(before: State, after: State, tx: Tx) -> Bool {
+  after.bookings.all_changes(before.bookings, (_, old_booking, new_booking) => {
+    now = new_booking else return false
+    is_only_a_mark = match old_booking {
+      some(was) => now.canceled_on == was.canceled_on
+      none => now.place is :walk_in and not now.marks.is_empty()
+    }
+
+    is_only_a_mark
+      or is_by_member_or_coordinator(tx, now.member_id)
+      or (old_booking is none and is_booked_by_the_app(before, tx, now))
+  })
+}
+
+fn is_booked_by_the_app(before: State, tx: Tx, booking: Booking) -> Bool {
+  shift = before.shifts.get(booking.shift_id) else return false
+  is_due(before, tx, shift)
+    and before.holds(booking.shift_id, booking.member_id)
+    and not before.is_excused(booking.member_id, shift.span.day)
+    and (booking.place, booking.canceled_on) == (:open, none)
+}
+
+// Whether this change is the app's own, and comes at most two weeks before the shift.
+fn is_due(db: State, tx: Tx, shift: Shift) -> Bool {
+  tx.user_id == "" and shift.span.day - db.wall_time(tx.now).day <= 14
+}
+
+pub fn sign_ups_are_in_time(before: State, after: State, tx: Tx) -> Bool {
+  after.bookings.all_new_values(
+    before.bookings,
+    booking => (booking.shift_id, booking.place),
+    ((shift_id, place)) => {
+      if place is :walk_in { return true }
+      shift = before.shifts.get(shift_id) else return false
+      now = before.wall_time(tx.now)
+      is_to_come(shift, now) and shift.span.day - now.day <= 56
+    },
+  )
+}
+
+// One with no mark would protect its member as a booking does, without needing a place.
+pub fn walk_ins_worked(before: State, after: State) -> Bool {
+  after.bookings.all_changes(before.bookings, (_, was, now) => {
+    was is not none or now?.place != :walk_in or now?.marks.last()?.mark == :worked
+  })
+}
+
+pub fn bookings_go_to_members(before: State, after: State) -> Bool {
+  after.bookings.all_new_values(
+    before.bookings,
+    booking => booking.member_id,
+    member_id => after.memberships.get(member_id)?.has_left == false,
+  )
+}
+
+// ## Switches
 
 pub fn switches_give_up_a_place(before: State, after: State) -> Bool {
   after.bookings.all_changes(before.bookings, (_, was, now) => {
@@ -182,60 +251,7 @@ fn keeps_rights(
   standing.have_same_rights(first, second, today)
 }
 
-pub fn members_book_for_themselves(before: State, after: State, tx: Tx) -> Bool {
-  after.bookings.all_changes(before.bookings, (_, old_booking, new_booking) => {
-    now = new_booking else return false
-    is_only_a_mark = match old_booking {
-      some(was) => now.canceled_on == was.canceled_on
-      none => now.place is :walk_in and not now.marks.is_empty()
-    }
-
-    is_only_a_mark
-      or is_by_member_or_coordinator(tx, now.member_id)
-      or (old_booking is none and is_booked_by_the_app(before, tx, now))
-  })
-}
-
-fn is_booked_by_the_app(before: State, tx: Tx, booking: Booking) -> Bool {
-  shift = before.shifts.get(booking.shift_id) else return false
-  is_due(before, tx, shift)
-    and before.holds(booking.shift_id, booking.member_id)
-    and not before.is_excused(booking.member_id, shift.span.day)
-    and (booking.place, booking.canceled_on) == (:open, none)
-}
-
-// Whether this change is the app's own, and comes at most two weeks before the shift.
-fn is_due(db: State, tx: Tx, shift: Shift) -> Bool {
-  tx.user_id == "" and shift.span.day - db.wall_time(tx.now).day <= 14
-}
-
-pub fn sign_ups_are_in_time(before: State, after: State, tx: Tx) -> Bool {
-  after.bookings.all_new_values(
-    before.bookings,
-    booking => (booking.shift_id, booking.place),
-    ((shift_id, place)) => {
-      if place is :walk_in { return true }
-      shift = before.shifts.get(shift_id) else return false
-      now = before.wall_time(tx.now)
-      is_to_come(shift, now) and shift.span.day - now.day <= 56
-    },
-  )
-}
-
-// One with no mark would protect its member as a booking does, without needing a place.
-pub fn walk_ins_worked(before: State, after: State) -> Bool {
-  after.bookings.all_changes(before.bookings, (_, was, now) => {
-    was is not none or now?.place != :walk_in or now?.marks.last()?.mark == :worked
-  })
-}
-
-pub fn bookings_go_to_members(before: State, after: State) -> Bool {
-  after.bookings.all_new_values(
-    before.bookings,
-    booking => booking.member_id,
-    member_id => after.memberships.get(member_id)?.has_left == false,
-  )
-}
+// ## Cancellations
 
 // Canceling a shift that has been called off would lose its member the extra time that they get.
 pub fn cancellations_are_in_time(before: State, after: State, tx: Tx) -> Bool {
@@ -250,11 +266,6 @@ pub fn cancellations_are_in_time(before: State, after: State, tx: Tx) -> Bool {
   )
 }
 
-// A shift is to come until it starts or is called off.
-fn is_to_come(shift: Shift, now: WallTime) -> Bool {
-  shift.called_off_on is none and not shift.span.has_started(now)
-}
-
 // A canceled booking frees its place, so its member could be credited with the same shift again.
 pub fn canceled_bookings_are_unmarked(before: State, after: State) -> Bool {
   after.bookings.all_new_values(
@@ -263,6 +274,8 @@ pub fn canceled_bookings_are_unmarked(before: State, after: State) -> Bool {
     ((canceled_on, marks)) => canceled_on is none or marks.is_empty(),
   )
 }
+
+// ## Overlaps and kept places
 
 // This looks through the member's bookings, whereas signing up looks through the day's shifts.
 pub fn shifts_are_apart(before: State, after: State) -> Bool {
@@ -323,6 +336,8 @@ pub fn kept_places_go_one_by_one(before: State, after: State) -> Bool {
   after.bookings.total_change(before.bookings, booking => Int(booking.place is :kept)) <= 1
 }
 
+// ## Marks
+
 pub fn others_make_the_marks(before: State, after: State, tx: Tx) -> Bool {
   after.bookings.all_new_values(
     before.bookings,
@@ -358,6 +373,8 @@ pub fn marks_stay(before: State, after: State, tx: Tx) -> Bool {
       and added.on == before.wall_time(tx.now).day
   })
 }
+
+// ## Regular shifts
 
 // An edit could move someone to another slot, or ahead of those who were there first.
 pub fn members_choose_their_regular_shifts(before: State, after: State, tx: Tx) -> Bool {
@@ -418,6 +435,8 @@ fn cannot_be_booked(before: State, tx: Tx, member_id: Str, shift_id: Str, why: F
 pub fn decided_dates_stay(before: State, after: State) -> Bool {
   after.regular_dates.all_old_rows(before.regular_dates, date => date.fate is :held)
 }
+
+// ## Overbooking, which is in `State.invariants`
 
 // A shift can be overbooked by adding a booking, by holding a place, or by taking places away.
 pub fn places_suffice(before: State, after: State) -> Bool {

@@ -324,6 +324,8 @@ pub State is saved_state.Stored {
       regular_dates: _,
     } = after
 
+    // ## The office
+
     tx.guard_rule(
       "only a coordinator changes a name, or sets someone else's",
       rules.names_are_protected(before, after, tx),
@@ -359,6 +361,8 @@ pub State is saved_state.Stored {
     )
     proved require kept_work
 
+    // ## Shifts and call-offs
+
     kept_shifts = tx.keeps_rule(
       "a shift is never moved, erased or put back on",
       rules.shifts_stay(before, after),
@@ -376,6 +380,8 @@ pub State is saved_state.Stored {
       rules.call_offs_are_no_favor(before, after, tx),
     )
     proved require kept_own_deadline
+
+    // ## Bookings
 
     kept_dates = tx.keeps_rule(
       "a booking is never backdated, moved or erased",
@@ -405,6 +411,8 @@ pub State is saved_state.Stored {
     )
     proved require kept_to_members
 
+    // ## Switches
+
     kept_one_place = tx.keeps_rule(
       "a switch gives up its member's place on another shift, in the same change",
       rules.switches_give_up_a_place(before, after),
@@ -423,6 +431,8 @@ pub State is saved_state.Stored {
     )
     proved require kept_shopping
 
+    // ## Cancellations
+
     kept_cancellations = tx.keeps_rule(
       "a cancellation is dated today, and is of a shift that's still to come",
       rules.cancellations_are_in_time(before, after, tx),
@@ -434,6 +444,8 @@ pub State is saved_state.Stored {
       rules.canceled_bookings_are_unmarked(before, after),
     )
     proved require kept_canceled_unmarked
+
+    // ## Overlaps and kept places
 
     kept_apart = tx.keeps_rule(
       "nobody is on two shifts that overlap, unless they missed one",
@@ -453,6 +465,8 @@ pub State is saved_state.Stored {
     )
     proved require kept_one_by_one
 
+    // ## Marks
+
     kept_not_own = tx.keeps_rule(
       "nobody marks their own attendance",
       rules.others_make_the_marks(before, after, tx),
@@ -468,6 +482,8 @@ pub State is saved_state.Stored {
     kept_marks =
       tx.keeps_rule("a mark is signed, and never erased", rules.marks_stay(before, after, tx))
     proved require kept_marks
+
+    // ## Regular shifts
 
     kept_own_regulars = tx.keeps_rule(
       "only its member or a coordinator starts or ends a regular shift, and nobody edits one",
