@@ -132,7 +132,11 @@ over. A place is *held* for a regular who isn't booked in it yet.
 - Dates and times are the co-op's, in the time zone that a coordinator sets. It's UTC until then.
 - Someone who may have a kept place is given one, and anyone else gets an open place, if there is one.
   Members with the same deadline get kept places in the order that they ask.
+- The kept place that's left for a member in line is only sure to last through today. It may be tomorrow's,
+  or if there are too few after today, one that's about to start.
 - Kept places never open up by themselves. A coordinator releases them by editing the shift.
+- A member's first screen also offers "Find a shift" while they have no booking, or fewer than they owe. A
+  shift that's waiting for its mark counts as one for two weeks.
 - A member may book every shift that doesn't clash, and cancel as often as they like.
 - Canceling after the deadline comes with a warning, even if another booking protects the member for
   now, since a new one wouldn't.
