@@ -69,7 +69,8 @@ pub fn change_shift(id: Str, change: fn(edit Details)) {
   saved = coordinator.send(Server.shifts.details(id))
   var wanted = copy saved
   change(edit wanted)
-  _ = coordinator.send(Server.shifts.update(id, Edit.of(saved, wanted)))
+  reply = coordinator.send(Server.shifts.update(id, Edit.of(saved, wanted)))
+  expect reply == wanted
 }
 
 pub fn set_zone(zone: Str) {
